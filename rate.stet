@@ -1,0 +1,96 @@
+// Frequencies as exact fractions of a hertz.
+
+// The most that a numerator or a denominator can be. The sum of two cross products then fits in an
+// i128.
+internal const max_term = 1 << 62
+
+const million = 1_000_000
+
+// A whole frequency of up to a terahertz, which leaves room to scale it by a tolerance.
+pub type Hertz = Int where 1 <= it <= 1_000_000_000_000
+
+// A tolerance in parts per million, so 10_000 is one percent.
+pub type Ppm = Int where 0 <= it <= million
+
+pub type Term = Int where 1 <= it <= max_term
+
+// A frequency of `numerator / denominator` hertz. Every Rate that a caller gets is in lowest terms,
+// so `==` compares their values. Inside the package they aren't, since reducing is slow, and
+// `equals` compares them.
+pub type Rate { pub readonly numerator: Term, pub readonly denominator: Term }
+
+pub Rate is Equal
+
+pub Rate is Shown {
+  fn text(self) -> Text {
+    whole = @numerator / @denominator
+    rest = @numerator % @denominator
+    if rest == 0 { return "{whole.with_commas()} Hz" }
+    "{whole.with_commas()} {rest}/{@denominator} Hz"
+  }
+}
+
+pub fn Rate.new(numerator: Term, denominator: Term = 1) -> Rate {
+  Rate { numerator, denominator }.in_lowest_terms()
+}
+
+internal fn Rate.whole(hertz: Term) -> Rate { Rate { numerator: hertz, denominator: 1 } }
+
+internal fn Rate.in_lowest_terms(self) -> Rate {
+  common = @numerator.gcd(@denominator)
+  Rate { numerator: @numerator / common, denominator: @denominator / common }
+}
+
+// Returns `self * factor / divisor`. A Tree refuses any part whose rate could overflow here.
+internal fn Rate.scaled(self, factor: Term, divisor: Term) -> Rate {
+  Rate { numerator: @numerator * factor, denominator: @denominator * divisor }
+}
+
+// The rate in whole hertz, rounded down.
+pub fn Rate.floor(self) -> Int { @numerator / @denominator }
+
+// The rate in whole hertz, rounded up.
+pub fn Rate.ceil(self) -> Int { @numerator.ceil_div(@denominator) }
+
+internal fn Rate.equals(self, other: Rate) -> Bool {
+  i128(@numerator) * other.denominator == i128(other.numerator) * @denominator
+}
+
+pub fn Rate.is_below(self, other: Rate) -> Bool {
+  i128(@numerator) * other.denominator < i128(other.numerator) * @denominator
+}
+
+internal fn Rate.exceeds(self, hertz: Term) -> Bool { Rate.whole(hertz).is_below(self) }
+
+// Whether the rate differs from the target by at most the tolerance.
+pub fn Rate.is_within(self, target: Hertz, tolerance: Ppm) -> Bool {
+  claim never panics
+  claim result == (@gap(target) * million <= target * tolerance * @denominator)
+
+  in_millionths = i128(@numerator) * million
+  lowest = i128(target * (million - tolerance)) * @denominator
+  highest = i128(target * (million + tolerance)) * @denominator
+  lowest <= in_millionths <= highest
+}
+
+// Whether this rate is strictly nearer to the target than the other one is.
+internal fn Rate.is_nearer(self, other: Rate, target: Hertz) -> Bool {
+  claim never panics
+  claim result == (@gap(target) * other.denominator < other.gap(target) * @denominator)
+
+  // Each excess is a distance above the target, times that rate's denominator.
+  mine = i128(@numerator) - i128(target) * @denominator
+  theirs = i128(other.numerator) - i128(target) * other.denominator
+  if mine < 0 and theirs < 0 { return other.is_below(self) }
+
+  // A rate far below the target can overflow its product. The other rate is then at or above the
+  // target, so its product is small.
+  my_distance = mine.abs().checked_mul(other.denominator) else return false
+  their_distance = theirs.abs().checked_mul(@denominator) else return true
+  my_distance < their_distance
+}
+
+// The distance from the target in hertz, times the denominator.
+spec fn Rate.gap(self, target: Int) -> Int {
+  max(@numerator - target * @denominator, target * @denominator - @numerator)
+}
