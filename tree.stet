@@ -1,0 +1,175 @@
+// The description of a chip's clock tree. It says how the parts are wired and what they can be set
+// to, and holds none of their present settings.
+
+import ./rate { Hertz, Term, max_term }
+
+// A part that gives out a clock. It's only meaningful in the Tree that returned it.
+pub type Source = index of Tree.parts
+
+// Something that runs on a clock. It's only meaningful in the Tree that returned it.
+pub type Device = index of Tree.devices
+
+// The address of a register.
+pub type Register = u32
+
+// A number that a clock can be multiplied or divided by.
+pub type Ratio = Int where 1 <= it <= 0xffff_ffff
+
+// The numbers that a multiplier or a divider can be set to. If both ends are the same, it's fixed.
+pub data Ratios { lowest: Ratio, highest: Ratio } where lowest <= highest
+
+// The output frequencies at which a multiplier can lock, including both ends.
+pub data Band { lowest: Hertz, highest: Hertz } where lowest <= highest
+
+internal type Kind = crystal(Hertz) | multiplier(Band) | divider | switch
+
+internal data Part {
+  name: Text,
+  kind: Kind,
+  // Only the crystal has none.
+  register: Register?,
+  // Each input was added before this part, so the list of parts runs from the crystal downward.
+  inputs: List<Source>,
+  // What the register may hold: a factor, a divisor, or a position in `inputs`.
+  min_setting: Int,
+  max_setting: Int,
+  // The largest terms that this part's rate can have, before it's reduced.
+  max_numerator: Term,
+  max_denominator: Term,
+  // Every device that this part feeds under some setting of the switches.
+  devices: List<Device> = [],
+}
+
+internal data DeviceInfo { name: Text, gate: Register, input: Source, limit: Hertz }
+
+pub type Tree {
+  internal readonly parts: List<Part>,
+  internal readonly devices: List<DeviceInfo> = [],
+  names: Set<Text>,
+  registers: Set<Register> = Set(),
+}
+
+pub table Mistake | explanation: Str {
+  name_taken      | "has a name that's already taken"
+  register_taken  | "has a register that's already taken"
+  no_inputs       | "is a switch with no inputs"
+  too_fine        | "could have a rate whose numerator or denominator is over 2^62"
+}
+
+// A part or a device that couldn't be added. The tree is left as it was.
+pub data BadTree { name: Text, mistake: Mistake }
+
+pub BadTree is Shown {
+  fn text(self) -> Text { "{@name} {@mistake.explanation}" }
+}
+
+// Makes a tree that has only its crystal.
+pub fn Tree.new(crystal: Hertz) -> Tree {
+  part = Part {
+    name: "crystal",
+    kind: :crystal(crystal),
+    register: none,
+    inputs: [],
+    min_setting: 0,
+    max_setting: 0,
+    max_numerator: crystal,
+    max_denominator: 1,
+  }
+
+  Tree { names: Set.of([part.name]), parts: [part] }
+}
+
+pub fn Tree.crystal(self) -> Source { Source.at(@parts, 0) }
+
+// Adds a multiplier, such as a PLL, whose register holds its factor. It loses its lock whenever
+// that register is written, or that of a part which feeds it.
+pub fn Tree.add_multiplier(
+  edit self,
+  name: Str,
+  register: Register,
+  input: Source,
+  factors: Ratios,
+  band: Band,
+) -> Source fails BadTree {
+  @add_part(name, :multiplier(band), register, [input], factors.lowest, factors.highest)
+}
+
+// Adds a divider, whose register holds its divisor.
+pub fn Tree.add_divider(
+  edit self,
+  name: Str,
+  register: Register,
+  input: Source,
+  divisors: Ratios,
+) -> Source fails BadTree {
+  @add_part(name, :divider, register, [input], divisors.lowest, divisors.highest)
+}
+
+// Adds a switch, whose register holds the position of the input that it passes on, counting from 0.
+pub fn Tree.add_switch(edit self, name: Str, register: Register, inputs: [Source]) -> Source
+    fails BadTree {
+  if inputs.is_empty() { fail BadTree { name, mistake: :no_inputs } }
+  @add_part(name, :switch, register, inputs, 0, inputs.size - 1)
+}
+
+// Adds a device, which mustn't run above its limit. Its gate holds 1 while it runs, and
+// otherwise 0.
+pub fn Tree.add_device(edit self, name: Str, gate: Register, input: Source, limit: Hertz) -> Device
+    fails BadTree {
+  @reserve(name, gate)
+  @devices.push(DeviceInfo { name, gate, input, limit })
+  device = Device.at(@devices, @devices.size - 1)
+
+  var pending: List<Source> = [input]
+  while pending.pop() is some(source) {
+    edit part = @parts[source]
+    if part.devices.last() == device { continue }
+    part.devices.push(device)
+    pending.extend(part.inputs)
+  }
+
+  device
+}
+
+fn Tree.add_part(
+  edit self,
+  name: Str,
+  kind: Kind,
+  register: Register,
+  inputs: [Source],
+  min_setting: Int,
+  max_setting: Int,
+) -> Source {
+  var numerator: i128 = 1, denominator: i128 = 1
+  for input in inputs {
+    numerator = max(numerator, @parts[input].max_numerator)
+    denominator = max(denominator, @parts[input].max_denominator)
+  }
+
+  if kind is :multiplier(_) { numerator *= max_setting }
+  if kind is :divider { denominator *= max_setting }
+  if max(numerator, denominator) > max_term { fail BadTree { name, mistake: :too_fine } }
+
+  @reserve(name, register)
+  @parts.push(Part {
+    name,
+    kind,
+    register,
+    inputs,
+    min_setting,
+    max_setting,
+    max_numerator: Int(numerator),
+    max_denominator: Int(denominator),
+  })
+
+  Source.at(@parts, @parts.size - 1)
+}
+
+// A shared name would make a refusal ambiguous, and a write to a shared register would change a
+// clock behind the driver's back.
+fn Tree.reserve(edit self, name: Str, register: Register) {
+  if @names.has(name) { fail BadTree { name, mistake: :name_taken } }
+  if @registers.has(register) { fail BadTree { name, mistake: :register_taken } }
+  @names.add(name)
+  @registers.add(register)
+}
