@@ -4,6 +4,9 @@
 pub module
 
 import ./rate
+import ./refusal
+import ./safety
+import ./state { Lock, State }
 import ./tree
 
 pub type Term = rate.Term
@@ -21,3 +24,63 @@ pub type Ratios = tree.Ratios
 pub type Band = tree.Band
 pub type BadTree = tree.BadTree
 pub type Mistake = tree.Mistake
+
+pub type Refusal = refusal.Refusal
+pub type Reason = refusal.Reason
+
+// The chip's clock registers, which the program that imports this package provides.
+pub port Chip {
+  read(register: Register) -> u32
+
+  // The write has to have taken effect by the time this returns.
+  write(register: Register, value: u32)
+
+  // Polls the multiplier that has this register for as long as it may take to lock, and says
+  // whether it did.
+  wait_for_lock(register: Register) -> Bool
+}
+
+// The driver of one chip. It remembers what the registers hold, so nothing else may write them,
+// and it can't be copied.
+pub unique type Clocks { tree: Tree, state: State }
+
+// Takes over a chip as it is, without writing to it. It refuses a chip that already breaks a rule,
+// since no promise could be kept from there.
+pub fn Clocks.attach(take tree: Tree) -> Clocks fails Refusal uses Chip {
+  state = read_state(tree)
+  if safety.first_endangered(tree, state) is some(problem) { fail problem }
+  Clocks { tree, state }
+}
+
+pub fn Clocks.find_device(self, name: Str) -> Device? {
+  Device.at(@tree.devices, try @tree.devices.find_where(info => info.name == name))
+}
+
+// The rate that a device runs at, or would if it were started. It's none if the device's clock
+// comes through a multiplier that isn't locked.
+pub fn Clocks.rate(self, device: Device) -> Rate? {
+  @state.device_rate(@tree, device).map(exact => exact.in_lowest_terms())
+}
+
+pub fn Clocks.is_running(self, device: Device) -> Bool { @state.is_running[device] }
+
+fn read_state(tree: Tree) -> State {
+  var settings = SideTable<Source, Int>.filled(tree.parts, 0)
+  var locks = SideTable<Source, Lock>.filled(tree.parts, :unlocked)
+  for source: Source, part in tree.parts {
+    register = part.register else continue
+    settings[source] = Chip.read(register)
+    if part.kind is :multiplier(_) {
+      // One that's off may hold anything, since it's written before it's used.
+      if not Chip.wait_for_lock(register) { continue }
+      locks[source] = :locked
+    }
+
+    if not part.min_setting <= settings[source] <= part.max_setting {
+      fail Refusal { name: part.name, reason: :bad_setting }
+    }
+  }
+
+  is_running = SideTable<Device, Bool>.filled_by(tree.devices, info => Chip.read(info.gate) != 0)
+  State { settings, locks, is_running }
+}

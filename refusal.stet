@@ -1,0 +1,14 @@
+// Why a request wasn't met.
+
+pub table Reason | explanation: Str {
+  too_fast       | "would be clocked above its limit"
+  no_source      | "would be left without a working source"
+  bad_setting    | "has a register that holds a value outside its range"
+}
+
+// The name is that of the device that prevented the request, or else of the part that's at fault.
+pub data Refusal { name: Text, reason: Reason }
+
+pub Refusal is Shown {
+  fn text(self) -> Text { "{@name} {@reason.explanation}" }
+}
