@@ -42,7 +42,10 @@ pub port Chip {
 
 // The driver of one chip. It remembers what the registers hold, so nothing else may write them,
 // and it can't be copied.
-pub unique type Clocks { tree: Tree, state: State }
+pub unique type Clocks { tree: Tree, state: State, pins: List<Pin> = [] }
+
+// A driver goes by any name that it likes, as long as no other driver uses it.
+data Pin { driver: Text, device: Device }
 
 // Takes over a chip as it is, without writing to it. It refuses a chip that already breaks a rule,
 // since no promise could be kept from there.
@@ -63,6 +66,44 @@ pub fn Clocks.rate(self, device: Device) -> Rate? {
 }
 
 pub fn Clocks.is_running(self, device: Device) -> Bool { @state.is_running[device] }
+
+// Opens a device's gate, if its clock is working and within its limit.
+pub fn Clocks.start(edit self, device: Device) fails Refusal uses Chip {
+  info = @tree.devices[device]
+  if safety.running_harm(@state.device_rate(@tree, device), info.limit) is some(reason) {
+    fail @refusal(device, reason)
+  }
+
+  Chip.write(info.gate, 1)
+  @state.is_running[device] = true
+}
+
+// Closes a device's gate, unless another driver has pinned its rate.
+pub fn Clocks.stop(edit self, driver: Str, device: Device) fails Refusal uses Chip {
+  if @pins.any(pin => pin.device == device and pin.driver != driver) {
+    fail @refusal(device, :pinned)
+  }
+
+  Chip.write(@tree.devices[device].gate, 0)
+  @state.is_running[device] = false
+}
+
+// Holds a device at its present rate, which it returns, until this driver unpins it. Several
+// drivers may pin one device, and pinning it twice is the same as pinning it once.
+pub fn Clocks.pin(edit self, driver: Str, device: Device) -> Rate fails Refusal {
+  present = @rate(device) else fail @refusal(device, :no_source)
+  @pins.push_unique(Pin { driver, device })
+  present
+}
+
+// Drops this driver's pin on a device, if it has one.
+pub fn Clocks.unpin(edit self, driver: Str, device: Device) {
+  @pins.retain(pin => pin.driver != driver or pin.device != device)
+}
+
+fn Clocks.refusal(self, device: Device, reason: Reason) -> Refusal {
+  Refusal { name: @tree.devices[device].name, reason }
+}
 
 fn read_state(tree: Tree) -> State {
   var settings = SideTable<Source, Int>.filled(tree.parts, 0)

@@ -2,6 +2,7 @@
 
 pub table Reason | explanation: Str {
   too_fast       | "would be clocked above its limit"
+  pinned         | "has a pinned rate"
   no_source      | "would be left without a working source"
   bad_setting    | "has a register that holds a value outside its range"
 }

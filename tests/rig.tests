@@ -1,0 +1,37 @@
+// A driver that's attached to a simulated chip, so that tests can go by the devices' names.
+
+import clocktree { Chip, Clocks, Device, Rate }
+import ./board { Board }
+
+pub type Rig { pub board: Board, pub clocks: Clocks }
+
+pub fn Rig.new(take board: Board) -> Rig {
+  clocks = board.attach()
+  Rig { board, clocks }
+}
+
+pub fn Rig.device(self, name: Str) -> Device {
+  @clocks.find_device(name) else panic("no device is named {name}")
+}
+
+pub fn Rig.start(edit self, name: Str) {
+  device = @device(name)
+  with Chip = edit @board { @clocks.start(device) }
+}
+
+pub fn Rig.stop(edit self, name: Str, driver: Str = "asker") {
+  device = @device(name)
+  with Chip = edit @board { @clocks.stop(driver, device) }
+}
+
+// Pins a rate for a driver other than the one that asks, and has the board watch it.
+pub fn Rig.pin(edit self, name: Str) {
+  held = @clocks.pin("holder", @device(name))
+  expect held == @board.rate(name)
+  @board.pinned.push_unique(name)
+}
+
+pub fn Rig.unpin(edit self, name: Str) {
+  @clocks.unpin("holder", @device(name))
+  @board.pinned.retain(other => other != name)
+}
