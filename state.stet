@@ -14,6 +14,9 @@ internal data State {
   is_running: SideTable<Device, Bool>,
 }
 
+// A value for one part's register.
+internal data Write { source: Source, setting: Int }
+
 // The part that this one takes its clock from at present, or none for the crystal.
 internal fn State.input(self, tree: Tree, source: Source) -> Source? {
   part = tree.parts[source]
@@ -22,6 +25,13 @@ internal fn State.input(self, tree: Tree, source: Source) -> Source? {
     :switch => part.inputs[@settings[source]]
     :multiplier(_) | :divider => part.inputs[0]
   }
+}
+
+// Whether a part's clock comes through `upstream` at present. A part feeds itself.
+internal fn State.feeds(self, tree: Tree, upstream: Source, source: Source) -> Bool {
+  var at = source
+  while at > upstream { at = @input(tree, at) else return false }
+  at == upstream
 }
 
 // The rate of a part's output, or none if it comes through a multiplier that isn't locked.
