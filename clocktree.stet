@@ -3,10 +3,13 @@
 
 pub module
 
+import ./plan { Draft }
 import ./rate
 import ./refusal
+import ./request { Request }
 import ./safety
-import ./state { Lock, State }
+import ./search
+import ./state { Lock, State, Write }
 import ./tree
 
 pub type Term = rate.Term
@@ -66,6 +69,66 @@ pub fn Clocks.rate(self, device: Device) -> Rate? {
 }
 
 pub fn Clocks.is_running(self, device: Device) -> Bool { @state.is_running[device] }
+
+// Retunes the chip so that a device gets a rate within `tolerance` of `target`, and returns that
+// rate. If the driver has pinned this device itself, its pin moves to the new rate.
+//
+// A refusal leaves the chip untouched, unless its reason is :no_lock. Then the writes have stopped
+// at that multiplier.
+pub fn Clocks.set_rate(
+  edit self,
+  driver: Str,
+  device: Device,
+  target: Hertz,
+  tolerance: Ppm,
+) -> Rate fails Refusal uses Chip {
+  request = Request { device, target, tolerance, is_pinned: @pins_against(driver, device) }
+  for write in @writes_for(request) { @carry_out(write, request) }
+  @rate(device) else panic("a plan leaves its device on a working clock")
+}
+
+fn Clocks.writes_for(self, request: Request) -> List<Write> fails Refusal {
+  choice =
+    search.best_choice(@tree, @state, request) else fail @refusal(request.device, :out_of_reach)
+
+  var draft = Draft(@tree, @state, request)
+  for write in choice.settings {
+    if draft.settle(write) is some(obstacle) { fail @refusal(obstacle.device, obstacle.reason) }
+  }
+
+  draft.writes
+}
+
+// Every pin holds against a request, except the driver's own on the device that it's retuning.
+fn Clocks.pins_against(self, driver: Str, device: Device) -> SideTable<Device, Bool> {
+  var is_pinned = SideTable<Device, Bool>.filled(@tree.devices, false)
+  for pin in @pins {
+    if pin.device != device or pin.driver != driver { is_pinned[pin.device] = true }
+  }
+
+  is_pinned
+}
+
+// The only place where a part's register is written. It checks the write against the rules itself,
+// so that a mistake in a plan can't reach the chip.
+fn Clocks.carry_out(edit self, write: Write, request: Request) fails Refusal {
+  var next = copy @state
+  next.apply(@tree, write)
+  if safety.first_endangered(@tree, next) is not none { panic("a planned write isn't safe") }
+  if not safety.keeps_pins(@tree, @state, next, request.is_pinned) {
+    panic("a planned write changes a pinned rate")
+  }
+
+  part = @tree.parts[write.source]
+  register = part.register else panic("a plan never writes to the crystal")
+  Chip.write(register, u32(write.setting))
+  @state = next
+  if part.kind is not :multiplier(_) { return }
+
+  has_locked = Chip.wait_for_lock(register)
+  @state.locks[write.source] = if has_locked { :locked } else { :failed }
+  if not has_locked { fail Refusal { name: part.name, reason: :no_lock } }
+}
 
 // Opens a device's gate, if its clock is working and within its limit.
 pub fn Clocks.start(edit self, device: Device) fails Refusal uses Chip {

@@ -4,6 +4,8 @@ pub table Reason | explanation: Str {
   too_fast       | "would be clocked above its limit"
   pinned         | "has a pinned rate"
   no_source      | "would be left without a working source"
+  out_of_reach   | "has no settings that give a rate within the tolerance"
+  no_lock        | "failed to lock"
   bad_setting    | "has a register that holds a value outside its range"
 }
 

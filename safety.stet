@@ -22,3 +22,25 @@ internal fn first_endangered(tree: Tree, state: State) -> Refusal? {
 
   none
 }
+
+// Whether two clocks are both working, at exactly the same rate.
+internal fn is_same(before: Rate?, after: Rate?) -> Bool {
+  before is some(was) and after is some(now) and was.equals(now)
+}
+
+// Whether going from one state to the other leaves every pinned rate as it was.
+internal fn keeps_pins(
+  tree: Tree,
+  before: State,
+  after: State,
+  is_pinned: SideTable<Device, Bool>,
+) -> Bool {
+  for device: Device, _ in tree.devices {
+    if not is_pinned[device] { continue }
+    if not is_same(before.device_rate(tree, device), after.device_rate(tree, device)) {
+      return false
+    }
+  }
+
+  true
+}

@@ -54,3 +54,43 @@ internal fn State.rate(self, tree: Tree, source: Source) -> Rate? {
 internal fn State.device_rate(self, tree: Tree, device: Device) -> Rate? {
   @rate(tree, tree.devices[device].input)
 }
+
+// What `rate` would return just after a write, without making it.
+internal fn State.rate_after(self, tree: Tree, write: Write, source: Source) -> Rate? {
+  var factor = 1, divisor = 1, at = source, has_passed_multiplier = false
+  loop {
+    part = tree.parts[at]
+    if part.kind is :multiplier(_) {
+      if @locks[at] != :locked { return none }
+      has_passed_multiplier = true
+    }
+
+    if at == write.source and has_passed_multiplier { return none }
+    setting = if at == write.source { write.setting } else { @settings[at] }
+    match part.kind {
+      :crystal(hertz) => return Rate.whole(hertz).scaled(factor, divisor)
+      :multiplier(_) => factor *= setting
+      :divider => divisor *= setting
+      :switch => {}
+    }
+
+    at = part.inputs[if part.kind is :switch { setting } else { 0 }]
+  }
+}
+
+// Whether a part already has this setting, and is locked if it's a multiplier.
+internal fn State.has(self, tree: Tree, write: Write) -> Bool {
+  is_multiplier = tree.parts[write.source].kind is :multiplier(_)
+  @settings[write.source] == write.setting
+    and (not is_multiplier or @locks[write.source] == :locked)
+}
+
+// Makes a write, which costs each multiplier that the part feeds its lock.
+internal fn State.apply(edit self, tree: Tree, write: Write) {
+  @settings[write.source] = write.setting
+  for source: Source, _ in tree.parts {
+    if @locks[source] == :locked and @feeds(tree, write.source, source) {
+      @locks[source] = :unlocked
+    }
+  }
+}

@@ -1,7 +1,7 @@
 // The description of a chip's clock tree. It says how the parts are wired and what they can be set
 // to, and holds none of their present settings.
 
-import ./rate { Hertz, Term, max_term }
+import ./rate { Hertz, Rate, Term, max_term }
 
 // A part that gives out a clock. It's only meaningful in the Tree that returned it.
 pub type Source = index of Tree.parts
@@ -21,7 +21,20 @@ pub data Ratios { lowest: Ratio, highest: Ratio } where lowest <= highest
 // The output frequencies at which a multiplier can lock, including both ends.
 pub data Band { lowest: Hertz, highest: Hertz } where lowest <= highest
 
+internal fn Band.has(self, rate: Rate) -> Bool {
+  not rate.is_below(Rate.whole(@lowest)) and not rate.exceeds(@highest)
+}
+
 internal type Kind = crystal(Hertz) | multiplier(Band) | divider | switch
+
+// The rate that a working part gives out, for an input and a setting.
+internal fn Kind.output(self, input: Rate, setting: Int) -> Rate {
+  match self {
+    :multiplier(_) => input.scaled(setting, 1)
+    :divider => input.scaled(1, setting)
+    :crystal(_) | :switch => input
+  }
+}
 
 internal data Part {
   name: Text,
@@ -80,6 +93,8 @@ pub fn Tree.new(crystal: Hertz) -> Tree {
 }
 
 pub fn Tree.crystal(self) -> Source { Source.at(@parts, 0) }
+
+internal fn Tree.crystal_hertz(self) -> Hertz { @parts[0].max_numerator }
 
 // Adds a multiplier, such as a PLL, whose register holds its factor. It loses its lock whenever
 // that register is written, or that of a part which feeds it.

@@ -14,6 +14,21 @@ pub fn Rig.device(self, name: Str) -> Device {
   @clocks.find_device(name) else panic("no device is named {name}")
 }
 
+// Makes a request, and checks its answer against the board, whose `writes` are then this request's.
+pub fn Rig.set_rate(
+  edit self,
+  name: Str,
+  target: Int,
+  tolerance: Int = 0,
+  driver: Str = "asker",
+) -> Rate {
+  device = @device(name)
+  @board.writes.clear()
+  achieved = with Chip = edit @board { @clocks.set_rate(driver, device, target, tolerance) }
+  expect achieved == @board.rate(name)
+  achieved
+}
+
 pub fn Rig.start(edit self, name: Str) {
   device = @device(name)
   with Chip = edit @board { @clocks.start(device) }

@@ -1,0 +1,79 @@
+import clocktree { Rate, Refusal }
+import ./board { Board, mhz }
+import ./rig { Rig }
+
+// A stopped codec that has a multiplier to itself, and can also take the crystal.
+fn lone_codec() -> Rig {
+  var board = Board(24 * mhz)
+  board.divider("pre", "crystal", (1, 25), set_to: 1)
+  board.multiplier("pll", "pre", (16, 400), (300 * mhz, 800 * mhz), set_to: 25)
+  board.switch("switch", ["crystal", "pll"], set_to: 0)
+  board.divider("post", "switch", (1, 64), set_to: 2)
+  board.device("codec", "post", 800 * mhz, is_running: false)
+  Rig(board)
+}
+
+test "an exact rate is found through every kind of part" {
+  var rig = lone_codec()
+  expect rig.set_rate("codec", 12_288_000) == Rate(12_288_000)
+  expect rig.board.writes == ["pre=5", "pll=64", "switch=1", "post=25"]
+}
+
+test "the nearest rate is returned as an exact fraction" {
+  var board = Board(100 * mhz)
+  board.divider("divider", "crystal", (1, 8), set_to: 1)
+  board.device("uart", "divider", 100 * mhz)
+  var rig = Rig(board)
+  expect rig.set_rate("uart", 30 * mhz, tolerance: 500_000) == Rate(100 * mhz, 3)
+  expect rig.set_rate("uart", 29 * mhz, tolerance: 500_000) == Rate(25 * mhz)
+}
+
+test "a multiplier is kept inside its band" {
+  var rig = lone_codec()
+  expect rig.set_rate("codec", 792 * mhz) == Rate(792 * mhz)
+  expect rig.set_rate("codec", 816 * mhz) fails Refusal { name: "codec", reason: :out_of_reach }
+  expect rig.board.writes == []
+}
+
+test "a device that's straight on the crystal has just that rate" {
+  var board = Board(32_768)
+  board.device("watch", "crystal", 32_768)
+  var rig = Rig(board)
+  expect rig.set_rate("watch", 32_769, tolerance: 31) == Rate(32_768)
+  expect rig.set_rate("watch", 32_769, tolerance: 30) fails Refusal { reason: :out_of_reach, .. }
+}
+
+// Two running devices that share a divider.
+fn shared_bus() -> Rig {
+  var board = Board(120 * mhz)
+  board.divider("bus", "crystal", (1, 8), set_to: 4)
+  board.device("dma", "bus", 120 * mhz)
+  board.device("flash", "bus", 40 * mhz)
+  Rig(board)
+}
+
+test "the device that would be too fast is named" {
+  var rig = shared_bus()
+  expect rig.set_rate("dma", 60 * mhz) fails Refusal { name: "flash", reason: :too_fast }
+  expect rig.board.writes == []
+  rig.stop("flash")
+  expect rig.set_rate("dma", 60 * mhz) == Rate(60 * mhz)
+}
+
+test "the device that's pinned is named, even if it's stopped" {
+  var rig = shared_bus()
+  rig.stop("flash")
+  rig.pin("flash")
+  expect rig.set_rate("dma", 20 * mhz) fails Refusal { name: "flash", reason: :pinned }
+  expect rig.set_rate("dma", 30 * mhz) == Rate(30 * mhz)
+  rig.unpin("flash")
+  expect rig.set_rate("dma", 20 * mhz) == Rate(20 * mhz)
+}
+
+test "a driver's own pin only gives way when it retunes that very device" {
+  var rig = shared_bus()
+  _ = rig.clocks.pin("disk", rig.device("flash"))
+  expect rig.set_rate("dma", 20 * mhz, driver: "disk") fails Refusal { reason: :pinned, .. }
+  expect rig.set_rate("flash", 20 * mhz, driver: "disk") == Rate(20 * mhz)
+  expect rig.set_rate("flash", 30 * mhz) fails Refusal { name: "flash", reason: :pinned }
+}
