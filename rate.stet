@@ -52,6 +52,19 @@ pub fn Rate.floor(self) -> Int { @numerator / @denominator }
 // The rate in whole hertz, rounded up.
 pub fn Rate.ceil(self) -> Int { @numerator.ceil_div(@denominator) }
 
+// This rate came through a divider that's set to `divisor`. Returns the least divisor that would
+// bring it down to the limit, or `most` if that's less.
+internal fn Rate.divisor_to_reach(self, limit: Term, divisor: Term, most: Term) -> Int {
+  undivided = i128(@numerator) * divisor
+  step = i128(@denominator) * limit
+  Int(min((undivided + step - 1) / step, most))
+}
+
+// What this rate becomes if a divider that it came through is changed.
+internal fn Rate.redivided(self, from: Term, to: Term) -> Rate {
+  Rate { ..self, denominator: @denominator / from * to }
+}
+
 internal fn Rate.equals(self, other: Rate) -> Bool {
   i128(@numerator) * other.denominator == i128(other.numerator) * @denominator
 }

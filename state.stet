@@ -19,12 +19,7 @@ internal data Write { source: Source, setting: Int }
 
 // The part that this one takes its clock from at present, or none for the crystal.
 internal fn State.input(self, tree: Tree, source: Source) -> Source? {
-  part = tree.parts[source]
-  match part.kind {
-    :crystal(_) => none
-    :switch => part.inputs[@settings[source]]
-    :multiplier(_) | :divider => part.inputs[0]
-  }
+  tree.parts[source].input(@settings[source])
 }
 
 // Whether a part's clock comes through `upstream` at present. A part feeds itself.
@@ -74,7 +69,7 @@ internal fn State.rate_after(self, tree: Tree, write: Write, source: Source) -> 
       :switch => {}
     }
 
-    at = part.inputs[if part.kind is :switch { setting } else { 0 }]
+    at = part.input(setting) else panic("only the crystal has no input")
   }
 }
 

@@ -53,6 +53,15 @@ internal data Part {
   devices: List<Device> = [],
 }
 
+// The part that this one takes its clock from under a setting, or none for the crystal.
+internal fn Part.input(self, setting: Int) -> Source? {
+  match @kind {
+    :crystal(_) => none
+    :switch => @inputs[setting]
+    :multiplier(_) | :divider => @inputs[0]
+  }
+}
+
 internal data DeviceInfo { name: Text, gate: Register, input: Source, limit: Hertz }
 
 pub type Tree {

@@ -1,0 +1,55 @@
+// The order of the writes, where no multiplier has to lock.
+
+import clocktree { Rate, Refusal }
+import ./board { Board, mhz }
+import ./rig { Rig }
+
+// A bus at 30 MHz, and a flash that's two dividers further down.
+fn flash_behind_dividers(flash_limit: Int) -> Board {
+  var board = Board(120 * mhz)
+  board.divider("bus", "crystal", (1, 8), set_to: 4)
+  board.device("dma", "bus", 120 * mhz)
+  board.divider("bridge", "bus", (1, 2), set_to: 1)
+  board.divider("serial", "bridge", (1, 3), set_to: 2)
+  board.device("flash", "serial", flash_limit)
+  board
+}
+
+test "a neighbor's divider is raised before the clock that it shares" {
+  var rig = Rig(flash_behind_dividers(40 * mhz))
+  expect rig.set_rate("dma", 120 * mhz) == Rate(120 * mhz)
+  expect rig.board.writes == ["serial=3", "bus=1"]
+}
+
+test "if its own divider isn't enough, the next one up is raised too" {
+  var rig = Rig(flash_behind_dividers(20 * mhz))
+  _ = rig.set_rate("dma", 120 * mhz)
+  expect rig.board.writes == ["serial=3", "bridge=2", "bus=1"]
+}
+
+test "if they aren't enough together, nothing is written" {
+  var rig = Rig(flash_behind_dividers(20 * mhz - 1))
+  expect rig.set_rate("dma", 120 * mhz) fails Refusal { name: "flash", reason: :too_fast }
+  expect rig.board.writes == []
+}
+
+test "a pinned rate isn't interrupted, even if it could be made up afterward" {
+  var rig = Rig(flash_behind_dividers(40 * mhz))
+  rig.pin("flash")
+  expect rig.set_rate("dma", 60 * mhz) fails Refusal { name: "flash", reason: :pinned }
+}
+
+test "a device is slowed before it's switched to a faster source" {
+  var board = Board(10 * mhz)
+  board.multiplier("pll", "crystal", (21, 21), (mhz, 1000 * mhz), set_to: 21)
+  board.switch("switch", ["crystal", "pll"], set_to: 0)
+  board.divider("divider", "switch", (1, 8), set_to: 1)
+  board.device("card", "divider", 50 * mhz)
+  var rig = Rig(board)
+  _ = rig.set_rate("card", 42 * mhz)
+  expect rig.board.writes == ["divider=5", "switch=1"]
+
+  // On the way back, the divider is lowered last.
+  _ = rig.set_rate("card", 10 * mhz)
+  expect rig.board.writes == ["switch=0", "divider=1"]
+}
