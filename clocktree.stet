@@ -74,7 +74,7 @@ pub fn Clocks.is_running(self, device: Device) -> Bool { @state.is_running[devic
 // rate. If the driver has pinned this device itself, its pin moves to the new rate.
 //
 // A refusal leaves the chip untouched, unless its reason is :no_lock. Then the writes have stopped
-// at that multiplier.
+// at that multiplier, and the branches that were parked stay on their spare sources.
 pub fn Clocks.set_rate(
   edit self,
   driver: Str,
@@ -103,7 +103,11 @@ fn Clocks.writes_for(self, request: Request) -> List<Write> fails Refusal {
 fn Clocks.pins_against(self, driver: Str, device: Device) -> SideTable<Device, Bool> {
   var is_pinned = SideTable<Device, Bool>.filled(@tree.devices, false)
   for pin in @pins {
-    if pin.device != device or pin.driver != driver { is_pinned[pin.device] = true }
+    if pin.device == device and pin.driver == driver { continue }
+
+    // A stopped device can lose its clock to its own driver's request, if the lock then fails. That
+    // leaves no rate to hold.
+    is_pinned[pin.device] = @state.device_rate(@tree, pin.device) is not none
   }
 
   is_pinned

@@ -36,11 +36,47 @@ internal fn Draft.settle(edit self, write: Write) -> Obstacle? {
 // draft is of no further use.
 fn Draft.change(edit self, write: Write) -> Obstacle? {
   for device in @tree.parts[write.source].devices {
-    if @slow_down(write, device) is some(reason) { return Obstacle { device, reason } }
+    reason = @slow_down(write, device) else continue
+    if not @park(write, device) { return Obstacle { device, reason } }
   }
 
+  // Parking one device may have moved another back in harm's way.
+  if @obstacle(write) is some(obstacle) { return obstacle }
   @record(write)
   none
+}
+
+// Moves a device out of a write's way by a switch between the two, and says whether it could. It
+// uses the switch that's nearest the device, so that as few others as possible are moved with it.
+fn Draft.park(edit self, write: Write, device: Device) -> Bool {
+  var source = @tree.devices[device].input
+  while source != write.source {
+    if @tree.parts[source].kind is :switch and @parked_by(source, write, device) is some(parked) {
+      @state = parked.state
+      @writes = parked.writes
+      return true
+    }
+
+    source = @state.input(@tree, source) else panic("a write only harms the devices that it feeds")
+  }
+
+  false
+}
+
+// The draft with a switch moved to a spare input, so that the write will be safe for the device. It
+// picks the spare that takes the fewest writes.
+fn Draft.parked_by(self, switch: Source, write: Write, device: Device) -> Draft? {
+  var best: Draft? = none
+  for setting in 0..@tree.parts[switch].inputs.size {
+    if setting == @state.settings[switch] { continue }
+    var trial = copy self
+    if trial.change(Write { source: switch, setting }) is not none { continue }
+    if trial.slow_down(write, device) is not none { continue }
+    if best is some(other) and other.writes.size <= trial.writes.size { continue }
+    best = trial
+  }
+
+  best
 }
 
 // If a write would make a device too fast, raises the dividers that it will then be behind, nearest
