@@ -87,13 +87,19 @@ pub fn Clocks.set_rate(
   @rate(device) else panic("a plan leaves its device on a working clock")
 }
 
+// The best settings are usually safe, and it's much quicker to plan for those alone than for each
+// candidate. If they aren't, and no others are either, the device in their way is the one to name.
 fn Clocks.writes_for(self, request: Request) -> List<Write> fails Refusal {
-  choice =
-    search.best_choice(@tree, @state, request) else fail @refusal(request.device, :out_of_reach)
+  favorite = search.best_choice(@tree, @state, request, :any_settings)
+    else fail @refusal(request.device, :out_of_reach)
 
   var draft = Draft(@tree, @state, request)
-  for write in choice.settings {
-    if draft.settle(write) is some(obstacle) { fail @refusal(obstacle.device, obstacle.reason) }
+  if draft.settle_route(favorite.settings) is some(obstacle) {
+    fallback = search.best_choice(@tree, @state, request, :safe_settings)
+      else fail @refusal(obstacle.device, obstacle.reason)
+
+    draft = Draft(@tree, @state, request)
+    if draft.settle_route(fallback.settings) is not none { panic("the search planned this once") }
   }
 
   draft.writes

@@ -25,15 +25,22 @@ internal fn Draft.new(tree: Tree, state: State, request: Request) -> Draft {
   Draft { tree, request, state, is_settled: SideTable.filled(tree.parts, false) }
 }
 
-// Gives a part its final setting. The parts of a route have to be settled from the crystal down.
-internal fn Draft.settle(edit self, write: Write) -> Obstacle? {
-  @is_settled[write.source] = true
-  if @state.has(@tree, write) { return none }
-  @change(write)
+// Gives each part of a route its setting, from the crystal down. If there's an obstacle, the draft
+// is of no further use.
+internal fn Draft.settle_route(edit self, settings: [Write]) -> Obstacle? {
+  for write in settings {
+    @is_settled[write.source] = true
+    if @state.has(@tree, write) { continue }
+    if @change(write) is some(obstacle) { return obstacle }
+  }
+
+  // A stopped device takes no harm from a rate above its limit, but could never be started on it.
+  device = @request.device
+  rate = @state.device_rate(@tree, device)
+  Obstacle { device, reason: try safety.running_harm(rate, @tree.devices[device].limit) }
 }
 
-// Adds a write, after whatever writes it takes to make that one safe. If there's an obstacle, the
-// draft is of no further use.
+// Adds a write, after whatever writes it takes to make that one safe.
 fn Draft.change(edit self, write: Write) -> Obstacle? {
   for device in @tree.parts[write.source].devices {
     reason = @slow_down(write, device) else continue

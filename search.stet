@@ -1,53 +1,122 @@
-// Finds the settings that come nearest to a requested rate.
+// Finds the best settings for a requested rate.
 
+import ./plan { Draft }
 import ./rate { Rate }
 import ./request { Request }
 import ./route { Stage }
 import ./state { State, Write }
-import ./tree { Tree }
+import ./tree { Device, Source, Tree }
 
 // A setting for each part on one route, from the crystal down, and the rate that they give.
-internal data Choice { settings: List<Write>, rate: Rate }
+internal data Choice { settings: List<Write>, rate: Rate, cost: Cost }
 
-// Returns none if no settings give a rate within the tolerance.
-internal fn best_choice(tree: Tree, state: State, request: Request) -> Choice? {
-  var search = Search { tree, state, request }
+// What a choice puts the chip through. Each count only grows on the way down a route.
+data Cost {
+  // The multipliers on the route whose last attempt to lock failed.
+  retries: Int,
+  // The other running devices that are fed by a part that has to be written.
+  neighbors: Int = 0,
+  relocks: Int = 0,
+}
+
+// Which settings a search may choose: all that give the rate, or only those that it can find a safe
+// order of writes for.
+internal type Scope = any_settings | safe_settings
+
+// Returns none if no settings in the scope give a rate within the tolerance.
+internal fn best_choice(tree: Tree, state: State, request: Request, scope: Scope) -> Choice? {
+  neighbors = count_neighbors(tree, state, request.device)
+  var search = Search { tree, state, request, scope, neighbors }
   route.each_route(tree, state, request.device, stages => search.explore(stages))
   search.best
+}
+
+// For each part, how many running devices it feeds, apart from the given one.
+fn count_neighbors(tree: Tree, state: State, device: Device) -> SideTable<Source, Int> {
+  var counts = SideTable<Source, Int>.filled(tree.parts, 0)
+  for other: Device, info in tree.devices {
+    if other == device or not state.is_running[other] { continue }
+    var next: Source? = info.input
+    while next is some(source) {
+      counts[source] += 1
+      next = state.input(tree, source)
+    }
+  }
+
+  counts
 }
 
 type Search {
   tree: read Tree,
   state: read State,
   request: read Request,
+  scope: Scope,
+  neighbors: SideTable<Source, Int>,
   // The route that's being explored, and the settings that are being tried on it.
   stages: List<Stage> = [],
   settings: List<Write> = [],
+  // Whether those settings write to each stage, or to one that feeds it at present.
+  is_disturbed: List<Bool> = [],
   best: Choice? = none,
 }
 
 fn Search.explore(edit self, take stages: List<Stage>) {
+  retries = stages.count(stage => @state.locks[stage.source] == :failed)
   @settings = stages.map(stage => Write { source: stage.source, setting: stage.min_setting })
+  @is_disturbed = List.filled(stages.size, false)
   @stages = stages
-  @descend(0, Rate.whole(@tree.crystal_hertz()))
+  @descend(0, Rate.whole(@tree.crystal_hertz()), Cost { retries })
 }
 
 // Tries the settings of the stages from `position` on, given the rate that goes into that stage.
-fn Search.descend(edit self, position: Int, input: Rate) {
-  if position == @stages.size { return @consider(input) }
+fn Search.descend(edit self, position: Int, input: Rate, cost: Cost) {
+  if position == @stages.size { return @consider(input, cost) }
 
   stage = @stages[position]
   kind = @tree.parts[stage.source].kind
+  is_under_write = stage.fed_by is some(feeder) and @is_disturbed[feeder]
   for setting in stage.min_setting..=stage.max_setting {
     output = kind.output(input, setting)
     if kind is :multiplier(band) and not band.has(output) { continue }
-    @settings[position].setting = setting
-    @descend(position + 1, output)
+    write = Write { source: stage.source, setting }
+    is_disturbed = is_under_write or not @state.has(@tree, write)
+    @settings[position] = write
+    @is_disturbed[position] = is_disturbed
+    @descend(
+      position + 1,
+      output,
+      if is_disturbed { @cost_with(stage, cost, is_under_write) } else { cost },
+    )
   }
 }
 
-fn Search.consider(edit self, rate: Rate) {
-  if not rate.is_within(@request.target, @request.tolerance) { return }
-  if @best is some(best) and not rate.is_nearer(best.rate, @request.target) { return }
-  @best = Choice { settings: @settings, rate }
+// The cost once a stage is disturbed too. The neighbors that it feeds have been counted already if
+// it's under an earlier write.
+fn Search.cost_with(self, stage: Stage, cost: Cost, is_under_write: Bool) -> Cost {
+  Cost {
+    ..cost,
+    neighbors: cost.neighbors + if is_under_write { 0 } else { @neighbors[stage.source] },
+    relocks: cost.relocks + Int(@tree.parts[stage.source].kind is :multiplier(_)),
+  }
+}
+
+fn Search.consider(edit self, rate: Rate, cost: Cost) {
+  if not @would_improve(rate, cost) { return }
+  if @scope == :safe_settings {
+    var draft = Draft(@tree, @state, @request)
+    if draft.settle_route(@settings) is not none { return }
+  }
+
+  @best = Choice { settings: @settings, rate, cost }
+}
+
+// The ranking of choices. Any rate within the tolerance will do for the driver that asked, so
+// sparing the others comes before nearness.
+fn Search.would_improve(self, rate: Rate, cost: Cost) -> Bool {
+  if not rate.is_within(@request.target, @request.tolerance) { return false }
+  best = @best else return true
+  if cost.retries != best.cost.retries { return cost.retries < best.cost.retries }
+  if cost.neighbors != best.cost.neighbors { return cost.neighbors < best.cost.neighbors }
+  if cost.relocks < best.cost.relocks { return not best.rate.is_nearer(rate, @request.target) }
+  rate.is_nearer(best.rate, @request.target)
 }
