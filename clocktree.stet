@@ -102,6 +102,7 @@ fn Clocks.writes_for(self, request: Request) -> List<Write> fails Refusal {
     if draft.settle_route(fallback.settings) is not none { panic("the search planned this once") }
   }
 
+  draft.restore(@state)
   draft.writes
 }
 

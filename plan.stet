@@ -1,11 +1,12 @@
 // Orders the register writes that take the chip to a route's new settings. Nothing here touches the
 // chip: each write is tried on a draft of its state.
 
+import ./rate { Rate }
 import ./refusal { Reason }
 import ./request { Request }
 import ./safety
 import ./state { State, Write }
-import ./tree { Device, Source, Tree }
+import ./tree { Band, Device, Source, Tree }
 
 // A device that a write would harm, whatever was done for it first.
 internal data Obstacle { device: Device, reason: Reason }
@@ -59,8 +60,7 @@ fn Draft.park(edit self, write: Write, device: Device) -> Bool {
   var source = @tree.devices[device].input
   while source != write.source {
     if @tree.parts[source].kind is :switch and @parked_by(source, write, device) is some(parked) {
-      @state = parked.state
-      @writes = parked.writes
+      (@state, @writes) = (parked.state, parked.writes)
       return true
     }
 
@@ -144,4 +144,52 @@ fn Draft.harm(self, write: Write, device: Device) -> Reason? {
   }
 
   if @state.is_running[device] { safety.running_harm(next, info.limit) } else { none }
+}
+
+// Once the route is settled, brings the other parts back toward the rates that they had at the
+// start, as far as that's safe. That's what ends the parking of a neighbor.
+internal fn Draft.restore(edit self, start: State) {
+  if @writes.is_empty() { return }
+  for source: Source, part in @tree.parts {
+    if @is_settled[source] { continue }
+    wanted = start.rate(@tree, source) else continue
+    if safety.is_same(wanted, @state.rate(@tree, source)) { continue }
+    match part.kind {
+      :crystal(_) => panic("the crystal's rate never changes")
+      :multiplier(band) => @restore_multiplier(source, band, wanted)
+      :divider => @restore_divider(source, wanted)
+      :switch => @restore_switch(Write { source, setting: start.settings[source] })
+    }
+  }
+}
+
+// The multiplier has lost its lock, so no device that's running or pinned depends on it.
+fn Draft.restore_multiplier(edit self, source: Source, band: Band, wanted: Rate) {
+  part = @tree.parts[source]
+  input = @state.rate(@tree, part.inputs[0]) else return
+  (least, greatest) = part.lockable_factors(band, input) else return
+  @record(Write { source, setting: Int(wanted.ratio_to(input, :half_even).clamp(least, greatest)) })
+}
+
+fn Draft.restore_divider(edit self, source: Source, wanted: Rate) {
+  part = @tree.parts[source]
+  input = @state.rate(@tree, part.inputs[0]) else return
+  present = @state.settings[source]
+  var setting = Int(input.ratio_to(wanted, :half_even).clamp(part.min_setting, part.max_setting))
+  if setting < present {
+    // The present divisor is safe, so this finds the least one that is.
+    ideal = setting
+    setting += (present - ideal).partition_point(step => {
+      @obstacle(Write { source, setting: ideal + step }) is not none
+    })
+  }
+
+  write = Write { source, setting }
+  if setting != present and @obstacle(write) is none { @record(write) }
+}
+
+fn Draft.restore_switch(edit self, write: Write) {
+  if @state.has(@tree, write) { return }
+  var trial = copy self
+  if trial.change(write) is none { (@state, @writes) = (trial.state, trial.writes) }
 }

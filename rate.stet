@@ -65,6 +65,12 @@ internal fn Rate.redivided(self, from: Term, to: Term) -> Rate {
   Rate { ..self, denominator: @denominator / from * to }
 }
 
+// How many times the other rate goes into this one.
+internal fn Rate.ratio_to(self, other: Rate, rounding: Round) -> i128 {
+  top = i128(@numerator) * other.denominator
+  top.div_round(i128(other.numerator) * @denominator, rounding) else panic("no rate is zero")
+}
+
 internal fn Rate.equals(self, other: Rate) -> Bool {
   i128(@numerator) * other.denominator == i128(other.numerator) * @denominator
 }

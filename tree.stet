@@ -62,6 +62,13 @@ internal fn Part.input(self, setting: Int) -> Source? {
   }
 }
 
+// The least and the greatest factor at which a multiplier can lock on this input, if any can.
+internal fn Part.lockable_factors(self, band: Band, input: Rate) -> (Int, Int)? {
+  least = max(Rate.whole(band.lowest).ratio_to(input, :ceiling), @min_setting)
+  greatest = min(Rate.whole(band.highest).ratio_to(input, :floor), @max_setting)
+  if least <= greatest { (Int(least), Int(greatest)) } else { none }
+}
+
 internal data DeviceInfo { name: Text, gate: Register, input: Source, limit: Hertz }
 
 pub type Tree {

@@ -18,7 +18,7 @@ fn flash_behind_dividers(flash_limit: Int) -> Board {
 test "a neighbor's divider is raised before the clock that it shares" {
   var rig = Rig(flash_behind_dividers(40 * mhz))
   expect rig.set_rate("dma", 120 * mhz) == Rate(120 * mhz)
-  expect rig.board.writes == ["serial=3", "bus=1"]
+  expect rig.board.writes == ["serial=3", "bus=1", "bridge=2"]
 }
 
 test "if its own divider isn't enough, the next one up is raised too" {

@@ -1,0 +1,75 @@
+// Where the other devices end up, once a request is done.
+
+import clocktree { Rate, Refusal }
+import ./board { Board, mhz }
+import ./rig { Rig }
+
+const band = (400 * mhz, 1200 * mhz)
+
+// A processor at 600 MHz and a bus at a sixth of that. Each can be parked on the crystal.
+fn processor_and_bus(bus_limit: Int) -> Board {
+  var board = Board(24 * mhz)
+  board.multiplier("pll", "crystal", (10, 50), band, set_to: 25)
+  board.switch("cpu switch", ["crystal", "pll"], set_to: 1)
+  board.device("cpu", "cpu switch", 1200 * mhz)
+  board.switch("bus switch", ["crystal", "pll"], set_to: 1)
+  board.divider("bus divider", "bus switch", (1, 12), set_to: 6)
+  board.device("bus", "bus divider", bus_limit)
+  board
+}
+
+test "a parked neighbor comes back at its old rate, if its divider can give that" {
+  var rig = Rig(processor_and_bus(100 * mhz))
+  _ = rig.set_rate("cpu", 1200 * mhz)
+  expect rig.board.writes
+    == ["cpu switch=0", "bus switch=0", "pll=50", "cpu switch=1", "bus divider=12", "bus switch=1"]
+
+  expect rig.board.rate("bus") == Rate(100 * mhz)
+  _ = rig.set_rate("cpu", 600 * mhz)
+  expect rig.board.rate("bus") == Rate(100 * mhz)
+}
+
+test "otherwise it comes back near that rate, and within its limit" {
+  (limit, divisor) = each((200 * mhz, 7), (100 * mhz, 8))
+  var rig = Rig(processor_and_bus(limit))
+  _ = rig.set_rate("cpu", 720 * mhz)
+  expect rig.board.rate("bus") == Rate(720 * mhz, divisor)
+}
+
+test "it stays parked if its old source has become too fast for it" {
+  var board = processor_and_bus(100 * mhz)
+  board.switch("cache switch", ["crystal", "pll"], set_to: 1)
+  board.device("cache", "cache switch", 600 * mhz)
+  var rig = Rig(board)
+  _ = rig.set_rate("cpu", 720 * mhz)
+  expect rig.board.rate("cache") == Rate(24 * mhz)
+}
+
+test "a stopped device's divider follows too" {
+  var rig = Rig(processor_and_bus(100 * mhz))
+  rig.stop("bus")
+  _ = rig.set_rate("cpu", 1200 * mhz)
+  expect rig.board.rate("bus") == Rate(100 * mhz)
+}
+
+fn with_video(take board: Board) -> Board {
+  board.divider("link", "pll", (25, 25), set_to: 25)
+  board.multiplier("video pll", "link", (10, 50), band, set_to: 20)
+  board.switch("video switch", ["video pll", "crystal"], set_to: 0)
+  board.device("video", "video switch", 1200 * mhz)
+  board
+}
+
+test "a multiplier that lost its lock along the way is locked again" {
+  var rig = Rig(with_video(processor_and_bus(100 * mhz)))
+  _ = rig.set_rate("cpu", 1200 * mhz)
+  expect rig.board.writes.last_items(2) == ["video pll=10", "video switch=0"]
+  expect rig.board.rate("video") == Rate(480 * mhz)
+}
+
+test "if that fails, its branch stays parked, and the caller is told" {
+  var rig = Rig(with_video(processor_and_bus(100 * mhz)))
+  rig.board.jammed = ["video pll"]
+  expect rig.set_rate("cpu", 1200 * mhz) fails Refusal { name: "video pll", reason: :no_lock }
+  expect rig.board.rate("video") == Rate(24 * mhz)
+}
