@@ -1,0 +1,102 @@
+// Random chips, and a plain version of the search that lists every setting of every route.
+
+import random { Rng }
+import ./board { Board, Fraction }
+
+// A small chip that breaks no rule. Its numbers are small too, so that rates often tie, or land
+// exactly on a limit.
+pub fn random_board(edit rng: Rng) -> Board {
+  var board = Board(rng.between(1, 4) * 12)
+  for n in 0..rng.between(2, 9) { add_random_part(edit board, edit rng, "part {n}") }
+  parts = board.nodes.size
+  for n in 0..rng.between(1, 4) {
+    at = late_position(edit rng, parts)
+    present = board.probe(at).map(rate => rate.top.ceil_div(rate.bottom))
+    limit = (present else 20) + rng.below(2) * rng.below(100)
+    is_running = present is not none and rng.below(5) > 0
+    board.device("device {n}", copy board.nodes[at].name, limit, is_running)
+  }
+
+  board
+}
+
+// Favors the latest parts, which makes the tree deep.
+fn late_position(edit rng: Rng, parts: Int) -> Int { max(rng.below(parts), rng.below(parts)) }
+
+fn add_random_part(edit board: Board, edit rng: Rng, name: Str) {
+  names = board.nodes.map(node => copy node.name)
+  from = names[late_position(edit rng, names.size)]
+  lowest = rng.between(1, 2)
+  highest = lowest + rng.below(5)
+  value = rng.between(lowest, highest)
+  match rng.below(8) {
+    0..=1 => {
+      floor = rng.between(1, 30)
+      board.multiplier(name, from, (lowest, highest), (floor, floor + rng.below(200)), value)
+      at = board.nodes.size - 1
+      board.is_locked[at] = board.can_lock(at) and rng.below(8) > 0
+    }
+    2..=4 => board.divider(name, from, (lowest, highest), value)
+    else => {
+      var inputs: List<Str> = [from]
+      for _ in 0..rng.between(1, 2) { inputs.push(names[rng.below(names.size)]) }
+      board.switch(name, inputs, rng.below(inputs.size))
+    }
+  }
+}
+
+pub data Ask { name: Text, target: Int, tolerance: Int }
+
+pub fn random_device(board: Board, edit rng: Rng) -> Text {
+  devices = board.nodes.filter(node => node.kind is :device(_))
+  devices[rng.below(devices.size)].name
+}
+
+// Most requests are near a rate that some settings give.
+pub fn random_ask(board: Board, edit rng: Rng) -> Ask {
+  name = random_device(board, edit rng)
+  all = candidates(board, board.find(name))
+  near = rng.choice(all).map(one => one.rate.top.ceil_div(one.rate.bottom)) else 1
+  tolerances = [0, 0, 20_000, 125_000, 500_000, 1_000_000]
+  Ask { name, target: near + rng.below(2) * rng.below(4), tolerance: tolerances[rng.below(6)] }
+}
+
+pub fn Ask.is_met_by(self, rate: Fraction) -> Bool {
+  @error(rate) * 1_000_000 <= i128(@target) * @tolerance * rate.bottom
+}
+
+// Negative if the first rate is nearer to the target, and 0 for a tie.
+pub fn Ask.compare(self, first: Fraction, second: Fraction) -> Int {
+  Int((@error(first) * second.bottom - @error(second) * first.bottom).sign())
+}
+
+fn Ask.error(self, rate: Fraction) -> i128 { (rate.top - i128(@target) * rate.bottom).abs() }
+
+// A node and its value for each part on a route, from the crystal down, and the rate that they
+// give.
+pub data Candidate { values: List<(Int, Int)>, rate: Fraction }
+
+pub fn candidates(board: Board, at: Int) -> List<Candidate> {
+  node = board.nodes[at]
+  if node.kind is :crystal(hertz) {
+    return [Candidate { values: [], rate: Fraction { top: hertz, bottom: 1 } }]
+  }
+
+  if node.kind is :device(_) { return candidates(board, node.inputs[0]) }
+
+  var all = List<Candidate>()
+  for value in node.lowest..=node.highest {
+    for above in candidates(board, node.inputs[if node.kind is :switch { value } else { 0 }]) {
+      var rate = above.rate
+      if node.kind is :divider { rate.bottom *= value }
+      if node.kind is :multiplier(band) {
+        rate.top *= value
+        if rate.is_below(band.lowest) or rate.is_above(band.highest) { continue }
+      }
+
+      all.push(Candidate { values: above.values + [(at, value)], rate })
+    }
+  }
+
+  all
+}
