@@ -1,7 +1,8 @@
 // The routes by which the crystal can reach a device, laid out for the search.
 
+import ./rate { Hertz, Rate, Term }
 import ./state { State, Write }
-import ./tree { Device, Source, Tree }
+import ./tree { Device, Kind, Source, Tree }
 
 // One part on a route.
 internal data Stage {
@@ -12,6 +13,50 @@ internal data Stage {
   // The position of the nearest earlier stage that feeds this one at present. It's only other than
   // the previous stage for a switch that has to be moved onto the route.
   fed_by: Int?,
+  // What the stages after this one can do to its rate.
+  rest: Gain,
+}
+
+// The range of the product of some stages' factors, and of their divisors.
+internal data Gain {
+  min_factor: Term = 1,
+  max_factor: Term = 1,
+  min_divisor: Term = 1,
+  max_divisor: Term = 1,
+}
+
+internal fn Gain.slowest(self, input: Rate) -> Rate { input.scaled(@min_factor, @max_divisor) }
+internal fn Gain.fastest(self, input: Rate) -> Rate { input.scaled(@max_factor, @min_divisor) }
+
+// The rate nearest the aim that lies between the slowest and the fastest. No settings get nearer.
+internal fn Gain.nearest(self, input: Rate, aim: Hertz) -> Rate {
+  slowest = @slowest(input)
+  if slowest.exceeds(aim) { return slowest }
+  fastest = @fastest(input)
+  if fastest.exceeds(aim) { Rate.whole(aim) } else { fastest }
+}
+
+// With no factor left to choose, the stages come down to one whole divisor. This returns the rates
+// of the two divisors on either side of the aim, which is a far closer bound than `nearest`.
+internal fn Gain.either_side(self, input: Rate, aim: Hertz) -> (Rate, Rate)? {
+  if @min_factor != @max_factor { return none }
+  undivided = input.scaled(@min_factor, 1)
+  divisor = undivided.floor() / aim
+  faster = undivided.scaled(1, divisor.clamp(@min_divisor, @max_divisor))
+  (faster, undivided.scaled(1, (divisor + 1).clamp(@min_divisor, @max_divisor)))
+}
+
+fn Gain.including(self, kind: Kind, stage: Stage) -> Gain {
+  var gain = self
+  if kind is :multiplier(_) {
+    gain.min_factor *= stage.min_setting
+    gain.max_factor *= stage.max_setting
+  } else if kind is :divider {
+    gain.min_divisor *= stage.min_setting
+    gain.max_divisor *= stage.max_setting
+  }
+
+  gain
 }
 
 // Calls `visit` with the stages of each route, from the crystal down. The route that's in use comes
@@ -56,7 +101,13 @@ fn stages_of(tree: Tree, state: State, path: [Write]) -> List<Stage> {
       min_setting: if is_switch { step.setting } else { part.min_setting },
       max_setting: if is_switch { step.setting } else { part.max_setting },
       fed_by: stages.find_last_where(stage => state.feeds(tree, stage.source, step.source)),
+      rest: Gain {},
     })
+  }
+
+  for at in reverse 1..stages.size {
+    next = stages[at]
+    stages[at - 1].rest = next.rest.including(tree.parts[next.source].kind, next)
   }
 
   stages

@@ -1,4 +1,5 @@
-// Finds the best settings for a requested rate.
+// Finds the best settings for a requested rate, by branch and bound. It goes down each route from
+// the crystal, and leaves a setting out if nothing below it could beat the best choice so far.
 
 import ./plan { Draft }
 import ./rate { Rate }
@@ -73,21 +74,64 @@ fn Search.descend(edit self, position: Int, input: Rate, cost: Cost) {
   if position == @stages.size { return @consider(input, cost) }
 
   stage = @stages[position]
-  kind = @tree.parts[stage.source].kind
+  (least, greatest) = @allowed_settings(stage, input) else return
   is_under_write = stage.fed_by is some(feeder) and @is_disturbed[feeder]
-  for setting in stage.min_setting..=stage.max_setting {
-    output = kind.output(input, setting)
-    if kind is :multiplier(band) and not band.has(output) { continue }
-    write = Write { source: stage.source, setting }
-    is_disturbed = is_under_write or not @state.has(@tree, write)
-    @settings[position] = write
+  cost_of_write = @cost_with(stage, cost, is_under_write)
+
+  // The present setting goes first, so that it wins a tie.
+  present = Write { source: stage.source, setting: @state.settings[stage.source] }
+  if least <= present.setting <= greatest {
+    is_disturbed = is_under_write or not @state.has(@tree, present)
     @is_disturbed[position] = is_disturbed
-    @descend(
-      position + 1,
-      output,
-      if is_disturbed { @cost_with(stage, cost, is_under_write) } else { cost },
-    )
+    _ = @attempt(position, present.setting, input, if is_disturbed { cost_of_write } else { cost })
   }
+
+  @is_disturbed[position] = true
+  pivot = Int(@pivot(stage, input).clamp(least - 1, greatest))
+  for (first, step) in [(pivot + 1, 1), (pivot, -1)] {
+    var setting = first
+    while least <= setting <= greatest {
+      if setting != present.setting
+          and @attempt(position, setting, input, cost_of_write) == :hopeless {
+        break
+      }
+
+      setting += step
+    }
+  }
+}
+
+fn Search.allowed_settings(self, stage: Stage, input: Rate) -> (Int, Int)? {
+  part = @tree.parts[stage.source]
+  if part.kind is :multiplier(band) { return part.lockable_factors(band, input) }
+  (stage.min_setting, stage.max_setting)
+}
+
+// Up to the pivot, a multiplier's settings are too slow to pass the aim, and a divider's too fast
+// to fall short of it. So the bound never improves on the way down from the pivot, or up from the
+// next.
+fn Search.pivot(self, stage: Stage, input: Rate) -> i128 {
+  match @tree.parts[stage.source].kind {
+    :multiplier(_) => Rate.whole(@request.target).ratio_to(stage.rest.fastest(input), :floor)
+    :divider => stage.rest.slowest(input).floor() / @request.target
+    :crystal(_) | :switch => 0
+  }
+}
+
+// A setting is `hopeless` if those that are further from the pivot needn't be tried either.
+type Outcome = tried | hopeless
+
+fn Search.attempt(edit self, position: Int, setting: Int, input: Rate, cost: Cost) -> Outcome {
+  stage = @stages[position]
+  output = @tree.parts[stage.source].kind.output(input, setting)
+  if not @would_improve(stage.rest.nearest(output, @request.target), cost) { return :hopeless }
+  if stage.rest.either_side(output, @request.target) is some((faster, slower)) {
+    if not @would_improve(faster, cost) and not @would_improve(slower, cost) { return :tried }
+  }
+
+  @settings[position].setting = setting
+  @descend(position + 1, output, cost)
+  :tried
 }
 
 // The cost once a stage is disturbed too. The neighbors that it feeds have been counted already if

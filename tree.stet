@@ -21,10 +21,6 @@ pub data Ratios { lowest: Ratio, highest: Ratio } where lowest <= highest
 // The output frequencies at which a multiplier can lock, including both ends.
 pub data Band { lowest: Hertz, highest: Hertz } where lowest <= highest
 
-internal fn Band.has(self, rate: Rate) -> Bool {
-  not rate.is_below(Rate.whole(@lowest)) and not rate.exceeds(@highest)
-}
-
 internal type Kind = crystal(Hertz) | multiplier(Band) | divider | switch
 
 // The rate that a working part gives out, for an input and a setting.

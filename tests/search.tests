@@ -77,3 +77,16 @@ test "a driver's own pin only gives way when it retunes that very device" {
   expect rig.set_rate("flash", 20 * mhz, driver: "disk") == Rate(20 * mhz)
   expect rig.set_rate("flash", 30 * mhz) fails Refusal { name: "flash", reason: :pinned }
 }
+
+test "a rate is found among billions of settings" {
+  var board = Board(24 * mhz)
+  board.divider("pre", "crystal", (1, 8), set_to: 1)
+  board.multiplier("pll", "pre", (16, 400), (400 * mhz, 1200 * mhz), set_to: 25)
+  board.divider("first", "pll", (1, 65_536), set_to: 1)
+  board.divider("second", "first", (1, 65_536), set_to: 1)
+  board.device("timer", "second", mhz, is_running: false)
+  var rig = Rig(board)
+  expect rig.set_rate("timer", 7) == Rate(7)
+  expect rig.set_rate("timer", 32_771, tolerance: 1).is_within(32_771, 1)
+  expect rig.set_rate("timer", 32_771) fails Refusal { reason: :out_of_reach, .. }
+}
