@@ -94,9 +94,9 @@ fn Clocks.writes_for(self, request: Request) -> List<Write> fails Refusal {
     else fail @refusal(request.device, :out_of_reach)
 
   var draft = Draft(@tree, @state, request)
-  if draft.settle_route(favorite.settings) is some(obstacle) {
+  if draft.settle_route(favorite.settings) is some(blocked) {
     fallback = search.best_choice(@tree, @state, request, :safe_settings)
-      else fail @refusal(obstacle.device, obstacle.reason)
+      else fail @refusal(blocked.obstacle.device, blocked.obstacle.reason)
 
     draft = Draft(@tree, @state, request)
     if draft.settle_route(fallback.settings) is not none { panic("the search planned this once") }

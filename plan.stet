@@ -11,6 +11,9 @@ import ./tree { Band, Device, Source, Tree }
 // A device that a write would harm, whatever was done for it first.
 internal data Obstacle { device: Device, reason: Reason }
 
+// The obstacle to one part of a route. It's there whatever the later parts are set to.
+internal data Blocked { position: Int, obstacle: Obstacle }
+
 // A plan that's being made. Each write to a multiplier includes the wait for it to lock.
 internal type Draft {
   tree: read Tree,
@@ -28,17 +31,17 @@ internal fn Draft.new(tree: Tree, state: State, request: Request) -> Draft {
 
 // Gives each part of a route its setting, from the crystal down. If there's an obstacle, the draft
 // is of no further use.
-internal fn Draft.settle_route(edit self, settings: [Write]) -> Obstacle? {
-  for write in settings {
+internal fn Draft.settle_route(edit self, settings: [Write]) -> Blocked? {
+  for position, write in settings {
     @is_settled[write.source] = true
     if @state.has(@tree, write) { continue }
-    if @change(write) is some(obstacle) { return obstacle }
+    if @change(write) is some(obstacle) { return Blocked { position, obstacle } }
   }
 
   // A stopped device takes no harm from a rate above its limit, but could never be started on it.
   device = @request.device
-  rate = @state.device_rate(@tree, device)
-  Obstacle { device, reason: try safety.running_harm(rate, @tree.devices[device].limit) }
+  reason = try safety.running_harm(@state.device_rate(@tree, device), @tree.devices[device].limit)
+  Blocked { position: settings.size, obstacle: Obstacle { device, reason } }
 }
 
 // Adds a write, after whatever writes it takes to make that one safe.

@@ -1,8 +1,9 @@
 // Finds the best settings for a requested rate, by branch and bound. It goes down each route from
 // the crystal, and leaves a setting out if nothing below it could beat the best choice so far.
 
-import ./plan { Draft }
-import ./rate { Rate }
+import ./limits { Limit }
+import ./plan { Blocked, Draft }
+import ./rate { Hertz, Rate, Term, max_term }
 import ./request { Request }
 import ./route { Stage }
 import ./state { State, Write }
@@ -26,8 +27,19 @@ internal type Scope = any_settings | safe_settings
 
 // Returns none if no settings in the scope give a rate within the tolerance.
 internal fn best_choice(tree: Tree, state: State, request: Request, scope: Scope) -> Choice? {
-  neighbors = count_neighbors(tree, state, request.device)
-  var search = Search { tree, state, request, scope, neighbors }
+  var search = Search {
+    tree,
+    state,
+    request,
+    scope,
+    neighbors: count_neighbors(tree, state, request.device),
+    limits: match scope {
+      :any_settings => SideTable.filled(tree.parts, Limit {})
+      :safe_settings => limits.of_parts(tree, state, request)
+    },
+    aim: request.target,
+  }
+
   route.each_route(tree, state, request.device, stages => search.explore(stages))
   search.best
 }
@@ -53,6 +65,10 @@ type Search {
   request: read Request,
   scope: Scope,
   neighbors: SideTable<Source, Int>,
+  limits: SideTable<Source, Limit>,
+  // A rate that the present route can't exceed, and the nearest to the target that this leaves.
+  cap: Term = max_term,
+  aim: Hertz,
   // The route that's being explored, and the settings that are being tried on it.
   stages: List<Stage> = [],
   settings: List<Write> = [],
@@ -65,16 +81,31 @@ fn Search.explore(edit self, take stages: List<Stage>) {
   retries = stages.count(stage => @state.locks[stage.source] == :failed)
   @settings = stages.map(stage => Write { source: stage.source, setting: stage.min_setting })
   @is_disturbed = List.filled(stages.size, false)
+  @cap = @cap_of(stages)
+  @aim = min(@request.target, @cap)
   @stages = stages
-  @descend(0, Rate.whole(@tree.crystal_hertz()), Cost { retries })
+  _ = @descend(0, Rate.whole(@tree.crystal_hertz()), Cost { retries })
 }
 
-// Tries the settings of the stages from `position` on, given the rate that goes into that stage.
-fn Search.descend(edit self, position: Int, input: Rate, cost: Cost) {
+fn Search.cap_of(self, stages: [Stage]) -> Term {
+  var cap = @tree.crystal_hertz()
+  for stage in stages {
+    kind = @tree.parts[stage.source].kind
+    if kind is :multiplier(band) { cap = min(cap * stage.max_setting, band.highest) }
+    if kind is :divider { cap = cap.ceil_div(stage.min_setting) }
+    cap = min(cap, @limits[stage.source].ceiling)
+  }
+
+  cap
+}
+
+// Tries the settings of the stages from `position` on, given the rate that goes into that stage. It
+// gives up if it finds that an earlier stage is blocked, and returns that.
+fn Search.descend(edit self, position: Int, input: Rate, cost: Cost) -> Blocked? {
   if position == @stages.size { return @consider(input, cost) }
 
   stage = @stages[position]
-  (least, greatest) = @allowed_settings(stage, input) else return
+  (least, greatest) = try @allowed_settings(stage, input)
   is_under_write = stage.fed_by is some(feeder) and @is_disturbed[feeder]
   cost_of_write = @cost_with(stage, cost, is_under_write)
 
@@ -83,28 +114,50 @@ fn Search.descend(edit self, position: Int, input: Rate, cost: Cost) {
   if least <= present.setting <= greatest {
     is_disturbed = is_under_write or not @state.has(@tree, present)
     @is_disturbed[position] = is_disturbed
-    _ = @attempt(position, present.setting, input, if is_disturbed { cost_of_write } else { cost })
+    outcome =
+      @attempt(position, present.setting, input, if is_disturbed { cost_of_write } else { cost })
+    if outcome is :blocked(blocked) and blocked.position < position { return blocked }
   }
 
   @is_disturbed[position] = true
   pivot = Int(@pivot(stage, input).clamp(least - 1, greatest))
   for (first, step) in [(pivot + 1, 1), (pivot, -1)] {
-    var setting = first
-    while least <= setting <= greatest {
-      if setting != present.setting
-          and @attempt(position, setting, input, cost_of_write) == :hopeless {
-        break
-      }
-
+    var setting = first - step
+    while least <= setting + step <= greatest {
       setting += step
+      if setting == present.setting { continue }
+      match @attempt(position, setting, input, cost_of_write) {
+        :tried => {}
+        :hopeless => break
+        :blocked(blocked) if blocked.position < position => return blocked
+        // A pin or a lack of spares stops any write to this part, whatever its value.
+        :blocked(blocked) => if blocked.obstacle.reason != :too_fast { return none }
+      }
     }
   }
+
+  none
 }
 
+// The least and the greatest setting that a stage can have on this input, if it can have any.
 fn Search.allowed_settings(self, stage: Stage, input: Rate) -> (Int, Int)? {
   part = @tree.parts[stage.source]
-  if part.kind is :multiplier(band) { return part.lockable_factors(band, input) }
-  (stage.min_setting, stage.max_setting)
+  limit = @limits[stage.source]
+  var least = stage.min_setting, greatest = stage.max_setting
+  if part.kind is :multiplier(band) { (least, greatest) = try part.lockable_factors(band, input) }
+  if limit.held is some(held) {
+    // A held switch may still move between equal rates. Any other write would interrupt the rate.
+    setting = if part.kind is :switch { least } else { @state.settings[stage.source] }
+    if not least <= setting <= greatest { return none }
+    return if part.kind.output(input, setting).equals(held) { (setting, setting) } else { none }
+  }
+
+  if part.kind is :divider and input.exceeds(limit.ceiling) {
+    least = max(least, input.ceil().ceil_div(limit.ceiling))
+  }
+
+  if least > greatest or part.kind.output(input, least).exceeds(limit.ceiling) { return none }
+  (least, greatest)
 }
 
 // Up to the pivot, a multiplier's settings are too slow to pass the aim, and a divider's too fast
@@ -112,26 +165,27 @@ fn Search.allowed_settings(self, stage: Stage, input: Rate) -> (Int, Int)? {
 // next.
 fn Search.pivot(self, stage: Stage, input: Rate) -> i128 {
   match @tree.parts[stage.source].kind {
-    :multiplier(_) => Rate.whole(@request.target).ratio_to(stage.rest.fastest(input), :floor)
-    :divider => stage.rest.slowest(input).floor() / @request.target
+    :multiplier(_) => Rate.whole(@aim).ratio_to(stage.rest.fastest(input), :floor)
+    :divider => stage.rest.slowest(input).floor() / @aim
     :crystal(_) | :switch => 0
   }
 }
 
-// A setting is `hopeless` if those that are further from the pivot needn't be tried either.
-type Outcome = tried | hopeless
+// A setting is `hopeless` if those that are further from the pivot needn't be tried either. It's
+// `blocked` if this stage or an earlier one is.
+type Outcome = tried | hopeless | blocked(Blocked)
 
 fn Search.attempt(edit self, position: Int, setting: Int, input: Rate, cost: Cost) -> Outcome {
   stage = @stages[position]
   output = @tree.parts[stage.source].kind.output(input, setting)
-  if not @would_improve(stage.rest.nearest(output, @request.target), cost) { return :hopeless }
-  if stage.rest.either_side(output, @request.target) is some((faster, slower)) {
+  if not @would_improve(stage.rest.nearest(output, @aim), cost) { return :hopeless }
+  if stage.rest.either_side(output, @aim) is some((faster, slower)) {
     if not @would_improve(faster, cost) and not @would_improve(slower, cost) { return :tried }
   }
 
   @settings[position].setting = setting
-  @descend(position + 1, output, cost)
-  :tried
+  blocked = @descend(position + 1, output, cost) else return :tried
+  if blocked.position <= position { :blocked(blocked) } else { :tried }
 }
 
 // The cost once a stage is disturbed too. The neighbors that it feeds have been counted already if
@@ -144,20 +198,21 @@ fn Search.cost_with(self, stage: Stage, cost: Cost, is_under_write: Bool) -> Cos
   }
 }
 
-fn Search.consider(edit self, rate: Rate, cost: Cost) {
-  if not @would_improve(rate, cost) { return }
+fn Search.consider(edit self, rate: Rate, cost: Cost) -> Blocked? {
+  if not @would_improve(rate, cost) { return none }
   if @scope == :safe_settings {
     var draft = Draft(@tree, @state, @request)
-    if draft.settle_route(@settings) is not none { return }
+    if draft.settle_route(@settings) is some(blocked) { return blocked }
   }
 
   @best = Choice { settings: @settings, rate, cost }
+  none
 }
 
 // The ranking of choices. Any rate within the tolerance will do for the driver that asked, so
 // sparing the others comes before nearness.
 fn Search.would_improve(self, rate: Rate, cost: Cost) -> Bool {
-  if not rate.is_within(@request.target, @request.tolerance) { return false }
+  if rate.exceeds(@cap) or not rate.is_within(@request.target, @request.tolerance) { return false }
   best = @best else return true
   if cost.retries != best.cost.retries { return cost.retries < best.cost.retries }
   if cost.neighbors != best.cost.neighbors { return cost.neighbors < best.cost.neighbors }

@@ -78,15 +78,30 @@ test "a driver's own pin only gives way when it retunes that very device" {
   expect rig.set_rate("flash", 30 * mhz) fails Refusal { name: "flash", reason: :pinned }
 }
 
-test "a rate is found among billions of settings" {
+// A timer with billions of settings, and a stopped watchdog on the same clock.
+fn long_division() -> Rig {
   var board = Board(24 * mhz)
   board.divider("pre", "crystal", (1, 8), set_to: 1)
   board.multiplier("pll", "pre", (16, 400), (400 * mhz, 1200 * mhz), set_to: 25)
-  board.divider("first", "pll", (1, 65_536), set_to: 1)
+  board.switch("switch", ["crystal", "pll"], set_to: 0)
+  board.divider("first", "switch", (1, 65_536), set_to: 1000)
   board.divider("second", "first", (1, 65_536), set_to: 1)
   board.device("timer", "second", mhz, is_running: false)
-  var rig = Rig(board)
+  board.device("watchdog", "second", 40_000, is_running: false)
+  Rig(board)
+}
+
+test "a rate is found among billions of settings" {
+  var rig = long_division()
   expect rig.set_rate("timer", 7) == Rate(7)
   expect rig.set_rate("timer", 32_771, tolerance: 1).is_within(32_771, 1)
   expect rig.set_rate("timer", 32_771) fails Refusal { reason: :out_of_reach, .. }
+}
+
+test "millions of settings that a neighbor rules out are passed over" {
+  var rig = long_division()
+  rig.start("watchdog")
+  expect rig.set_rate("timer", 60_000, tolerance: 500_000) == Rate(40_000)
+  rig.pin("watchdog")
+  expect rig.set_rate("timer", 10_000, tolerance: 500_000) fails Refusal { reason: :pinned, .. }
 }
