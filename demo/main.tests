@@ -1,0 +1,31 @@
+import system { FakeLog, FakeStdout }
+
+test "the demo tells its story" {
+  var stdout = FakeStdout.new()
+  code = with Console = edit stdout, Log = FakeLog.new() { main() }
+  expect code == 0
+  expect stdout.out.utf8_lossy() == """
+    governor asks for 1,800,000,000 Hz, within 0 ppm
+      wrote 0x14=0 0x10=75 0x1c=3 0x14=1
+      got 1,800,000,000 Hz
+      the cache is at 600,000,000 Hz
+    serial asks for 1,843,200 Hz, within 20000 ppm
+      wrote 0x50=17 0x4c=1 0x50=430
+      got 1,841,860 20/43 Hz
+    sound asks for 12,288,000 Hz, within 0 ppm
+      wrote 0x34=0 0x24=64 0x30=31 0x2c=1 0x30=125 0x34=1 0x38=16
+      got 12,288,000 Hz
+    sound pins 12,288,000 Hz
+    video asks for 148,500,000 Hz, within 100 ppm
+      refused: audio has a pinned rate
+    video asks for 148,500,000 Hz, within 50000 ppm
+      wrote 0x38=10
+      got 153,600,000 Hz
+    the core pll jams
+    governor asks for 1,608,000,000 Hz, within 0 ppm
+      wrote 0x14=0 0x10=67
+      refused: core pll failed to lock
+      the cpu is at 24,000,000 Hz
+
+    """
+}
