@@ -71,6 +71,32 @@ internal fn Rate.ratio_to(self, other: Rate, rounding: Round) -> i128 {
   top.div_round(i128(other.numerator) * @denominator, rounding) else panic("no rate is zero")
 }
 
+// Of all the rates `self * factor / divisor` whose factor and divisor are within the limits,
+// returns the nearest on each side of the aim. It's none if the aim is one of them, or is beyond
+// them all.
+internal fn Rate.bracket(self, aim: Hertz, max_factor: Term, max_divisor: Term) -> (Rate, Rate)? {
+  // Euclid's algorithm gives the continued fraction of `aim / self`. Its last two convergents lie
+  // on either side of that, and any fraction between them has larger terms than both.
+  var top = i128(aim) * @denominator, bottom = i128(@numerator)
+  var earlier = (0, 1), latest = (1, 0)
+  while bottom > 0 {
+    quotient = top / bottom
+    var steps = Int(min(quotient, max_term))
+    if latest.0 > 0 { steps = min(steps, (max_factor - earlier.0) / latest.0) }
+    if latest.1 > 0 { steps = min(steps, (max_divisor - earlier.1) / latest.1) }
+    next = (earlier.0 + steps * latest.0, earlier.1 + steps * latest.1)
+    if steps < quotient {
+      if min(min(latest.0, latest.1), min(next.0, next.1)) == 0 { return none }
+      return (@scaled(latest.0, latest.1), @scaled(next.0, next.1))
+    }
+
+    (earlier, latest) = (latest, next)
+    (top, bottom) = (bottom, top - quotient * bottom)
+  }
+
+  none
+}
+
 internal fn Rate.equals(self, other: Rate) -> Bool {
   i128(@numerator) * other.denominator == i128(other.numerator) * @denominator
 }

@@ -106,6 +106,7 @@ fn Search.descend(edit self, position: Int, input: Rate, cost: Cost) -> Blocked?
 
   stage = @stages[position]
   (least, greatest) = try @allowed_settings(stage, input)
+  if not @has_good_fraction(stage, input, greatest, cost) { return none }
   is_under_write = stage.fed_by is some(feeder) and @is_disturbed[feeder]
   cost_of_write = @cost_with(stage, cost, is_under_write)
 
@@ -158,6 +159,16 @@ fn Search.allowed_settings(self, stage: Stage, input: Rate) -> (Int, Int)? {
 
   if least > greatest or part.kind.output(input, least).exceeds(limit.ceiling) { return none }
   (least, greatest)
+}
+
+// From a multiplier on, the route can only scale its input by a fraction with limited terms. If the
+// best of those wouldn't do, there's no need to try the multiplier's factors one by one.
+fn Search.has_good_fraction(self, stage: Stage, input: Rate, max_setting: Int, cost: Cost) -> Bool {
+  if @tree.parts[stage.source].kind is not :multiplier(_) { return true }
+  (first, second) = input.bracket(@aim, max_setting * stage.rest.max_factor, stage.rest.max_divisor)
+    else return true
+
+  @would_improve(first, cost) or @would_improve(second, cost)
 }
 
 // Up to the pivot, a multiplier's settings are too slow to pass the aim, and a divider's too fast
