@@ -131,13 +131,18 @@ fn Search.descend(edit self, position: Int, input: Rate, cost: Cost) -> Blocked?
         :tried => {}
         :hopeless => break
         :blocked(blocked) if blocked.position < position => return blocked
-        // A pin or a lack of spares stops any write to this part, whatever its value.
-        :blocked(blocked) => if blocked.obstacle.reason != :too_fast { return none }
+        :blocked(blocked) => if @stops_every_setting(stage, blocked) { return none }
       }
     }
   }
 
   none
+}
+
+// A relock is the same ordeal whatever the factor, and any new divisor changes a pinned rate. But a
+// device that's too fast, or whose only spare is, may be safe under a higher divisor.
+fn Search.stops_every_setting(self, stage: Stage, blocked: Blocked) -> Bool {
+  @tree.parts[stage.source].kind is :multiplier(_) or blocked.obstacle.reason == :pinned
 }
 
 // The least and the greatest setting that a stage can have on this input, if it can have any.

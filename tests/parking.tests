@@ -106,6 +106,19 @@ test "a device can be parked on the divider in front of its multiplier while tha
   expect rig.board.writes == ["bypass=1", "pre=4", "pll=101", "bypass=0"]
 }
 
+test "a divisor that makes the only spare too fast doesn't rule out a higher one" {
+  var board = Board(48)
+  board.divider("pre", "crystal", (2, 6), set_to: 6)
+  board.multiplier("pll", "pre", (2, 2), (9, 171), set_to: 2)
+  board.switch("bypass", ["pll", "pre"], set_to: 0)
+  board.device("sensor", "bypass", 16)
+  board.divider("post", "pre", (4, 12), set_to: 4)
+  board.device("timer", "post", 100)
+  var rig = Rig(board)
+  expect rig.set_rate("timer", 4) == Rate(4)
+  expect rig.board.writes == ["bypass=1", "pre=3", "pll=2"]
+}
+
 test "a multiplier's branches are parked when the one that feeds it relocks" {
   var board = processor()
   board.divider("link", "pll", (25, 25), set_to: 25)
