@@ -3,7 +3,7 @@
 import ./rate { Hertz, Rate }
 import ./refusal { Reason, Refusal }
 import ./state { State }
-import ./tree { Device, Tree }
+import ./tree { Device, DeviceInfo, Source, Tree }
 
 // What a clock would do to a device that runs on it. A clock of none isn't working.
 internal fn running_harm(clock: Rate?, limit: Hertz) -> Reason? {
@@ -13,6 +13,8 @@ internal fn running_harm(clock: Rate?, limit: Hertz) -> Reason? {
 
 // Names the first running device that a state harms.
 internal fn first_endangered(tree: Tree, state: State) -> Refusal? {
+  claim (result is none) == is_safe(tree, state)
+
   for device: Device, info in tree.devices {
     if not state.is_running[device] { continue }
     if running_harm(state.device_rate(tree, device), info.limit) is some(reason) {
@@ -35,6 +37,10 @@ internal fn keeps_pins(
   after: State,
   is_pinned: SideTable<Device, Bool>,
 ) -> Bool {
+  claim result == every at, info in tree.devices {
+    if is_pinned.items.get(at) == true { is_unchanged(tree, before, after, info.input) }
+  }
+
   for device: Device, _ in tree.devices {
     if not is_pinned[device] { continue }
     if not is_same(before.device_rate(tree, device), after.device_rate(tree, device)) {
@@ -43,4 +49,24 @@ internal fn keeps_pins(
   }
 
   true
+}
+
+// The rules, as the claims state them.
+
+internal spec fn can_run(tree: Tree, state: State, info: DeviceInfo) -> Bool {
+  state.is_working(tree, info.input)
+    and state.numerator(tree, info.input) <= info.limit * state.denominator(tree, info.input)
+}
+
+internal spec fn is_safe(tree: Tree, state: State) -> Bool {
+  every at, info in tree.devices {
+    if state.is_running.items.get(at) == true { can_run(tree, state, info) }
+  }
+}
+
+internal spec fn is_unchanged(tree: Tree, before: State, after: State, source: Source) -> Bool {
+  before.is_working(tree, source)
+    and after.is_working(tree, source)
+    and before.numerator(tree, source) * after.denominator(tree, source)
+      == after.numerator(tree, source) * before.denominator(tree, source)
 }

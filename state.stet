@@ -31,8 +31,17 @@ internal fn State.feeds(self, tree: Tree, upstream: Source, source: Source) -> B
 
 // The rate of a part's output, or none if it comes through a multiplier that isn't locked.
 internal fn State.rate(self, tree: Tree, source: Source) -> Rate? {
+  claim (result is not none) == @is_working(tree, source)
+  claim if result is some(rate) {
+    rate.numerator == @numerator(tree, source) and rate.denominator == @denominator(tree, source)
+  }
+
   var factor = 1, divisor = 1, at = source
   loop {
+    invariant @is_working(tree, source) == @is_working(tree, at)
+    invariant @numerator(tree, source) == factor * @numerator(tree, at)
+    invariant @denominator(tree, source) == divisor * @denominator(tree, at)
+
     match tree.parts[at].kind {
       :crystal(hertz) => return Rate.whole(hertz).scaled(factor, divisor)
       :multiplier(_) if @locks[at] != :locked => return none
@@ -89,3 +98,42 @@ internal fn State.apply(edit self, tree: Tree, write: Write) {
     }
   }
 }
+
+// The claims define a part's clock like this, one part at a time.
+
+internal spec fn State.is_working(self, tree: Tree, source: Source) -> Bool {
+  decreases Int(source)
+
+  kind = tree.parts.get(Int(source))?.kind else return false
+  if kind is :crystal(_) { return true }
+  if kind is :multiplier(_) and @locks.get(source) != :locked { return false }
+  @feeder(tree, source) is some(input) and @is_working(tree, input)
+}
+
+internal spec fn State.numerator(self, tree: Tree, source: Source) -> Int {
+  decreases Int(source)
+
+  kind = tree.parts.get(Int(source))?.kind else return 0
+  if kind is :crystal(hertz) { return hertz }
+  input = @feeder(tree, source) else return 0
+  factor = if kind is :multiplier(_) { @setting_of(source) } else { 1 }
+  @numerator(tree, input) * factor
+}
+
+internal spec fn State.denominator(self, tree: Tree, source: Source) -> Int {
+  decreases Int(source)
+
+  kind = tree.parts.get(Int(source))?.kind else return 1
+  input = @feeder(tree, source) else return 1
+  divisor = if kind is :divider { @setting_of(source) } else { 1 }
+  @denominator(tree, input) * divisor
+}
+
+spec fn State.feeder(self, tree: Tree, source: Source) -> Source? {
+  part = try tree.parts.get(Int(source))
+  if part.kind is :crystal(_) { return none }
+  input = try part.inputs.get(if part.kind is :switch { @setting_of(source) } else { 0 })
+  if 0 <= Int(input) < Int(source) { input } else { none }
+}
+
+spec fn State.setting_of(self, source: Source) -> Int { @settings.get(source) else 0 }

@@ -73,6 +73,10 @@ pub type Tree {
   names: Set<Text>,
   registers: Set<Register> = Set(),
 }
+  // There are no loops.
+  claim every at, part in @parts {
+    every input in part.inputs { Int(input) < at }
+  }
 
 pub table Mistake | explanation: Str {
   name_taken      | "has a name that's already taken"
