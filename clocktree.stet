@@ -12,10 +12,9 @@ import ./search
 import ./state { Lock, State, Write }
 import ./tree
 
-pub type Term = rate.Term
-
 pub type Hertz = rate.Hertz
 pub type Ppm = rate.Ppm
+pub type Term = rate.Term
 pub type Rate = rate.Rate
 
 pub type Tree = tree.Tree
@@ -53,6 +52,9 @@ data Pin { driver: Text, device: Device }
 // Takes over a chip as it is, without writing to it. It refuses a chip that already breaks a rule,
 // since no promise could be kept from there.
 pub fn Clocks.attach(take tree: Tree) -> Clocks fails Refusal uses Chip {
+  claim Chip.write never called
+  claim if succeeds { safety.is_safe(result.tree, result.state) }
+
   state = read_state(tree)
   if safety.first_endangered(tree, state) is some(problem) { fail problem }
   Clocks { tree, state }
@@ -82,9 +84,24 @@ pub fn Clocks.set_rate(
   target: Hertz,
   tolerance: Ppm,
 ) -> Rate fails Refusal uses Chip {
+  claim if succeeds { result.is_within(target, tolerance) }
+  claim if succeeds { @rate(device) == result }
+
+  // Every write is checked against the rules, and against all the other drivers' pins.
+  claim never uses Chip except [Clocks.carry_out]
+  claim before Clocks.carry_out(_, _, checked) {
+    checked.is_pinned.items == (old self).pins_against(driver, device).items
+  }
+
+  // Nothing is written before a refusal, or after a multiplier has failed to lock.
+  claim succeeds or Chip.write never called or Chip.wait_for_lock returned false
+  claim before Chip.write(_, _) { not Chip.wait_for_lock returned false }
+
   request = Request { device, target, tolerance, is_pinned: @pins_against(driver, device) }
   for write in @writes_for(request) { @carry_out(write, request) }
-  @rate(device) else panic("a plan leaves its device on a working clock")
+  achieved = @rate(device) else panic("a plan leaves its device on a working clock")
+  if not achieved.is_within(target, tolerance) { panic("a plan missed its tolerance") }
+  achieved
 }
 
 // The best settings are usually safe, and it's much quicker to plan for those alone than for each
@@ -108,6 +125,12 @@ fn Clocks.writes_for(self, request: Request) -> List<Write> fails Refusal {
 
 // Every pin holds against a request, except the driver's own on the device that it's retuning.
 fn Clocks.pins_against(self, driver: Str, device: Device) -> SideTable<Device, Bool> {
+  claim every pin in @pins {
+    if pin.driver != driver and @tree.devices.get(Int(pin.device)) is some(info) {
+      if @state.is_working(@tree, info.input) { result.get(pin.device) == true }
+    }
+  }
+
   var is_pinned = SideTable<Device, Bool>.filled(@tree.devices, false)
   for pin in @pins {
     if pin.device == device and pin.driver == driver { continue }
@@ -123,8 +146,20 @@ fn Clocks.pins_against(self, driver: Str, device: Device) -> SideTable<Device, B
 // The only place where a part's register is written. It checks the write against the rules itself,
 // so that a mistake in a plan can't reach the chip.
 fn Clocks.carry_out(edit self, write: Write, request: Request) fails Refusal {
-  var next = copy @state
-  next.apply(@tree, write)
+  spec planned = (old @state).after(old @tree, write)
+
+  claim before Chip.write(register, value) {
+    (old @tree).parts[write.source].register == register and value == write.setting
+  }
+
+  claim before Chip.write(_, _) { safety.is_safe(old @tree, planned) }
+  claim before Chip.write(_, _) {
+    safety.holds_pins(old @tree, old @state, planned, request.is_pinned)
+  }
+
+  claim fails == Chip.wait_for_lock returned false
+
+  next = @state.after(@tree, write)
   if safety.first_endangered(@tree, next) is not none { panic("a planned write isn't safe") }
   if not safety.keeps_pins(@tree, @state, next, request.is_pinned) {
     panic("a planned write changes a pinned rate")
@@ -143,6 +178,9 @@ fn Clocks.carry_out(edit self, write: Write, request: Request) fails Refusal {
 
 // Opens a device's gate, if its clock is working and within its limit.
 pub fn Clocks.start(edit self, device: Device) fails Refusal uses Chip {
+  claim succeeds == safety.can_run(@tree, old @state, @tree.devices[device])
+  claim if fails { Chip.write never called }
+
   info = @tree.devices[device]
   if safety.running_harm(@state.device_rate(@tree, device), info.limit) is some(reason) {
     fail @refusal(device, reason)
@@ -154,6 +192,10 @@ pub fn Clocks.start(edit self, device: Device) fails Refusal uses Chip {
 
 // Closes a device's gate, unless another driver has pinned its rate.
 pub fn Clocks.stop(edit self, driver: Str, device: Device) fails Refusal uses Chip {
+  claim before Chip.write(_, _) {
+    every pin in old @pins { pin.device != device or pin.driver == driver }
+  }
+
   if @pins.any(pin => pin.device == device and pin.driver != driver) {
     fail @refusal(device, :pinned)
   }
@@ -165,6 +207,12 @@ pub fn Clocks.stop(edit self, driver: Str, device: Device) fails Refusal uses Ch
 // Holds a device at its present rate, which it returns, until this driver unpins it. Several
 // drivers may pin one device, and pinning it twice is the same as pinning it once.
 pub fn Clocks.pin(edit self, driver: Str, device: Device) -> Rate fails Refusal {
+  claim if succeeds {
+    @pins.any(pin => pin.driver == driver and pin.device == device)
+  }
+
+  claim every pin in old @pins { @pins.has(pin) }
+
   present = @rate(device) else fail @refusal(device, :no_source)
   @pins.push_unique(Pin { driver, device })
   present
@@ -172,6 +220,8 @@ pub fn Clocks.pin(edit self, driver: Str, device: Device) -> Rate fails Refusal 
 
 // Drops this driver's pin on a device, if it has one.
 pub fn Clocks.unpin(edit self, driver: Str, device: Device) {
+  claim every pin in old @pins { pin.driver == driver or @pins.has(pin) }
+
   @pins.retain(pin => pin.driver != driver or pin.device != device)
 }
 

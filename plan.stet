@@ -48,6 +48,8 @@ internal fn Draft.settle_route(edit self, settings: [Write]) -> Blocked? {
 fn Draft.change(edit self, write: Write) -> Obstacle? {
   for device in @tree.parts[write.source].devices {
     reason = @slow_down(write, device) else continue
+
+    // allow(may-not-terminate): it only recurses to change a switch further from the crystal.
     if not @park(write, device) { return Obstacle { device, reason } }
   }
 

@@ -37,6 +37,8 @@ pub fn Rate.new(numerator: Term, denominator: Term = 1) -> Rate {
 internal fn Rate.whole(hertz: Term) -> Rate { Rate { numerator: hertz, denominator: 1 } }
 
 internal fn Rate.in_lowest_terms(self) -> Rate {
+  claim result.numerator * @denominator == @numerator * result.denominator
+
   common = @numerator.gcd(@denominator)
   Rate { numerator: @numerator / common, denominator: @denominator / common }
 }

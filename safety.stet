@@ -37,9 +37,7 @@ internal fn keeps_pins(
   after: State,
   is_pinned: SideTable<Device, Bool>,
 ) -> Bool {
-  claim result == every at, info in tree.devices {
-    if is_pinned.items.get(at) == true { is_unchanged(tree, before, after, info.input) }
-  }
+  claim result == holds_pins(tree, before, after, is_pinned)
 
   for device: Device, _ in tree.devices {
     if not is_pinned[device] { continue }
@@ -64,7 +62,18 @@ internal spec fn is_safe(tree: Tree, state: State) -> Bool {
   }
 }
 
-internal spec fn is_unchanged(tree: Tree, before: State, after: State, source: Source) -> Bool {
+internal spec fn holds_pins(
+  tree: Tree,
+  before: State,
+  after: State,
+  is_pinned: SideTable<Device, Bool>,
+) -> Bool {
+  every at, info in tree.devices {
+    if is_pinned.items.get(at) == true { is_unchanged(tree, before, after, info.input) }
+  }
+}
+
+spec fn is_unchanged(tree: Tree, before: State, after: State, source: Source) -> Bool {
   before.is_working(tree, source)
     and after.is_working(tree, source)
     and before.numerator(tree, source) * after.denominator(tree, source)

@@ -115,8 +115,10 @@ fn Search.descend(edit self, position: Int, input: Rate, cost: Cost) -> Blocked?
   if least <= present.setting <= greatest {
     is_disturbed = is_under_write or not @state.has(@tree, present)
     @is_disturbed[position] = is_disturbed
-    outcome =
-      @attempt(position, present.setting, input, if is_disturbed { cost_of_write } else { cost })
+    cost_as_is = if is_disturbed { cost_of_write } else { cost }
+
+    // allow(may-not-terminate): each level goes one stage further down the route.
+    outcome = @attempt(position, present.setting, input, cost_as_is)
     if outcome is :blocked(blocked) and blocked.position < position { return blocked }
   }
 

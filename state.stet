@@ -99,6 +99,12 @@ internal fn State.apply(edit self, tree: Tree, write: Write) {
   }
 }
 
+internal fn State.after(self, tree: Tree, write: Write) -> State {
+  var next = copy self
+  next.apply(tree, write)
+  next
+}
+
 // The claims define a part's clock like this, one part at a time.
 
 internal spec fn State.is_working(self, tree: Tree, source: Source) -> Bool {
