@@ -20,16 +20,24 @@ internal fn of_parts(tree: Tree, state: State, request: Request) -> SideTable<So
     is_limited = state.is_running[device] or device == request.device
     var source = info.input, ceiling = if is_limited { info.limit } else { max_term }
 
-    // The device is tied to its dividers, and to the first other part above them.
     loop {
       edit limit = limits[source]
       limit.ceiling = min(limit.ceiling, ceiling)
       if request.is_pinned[device] { limit.held = state.rate(tree, source) }
 
+      // The device is tied to a divider's input, and to a switch's if every other is too fast.
       part = tree.parts[source]
-      if part.kind is not :divider { break }
-      ceiling = Int(min(i128(ceiling) * part.max_setting, max_term))
-      source = part.inputs[0]
+      input = state.input(tree, source) else break
+      if part.kind is :multiplier(_) { break }
+      if part.inputs.any(spare => spare != input and tree.parts[spare].min_hertz <= ceiling) {
+        break
+      }
+
+      if part.kind is :divider {
+        ceiling = Int(min(i128(ceiling) * part.max_setting, max_term))
+      }
+
+      source = input
     }
   }
 

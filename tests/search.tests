@@ -78,7 +78,8 @@ test "a driver's own pin only gives way when it retunes that very device" {
   expect rig.set_rate("flash", 30 * mhz) fails Refusal { name: "flash", reason: :pinned }
 }
 
-// A timer with billions of settings, and a stopped watchdog on the same clock.
+// A timer with billions of settings, and a stopped watchdog on the same clock. The watchdog's spare
+// is too fast to be of any use.
 fn long_division() -> Rig {
   var board = Board(24 * mhz)
   board.divider("pre", "crystal", (1, 8), set_to: 1)
@@ -87,7 +88,8 @@ fn long_division() -> Rig {
   board.divider("first", "switch", (1, 65_536), set_to: 1000)
   board.divider("second", "first", (1, 65_536), set_to: 1)
   board.device("timer", "second", mhz, is_running: false)
-  board.device("watchdog", "second", 40_000, is_running: false)
+  board.switch("watchdog switch", ["second", "crystal"], set_to: 0)
+  board.device("watchdog", "watchdog switch", 40_000, is_running: false)
   Rig(board)
 }
 
