@@ -1,0 +1,57 @@
+// Several drivers that share one chip, each in a task of its own.
+
+import clocktree { Rate }
+import tasks
+import ./board { Board, mhz }
+import ./rig { Rig }
+
+port Driver {
+  claim_rate(device: Str, target: Int) -> Rate?
+  measure(device: Str) -> Rate?
+  release(device: Str)
+}
+
+shared type SharedRig { rig: Rig }
+
+// Each driver goes by its device's name.
+SharedRig is Driver {
+  fn claim_rate(edit self, device: Str, target: Int) -> Rate? {
+    achieved = @rig.set_rate(device, target, driver: device) catch refusal {
+      expect refusal.reason == :pinned and @rig.board.pinned.has(refusal.name)
+      return none
+    }
+
+    @rig.pin(device) catch _ { panic("it has just been given a rate") }
+    achieved
+  }
+
+  fn measure(self, device: Str) -> Rate? { @rig.board.rate(device) }
+  fn release(edit self, device: Str) { @rig.unpin(device) }
+}
+
+fn three_on_one_multiplier() -> SharedRig {
+  var board = Board(24 * mhz)
+  board.multiplier("pll", "crystal", (17, 50), (400 * mhz, 1200 * mhz), set_to: 25)
+  for name in ["audio", "video", "card"] {
+    board.switch("{name} switch", ["crystal", "pll"], set_to: 1)
+    board.divider("{name} divider", "{name} switch", (1, 16), set_to: 6)
+    board.device(name, "{name} divider", 150 * mhz)
+  }
+
+  SharedRig { rig: Rig(board) catch _ { panic("the board breaks no rule") } }
+}
+
+test "drivers that compete for a multiplier each get their rate, and keep it while it's pinned" {
+  simulate(only: [], () => with Driver = three_on_one_multiplier() {
+    // No one factor suits any two of these.
+    _ = tasks.map(
+      [("audio", 87 * mhz), ("video", 93 * mhz), ("card", 111 * mhz)],
+      ((name, target)) => {
+        while Driver.claim_rate(name, target) is none { _ = tasks.sleep(1ms) }
+        _ = tasks.sleep(5ms)
+        expect Driver.measure(name) == Rate(target)
+        Driver.release(name)
+      },
+    )
+  })
+}
