@@ -107,3 +107,15 @@ test "millions of settings that a neighbor rules out are passed over" {
   rig.pin("watchdog")
   expect rig.set_rate("timer", 10_000, tolerance: 500_000) fails Refusal { reason: :pinned, .. }
 }
+
+test "the widest registers and the extreme targets overflow nothing" {
+  terahertz = 1_000_000 * mhz
+  var board = Board(1000 * mhz)
+  board.multiplier("pll", "crystal", (1, 0xffff_ffff), (1, terahertz), set_to: 1)
+  board.divider("fine", "pll", (1, 0xffff_ffff), set_to: 0xffff_ffff)
+  board.divider("coarse", "fine", (1, 1 << 30), set_to: 1 << 30)
+  board.device("probe", "coarse", terahertz, is_running: false)
+  var rig = Rig(board)
+  (target, tolerance) = each((1, 0), (1, 1_000_000), (terahertz, 0), (terahertz - 1, 1_000_000))
+  expect rig.set_rate("probe", target, tolerance) == Rate(if target == 1 { 1 } else { terahertz })
+}
