@@ -106,9 +106,10 @@ fn Search.descend(edit self, position: Int, input: Rate, cost: Cost) -> Blocked?
 
   stage = @stages[position]
   (least, greatest) = try @allowed_settings(stage, input)
-  if not @has_good_fraction(stage, input, greatest, cost) { return none }
   is_under_write = stage.fed_by is some(feeder) and @is_disturbed[feeder]
   cost_of_write = @cost_with(stage, cost, is_under_write)
+  least_cost = if is_under_write { cost_of_write } else { cost }
+  if not @has_good_fraction(stage, input, greatest, least_cost) { return none }
 
   // The present setting goes first, so that it wins a tie.
   present = Write { source: stage.source, setting: @state.settings[stage.source] }

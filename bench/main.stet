@@ -105,6 +105,17 @@ fn time_cascade() {
   time("two multipliers in a row", tree, registers_of([1, 25, 25, 25, 1, 0]), load)
 }
 
+// A fractional multiplier, as a 16-bit predivider and the widest factor that a register holds.
+fn time_fractional() {
+  var tree = Tree(24 * mhz)
+  pre = tree.add_divider("pre", 0, tree.crystal(), up_to(65_536))
+  pll = tree.add_multiplier("pll", 1, pre, up_to(0xffff_ffff), band)
+  post = tree.add_divider("post", 2, pll, up_to(0xffff_ffff))
+  radio = tree.add_device("radio", 3, post, limit: 2400 * mhz)
+  load = Load { device: radio, lowest: 1, highest: 900 * mhz, tolerance: 1, requests: 20 }
+  time("32-bit registers", tree, registers_of([1, 25, 1, 0]), load)
+}
+
 // Every device has to be parked, and brought back.
 fn time_crowd() {
   var tree = Tree(24 * mhz), values: List<Int> = [25], devices = List<Device>()
@@ -131,5 +142,6 @@ fn main() {
   time_kestrel()
   time_long_division()
   time_cascade()
+  time_fractional()
   time_crowd()
 }
