@@ -13,3 +13,15 @@ The spec is a short brief, so these were decided here.
 4. The rate that I'm told is exactly the one that the chip gives, and is within my tolerance.
 5. If a device prevents my request, I'm told its name, and no register has been written.
 6. I'm never told that a rate is out of reach when some settings give it.
+
+## Other rules
+- A driver's own pin gives way only when it retunes that same device, and then holds whatever rate the device ends up with. Its pins on other devices hold against it too.
+- A stopped device can be pinned. If it isn't, other requests may leave it with no clock or one that's too fast, and `start` is refused until it's retuned.
+- A device is never given a rate above its limit by its own request, even while it's stopped.
+- If several devices are in the way, the one that's named is in the way of the settings that would have been picked otherwise.
+- A running device that asks for a relock needs a spare too. If it has none, it's named, and its driver can stop it first.
+- After a failed lock, nothing is undone. Each parked device stays parked until its own rate is set again.
+- `no_lock` can name a multiplier off the device's route, which lost its lock along the way. The device may then have its new rate already, and `rate` tells.
+- A neighbor stays on its spare if that gives exactly its old rate, or if going back isn't safe.
+- `attach` refuses a chip on which a running device is already too fast, or has no working source.
+- Targets and limits are whole hertz, up to a terahertz. A tree refuses a part whose rate could need a numerator or a denominator over 2^62, and a name or a register that's used twice.
