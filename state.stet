@@ -38,6 +38,7 @@ internal fn State.rate(self, tree: Tree, source: Source) -> Rate? {
 
   var factor = 1, divisor = 1, at = source
   loop {
+    // The clock is that of `at`, scaled by the parts that have been passed on the way up.
     invariant @is_working(tree, source) == @is_working(tree, at)
     invariant @numerator(tree, source) == factor * @numerator(tree, at)
     invariant @denominator(tree, source) == divisor * @denominator(tree, at)
