@@ -20,7 +20,7 @@ The spec is a short brief, so these were decided here.
 - A device is never given a rate above its limit by its own request, even while it's stopped.
 - If several devices are in the way, the one that's named is in the way of the settings that would have been picked otherwise.
 - A running device that asks for a relock needs a spare too. If it has none, it's named, and its driver can stop it first.
-- After a failed lock, nothing is undone. Each parked device stays parked until its own rate is set again.
+- After a failed lock, nothing is undone. A parked device's spare is from then on just its source, so a later good lock doesn't bring it back. It moves when a request moves its switch, and that may be a request for another device, such as one that shares the switch. The old rate that it's then brought back toward is the parked one, so its driver should ask again.
 - `no_lock` can name a multiplier off the device's route, which lost its lock along the way. The device may then have its new rate already, and `rate` tells.
 - A neighbor stays on its spare if that gives exactly its old rate, or if going back isn't safe.
 - `attach` refuses a chip on which a running device is already too fast, or has no working source.

@@ -1,3 +1,4 @@
+import clocktree { Rate, Refusal }
 import system { FakeLog, FakeStdout }
 
 test "the demo tells its story" {
@@ -28,4 +29,28 @@ test "the demo tells its story" {
       the cpu is at 24,000,000 Hz
 
     """
+}
+
+test "after a failed lock, the cache leaves the crystal with the cpu, whose switch it shares" {
+  (tree, devices) = kestrel.describe()
+  var registers = Registers.after_boot()
+  var clocks = with Chip = edit registers { Clocks.attach(tree) }
+
+  registers.jammed = kestrel.core_pll
+  with Chip = edit registers {
+    expect clocks.set_rate("governor", devices.cpu, 1608 * mhz, 0) fails Refusal {
+      name: "core pll",
+      reason: :no_lock,
+    }
+  }
+
+  expect clocks.rate(devices.cache) == Rate(12 * mhz)
+
+  registers.jammed = none
+  registers.writes.clear()
+  _ = with Chip = edit registers { clocks.set_rate("governor", devices.cpu, 1200 * mhz, 0) }
+
+  // The last write takes the cache's divider as near to the parked rate as it goes.
+  expect registers.writes == [(0x10, 100), (0x18, 2), (0x1c, 4), (0x14, 1), (0x1c, 8)]
+  expect clocks.rate(devices.cache) == Rate(300 * mhz)
 }

@@ -45,6 +45,17 @@ test "it stays parked if its old source has become too fast for it" {
   expect rig.board.rate("cache") == Rate(24 * mhz)
 }
 
+test "a neighbor that a failed lock left on a switch of its own isn't brought back by a good one" {
+  var rig = Rig(processor_and_bus(100 * mhz))
+  rig.board.jammed = ["pll"]
+  expect rig.set_rate("cpu", 1200 * mhz) fails Refusal { name: "pll", reason: :no_lock }
+  rig.board.jammed = []
+  _ = rig.set_rate("cpu", 600 * mhz)
+  expect rig.board.rate("bus") == Rate(4 * mhz)
+  _ = rig.set_rate("bus", 100 * mhz)
+  expect rig.board.writes == ["bus switch=1"]
+}
+
 test "a stopped device's divider follows too" {
   var rig = Rig(processor_and_bus(100 * mhz))
   rig.stop("bus")
