@@ -3,6 +3,7 @@
 
 import ./rate { Rate, Term, max_term }
 import ./request { Request }
+import ./route { Stage }
 import ./state { State }
 import ./tree { Device, Source, Tree }
 
@@ -14,8 +15,49 @@ internal data Limit {
   held: Rate? = none,
 }
 
-internal fn of_parts(tree: Tree, state: State, request: Request) -> SideTable<Source, Limit> {
-  var limits = SideTable<Source, Limit>.filled(tree.parts, Limit {})
+internal type Limits = SideTable<Source, Limit>
+
+internal fn unlimited(tree: Tree) -> Limits { SideTable.filled(tree.parts, Limit {}) }
+
+// The limits while one route is given its settings. They depend on the route, since a multiplier
+// that it locks can serve as a spare from then on.
+internal fn of_route(tree: Tree, state: State, request: Request, stages: [Stage]) -> Limits {
+  // The first pass finds the parts that pins hold, which can't be slowed to make a spare.
+  first = of_parts(tree, state, request, floors(tree, state, stages, unlimited(tree)))
+  of_parts(tree, state, request, floors(tree, state, stages, first))
+}
+
+// For each part, a number of hertz that it can't be brought below while the route is given its
+// settings. It's none if the part has no working clock in all that time.
+fn floors(tree: Tree, state: State, stages: [Stage], limits: Limits) -> SideTable<Source, Int?> {
+  var lowest = SideTable<Source, Int?>.filled(tree.parts, none)
+  for source: Source, part in tree.parts {
+    present = state.rate(tree, source).map(rate => rate.floor())
+    is_on_route = stages.any(stage => stage.source == source)
+    lowest[source] = present
+    if limits[source].held is not none { continue }
+
+    // Off the route, a switch is only moved to park a device, so not while it has no clock.
+    selected = state.input(tree, source) else continue
+    if not is_on_route and lowest[selected] is none { continue }
+
+    input = part.inputs.filter_map(one => lowest[one]).min() else continue
+    lowest[source] = match part.kind {
+      :divider => input / part.max_setting
+      :switch => input
+      :multiplier(band) if is_on_route => {
+        relocked = Int((i128(input) * part.min_setting).clamp(band.lowest, band.highest))
+        min(relocked, present else relocked)
+      }
+      :multiplier(_) | :crystal(_) => present
+    }
+  }
+
+  lowest
+}
+
+fn of_parts(tree: Tree, state: State, request: Request, lowest: SideTable<Source, Int?>) -> Limits {
+  var limits = unlimited(tree)
   for device: Device, info in tree.devices {
     is_limited = state.is_running[device] or device == request.device
     var source = info.input, ceiling = if is_limited { info.limit } else { max_term }
@@ -25,11 +67,13 @@ internal fn of_parts(tree: Tree, state: State, request: Request) -> SideTable<So
       limit.ceiling = min(limit.ceiling, ceiling)
       if request.is_pinned[device] { limit.held = state.rate(tree, source) }
 
-      // The device is tied to a divider's input, and to a switch's if every other is too fast.
+      // The device is tied to a divider's input, and to a switch's if it could run on no other.
       part = tree.parts[source]
       input = state.input(tree, source) else break
       if part.kind is :multiplier(_) { break }
-      if part.inputs.any(spare => spare != input and tree.parts[spare].min_hertz <= ceiling) {
+      if part.inputs.any(
+        spare => spare != input and lowest[spare] is some(hertz) and hertz <= ceiling
+      ) {
         break
       }
 

@@ -1,7 +1,7 @@
 // Finds the best settings for a requested rate, by branch and bound. It goes down each route from
 // the crystal, and leaves a setting out if nothing below it could beat the best choice so far.
 
-import ./limits { Limit }
+import ./limits { Limits }
 import ./plan { Blocked, Draft }
 import ./rate { Hertz, Rate, Term, max_term }
 import ./request { Request }
@@ -33,10 +33,7 @@ internal fn best_choice(tree: Tree, state: State, request: Request, scope: Scope
     request,
     scope,
     neighbors: count_neighbors(tree, state, request.device),
-    limits: match scope {
-      :any_settings => SideTable.filled(tree.parts, Limit {})
-      :safe_settings => limits.of_parts(tree, state, request)
-    },
+    limits: limits.unlimited(tree),
     aim: request.target,
   }
 
@@ -65,7 +62,8 @@ type Search {
   request: read Request,
   scope: Scope,
   neighbors: SideTable<Source, Int>,
-  limits: SideTable<Source, Limit>,
+  // What the other devices allow the present route.
+  limits: Limits,
   // A rate that the present route can't exceed, and the nearest to the target that this leaves.
   cap: Term = max_term,
   aim: Hertz,
@@ -81,6 +79,7 @@ fn Search.explore(edit self, take stages: List<Stage>) {
   retries = stages.count(stage => @state.locks[stage.source] == :failed)
   @settings = stages.map(stage => Write { source: stage.source, setting: stage.min_setting })
   @is_disturbed = List.filled(stages.size, false)
+  if @scope == :safe_settings { @limits = limits.of_route(@tree, @state, @request, stages) }
   @cap = @cap_of(stages)
   @aim = min(@request.target, @cap)
   @stages = stages

@@ -45,8 +45,6 @@ internal data Part {
   // The largest terms that this part's rate can have, before it's reduced.
   max_numerator: Term,
   max_denominator: Term,
-  // No settings give it a lower rate than this many hertz.
-  min_hertz: Int,
   // Every device that this part feeds under some setting of the switches.
   devices: List<Device> = [],
 }
@@ -105,7 +103,6 @@ pub fn Tree.new(crystal: Hertz) -> Tree {
     max_setting: 0,
     max_numerator: crystal,
     max_denominator: 1,
-    min_hertz: crystal,
   }
 
   Tree { names: Set.of([part.name]), parts: [part] }
@@ -184,11 +181,6 @@ fn Tree.add_part(
   if kind is :divider { denominator *= max_setting }
   if max(numerator, denominator) > max_term { fail BadTree { name, mistake: :too_fine } }
 
-  var min_hertz =
-    inputs.map(input => @parts[input].min_hertz).min() else panic("a part has an input")
-  if kind is :multiplier(_) { min_hertz *= min_setting }
-  if kind is :divider { min_hertz /= max_setting }
-
   @reserve(name, register)
   @parts.push(Part {
     name,
@@ -199,7 +191,6 @@ fn Tree.add_part(
     max_setting,
     max_numerator: Int(numerator),
     max_denominator: Int(denominator),
-    min_hertz,
   })
 
   Source.at(@parts, @parts.size - 1)

@@ -92,6 +92,25 @@ fn time_long_division() {
   })
 }
 
+// The same neighbor has a spare now, but that's a multiplier which isn't locked, or is too fast.
+fn time_useless_spare() {
+  var tree = Tree(24 * mhz)
+  pre = tree.add_divider("pre", 0, tree.crystal(), up_to(8))
+  pll = tree.add_multiplier("pll", 1, pre, up_to(400), Band { ..band, highest: 1200 * mhz })
+  source = tree.add_switch("switch", 2, [tree.crystal(), pll])
+  first = tree.add_divider("first", 3, source, up_to(65_536))
+  second = tree.add_divider("second", 4, first, up_to(65_536))
+  spare_pre = tree.add_divider("spare pre", 5, tree.crystal(), up_to(1000))
+  spare = tree.add_multiplier("spare", 6, spare_pre, up_to(100), Band { ..band, lowest: 1 })
+  either = tree.add_switch("watchdog switch", 7, [second, spare])
+  timer = tree.add_device("timer", 8, second, limit: 10 * mhz)
+  _ = tree.add_device("watchdog", 9, either, limit: 100_000)
+  registers = registers_of([1, 25, 0, 250, 1, 1000, 50, 0, 1, 1])
+  load = Load { device: timer, lowest: 110_000, highest: 300_000, tolerance: 500_000, requests: 10 }
+  time("a spare that's unlocked", tree, Registers { ..registers, jammed: 6 }, load)
+  time("a spare that's too fast", tree, registers, load)
+}
+
 fn time_cascade() {
   var tree = Tree(24 * mhz), source = tree.crystal()
   for n in 0..2 {
@@ -141,6 +160,7 @@ fn time_crowd() {
 fn main() {
   time_kestrel()
   time_long_division()
+  time_useless_spare()
   time_cascade()
   time_fractional()
   time_crowd()

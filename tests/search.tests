@@ -108,6 +108,67 @@ test "millions of settings that a neighbor rules out are passed over" {
   expect rig.set_rate("timer", 10_000, tolerance: 500_000) fails Refusal { reason: :pinned, .. }
 }
 
+// Why the watchdog can't run on its spare.
+type Flaw = unlocked | too_fast | pinned | switched_off
+
+// The same timer and watchdog, both running at 96 kHz. Under other settings, the watchdog's spare
+// would be slow enough for it.
+fn useless_spare(flaw: Flaw) -> Rig {
+  var board = Board(24 * mhz)
+  board.divider("pre", "crystal", (1, 8), set_to: 1)
+  board.multiplier("pll", "pre", (16, 400), (400 * mhz, 1200 * mhz), set_to: 25)
+  board.switch("switch", ["crystal", "pll"], set_to: 0)
+  board.divider("first", "switch", (1, 65_536), set_to: 250)
+  board.divider("second", "first", (1, 65_536), set_to: 1)
+  board.device("timer", "second", 10 * mhz)
+
+  board.divider("slow", "crystal", (1, 1000), set_to: 100)
+  board.device("beeper", "slow", mhz)
+  board.multiplier("spare pll", "slow", (1, 100), (1, 100 * mhz), set_to: Int(flaw == :too_fast))
+  board.switch("spare switch", ["spare pll", "slow"], set_to: 0)
+  spare = match flaw {
+    :unlocked | :too_fast => "spare pll"
+    :pinned => "slow"
+    :switched_off => "spare switch"
+  }
+
+  board.switch("watchdog switch", ["second", spare], set_to: 0)
+  board.device("watchdog", "watchdog switch", 100_000)
+  var rig = Rig(board)
+  if flaw == :pinned { rig.pin("beeper") }
+  rig
+}
+
+// A search that planned for each of those settings would run into the test's time limit.
+test "they're passed over too if the neighbor has a spare that it can't use" {
+  var rig = useless_spare(each(Flaw.all))
+  expect rig.set_rate("timer", 150_000, tolerance: 500_000) == Rate(96_000)
+  expect rig.set_rate("timer", 196_000, tolerance: 500_000) == Rate(100_000)
+  expect rig.set_rate("timer", 300_000, tolerance: 100_000) fails Refusal {
+    name: "watchdog",
+    reason: :too_fast,
+  }
+
+  expect rig.set_rate("timer", 300_000, tolerance: 500_000) fails Refusal {
+    name: "watchdog",
+    reason: :too_fast,
+  }
+}
+
+test "an unlocked multiplier is a spare for a route that locks it" {
+  var board = Board(120)
+  board.multiplier("pll", "crystal", (2, 2), (1, 1000), set_to: 0)
+  board.divider("slow", "pll", (24, 24), set_to: 24)
+  board.switch("switch", ["crystal", "pll"], set_to: 0)
+  board.divider("divider", "switch", (1, 12), set_to: 12)
+  board.device("timer", "divider", 1000)
+  board.switch("watchdog switch", ["divider", "slow"], set_to: 0)
+  board.device("watchdog", "watchdog switch", 10)
+  var rig = Rig(board)
+  expect rig.set_rate("timer", 60) == Rate(60)
+  expect rig.board.writes == ["pll=2", "watchdog switch=1", "switch=1", "divider=4"]
+}
+
 test "the widest registers and the extreme targets overflow nothing" {
   terahertz = 1_000_000 * mhz
   var board = Board(1000 * mhz)
