@@ -65,18 +65,58 @@ internal fn Part.lockable_factors(self, band: Band, input: Rate) -> (Int, Int)? 
   if least <= greatest { (Int(least), Int(greatest)) } else { none }
 }
 
+internal spec fn Part.is_well_formed(self) -> Bool {
+  if @kind is :crystal(hertz) { return @register is none and @max_numerator == hertz }
+  @register is not none and @kind.allows(@inputs.size, @min_setting, @max_setting)
+}
+
+spec fn Kind.allows(self, inputs: Int, min_setting: Int, max_setting: Int) -> Bool {
+  match self {
+    :crystal(_) => false
+    :multiplier(_) | :divider => inputs == 1 and 1 <= min_setting <= max_setting <= 0xffff_ffff
+    :switch => inputs > 0 and min_setting == 0 and max_setting == inputs - 1
+  }
+}
+
+internal spec fn Part.has_room_for(self, input: Part) -> Bool {
+  factor = if @kind is :multiplier(_) { @max_setting } else { 1 }
+  divisor = if @kind is :divider { @max_setting } else { 1 }
+  input.max_numerator * factor <= @max_numerator
+    and input.max_denominator * divisor <= @max_denominator
+}
+
 internal data DeviceInfo { name: Text, gate: Register, input: Source, limit: Hertz }
 
 pub type Tree {
   internal readonly parts: List<Part>,
   internal readonly devices: List<DeviceInfo> = [],
   names: Set<Text>,
-  registers: Set<Register> = Set(),
+  owners: Map<Register, Owner> = Map(),
 }
   // There are no loops.
   claim every at, part in @parts {
     every input in part.inputs { Int(input) < at }
   }
+  // The crystal comes first, and every part and device is connected.
+  claim @parts.size > 0 and @parts[0].kind is :crystal(_)
+  claim every part in @parts { part.is_well_formed() }
+  claim every info in @devices { Int(info.input) < @parts.size }
+  // A part's largest terms allow for each of its inputs, at its highest setting.
+  claim every part in @parts {
+    every input in part.inputs {
+      @parts.get(Int(input)) is some(feeder) and part.has_room_for(feeder)
+    }
+  }
+  // No register is shared.
+  claim every at, part in @parts {
+    if part.register is some(register) {
+      @owners.get(register) is some(:part(owner)) and owner == at
+    }
+  }
+  claim every at, info in @devices { @owners.get(info.gate) is some(:gate(owner)) and owner == at }
+
+// What a register belongs to, by its position among the parts or the devices.
+type Owner = part(Int) | gate(Int)
 
 pub table Mistake | explanation: Str {
   name_taken      | "has a name that's already taken"
@@ -147,7 +187,9 @@ pub fn Tree.add_switch(edit self, name: Str, register: Register, inputs: [Source
 // otherwise 0.
 pub fn Tree.add_device(edit self, name: Str, gate: Register, input: Source, limit: Hertz) -> Device
     fails BadTree {
-  @reserve(name, gate)
+  require Int(input) < @parts.size
+
+  @reserve(name, gate, :gate(@devices.size))
   @devices.push(DeviceInfo { name, gate, input, limit })
   device = Device.at(@devices, @devices.size - 1)
 
@@ -171,8 +213,16 @@ fn Tree.add_part(
   min_setting: Int,
   max_setting: Int,
 ) -> Source {
+  proved require kind.allows(inputs.size, min_setting, max_setting)
+
   var numerator: i128 = 1, denominator: i128 = 1
-  for input in inputs {
+  for done, input in inputs {
+    invariant every earlier in inputs[..done] {
+      @parts.get(Int(earlier)) is some(part)
+        and part.max_numerator <= numerator
+        and part.max_denominator <= denominator
+    }
+
     numerator = max(numerator, @parts[input].max_numerator)
     denominator = max(denominator, @parts[input].max_denominator)
   }
@@ -181,7 +231,7 @@ fn Tree.add_part(
   if kind is :divider { denominator *= max_setting }
   if max(numerator, denominator) > max_term { fail BadTree { name, mistake: :too_fine } }
 
-  @reserve(name, register)
+  @reserve(name, register, :part(@parts.size))
   @parts.push(Part {
     name,
     kind,
@@ -198,9 +248,9 @@ fn Tree.add_part(
 
 // A shared name would make a refusal ambiguous, and a write to a shared register would change a
 // clock behind the driver's back.
-fn Tree.reserve(edit self, name: Str, register: Register) {
+fn Tree.reserve(edit self, name: Str, register: Register, owner: Owner) {
   if @names.has(name) { fail BadTree { name, mistake: :name_taken } }
-  if @registers.has(register) { fail BadTree { name, mistake: :register_taken } }
+  if @owners.has(register) { fail BadTree { name, mistake: :register_taken } }
   @names.add(name)
-  @registers.add(register)
+  @owners[register] = owner
 }
