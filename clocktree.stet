@@ -146,7 +146,7 @@ fn Clocks.pins_against(self, driver: Str, device: Device) -> SideTable<Device, B
 // The only place where a part's register is written. It checks the write against the rules itself,
 // so that a mistake in a plan can't reach the chip.
 fn Clocks.carry_out(edit self, write: Write, request: Request) fails Refusal {
-  spec planned = (old @state).after(old @tree, write)
+  spec planned = (old @state).written(old @tree, write)
 
   claim before Chip.write(register, value) {
     (old @tree).parts[write.source].register == register and value == write.setting
@@ -157,7 +157,18 @@ fn Clocks.carry_out(edit self, write: Write, request: Request) fails Refusal {
     safety.holds_pins(old @tree, old @state, planned, request.is_pinned)
   }
 
+  // It makes that one write, and then waits if it was to a multiplier.
+  claim Chip.write.calls.size == 1
+  claim Chip.wait_for_lock.calls.size == Int((old @tree).is_multiplier(write.source))
+  claim before Chip.wait_for_lock(register) { Chip.write(register) called }
   claim fails == Chip.wait_for_lock returned false
+
+  // The record becomes the state that was checked, with the outcome of the wait.
+  claim identical(@state, planned.waited(old @tree, write.source, succeeds))
+  claim if fails { not @state.is_working(@tree, write.source) }
+  claim if fails problem {
+    problem.reason == :no_lock and problem.name == @tree.parts[write.source].name
+  }
 
   next = @state.after(@tree, write)
   if safety.first_endangered(@tree, next) is not none { panic("a planned write isn't safe") }

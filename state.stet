@@ -24,8 +24,16 @@ internal fn State.input(self, tree: Tree, source: Source) -> Source? {
 
 // Whether a part's clock comes through `upstream` at present. A part feeds itself.
 internal fn State.feeds(self, tree: Tree, upstream: Source, source: Source) -> Bool {
+  claim result == is_fed_by(tree, @settings.items, Int(source), Int(upstream))
+
   var at = source
-  while at > upstream { at = @input(tree, at) else return false }
+  while at > upstream {
+    invariant is_fed_by(tree, @settings.items, Int(source), Int(upstream))
+      == is_fed_by(tree, @settings.items, Int(at), Int(upstream))
+
+    at = @input(tree, at) else return false
+  }
+
   at == upstream
 }
 
@@ -92,8 +100,16 @@ internal fn State.has(self, tree: Tree, write: Write) -> Bool {
 
 // Makes a write, which costs each multiplier that the part feeds its lock.
 internal fn State.apply(edit self, tree: Tree, write: Write) {
+  claim identical(self, (old self).written(tree, write))
+
   @settings[write.source] = write.setting
   for source: Source, _ in tree.parts {
+    invariant @locks.items.size == (old @locks).items.size
+    invariant every at, lock in (old @locks).items {
+      @locks.items[at]
+        == if at < Int(source) { lock_after(tree, @settings.items, write, at, lock) } else { lock }
+    }
+
     if @locks[source] == :locked and @feeds(tree, write.source, source) {
       @locks[source] = :unlocked
     }
@@ -106,6 +122,44 @@ internal fn State.after(self, tree: Tree, write: Write) -> State {
   next
 }
 
+// What the claims take a write to do to a chip. It changes one setting and no gate, and each locked
+// multiplier that the part feeds loses its lock.
+internal spec fn State.written(self, tree: Tree, write: Write) -> State {
+  settings = range_list(0, @settings.items.size)
+    .map(at => if at == Int(write.source) { write.setting } else { @settings.items[at] })
+  locks = range_list(0, @locks.items.size)
+    .map(at => lock_after(tree, settings, write, at, @locks.items[at]))
+  State { ..self, settings: SideTable { items: settings }, locks: SideTable { items: locks } }
+}
+
+// The same, once the wait for a multiplier that was written is over.
+internal spec fn State.completed(self, tree: Tree, write: Write, has_locked: Bool) -> State {
+  @written(tree, write).waited(tree, write.source, has_locked)
+}
+
+internal spec fn State.waited(self, tree: Tree, source: Source, has_locked: Bool) -> State {
+  if not tree.is_multiplier(source) or Int(source) >= @locks.items.size { return self }
+  lock: Lock = if has_locked { :locked } else { :failed }
+  State { ..self, locks: SideTable { items: @locks.items.with_item_at(Int(source), lock) } }
+}
+
+spec fn lock_after(tree: Tree, settings: [Int], write: Write, at: Int, lock: Lock) -> Lock {
+  if lock == :locked and at < tree.parts.size and is_fed_by(tree, settings, at, Int(write.source)) {
+    :unlocked
+  } else {
+    lock
+  }
+}
+
+spec fn is_fed_by(tree: Tree, settings: [Int], at: Int, upstream: Int) -> Bool {
+  decreases at
+  claim if result { upstream <= at }
+
+  at == upstream
+    or (feeder(tree, settings, at) is some(input)
+      and is_fed_by(tree, settings, Int(input), upstream))
+}
+
 // The claims define a part's clock like this, one part at a time.
 
 internal spec fn State.is_working(self, tree: Tree, source: Source) -> Bool {
@@ -114,7 +168,7 @@ internal spec fn State.is_working(self, tree: Tree, source: Source) -> Bool {
   kind = tree.parts.get(Int(source))?.kind else return false
   if kind is :crystal(_) { return true }
   if kind is :multiplier(_) and @locks.get(source) != :locked { return false }
-  @feeder(tree, source) is some(input) and @is_working(tree, input)
+  feeder(tree, @settings.items, Int(source)) is some(input) and @is_working(tree, input)
 }
 
 internal spec fn State.numerator(self, tree: Tree, source: Source) -> Int {
@@ -122,7 +176,7 @@ internal spec fn State.numerator(self, tree: Tree, source: Source) -> Int {
 
   kind = tree.parts.get(Int(source))?.kind else return 0
   if kind is :crystal(hertz) { return hertz }
-  input = @feeder(tree, source) else return 0
+  input = feeder(tree, @settings.items, Int(source)) else return 0
   factor = if kind is :multiplier(_) { @setting_of(source) } else { 1 }
   @numerator(tree, input) * factor
 }
@@ -131,16 +185,16 @@ internal spec fn State.denominator(self, tree: Tree, source: Source) -> Int {
   decreases Int(source)
 
   kind = tree.parts.get(Int(source))?.kind else return 1
-  input = @feeder(tree, source) else return 1
+  input = feeder(tree, @settings.items, Int(source)) else return 1
   divisor = if kind is :divider { @setting_of(source) } else { 1 }
   @denominator(tree, input) * divisor
 }
 
-spec fn State.feeder(self, tree: Tree, source: Source) -> Source? {
-  part = try tree.parts.get(Int(source))
+spec fn feeder(tree: Tree, settings: [Int], at: Int) -> Source? {
+  part = try tree.parts.get(at)
   if part.kind is :crystal(_) { return none }
-  input = try part.inputs.get(if part.kind is :switch { @setting_of(source) } else { 0 })
-  if 0 <= Int(input) < Int(source) { input } else { none }
+  input = try part.inputs.get(if part.kind is :switch { settings.get(at) else 0 } else { 0 })
+  if 0 <= Int(input) < at { input } else { none }
 }
 
 spec fn State.setting_of(self, source: Source) -> Int { @settings.get(source) else 0 }

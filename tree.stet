@@ -152,6 +152,10 @@ pub fn Tree.crystal(self) -> Source { Source.at(@parts, 0) }
 
 internal fn Tree.crystal_hertz(self) -> Hertz { @parts[0].max_numerator }
 
+internal spec fn Tree.is_multiplier(self, source: Source) -> Bool {
+  @parts.get(Int(source))?.kind is some(:multiplier(_))
+}
+
 // Adds a multiplier, such as a PLL, whose register holds its factor. It loses its lock whenever
 // that register is written, or that of a part which feeds it.
 pub fn Tree.add_multiplier(
