@@ -10,7 +10,7 @@ import ./request { Request }
 import ./safety
 import ./search
 import ./state { Lock, State, Write }
-import ./tree
+import ./tree { Part }
 
 pub type Hertz = rate.Hertz
 pub type Ppm = rate.Ppm
@@ -45,15 +45,27 @@ pub port Chip {
 // The driver of one chip. It remembers what the registers hold, so nothing else may write them,
 // and it can't be copied.
 pub unique type Clocks { tree: Tree, state: State, pins: List<Pin> = [] }
+  // After every call, even one that fails, each running device has a working clock within its
+  // limit.
+  claim safety.is_safe(@tree, @state)
+  claim @state.fits(@tree)
+  claim every pin in @pins { Int(pin.device) < @tree.devices.size }
+  // The tree never changes, and only `pin` and `unpin` change who has pinned what.
+  claim every method { identical(@tree, old @tree) }
+  claim every method except [pin, unpin] { @pins == old @pins }
 
 // A driver goes by any name that it likes, as long as no other driver uses it.
 data Pin { driver: Text, device: Device }
+
+spec fn Pin.is_of(self, driver: Str, device: Device) -> Bool {
+  @driver == driver and @device == device
+}
 
 // Takes over a chip as it is, without writing to it. It refuses a chip that already breaks a rule,
 // since no promise could be kept from there.
 pub fn Clocks.attach(take tree: Tree) -> Clocks fails Refusal uses Chip {
   claim Chip.write never called
-  claim if succeeds { safety.is_safe(result.tree, result.state) }
+  claim if succeeds { was_read(result.tree, result.state) }
 
   state = read_state(tree)
   if safety.first_endangered(tree, state) is some(problem) { fail problem }
@@ -148,6 +160,7 @@ fn Clocks.pins_against(self, driver: Str, device: Device) -> SideTable<Device, B
 fn Clocks.carry_out(edit self, write: Write, request: Request) fails Refusal {
   spec planned = (old @state).written(old @tree, write)
 
+  claim before Chip.write(_, _) { write.is_in_range(old @tree) }
   claim before Chip.write(register, value) {
     (old @tree).parts[write.source].register == register and value == write.setting
   }
@@ -170,13 +183,17 @@ fn Clocks.carry_out(edit self, write: Write, request: Request) fails Refusal {
     problem.reason == :no_lock and problem.name == @tree.parts[write.source].name
   }
 
+  part = @tree.parts[write.source]
+  if not part.min_setting <= write.setting <= part.max_setting {
+    panic("a planned setting is out of range")
+  }
+
   next = @state.after(@tree, write)
   if safety.first_endangered(@tree, next) is not none { panic("a planned write isn't safe") }
   if not safety.keeps_pins(@tree, @state, next, request.is_pinned) {
     panic("a planned write changes a pinned rate")
   }
 
-  part = @tree.parts[write.source]
   register = part.register else panic("a plan never writes to the crystal")
   Chip.write(register, u32(write.setting))
   @state = next
@@ -184,13 +201,23 @@ fn Clocks.carry_out(edit self, write: Write, request: Request) fails Refusal {
 
   has_locked = Chip.wait_for_lock(register)
   @state.locks[write.source] = if has_locked { :locked } else { :failed }
+  proof state.clocks_carry_over(@tree, planned, @state)
   if not has_locked { fail Refusal { name: part.name, reason: :no_lock } }
 }
 
 // Opens a device's gate, if its clock is working and within its limit.
 pub fn Clocks.start(edit self, device: Device) fails Refusal uses Chip {
   claim succeeds == safety.can_run(@tree, old @state, @tree.devices[device])
-  claim if fails { Chip.write never called }
+  claim if fails { Chip.write never called and identical(@state, old @state) }
+
+  // It writes a 1 to this device's gate, and records just that.
+  claim before Chip.write(register, value) {
+    register == (old @tree).devices[device].gate and value == 1
+  }
+
+  claim if succeeds {
+    Chip.write.calls.size == 1 and identical(@state, (old @state).gated(device, true))
+  }
 
   info = @tree.devices[device]
   if safety.running_harm(@state.device_rate(@tree, device), info.limit) is some(reason) {
@@ -199,6 +226,7 @@ pub fn Clocks.start(edit self, device: Device) fails Refusal uses Chip {
 
   Chip.write(info.gate, 1)
   @state.is_running[device] = true
+  proof state.clocks_carry_over(@tree, old @state, @state)
 }
 
 // Closes a device's gate, unless another driver has pinned its rate.
@@ -207,12 +235,25 @@ pub fn Clocks.stop(edit self, driver: Str, device: Device) fails Refusal uses Ch
     every pin in old @pins { pin.device != device or pin.driver == driver }
   }
 
+  claim succeeds == every pin in old @pins { pin.device != device or pin.driver == driver }
+  claim if fails { Chip.write never called and identical(@state, old @state) }
+
+  // It writes a 0 to this device's gate, and records just that.
+  claim before Chip.write(register, value) {
+    register == (old @tree).devices[device].gate and value == 0
+  }
+
+  claim if succeeds {
+    Chip.write.calls.size == 1 and identical(@state, (old @state).gated(device, false))
+  }
+
   if @pins.any(pin => pin.device == device and pin.driver != driver) {
     fail @refusal(device, :pinned)
   }
 
   Chip.write(@tree.devices[device].gate, 0)
   @state.is_running[device] = false
+  proof state.clocks_carry_over(@tree, old @state, @state)
 }
 
 // Holds a device at its present rate, which it returns, until this driver unpins it. Several
@@ -223,6 +264,10 @@ pub fn Clocks.pin(edit self, driver: Str, device: Device) -> Rate fails Refusal 
   }
 
   claim every pin in old @pins { @pins.has(pin) }
+  claim every pin in @pins { (old @pins).has(pin) or pin.is_of(driver, device) }
+  claim succeeds == @state.is_working(@tree, @tree.devices[device].input)
+  claim if succeeds { @rate(device) == result }
+  claim identical(@state, old @state)
 
   present = @rate(device) else fail @refusal(device, :no_source)
   @pins.push_unique(Pin { driver, device })
@@ -231,7 +276,9 @@ pub fn Clocks.pin(edit self, driver: Str, device: Device) -> Rate fails Refusal 
 
 // Drops this driver's pin on a device, if it has one.
 pub fn Clocks.unpin(edit self, driver: Str, device: Device) {
-  claim every pin in old @pins { pin.driver == driver or @pins.has(pin) }
+  claim every pin in old @pins { pin.is_of(driver, device) or @pins.has(pin) }
+  claim every pin in @pins { (old @pins).has(pin) and not pin.is_of(driver, device) }
+  claim identical(@state, old @state)
 
   @pins.retain(pin => pin.driver != driver or pin.device != device)
 }
@@ -240,10 +287,43 @@ fn Clocks.refusal(self, device: Device, reason: Reason) -> Refusal {
   Refusal { name: @tree.devices[device].name, reason }
 }
 
+// Whether each setting, lock and gate is what the chip answered for that very register.
+spec fn was_read(tree: Tree, state: State) -> Bool {
+  (every at, part in tree.parts {
+    was_part_read(part, state.settings.items.get(at), state.locks.items.get(at))
+  })
+    and every at, info in tree.devices {
+      any Chip.read(register) returned value {
+        register == info.gate and state.is_running.items.get(at) == (value != 0)
+      }
+    }
+}
+
+spec fn was_part_read(part: Part, setting: Int?, lock: Lock?) -> Bool {
+  if part.register is some(own) {
+    (any Chip.read(register) returned value { register == own and setting == Int(value) })
+      and (part.kind is not :multiplier(_)
+        or any Chip.wait_for_lock(register) returned has_locked {
+          register == own and has_locked == (lock == :locked)
+        })
+  } else {
+    true
+  }
+}
+
 fn read_state(tree: Tree) -> State {
+  claim if succeeds { result.fits(tree) }
+  claim if succeeds { was_read(tree, result) }
+
   var settings = SideTable<Source, Int>.filled(tree.parts, 0)
   var locks = SideTable<Source, Lock>.filled(tree.parts, :unlocked)
   for source: Source, part in tree.parts {
+    invariant settings.items.size == tree.parts.size and locks.items.size == tree.parts.size
+    invariant every at in Int(source)..tree.parts.size { locks.items[at] == :unlocked }
+    invariant every at in 0..Int(source) {
+      was_part_read(tree.parts[at], settings.items[at], locks.items[at])
+    }
+
     register = part.register else continue
     settings[source] = Chip.read(register)
     if part.kind is :multiplier(_) {

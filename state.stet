@@ -3,6 +3,8 @@
 import ./rate { Rate }
 import ./tree { Device, Source, Tree }
 
+part proofs/state
+
 // A multiplier's output is only a working clock while it's `locked`. It's `failed` from an attempt
 // that didn't lock until one that does.
 internal type Lock = locked | unlocked | failed
@@ -16,6 +18,12 @@ internal data State {
 
 // A value for one part's register.
 internal data Write { source: Source, setting: Int }
+
+internal spec fn Write.is_in_range(self, tree: Tree) -> Bool {
+  tree.parts.get(Int(@source)) is some(part)
+    and part.kind is not :crystal(_)
+    and part.min_setting <= @setting <= part.max_setting
+}
 
 // The part that this one takes its clock from at present, or none for the crystal.
 internal fn State.input(self, tree: Tree, source: Source) -> Source? {
@@ -120,6 +128,28 @@ internal fn State.after(self, tree: Tree, write: Write) -> State {
   var next = copy self
   next.apply(tree, write)
   next
+}
+
+// Whether there's an entry for each part and device, and each setting is in its range. A multiplier
+// that isn't locked may hold anything.
+internal spec fn State.fits(self, tree: Tree) -> Bool {
+  @settings.items.size == tree.parts.size
+    and @locks.items.size == tree.parts.size
+    and @is_running.items.size == tree.devices.size
+    and every at, part in tree.parts {
+      part.kind is :crystal(_)
+        or (part.kind is :multiplier(_) and @locks.items[at] != :locked)
+        or part.min_setting <= @settings.items[at] <= part.max_setting
+    }
+}
+
+// A gate changes no clock.
+internal spec fn State.gated(self, device: Device, is_open: Bool) -> State {
+  if Int(device) >= @is_running.items.size { return self }
+  State {
+    ..self,
+    is_running: SideTable { items: @is_running.items.with_item_at(Int(device), is_open) },
+  }
 }
 
 // What the claims take a write to do to a chip. It changes one setting and no gate, and each locked
