@@ -99,20 +99,32 @@ pub fn Clocks.set_rate(
   claim if succeeds { result.is_within(target, tolerance) }
   claim if succeeds { @rate(device) == result }
 
-  // Every write is checked against the rules, and against all the other drivers' pins.
-  claim never uses Chip except [Clocks.carry_out]
-  claim before Clocks.carry_out(_, _, checked) {
-    checked.is_pinned.items == (old self).pins_against(driver, device).items
+  // Every write is safe, and keeps the pinned rates as they were at the start of the call.
+  claim never uses Chip except [Clocks.write_part]
+  claim before Clocks.write_part(clocks, write) {
+    safety.is_allowed(
+      old @tree,
+      old @state,
+      clocks.state.written(old @tree, write),
+      (old self).pins_against(driver, device),
+    )
   }
 
   // Nothing is written before a refusal, or after a multiplier has failed to lock.
   claim succeeds or Chip.write never called or Chip.wait_for_lock returned false
   claim before Chip.write(_, _) { not Chip.wait_for_lock returned false }
 
+  // Whatever could panic comes before `carry_out`, so that it can't leave a branch parked.
+  claim never uses Clocks.write_part except [Clocks.carry_out]
+  claim Clocks.carry_out.calls.size <= 1
+
   request = Request { device, target, tolerance, is_pinned: @pins_against(driver, device) }
-  for write in @writes_for(request) { @carry_out(write, request) }
-  achieved = @rate(device) else panic("a plan leaves its device on a working clock")
+  writes = @writes_for(request)
+  end = safety.rehearse(@tree, @state, writes, request.is_pinned) else panic("a plan breaks a rule")
+  exact = end.device_rate(@tree, device) else panic("a plan leaves its device on a working clock")
+  achieved = exact.in_lowest_terms()
   if not achieved.is_within(target, tolerance) { panic("a plan missed its tolerance") }
+  @carry_out(writes, request.is_pinned)
   achieved
 }
 
@@ -155,53 +167,72 @@ fn Clocks.pins_against(self, driver: Str, device: Device) -> SideTable<Device, B
   is_pinned
 }
 
-// The only place where a part's register is written. It checks the write against the rules itself,
-// so that a mistake in a plan can't reach the chip.
-fn Clocks.carry_out(edit self, write: Write, request: Request) fails Refusal {
-  spec planned = (old @state).written(old @tree, write)
+// Makes the writes of a plan that has been rehearsed, until a multiplier fails to lock.
+fn Clocks.carry_out(edit self, writes: [Write], _is_pinned: SideTable<Device, Bool>) fails Refusal {
+  proved require safety.is_safe_plan(@tree, @state, writes, _is_pinned)
+  claim never panics
+  claim terminates
 
-  claim before Chip.write(_, _) { write.is_in_range(old @tree) }
+  // The writes are made in order, and the record is the result of those that were made.
+  claim before Clocks.write_part(clocks, write) {
+    writes.get(Clocks.write_part.calls.size) == write
+      and identical(
+        clocks.state,
+        (old @state).replayed(old @tree, writes[..Clocks.write_part.calls.size]),
+      )
+  }
+
+  claim before Clocks.write_part(clocks, write) {
+    safety.is_allowed(old @tree, old @state, clocks.state.written(old @tree, write), _is_pinned)
+  }
+
+  claim if succeeds {
+    Clocks.write_part.calls.size == writes.size
+      and identical(@state, (old @state).replayed(@tree, writes))
+  }
+
+  for done, write in writes {
+    invariant identical(@tree, old @tree) and Clocks.write_part.calls.size == done
+    invariant identical(@state, (old @state).replayed(@tree, writes[..done]))
+
+    @write_part(write)
+  }
+}
+
+// The only place where a part's register is written.
+fn Clocks.write_part(edit self, write: Write) fails Refusal {
+  spec checked = (old @state).written(old @tree, write)
+
+  proved require write.is_in_range(@tree), safety.is_safe(@tree, checked)
+  claim never panics
+  claim terminates
+
+  // It makes that one write, and then waits if it was to a multiplier.
   claim before Chip.write(register, value) {
     (old @tree).parts[write.source].register == register and value == write.setting
   }
 
-  claim before Chip.write(_, _) { safety.is_safe(old @tree, planned) }
-  claim before Chip.write(_, _) {
-    safety.holds_pins(old @tree, old @state, planned, request.is_pinned)
-  }
-
-  // It makes that one write, and then waits if it was to a multiplier.
   claim Chip.write.calls.size == 1
   claim Chip.wait_for_lock.calls.size == Int((old @tree).is_multiplier(write.source))
   claim before Chip.wait_for_lock(register) { Chip.write(register) called }
   claim fails == Chip.wait_for_lock returned false
 
   // The record becomes the state that was checked, with the outcome of the wait.
-  claim identical(@state, planned.waited(old @tree, write.source, succeeds))
+  claim identical(@state, checked.waited(old @tree, write.source, succeeds))
   claim if fails { not @state.is_working(@tree, write.source) }
   claim if fails problem {
     problem.reason == :no_lock and problem.name == @tree.parts[write.source].name
   }
 
   part = @tree.parts[write.source]
-  if not part.min_setting <= write.setting <= part.max_setting {
-    panic("a planned setting is out of range")
-  }
-
-  next = @state.after(@tree, write)
-  if safety.first_endangered(@tree, next) is not none { panic("a planned write isn't safe") }
-  if not safety.keeps_pins(@tree, @state, next, request.is_pinned) {
-    panic("a planned write changes a pinned rate")
-  }
-
-  register = part.register else panic("a plan never writes to the crystal")
+  register = part.register else never
   Chip.write(register, u32(write.setting))
-  @state = next
+  @state.apply(@tree, write)
   if part.kind is not :multiplier(_) { return }
 
   has_locked = Chip.wait_for_lock(register)
   @state.locks[write.source] = if has_locked { :locked } else { :failed }
-  proof state.clocks_carry_over(@tree, planned, @state)
+  proof state.clocks_carry_over(@tree, checked, @state)
   if not has_locked { fail Refusal { name: part.name, reason: :no_lock } }
 }
 

@@ -129,7 +129,7 @@ fn Draft.slow_down(edit self, write: Write, device: Device) -> Reason? {
 fn Draft.record(edit self, write: Write) {
   @writes.push(write)
   @state.apply(@tree, write)
-  if @tree.parts[write.source].kind is :multiplier(_) { @state.locks[write.source] = :locked }
+  @state.assume_lock(@tree, write.source)
 }
 
 // The first device that a write would harm if it came next.

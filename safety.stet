@@ -2,7 +2,7 @@
 
 import ./rate { Hertz, Rate }
 import ./refusal { Reason, Refusal }
-import ./state { State }
+import ./state { State, Write }
 import ./tree { Device, DeviceInfo, Source, Tree }
 
 // What a clock would do to a device that runs on it. A clock of none isn't working.
@@ -49,7 +49,63 @@ internal fn keeps_pins(
   true
 }
 
+// Tries a whole plan on a copy of the record, so that a mistake in it can't reach the chip. Returns
+// the state that it ends in, or none if any of its writes would break a rule.
+internal fn rehearse(
+  tree: Tree,
+  start: State,
+  writes: [Write],
+  is_pinned: SideTable<Device, Bool>,
+) -> State? {
+  claim (result is not none) == is_safe_plan(tree, start, writes, is_pinned)
+  claim if result is some(end) { identical(end, start.replayed(tree, writes)) }
+
+  var state = copy start
+  for done, write in writes {
+    invariant identical(state, start.replayed(tree, writes[..done]))
+    invariant every at in 0..done { is_safe_step(tree, start, writes, at, is_pinned) }
+
+    if not write.is_in_range(tree) { return none }
+    state.apply(tree, write)
+    if first_endangered(tree, state) is not none { return none }
+    if not keeps_pins(tree, start, state, is_pinned) { return none }
+    state.assume_lock(tree, write.source)
+  }
+
+  state
+}
+
 // The rules, as the claims state them.
+
+internal spec fn is_safe_plan(
+  tree: Tree,
+  start: State,
+  writes: [Write],
+  is_pinned: SideTable<Device, Bool>,
+) -> Bool {
+  every at in 0..writes.size { is_safe_step(tree, start, writes, at, is_pinned) }
+}
+
+spec fn is_safe_step(
+  tree: Tree,
+  start: State,
+  writes: [Write],
+  at: Int,
+  is_pinned: SideTable<Device, Bool>,
+) -> Bool {
+  writes.get(at) is some(write)
+    and write.is_in_range(tree)
+    and is_allowed(tree, start, start.replayed(tree, writes[..at]).written(tree, write), is_pinned)
+}
+
+internal spec fn is_allowed(
+  tree: Tree,
+  start: State,
+  state: State,
+  is_pinned: SideTable<Device, Bool>,
+) -> Bool {
+  is_safe(tree, state) and holds_pins(tree, start, state, is_pinned)
+}
 
 internal spec fn can_run(tree: Tree, state: State, info: DeviceInfo) -> Bool {
   state.is_working(tree, info.input)

@@ -19,10 +19,10 @@ internal data State {
 // A value for one part's register.
 internal data Write { source: Source, setting: Int }
 
-internal spec fn Write.is_in_range(self, tree: Tree) -> Bool {
-  tree.parts.get(Int(@source)) is some(part)
-    and part.kind is not :crystal(_)
-    and part.min_setting <= @setting <= part.max_setting
+// Whether the part has a register, and that can hold the setting.
+internal fn Write.is_in_range(self, tree: Tree) -> Bool {
+  part = tree.parts.get(Int(@source)) else return false
+  part.register is not none and part.min_setting <= @setting <= min(part.max_setting, 0xffff_ffff)
 }
 
 // The part that this one takes its clock from at present, or none for the crystal.
@@ -38,6 +38,7 @@ internal fn State.feeds(self, tree: Tree, upstream: Source, source: Source) -> B
   while at > upstream {
     invariant is_fed_by(tree, @settings.items, Int(source), Int(upstream))
       == is_fed_by(tree, @settings.items, Int(at), Int(upstream))
+    invariant at <= source
 
     at = @input(tree, at) else return false
   }
@@ -124,10 +125,11 @@ internal fn State.apply(edit self, tree: Tree, write: Write) {
   }
 }
 
-internal fn State.after(self, tree: Tree, write: Write) -> State {
-  var next = copy self
-  next.apply(tree, write)
-  next
+// Supposes that a part which has just been written goes on to lock, if it's a multiplier.
+internal fn State.assume_lock(edit self, tree: Tree, source: Source) {
+  claim identical(self, (old self).waited(tree, source, true))
+
+  if tree.parts[source].kind is :multiplier(_) { @locks[source] = :locked }
 }
 
 // Whether there's an entry for each part and device, and each setting is in its range. A multiplier
@@ -162,11 +164,13 @@ internal spec fn State.written(self, tree: Tree, write: Write) -> State {
   State { ..self, settings: SideTable { items: settings }, locks: SideTable { items: locks } }
 }
 
-// The same, once the wait for a multiplier that was written is over.
-internal spec fn State.completed(self, tree: Tree, write: Write, has_locked: Bool) -> State {
-  @written(tree, write).waited(tree, write.source, has_locked)
+// The state after some writes, if each multiplier among them locks.
+internal spec fn State.replayed(self, tree: Tree, writes: [Write]) -> State {
+  last = writes.last() else return self
+  @replayed(tree, writes[..writes.size - 1]).written(tree, last).waited(tree, last.source, true)
 }
 
+// The state once the wait for a multiplier is over. Any other part has no wait.
 internal spec fn State.waited(self, tree: Tree, source: Source, has_locked: Bool) -> State {
   if not tree.is_multiplier(source) or Int(source) >= @locks.items.size { return self }
   lock: Lock = if has_locked { :locked } else { :failed }

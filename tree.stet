@@ -101,6 +101,8 @@ pub type Tree {
   claim @parts.size > 0 and @parts[0].kind is :crystal(_)
   claim every part in @parts { part.is_well_formed() }
   claim every info in @devices { Int(info.input) < @parts.size }
+  // Each of them has an id.
+  claim @parts.size <= 1 << 32 and @devices.size <= 1 << 32
   // A part's largest terms allow for each of its inputs, at its highest setting.
   claim every part in @parts {
     every input in part.inputs {
