@@ -53,6 +53,12 @@ pub unique type Clocks { tree: Tree, state: State, pins: List<Pin> = [] }
   // The tree never changes, and only `pin` and `unpin` change who has pinned what.
   claim every method { identical(@tree, old @tree) }
   claim every method except [pin, unpin] { @pins == old @pins }
+  // Only `set_rate` changes a rate.
+  claim every pub method except [set_rate] {
+    every other: Device { safety.keeps_rate(@tree, old @state, @state, other) }
+  }
+  // The record of each register is the last value that was written to it.
+  claim every method { follows(@tree, old @state, @state, Chip.write.calls) }
 
 // A driver goes by any name that it likes, as long as no other driver uses it.
 data Pin { driver: Text, device: Device }
@@ -79,6 +85,14 @@ pub fn Clocks.find_device(self, name: Str) -> Device? {
 // The rate that a device runs at, or would if it were started. It's none if the device's clock
 // comes through a multiplier that isn't locked.
 pub fn Clocks.rate(self, device: Device) -> Rate? {
+  spec input = @tree.devices[device].input
+
+  claim (result is not none) == @state.is_working(@tree, input)
+  claim if result is some(told) {
+    told.numerator * @state.denominator(@tree, input)
+      == @state.numerator(@tree, input) * told.denominator
+  }
+
   @state.device_rate(@tree, device).map(exact => exact.in_lowest_terms())
 }
 
@@ -99,20 +113,26 @@ pub fn Clocks.set_rate(
   claim if succeeds { result.is_within(target, tolerance) }
   claim if succeeds { @rate(device) == result }
 
-  // Every write is safe, and keeps the pinned rates as they were at the start of the call.
+  // Every write is safe, and keeps the pinned rates as they were at the start of the call. So does
+  // the whole call, however it ends.
   claim never uses Chip except [Clocks.write_part]
   claim before Clocks.write_part(clocks, write) {
-    safety.is_allowed(
-      old @tree,
-      old @state,
-      clocks.state.written(old @tree, write),
-      (old self).pins_against(driver, device),
-    )
+    safety.is_safe(old @tree, clocks.state.written(old @tree, write))
+      and (old self).keeps_pins_in(clocks.state.written(old @tree, write), driver, device)
   }
+
+  claim (old self).keeps_pins_in(@state, driver, device)
+
+  // No device is started or stopped.
+  claim @state.is_running.items == (old @state).is_running.items
 
   // Nothing is written before a refusal, or after a multiplier has failed to lock.
   claim succeeds or Chip.write never called or Chip.wait_for_lock returned false
   claim before Chip.write(_, _) { not Chip.wait_for_lock returned false }
+  claim Chip.write called or identical(@state, old @state)
+
+  // A failed lock is always reported, and nothing else is reported as one.
+  claim (fails Refusal { reason: :no_lock, .. }) == Chip.wait_for_lock returned false
 
   // Whatever could panic comes before `carry_out`, so that it can't leave a branch parked.
   claim never uses Clocks.write_part except [Clocks.carry_out]
@@ -149,10 +169,11 @@ fn Clocks.writes_for(self, request: Request) -> List<Write> fails Refusal {
 
 // Every pin holds against a request, except the driver's own on the device that it's retuning.
 fn Clocks.pins_against(self, driver: Str, device: Device) -> SideTable<Device, Bool> {
-  claim every pin in @pins {
-    if pin.driver != driver and @tree.devices.get(Int(pin.device)) is some(info) {
-      if @state.is_working(@tree, info.input) { result.get(pin.device) == true }
-    }
+  claim result.items.size == @tree.devices.size
+  claim every at, info in @tree.devices {
+    result.items[at]
+      == (@state.is_working(@tree, info.input)
+        and any pin in @pins { Int(pin.device) == at and not pin.is_of(driver, device) })
   }
 
   var is_pinned = SideTable<Device, Bool>.filled(@tree.devices, false)
@@ -165,6 +186,13 @@ fn Clocks.pins_against(self, driver: Str, device: Device) -> SideTable<Device, B
   }
 
   is_pinned
+}
+
+// Whether another state gives the same rate to each device whose pin holds against this request.
+spec fn Clocks.keeps_pins_in(self, other: State, driver: Str, device: Device) -> Bool {
+  every pin in @pins {
+    if not pin.is_of(driver, device) { safety.keeps_rate(@tree, @state, other, pin.device) }
+  }
 }
 
 // Makes the writes of a plan that has been rehearsed, until a multiplier fails to lock.
@@ -191,7 +219,11 @@ fn Clocks.carry_out(edit self, writes: [Write], _is_pinned: SideTable<Device, Bo
       and identical(@state, (old @state).replayed(@tree, writes))
   }
 
+  claim safety.holds_pins(@tree, old @state, @state, _is_pinned) or writes.is_empty()
+
   for done, write in writes {
+    invariant done == 0 or safety.holds_pins(@tree, old @state, @state, _is_pinned)
+    invariant follows(@tree, old @state, @state, Chip.write.calls)
     invariant identical(@tree, old @tree) and Clocks.write_part.calls.size == done
     invariant identical(@state, (old @state).replayed(@tree, writes[..done]))
 
@@ -219,6 +251,7 @@ fn Clocks.write_part(edit self, write: Write) fails Refusal {
 
   // The record becomes the state that was checked, with the outcome of the wait.
   claim identical(@state, checked.waited(old @tree, write.source, succeeds))
+  claim every source: Source { state.carries_over(@tree, checked, @state, source) }
   claim if fails { not @state.is_working(@tree, write.source) }
   claim if fails problem {
     problem.reason == :no_lock and problem.name == @tree.parts[write.source].name
@@ -316,6 +349,27 @@ pub fn Clocks.unpin(edit self, driver: Str, device: Device) {
 
 fn Clocks.refusal(self, device: Device, reason: Reason) -> Refusal {
   Refusal { name: @tree.devices[device].name, reason }
+}
+
+spec fn follows(tree: Tree, before: State, after: State, calls: [CallOf<Chip.write>]) -> Bool {
+  (every at, part in tree.parts {
+    if part.register is some(register) {
+      after.settings.items.get(at)
+        == (last_written(calls, register).map(value => Int(value))
+          else before.settings.items.get(at))
+    }
+  })
+    and every at, info in tree.devices {
+      after.is_running.items.get(at)
+        == (last_written(calls, info.gate).map(value => value != 0)
+          else before.is_running.items.get(at))
+    }
+}
+
+spec fn last_written(calls: [CallOf<Chip.write>], register: Register) -> u32? {
+  call = try calls.last()
+  if call.args.register == register { return call.args.value }
+  last_written(calls[..calls.size - 1], register)
 }
 
 // Whether each setting, lock and gate is what the chip answered for that very register.

@@ -10,6 +10,7 @@ import ./tree { Band, Device, Source, Tree }
 
 // A device that a write would harm, whatever was done for it first.
 internal data Obstacle { device: Device, reason: Reason }
+  where reason is :too_fast | :pinned | :no_source
 
 // The obstacle to one part of a route. It's there whatever the later parts are set to.
 internal data Blocked { position: Int, obstacle: Obstacle }

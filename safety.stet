@@ -129,6 +129,12 @@ internal spec fn holds_pins(
   }
 }
 
+// Whether a device that had a working clock still has one, at the same rate.
+internal spec fn keeps_rate(tree: Tree, before: State, after: State, device: Device) -> Bool {
+  info = tree.devices.get(Int(device)) else return true
+  is_unchanged(tree, before, after, info.input) or not before.is_working(tree, info.input)
+}
+
 spec fn is_unchanged(tree: Tree, before: State, after: State, source: Source) -> Bool {
   before.is_working(tree, source)
     and after.is_working(tree, source)
