@@ -80,16 +80,22 @@ To make room, it raises dividers and moves switches to spare sources. Afterward 
 It doesn't prepare a spare, other than by slowing it down. So a request is refused if it could only be met by first locking another multiplier, tuning a spare to a pinned rate, or moving several switches to make one spare. Retune the device that's named yourself, and ask again.
 
 ## How sure it is
-**Checked before every write.** No running device is above its limit or without a working source, and no rate that another driver has pinned changes. It's proved that `set_rate` makes no write that hasn't passed this check, and that the check computes each rate exactly. A plan that failed it would panic before that write. The returned rate is likewise checked against the tolerance on every call. These checks are on the driver's record of the chip. That the record matches the chip, including which multipliers a write unlocks, is only tested.
+The proofs are about the driver's record of the chip, and the calls that it makes to `Chip`. They take it that the chip behaves as described above, and that a multiplier which has locked stays locked until a write disturbs it.
 
-**Proved.**
-- If `set_rate` fails, it has written nothing, unless a multiplier failed to lock. After a failed lock, it writes nothing more.
-- `start` succeeds exactly when the device's recorded clock is working and within its limit.
-- `stop` writes nothing if another driver has pinned the device, and `pin` and `unpin` never drop another driver's pin.
-- `attach` writes nothing, and accepts no record in which a running device is too fast or has no source.
+**Checked on every call.** Before its first write, `set_rate` rehearses its whole plan. After each write, every running device has to have a working source and be within its limit, and every pinned rate has to be what it was at the start. Each setting has to be in its range, and the final rate within the tolerance. A plan that failed would panic with nothing written. It's proved that the rehearsal passes exactly the plans that keep those rules, and that no write skips it.
+
+**Proved,** with the help of that check.
+- After every call, even one that fails, each running device has a working source and is within its limit.
+- A pinned rate is the same after each write of `set_rate` as at its start, and at its end, however it fails. That goes for every pin on a device that has a clock, except the driver's own on the device that it's retuning. No other call changes any rate.
+- The record follows the chip. `attach` records what each register answered, and writes nothing. After any later call, each setting and gate is the last value that was written to its register, and no register is shared. A write unlocks exactly the multipliers that its part feeds, including itself.
+- Each write to a multiplier is followed by a wait for that multiplier. If it fails to lock, it's recorded as not working, nothing more is written, and the call fails with `no_lock`. Any other refusal has written nothing.
+- Once a plan is being written, the driver can't panic or loop forever, as long as your `Chip` doesn't.
+- The rate that `rate`, `pin` or `set_rate` returns is exactly the one that the record gives.
+- `start` succeeds exactly when the device's clock is working and within its limit, and `stop` exactly when no other driver has pinned it. Each then makes one write, to that device's gate.
+- `pin` adds just that driver's pin on that device, and `unpin` drops just that one. No other call adds or drops any.
 - Tolerances and nearness are compared exactly, without overflow.
 
-**Only tested.** That plans pass the check, that the search finds the best settings, that `out_of_reach` is true, that the right device is named, and where the other devices end up. Random requests, pins and failed locks run on random simulated chips that watch every write, and the pruned search is compared with one that lists every setting.
+**Only tested.** That plans pass the rehearsal and keep each multiplier in its band, that the search finds the best settings, that `out_of_reach` is true, that the right device is named, that rates are in lowest terms, and where the other devices end up. Nor is it proved that the search, the planning and the rehearsal never panic, but they all come before the first write. Random requests, pins and failed locks run on random simulated chips that watch every write, and the pruned search is compared with one that lists every setting.
 
 ## Speed
 bench/main.stet times whole requests, on one core of a server, with registers that answer at once.
@@ -98,6 +104,7 @@ bench/main.stet times whole requests, on one core of a server, with registers th
 |-|-:|
 | The demo's processor: a multiplier and a divider | 4 µs |
 | The demo's audio or UART: up to 30 billion settings | 60 µs |
+| Two 16-bit dividers, and a neighbor in the way whose spare is unlocked | 1 ms |
 | 300 devices to park and bring back | 4 ms |
 | Two 16-bit dividers in a row | 13 ms |
 | Two multipliers in a row, with predividers | 190 ms |
