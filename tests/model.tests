@@ -21,7 +21,7 @@ pub fn random_board(edit rng: Rng) -> Board {
 }
 
 // Favors the latest parts, which makes the tree deep.
-fn late_position(edit rng: Rng, parts: Int) -> Int { max(rng.below(parts), rng.below(parts)) }
+pub fn late_position(edit rng: Rng, parts: Int) -> Int { max(rng.below(parts), rng.below(parts)) }
 
 fn add_random_part(edit board: Board, edit rng: Rng, name: Str) {
   names = board.nodes.map(node => copy node.name)

@@ -2,6 +2,7 @@
 
 import clocktree { Chip, Clocks, Device, Rate }
 import ./board { Board }
+import ./model { Ask }
 
 pub type Rig { pub board: Board, pub clocks: Clocks }
 
@@ -49,4 +50,28 @@ pub fn Rig.pin(edit self, name: Str) {
 pub fn Rig.unpin(edit self, name: Str) {
   @clocks.unpin("holder", @device(name))
   @board.pinned.retain(other => other != name)
+}
+
+// Makes a request that may be refused, and checks that the answer or the refusal is a fair one.
+pub fn Rig.check_request(edit self, ask: Ask) {
+  at = @board.find(ask.name)
+  is_in_reach = model.candidates(@board, at).any(candidate => ask.is_met_by(candidate.rate))
+  _ = @set_rate(ask.name, ask.target, ask.tolerance) catch refusal {
+    expect (refusal.reason == :out_of_reach) == not is_in_reach
+    expect @board.writes.is_empty() == (refusal.reason != :no_lock)
+    is_running = @board.values[@board.find(refusal.name)] == 1
+    expect match refusal.reason {
+      :out_of_reach => refusal.name == ask.name
+      :pinned => @board.pinned.has(refusal.name)
+      :too_fast => is_running or refusal.name == ask.name
+      :no_source => is_running
+      :no_lock => @board.jammed.has(refusal.name)
+      :bad_setting => false
+    }
+
+    return
+  }
+
+  :device(limit) = @board.nodes[at].kind else panic("only devices are asked about")
+  expect @board.probe(at) is some(rate) and ask.is_met_by(rate) and not rate.is_above(limit)
 }
