@@ -89,7 +89,8 @@ The proofs are about the driver's record of the chip, and the calls that it make
 - A pinned rate is the same after each write of `set_rate` as at its start, and at its end, however it fails. That goes for every pin on a device that has a clock, except the driver's own on the device that it's retuning. No other call changes any rate.
 - The record follows the chip. `attach` records what each register answered, and writes nothing. After any later call, each setting and gate is the last value that was written to its register, and no register is shared. A write unlocks exactly the multipliers that its part feeds, including itself.
 - Each write to a multiplier is followed by a wait for that multiplier. If it fails to lock, it's recorded as not working, nothing more is written, and the call fails with `no_lock`. Any other refusal has written nothing.
-- Once a plan is being written, the driver can't panic or loop forever, as long as your `Chip` doesn't.
+- Every call comes to an end, as long as your `Chip`'s do. That doesn't say how soon.
+- Once a plan is being written, the driver can't panic, as long as your `Chip` doesn't.
 - The rate that `rate`, `pin` or `set_rate` returns is exactly the one that the record gives.
 - `start` succeeds exactly when the device's clock is working and within its limit, and `stop` exactly when no other driver has pinned it. Each then makes one write, to that device's gate.
 - `pin` adds just that driver's pin on that device, and `unpin` drops just that one. No other call adds or drops any.

@@ -3,6 +3,8 @@
 
 pub module
 
+must terminate
+
 import ./plan { Draft }
 import ./rate
 import ./refusal

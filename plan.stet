@@ -47,10 +47,12 @@ internal fn Draft.settle_route(edit self, settings: [Write]) -> Blocked? {
 
 // Adds a write, after whatever writes it takes to make that one safe.
 fn Draft.change(edit self, write: Write) -> Obstacle? {
+  decreases (room_below(write), 2)
+
   for device in @tree.parts[write.source].devices {
     reason = @slow_down(write, device) else continue
 
-    // allow(may-not-terminate): it only recurses to change a switch further from the crystal.
+    // allow(may-not-terminate): `stet prove` shows that it ends, which takes the tree's claims.
     if not @park(write, device) { return Obstacle { device, reason } }
   }
 
@@ -60,9 +62,14 @@ fn Draft.change(edit self, write: Write) -> Obstacle? {
   none
 }
 
+// Parking comes to an end, since it only ever changes a switch that's further from the crystal.
+spec fn room_below(write: Write) -> Int { (1 << 32) - Int(write.source) }
+
 // Moves a device out of a write's way by a switch between the two, and says whether it could. It
 // uses the switch that's nearest the device, so that as few others as possible are moved with it.
 fn Draft.park(edit self, write: Write, device: Device) -> Bool {
+  decreases (room_below(write), 1)
+
   var source = @tree.devices[device].input
   while source != write.source {
     if @tree.parts[source].kind is :switch and @parked_by(source, write, device) is some(parked) {
@@ -79,6 +86,9 @@ fn Draft.park(edit self, write: Write, device: Device) -> Bool {
 // The draft with a switch moved to a spare input, so that the write will be safe for the device. It
 // picks the spare that takes the fewest writes.
 fn Draft.parked_by(self, switch: Source, write: Write, device: Device) -> Draft? {
+  require switch > write.source
+  decreases (room_below(write), 0)
+
   var best: Draft? = none
   for setting in 0..@tree.parts[switch].inputs.size {
     if setting == @state.settings[switch] { continue }

@@ -4,6 +4,8 @@ import ./rate { Hertz, Rate, Term }
 import ./state { State, Write }
 import ./tree { Device, Kind, Source, Tree }
 
+part proofs/route
+
 // One part on a route.
 internal data Stage {
   source: Source,
@@ -65,8 +67,16 @@ internal fn each_route(tree: Tree, state: State, device: Device, visit: fn(take 
   // The parts from the device upward, each with the setting that leads to the next.
   var path = List<Write>(), next: Source? = tree.devices[device].input
   while next is some(start) {
+    invariant every step in path { can_turn(tree, state, step) }
+    decreases routes_left(tree, state, path) + routes_from(tree, next)
+
+    spec most = routes_left(tree, state, path) + routes_from(tree, next)
     var at = start
     while state.input(tree, at) is some(input) {
+      invariant every step in path { can_turn(tree, state, step) }
+      invariant routes_left(tree, state, path) + routes_from(tree, at) <= most
+
+      proof routes_grow(tree, Int(input) + 1, Int(at))
       path.push(Write { source: at, setting: state.settings[at] })
       at = input
     }
@@ -78,12 +88,21 @@ internal fn each_route(tree: Tree, state: State, device: Device, visit: fn(take 
 
 // Backs up to the last switch with an input that hasn't been tried, and returns that input.
 fn turn_off(tree: Tree, state: State, edit path: List<Write>) -> Source? {
+  proved require every step in path { can_turn(tree, state, step) }
+  claim every step in path { can_turn(tree, state, step) }
+  claim routes_left(tree, state, path) + routes_from(tree, result)
+    <= routes_left(tree, state, old path)
+
   while path.pop() is some(last) {
+    invariant every step in path { can_turn(tree, state, step) }
+    invariant routes_left(tree, state, path) <= routes_left(tree, state, old path)
+
     part = tree.parts[last.source]
     if part.kind is not :switch { continue }
     setting = (last.setting + 1) % part.inputs.size
     if setting != state.settings[last.source] {
       path.push(Write { ..last, setting })
+      proof routes_grow(tree, Int(part.inputs[setting]) + 1, Int(last.source))
       return part.inputs[setting]
     }
   }

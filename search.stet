@@ -48,6 +48,8 @@ fn count_neighbors(tree: Tree, state: State, device: Device) -> SideTable<Source
     if other == device or not state.is_running[other] { continue }
     var next: Source? = info.input
     while next is some(source) {
+      decreases if next is some(at) { Int(at) + 1 } else { 0 }
+
       counts[source] += 1
       next = state.input(tree, source)
     }
@@ -101,6 +103,9 @@ fn Search.cap_of(self, stages: [Stage]) -> Term {
 // Tries the settings of the stages from `position` on, given the rate that goes into that stage. It
 // gives up if it finds that an earlier stage is blocked, and returns that.
 fn Search.descend(edit self, position: Int, input: Rate, cost: Cost) -> Blocked? {
+  decreases (max(@stages.size - position, 0), 1)
+  claim @stages.size == old @stages.size
+
   if position == @stages.size { return @consider(input, cost) }
 
   stage = @stages[position]
@@ -117,7 +122,7 @@ fn Search.descend(edit self, position: Int, input: Rate, cost: Cost) -> Blocked?
     @is_disturbed[position] = is_disturbed
     cost_as_is = if is_disturbed { cost_of_write } else { cost }
 
-    // allow(may-not-terminate): each level goes one stage further down the route.
+    // allow(deep-input): each level goes one stage further down the route.
     outcome = @attempt(position, present.setting, input, cost_as_is)
     if outcome is :blocked(blocked) and blocked.position < position { return blocked }
   }
@@ -194,6 +199,9 @@ fn Search.pivot(self, stage: Stage, input: Rate) -> i128 {
 type Outcome = tried | hopeless | blocked(Blocked)
 
 fn Search.attempt(edit self, position: Int, setting: Int, input: Rate, cost: Cost) -> Outcome {
+  decreases (max(@stages.size - position, 0), 0)
+  claim @stages.size == old @stages.size
+
   stage = @stages[position]
   output = @tree.parts[stage.source].kind.output(input, setting)
   if not @would_improve(stage.rest.nearest(output, @aim), cost) { return :hopeless }

@@ -201,6 +201,8 @@ pub fn Tree.add_device(edit self, name: Str, gate: Register, input: Source, limi
 
   var pending: List<Source> = [input]
   while pending.pop() is some(source) {
+    decreases (@parts.count(one => one.devices.last() != device), pending.size)
+
     edit part = @parts[source]
     if part.devices.last() == device { continue }
     part.devices.push(device)
