@@ -89,6 +89,8 @@ pub fn Clocks.find_device(self, name: Str) -> Device? {
 pub fn Clocks.rate(self, device: Device) -> Rate? {
   spec input = @tree.devices[device].input
 
+  require Int(device) < @tree.devices.size
+  claim never panics
   claim (result is not none) == @state.is_working(@tree, input)
   claim if result is some(told) {
     told.numerator * @state.denominator(@tree, input)
@@ -146,6 +148,9 @@ pub fn Clocks.set_rate(
   exact = end.device_rate(@tree, device) else panic("a plan leaves its device on a working clock")
   achieved = exact.in_lowest_terms()
   if not achieved.is_within(target, tolerance) { panic("a plan missed its tolerance") }
+
+  // A device only counts as pinned if it has a clock to keep.
+  prove safety.holds_pins(@tree, @state, @state, request.is_pinned)
   @carry_out(writes, request.is_pinned)
   achieved
 }
@@ -200,6 +205,7 @@ spec fn Clocks.keeps_pins_in(self, other: State, driver: Str, device: Device) ->
 // Makes the writes of a plan that has been rehearsed, until a multiplier fails to lock.
 fn Clocks.carry_out(edit self, writes: [Write], _is_pinned: SideTable<Device, Bool>) fails Refusal {
   proved require safety.is_safe_plan(@tree, @state, writes, _is_pinned)
+  proved require safety.holds_pins(@tree, @state, @state, _is_pinned)
   claim never panics
   claim terminates
 
@@ -221,10 +227,10 @@ fn Clocks.carry_out(edit self, writes: [Write], _is_pinned: SideTable<Device, Bo
       and identical(@state, (old @state).replayed(@tree, writes))
   }
 
-  claim safety.holds_pins(@tree, old @state, @state, _is_pinned) or writes.is_empty()
+  claim safety.holds_pins(@tree, old @state, @state, _is_pinned)
 
   for done, write in writes {
-    invariant done == 0 or safety.holds_pins(@tree, old @state, @state, _is_pinned)
+    invariant safety.holds_pins(@tree, old @state, @state, _is_pinned)
     invariant follows(@tree, old @state, @state, Chip.write.calls)
     invariant identical(@tree, old @tree) and Clocks.write_part.calls.size == done
     invariant identical(@state, (old @state).replayed(@tree, writes[..done]))
@@ -273,6 +279,8 @@ fn Clocks.write_part(edit self, write: Write) fails Refusal {
 
 // Opens a device's gate, if its clock is working and within its limit.
 pub fn Clocks.start(edit self, device: Device) fails Refusal uses Chip {
+  require Int(device) < @tree.devices.size
+  claim never panics
   claim succeeds == safety.can_run(@tree, old @state, @tree.devices[device])
   claim if fails { Chip.write never called and identical(@state, old @state) }
 
@@ -297,6 +305,8 @@ pub fn Clocks.start(edit self, device: Device) fails Refusal uses Chip {
 
 // Closes a device's gate, unless another driver has pinned its rate.
 pub fn Clocks.stop(edit self, driver: Str, device: Device) fails Refusal uses Chip {
+  require Int(device) < @tree.devices.size
+  claim never panics
   claim before Chip.write(_, _) {
     every pin in old @pins { pin.device != device or pin.driver == driver }
   }
@@ -325,6 +335,8 @@ pub fn Clocks.stop(edit self, driver: Str, device: Device) fails Refusal uses Ch
 // Holds a device at its present rate, which it returns, until this driver unpins it. Several
 // drivers may pin one device, and pinning it twice is the same as pinning it once.
 pub fn Clocks.pin(edit self, driver: Str, device: Device) -> Rate fails Refusal {
+  require Int(device) < @tree.devices.size
+  claim never panics
   claim if succeeds {
     @pins.any(pin => pin.driver == driver and pin.device == device)
   }
@@ -342,6 +354,7 @@ pub fn Clocks.pin(edit self, driver: Str, device: Device) -> Rate fails Refusal 
 
 // Drops this driver's pin on a device, if it has one.
 pub fn Clocks.unpin(edit self, driver: Str, device: Device) {
+  claim never panics
   claim every pin in old @pins { pin.is_of(driver, device) or @pins.has(pin) }
   claim every pin in @pins { (old @pins).has(pin) and not pin.is_of(driver, device) }
   claim identical(@state, old @state)

@@ -41,7 +41,8 @@ internal fn Draft.settle_route(edit self, settings: [Write]) -> Blocked? {
 
   // A stopped device takes no harm from a rate above its limit, but could never be started on it.
   device = @request.device
-  reason = try safety.running_harm(@state.device_rate(@tree, device), @tree.devices[device].limit)
+  info = @tree.devices[device]
+  reason = try safety.running_harm(@state.rate(@tree, info.input), info.limit)
   Blocked { position: settings.size, obstacle: Obstacle { device, reason } }
 }
 

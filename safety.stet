@@ -13,6 +13,8 @@ internal fn running_harm(clock: Rate?, limit: Hertz) -> Reason? {
 
 // Names the first running device that a state harms.
 internal fn first_endangered(tree: Tree, state: State) -> Refusal? {
+  proved require state.fits(tree)
+  claim never panics
   claim (result is none) == is_safe(tree, state)
 
   for device: Device, info in tree.devices {
@@ -37,6 +39,8 @@ internal fn keeps_pins(
   after: State,
   is_pinned: SideTable<Device, Bool>,
 ) -> Bool {
+  proved require before.fits(tree), after.fits(tree), is_pinned.items.size == tree.devices.size
+  claim never panics
   claim result == holds_pins(tree, before, after, is_pinned)
 
   for device: Device, _ in tree.devices {
@@ -57,11 +61,16 @@ internal fn rehearse(
   writes: [Write],
   is_pinned: SideTable<Device, Bool>,
 ) -> State? {
+  proved require start.fits(tree), is_pinned.items.size == tree.devices.size
+  claim never panics
   claim (result is not none) == is_safe_plan(tree, start, writes, is_pinned)
-  claim if result is some(end) { identical(end, start.replayed(tree, writes)) }
+  claim if result is some(end) {
+    identical(end, start.replayed(tree, writes)) and end.fits(tree)
+  }
 
   var state = copy start
   for done, write in writes {
+    invariant state.fits(tree)
     invariant identical(state, start.replayed(tree, writes[..done]))
     invariant every at in 0..done { is_safe_step(tree, start, writes, at, is_pinned) }
 

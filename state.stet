@@ -1,7 +1,7 @@
 // What the registers hold, and the rates that follow from that.
 
 import ./rate { Rate }
-import ./tree { Device, Source, Tree }
+import ./tree { Device, Part, Source, Tree }
 
 part proofs/state
 
@@ -60,6 +60,11 @@ internal fn State.rate(self, tree: Tree, source: Source) -> Rate? {
     invariant @numerator(tree, source) == factor * @numerator(tree, at)
     invariant @denominator(tree, source) == divisor * @denominator(tree, at)
 
+    // The tree has left room for the rest of the way, so nothing overflows.
+    invariant if @fits(tree) and Int(source) < tree.parts.size {
+      at <= source and has_room(tree.parts[source], tree.parts[at], factor, divisor)
+    }
+
     match tree.parts[at].kind {
       :crystal(hertz) => return Rate.whole(hertz).scaled(factor, divisor)
       :multiplier(_) if @locks[at] != :locked => return none
@@ -74,6 +79,9 @@ internal fn State.rate(self, tree: Tree, source: Source) -> Rate? {
 
 // The rate at a device's gate, whether or not the gate is open.
 internal fn State.device_rate(self, tree: Tree, device: Device) -> Rate? {
+  proved require @fits(tree), Int(device) < tree.devices.size
+  claim never panics
+
   @rate(tree, tree.devices[device].input)
 }
 
@@ -143,6 +151,14 @@ internal spec fn State.fits(self, tree: Tree) -> Bool {
         or (part.kind is :multiplier(_) and @locks.items[at] != :locked)
         or part.min_setting <= @settings.items[at] <= part.max_setting
     }
+}
+
+// Whether any rate of `upstream` can be scaled like this, within the largest terms of `part`.
+spec fn has_room(part: Part, upstream: Part, factor: Int, divisor: Int) -> Bool {
+  factor >= 1
+    and factor * upstream.max_numerator <= part.max_numerator
+    and divisor >= 1
+    and divisor * upstream.max_denominator <= part.max_denominator
 }
 
 // A gate changes no clock.
