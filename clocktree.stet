@@ -138,6 +138,11 @@ pub fn Clocks.set_rate(
   // A failed lock is always reported, and nothing else is reported as one.
   claim (fails Refusal { reason: :no_lock, .. }) == Chip.wait_for_lock returned false
 
+  // The record changes in `carry_out` alone, so it holds no lock that the chip didn't report.
+  claim before Clocks.carry_out(clocks) { identical(clocks.state, old @state) }
+  claim every Clocks.carry_out(clocks) returned _ { identical(@state, clocks.state) }
+  claim every Clocks.carry_out(clocks) failed _ { identical(@state, clocks.state) }
+
   // Whatever could panic comes before `carry_out`, so that it can't leave a branch parked.
   claim never uses Clocks.write_part except [Clocks.carry_out]
   claim Clocks.carry_out.calls.size <= 1
@@ -225,6 +230,17 @@ fn Clocks.carry_out(edit self, writes: [Write], _is_pinned: SideTable<Device, Bo
   claim if succeeds {
     Clocks.write_part.calls.size == writes.size
       and identical(@state, (old @state).replayed(@tree, writes))
+  }
+
+  claim if fails {
+    made = Clocks.write_part.calls.size - 1
+    writes.get(made) is some(write)
+      and identical(
+        @state,
+        (old @state).replayed(@tree, writes[..made])
+          .written(@tree, write)
+          .waited(@tree, write.source, false),
+      )
   }
 
   claim safety.holds_pins(@tree, old @state, @state, _is_pinned)
