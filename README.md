@@ -96,7 +96,7 @@ The proofs are about the driver's record of the chip, and the calls that it make
 - `pin` adds just that driver's pin on that device, and `unpin` drops just that one. No other call adds or drops any.
 - Tolerances and nearness are compared exactly, without overflow.
 
-**Only tested.** That plans pass the rehearsal and keep each multiplier in its band, that the search finds the best settings, that `out_of_reach` is true, that the right device is named, that rates are in lowest terms, and where the other devices end up. Nor is it proved that building a tree, `attach`, the search and the planning never panic or overflow, which is tested with the largest numbers that a tree allows. They all come before a call's first write. Random requests, pins and failed locks run on random simulated chips that watch every write, and the pruned search is compared with one that lists every setting.
+**Only tested.** That a `Tree` holds what you described, that plans pass the rehearsal and keep each multiplier in its band, that the search finds the best settings, that `out_of_reach` is true, that the right device is named, that rates are in lowest terms, and where the other devices end up. Nor is it proved that building a tree, `attach`, the search and the planning never panic or overflow, which is tested with the largest numbers that a tree allows. They all come before a call's first write. Random requests, pins and failed locks run on random simulated chips that watch every write, and the pruned search is compared with one that lists every setting.
 
 ## Speed
 bench/main.stet times whole requests, on one core of a server, with registers that answer at once.
@@ -112,3 +112,5 @@ bench/main.stet times whole requests, on one core of a server, with registers th
 | A 16-bit predivider, and a 32-bit multiplier and divider | 450 ms |
 
 Each further multiplier in a row multiplies the time by its number of settings, and each switch in a row by its number of inputs. Requests allocate memory.
+
+Settings that a neighbor rules out are skipped all at once if its spares are unlocked, too fast or held by a pin. If a spare is useless for a subtler reason, such as that only some of the request's own settings make it too fast, they're tried one at a time. With a wide tolerance on wide dividers, that can take minutes.

@@ -37,9 +37,13 @@ fn floors(tree: Tree, state: State, stages: [Stage], limits: Limits) -> SideTabl
     lowest[source] = present
     if limits[source].held is not none { continue }
 
-    // Off the route, a switch is only moved to park a device, so not while it has no clock.
+    // Off the route, a switch is only moved to park a device, so its clock has to be one that works
+    // and that the route can disturb.
     selected = state.input(tree, source) else continue
-    if not is_on_route and lowest[selected] is none { continue }
+    if part.kind is :switch and not is_on_route {
+      lowest[source] = lowest[selected] else continue
+      if not stages.any(stage => state.feeds(tree, stage.source, source)) { continue }
+    }
 
     input = part.inputs.filter_map(one => lowest[one]).min() else continue
     lowest[source] = match part.kind {

@@ -109,7 +109,7 @@ test "millions of settings that a neighbor rules out are passed over" {
 }
 
 // Why the watchdog can't run on its spare.
-type Flaw = unlocked | too_fast | pinned | switched_off
+type Flaw = unlocked | too_fast | pinned | switched_off | switched_to_fast
 
 // The same timer and watchdog, both running at 96 kHz. Under other settings, the watchdog's spare
 // would be slow enough for it.
@@ -124,12 +124,18 @@ fn useless_spare(flaw: Flaw) -> Rig {
 
   board.divider("slow", "crystal", (1, 1000), set_to: 100)
   board.device("beeper", "slow", mhz)
-  board.multiplier("spare pll", "slow", (1, 100), (1, 100 * mhz), set_to: Int(flaw == :too_fast))
+  board.multiplier(
+    "spare pll",
+    "slow",
+    (1, 100),
+    (1, 100 * mhz),
+    set_to: Int(flaw is :too_fast | :switched_to_fast),
+  )
   board.switch("spare switch", ["spare pll", "slow"], set_to: 0)
   spare = match flaw {
     :unlocked | :too_fast => "spare pll"
     :pinned => "slow"
-    :switched_off => "spare switch"
+    :switched_off | :switched_to_fast => "spare switch"
   }
 
   board.switch("watchdog switch", ["second", spare], set_to: 0)
