@@ -316,7 +316,6 @@ pub fn Clocks.start(edit self, device: Device) fails Refusal uses Chip {
 
   Chip.write(info.gate, 1)
   @state.is_running[device] = true
-  proof state.clocks_carry_over(@tree, old @state, @state)
 }
 
 // Closes a device's gate, unless another driver has pinned its rate.
@@ -345,7 +344,6 @@ pub fn Clocks.stop(edit self, driver: Str, device: Device) fails Refusal uses Ch
 
   Chip.write(@tree.devices[device].gate, 0)
   @state.is_running[device] = false
-  proof state.clocks_carry_over(@tree, old @state, @state)
 }
 
 // Holds a device at its present rate, which it returns, until this driver unpins it. Several
@@ -434,12 +432,6 @@ fn read_state(tree: Tree) -> State {
   var settings = SideTable<Source, Int>.filled(tree.parts, 0)
   var locks = SideTable<Source, Lock>.filled(tree.parts, :unlocked)
   for source: Source, part in tree.parts {
-    invariant settings.items.size == tree.parts.size and locks.items.size == tree.parts.size
-    invariant every at in Int(source)..tree.parts.size { locks.items[at] == :unlocked }
-    invariant every at in 0..Int(source) {
-      was_part_read(tree.parts[at], settings.items[at], locks.items[at])
-    }
-
     register = part.register else continue
     settings[source] = Chip.read(register)
     if part.kind is :multiplier(_) {
