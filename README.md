@@ -98,6 +98,8 @@ The proofs are about the driver's record of the chip, and the calls that it make
 
 **Only tested.** That a `Tree` holds what you described, that plans pass the rehearsal and keep each multiplier in its band, that the search finds the best settings, that `out_of_reach` is true, that the right device is named, that rates are in lowest terms, and where the other devices end up. Nor is it proved that building a tree, `attach`, the search and the planning never panic or overflow, which is tested with the largest numbers that a tree allows. They all come before a call's first write. Random requests, pins and failed locks run on random simulated chips that watch every write, and the pruned search is compared with one that lists every setting.
 
+`stet add` proves that the package's calls end, which takes about half a minute. Its counts of guards and loops don't take the claims into account.
+
 ## Speed
 bench/main.stet times whole requests, on one core of a server, with registers that answer at once.
 
