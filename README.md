@@ -105,10 +105,10 @@ bench/main.stet times whole requests, on one core of a server, with registers th
 
 | Tree | Mean time |
 |-|-:|
-| The demo's processor: a multiplier and a divider | 4 µs |
+| The demo's processor: a multiplier and a divider | 6 µs |
 | The demo's audio or UART: up to 30 billion settings | 60 µs |
 | Two 16-bit dividers, and a neighbor in the way whose spare is unlocked | 1 ms |
-| 300 devices to park and bring back | 4 ms |
+| 300 devices to park and bring back | 5 ms |
 | Two 16-bit dividers in a row | 13 ms |
 | Two multipliers in a row, with predividers | 190 ms |
 | A 16-bit predivider, and a 32-bit multiplier and divider | 450 ms |
