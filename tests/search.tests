@@ -186,3 +186,17 @@ test "the widest registers and the extreme targets overflow nothing" {
   (target, tolerance) = each((1, 0), (1, 1_000_000), (terahertz, 0), (terahertz - 1, 1_000_000))
   expect rig.set_rate("probe", target, tolerance) == Rate(if target == 1 { 1 } else { terahertz })
 }
+
+// A timer and a watchdog that run on the crystal, while their multiplier and its dividers are idle.
+test "a route that's behind a shared switch isn't searched a setting at a time" {
+  var board = Board(24 * mhz)
+  board.divider("pre", "crystal", (1, 8), set_to: 1)
+  board.multiplier("pll", "pre", (16, 400), (400 * mhz, 1200 * mhz), set_to: 25)
+  board.divider("first", "pll", (1, 65_536), set_to: 1)
+  board.divider("second", "first", (1, 65_536), set_to: 1)
+  board.switch("switch", ["crystal", "second"], set_to: 0)
+  board.device("timer", "switch", 24 * mhz)
+  board.device("watchdog", "switch", 24 * mhz)
+  var rig = Rig(board)
+  expect rig.set_rate("timer", 10, tolerance: 500_000) == Rate(10)
+}
