@@ -12,9 +12,6 @@ internal data Stage {
   // A switch has just the one setting that keeps it on the route.
   min_setting: Int,
   max_setting: Int,
-  // The position of the nearest earlier stage that feeds this one at present. It's only other than
-  // the previous stage for a switch that has to be moved onto the route.
-  fed_by: Int?,
   // What the stages after this one can do to its rate.
   rest: Gain,
 }
@@ -81,7 +78,7 @@ internal fn each_route(tree: Tree, state: State, device: Device, visit: fn(take 
       at = input
     }
 
-    visit(stages_of(tree, state, path))
+    visit(stages_of(tree, path))
     next = turn_off(tree, state, edit path)
   }
 }
@@ -110,7 +107,7 @@ fn turn_off(tree: Tree, state: State, edit path: List<Write>) -> Source? {
   none
 }
 
-fn stages_of(tree: Tree, state: State, path: [Write]) -> List<Stage> {
+fn stages_of(tree: Tree, path: [Write]) -> List<Stage> {
   var stages = List<Stage>()
   for step in reverse path {
     part = tree.parts[step.source]
@@ -119,7 +116,6 @@ fn stages_of(tree: Tree, state: State, path: [Write]) -> List<Stage> {
       source: step.source,
       min_setting: if is_switch { step.setting } else { part.min_setting },
       max_setting: if is_switch { step.setting } else { part.max_setting },
-      fed_by: stages.find_last_where(stage => state.feeds(tree, stage.source, step.source)),
       rest: Gain {},
     })
   }

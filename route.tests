@@ -2,7 +2,7 @@ import ./state { Lock }
 import ./tree { Ratios }
 
 // Spells out each route of a device that's behind two switches. A switch is followed by its
-// setting, and each stage by the position of the one that feeds it at present.
+// setting.
 fn routes(upper_input: Int, lower_input: Int) -> List<Text> {
   var tree = Tree(24_000_000)
   bus = tree.add_divider("bus", 1, tree.crystal(), Ratios { lowest: 1, highest: 4 })
@@ -28,12 +28,10 @@ fn routes(upper_input: Int, lower_input: Int) -> List<Text> {
 fn spell(tree: Tree, stage: Stage) -> Text {
   part = tree.parts[stage.source]
   setting = if part.kind is :switch { "={stage.min_setting}" } else { "" }
-  feeder = if stage.fed_by is some(position) { "<{position}" } else { "" }
-  "{part.name}{setting}{feeder}"
+  "{part.name}{setting}"
 }
 
 test "every route is visited once, beginning with the one in use" {
-  expect routes(1, 0)
-    == ["bus upper=1<0 lower=0<1", "upper=0 lower=0<0", "bus lower=1<0", "lower=2"]
+  expect routes(1, 0) == ["bus upper=1 lower=0", "upper=0 lower=0", "bus lower=1", "lower=2"]
   expect routes(0, 2) == ["lower=2", "upper=0 lower=0", "bus upper=1 lower=0", "bus lower=1"]
 }

@@ -1,25 +1,17 @@
 // Finds the best settings for a requested rate, by branch and bound. It goes down each route from
 // the crystal, and leaves a setting out if nothing below it could beat the best choice so far.
 
+import ./cost { Cost }
 import ./limits { Limits }
 import ./plan { Blocked, Draft }
 import ./rate { Hertz, Rate, Term, max_term }
 import ./request { Request }
 import ./route { Stage }
 import ./state { State, Write }
-import ./tree { Device, Source, Tree }
+import ./tree { Tree }
 
 // A setting for each part on one route, from the crystal down, and the rate that they give.
 internal data Choice { settings: List<Write>, rate: Rate, cost: Cost }
-
-// What a choice puts the chip through. Each count only grows on the way down a route.
-data Cost {
-  // The multipliers on the route whose last attempt to lock failed.
-  retries: Int,
-  // The other running devices that are fed by a part that has to be written.
-  neighbors: Int = 0,
-  relocks: Int = 0,
-}
 
 // Which settings a search may choose: all that give the rate, or only those that it can find a safe
 // order of writes for.
@@ -32,7 +24,6 @@ internal fn best_choice(tree: Tree, state: State, request: Request, scope: Scope
     state,
     request,
     scope,
-    neighbors: count_neighbors(tree, state, request.device),
     limits: limits.unlimited(tree),
     aim: request.target,
   }
@@ -41,29 +32,11 @@ internal fn best_choice(tree: Tree, state: State, request: Request, scope: Scope
   search.best
 }
 
-// For each part, how many running devices it feeds, apart from the given one.
-fn count_neighbors(tree: Tree, state: State, device: Device) -> SideTable<Source, Int> {
-  var counts = SideTable<Source, Int>.filled(tree.parts, 0)
-  for other: Device, info in tree.devices {
-    if other == device or not state.is_running[other] { continue }
-    var next: Source? = info.input
-    while next is some(source) {
-      decreases if next is some(at) { Int(at) + 1 } else { 0 }
-
-      counts[source] += 1
-      next = state.input(tree, source)
-    }
-  }
-
-  counts
-}
-
 type Search {
   tree: read Tree,
   state: read State,
   request: read Request,
   scope: Scope,
-  neighbors: SideTable<Source, Int>,
   // What the other devices allow the present route.
   limits: Limits,
   // A rate that the present route can't exceed, and the nearest to the target that this leaves.
@@ -72,20 +45,19 @@ type Search {
   // The route that's being explored, and the settings that are being tried on it.
   stages: List<Stage> = [],
   settings: List<Write> = [],
-  // Whether those settings write to each stage, or to one that feeds it at present.
-  is_disturbed: List<Bool> = [],
+  // What the route costs, by the position of the first stage that's written.
+  costs: List<Cost> = [],
   best: Choice? = none,
 }
 
 fn Search.explore(edit self, take stages: List<Stage>) {
-  retries = stages.count(stage => @state.locks[stage.source] == :failed)
   @settings = stages.map(stage => Write { source: stage.source, setting: stage.min_setting })
-  @is_disturbed = List.filled(stages.size, false)
+  @costs = cost.by_first_write(@tree, @state, @request.device, stages)
   if @scope == :safe_settings { @limits = limits.of_route(@tree, @state, @request, stages) }
   @cap = @cap_of(stages)
   @aim = min(@request.target, @cap)
   @stages = stages
-  _ = @descend(0, Rate.whole(@tree.crystal_hertz()), Cost { retries })
+  _ = @descend(0, Rate.whole(@tree.crystal_hertz()), cost.first_sure_write(@tree, @state, @stages))
 }
 
 fn Search.cap_of(self, stages: [Stage]) -> Term {
@@ -101,40 +73,33 @@ fn Search.cap_of(self, stages: [Stage]) -> Term {
 }
 
 // Tries the settings of the stages from `position` on, given the rate that goes into that stage. It
-// gives up if it finds that an earlier stage is blocked, and returns that.
-fn Search.descend(edit self, position: Int, input: Rate, cost: Cost) -> Blocked? {
+// gives up if it finds that an earlier stage is blocked, and returns that. `first_write` is the
+// position of the first stage that's known to need a write, which may be a later one.
+fn Search.descend(edit self, position: Int, input: Rate, first_write: Int) -> Blocked? {
   decreases (max(@stages.size - position, 0), 1)
   claim @stages.size == old @stages.size
 
-  if position == @stages.size { return @consider(input, cost) }
+  if position == @stages.size { return @consider(input, @costs[first_write]) }
 
   stage = @stages[position]
   (least, greatest) = try @allowed_settings(stage, input)
-  is_under_write = stage.fed_by is some(feeder) and @is_disturbed[feeder]
-  cost_of_write = @cost_with(stage, cost, is_under_write)
-  least_cost = if is_under_write { cost_of_write } else { cost }
-  if not @has_good_fraction(stage, input, greatest, least_cost) { return none }
+  if not @has_good_fraction(stage, input, greatest, @costs[first_write]) { return none }
 
   // The present setting goes first, so that it wins a tie.
-  present = Write { source: stage.source, setting: @state.settings[stage.source] }
-  if least <= present.setting <= greatest {
-    is_disturbed = is_under_write or not @state.has(@tree, present)
-    @is_disturbed[position] = is_disturbed
-    cost_as_is = if is_disturbed { cost_of_write } else { cost }
-
+  present = @state.settings[stage.source]
+  if least <= present <= greatest {
     // allow(deep-input): each level goes one stage further down the route.
-    outcome = @attempt(position, present.setting, input, cost_as_is)
+    outcome = @attempt(position, present, input, first_write)
     if outcome is :blocked(blocked) and blocked.position < position { return blocked }
   }
 
-  @is_disturbed[position] = true
   pivot = Int(@pivot(stage, input).clamp(least - 1, greatest))
   for (first, step) in [(pivot + 1, 1), (pivot, -1)] {
     var setting = first - step
     while least <= setting + step <= greatest {
       setting += step
-      if setting == present.setting { continue }
-      match @attempt(position, setting, input, cost_of_write) {
+      if setting == present { continue }
+      match @attempt(position, setting, input, min(first_write, position)) {
         :tried => {}
         :hopeless => break
         :blocked(blocked) if blocked.position < position => return blocked
@@ -198,11 +163,18 @@ fn Search.pivot(self, stage: Stage, input: Rate) -> i128 {
 // `blocked` if this stage or an earlier one is.
 type Outcome = tried | hopeless | blocked(Blocked)
 
-fn Search.attempt(edit self, position: Int, setting: Int, input: Rate, cost: Cost) -> Outcome {
+fn Search.attempt(
+  edit self,
+  position: Int,
+  setting: Int,
+  input: Rate,
+  first_write: Int,
+) -> Outcome {
   decreases (max(@stages.size - position, 0), 0)
   claim @stages.size == old @stages.size
 
   stage = @stages[position]
+  cost = @costs[first_write]
   output = @tree.parts[stage.source].kind.output(input, setting)
   if not @would_improve(stage.rest.nearest(output, @aim), cost) { return :hopeless }
   if stage.rest.either_side(output, @aim) is some((faster, slower)) {
@@ -210,18 +182,8 @@ fn Search.attempt(edit self, position: Int, setting: Int, input: Rate, cost: Cos
   }
 
   @settings[position].setting = setting
-  blocked = @descend(position + 1, output, cost) else return :tried
+  blocked = @descend(position + 1, output, first_write) else return :tried
   if blocked.position <= position { :blocked(blocked) } else { :tried }
-}
-
-// The cost once a stage is disturbed too. The neighbors that it feeds have been counted already if
-// it's under an earlier write.
-fn Search.cost_with(self, stage: Stage, cost: Cost, is_under_write: Bool) -> Cost {
-  Cost {
-    ..cost,
-    neighbors: cost.neighbors + if is_under_write { 0 } else { @neighbors[stage.source] },
-    relocks: cost.relocks + Int(@tree.parts[stage.source].kind is :multiplier(_)),
-  }
 }
 
 fn Search.consider(edit self, rate: Rate, cost: Cost) -> Blocked? {
