@@ -225,3 +225,15 @@ test "a wide tolerance is quick, wherever the switch and the multiplier are" {
   var rig = Rig(board)
   expect rig.set_rate("timer", 10, tolerance: 500_000) == Rate(10)
 }
+
+test "a multiplier that was found locked outside its band can stay as it is" {
+  var board = Board(24 * mhz)
+  board.multiplier("pll", "crystal", (10, 50), (400 * mhz, 1200 * mhz), set_to: 16)
+  board.divider("divider", "pll", (4, 8), set_to: 4)
+  board.device("card", "divider", 100 * mhz)
+  var rig = Rig(board)
+  expect rig.set_rate("card", 96 * mhz) == Rate(96 * mhz)
+  expect rig.board.writes == []
+  expect rig.set_rate("card", 48 * mhz) == Rate(48 * mhz)
+  expect rig.board.writes == ["divider=8"]
+}
