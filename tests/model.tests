@@ -34,7 +34,11 @@ fn add_random_part(edit board: Board, edit rng: Rng, name: Str) {
       floor = rng.between(1, 30)
       board.multiplier(name, from, (lowest, highest), (floor, floor + rng.below(200)), value)
       at = board.nodes.size - 1
-      board.is_locked[at] = board.can_lock(at) and rng.below(8) > 0
+
+      // A boot loader may have got one to lock outside its band.
+      could_lock =
+        board.can_lock(at) or (board.probe(board.input(at)) is not none and rng.below(3) == 0)
+      board.is_locked[at] = could_lock and rng.below(8) > 0
     }
     2..=4 => board.divider(name, from, (lowest, highest), value)
     else => {
@@ -91,7 +95,8 @@ pub fn candidates(board: Board, at: Int) -> List<Candidate> {
       if node.kind is :divider { rate.bottom *= value }
       if node.kind is :multiplier(band) {
         rate.top *= value
-        if rate.is_below(band.lowest) or rate.is_above(band.highest) { continue }
+        is_outside = rate.is_below(band.lowest) or rate.is_above(band.highest)
+        if is_outside and not is_running_on(board, above.values + [(at, value)]) { continue }
       }
 
       all.push(Candidate { values: above.values + [(at, value)], rate })
@@ -99,4 +104,9 @@ pub fn candidates(board: Board, at: Int) -> List<Candidate> {
   }
 
   all
+}
+
+// Whether the board gives a working clock by these values as it is, with nothing to lock.
+fn is_running_on(board: Board, values: [(Int, Int)]) -> Bool {
+  values.all(((at, value)) => board.values[at] == value and board.probe(at) is not none)
 }

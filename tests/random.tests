@@ -32,3 +32,15 @@ fn take_random_step(edit rig: Rig, edit rng: Rng) {
     else => rig.check_request(model.random_ask(rig.board, edit rng))
   }
 }
+
+test "a device that asks for the rate that it has gets it, with nothing written" (seed: u32) {
+  var rng = random.new(seed)
+  for _ in 0..20 {
+    var rig = Rig(model.random_board(edit rng))
+    name = model.random_device(rig.board, edit rng)
+    present = rig.board.rate(name) else continue
+    if present.denominator != 1 { continue }
+    expect rig.set_rate(name, present.numerator, rng.below(2) * 500_000) == present
+    expect rig.board.writes == []
+  }
+}
