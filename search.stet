@@ -64,7 +64,11 @@ fn Search.cap_of(self, stages: [Stage]) -> Term {
   var cap = @tree.crystal_hertz()
   for stage in stages {
     kind = @tree.parts[stage.source].kind
-    if kind is :multiplier(band) { cap = min(cap * stage.max_setting, band.highest) }
+    if kind is :multiplier(band) {
+      present = @state.rate(@tree, stage.source).map(rate => rate.ceil()) else 0
+      cap = min(cap * stage.max_setting, max(band.highest, present))
+    }
+
     if kind is :divider { cap = cap.ceil_div(stage.min_setting) }
     cap = min(cap, @limits[stage.source].ceiling)
   }
@@ -81,25 +85,27 @@ fn Search.descend(edit self, position: Int, input: Rate, first_write: Int) -> Bl
 
   if position == @stages.size { return @consider(input, @costs[first_write]) }
 
+  // The present setting goes first, so that it wins a tie. Ahead of any write it's always allowed,
+  // even for a multiplier that was found locked outside its band.
   stage = @stages[position]
-  (least, greatest) = try @allowed_settings(stage, input)
-  if not @has_good_fraction(stage, input, greatest, @costs[first_write]) { return none }
-
-  // The present setting goes first, so that it wins a tie.
   present = @state.settings[stage.source]
-  if least <= present <= greatest {
+  allowed = @allowed_settings(stage, input)
+  if position < first_write or (allowed is some((low, high)) and low <= present <= high) {
     // allow(deep-input): each level goes one stage further down the route.
     outcome = @attempt(position, present, input, first_write)
     if outcome is :blocked(blocked) and blocked.position < position { return blocked }
   }
 
+  (least, greatest) = try allowed
+  first_if_written = min(first_write, position)
+  if not @has_good_fraction(stage, input, greatest, @costs[first_if_written]) { return none }
   pivot = Int(@pivot(stage, input).clamp(least - 1, greatest))
   for (first, step) in [(pivot + 1, 1), (pivot, -1)] {
     var setting = first - step
     while least <= setting + step <= greatest {
       setting += step
       if setting == present { continue }
-      match @attempt(position, setting, input, min(first_write, position)) {
+      match @attempt(position, setting, input, first_if_written) {
         :tried => {}
         :hopeless => break
         :blocked(blocked) if blocked.position < position => return blocked
