@@ -1,0 +1,37 @@
+// Which device a refusal names.
+
+import clocktree { Rate, Refusal }
+import ./board { Board, mhz }
+import ./rig { Rig }
+
+test "a device isn't blamed for its own limit if a rate within that is only held up by a pin" {
+  var board = Board(1200 * mhz)
+  board.divider("bus", "crystal", (1, 8), set_to: 2)
+  board.device("radio", "bus", 600 * mhz)
+  board.divider("divider", "bus", (1, 4), set_to: 4)
+  board.device("card", "divider", 190 * mhz)
+  var rig = Rig(board)
+  rig.pin("radio")
+
+  // Within 10%, the divider alone only gives 200 MHz.
+  expect rig.set_rate("card", 185 * mhz, tolerance: 100_000) fails Refusal {
+    name: "radio",
+    reason: :pinned,
+  }
+
+  rig.unpin("radio")
+  expect rig.set_rate("card", 185 * mhz, tolerance: 100_000) == Rate(1200 * mhz, 7)
+}
+
+test "a device that has a spare isn't blamed if it's a pin that keeps it from that spare" {
+  var board = Board(24 * mhz)
+  board.multiplier("pll", "crystal", (10, 50), (400 * mhz, 1200 * mhz), set_to: 25)
+  board.switch("switch", ["crystal", "pll"], set_to: 1)
+  board.device("cpu", "switch", 1200 * mhz)
+  board.device("cache", "switch", 1200 * mhz)
+  var rig = Rig(board)
+  rig.pin("cache")
+  expect rig.set_rate("cpu", 960 * mhz) fails Refusal { name: "cache", reason: :pinned }
+  rig.unpin("cache")
+  expect rig.set_rate("cpu", 960 * mhz) == Rate(960 * mhz)
+}
