@@ -43,7 +43,7 @@ fn Clocks.can_plan(self, request: Request, candidate: Candidate) -> Bool {
 
 test "the search finds a choice that no other beats, whenever there's one" (seed: u32) {
   var rng = random.new(seed)
-  for _ in 0..40 {
+  for _ in 0..80 {
     var board = model.random_board(edit rng), clocks = board.attach(), failed = List<Int>()
     for at, node in board.nodes {
       if node.kind is :multiplier(_) and not board.is_locked[at] and rng.below(2) == 0 {
@@ -62,9 +62,7 @@ test "the search finds a choice that no other beats, whenever there's one" (seed
 }
 
 fn compare_searches(clocks: Clocks, board: Board, failed: [Int], ask: Ask, scope: Scope) {
-  device = clocks.find_device(ask.name) else panic("the device is on the board")
-  is_pinned = clocks.pins_against("asker", device)
-  request = Request { device, target: ask.target, tolerance: ask.tolerance, is_pinned }
+  request = clocks.request_for(ask)
   allowed = model.candidates(board, board.find(ask.name)).filter(candidate => {
     ask.is_met_by(candidate.rate)
       and (scope == :any_settings or clocks.can_plan(request, candidate))
@@ -78,4 +76,74 @@ fn compare_searches(clocks: Clocks, board: Board, failed: [Int], ask: Ask, scope
 
   ours = rank(board, failed, ask, chosen)
   expect allowed.all(other => not is_better(ask, rank(board, failed, ask, other), ours))
+}
+
+test "the device that's named is one whose giving way would make the difference" (seed: u32) {
+  var rng = random.new(seed)
+  for _ in 0..20 {
+    var board = model.random_board(edit rng)
+    for at, node in board.nodes {
+      if node.kind is :device(_) and board.probe(at) is not none and rng.below(4) == 0 {
+        board.pinned.push(node.name)
+      }
+    }
+
+    ask = model.random_ask(board, edit rng)
+    (clocks, request) = attach_without(board, [], ask)
+    _ = clocks.writes_for(request) catch refusal {
+      if refusal.reason != :out_of_reach { check_name(board, ask, refusal) }
+    }
+  }
+}
+
+fn check_name(board: Board, ask: Ask, refusal: Refusal) {
+  at = board.find(ask.name)
+  :device(limit) = board.nodes[at].kind else panic("only devices are asked about")
+  usable = model.candidates(board, at).filter(candidate => {
+    ask.is_met_by(candidate.rate) and not candidate.rate.is_above(limit)
+  })
+
+  if usable.is_empty() {
+    expect refusal == Refusal { name: ask.name, reason: :too_fast }
+    return
+  }
+
+  // Several devices may be in the way, so any group of them may have to give way first.
+  var groups: List<List<Text>> = [[]]
+  for node in board.nodes {
+    if node.kind is :device(_) { groups += groups.map(group => group + [node.name]) }
+  }
+
+  ranks = usable.map(candidate => rank(board, [], ask, candidate))
+  favorites = usable.filter(candidate => {
+    ours = rank(board, [], ask, candidate)
+    ranks.all(other => not is_better(ask, other, ours))
+  })
+
+  expect groups.any(group => {
+    (before, held) = attach_without(board, group, ask)
+    (after, freed) = attach_without(board, group + [refusal.name], ask)
+    favorites.any(one => not before.can_plan(held, one) and after.can_plan(freed, one))
+  })
+}
+
+// A driver for the board and a request to it, once some devices have been stopped and unpinned.
+fn attach_without(board: Board, gone: [Text], ask: Ask) -> (Clocks, Request) {
+  var rest = copy board
+  for name in gone { rest.values[board.find(name)] = 0 }
+  var clocks = rest.attach()
+  for name in board.pinned {
+    if not gone.has(name) {
+      _ = clocks.pin("holder", clocks.find_device(name) else panic("it's a device"))
+    }
+  }
+
+  request = clocks.request_for(ask)
+  (clocks, request)
+}
+
+fn Clocks.request_for(self, ask: Ask) -> Request {
+  device = @find_device(ask.name) else panic("the device is on the board")
+  is_pinned = @pins_against("asker", device)
+  Request { device, target: ask.target, tolerance: ask.tolerance, is_pinned }
 }

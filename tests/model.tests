@@ -6,6 +6,11 @@ import ./board { Board, Fraction }
 // A small chip that breaks no rule. Its numbers are small too, so that rates often tie, or land
 // exactly on a limit.
 pub fn random_board(edit rng: Rng) -> Board {
+  if rng.below(2) == 0 { tangled_board(edit rng) } else { crowded_board(edit rng) }
+}
+
+// Any parts, wired in any way.
+fn tangled_board(edit rng: Rng) -> Board {
   var board = Board(rng.between(1, 4) * 12)
   for n in 0..rng.between(2, 9) { add_random_part(edit board, edit rng, "part {n}") }
   parts = board.nodes.size
@@ -15,6 +20,35 @@ pub fn random_board(edit rng: Rng) -> Board {
     limit = (present else 20) + rng.below(2) * rng.below(100)
     is_running = present is not none and rng.below(5) > 0
     board.device("device {n}", copy board.nodes[at].name, limit, is_running)
+  }
+
+  board
+}
+
+// Branches that share their switches and their spares, so that most requests have to park some.
+pub fn crowded_board(edit rng: Rng) -> Board {
+  var board = Board(24), ends: List<Text> = ["bus", "spare"]
+  board.multiplier("pll", "crystal", (1, 6), (24, 144), rng.between(1, 6))
+  board.divider("bus", "pll", (1, 6), rng.between(1, 6))
+  board.multiplier("spare pll", "crystal", (2, 4), (48, 96), rng.between(2, 4))
+  spare_inputs: List<Str> = ["crystal", "spare pll", "spare pll", "pll"]
+  board.divider("spare", spare_inputs[rng.below(4)], (1, 6), rng.between(1, 2))
+  for n in 0..rng.between(1, 2) {
+    inputs: List<Str> = [["bus", "pll"][rng.below(2)], ["spare", "crystal"][rng.below(3) / 2]]
+    board.switch("switch {n}", inputs, set_to: 0)
+    ends.extend(["switch {n}", "switch {n}"])
+  }
+
+  for n in 0..rng.between(0, 2) {
+    board.divider("divider {n}", ends[rng.below(ends.size)], (1, 4), rng.between(1, 4))
+    ends.push("divider {n}")
+  }
+
+  for n in 0..rng.between(3, 4) {
+    from = ends[rng.below(ends.size)]
+    present = board.rate(from) else panic("every multiplier is locked")
+    limit = present.ceil() + rng.below(2) * rng.below(40)
+    board.device("device {n}", from, limit, is_running: rng.below(6) > 0)
   }
 
   board

@@ -8,7 +8,7 @@ import ./rig { Rig }
 
 test "no run of requests, pins and failed locks breaks a rule" (seed: u32) {
   var rng = random.new(seed)
-  for _ in 0..10 {
+  for _ in 0..20 {
     var rig = Rig(model.random_board(edit rng))
     for _ in 0..12 {
       take_random_step(edit rig, edit rng)
@@ -35,7 +35,7 @@ fn take_random_step(edit rig: Rig, edit rng: Rng) {
 
 test "a device that asks for the rate that it has gets it, with nothing written" (seed: u32) {
   var rng = random.new(seed)
-  for _ in 0..20 {
+  for _ in 0..40 {
     var rig = Rig(model.random_board(edit rng))
     name = model.random_device(rig.board, edit rng)
     present = rig.board.rate(name) else continue
