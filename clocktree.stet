@@ -5,12 +5,13 @@ pub module
 
 must terminate
 
+import ./blame
 import ./plan { Draft }
 import ./rate
 import ./refusal
 import ./request { Request }
 import ./safety
-import ./search
+import ./search { Choice }
 import ./state { Lock, State, Write }
 import ./tree { Part }
 
@@ -163,13 +164,13 @@ pub fn Clocks.set_rate(
 // The best settings are usually safe, and it's much quicker to plan for those alone than for each
 // candidate. If they aren't, and no others are either, the device in their way is the one to name.
 fn Clocks.writes_for(self, request: Request) -> List<Write> fails Refusal {
-  favorite = search.best_choice(@tree, @state, request, :any_settings)
-    else fail @refusal(request.device, :out_of_reach)
-
+  favorite = @favorite(request)
   var draft = Draft(@tree, @state, request)
   if draft.settle_route(favorite.settings) is some(blocked) {
-    fallback = search.best_choice(@tree, @state, request, :safe_settings)
-      else fail @refusal(blocked.obstacle.device, blocked.obstacle.reason)
+    fallback = search.best_choice(@tree, @state, request, :safe_settings) else {
+      culprit = blame.culprit(@tree, @state, request, favorite.settings, blocked.obstacle)
+      fail @refusal(culprit.device, culprit.reason)
+    }
 
     draft = Draft(@tree, @state, request)
     if draft.settle_route(fallback.settings) is not none { panic("the search planned this once") }
@@ -177,6 +178,16 @@ fn Clocks.writes_for(self, request: Request) -> List<Write> fails Refusal {
 
   draft.restore(@state)
   draft.writes
+}
+
+// The settings that would be picked if no device were in the way.
+fn Clocks.favorite(self, request: Request) -> Choice fails Refusal {
+  best = search.best_choice(@tree, @state, request, :any_settings)
+    else fail @refusal(request.device, :out_of_reach)
+
+  if not best.rate.exceeds(@tree.devices[request.device].limit) { return best }
+  search.best_choice(@tree, @state, request, :within_limit)
+    else fail @refusal(request.device, :too_fast)
 }
 
 // Every pin holds against a request, except the driver's own on the device that it's retuning.

@@ -63,9 +63,13 @@ test "the search finds a choice that no other beats, whenever there's one" (seed
 
 fn compare_searches(clocks: Clocks, board: Board, failed: [Int], ask: Ask, scope: Scope) {
   request = clocks.request_for(ask)
+  limit = clocks.tree.devices[request.device].limit
   allowed = model.candidates(board, board.find(ask.name)).filter(candidate => {
-    ask.is_met_by(candidate.rate)
-      and (scope == :any_settings or clocks.can_plan(request, candidate))
+    ask.is_met_by(candidate.rate) and match scope {
+      :any_settings => true
+      :within_limit => not candidate.rate.is_above(limit)
+      :safe_settings => clocks.can_plan(request, candidate)
+    }
   })
 
   choice = search.best_choice(clocks.tree, clocks.state, request, scope)

@@ -13,9 +13,9 @@ import ./tree { Tree }
 // A setting for each part on one route, from the crystal down, and the rate that they give.
 internal data Choice { settings: List<Write>, rate: Rate, cost: Cost }
 
-// Which settings a search may choose: all that give the rate, or only those that it can find a safe
-// order of writes for.
-internal type Scope = any_settings | safe_settings
+// Which settings a search may choose: all that give the rate, those that are also within the
+// device's own limit, or only those that it can find a safe order of writes for.
+internal type Scope = any_settings | within_limit | safe_settings
 
 // Returns none if no settings in the scope give a rate within the tolerance.
 internal fn best_choice(tree: Tree, state: State, request: Request, scope: Scope) -> Choice? {
@@ -73,7 +73,7 @@ fn Search.cap_of(self, stages: [Stage]) -> Term {
     cap = min(cap, @limits[stage.source].ceiling)
   }
 
-  cap
+  if @scope == :any_settings { cap } else { min(cap, @tree.devices[@request.device].limit) }
 }
 
 // Tries the settings of the stages from `position` on, given the rate that goes into that stage. It
