@@ -84,3 +84,34 @@ test "if that fails, its branch stays parked, and the caller is told" {
   expect rig.set_rate("cpu", 1200 * mhz) fails Refusal { name: "video pll", reason: :no_lock }
   expect rig.board.rate("video") == Rate(24 * mhz)
 }
+
+// A UART at 24 MHz, whose spare is a divider that an Ethernet port runs on, at 480 MHz.
+fn with_shared_spare(take board: Board, uart_limit: Int) -> Board {
+  board.multiplier("spare pll", "crystal", (10, 50), band, set_to: 20)
+  board.divider("spare", "spare pll", (1, 64), set_to: 1)
+  board.device("ethernet", "spare", 480 * mhz)
+  board.divider("from pll", "pll", (1, 64), set_to: 25)
+  board.switch("uart switch", ["from pll", "spare"], set_to: 0)
+  board.device("uart", "uart switch", uart_limit)
+  board
+}
+
+// At the lower limit, the slowed spare happens to give the UART exactly its old rate.
+test "a spare that was slowed for a neighbor is sped up again once that has left it" {
+  var rig = Rig(with_shared_spare(processor_and_bus(100 * mhz), each(48, 24) * mhz))
+  _ = rig.set_rate("cpu", 960 * mhz)
+  expect rig.board.rate("uart") == Rate(24 * mhz)
+  expect rig.board.rate("ethernet") == Rate(480 * mhz)
+}
+
+test "a spare that only a parked neighbor runs on isn't retuned under it" {
+  var board = Board(36 * mhz)
+  board.divider("bus", "crystal", (1, 2), set_to: 2)
+  board.device("dma", "bus", 36 * mhz)
+  board.divider("spare", "bus", (2, 4), set_to: 2)
+  board.switch("switch", ["bus", "spare"], set_to: 0)
+  board.device("flash", "switch", 18 * mhz)
+  var rig = Rig(board)
+  _ = rig.set_rate("dma", 36 * mhz)
+  expect rig.board.rate("flash") == Rate(18 * mhz)
+}
