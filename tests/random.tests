@@ -3,6 +3,7 @@
 
 import clocktree { Refusal }
 import random { Rng }
+import ./board { Board }
 import ./model { Ask }
 import ./rig { Rig }
 
@@ -43,4 +44,40 @@ test "a device that asks for the rate that it has gets it, with nothing written"
     expect rig.set_rate(name, present.numerator, rng.below(2) * 500_000) == present
     expect rig.board.writes == []
   }
+}
+
+test "a device that shares no retuned part keeps its rate, unless it's needed as a spare" (
+  seed: u32,
+) {
+  var rng = random.new(seed)
+  for _ in 0..100 {
+    before = model.crowded_board(edit rng)
+    ask = model.random_ask(before, edit rng)
+    var rig = Rig(before)
+    _ = rig.set_rate(ask.name, ask.target, ask.tolerance) catch Refusal(_) { continue }
+
+    after = rig.board
+    retuned = after.writes
+      .map(write => after.find(write.cut('=').0))
+      .filter(part => after.is_fed_by(after.find(ask.name), part))
+
+    for at, node in before.nodes {
+      if node.kind is not :device(_) or retuned.any(part => before.is_fed_by(at, part)) { continue }
+      if node.name == ask.name or after.rate(node.name) == before.rate(node.name) { continue }
+      expect hosts_stranded_branch(before, after, at)
+    }
+  }
+}
+
+// Whether a switch was moved onto a part that's been slowed for this device, and can't go back.
+fn hosts_stranded_branch(before: Board, after: Board, device: Int) -> Bool {
+  changed =
+    List.filled_by(after.nodes.size, at => at).filter(at => after.values[at] != before.values[at])
+
+  changed.any(switch => {
+    var undone = copy after
+    after.nodes[switch].kind is :switch
+      and changed.any(part => after.is_fed_by(device, part) and after.is_fed_by(switch, part))
+      and undone.store(switch, before.values[switch]) is not none
+  })
 }
