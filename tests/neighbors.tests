@@ -115,3 +115,18 @@ test "a spare that only a parked neighbor runs on isn't retuned under it" {
   _ = rig.set_rate("dma", 36 * mhz)
   expect rig.board.rate("flash") == Rate(18 * mhz)
 }
+
+test "a neighbor stays on a spare that gives its old rate once another has left it" {
+  var board = processor_and_bus(100 * mhz)
+  board.multiplier("spare pll", "crystal", (10, 50), band, set_to: 25)
+  board.divider("spare", "spare pll", (1, 64), set_to: 1)
+  board.device("ethernet", "spare", 600 * mhz)
+  board.switch("gpu switch", ["pll", "spare"], set_to: 0)
+  board.device("gpu", "gpu switch", 1200 * mhz)
+  board.divider("from pll", "pll", (1, 64), set_to: 25)
+  board.switch("uart switch", ["from pll", "spare"], set_to: 0)
+  board.device("uart", "uart switch", 48 * mhz)
+  var rig = Rig(board)
+  _ = rig.set_rate("cpu", 960 * mhz)
+  expect rig.board.rate("gpu") == Rate(600 * mhz) and rig.board.rate("ethernet") == Rate(600 * mhz)
+}

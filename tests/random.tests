@@ -69,15 +69,18 @@ test "a device that shares no retuned part keeps its rate, unless it's needed as
   }
 }
 
-// Whether a switch was moved onto a part that's been slowed for this device, and can't go back.
+// Whether a switch was moved onto a part that's been slowed for this device, and has to stay. It
+// also stays for a stopped device, if that spare gives it exactly its old rate.
 fn hosts_stranded_branch(before: Board, after: Board, device: Int) -> Bool {
   changed =
     List.filled_by(after.nodes.size, at => at).filter(at => after.values[at] != before.values[at])
 
   changed.any(switch => {
     var undone = copy after
+    name = after.nodes[switch].name
+    may_stay = after.values[device] == 0 and after.rate(name) == before.rate(name)
     after.nodes[switch].kind is :switch
       and changed.any(part => after.is_fed_by(device, part) and after.is_fed_by(switch, part))
-      and undone.store(switch, before.values[switch]) is not none
+      and (may_stay or undone.store(switch, before.values[switch]) is not none)
   })
 }
