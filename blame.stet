@@ -6,23 +6,33 @@ import ./state { State, Write }
 import ./tree { Tree }
 
 // The first device that a plan runs into may be blameless. It could have been parked or slowed, but
-// for another that shares its switch or its divider. So this supposes that each one in turn is
-// stopped and unpinned, and returns the one that it takes to clear the way.
-internal fn culprit(
+// for another that shares its switch or its divider. So this finds a group that would clear the way
+// if they all gave way, and returns the first of them that has to.
+internal fn culprit(tree: Tree, state: State, request: Request, settings: [Write]) -> Obstacle {
+  var group = List<Obstacle>()
+  for _ in tree.devices {
+    group.push(obstacle_without(tree, state, request, settings, group) else break)
+  }
+
+  group.first_where(suspect => {
+    others = group.filter(other => other != suspect)
+    obstacle_without(tree, state, request, settings, others) is not none
+  }) else panic("the last one was found with all the others gone")
+}
+
+// What the settings would run into if some devices were stopped and unpinned.
+fn obstacle_without(
   tree: Tree,
   take state: State,
   take request: Request,
   settings: [Write],
-  first: Obstacle,
-) -> Obstacle {
-  var obstacle = first
-  for _ in tree.devices {
-    state.is_running[obstacle.device] = false
-    request.is_pinned[obstacle.device] = false
-    var draft = Draft(tree, state, request)
-    blocked = draft.settle_route(settings) else return obstacle
-    obstacle = blocked.obstacle
+  gone: [Obstacle],
+) -> Obstacle? {
+  for one in gone {
+    state.is_running[one.device] = false
+    request.is_pinned[one.device] = false
   }
 
-  panic("settings within the device's own limit can be planned if nothing runs or is pinned")
+  var draft = Draft(tree, state, request)
+  draft.settle_route(settings)?.obstacle
 }

@@ -166,9 +166,9 @@ pub fn Clocks.set_rate(
 fn Clocks.writes_for(self, request: Request) -> List<Write> fails Refusal {
   favorite = @favorite(request)
   var draft = Draft(@tree, @state, request)
-  if draft.settle_route(favorite.settings) is some(blocked) {
+  if draft.settle_route(favorite.settings) is not none {
     fallback = search.best_choice(@tree, @state, request, :safe_settings) else {
-      culprit = blame.culprit(@tree, @state, request, favorite.settings, blocked.obstacle)
+      culprit = blame.culprit(@tree, @state, request, favorite.settings)
       fail @refusal(culprit.device, culprit.reason)
     }
 

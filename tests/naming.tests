@@ -35,3 +35,13 @@ test "a device that has a spare isn't blamed if it's a pin that keeps it from th
   rig.unpin("cache")
   expect rig.set_rate("cpu", 960 * mhz) == Rate(960 * mhz)
 }
+
+test "of two devices that are each in the way, the first is named" {
+  var board = Board(24 * mhz)
+  board.multiplier("pll", "crystal", (10, 50), (400 * mhz, 1200 * mhz), set_to: 25)
+  board.device("memory", "pll", 1200 * mhz)
+  board.device("cpu", "pll", 1200 * mhz)
+  var rig = Rig(board)
+  rig.pin("memory")
+  expect rig.set_rate("cpu", 960 * mhz) fails Refusal { name: "memory", reason: :pinned }
+}
