@@ -237,3 +237,41 @@ test "a multiplier that was found locked outside its band can stay as it is" {
   expect rig.set_rate("card", 48 * mhz) == Rate(48 * mhz)
   expect rig.board.writes == ["divider=8"]
 }
+
+// A timer at 1 kHz, behind two 16-bit dividers. Its switch has a spare that's slow enough.
+fn timer_with_spare() -> Board {
+  var board = Board(24 * mhz)
+  board.divider("pre", "crystal", (1, 8), set_to: 1)
+  board.multiplier("pll", "pre", (16, 400), (400 * mhz, 1200 * mhz), set_to: 25)
+  board.divider("first", "pll", (1, 65_536), set_to: 600)
+  board.divider("second", "first", (1, 65_536), set_to: 1000)
+  board.divider("spare", "crystal", (1, 65_536), set_to: 24_000)
+  board.switch("switch", ["second", "spare"], set_to: 0)
+  board.device("timer", "switch", mhz)
+  board
+}
+
+test "a request for a device that another driver has pinned is refused at once" {
+  var rig = Rig(timer_with_spare())
+  rig.pin("timer")
+  expect rig.set_rate("timer", 100, tolerance: 100_000) fails Refusal {
+    name: "timer",
+    reason: :pinned,
+  }
+}
+
+// The watchdog's spare is a fixed share of the multiplier, and is slow enough up to 600 MHz.
+test "settings are passed over if it's the request's own multiplier that makes a spare too fast" {
+  var board = Board(24 * mhz)
+  board.divider("pre", "crystal", (1, 8), set_to: 1)
+  board.multiplier("pll", "pre", (16, 400), (400 * mhz, 1200 * mhz), set_to: 50)
+  board.switch("switch", ["crystal", "pll"], set_to: 0)
+  board.divider("first", "switch", (1, 65_536), set_to: 24_000)
+  board.divider("second", "first", (1, 65_536), set_to: 10)
+  board.device("timer", "second", mhz)
+  board.divider("spare", "pll", (6_000_000, 6_000_000), set_to: 6_000_000)
+  board.switch("watchdog switch", ["second", "spare"], set_to: 0)
+  board.device("watchdog", "watchdog switch", 100)
+  var rig = Rig(board)
+  expect rig.set_rate("timer", 300, tolerance: 500_000) == Rate(300)
+}
