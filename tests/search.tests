@@ -275,3 +275,38 @@ test "settings are passed over if it's the request's own multiplier that makes a
   var rig = Rig(board)
   expect rig.set_rate("timer", 300, tolerance: 500_000) == Rate(300)
 }
+
+test "a pin rules out a route at once, whichever device has it and wherever its spare comes from" {
+  var board = timer_with_spare()
+  spare_input = each("crystal", "pre", "pll", "first")
+  board.divider("other spare", spare_input, (1, 65_536), set_to: 65_536)
+  board.switch("lower switch", ["switch", "other spare"], set_to: each(0, 1))
+  board.device("counter", "lower switch", mhz)
+  board.divider("last", "lower switch", (1, 4), set_to: 1)
+  board.device("beeper", "last", mhz)
+  var rig = Rig(board)
+  pinned = each("counter", "beeper")
+  rig.pin(pinned)
+  expect rig.set_rate("beeper", 20_000, tolerance: 100_000) fails Refusal {
+    name: pinned,
+    reason: :pinned,
+  }
+}
+
+test "a spare that's too fast is passed over, whichever part of the route it comes from" {
+  // Each starts at 200 Hz, which is twice what the watchdog can take.
+  (spare_input, divisor) = each(("pre", 120_000), ("pll", 6_000_000), ("bus", 6_000_000))
+  var board = Board(24 * mhz)
+  board.divider("pre", "crystal", (1, 8), set_to: 1)
+  board.multiplier("pll", "pre", (16, 400), (400 * mhz, 1200 * mhz), set_to: 50)
+  board.divider("bus", "pll", (1, 4), set_to: 1)
+  board.switch("switch", ["crystal", "bus"], set_to: 0)
+  board.divider("first", "switch", (1, 65_536), set_to: 24_000)
+  board.divider("second", "first", (1, 65_536), set_to: 10)
+  board.device("timer", "second", mhz)
+  board.divider("spare", spare_input, (divisor, divisor), set_to: divisor)
+  board.switch("watchdog switch", ["second", "spare"], set_to: 0)
+  board.device("watchdog", "watchdog switch", 100)
+  var rig = Rig(board)
+  expect rig.set_rate("timer", 300, tolerance: each(10_000, 500_000)) == Rate(300)
+}
