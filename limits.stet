@@ -4,7 +4,7 @@
 import ./rate { Rate, Term, max_term }
 import ./request { Request }
 import ./route { Stage }
-import ./state { State }
+import ./state { State, Write }
 import ./tree { Device, Source, Tree }
 
 internal data Limit {
@@ -23,15 +23,42 @@ internal fn unlimited(tree: Tree) -> Limits { SideTable.filled(tree.parts, Limit
 // that it locks can serve as a spare from then on.
 internal fn of_route(tree: Tree, state: State, request: Request, stages: [Stage]) -> Limits {
   // The first pass finds the parts that pins hold, which can't be slowed to make a spare.
-  first = of_parts(tree, state, request, floors(tree, state, stages, unlimited(tree)))
-  of_parts(tree, state, request, floors(tree, state, stages, first))
+  first = of_parts(tree, state, request, floors(tree, state, stages, [], unlimited(tree)))
+  of_parts(tree, state, request, floors(tree, state, stages, [], first))
+}
+
+// The same limits, with the lower ceilings that follow once the first stages have their settings.
+internal fn narrowed(
+  tree: Tree,
+  state: State,
+  request: Request,
+  stages: [Stage],
+  settled: [Write],
+  take limits: Limits,
+) -> Limits {
+  lower = of_parts(tree, state, request, floors(tree, state, stages, settled, limits))
+  for stage in stages { limits[stage.source].ceiling = lower[stage.source].ceiling }
+  limits
 }
 
 // For each part, a number of hertz that it can't be brought below while the route is given its
 // settings. It's none if the part has no working clock in all that time.
-fn floors(tree: Tree, state: State, stages: [Stage], limits: Limits) -> SideTable<Source, Int?> {
+fn floors(
+  tree: Tree,
+  state: State,
+  stages: [Stage],
+  settled: [Write],
+  limits: Limits,
+) -> SideTable<Source, Int?> {
   var lowest = SideTable<Source, Int?>.filled(tree.parts, none)
+  var output = Rate.whole(tree.crystal_hertz())
+  for write in settled {
+    output = tree.parts[write.source].kind.output(output, write.setting)
+    lowest[write.source] = output.floor()
+  }
+
   for source: Source, part in tree.parts {
+    if lowest[source] is not none { continue }
     present = state.rate(tree, source).map(rate => rate.floor())
     is_on_route = stages.any(stage => stage.source == source)
     lowest[source] = present

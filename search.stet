@@ -53,16 +53,27 @@ type Search {
 fn Search.explore(edit self, take stages: List<Stage>) {
   @settings = stages.map(stage => Write { source: stage.source, setting: stage.min_setting })
   @costs = cost.by_first_write(@tree, @state, @request.device, stages)
-  if @scope == :safe_settings { @limits = limits.of_route(@tree, @state, @request, stages) }
-  @cap = @cap_of(stages)
-  @aim = min(@request.target, @cap)
   @stages = stages
-  _ = @descend(0, Rate.whole(@tree.crystal_hertz()), cost.first_sure_write(@tree, @state, @stages))
+  @set_limits(match @scope {
+    :safe_settings => limits.of_route(@tree, @state, @request, @stages)
+    :any_settings | :within_limit => limits.unlimited(@tree)
+  })
+
+  first_write = cost.first_sure_write(@tree, @state, @stages)
+  if @stages.any(stage => @is_held_out_of_reach(stage, @costs[first_write])) { return }
+  _ = @descend(0, Rate.whole(@tree.crystal_hertz()), first_write)
 }
 
-fn Search.cap_of(self, stages: [Stage]) -> Term {
+// If a pin holds a stage at a rate that won't do, no settings ahead of it can help.
+fn Search.is_held_out_of_reach(self, stage: Stage, cost: Cost) -> Bool {
+  held = @limits[stage.source].held else return false
+  not (@would_improve(stage.rest.nearest(held, @aim), cost)
+    and @has_good_divisor(stage, held, cost))
+}
+
+fn Search.route_cap(self) -> Term {
   var cap = @tree.crystal_hertz()
-  for stage in stages {
+  for stage in @stages {
     kind = @tree.parts[stage.source].kind
     if kind is :multiplier(band) {
       present = @state.rate(@tree, stage.source).map(rate => rate.ceil()) else 0
@@ -154,6 +165,12 @@ fn Search.has_good_fraction(self, stage: Stage, input: Rate, max_setting: Int, c
   @would_improve(first, cost) or @would_improve(second, cost)
 }
 
+// The same goes for the divisors after a stage, once there's no factor left to choose.
+fn Search.has_good_divisor(self, stage: Stage, output: Rate, cost: Cost) -> Bool {
+  (faster, slower) = stage.rest.either_side(output, @aim) else return true
+  @would_improve(faster, cost) or @would_improve(slower, cost)
+}
+
 // Up to the pivot, a multiplier's settings are too slow to pass the aim, and a divider's too fast
 // to fall short of it. So the bound never improves on the way down from the pivot, or up from the
 // next.
@@ -183,13 +200,29 @@ fn Search.attempt(
   cost = @costs[first_write]
   output = @tree.parts[stage.source].kind.output(input, setting)
   if not @would_improve(stage.rest.nearest(output, @aim), cost) { return :hopeless }
-  if stage.rest.either_side(output, @aim) is some((faster, slower)) {
-    if not @would_improve(faster, cost) and not @would_improve(slower, cost) { return :tried }
-  }
+  if not @has_good_divisor(stage, output, cost) { return :tried }
 
   @settings[position].setting = setting
-  blocked = @descend(position + 1, output, first_write) else return :tried
+  wider = @narrow(position)
+  outcome = @descend(position + 1, output, first_write)
+  if wider is some(earlier) { @set_limits(earlier) }
+  blocked = outcome else return :tried
   if blocked.position <= position { :blocked(blocked) } else { :tried }
+}
+
+// A stage's setting may make a spare too fast. Returns the limits to go back to, if they've
+// changed.
+fn Search.narrow(edit self, position: Int) -> Limits? {
+  if @scope != :safe_settings or position + 1 == @stages.size { return none }
+  wider = copy @limits
+  @set_limits(limits.narrowed(@tree, @state, @request, @stages, @settings[..position + 1], wider))
+  wider
+}
+
+fn Search.set_limits(edit self, take next: Limits) {
+  @limits = next
+  @cap = @route_cap()
+  @aim = min(@request.target, @cap)
 }
 
 fn Search.consider(edit self, rate: Rate, cost: Cost) -> Blocked? {
