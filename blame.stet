@@ -23,11 +23,12 @@ internal fn culprit(tree: Tree, state: State, request: Request, settings: [Write
 // What the settings would run into if some devices were stopped and unpinned.
 fn obstacle_without(
   tree: Tree,
-  take state: State,
-  take request: Request,
+  start: State,
+  asked: Request,
   settings: [Write],
   gone: [Obstacle],
 ) -> Obstacle? {
+  var state = copy start, request = copy asked
   for one in gone {
     state.is_running[one.device] = false
     request.is_pinned[one.device] = false
