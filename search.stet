@@ -91,7 +91,7 @@ fn Search.route_cap(self) -> Term {
 // gives up if it finds that an earlier stage is blocked, and returns that. `first_write` is the
 // position of the first stage that's known to need a write, which may be a later one.
 fn Search.descend(edit self, position: Int, input: Rate, first_write: Int) -> Blocked? {
-  decreases (max(@stages.size - position, 0), 1)
+  decreases (max(@stages.size - position, 0), 2)
   claim @stages.size == old @stages.size
 
   if position == @stages.size { return @consider(input, @costs[first_write]) }
@@ -193,7 +193,7 @@ fn Search.attempt(
   input: Rate,
   first_write: Int,
 ) -> Outcome {
-  decreases (max(@stages.size - position, 0), 0)
+  decreases (max(@stages.size - position, 0), 1)
   claim @stages.size == old @stages.size
 
   stage = @stages[position]
@@ -203,20 +203,30 @@ fn Search.attempt(
   if not @has_good_divisor(stage, output, cost) { return :tried }
 
   @settings[position].setting = setting
-  wider = @narrow(position)
-  outcome = @descend(position + 1, output, first_write)
-  if wider is some(earlier) { @set_limits(earlier) }
-  blocked = outcome else return :tried
+  blocked = @go_past(position, output, first_write) else return :tried
   if blocked.position <= position { :blocked(blocked) } else { :tried }
 }
 
-// A stage's setting may make a spare too fast. Returns the limits to go back to, if they've
-// changed.
-fn Search.narrow(edit self, position: Int) -> Limits? {
-  if @scope != :safe_settings or position + 1 == @stages.size { return none }
+// Goes on from a stage that has its setting. That may have made a spare too fast, which lowers the
+// limits of the stages that are left.
+fn Search.go_past(edit self, position: Int, output: Rate, first_write: Int) -> Blocked? {
+  decreases (max(@stages.size - position, 0), 0)
+  claim @stages.size == old @stages.size
+
+  next = position + 1
+  if @scope != :safe_settings or next == @stages.size { return @descend(next, output, first_write) }
+
+  // The lower limits may leave nothing to plan for, so an obstacle this far has to be found now.
+  var draft = Draft(@tree, @state, @request)
+  if draft.settle_route(@settings[..next]) is some(blocked) and blocked.position < next {
+    return blocked
+  }
+
   wider = copy @limits
-  @set_limits(limits.narrowed(@tree, @state, @request, @stages, @settings[..position + 1], wider))
-  wider
+  @set_limits(limits.narrowed(@tree, @state, @request, @stages, @settings[..next], wider))
+  outcome = @descend(next, output, first_write)
+  @set_limits(wider)
+  outcome
 }
 
 fn Search.set_limits(edit self, take next: Limits) {

@@ -310,3 +310,22 @@ test "a spare that's too fast is passed over, whichever part of the route it com
   var rig = Rig(board)
   expect rig.set_rate("timer", 300, tolerance: each(10_000, 500_000)) == Rate(300)
 }
+
+// The watchdog can only be kept slow by dividers that put the timer out of reach, so no complete
+// settings are ever planned.
+test "a multiplier that can't be relocked isn't tried a factor at a time" {
+  var board = Board(24 * mhz)
+  board.divider("pre", "crystal", (1, 64), set_to: 1)
+  board.multiplier("pll", "pre", (16, 4000), (400 * mhz, 1200 * mhz), set_to: 24)
+  board.device("memory", "pll", 1200 * mhz)
+  board.divider("first", "pll", (1, 65_536), set_to: 156)
+  board.divider("second", "first", (1, 65_536), set_to: 250)
+  board.device("timer", "second", mhz)
+  board.switch("watchdog switch", ["second", "first"], set_to: 0)
+  board.device("watchdog", "watchdog switch", 20_000)
+  var rig = Rig(board)
+  expect rig.set_rate("timer", 200_000, tolerance: 500_000) fails Refusal {
+    name: "watchdog",
+    reason: :too_fast,
+  }
+}
