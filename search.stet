@@ -91,7 +91,7 @@ fn Search.route_cap(self) -> Term {
 // gives up if it finds that an earlier stage is blocked, and returns that. `first_write` is the
 // position of the first stage that's known to need a write, which may be a later one.
 fn Search.descend(edit self, position: Int, input: Rate, first_write: Int) -> Blocked? {
-  decreases (max(@stages.size - position, 0), 2)
+  decreases (max(@stages.size - position, 0), 1)
   claim @stages.size == old @stages.size
 
   if position == @stages.size { return @consider(input, @costs[first_write]) }
@@ -193,7 +193,7 @@ fn Search.attempt(
   input: Rate,
   first_write: Int,
 ) -> Outcome {
-  decreases (max(@stages.size - position, 0), 1)
+  decreases (max(@stages.size - position, 0), 0)
   claim @stages.size == old @stages.size
 
   stage = @stages[position]
@@ -210,7 +210,7 @@ fn Search.attempt(
 // Goes on from a stage that has its setting. That may have made a spare too fast, which lowers the
 // limits of the stages that are left.
 fn Search.go_past(edit self, position: Int, output: Rate, first_write: Int) -> Blocked? {
-  decreases (max(@stages.size - position, 0), 0)
+  decreases (max(@stages.size - position - 1, 0), 2)
   claim @stages.size == old @stages.size
 
   next = position + 1
