@@ -118,6 +118,9 @@ pub fn Clocks.set_rate(
   claim if succeeds { result.is_within(target, tolerance) }
   claim if succeeds { @rate(device) == result }
 
+  // A stopped device takes no harm from a rate above its limit, but could never be started on it.
+  claim if succeeds { safety.can_run(@tree, @state, @tree.devices[device]) }
+
   // Every write is safe, and keeps the pinned rates as they were at the start of the call. So does
   // the whole call, however it ends.
   claim never uses Chip except [Clocks.write_part]
@@ -154,6 +157,7 @@ pub fn Clocks.set_rate(
   exact = end.device_rate(@tree, device) else panic("a plan leaves its device on a working clock")
   achieved = exact.in_lowest_terms()
   if not achieved.is_within(target, tolerance) { panic("a plan missed its tolerance") }
+  if exact.exceeds(@tree.devices[device].limit) { panic("a plan is too fast for its own device") }
 
   // A device only counts as pinned if it has a clock to keep.
   prove safety.holds_pins(@tree, @state, @state, request.is_pinned)

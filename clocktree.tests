@@ -68,7 +68,7 @@ fn compare_searches(clocks: Clocks, board: Board, failed: [Int], ask: Ask, scope
     ask.is_met_by(candidate.rate) and match scope {
       :any_settings => true
       :within_limit => not candidate.rate.is_above(limit)
-      :safe_settings => clocks.can_plan(request, candidate)
+      :safe_settings => not candidate.rate.is_above(limit) and clocks.can_plan(request, candidate)
     }
   })
 

@@ -39,11 +39,7 @@ internal fn Draft.settle_route(edit self, settings: [Write]) -> Blocked? {
     if @change(write) is some(obstacle) { return Blocked { position, obstacle } }
   }
 
-  // A stopped device takes no harm from a rate above its limit, but could never be started on it.
-  device = @request.device
-  info = @tree.devices[device]
-  reason = try safety.running_harm(@state.rate(@tree, info.input), info.limit)
-  Blocked { position: settings.size, obstacle: Obstacle { device, reason } }
+  none
 }
 
 // Adds a write, after whatever writes it takes to make that one safe.
