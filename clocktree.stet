@@ -75,6 +75,7 @@ spec fn Pin.is_of(self, driver: Str, device: Device) -> Bool {
 pub fn Clocks.attach(take tree: Tree) -> Clocks fails Refusal uses Chip {
   claim Chip.write never called
   claim if succeeds { was_read(result.tree, result.state) }
+  claim if succeeds { identical(result.tree, old tree) and result.pins.is_empty() }
 
   state = read_state(tree)
   if safety.first_endangered(tree, state) is some(problem) { fail problem }
@@ -370,6 +371,7 @@ pub fn Clocks.pin(edit self, driver: Str, device: Device) -> Rate fails Refusal 
     @pins.any(pin => pin.driver == driver and pin.device == device)
   }
 
+  claim if fails { @pins == old @pins }
   claim every pin in old @pins { @pins.has(pin) }
   claim every pin in @pins { (old @pins).has(pin) or pin.is_of(driver, device) }
   claim succeeds == @state.is_working(@tree, @tree.devices[device].input)

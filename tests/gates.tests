@@ -52,4 +52,7 @@ test "a rate stays pinned until every driver that pinned it lets go" {
 test "a device with no clock has no rate to pin" {
   var rig = stopped_devices()
   expect rig.pin("gpu") fails Refusal { name: "gpu", reason: :no_source }
+
+  // The refusal leaves no pin behind, to take hold once there is one.
+  for target in [480 * mhz, 720 * mhz] { expect rig.set_rate("gpu", target) == Rate(target) }
 }
