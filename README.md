@@ -73,19 +73,20 @@ demo/main.stet has several drivers share a larger invented chip, and prints each
 - Nothing else writes these registers. Tasks that share a `Clocks` keep it in a shared type, as tests/drivers.tests does.
 
 ## Which settings it picks
-Of the settings within the tolerance, it prefers, in this order, those that avoid a multiplier whose last lock failed, disturb the fewest other running devices, come nearest to the target, and relock the fewest multipliers.
+Of the settings within the tolerance and the device's limit, it prefers, in this order, those that avoid a multiplier whose last lock failed, retune parts that feed the fewest other running devices, come nearest to the target, and relock the fewest multipliers.
 
-To make room, it raises dividers and moves switches to spare sources. Afterward it brings the other devices back toward their old rates. **A rate that isn't pinned may change,** up to its device's limit.
+To make room, it raises dividers and moves switches to spare sources. That can slow a spare's own devices for a while. Afterward it brings each part back toward its old rate, one at a time, and doesn't search for the neighbors' best settings. **A rate that isn't pinned may change,** up to its device's limit.
 
 It doesn't prepare a spare, other than by slowing it down. So a request is refused if it could only be met by first locking another multiplier, tuning a spare to a pinned rate, or moving several switches to make one spare. Retune the device that's named yourself, and ask again.
 
 ## How sure it is
 The proofs are about the driver's record of the chip, and the calls that it makes to `Chip`. They take it that the chip behaves as described above, and that a multiplier which has locked stays locked until a write disturbs it.
 
-**Checked on every call.** Before its first write, `set_rate` rehearses its whole plan. After each write, every running device has to have a working source and be within its limit, and every pinned rate has to be what it was at the start. Each setting has to be in its range, and the final rate within the tolerance. A plan that failed would panic with nothing written. It's proved that the rehearsal passes exactly the plans that keep those rules, and that no write skips it.
+**Checked on every call.** Before its first write, `set_rate` rehearses its whole plan. After each write, every running device has to have a working source and be within its limit, and every pinned rate has to be what it was at the start. Each setting has to be in its range, and the final rate within the tolerance and the device's limit. A plan that failed would panic with nothing written. It's proved that the rehearsal passes exactly the plans that keep those rules, and that no write skips it.
 
 **Proved,** with the help of that check.
 - After every call, even one that fails, each running device has a working source and is within its limit.
+- A request that succeeds leaves its device with a working clock within its limit, even if it's stopped.
 - A pinned rate is the same after each write of `set_rate` as at its start, and at its end, however it fails. That goes for every pin on a device that has a clock, except the driver's own on the device that it's retuning. No other call changes any rate.
 - The record follows the chip. `attach` records what each register answered, and writes nothing. After any later call, each setting and gate is the last value that was written to its register, and no register is shared. A write unlocks exactly the multipliers that its part feeds, including itself.
 - Each write to a multiplier is followed by a wait for that multiplier. If it fails to lock, it's recorded as not working, nothing more is written, and the call fails with `no_lock`. Any other refusal has written nothing.
@@ -93,10 +94,10 @@ The proofs are about the driver's record of the chip, and the calls that it make
 - Rehearsing a plan and writing it can't panic or overflow, as long as your `Chip` doesn't. Nor can `rate`, `start`, `stop`, `pin` or `unpin`, given a device of the same tree.
 - The rate that `rate`, `pin` or `set_rate` returns is exactly the one that the record gives.
 - `start` succeeds exactly when the device's clock is working and within its limit, and `stop` exactly when no other driver has pinned it. Each then makes one write, to that device's gate.
-- `pin` adds just that driver's pin on that device, and `unpin` drops just that one. No other call adds or drops any.
+- `pin` adds just that driver's pin on that device, or none if it's refused, and `unpin` drops just that one. No other call adds or drops any.
 - Tolerances and nearness are compared exactly, without overflow.
 
-**Only tested.** That a `Tree` holds what you described, that plans pass the rehearsal and keep each multiplier in its band, that the search finds the best settings, that `out_of_reach` is true, that the right device is named, that rates are in lowest terms, and where the other devices end up. Nor is it proved that building a tree, `attach`, the search and the planning never panic or overflow, which is tested with the largest numbers that a tree allows. They all come before a call's first write. Random requests, pins and failed locks run on random simulated chips that watch every write, and the pruned search is compared with one that lists every setting.
+**Only tested.** That a `Tree` holds what you described, that plans pass the rehearsal and only lock a multiplier inside its band, that a request which can be planned is met, that the search finds the best settings, that `out_of_reach` is true, that the right device is named, that rates are in lowest terms, and where the other devices end up. Nor is it proved that building a tree, `attach`, the search and the planning never panic or overflow, which is tested with the largest numbers that a tree allows. They all come before a call's first write. Random requests, pins and failed locks run on random simulated chips that watch every write, and the pruned search is compared with one that lists every setting.
 
 `stet add` proves that the package's calls end, which takes about half a minute. Its counts of guards and loops don't take the claims into account.
 
@@ -115,4 +116,4 @@ bench/main.stet times whole requests, on one core of a server, with registers th
 
 Each further multiplier in a row multiplies the time by its number of settings, and each switch in a row by its number of inputs. Requests allocate memory.
 
-Settings that a neighbor rules out are skipped all at once if its spares are unlocked, too fast or held by a pin. If a spare is useless for a subtler reason, such as that only some of the request's own settings make it too fast, they're tried one at a time. With a wide tolerance on wide dividers, that can take minutes.
+Settings that a neighbor rules out are usually skipped all at once. The known exception is a route whose switch can't be moved because of a pinned device, if that device has a spare which is slow enough but isn't at the pinned rate. The settings ahead of the switch are then tried one at a time, and with a wide tolerance on wide dividers, that can take minutes.

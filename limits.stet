@@ -42,7 +42,8 @@ internal fn narrowed(
 }
 
 // For each part, a number of hertz that it can't be brought below while the route is given its
-// settings. It's none if the part has no working clock in all that time.
+// settings, from the point where `settled` have theirs. It's none if the part has no working clock
+// in all that time.
 fn floors(
   tree: Tree,
   state: State,
