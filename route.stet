@@ -64,6 +64,7 @@ internal fn each_route(tree: Tree, state: State, device: Device, visit: fn(take 
   // The parts from the device upward, each with the setting that leads to the next.
   var path = List<Write>(), next: Source? = tree.devices[device].input
   while next is some(start) {
+    // Each switch on the path comes round to the input in use, so the routes run out.
     invariant every step in path { can_turn(tree, state, step) }
     decreases routes_left(tree, state, path) + routes_from(tree, next)
 

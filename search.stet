@@ -76,6 +76,7 @@ fn Search.route_cap(self) -> Term {
   for stage in @stages {
     kind = @tree.parts[stage.source].kind
     if kind is :multiplier(band) {
+      // It may have been found locked above its band.
       present = @state.rate(@tree, stage.source).map(rate => rate.ceil()) else 0
       cap = min(cap * stage.max_setting, max(band.highest, present))
     }
