@@ -28,6 +28,8 @@ pub data Board {
   jammed: List<Text> = [],
   // The devices whose rates mustn't change.
   pinned: List<Text> = [],
+  // The one of those whose own driver is retuning it, so that its rate may.
+  retuning: Text? = none,
   // Each write so far, such as "bus=2".
   writes: List<Text> = [],
 }
@@ -134,6 +136,7 @@ pub fn Board.store(edit self, at: Int, value: Int) -> Text? {
   }
 
   for i, name in @pinned {
+    if @retuning == name { continue }
     is_same = before[i] is some(was) and @probe(@find(name)) is some(now) and now.equals(was)
     if not is_same { return "the pinned rate of {name} changed" }
   }

@@ -25,6 +25,7 @@ pub fn Rig.set_rate(
 ) -> Rate {
   device = @device(name)
   @board.writes.clear()
+  @board.retuning = if driver == "holder" { name } else { none }
   achieved = with Chip = edit @board { @clocks.set_rate(driver, device, target, tolerance) }
   expect achieved == @board.rate(name)
   achieved
@@ -40,7 +41,7 @@ pub fn Rig.stop(edit self, name: Str, driver: Str = "asker") {
   with Chip = edit @board { @clocks.stop(driver, device) }
 }
 
-// Pins a rate for a driver other than the one that asks, and has the board watch it.
+// Pins a rate for the driver "holder", and has the board watch it.
 pub fn Rig.pin(edit self, name: Str) {
   held = @clocks.pin("holder", @device(name))
   expect held == @board.rate(name)
