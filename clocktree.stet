@@ -53,6 +53,8 @@ pub unique type Clocks { tree: Tree, state: State, pins: List<Pin> = [] }
   claim safety.is_safe(@tree, @state)
   claim @state.fits(@tree)
   claim every pin in @pins { Int(pin.device) < @tree.devices.size }
+  // A pinned device always has a working clock, even if it's stopped.
+  claim pins_have_clocks(@tree, @state, @pins)
   // The tree never changes, and only `pin` and `unpin` change who has pinned what.
   claim every method { identical(@tree, old @tree) }
   claim every method except [pin, unpin] { @pins == old @pins }
@@ -68,6 +70,12 @@ data Pin { driver: Text, device: Device }
 
 spec fn Pin.is_of(self, driver: Str, device: Device) -> Bool {
   @driver == driver and @device == device
+}
+
+spec fn pins_have_clocks(tree: Tree, state: State, pins: [Pin]) -> Bool {
+  every pin in pins {
+    tree.devices.get(Int(pin.device)) is some(info) and state.is_working(tree, info.input)
+  }
 }
 
 // Takes over a chip as it is, without writing to it. It refuses a chip that already breaks a rule,
@@ -122,11 +130,12 @@ pub fn Clocks.set_rate(
   // A stopped device takes no harm from a rate above its limit, but could never be started on it.
   claim if succeeds { safety.can_run(@tree, @state, @tree.devices[device]) }
 
-  // Every write is safe, and keeps the pinned rates as they were at the start of the call. So does
-  // the whole call, however it ends.
+  // Every write is safe, leaves each pinned device a clock, and keeps the pinned rates as they were
+  // at the start of the call. So does the whole call, however it ends.
   claim never uses Chip except [Clocks.write_part]
   claim before Clocks.write_part(clocks, write) {
     safety.is_safe(old @tree, clocks.state.written(old @tree, write))
+      and pins_have_clocks(old @tree, clocks.state.written(old @tree, write), old @pins)
       and (old self).keeps_pins_in(clocks.state.written(old @tree, write), driver, device)
   }
 

@@ -136,8 +136,9 @@ pub fn Board.store(edit self, at: Int, value: Int) -> Text? {
   }
 
   for i, name in @pinned {
+    now = @probe(@find(name)) else return "the pinned {name} has no working source"
     if @retuning == name { continue }
-    is_same = before[i] is some(was) and @probe(@find(name)) is some(now) and now.equals(was)
+    is_same = before[i] is some(was) and now.equals(was)
     if not is_same { return "the pinned rate of {name} changed" }
   }
 

@@ -1,5 +1,5 @@
 // Random requests to random chips. The board itself panics at any write that overclocks a running
-// device, changes a pinned rate or leaves a running device without a working source.
+// device, changes a pinned rate or leaves a running or pinned device without a working source.
 
 import clocktree { Refusal }
 import random { Rng }
@@ -21,6 +21,19 @@ test "no run of requests, pins and failed locks breaks a rule" (seed: u32) {
   }
 }
 
+test "a stopped device never loses its clock to the driver that pinned it" (seed: u32) {
+  var rng = random.new(seed)
+  for _ in 0..100 {
+    var rig = Rig(model.random_board(edit rng))
+    ask = model.random_ask(rig.board, edit rng)
+    if rig.board.rate(ask.name) is none { continue }
+    rig.stop(ask.name)
+    rig.pin(ask.name)
+    rig.board.jammed = rig.board.nodes.filter(_ => rng.below(3) == 0).map(node => node.name)
+    rig.check_request(ask, driver: "holder")
+  }
+}
+
 fn take_random_step(edit rig: Rig, edit rng: Rng) {
   name = model.random_device(rig.board, edit rng)
   is_pinned = rig.board.pinned.has(name)
@@ -30,6 +43,7 @@ fn take_random_step(edit rig: Rig, edit rng: Rng) {
     2 => if rig.board.rate(name) is not none { rig.pin(name) }
     3 => rig.unpin(name)
     4 => rig.board.jammed = rig.board.nodes.filter(_ => rng.below(3) == 0).map(node => node.name)
+    5..=6 => rig.check_request(model.random_ask(rig.board, edit rng), driver: "holder")
     else => rig.check_request(model.random_ask(rig.board, edit rng))
   }
 }

@@ -54,18 +54,19 @@ pub fn Rig.unpin(edit self, name: Str) {
 }
 
 // Makes a request that may be refused, and checks that the answer or the refusal is a fair one.
-pub fn Rig.check_request(edit self, ask: Ask) {
+pub fn Rig.check_request(edit self, ask: Ask, driver: Str = "asker") {
   at = @board.find(ask.name)
   is_in_reach = model.candidates(@board, at).any(candidate => ask.is_met_by(candidate.rate))
-  _ = @set_rate(ask.name, ask.target, ask.tolerance) catch refusal {
+  _ = @set_rate(ask.name, ask.target, ask.tolerance, driver) catch refusal {
     expect (refusal.reason == :out_of_reach) == not is_in_reach
     expect @board.writes.is_empty() == (refusal.reason != :no_lock)
     is_running = @board.values[@board.find(refusal.name)] == 1
+    is_own_pin = @board.retuning == refusal.name and @board.pinned.has(refusal.name)
     expect match refusal.reason {
       :out_of_reach => refusal.name == ask.name
-      :pinned => @board.pinned.has(refusal.name)
+      :pinned => @board.pinned.has(refusal.name) and not is_own_pin
       :too_fast => is_running or refusal.name == ask.name
-      :no_source => is_running
+      :no_source => is_running or is_own_pin
       :no_lock => @board.jammed.has(refusal.name)
       :bad_setting => false
     }
