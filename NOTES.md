@@ -7,23 +7,23 @@ The spec is a short brief, so these were decided here.
 - **Who is named when no other device is at fault?** If no settings give the rate, it's the device that was asked about. If a multiplier fails to lock, it's that multiplier.
 - **Should it prepare a spare?** It doesn't, so a few requests are refused that some order of writes could meet. One is a processor whose only spare is a multiplier that's off. Another is one that needs two switches moved to reach the crystal. The alternative is to lock, retune and switch parts that nobody asked about, with a longer search.
 - **Is a stopped device one of the "branches" that stay on a working source?** No. Unless another driver has pinned it, it isn't parked, so a failed lock leaves it with no clock. The alternative is to park each one that has a spare.
-- **What does a pin hold once its own driver's request has failed to lock?** The parked rate. A stopped device has none, so its pin takes hold at the rate that the next request gives it, even another driver's. The alternative is to drop the pin, or to refuse those requests.
 - **Should a search ever give up?** It doesn't, so the rare slow request that README.md describes can take minutes. The alternative is a limit on its work, past which it would refuse a rate that it might have found.
 
 ## Rules that must always hold
 1. My running device is never clocked above its limit, even between two register writes.
-2. A rate that I've pinned stays exactly the same, whatever other drivers ask for.
+2. A device that I've pinned always has a working clock, and only my own request for it changes its rate.
 3. My running device always has a working source, while a multiplier locks and after one has failed to.
 4. The rate that I'm told is exactly the one that the chip gives, and is within my tolerance.
 5. If a device prevents my request, I'm told its name, and no register has been written.
 6. I'm never told that a rate is out of reach when some settings give it.
 
 ## Other rules
-- A driver's own pin gives way only when it retunes that same device, and then holds whatever rate the device ends up with. Its pins on other devices hold against it too.
+- A driver's own pin gives way only when it retunes that same device, and then holds whatever rate the device ends up with. After a failed lock, that's the parked rate. Its pins on other devices hold against it too.
 - A stopped device can be pinned. If it isn't, other requests may leave it with no clock or one that's too fast, and `start` is refused until it's retuned.
 - A device is named for its own limit if every rate that's in reach and within the tolerance is above that.
 - Otherwise the one that's named is in the way of the settings that would have been picked. If several are, it's the first that would have to be stopped or unpinned. One that could be parked or slowed but for another device isn't named, if that other is in the way too.
 - A running device that asks for a relock needs a spare too. If it has none, it's named, and its driver can stop it first.
+- So does a stopped device that its own driver has pinned. If it has none, it's named with `no_source`, ahead of any other device that's in the way, and its driver can unpin it first. The spare has to be within its limit, unless it was pinned above that.
 - After a failed lock, nothing is undone. A parked device's spare is from then on just its source, so a later good lock doesn't bring it back. It moves when a request moves its switch, and that may be a request for another device, such as one that shares the switch. The old rate that it's then brought back toward is the parked one, so its driver should ask again.
 - `no_lock` can name a multiplier off the device's route, which lost its lock along the way. The device may then have its new rate already, and `rate` tells.
 - A neighbor stays on its spare if going back isn't safe, and the spare may then stay slowed. It also stays if the spare gives exactly its old rate, unless that keeps one of the spare's own running devices from its old rate.

@@ -82,12 +82,13 @@ It doesn't prepare a spare, other than by slowing it down. So a request is refus
 ## How sure it is
 The proofs are about the driver's record of the chip, and the calls that it makes to `Chip`. They take it that the chip behaves as described above, and that a multiplier which has locked stays locked until a write disturbs it.
 
-**Checked on every call.** Before its first write, `set_rate` rehearses its whole plan. After each write, every running device has to have a working source and be within its limit, and every pinned rate has to be what it was at the start. Each setting has to be in its range, and the final rate within the tolerance and the device's limit. A plan that failed would panic with nothing written. It's proved that the rehearsal passes exactly the plans that keep those rules, and that no write skips it.
+**Checked on every call.** Before its first write, `set_rate` rehearses its whole plan. After each write, every running device has to have a working source and be within its limit, every pinned device has to have a working source, and every pinned rate but the one that's being retuned has to be what it was at the start. Each setting has to be in its range, and the final rate within the tolerance and the device's limit. A plan that failed would panic with nothing written. It's proved that the rehearsal passes exactly the plans that keep those rules, and that no write skips it.
 
 **Proved,** with the help of that check.
 - After every call, even one that fails, each running device has a working source and is within its limit.
+- A pinned device has a working clock after each write of `set_rate`, and after every call, even if it's stopped.
 - A request that succeeds leaves its device with a working clock within its limit, even if it's stopped.
-- A pinned rate is the same after each write of `set_rate` as at its start, and at its end, however it fails. That goes for every pin on a device that has a clock, except the driver's own on the device that it's retuning. No other call changes any rate.
+- A pinned rate is the same after each write of `set_rate` as at its start, and at its end, however it fails. That goes for every pin, except the driver's own on the device that it's retuning. No other call changes any rate.
 - The record follows the chip. `attach` records what each register answered, and writes nothing. After any later call, each setting and gate is the last value that was written to its register, and no register is shared. A write unlocks exactly the multipliers that its part feeds, including itself.
 - Each write to a multiplier is followed by a wait for that multiplier. If it fails to lock, it's recorded as not working, nothing more is written, and the call fails with `no_lock`. Any other refusal has written nothing.
 - Every call comes to an end, as long as your `Chip`'s do. That doesn't say how soon.

@@ -14,6 +14,8 @@ internal fn culprit(tree: Tree, state: State, request: Request, settings: [Write
     group.push(obstacle_without(tree, state, request, settings, group) else break)
   }
 
+  // A stopped device that's only in the way because of the asker's own pin comes first.
+  group.sort_by(one => state.is_running[one.device] or request.holds[one.device] != :clock)
   group.first_where(suspect => {
     others = group.filter(other => other != suspect)
     obstacle_without(tree, state, request, settings, others) is not none
@@ -31,7 +33,7 @@ fn obstacle_without(
   var state = copy start, request = copy asked
   for one in gone {
     state.is_running[one.device] = false
-    request.is_pinned[one.device] = false
+    request.holds[one.device] = :nothing
   }
 
   var draft = Draft(tree, state, request)

@@ -9,7 +9,7 @@ import ./blame
 import ./plan { Draft }
 import ./rate
 import ./refusal
-import ./request { Request }
+import ./request { Hold, Request }
 import ./safety
 import ./search { Choice }
 import ./state { Lock, State, Write }
@@ -113,7 +113,8 @@ pub fn Clocks.rate(self, device: Device) -> Rate? {
 pub fn Clocks.is_running(self, device: Device) -> Bool { @state.is_running[device] }
 
 // Retunes the chip so that a device gets a rate within `tolerance` of `target`, and returns that
-// rate. If the driver has pinned this device itself, its pin moves to the new rate.
+// rate. If the driver has pinned this device itself, its pin moves to the new rate, and the device
+// has to keep a working clock throughout, even if it's stopped.
 //
 // A refusal leaves the chip untouched, unless its reason is :no_lock. Then the writes have stopped
 // at that multiplier, and the branches that were parked stay on their spare sources.
@@ -161,17 +162,16 @@ pub fn Clocks.set_rate(
   claim never uses Clocks.write_part except [Clocks.carry_out]
   claim Clocks.carry_out.calls.size <= 1
 
-  request = Request { device, target, tolerance, is_pinned: @pins_against(driver, device) }
+  request = Request { device, target, tolerance, holds: @pins_against(driver, device) }
   writes = @writes_for(request)
-  end = safety.rehearse(@tree, @state, writes, request.is_pinned) else panic("a plan breaks a rule")
+  end = safety.rehearse(@tree, @state, writes, request.holds) else panic("a plan breaks a rule")
   exact = end.device_rate(@tree, device) else panic("a plan leaves its device on a working clock")
   achieved = exact.in_lowest_terms()
   if not achieved.is_within(target, tolerance) { panic("a plan missed its tolerance") }
   if exact.exceeds(@tree.devices[device].limit) { panic("a plan is too fast for its own device") }
 
-  // A device only counts as pinned if it has a clock to keep.
-  prove safety.holds_pins(@tree, @state, @state, request.is_pinned)
-  @carry_out(writes, request.is_pinned)
+  prove safety.holds_pins(@tree, @state, @state, request.holds)
+  @carry_out(writes, request.holds)
   achieved
 }
 
@@ -204,25 +204,23 @@ fn Clocks.favorite(self, request: Request) -> Choice fails Refusal {
     else fail @refusal(request.device, :too_fast)
 }
 
-// Every pin holds against a request, except the driver's own on the device that it's retuning.
-fn Clocks.pins_against(self, driver: Str, device: Device) -> SideTable<Device, Bool> {
+// Every pin holds its rate against a request, except the driver's own on the device that it's
+// retuning.
+fn Clocks.pins_against(self, driver: Str, device: Device) -> SideTable<Device, Hold> {
   claim result.items.size == @tree.devices.size
-  claim every at, info in @tree.devices {
-    result.items[at]
-      == (@state.is_working(@tree, info.input)
-        and any pin in @pins { Int(pin.device) == at and not pin.is_of(driver, device) })
+  claim every at, hold in result.items {
+    (hold != :nothing) == (any pin in @pins { Int(pin.device) == at })
+      and (hold == :rate)
+        == (any pin in @pins { Int(pin.device) == at and not pin.is_of(driver, device) })
   }
 
-  var is_pinned = SideTable<Device, Bool>.filled(@tree.devices, false)
+  var holds = SideTable<Device, Hold>.filled(@tree.devices, :nothing)
   for pin in @pins {
-    if pin.device == device and pin.driver == driver { continue }
-
-    // A stopped device can lose its clock to its own driver's request, if the lock then fails. That
-    // leaves no rate to hold.
-    is_pinned[pin.device] = @state.device_rate(@tree, pin.device) is not none
+    is_own = pin.device == device and pin.driver == driver
+    holds[pin.device] = if is_own and holds[pin.device] != :rate { :clock } else { :rate }
   }
 
-  is_pinned
+  holds
 }
 
 // Whether another state gives the same rate to each device whose pin holds against this request.
@@ -233,9 +231,10 @@ spec fn Clocks.keeps_pins_in(self, other: State, driver: Str, device: Device) ->
 }
 
 // Makes the writes of a plan that has been rehearsed, until a multiplier fails to lock.
-fn Clocks.carry_out(edit self, writes: [Write], _is_pinned: SideTable<Device, Bool>) fails Refusal {
-  proved require safety.is_safe_plan(@tree, @state, writes, _is_pinned)
-  proved require safety.holds_pins(@tree, @state, @state, _is_pinned)
+fn Clocks.carry_out(edit self, writes: [Write], _holds: SideTable<Device, Hold>) fails Refusal {
+  proved require safety.is_safe_plan(@tree, @state, writes, _holds)
+  proved require safety.holds_pins(@tree, @state, @state, _holds)
+  proved require every pin in @pins { _holds.get(pin.device) is some(:clock | :rate) }
   claim never panics
   claim terminates
 
@@ -249,7 +248,7 @@ fn Clocks.carry_out(edit self, writes: [Write], _is_pinned: SideTable<Device, Bo
   }
 
   claim before Clocks.write_part(clocks, write) {
-    safety.is_allowed(old @tree, old @state, clocks.state.written(old @tree, write), _is_pinned)
+    safety.is_allowed(old @tree, old @state, clocks.state.written(old @tree, write), _holds)
   }
 
   claim if succeeds {
@@ -268,11 +267,15 @@ fn Clocks.carry_out(edit self, writes: [Write], _is_pinned: SideTable<Device, Bo
       )
   }
 
-  claim safety.holds_pins(@tree, old @state, @state, _is_pinned)
+  claim safety.holds_pins(@tree, old @state, @state, _holds)
+  claim fails == Chip.wait_for_lock returned false
+  claim if fails problem { problem.reason == :no_lock }
+  claim Chip.write called or identical(@state, old @state)
 
   for done, write in writes {
-    invariant safety.holds_pins(@tree, old @state, @state, _is_pinned)
+    invariant safety.holds_pins(@tree, old @state, @state, _holds)
     invariant follows(@tree, old @state, @state, Chip.write.calls)
+    invariant @pins == old @pins
     invariant identical(@tree, old @tree) and Clocks.write_part.calls.size == done
     invariant identical(@state, (old @state).replayed(@tree, writes[..done]))
 
@@ -285,6 +288,7 @@ fn Clocks.write_part(edit self, write: Write) fails Refusal {
   spec checked = (old @state).written(old @tree, write)
 
   proved require write.is_in_range(@tree), safety.is_safe(@tree, checked)
+  proved require pins_have_clocks(@tree, checked, @pins)
   claim never panics
   claim terminates
 

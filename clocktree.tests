@@ -57,6 +57,8 @@ test "the search finds a choice that no other beats, whenever there's one" (seed
     }
 
     ask = model.random_ask(board, edit rng)
+    asked = clocks.request_for(ask).device
+    if clocks.rate(asked) is not none and rng.below(3) == 0 { _ = clocks.pin("asker", asked) }
     for scope in Scope.all { compare_searches(clocks, board, failed, ask, scope) }
   }
 }
@@ -148,6 +150,6 @@ fn attach_without(board: Board, gone: [Text], ask: Ask) -> (Clocks, Request) {
 
 fn Clocks.request_for(self, ask: Ask) -> Request {
   device = @find_device(ask.name) else panic("the device is on the board")
-  is_pinned = @pins_against("asker", device)
-  Request { device, target: ask.target, tolerance: ask.tolerance, is_pinned }
+  holds = @pins_against("asker", device)
+  Request { device, target: ask.target, tolerance: ask.tolerance, holds }
 }

@@ -97,7 +97,7 @@ fn of_parts(tree: Tree, state: State, request: Request, lowest: SideTable<Source
     loop {
       edit limit = limits[source]
       limit.ceiling = min(limit.ceiling, ceiling)
-      if request.is_pinned[device] { limit.held = state.rate(tree, source) }
+      if request.holds[device] == :rate { limit.held = state.rate(tree, source) }
 
       // The device is tied to a divider's input, and to a switch's if it could run on no other.
       part = tree.parts[source]

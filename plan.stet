@@ -23,6 +23,8 @@ internal type Draft {
   state: State,
   // The parts that have their final setting, which nothing may change again.
   is_settled: SideTable<Source, Bool>,
+  // Whether the route has yet to lock a multiplier, so that the writes may stop short.
+  is_lock_ahead: Bool = false,
   internal readonly writes: List<Write> = [],
 }
 
@@ -33,9 +35,16 @@ internal fn Draft.new(tree: Tree, state: State, request: Request) -> Draft {
 // Gives each part of a route its setting, from the crystal down. If there's an obstacle, the draft
 // is of no further use.
 internal fn Draft.settle_route(edit self, settings: [Write]) -> Blocked? {
-  for position, write in settings {
+  @settle_first(settings, settings.size)
+}
+
+// The same for the first `count` parts alone.
+internal fn Draft.settle_first(edit self, settings: [Write], count: Int) -> Blocked? {
+  for position, write in settings[..count] {
     @is_settled[write.source] = true
     if @state.has(@tree, write) { continue }
+    @is_lock_ahead =
+      settings[position..].any(later => @tree.parts[later.source].kind is :multiplier(_))
     if @change(write) is some(obstacle) { return Blocked { position, obstacle } }
   }
 
@@ -152,11 +161,18 @@ fn Draft.obstacle(self, write: Write) -> Obstacle? {
 fn Draft.harm(self, write: Write, device: Device) -> Reason? {
   info = @tree.devices[device]
   next = @state.rate_after(@tree, write, info.input)
-  if @request.is_pinned[device] and not safety.is_same(@state.rate(@tree, info.input), next) {
-    return :pinned
+  hold = @request.holds[device]
+  if hold == :rate and not safety.is_same(@state.rate(@tree, info.input), next) { return :pinned }
+  if @state.is_running[device] { return safety.running_harm(next, info.limit) }
+  if hold != :clock { return none }
+
+  // A stopped device may be too fast for a moment, but not where a failed lock could leave it
+  // pinned.
+  if @is_lock_ahead and safety.can_start(@tree, @state, device) {
+    return safety.running_harm(next, info.limit)
   }
 
-  if @state.is_running[device] { safety.running_harm(next, info.limit) } else { none }
+  if next is none { :no_source } else { none }
 }
 
 // Once the route is settled, brings the other parts back toward the rates that they had at the

@@ -7,6 +7,9 @@ internal data Request {
   device: Device,
   target: Hertz,
   tolerance: Ppm,
-  // The devices whose rates this request mustn't change.
-  is_pinned: SideTable<Device, Bool>,
+  holds: SideTable<Device, Hold>,
 }
+
+// What a device's pins hold against a request. A driver's own pin on the device that it's retuning
+// gives up the rate, but still holds a working clock.
+internal type Hold = nothing | clock | rate

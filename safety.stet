@@ -2,6 +2,7 @@
 
 import ./rate { Hertz, Rate }
 import ./refusal { Reason, Refusal }
+import ./request { Hold }
 import ./state { State, Write }
 import ./tree { Device, DeviceInfo, Source, Tree }
 
@@ -9,6 +10,11 @@ import ./tree { Device, DeviceInfo, Source, Tree }
 internal fn running_harm(clock: Rate?, limit: Hertz) -> Reason? {
   rate = clock else return :no_source
   if rate.exceeds(limit) { :too_fast } else { none }
+}
+
+internal fn can_start(tree: Tree, state: State, device: Device) -> Bool {
+  info = tree.devices[device]
+  running_harm(state.rate(tree, info.input), info.limit) is none
 }
 
 // Names the first running device that a state harms.
@@ -32,22 +38,25 @@ internal fn is_same(before: Rate?, after: Rate?) -> Bool {
   before is some(was) and after is some(now) and was.equals(now)
 }
 
-// Whether going from one state to the other leaves every pinned rate as it was.
+// Whether going from one state to the other keeps all that the pins hold.
 internal fn keeps_pins(
   tree: Tree,
   before: State,
   after: State,
-  is_pinned: SideTable<Device, Bool>,
+  holds: SideTable<Device, Hold>,
 ) -> Bool {
-  proved require before.fits(tree), after.fits(tree), is_pinned.items.size == tree.devices.size
+  proved require before.fits(tree), after.fits(tree), holds.items.size == tree.devices.size
   claim never panics
-  claim result == holds_pins(tree, before, after, is_pinned)
+  claim result == holds_pins(tree, before, after, holds)
 
   for device: Device, _ in tree.devices {
-    if not is_pinned[device] { continue }
-    if not is_same(before.device_rate(tree, device), after.device_rate(tree, device)) {
-      return false
+    is_kept = match holds[device] {
+      :nothing => true
+      :clock => after.device_rate(tree, device) is not none
+      :rate => is_same(before.device_rate(tree, device), after.device_rate(tree, device))
     }
+
+    if not is_kept { return false }
   }
 
   true
@@ -59,11 +68,11 @@ internal fn rehearse(
   tree: Tree,
   start: State,
   writes: [Write],
-  is_pinned: SideTable<Device, Bool>,
+  holds: SideTable<Device, Hold>,
 ) -> State? {
-  proved require start.fits(tree), is_pinned.items.size == tree.devices.size
+  proved require start.fits(tree), holds.items.size == tree.devices.size
   claim never panics
-  claim (result is not none) == is_safe_plan(tree, start, writes, is_pinned)
+  claim (result is not none) == is_safe_plan(tree, start, writes, holds)
   claim if result is some(end) {
     identical(end, start.replayed(tree, writes)) and end.fits(tree)
   }
@@ -72,12 +81,12 @@ internal fn rehearse(
   for done, write in writes {
     invariant state.fits(tree)
     invariant identical(state, start.replayed(tree, writes[..done]))
-    invariant every at in 0..done { is_safe_step(tree, start, writes, at, is_pinned) }
+    invariant every at in 0..done { is_safe_step(tree, start, writes, at, holds) }
 
     if not write.is_in_range(tree) { return none }
     state.apply(tree, write)
     if first_endangered(tree, state) is not none { return none }
-    if not keeps_pins(tree, start, state, is_pinned) { return none }
+    if not keeps_pins(tree, start, state, holds) { return none }
     state.assume_lock(tree, write.source)
   }
 
@@ -90,9 +99,9 @@ internal spec fn is_safe_plan(
   tree: Tree,
   start: State,
   writes: [Write],
-  is_pinned: SideTable<Device, Bool>,
+  holds: SideTable<Device, Hold>,
 ) -> Bool {
-  every at in 0..writes.size { is_safe_step(tree, start, writes, at, is_pinned) }
+  every at in 0..writes.size { is_safe_step(tree, start, writes, at, holds) }
 }
 
 spec fn is_safe_step(
@@ -100,20 +109,20 @@ spec fn is_safe_step(
   start: State,
   writes: [Write],
   at: Int,
-  is_pinned: SideTable<Device, Bool>,
+  holds: SideTable<Device, Hold>,
 ) -> Bool {
   writes.get(at) is some(write)
     and write.is_in_range(tree)
-    and is_allowed(tree, start, start.replayed(tree, writes[..at]).written(tree, write), is_pinned)
+    and is_allowed(tree, start, start.replayed(tree, writes[..at]).written(tree, write), holds)
 }
 
 internal spec fn is_allowed(
   tree: Tree,
   start: State,
   state: State,
-  is_pinned: SideTable<Device, Bool>,
+  holds: SideTable<Device, Hold>,
 ) -> Bool {
-  is_safe(tree, state) and holds_pins(tree, start, state, is_pinned)
+  is_safe(tree, state) and holds_pins(tree, start, state, holds)
 }
 
 internal spec fn can_run(tree: Tree, state: State, info: DeviceInfo) -> Bool {
@@ -131,10 +140,14 @@ internal spec fn holds_pins(
   tree: Tree,
   before: State,
   after: State,
-  is_pinned: SideTable<Device, Bool>,
+  holds: SideTable<Device, Hold>,
 ) -> Bool {
   every at, info in tree.devices {
-    if is_pinned.items.get(at) == true { is_unchanged(tree, before, after, info.input) }
+    match holds.items.get(at) else :nothing {
+      :nothing => true
+      :clock => after.is_working(tree, info.input)
+      :rate => is_unchanged(tree, before, after, info.input)
+    }
   }
 }
 

@@ -5,7 +5,7 @@ import ./tree { Band, Ratios }
 
 // Rehearses writes, given by their parts' names, for a processor that runs at 10 Hz * 20 / 2.
 // Returns the rate that it ends up with, in hertz.
-fn rehearsed(steps: [(Str, Int)], is_pinned: Bool = false) -> Int? {
+fn rehearsed(steps: [(Str, Int)], hold: Hold = :nothing, is_running: Bool = true) -> Int? {
   var tree = Tree(10)
   ratios = Ratios { lowest: 1, highest: 50 }
   pre = tree.add_divider("pre", 1, tree.crystal(), ratios)
@@ -20,7 +20,7 @@ fn rehearsed(steps: [(Str, Int)], is_pinned: Bool = false) -> Int? {
     } else {
       :unlocked
     }),
-    is_running: SideTable<Device, Bool>.filled(tree.devices, true),
+    is_running: SideTable<Device, Bool>.filled(tree.devices, is_running),
   }
 
   writes = steps.map(((name, setting)) => {
@@ -28,7 +28,7 @@ fn rehearsed(steps: [(Str, Int)], is_pinned: Bool = false) -> Int? {
     Write { source: Source.at(tree.parts, at), setting }
   })
 
-  end = try rehearse(tree, start, writes, SideTable.filled(tree.devices, is_pinned))
+  end = try rehearse(tree, start, writes, SideTable.filled(tree.devices, hold))
   (end.device_rate(tree, cpu) else panic("the processor has lost its clock")).floor()
 }
 
@@ -50,8 +50,14 @@ test "or if a running device is on a multiplier that has lost its lock" {
 
 test "or if a pinned rate changes, even for a moment" {
   expect rehearsed([("post", 4), ("post", 2)]) == 100
-  expect rehearsed([("post", 4), ("post", 2)], is_pinned: true) is none
-  expect rehearsed([("post", 2)], is_pinned: true) == 100
+  expect rehearsed([("post", 4), ("post", 2)], hold: :rate) is none
+  expect rehearsed([("post", 2)], hold: :rate) == 100
+}
+
+test "or if a stopped device loses its clock while the driver that pinned it retunes it" {
+  expect rehearsed([("pll", 10)], is_running: false) == 50
+  expect rehearsed([("pll", 10)], hold: :clock, is_running: false) is none
+  expect rehearsed([("post", 4)], hold: :clock, is_running: false) == 50
 }
 
 test "or if a register can't hold its setting" {

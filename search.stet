@@ -219,7 +219,7 @@ fn Search.go_past(edit self, position: Int, output: Rate, first_write: Int) -> B
 
   // The lower limits may leave nothing to plan for, so an obstacle this far has to be found now.
   var draft = Draft(@tree, @state, @request)
-  if draft.settle_route(@settings[..next]) is some(blocked) { return blocked }
+  if draft.settle_first(@settings, next) is some(blocked) { return blocked }
 
   wider = copy @limits
   @set_limits(limits.narrowed(@tree, @state, @request, @stages, @settings[..next], wider))

@@ -50,15 +50,19 @@ test "a stopped device can't be started on a multiplier that failed to lock" {
   expect rig.start("memory") fails Refusal { name: "memory", reason: :no_source }
 }
 
-test "a pin whose device lost its clock to a failed lock gets in nobody's way" {
+test "a pin whose device would have lost its clock to a failed lock still holds its rate" {
   var board = processor()
   board.device("memory", "pll", 1200 * mhz, is_running: false)
   board.jammed = ["pll"]
   var rig = Rig(board)
   _ = rig.clocks.pin("ram", rig.device("memory"))
-  expect rig.set_rate("memory", 960 * mhz, driver: "ram") fails Refusal { reason: :no_lock, .. }
+  expect rig.set_rate("memory", 960 * mhz, driver: "ram") fails Refusal {
+    name: "memory",
+    reason: :no_source,
+  }
+
   rig.board.jammed = []
-  expect rig.set_rate("cpu", 720 * mhz) == Rate(720 * mhz)
+  expect rig.set_rate("cpu", 720 * mhz) fails Refusal { name: "memory", reason: :pinned }
 }
 
 // Adds a UART at 600 MHz / 25, with a second multiplier as its spare.

@@ -49,3 +49,46 @@ test "if it's parked and the lock fails, its pin holds the parked rate" {
   expect rig.set_rate("cpu", 1200 * mhz) == Rate(1200 * mhz)
   expect rig.board.rate("card") == Rate(2 * mhz)
 }
+
+test "it's the one that's named, even if another device is in the way too" {
+  var rig = Rig(card_and_camera())
+  rig.pin("cpu")
+  rig.pin("camera")
+  expect rig.set_rate("camera", 64 * mhz, driver: "holder") fails Refusal {
+    name: "camera",
+    reason: :no_source,
+  }
+}
+
+test "a spare that's above its limit is of no use to it" {
+  var board = card_and_camera()
+  board.divider("sensor divider", "pll", (60, 60), set_to: 60)
+  board.switch("sensor switch", ["sensor divider", "crystal"], set_to: 0)
+  board.device("sensor", "sensor switch", 10 * mhz, is_running: false)
+  var rig = Rig(board)
+  rig.pin("sensor")
+  expect rig.set_rate("sensor", 8 * mhz, driver: "holder") fails Refusal {
+    name: "sensor",
+    reason: :no_source,
+  }
+}
+
+test "one that was pinned above its limit can still be retuned" {
+  var board = card_and_camera()
+  board.values[board.find("card divider")] = 1
+  var rig = Rig(board)
+  rig.pin("card")
+  target = each(50, 49) * mhz
+  expect rig.set_rate("card", target, driver: "holder") == Rate(target)
+}
+
+test "it may be too fast for a moment, where no lock can fail" {
+  var board = Board(120 * mhz)
+  board.divider("bus", "crystal", (1, 4), set_to: 4)
+  board.divider("divider", "bus", (1, 8), set_to: 1)
+  board.device("card", "divider", 30 * mhz, is_running: false)
+  var rig = Rig(board)
+  rig.pin("card")
+  expect rig.set_rate("card", 24 * mhz, driver: "holder") == Rate(24 * mhz)
+  expect rig.board.writes == ["bus=1", "divider=5"]
+}
