@@ -92,3 +92,54 @@ test "it may be too fast for a moment, where no lock can fail" {
   expect rig.set_rate("card", 24 * mhz, driver: "holder") == Rate(24 * mhz)
   expect rig.board.writes == ["bus=1", "divider=5"]
 }
+
+test "a failed lock leaves a stopped device on its spare, if it has one" {
+  var rig = Rig(card_and_camera())
+  rig.board.jammed = ["pll"]
+  expect rig.set_rate("cpu", 1200 * mhz) fails Refusal { name: "pll", reason: :no_lock }
+  expect rig.board.writes == ["cpu switch=0", "card switch=0", "pll=50"]
+  expect rig.board.rate("cpu") == Rate(24 * mhz) and rig.board.rate("card") == Rate(2 * mhz)
+  expect rig.start("card") succeeds
+  expect rig.board.rate("camera") is none
+  expect rig.start("camera") fails Refusal { name: "camera", reason: :no_source }
+}
+
+test "a good lock brings it back" {
+  var rig = Rig(card_and_camera())
+  expect rig.set_rate("cpu", 1200 * mhz) == Rate(1200 * mhz)
+  expect rig.board.rate("card") == Rate(50 * mhz) and rig.board.rate("camera") == Rate(75 * mhz)
+  expect rig.board.is_fed_by(rig.board.find("card"), rig.board.find("pll"))
+}
+
+test "it's parked for its own request too" {
+  var rig = Rig(card_and_camera())
+  rig.board.jammed = ["pll"]
+  expect rig.set_rate("card", 49 * mhz) fails Refusal { name: "pll", reason: :no_lock }
+  expect rig.board.rate("card") == Rate(2 * mhz)
+
+  rig = Rig(card_and_camera())
+  expect rig.set_rate("card", 49 * mhz) == Rate(49 * mhz)
+}
+
+// Adds a stopped sensor, whose spare is too fast for it until the port's divider is raised.
+fn with_port_and_sensor(take board: Board, is_port_running: Bool) -> Board {
+  board.divider("port divider", "crystal", (1, 8), set_to: 1)
+  board.device("port", "port divider", 24 * mhz, is_port_running)
+  board.divider("sensor divider", "pll", (60, 60), set_to: 60)
+  board.switch("sensor switch", ["sensor divider", "port divider"], set_to: 0)
+  board.device("sensor", "sensor switch", 10 * mhz, is_running: false)
+  board
+}
+
+test "it isn't parked if that would slow a device that's running or pinned" {
+  is_running = each(true, false)
+  var rig = Rig(with_port_and_sensor(card_and_camera(), is_running))
+
+  // The board watches the port after every write, even if the driver knows of no pin.
+  if is_running { rig.board.pinned.push("port") } else { rig.pin("port") }
+  rig.board.jammed = ["pll"]
+  expect rig.set_rate("cpu", 1200 * mhz) fails Refusal { name: "pll", reason: :no_lock }
+  expect rig.board.rate("port") == Rate(24 * mhz)
+  expect rig.board.rate("sensor") is none
+  expect rig.start("card") succeeds
+}
