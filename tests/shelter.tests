@@ -1,0 +1,153 @@
+// Stopped devices on random chips. They're owed a spare when a lock fails, at no cost to any device
+// that's running or pinned.
+
+import clocktree { Refusal }
+import random { Rng }
+import ./board { Board }
+import ./model { Ask }
+import ./rig { Rig }
+
+// A random chip with more of its devices stopped, a few pinned, and some multipliers jammed.
+fn idle_board(edit rng: Rng) -> Board {
+  var board = model.random_board(edit rng)
+  for at, node in copy board.nodes {
+    if node.kind is :multiplier(_) and rng.below(2) == 0 { board.jammed.push(node.name) }
+    if node.kind is not :device(_) { continue }
+    if rng.below(2) == 0 { board.values[at] = 0 }
+    if rng.below(8) == 0 and board.probe(at) is not none { board.pinned.push(node.name) }
+  }
+
+  board
+}
+
+// The board after a request, and the refusal if there was one.
+data Outcome { board: Board, refusal: Refusal? }
+
+fn outcome(board: Board, ask: Ask) -> Outcome {
+  var rig = Rig(board)
+  for name in board.pinned { rig.pin(name) }
+  _ = rig.set_rate(ask.name, ask.target, ask.tolerance) catch refusal {
+    return Outcome { board: rig.board, refusal }
+  }
+
+  Outcome { board: rig.board, refusal: none }
+}
+
+fn devices(board: Board) -> List<Int> {
+  List.filled_by(board.nodes.size, at => at).filter(at => board.nodes[at].kind is :device(_))
+}
+
+fn is_in_use(board: Board, device: Int) -> Bool {
+  board.values[device] == 1 or board.pinned.has(board.nodes[device].name)
+}
+
+fn can_start(board: Board, device: Int) -> Bool {
+  board.nodes[device].kind is :device(limit)
+    and board.probe(device) is some(rate)
+    and not rate.is_above(limit)
+}
+
+fn written_parts(board: Board) -> List<Int> {
+  board.writes.map(write => board.find(write.cut('=').0))
+}
+
+fn locks_tried(board: Board) -> List<Text> {
+  board.writes.filter(write => board.nodes[board.find(write.cut('=').0)].kind is :multiplier(_))
+}
+
+fn has_same_users(first: Board, second: Board) -> Bool {
+  devices(first).filter(at => is_in_use(first, at)).all(at => {
+    first.rate(first.nodes[at].name) == second.rate(first.nodes[at].name)
+  })
+}
+
+test "after a failed lock, a stopped device can start if a spare would have upset nobody" (
+  seed: u32,
+) {
+  var rng = random.new(seed)
+  for _ in 0..200 {
+    before = idle_board(edit rng)
+    ask = model.random_ask(before, edit rng)
+    after = outcome(before, ask)
+    if after.refusal?.reason != :no_lock { continue }
+    for device in devices(before) {
+      if not can_start(before, device) or can_start(after.board, device) { continue }
+      expect not has_idle_spare(after.board, device)
+      expect not would_be_parked_if_running(before, ask, after.board, device)
+    }
+  }
+}
+
+// Whether one switch, with any dividers that it takes, could still put the device on a clock that
+// the request never touched.
+fn has_idle_spare(board: Board, device: Int) -> Bool {
+  written = written_parts(board)
+  for switch, node in board.nodes {
+    if node.kind is not :switch or not board.is_fed_by(device, switch) { continue }
+    for setting, spare in node.inputs {
+      if written.any(part => board.is_fed_by(spare, part)) { continue }
+      var trial = copy board
+      if not set_if_idle(edit trial, switch, setting) { continue }
+      for at, part in board.nodes {
+        if part.kind is :divider and trial.is_fed_by(device, at) {
+          _ = set_if_idle(edit trial, at, part.highest)
+        }
+      }
+
+      if can_start(trial, device) { return true }
+    }
+  }
+
+  false
+}
+
+// Sets a part, unless it feeds a device that's in use, or a multiplier that is or was to be locked.
+fn set_if_idle(edit board: Board, part: Int, value: Int) -> Bool {
+  written = written_parts(board)
+  for at, node in board.nodes {
+    is_busy = match node.kind {
+      :device(_) => is_in_use(board, at)
+      :multiplier(_) => board.is_locked[at] or written.has(at)
+      else => false
+    }
+
+    if is_busy and board.is_fed_by(at, part) { return false }
+  }
+
+  board.values[part] = value
+  true
+}
+
+// Whether the device would have come through the same locks if it had been running, with the other
+// devices and multipliers left just as they are.
+fn would_be_parked_if_running(before: Board, ask: Ask, after: Board, device: Int) -> Bool {
+  var started = copy before
+  started.values[device] = 1
+  twin = outcome(started, ask).board
+  locks_tried(twin) == locks_tried(after)
+    and twin.is_locked == after.is_locked
+    and has_same_users(after, twin)
+}
+
+test "stopped devices change no answer, no lock and no rate that's in use" (seed: u32) {
+  var rng = random.new(seed)
+  for _ in 0..200 {
+    before = idle_board(edit rng)
+    ask = model.random_ask(before, edit rng)
+
+    // The same chip, with the stopped bystanders out of the way on the crystal.
+    var without = copy before
+    for device in devices(before) {
+      if not is_in_use(before, device) and before.nodes[device].name != ask.name {
+        without.nodes[device].inputs = [0]
+      }
+    }
+
+    (ours, theirs) = (outcome(before, ask), outcome(without, ask))
+    expect ours.refusal == theirs.refusal
+    expect locks_tried(ours.board) == locks_tried(theirs.board)
+    expect ours.board.is_locked == theirs.board.is_locked
+    expect has_same_users(ours.board, theirs.board)
+    expect ours.refusal is not none or ours.board.rate(ask.name) == theirs.board.rate(ask.name)
+  }
+}
