@@ -6,7 +6,7 @@ The spec is a short brief, so these were decided here.
 - **Does a pin hold while a multiplier locks?** Yes, it holds between any two writes. So a pinned device is only parked on a source of exactly the same rate, and otherwise it prevents the request.
 - **Who is named when no other device is at fault?** If no settings give the rate, it's the device that was asked about. If a multiplier fails to lock, it's that multiplier.
 - **Should it prepare a spare?** It doesn't, so a few requests are refused that some order of writes could meet. One is a processor whose only spare is a multiplier that's off. Another is one that needs two switches moved to reach the crystal. The alternative is to lock, retune and switch parts that nobody asked about, with a longer search.
-- **Is a stopped device one of the "branches" that stay on a working source?** No. Unless another driver has pinned it, it isn't parked, so a failed lock leaves it with no clock. The alternative is to park each one that has a spare.
+- **Does it upset anybody to unlock an idle multiplier?** It's taken to. A spare isn't slowed for a stopped device if that would cost another multiplier its lock, since the relock could fail and spoil the request. The stopped device is then left where it is.
 - **Should a search ever give up?** It doesn't, so the rare slow request that README.md describes can take minutes. The alternative is a limit on its work, past which it would refuse a rate that it might have found.
 
 ## Rules that must always hold
@@ -16,10 +16,13 @@ The spec is a short brief, so these were decided here.
 4. The rate that I'm told is exactly the one that the chip gives, and is within my tolerance.
 5. If a device prevents my request, I'm told its name, and no register has been written.
 6. I'm never told that a rate is out of reach when some settings give it.
+7. If a multiplier fails to lock, I can still start my stopped device, so long as it had a spare that upset nobody.
 
 ## Other rules
 - A driver's own pin gives way only when it retunes that same device, and then holds whatever rate the device ends up with. After a failed lock, that's the parked rate. Its pins on other devices hold against it too.
-- A stopped device can be pinned. If it isn't, other requests may leave it with no clock or one that's too fast, and `start` is refused until it's retuned.
+- Before a multiplier loses its lock, each stopped device that depends on it, and could have been started, is parked on a working spare within its limit. That includes the device that asks. It's left where it is if it has no spare, or if parking it would change the rate of a running or pinned device. After a good lock it's brought back like any parked neighbor.
+- While a lock can still fail, a stopped device that doesn't depend on the multiplier is kept within its limit in the same way.
+- A stopped device that isn't pinned never prevents a request, and never changes which settings are picked or where a running device ends up. So a request may still leave it with no clock or one that's too fast, and `start` is refused until it's retuned.
 - A device is named for its own limit if every rate that's in reach and within the tolerance is above that.
 - Otherwise the one that's named is in the way of the settings that would have been picked. If several are, it's the first that would have to be stopped or unpinned. One that could be parked or slowed but for another device isn't named, if that other is in the way too.
 - A running device that asks for a relock needs a spare too. If it has none, it's named, and its driver can stop it first.

@@ -77,6 +77,8 @@ Of the settings within the tolerance and the device's limit, it prefers, in this
 
 To make room, it raises dividers and moves switches to spare sources. That can slow a spare's own devices for a while. Afterward it brings each part back toward its old rate, one at a time, and doesn't search for the neighbors' best settings. **A rate that isn't pinned may change,** up to its device's limit.
 
+A stopped device is parked too, so that it can still be started if the lock fails. But unless it's pinned, it never gets in a request's way: it's left where it is if it has no spare, or if parking it would change a running or pinned device's rate, or unlock another multiplier.
+
 It doesn't prepare a spare, other than by slowing it down. So a request is refused if it could only be met by first locking another multiplier, tuning a spare to a pinned rate, or moving several switches to make one spare. Retune the device that's named yourself, and ask again.
 
 ## How sure it is

@@ -190,8 +190,9 @@ fn Clocks.writes_for(self, request: Request) -> List<Write> fails Refusal {
     if draft.settle_route(fallback.settings) is not none { panic("the search planned this once") }
   }
 
+  route_size = draft.writes.size
   draft.restore(@state)
-  draft.writes
+  plan.sheltered(@tree, @state, request, draft.writes, route_size)
 }
 
 // The settings that would be picked if no device were in the way.

@@ -8,6 +8,8 @@ import ./safety
 import ./state { State, Write }
 import ./tree { Band, Device, Source, Tree }
 
+part shelter
+
 // A device that a write would harm, whatever was done for it first.
 internal data Obstacle { device: Device, reason: Reason }
   where reason is :too_fast | :pinned | :no_source
@@ -78,7 +80,8 @@ fn Draft.park(edit self, write: Write, device: Device) -> Bool {
 
   var source = @tree.devices[device].input
   while source != write.source {
-    if @tree.parts[source].kind is :switch and @parked_by(source, write, device) is some(parked) {
+    is_movable = @tree.parts[source].kind is :switch and not @is_settled[source]
+    if is_movable and @parked_by(source, write, device) is some(parked) {
       (@state, @writes) = (parked.state, parked.writes)
       return true
     }

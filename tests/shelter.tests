@@ -33,8 +33,10 @@ fn outcome(board: Board, ask: Ask) -> Outcome {
   Outcome { board: rig.board, refusal: none }
 }
 
+fn positions(board: Board) -> List<Int> { List.filled_by(board.nodes.size, at => at) }
+
 fn devices(board: Board) -> List<Int> {
-  List.filled_by(board.nodes.size, at => at).filter(at => board.nodes[at].kind is :device(_))
+  positions(board).filter(at => board.nodes[at].kind is :device(_))
 }
 
 fn is_in_use(board: Board, device: Int) -> Bool {
@@ -72,10 +74,26 @@ test "after a failed lock, a stopped device can start if a spare would have upse
     if after.refusal?.reason != :no_lock { continue }
     for device in devices(before) {
       if not can_start(before, device) or can_start(after.board, device) { continue }
-      expect not has_idle_spare(after.board, device)
-      expect not would_be_parked_if_running(before, ask, after.board, device)
+
+      // The asker's own route comes first, since it may have been settled before the lock failed.
+      var failed = copy after.board
+      if before.nodes[device].name != ask.name { failed.pinned.push(ask.name) }
+      expect not has_idle_spare(failed, device)
+      expect not would_be_parked_if_running(before, ask, failed, device)
     }
   }
+}
+
+// Whether a part feeds a device that's in use, or a multiplier that is or was to be locked.
+fn is_busy(board: Board, part: Int) -> Bool {
+  written = written_parts(board)
+  positions(board).any(at => {
+    board.is_fed_by(at, part) and match board.nodes[at].kind {
+      :device(_) => is_in_use(board, at)
+      :multiplier(_) => board.is_locked[at] or written.has(at)
+      else => false
+    }
+  })
 }
 
 // Whether one switch, with any dividers that it takes, could still put the device on a clock that
@@ -85,48 +103,33 @@ fn has_idle_spare(board: Board, device: Int) -> Bool {
   for switch, node in board.nodes {
     if node.kind is not :switch or not board.is_fed_by(device, switch) { continue }
     for setting, spare in node.inputs {
-      if written.any(part => board.is_fed_by(spare, part)) { continue }
-      var trial = copy board
-      if not set_if_idle(edit trial, switch, setting) { continue }
-      for at, part in board.nodes {
-        if part.kind is :divider and trial.is_fed_by(device, at) {
-          _ = set_if_idle(edit trial, at, part.highest)
-        }
+      if spare == board.input(switch) or written.any(part => board.is_fed_by(spare, part)) {
+        continue
       }
 
-      if can_start(trial, device) { return true }
+      var trial = copy board
+      for at in reverse positions(board) {
+        if not trial.is_fed_by(device, at) or is_busy(board, at) { continue }
+        if at == switch { trial.values[at] = setting }
+        if board.nodes[at].kind is :divider { trial.values[at] = board.nodes[at].highest }
+      }
+
+      if trial.values[switch] == setting and can_start(trial, device) { return true }
     }
   }
 
   false
 }
 
-// Sets a part, unless it feeds a device that's in use, or a multiplier that is or was to be locked.
-fn set_if_idle(edit board: Board, part: Int, value: Int) -> Bool {
-  written = written_parts(board)
-  for at, node in board.nodes {
-    is_busy = match node.kind {
-      :device(_) => is_in_use(board, at)
-      :multiplier(_) => board.is_locked[at] or written.has(at)
-      else => false
-    }
-
-    if is_busy and board.is_fed_by(at, part) { return false }
-  }
-
-  board.values[part] = value
-  true
-}
-
-// Whether the device would have come through the same locks if it had been running, with the other
-// devices and multipliers left just as they are.
+// Whether the device would have come through the same locks if it had been running, with each busy
+// part left just as it is.
 fn would_be_parked_if_running(before: Board, ask: Ask, after: Board, device: Int) -> Bool {
   var started = copy before
   started.values[device] = 1
   twin = outcome(started, ask).board
   locks_tried(twin) == locks_tried(after)
     and twin.is_locked == after.is_locked
-    and has_same_users(after, twin)
+    and positions(after).all(at => twin.values[at] == after.values[at] or not is_busy(after, at))
 }
 
 test "stopped devices change no answer, no lock and no rate that's in use" (seed: u32) {

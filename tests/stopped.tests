@@ -143,3 +143,81 @@ test "it isn't parked if that would slow a device that's running or pinned" {
   expect rig.board.rate("sensor") is none
   expect rig.start("card") succeeds
 }
+
+test "a spare that nobody is using is slowed for it, and sped up again after a good lock" {
+  board = with_port_and_sensor(card_and_camera(), is_port_running: false)
+  var rig = Rig(board)
+  _ = rig.set_rate("cpu", 480 * mhz)
+  expect rig.board.rate("sensor") == Rate(8 * mhz) and rig.board.rate("port") == Rate(24 * mhz)
+  expect rig.board.writes.has("port divider=3")
+
+  rig = Rig(board)
+  rig.board.jammed = ["pll"]
+  expect rig.set_rate("cpu", 480 * mhz) fails Refusal { reason: :no_lock, .. }
+  expect rig.start("sensor") succeeds
+}
+
+test "but not if that would cost another multiplier its lock" {
+  var board = with_port_and_sensor(card_and_camera(), is_port_running: false)
+  board.multiplier("idle pll", "port divider", (16, 50), band, set_to: 20)
+  board.jammed = ["idle pll"]
+  var rig = Rig(board)
+  expect rig.set_rate("cpu", 480 * mhz) == Rate(480 * mhz)
+  expect rig.board.rate("idle pll") == Rate(480 * mhz)
+}
+
+test "it comes back within its limit, or else stays parked" {
+  var board = card_and_camera()
+  board.switch("cache switch", ["crystal", "pll"], set_to: 1)
+  board.device("cache", "cache switch", 600 * mhz, is_running: false)
+  var rig = Rig(board)
+  _ = rig.set_rate("cpu", 720 * mhz)
+  expect rig.board.rate("card") == Rate(48 * mhz) and rig.board.rate("cache") == Rate(24 * mhz)
+}
+
+test "it doesn't keep a running device from going back through its switch" {
+  var board = card_and_camera()
+  board.switch("bus switch", ["crystal", "pll"], set_to: 1)
+  board.device("cache", "bus switch", 600 * mhz, is_running: false)
+  board.switch("gpu switch", ["crystal", "bus switch"], set_to: 1)
+  board.device("gpu", "gpu switch", 1200 * mhz)
+  var rig = Rig(board)
+  _ = rig.set_rate("cpu", 720 * mhz)
+  expect rig.board.writes.has("bus switch=0") and rig.board.rate("gpu") == Rate(720 * mhz)
+}
+
+test "one that can't use a spare doesn't hold up another on the same switch" {
+  var board = card_and_camera()
+  board.divider("slow", "pll", (60, 60), set_to: 60)
+  board.switch("sensor switch", ["slow", "crystal"], set_to: 0)
+  board.device("sensor", "sensor switch", 10 * mhz, is_running: false)
+  board.divider("modem divider", "sensor switch", (1, 4), set_to: 1)
+  board.device("modem", "modem divider", 10 * mhz, is_running: false)
+  board.jammed = ["pll"]
+  var rig = Rig(board)
+  expect rig.set_rate("cpu", 720 * mhz) fails Refusal { reason: :no_lock, .. }
+  expect rig.board.rate("modem") == Rate(8 * mhz)
+}
+
+test "one that couldn't have been started is left where it is" {
+  var board = card_and_camera()
+  board.values[board.find("card divider")] = 11
+  board.jammed = ["pll"]
+  var rig = Rig(board)
+  expect rig.set_rate("cpu", 720 * mhz) fails Refusal { reason: :no_lock, .. }
+  expect rig.board.writes == ["cpu switch=0", "pll=30"]
+}
+
+test "one that's ahead of the multiplier isn't left too fast by a failed lock" {
+  var board = Board(24 * mhz)
+  board.divider("pre", "crystal", (1, 2), set_to: 2)
+  board.multiplier("pll", "pre", (16, 50), band, set_to: 50)
+  board.switch("cpu switch", ["crystal", "pll"], set_to: 1)
+  board.device("cpu", "cpu switch", 1200 * mhz)
+  board.divider("sensor divider", "pre", (1, 4), set_to: 1)
+  board.device("sensor", "sensor divider", 12 * mhz, is_running: false)
+  board.jammed = ["pll"]
+  var rig = Rig(board)
+  expect rig.set_rate("cpu", 1200 * mhz) fails Refusal { reason: :no_lock, .. }
+  expect rig.start("sensor") succeeds
+}

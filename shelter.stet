@@ -1,0 +1,144 @@
+// Keeps stopped devices able to start if a multiplier fails to lock. A plan is made without regard
+// to them, and their parking is then woven into it, on the parts that it isn't using at the time.
+// So they can't change its settings, or the rate of any running or pinned device after any write.
+
+part of plan
+
+type Shelter {
+  // The plan with the extra writes. The devices that count as running in it are the stopped ones
+  // that are being looked after, and the parts that count as settled are those in use.
+  draft: Draft,
+  // The state that the plan's own writes have led to so far.
+  planned: State,
+  // The devices that have to get just the clocks that the plan gives them.
+  is_user: SideTable<Device, Bool>,
+}
+
+// Returns the plan with its stopped devices parked and brought back. Its first `route_size` writes
+// are those that settle the route.
+internal fn sheltered(
+  tree: Tree,
+  start: State,
+  request: Request,
+  plan: [Write],
+  route_size: Int,
+) -> List<Write> {
+  var is_user = copy start.is_running, state = copy start
+  for device: Device, _ in tree.devices {
+    if request.holds[device] != :nothing { is_user[device] = true }
+    state.is_running[device] = not is_user[device] and safety.can_start(tree, start, device)
+  }
+
+  if not state.is_running.items.has(true) { return plan }
+
+  unheld = Request { ..request, holds: SideTable.filled(tree.devices, :nothing) }
+  var shelter = Shelter { draft: Draft(tree, state, unheld), planned: start, is_user }
+  last_lock = plan.find_last_where(write => tree.parts[write.source].kind is :multiplier(_)) else -1
+  for position, write in plan {
+    if position == last_lock + 1 { shelter.keep_only_branches(start, plan) }
+    shelter.follow(write)
+    if position + 1 == route_size {
+      shelter.is_user[request.device] = true
+      shelter.catch_up(shelter.parts_in_use(shelter.planned))
+    }
+  }
+
+  if shelter.draft.writes == plan { return plan }
+  shelter.keep_only_branches(start, plan)
+  shelter.bring_back(start)
+  shelter.draft.writes
+}
+
+// Once no lock is left to fail, only the devices whose multiplier loses its lock are looked after.
+fn Shelter.keep_only_branches(edit self, start: State, plan: [Write]) {
+  tree = @draft.tree
+  var cut = copy start
+  for write in plan {
+    cut.apply(tree, Write { ..write, setting: start.settings[write.source] })
+  }
+
+  for device: Device, info in tree.devices {
+    if cut.rate(tree, info.input) is not none { @draft.state.is_running[device] = false }
+  }
+}
+
+// Makes the plan's next write. One that nothing depends on yet can wait, if it doesn't suit the
+// stopped devices.
+fn Shelter.follow(edit self, write: Write) {
+  tree = @draft.tree
+  before = copy @planned
+  @planned.apply(tree, write)
+  @draft.is_settled = @parts_in_use(State { ..before, locks: @planned.locks })
+  @planned.assume_lock(tree, write.source)
+
+  var is_due = @parts_in_use(@planned)
+  if @planned.locks.items != before.locks.items
+      or (before.rate(tree, write.source) == @draft.state.rate(tree, write.source)
+        and @draft.obstacle(write) is none) {
+    is_due[write.source] = true
+  }
+
+  @catch_up(is_due)
+}
+
+// The parts that feed a user or a locked multiplier. A multiplier counts, since it would have to
+// be locked again, and a request could then fail on account of a stopped device.
+fn Shelter.parts_in_use(self, state: State) -> SideTable<Source, Bool> {
+  tree = @draft.tree
+  var is_in_use = SideTable<Source, Bool> { items: state.locks.items.map(lock => lock == :locked) }
+  for device: Device, info in tree.devices {
+    if @is_user[device] { is_in_use[info.input] = true }
+  }
+
+  for source: Source, _ in reverse tree.parts {
+    if is_in_use[source] and state.input(tree, source) is some(input) { is_in_use[input] = true }
+  }
+
+  is_in_use
+}
+
+// Gives some parts the settings that the plan has for them, from the crystal down.
+fn Shelter.catch_up(edit self, is_due: SideTable<Source, Bool>) {
+  for source: Source, _ in @draft.tree.parts {
+    if not is_due[source] { continue }
+    @draft.is_settled[source] = true
+    write = Write { source, setting: @planned.settings[source] }
+    if not @draft.state.has(@draft.tree, write) { @draft.force(write) }
+  }
+}
+
+fn Shelter.bring_back(edit self, start: State) {
+  @draft.is_settled = @parts_in_use(@planned)
+  for source: Source, part in @draft.tree.parts {
+    if part.kind is :multiplier(_) { @draft.is_settled[source] = true }
+  }
+
+  @draft.restore(start)
+}
+
+// Adds a write, and gives up on each device that it can't be made safe for.
+fn Draft.force(edit self, write: Write) {
+  harmed = @tree.parts[write.source].devices.filter(device => @harm(write, device) is not none)
+  if harmed.is_empty() { return @record(write) }
+
+  // Each is tried alone, so that one with no spare can't hold up others that share its switch.
+  for device in harmed { @state.is_running[device] = false }
+  movable = harmed.filter(device => {
+    var trial = copy self
+    trial.state.is_running[device] = true
+    trial.slow_down(write, device) is none or trial.park(write, device)
+  })
+
+  for device in movable { @state.is_running[device] = true }
+  for _ in 0..=@tree.devices.size {
+    var trial = copy self
+    obstacle = trial.change(write) else {
+      (@state, @writes) = (trial.state, trial.writes)
+      return
+    }
+
+    @state.is_running[obstacle.device] = false
+  }
+
+  panic("a write is safe once no device is left to harm")
+}
