@@ -63,6 +63,22 @@ test "the search finds a choice that no other beats, whenever there's one" (seed
   }
 }
 
+test "it skips no settings that would let a pinned device past a switch" (seed: u32) {
+  var rng = random.new(seed)
+  for _ in 0..80 {
+    var board = model.switched_board(edit rng), clocks = board.attach()
+    for node in board.nodes {
+      device = clocks.find_device(node.name) else continue
+      if rng.below(2) == 0 {
+        _ = clocks.pin(if node.name == "asker" { "asker" } else { "holder" }, device)
+      }
+    }
+
+    ask = model.random_ask_for(board, "asker", edit rng)
+    compare_searches(clocks, board, [], ask, :safe_settings)
+  }
+}
+
 fn compare_searches(clocks: Clocks, board: Board, failed: [Int], ask: Ask, scope: Scope) {
   request = clocks.request_for(ask)
   limit = clocks.tree.devices[request.device].limit

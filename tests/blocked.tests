@@ -51,3 +51,65 @@ test "it's met at once if the spare is exact" {
   expect rig.set_rate("timer", 1000, tolerance: 100_000) == Rate(1000)
   expect rig.board.rate("watchdog") == Rate(24 * mhz)
 }
+
+// Each is too slow, however fast the route runs.
+test "a spare that's never exact is passed over, wherever it comes from" {
+  var board = timer()
+  (from, divisor) = each(("pre", 2), ("pll", 51), ("first", 750), ("second", 750), ("switch", 2))
+  board.divider("spare", from, (each(1, divisor), 65_536), set_to: divisor)
+  var rig = with_watchdog(board, is_running: each(true, false))
+  expect_refusals(edit rig)
+}
+
+// What keeps a spare from giving the watchdog its rate.
+type Flaw = unslowed | unswitched | unlocked | relocked | too_near
+
+test "so is one that would only be exact if it were prepared" {
+  var board = timer()
+  match each(Flaw.all) {
+    :unslowed => {
+      board.multiplier("spare pll", "crystal", (20, 20), (mhz, 1200 * mhz), set_to: 20)
+      board.divider("spare", "spare pll", (1, 64), set_to: 1)
+    }
+    :unswitched => {
+      board.divider("slow", each("crystal", "pll", "second", "switch"), (750, 750), set_to: 750)
+      board.switch("spare", ["slow", "crystal"], set_to: 0)
+    }
+    :unlocked => board.multiplier("spare", "crystal", (1, 1), (mhz, 1200 * mhz), set_to: 0)
+    :relocked => board.multiplier("spare", "switch", (1, 1), (1, 1200 * mhz), set_to: 1)
+    // It's exact only while the timer is at 24 MHz too.
+    :too_near => board.divider("spare", "second", (1, 1), set_to: 1)
+  }
+
+  var rig = with_watchdog(board, is_running: each(true, false))
+  expect_refusals(edit rig)
+}
+
+test "so is a route whose switch feeds the pinned device through a multiplier" {
+  var board = timer()
+  board.multiplier("watchdog pll", "switch", (1, 1), (1, 1200 * mhz), set_to: 1)
+  board.device("watchdog", "watchdog pll", 24 * mhz, is_running: each(true, false))
+  var rig = Rig(board)
+  rig.pin("watchdog")
+  expect_refusals(edit rig)
+}
+
+test "if only a few settings make the spare exact, the search goes straight to them" {
+  var board = timer()
+  (from, divisor) = each(("pre", 1), ("pll", 25), ("pll", 49), ("first", 1), ("first", 7))
+  board.divider("spare", from, (divisor, divisor), set_to: divisor)
+  var rig = with_watchdog(board, is_running: each(true, false))
+  (target, tolerance) = each((32_771, 10_000), (3001, 100_000))
+  expect rig.set_rate("timer", target, tolerance).is_within(target, 1000)
+}
+
+test "two pinned devices whose spares are never exact together are found out at once" {
+  var board = timer()
+  board.divider("spare", "first", (1, 1), set_to: 1)
+  board.divider("other spare", "first", (2, 2), set_to: 2)
+  board.switch("beeper switch", ["switch", "other spare"], set_to: 0)
+  board.device("beeper", "beeper switch", 24 * mhz)
+  var rig = with_watchdog(board)
+  rig.pin("beeper")
+  expect rig.set_rate("timer", 1000, tolerance: 100_000) fails Refusal { reason: :pinned, .. }
+}

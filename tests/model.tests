@@ -54,6 +54,55 @@ pub fn crowded_board(edit rng: Rng) -> Board {
   board
 }
 
+// A route with switches that have to move, and neighbors behind them whose spares come from any
+// part. The ratios are so few that a spare is often exact, or becomes so when it's slowed.
+pub fn switched_board(edit rng: Rng) -> Board {
+  var board = Board(24), names: List<Text> = ["crystal"], ends = List<Text>()
+  for n in 0..rng.between(2, 5) {
+    (name, from) = ("stage {n}", copy names[n])
+    match rng.below(5) {
+      0 => board.multiplier(name, from, (1, 3), (1, 200), rng.between(1, 2))
+      1..=2 => board.divider(name, from, (1, 4), rng.between(1, 2))
+      else => {
+        board.switch(name, [names[rng.below(n + 1) * rng.below(2)], from], set_to: 0)
+        ends.push(name)
+      }
+    }
+
+    names.push(name)
+  }
+
+  last_stage = copy names[names.size - 1]
+  ends.push(last_stage)
+  for n in 0..rng.between(2, 6) {
+    (name, spare) = ("part {n}", copy names[late_position(edit rng, names.size)])
+    end = copy ends[rng.below(ends.size)]
+    match rng.below(8) {
+      0 => board.multiplier(
+        name,
+        names[rng.below(names.size)],
+        (1, 2),
+        (1, 1000),
+        rng.between(1, 2),
+      )
+      1..=3 => board.divider(name, names[rng.below(names.size)], (1, 4), rng.between(1, 2))
+      else => board.switch(name, [end, spare], set_to: 0)
+    }
+
+    names.push(name)
+    if board.nodes[board.nodes.size - 1].kind is :switch or rng.below(4) == 0 { ends.push(name) }
+  }
+
+  board.device("asker", last_stage, 200, is_running: rng.below(2) == 0)
+  for n in 0..rng.between(1, 3) {
+    from = ends[late_position(edit rng, ends.size)]
+    present = board.rate(from) else panic("every multiplier is locked")
+    board.device("device {n}", from, present.ceil() + rng.below(3) / 2 * 30, rng.below(4) > 0)
+  }
+
+  board
+}
+
 // Favors the latest parts, which makes the tree deep.
 pub fn late_position(edit rng: Rng, parts: Int) -> Int { max(rng.below(parts), rng.below(parts)) }
 
@@ -92,7 +141,10 @@ pub fn random_device(board: Board, edit rng: Rng) -> Text {
 
 // Most requests are near a rate that some settings give.
 pub fn random_ask(board: Board, edit rng: Rng) -> Ask {
-  name = random_device(board, edit rng)
+  random_ask_for(board, random_device(board, edit rng), edit rng)
+}
+
+pub fn random_ask_for(board: Board, name: Str, edit rng: Rng) -> Ask {
   all = candidates(board, board.find(name))
   near = rng.choice(all).map(one => one.rate.top.ceil_div(one.rate.bottom)) else 1
   tolerances = [0, 0, 20_000, 125_000, 500_000, 1_000_000]
