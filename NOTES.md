@@ -5,9 +5,7 @@ The spec is a short brief, so these were decided here.
 - **May a neighbor's rate change if nobody has pinned it?** Yes, within its limit. A driver that can't bear a change has to pin its rate.
 - **Does a pin hold while a multiplier locks?** Yes, it holds between any two writes. So a pinned device is only parked on a source of exactly the same rate, and otherwise it prevents the request.
 - **Who is named when no other device is at fault?** If no settings give the rate, it's the device that was asked about. If a multiplier fails to lock, it's that multiplier.
-- **Should it prepare a spare?** It doesn't, so a few requests are refused that some order of writes could meet. One is a processor whose only spare is a multiplier that's off. Another is one that needs two switches moved to reach the crystal. The alternative is to lock, retune and switch parts that nobody asked about, with a longer search.
 - **Does it upset anybody to unlock an idle multiplier?** It's taken to. A spare isn't slowed for a stopped device if that would cost another multiplier its lock, since the relock could fail and spoil the request. The stopped device is then left where it is.
-- **Should a search ever give up?** It doesn't, so the rare slow request that README.md describes can take minutes. The alternative is a limit on its work, past which it would refuse a rate that it might have found.
 
 ## Rules that must always hold
 1. My running device is never clocked above its limit, even between two register writes.
@@ -27,7 +25,10 @@ The spec is a short brief, so these were decided here.
 - Otherwise the one that's named is in the way of the settings that would have been picked. If several are, it's the first that would have to be stopped or unpinned. One that could be parked or slowed but for another device isn't named, if that other is in the way too.
 - A running device that asks for a relock needs a spare too. If it has none, it's named, and its driver can stop it first.
 - So does a stopped device that its own driver has pinned. If it has none, it's named with `no_source`, ahead of any other device that's in the way, and its driver can unpin it first. The spare has to be within its limit, unless it was pinned above that.
-- After a failed lock, nothing is undone. A parked device's spare is from then on just its source, so a later good lock doesn't bring it back. It moves when a request moves its switch, and that may be a request for another device, such as one that shares the switch. The old rate that it's then brought back toward is the parked one, so its driver should ask again.
+- No spare is prepared, other than by slowing it for a device's limit. So a processor whose only spare is a multiplier that's off, or is two switch moves away, prevents a relock.
+- A search never gives up on a rate that's possible.
+- Where a pinned device blocks a switch and no spare gives its exact rate, the refusal comes in under a second.
+- Nothing is written after a failed lock. A neighbor that was left parked isn't brought back to its earlier rate until its driver asks, since its spare is from then on just its source. It moves when a request moves its switch, and that may be a request for another device, such as one that shares the switch. The old rate that it's then brought back toward is the parked one.
 - `no_lock` can name a multiplier off the device's route, which lost its lock along the way. The device may then have its new rate already, and `rate` tells.
 - A neighbor stays on its spare if going back isn't safe, and the spare may then stay slowed. It also stays if the spare gives exactly its old rate, unless that keeps one of the spare's own running devices from its old rate.
 - A multiplier that `attach` finds locked outside its band can be used as it is, until it has to be relocked.

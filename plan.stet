@@ -22,7 +22,7 @@ internal type Draft {
   tree: read Tree,
   request: read Request,
   // The state that the writes so far lead to.
-  state: State,
+  internal readonly state: State,
   // The parts that have their final setting, which nothing may change again.
   is_settled: SideTable<Source, Bool>,
   // Whether the route has yet to lock a multiplier, so that the writes may stop short.

@@ -1,6 +1,6 @@
 // The routes by which the crystal can reach a device, laid out for the search.
 
-import ./rate { Hertz, Rate, Term }
+import ./rate { Hertz, Rate, Term, max_term }
 import ./state { State, Write }
 import ./tree { Device, Kind, Source, Tree }
 
@@ -43,6 +43,24 @@ internal fn Gain.either_side(self, input: Rate, aim: Hertz) -> (Rate, Rate)? {
   divisor = undivided.floor() / aim
   faster = undivided.scaled(1, divisor.clamp(@min_divisor, @max_divisor))
   (faster, undivided.scaled(1, (divisor + 1).clamp(@min_divisor, @max_divisor)))
+}
+
+// Whether some settings may give exactly this rate. It's only sure when it says that none do.
+internal fn Gain.can_give(self, input: Rate, rate: Rate) -> Bool {
+  if rate.is_below(@slowest(input)) or @fastest(input).is_below(rate) { return false }
+  undivided = input.scaled(@min_factor, 1)
+  @min_factor != @max_factor
+    or undivided.ratio_to(rate, :floor) == undivided.ratio_to(rate, :ceiling)
+}
+
+// The range of settings for a part ahead of these stages, outside which they can't give the rate.
+internal fn Gain.settings_for(self, kind: Kind, input: Rate, rate: Rate) -> (i128, i128) {
+  (slowest, fastest) = (@slowest(input), @fastest(input))
+  match kind {
+    :multiplier(_) => (rate.ratio_to(fastest, :ceiling), rate.ratio_to(slowest, :floor))
+    :divider => (slowest.ratio_to(rate, :ceiling), fastest.ratio_to(rate, :floor))
+    :crystal(_) | :switch => (0, max_term)
+  }
 }
 
 fn Gain.including(self, kind: Kind, stage: Stage) -> Gain {

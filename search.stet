@@ -2,11 +2,12 @@
 // the crystal, and leaves a setting out if nothing below it could beat the best choice so far.
 
 import ./cost { Cost }
+import ./demands { Demand, Way }
 import ./limits { Limits }
 import ./plan { Blocked, Draft }
 import ./rate { Hertz, Rate, Term, max_term }
 import ./request { Request }
-import ./route { Stage }
+import ./route { Gain, Stage }
 import ./state { State, Write }
 import ./tree { Tree }
 
@@ -39,6 +40,7 @@ type Search {
   scope: Scope,
   // What the other devices allow the present route.
   limits: Limits,
+  demands: List<Demand> = [],
   // A rate that the present route can't exceed, and the nearest to the target that this leaves.
   cap: Term = max_term,
   aim: Hertz,
@@ -59,6 +61,10 @@ fn Search.explore(edit self, take stages: List<Stage>) {
     :any_settings | :within_limit => limits.unlimited(@tree)
   })
 
+  if @scope == :safe_settings {
+    @demands = demands.of_route(@tree, @state, @request, @stages, 0)
+  }
+
   first_write = cost.first_sure_write(@tree, @state, @stages)
   if @stages.any(stage => @is_held_out_of_reach(stage, @costs[first_write])) { return }
   _ = @descend(0, Rate.whole(@tree.crystal_hertz()), first_write)
@@ -67,8 +73,16 @@ fn Search.explore(edit self, take stages: List<Stage>) {
 // If a pin holds a stage at a rate that won't do, no settings ahead of it can help.
 fn Search.is_held_out_of_reach(self, stage: Stage, cost: Cost) -> Bool {
   held = @limits[stage.source].held else return false
-  not (@would_improve(stage.rest.nearest(held, @aim), cost)
-    and @has_good_divisor(stage, held, cost))
+  not @may_improve(stage.rest, held, cost)
+}
+
+// The same goes for the rate that keeps a pinned device by one way.
+fn Search.is_worth_taking(self, way: Way, cost: Cost) -> Bool {
+  @may_improve(way.gain_to_asker(@stages) else return true, way.rate, cost)
+}
+
+fn Search.may_improve(self, rest: Gain, output: Rate, cost: Cost) -> Bool {
+  @would_improve(rest.nearest(output, @aim), cost) and @has_good_divisor(rest, output, cost)
 }
 
 fn Search.route_cap(self) -> Term {
@@ -108,8 +122,8 @@ fn Search.descend(edit self, position: Int, input: Rate, first_write: Int) -> Bl
     if outcome is :blocked(blocked) and blocked.position < position { return blocked }
   }
 
-  (least, greatest) = try allowed
   first_if_written = min(first_write, position)
+  (least, greatest) = try @demanded_settings(position, input, try allowed, @costs[first_if_written])
   if not @has_good_fraction(stage, input, greatest, @costs[first_if_written]) { return none }
   pivot = Int(@pivot(stage, input).clamp(least - 1, greatest))
   for (first, step) in [(pivot + 1, 1), (pivot, -1)] {
@@ -156,6 +170,28 @@ fn Search.allowed_settings(self, stage: Stage, input: Rate) -> (Int, Int)? {
   (least, greatest)
 }
 
+// Narrows a range of settings to those that could leave a way open for each demand.
+fn Search.demanded_settings(
+  self,
+  position: Int,
+  input: Rate,
+  allowed: (Int, Int),
+  cost: Cost,
+) -> (Int, Int)? {
+  kind = @tree.parts[@stages[position].source].kind
+  var least: i128 = allowed.0, greatest: i128 = allowed.1
+  for demand in @demands {
+    ranges = demand.ways
+      .filter(way => @is_worth_taking(way, cost))
+      .map(way => way.gain_after(@stages, position).settings_for(kind, input, way.rate))
+
+    least = max(least, try ranges.map(range => range.0).min())
+    greatest = min(greatest, try ranges.map(range => range.1).max())
+  }
+
+  if least <= greatest { (Int(least), Int(greatest)) } else { none }
+}
+
 // From a multiplier on, the route can only scale its input by a fraction with limited terms. If the
 // best of those wouldn't do, there's no need to try the multiplier's factors one by one.
 fn Search.has_good_fraction(self, stage: Stage, input: Rate, max_setting: Int, cost: Cost) -> Bool {
@@ -167,8 +203,8 @@ fn Search.has_good_fraction(self, stage: Stage, input: Rate, max_setting: Int, c
 }
 
 // The same goes for the divisors after a stage, once there's no factor left to choose.
-fn Search.has_good_divisor(self, stage: Stage, output: Rate, cost: Cost) -> Bool {
-  (faster, slower) = stage.rest.either_side(output, @aim) else return true
+fn Search.has_good_divisor(self, rest: Gain, output: Rate, cost: Cost) -> Bool {
+  (faster, slower) = rest.either_side(output, @aim) else return true
   @would_improve(faster, cost) or @would_improve(slower, cost)
 }
 
@@ -201,15 +237,22 @@ fn Search.attempt(
   cost = @costs[first_write]
   output = @tree.parts[stage.source].kind.output(input, setting)
   if not @would_improve(stage.rest.nearest(output, @aim), cost) { return :hopeless }
-  if not @has_good_divisor(stage, output, cost) { return :tried }
+  if not @has_good_divisor(stage.rest, output, cost) { return :tried }
+  for demand in @demands {
+    ways = demand.ways.filter(way => @is_worth_taking(way, cost))
+    if ways.is_empty() { return :hopeless }
+    if not ways.any(way => way.gain_after(@stages, position).can_give(output, way.rate)) {
+      return :tried
+    }
+  }
 
   @settings[position].setting = setting
   blocked = @go_past(position, output, first_write) else return :tried
   if blocked.position <= position { :blocked(blocked) } else { :tried }
 }
 
-// Goes on from a stage that has its setting. That may have made a spare too fast, which lowers the
-// limits of the stages that are left.
+// Goes on from a stage that has its setting. That may have made a spare too fast or inexact, which
+// leaves less room for the stages that are left.
 fn Search.go_past(edit self, position: Int, output: Rate, first_write: Int) -> Blocked? {
   decreases (max(@stages.size - position - 1, 0), 2)
   claim @stages.size == old @stages.size
@@ -223,7 +266,9 @@ fn Search.go_past(edit self, position: Int, output: Rate, first_write: Int) -> B
 
   wider = copy @limits
   @set_limits(limits.narrowed(@tree, @state, @request, @stages, @settings[..next], wider))
+  earlier = replace(edit @demands, demands.of_route(@tree, draft.state, @request, @stages, next))
   outcome = @descend(next, output, first_write)
+  @demands = earlier
   @set_limits(wider)
   outcome
 }

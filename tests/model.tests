@@ -93,7 +93,7 @@ pub fn switched_board(edit rng: Rng) -> Board {
     if board.nodes[board.nodes.size - 1].kind is :switch or rng.below(4) == 0 { ends.push(name) }
   }
 
-  board.device("asker", last_stage, 200, is_running: rng.below(2) == 0)
+  board.device("asker", last_stage, 1000, is_running: rng.below(2) == 0)
   for n in 0..rng.between(1, 3) {
     from = ends[late_position(edit rng, ends.size)]
     present = board.rate(from) else panic("every multiplier is locked")
