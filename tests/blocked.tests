@@ -113,3 +113,44 @@ test "two pinned devices whose spares are never exact together are found out at 
   rig.pin("beeper")
   expect rig.set_rate("timer", 1000, tolerance: 100_000) fails Refusal { reason: :pinned, .. }
 }
+
+// The watchdog shares its switch with a beeper, and their spare is at twice their rate.
+fn with_beeper(beeper_limit: Int, is_beeper_first: Bool) -> Rig {
+  var board = timer()
+  board.multiplier("spare pll", "crystal", (2, 2), (mhz, 1200 * mhz), set_to: 2)
+  board.divider("spare", "spare pll", (1, 64), set_to: 1)
+  board.switch("watchdog switch", ["switch", "spare"], set_to: 0)
+  for name in if is_beeper_first { ["beeper", "watchdog"] } else { ["watchdog", "beeper"] } {
+    board.device(name, "watchdog switch", if name == "beeper" { beeper_limit } else { 24 * mhz })
+  }
+
+  var rig = Rig(board)
+  rig.pin("watchdog")
+  rig
+}
+
+test "a spare that's slowed for a neighbor is still used if that makes it exact" {
+  var rig = with_beeper(24 * mhz, is_beeper_first: true)
+  expect rig.set_rate("timer", 1000, tolerance: 100_000) == Rate(1000)
+}
+
+test "and is passed over if it wouldn't be slowed in time, or far enough" {
+  (limit, is_first) = each((24 * mhz, false), (48 * mhz, true))
+  var rig = with_beeper(limit, is_first)
+  expect_refusals(edit rig)
+}
+
+test "a running device whose multiplier is behind the switch is found out at once too" {
+  var board = timer()
+  board.multiplier("video pll", "switch", (20, 20), (1, 1200 * mhz), set_to: 20)
+  board.divider("slow", "video pll", (48, 48), set_to: 48)
+
+  // Its only spare is too fast for it, or shares its fate.
+  board.switch("video switch", ["slow", each("crystal", "video pll")], set_to: 0)
+  board.device("video", "video switch", 10 * mhz)
+  var rig = Rig(board)
+  expect rig.set_rate("timer", 1000, tolerance: 100_000) fails Refusal {
+    name: "video",
+    reason: :no_source,
+  }
+}
