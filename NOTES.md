@@ -2,6 +2,7 @@
 
 ## Open questions
 The spec is a short brief, so these were decided here.
+- **Which gives way, a quick refusal or a rate that's only possible by luck?** The quick refusal. A spare that's slowed or switched for a neighbor can happen to give a pinned rate, and a search never gives up on that. So where it can't rule that out in advance, a refusal can still take minutes, as README.md describes. The alternative is never to park a pinned device on such a spare, which would refuse a few requests that are met today.
 - **May a neighbor's rate change if nobody has pinned it?** Yes, within its limit. A driver that can't bear a change has to pin its rate.
 - **Does a pin hold while a multiplier locks?** Yes, it holds between any two writes. So a pinned device is only parked on a source of exactly the same rate, and otherwise it prevents the request.
 - **Who is named when no other device is at fault?** If no settings give the rate, it's the device that was asked about. If a multiplier fails to lock, it's that multiplier.
@@ -27,7 +28,7 @@ The spec is a short brief, so these were decided here.
 - So does a stopped device that its own driver has pinned. If it has none, it's named with `no_source`, ahead of any other device that's in the way, and its driver can unpin it first. The spare has to be within its limit, unless it was pinned above that.
 - No spare is prepared, other than by slowing it for a device's limit. So a processor whose only spare is a multiplier that's off, or is two switch moves away, prevents a relock.
 - A search never gives up on a rate that's possible.
-- Where a pinned device blocks a switch and no spare gives its exact rate, the refusal comes in under a second.
+- Where a pinned device blocks a switch and no spare gives its exact rate, the refusal comes in under a second, but for the first open question above.
 - Nothing is written after a failed lock. A neighbor that was left parked isn't brought back to its earlier rate until its driver asks, since its spare is from then on just its source. It moves when a request moves its switch, and that may be a request for another device, such as one that shares the switch. The old rate that it's then brought back toward is the parked one.
 - `no_lock` can name a multiplier off the device's route, which lost its lock along the way. The device may then have its new rate already, and `rate` tells.
 - A neighbor stays on its spare if going back isn't safe, and the spare may then stay slowed. It also stays if the spare gives exactly its old rate, unless that keeps one of the spare's own running devices from its old rate.

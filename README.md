@@ -119,4 +119,6 @@ bench/main.stet times whole requests, on one core of a server, with registers th
 
 Each further multiplier in a row multiplies the time by its number of settings, and each switch in a row by its number of inputs. Requests allocate memory.
 
-Settings that a neighbor rules out are usually skipped all at once. The known exception is a route whose switch can't be moved because of a pinned device, if that device has a spare which is slow enough but isn't at the pinned rate. The settings ahead of the switch are then tried one at a time, and with a wide tolerance on wide dividers, that can take minutes.
+Settings that a neighbor rules out are usually skipped all at once. In particular, if a pinned device blocks a switch on the route, the search only tries the settings that could give one of its spares the exact rate. If there are none, it refuses within milliseconds, and test/blocked.stet holds it to a second.
+
+The known exception is a pinned device that shares a switch or a spare with a neighbor, or has two switches in a row. Parking or slowing that neighbor, or moving both switches, can happen to give the exact rate, and the search can't always tell in advance that it won't. The settings ahead of the switch are then tried one at a time, and with a wide tolerance on wide dividers, that can take minutes. Of 8,000 refusals on random chips that were built to provoke this, 19 were slow.

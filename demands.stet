@@ -2,37 +2,39 @@
 // moved, a pinned device has to be getting exactly its rate by some path, and a running one a
 // working clock. Few settings give an exact rate, so the search can go straight to those.
 
-import ./rate { Rate, Term, max_term }
+import ./plan { Draft }
+import ./rate { Rate, Term, max_term, top_of }
 import ./request { Request }
 import ./route { Gain, Stage }
-import ./state { State }
+import ./state { State, Write }
 import ./tree { Device, Source, Tree }
 
 // A device is only kept if one of these ways is open. With none, no settings will do.
 internal data Demand { ways: List<Way> }
 
-// A path of dividers and switches from the stage at `position` to a pinned device. It's open if it
-// can turn that stage's output into exactly `rate`.
+// One way for a pinned device to keep its rate. It's open if a path of dividers and switches from
+// the stage at `position` can turn that stage's output into exactly `rate`.
 internal data Way { position: Int, path: Gain, rate: Rate }
 
-// The demands on the stages from `settled` on, given the state once the earlier ones have their
-// settings. A device makes none if it may be kept whatever those stages are set to.
-internal fn of_route(
-  tree: Tree,
-  state: State,
-  request: Request,
-  stages: [Stage],
-  settled: Int,
-) -> List<Demand> {
+// The demands on the stages from `settled` on, given a draft that has settled the earlier ones. A
+// device makes none if it may be kept whatever those stages are set to.
+internal fn of_route(draft: Draft, stages: [Stage], settled: Int) -> List<Demand> {
   var demands = List<Demand>()
   for position in settled..stages.size {
-    if not has_to_move(tree, state, stages[position]) { continue }
-    move = Move(tree, state, request, stages[..position + 1], settled)
-    for device: Device, info in tree.devices {
+    if not has_to_move(draft.tree, draft.state, stages[position]) { continue }
+    move = Move(draft, stages[..position + 1], settled)
+    stuck = move.stuck_device(draft, stages[position..])
+    for device: Device, info in draft.tree.devices {
       if not move.is_at_risk(device) { continue }
-      rate = if request.holds[device] == :rate { state.rate(tree, info.input) } else { none }
+      is_held = draft.request.holds[device] == :rate
+      rate = if is_held { draft.state.rate(draft.tree, info.input) } else { none }
+      need = Need {
+        device,
+        rate: rate.map(exact => exact.in_lowest_terms()),
+        is_stuck: stuck == device,
+      }
+
       var ways = List<Way>()
-      need = Need { device, rate: rate.map(exact => exact.in_lowest_terms()) }
       if not move.may_keep(need, info.input, edit ways) { demands.push(Demand { ways }) }
     }
   }
@@ -54,16 +56,30 @@ type Move {
   settled: Int,
   // The parts that the rest of those stages feed. No other part's devices can be harmed.
   is_exposed: SideTable<Source, Bool>,
+  // The same without the switch itself.
+  is_exposed_earlier: SideTable<Source, Bool>,
 }
 
-fn Move.new(tree: Tree, state: State, request: Request, stages: [Stage], settled: Int) -> Move {
-  var is_exposed = SideTable<Source, Bool>.filled(tree.parts, false)
-  for stage in stages[settled..] { is_exposed[stage.source] = true }
+fn Move.new(draft: Draft, stages: [Stage], settled: Int) -> Move {
+  Move {
+    tree: draft.tree,
+    state: draft.state,
+    request: draft.request,
+    stages,
+    settled,
+    is_exposed: fed_by(draft.tree, draft.state, stages[settled..]),
+    is_exposed_earlier: fed_by(draft.tree, draft.state, stages[settled..stages.size - 1]),
+  }
+}
+
+fn fed_by(tree: Tree, state: State, stages: [Stage]) -> SideTable<Source, Bool> {
+  var is_fed = SideTable<Source, Bool>.filled(tree.parts, false)
+  for stage in stages { is_fed[stage.source] = true }
   for source: Source, _ in tree.parts {
-    if state.input(tree, source) is some(input) and is_exposed[input] { is_exposed[source] = true }
+    if state.input(tree, source) is some(input) and is_fed[input] { is_fed[source] = true }
   }
 
-  Move { tree, state, request, stages, settled, is_exposed }
+  is_fed
 }
 
 // Whether the planner may have to do something for a device.
@@ -72,9 +88,75 @@ fn Move.is_at_risk(self, device: Device) -> Bool {
     and (@state.is_running[device] or @request.holds[device] != :nothing)
 }
 
+// The paths only show which spares might do. For one device, the planner can often be asked now,
+// and this returns it if the answer is that it can't be parked.
+fn Move.stuck_device(self, draft: Draft, rest: [Stage]) -> Device? {
+  device = try @first_harmed()
+  writes = rest.map(stage => Write { source: stage.source, setting: stage.min_setting })
+  if draft.can_park(writes, device) { none } else { device }
+}
+
+// The first device that the move will have to park, if nothing that the stages are set to can
+// change whether it can be parked on a clock that doesn't come from them.
+fn Move.first_harmed(self) -> Device? {
+  if not @is_isolated() { return none }
+  switch = @stages[@stages.size - 1]
+  stay = Write { source: switch.source, setting: @state.settings[switch.source] }
+
+  // From any faster rate, the later stages couldn't get down to the tolerance.
+  fastest = i128(top_of(@request.target, @request.tolerance)) * switch.rest.max_divisor
+  for device in @tree.parts[switch.source].devices {
+    if not @is_at_risk(device) { continue }
+    info = @tree.devices[device]
+    if @request.holds[device] == :rate or @state.rate_after(@tree, stay, info.input) is none {
+      return device
+    }
+
+    if fastest > info.limit and not @has_own_dividers(device, switch.source) { return none }
+  }
+
+  none
+}
+
+// Whether the earlier stages reach the devices at risk only by way of the switch, once it's moved.
+fn Move.is_isolated(self) -> Bool {
+  for device: Device, info in @tree.devices {
+    if @is_at_risk(device) and @is_exposed_earlier[info.input] { return false }
+  }
+
+  for source: Source, part in @tree.parts {
+    if part.inputs.any(input => @is_exposed_earlier[input])
+        and not @stages.any(stage => stage.source == source)
+        and part.devices.any(device => @is_at_risk(device)) {
+      return false
+    }
+  }
+
+  true
+}
+
+// Whether all that's between a switch and a device is dividers that feed nothing else. What's done
+// for that device then makes no difference to any other.
+fn Move.has_own_dividers(self, device: Device, switch: Source) -> Bool {
+  for source: Source, part in @tree.parts {
+    if source <= switch or not @state.feeds(@tree, source, @tree.devices[device].input) { continue }
+    if part.kind is not :divider or part.devices.size > 1 { return false }
+  }
+
+  true
+}
+
 // What a device needs of a part on the way up from it: a clock that the path between them can turn
 // into `rate`, or any working clock if that's none.
-data Need { device: Device, rate: Rate?, path: Gain = Gain {} }
+data Need {
+  device: Device,
+  rate: Rate?,
+  path: Gain = Gain {},
+  // Until the path has passed a switch, the device can't leave it, so its pin holds each divider.
+  is_tied: Bool = true,
+  // Whether the planner has found that no clock will do, other than from the stages that are left.
+  is_stuck: Bool,
+}
 
 // Whether a part may meet a need whatever the stages are set to. If not, this adds the ways in
 // which some settings could have it do so.
@@ -85,12 +167,30 @@ fn Move.may_keep(self, need: Need, source: Source, edit ways: List<Way>) -> Bool
   part = @tree.parts[source]
   position = @stages.find_where(stage => stage.source == source)
   if position is some(at) and at >= @settled {
-    ways.push(Way { position: at, path: need.path, rate: need.rate else return true })
+    rate = need.rate else return true
+    if @is_exposed_earlier[source] {
+      ways.push(Way { position: at, path: need.path, rate })
+      return false
+    }
+
+    // This is the switch, so the path has to give the rate just before the move too. A device that
+    // can't leave it keeps its old input from being slowed, so the move can't change the rate at
+    // all.
+    before = @state.input(@tree, source) else panic("only the crystal has no input")
+    if need.is_stuck {
+      present = @state.rate(@tree, before) else panic("it feeds a pinned device")
+      ways.push(Way { position: at, path: Gain {}, rate: present.in_lowest_terms() })
+      return false
+    }
+
+    // allow(deep-input): each level goes one part further up the tree.
+    if @may_keep(need, before, edit ways) { ways.push(Way { position: at, path: need.path, rate }) }
     return false
   }
 
   // A multiplier off the route isn't relocked until afterward, so it has its present rate or none.
   if position is not none or part.kind is :crystal(_) | :multiplier(_) {
+    if need.is_stuck { return false }
     present = @state.rate(@tree, source) else return false
     for stage in @stages[@settled..] {
       if has_to_move(@tree, @state, stage) and @state.feeds(@tree, stage.source, source) {
@@ -102,9 +202,12 @@ fn Move.may_keep(self, need: Need, source: Source, edit ways: List<Way>) -> Bool
   }
 
   var above = need
-  if part.kind is :divider {
-    above.path.min_divisor *= @state.settings[source]
-    above.path.max_divisor *= @highest_divisor(source)
+  if part.kind is :switch {
+    above.is_tied = false
+  } else {
+    setting = @state.settings[source]
+    above.path.min_divisor *= setting
+    above.path.max_divisor *= if need.is_tied { setting } else { @highest_divisor(source) }
   }
 
   for input in part.inputs {
@@ -121,10 +224,9 @@ fn Move.may_keep(self, need: Need, source: Source, edit ways: List<Way>) -> Bool
 // isn't on now, if it's parked for an earlier stage or along with a neighbor.
 fn Move.may_move(self, switch: Source, device: Device) -> Bool {
   input = @tree.devices[device].input
-  earlier = @stages[@settled..@stages.size - 1]
   @is_exposed[switch]
     and (@state.feeds(@tree, switch, input)
-      or earlier.any(stage => @state.feeds(@tree, stage.source, input))
+      or @is_exposed_earlier[input]
       or @tree.parts[switch].devices.any(other => other != device and @is_at_risk(other)))
 }
 

@@ -19,8 +19,8 @@ internal data Blocked { position: Int, obstacle: Obstacle }
 
 // A plan that's being made. Each write to a multiplier includes the wait for it to lock.
 internal type Draft {
-  tree: read Tree,
-  request: read Request,
+  internal readonly tree: read Tree,
+  internal readonly request: read Request,
   // The state that the writes so far lead to.
   internal readonly state: State,
   // The parts that have their final setting, which nothing may change again.
@@ -43,14 +43,25 @@ internal fn Draft.settle_route(edit self, settings: [Write]) -> Blocked? {
 // The same for the first `count` parts alone.
 internal fn Draft.settle_first(edit self, settings: [Write], count: Int) -> Blocked? {
   for position, write in settings[..count] {
-    @is_settled[write.source] = true
+    @turn_to(settings[position..])
     if @state.has(@tree, write) { continue }
-    @is_lock_ahead =
-      settings[position..].any(later => @tree.parts[later.source].kind is :multiplier(_))
     if @change(write) is some(obstacle) { return Blocked { position, obstacle } }
   }
 
   none
+}
+
+// Whether a device could be parked for the first of the writes that a route has left.
+internal fn Draft.can_park(self, rest: [Write], device: Device) -> Bool {
+  var trial = copy self
+  trial.turn_to(rest)
+  trial.park(rest[0], device)
+}
+
+// Gets ready for the first of the writes that a route has left.
+fn Draft.turn_to(edit self, rest: [Write]) {
+  @is_settled[rest[0].source] = true
+  @is_lock_ahead = rest.any(write => @tree.parts[write.source].kind is :multiplier(_))
 }
 
 // Adds a write, after whatever writes it takes to make that one safe.

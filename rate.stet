@@ -120,6 +120,11 @@ pub fn Rate.is_within(self, target: Hertz, tolerance: Ppm) -> Bool {
   lowest <= in_millionths <= highest
 }
 
+// A whole number of hertz that no rate within the tolerance is above.
+internal fn top_of(target: Hertz, tolerance: Ppm) -> Int {
+  (target * (million + tolerance)).ceil_div(million)
+}
+
 // Whether this rate is strictly nearer to the target than the other one is.
 internal fn Rate.is_nearer(self, other: Rate, target: Hertz) -> Bool {
   claim never panics

@@ -62,7 +62,7 @@ fn Search.explore(edit self, take stages: List<Stage>) {
   })
 
   if @scope == :safe_settings {
-    @demands = demands.of_route(@tree, @state, @request, @stages, 0)
+    @demands = demands.of_route(Draft(@tree, @state, @request), @stages, 0)
   }
 
   first_write = cost.first_sure_write(@tree, @state, @stages)
@@ -266,7 +266,7 @@ fn Search.go_past(edit self, position: Int, output: Rate, first_write: Int) -> B
 
   wider = copy @limits
   @set_limits(limits.narrowed(@tree, @state, @request, @stages, @settings[..next], wider))
-  earlier = replace(edit @demands, demands.of_route(@tree, draft.state, @request, @stages, next))
+  earlier = replace(edit @demands, demands.of_route(draft, @stages, next))
   outcome = @descend(next, output, first_write)
   @demands = earlier
   @set_limits(wider)

@@ -154,3 +154,49 @@ test "a running device whose multiplier is behind the switch is found out at onc
     reason: :no_source,
   }
 }
+
+test "a divider that a pinned device can't leave isn't counted on to make a spare exact" {
+  var board = timer()
+  board.multiplier("spare", "crystal", (2, 2), (mhz, 1200 * mhz), set_to: 2)
+  board.switch("watchdog switch", ["switch", "spare"], set_to: 0)
+  board.divider("divider", "watchdog switch", (1, 65_536), set_to: 24_000)
+  board.device("beeper", "divider", 1000)
+  board.device("watchdog", "divider", 1000)
+  var rig = Rig(board)
+  rig.pin("watchdog")
+  expect_refusals(edit rig)
+}
+
+test "nor is a spare that would only be exact once the switch had moved" {
+  var board = timer()
+  board.divider("bus", "switch", (24_000, 24_000), set_to: 24_000)
+  board.divider("spare", "switch", (1, 65_536), set_to: 1)
+  board.switch("watchdog switch", ["bus", "spare"], set_to: 0)
+  board.device("watchdog", "watchdog switch", 1000)
+  board.device("beeper", "watchdog switch", 1000, is_running: each(false, true))
+  var rig = Rig(board)
+  rig.pin("watchdog")
+  expect_refusals(edit rig)
+}
+
+test "a spare counts if it's only made exact by settings that are too fast for a neighbor" {
+  var board = Board(120)
+  board.divider("slow", "crystal", (12, 12), set_to: 12)
+  board.divider("divider", "crystal", (1, 24), set_to: 1)
+  board.switch("switch", ["slow", "divider"], set_to: 0)
+  board.device("timer", "switch", 120)
+  board.divider("fast", "crystal", (1, 12), set_to: 1)
+  board.switch("beeper switch", ["switch", "fast"], set_to: 0)
+  board.device("beeper", "beeper switch", 20)
+  board.divider("spare", "fast", (2, 2), set_to: 2)
+  var rig = with_watchdog(board)
+  expect rig.set_rate("timer", 20, tolerance: 250_000) == Rate(24)
+}
+
+test "or by settings that have a neighbor parked" {
+  var board = timer()
+  board.switch("spare", ["pll", "crystal"], set_to: 0)
+  board.device("cpu", "spare", 1200 * mhz)
+  var rig = with_watchdog(board)
+  expect rig.set_rate("timer", 1000, tolerance: 100_000) == Rate(1000)
+}
