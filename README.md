@@ -47,7 +47,7 @@ fn main() {
 |-|-|
 | `Clocks.attach(tree)` | Reads the registers, and takes over the chip as it is. |
 | `set_rate(driver, device, target, tolerance)` | Retunes the chip, and returns the device's exact rate. |
-| `pin(driver, device)`, `unpin(driver, device)` | Holds a device at its present rate, and lets it go. |
+| `pin(driver, device)`, `unpin(driver, device)` | Holds a device at its present rate, and lets it go. Only that driver's own request for it can change the rate, and even that has to keep it on a working clock. |
 | `start(device)`, `stop(driver, device)` | Opens or closes a device's gate. |
 | `rate(device)`, `is_running(device)`, `find_device(name)` | Answer without touching the chip. |
 
@@ -57,7 +57,7 @@ A call that's refused fails with a `Refusal`, which has a `name` and a `reason`.
 |-|-|
 | `pinned` | A device whose pinned rate would change, even for a moment |
 | `too_fast` | A device that would go above its limit |
-| `no_source` | A device that would have no working clock, usually for want of a spare |
+| `no_source` | A running or pinned device that would have no working clock, usually for want of a spare, or a stopped one that has none to start or pin |
 | `out_of_reach` | The device that was asked about, since no settings give the rate |
 | `no_lock` | A multiplier that failed to lock. The writes stopped there, and its branches stay parked |
 | `bad_setting` | A part whose register was out of range at `attach` |
@@ -100,7 +100,7 @@ The proofs are about the driver's record of the chip, and the calls that it make
 - `pin` adds just that driver's pin on that device, or none if it's refused, and `unpin` drops just that one. No other call adds or drops any.
 - Tolerances and nearness are compared exactly, without overflow.
 
-**Only tested.** That a `Tree` holds what you described, that plans pass the rehearsal and only lock a multiplier inside its band, that a request which can be planned is met, that the search finds the best settings, that `out_of_reach` is true, that the right device is named, that rates are in lowest terms, and where the other devices end up. Nor is it proved that building a tree, `attach`, the search and the planning never panic or overflow, which is tested with the largest numbers that a tree allows. They all come before a call's first write. Random requests, pins and failed locks run on random simulated chips that watch every write, and the pruned search is compared with one that lists every setting.
+**Only tested.** That a `Tree` holds what you described, that plans pass the rehearsal and only lock a multiplier inside its band, that a request which can be planned is met, that the search finds the best settings, that `out_of_reach` is true, that the right device is named, that rates are in lowest terms, where the other devices end up, and that a stopped device is parked when it can be, at no cost to the others. Nor is it proved that building a tree, `attach`, the search and the planning never panic or overflow, which is tested with the largest numbers that a tree allows. They all come before a call's first write. Random requests, pins and failed locks run on random simulated chips that watch every write, and the pruned search is compared with one that lists every setting.
 
 `stet add` proves that the package's calls end, which takes about half a minute. Its counts of guards and loops don't take the claims into account.
 
@@ -112,7 +112,7 @@ bench/main.stet times whole requests, on one core of a server, with registers th
 | The demo's processor: a multiplier and a divider | 6 µs |
 | The demo's audio or UART: up to 30 billion settings | 60 µs |
 | Two 16-bit dividers, and a neighbor in the way whose spare is unlocked | 1 ms |
-| 300 devices to park and bring back | 5 ms |
+| 300 devices to park and bring back, running or stopped | 5 ms |
 | Two 16-bit dividers in a row | 13 ms |
 | Two multipliers in a row, with predividers | 190 ms |
 | A 16-bit predivider, and a 32-bit multiplier and divider | 450 ms |

@@ -136,14 +136,14 @@ fn time_fractional() {
 }
 
 // Every device has to be parked, and brought back.
-fn time_crowd() {
+fn time_crowd(title: Str, is_running: Bool) {
   var tree = Tree(24 * mhz), values: List<Int> = [25], devices = List<Device>()
   pll = tree.add_multiplier("pll", 0, tree.crystal(), up_to(100), band)
   for n in 0..300 {
     source = tree.add_switch("switch {n}", u32(3 * n + 1), [tree.crystal(), pll])
     divider = tree.add_divider("divider {n}", u32(3 * n + 2), source, up_to(64))
     devices.push(tree.add_device("device {n}", u32(3 * n + 3), divider, limit: 200 * mhz))
-    values.extend([1, 6, 1])
+    values.extend([1, 6, Int(is_running)])
   }
 
   load = Load {
@@ -154,7 +154,7 @@ fn time_crowd() {
     requests: 50,
   }
 
-  time("300 devices on one pll", tree, registers_of(values), load)
+  time(title, tree, registers_of(values), load)
 }
 
 fn main() {
@@ -163,5 +163,6 @@ fn main() {
   time_useless_spare()
   time_cascade()
   time_fractional()
-  time_crowd()
+  time_crowd("300 devices on one pll", is_running: true)
+  time_crowd("300 stopped devices", is_running: false)
 }
