@@ -1,11 +1,8 @@
 # Notes
 
 ## Open questions
-The spec is a short brief, so these were decided here.
+The spec and the tickets leave these open, so they were decided here.
 - **Which gives way, a quick refusal or a rate that's only possible by luck?** The quick refusal. A spare that's slowed or switched for a neighbor can happen to give a pinned rate, and a search never gives up on that. So where it can't rule that out in advance, a refusal can still take minutes, as README.md describes. The alternative is never to park a pinned device on such a spare, which would refuse a few requests that are met today.
-- **May a neighbor's rate change if nobody has pinned it?** Yes, within its limit. A driver that can't bear a change has to pin its rate.
-- **Does a pin hold while a multiplier locks?** Yes, it holds between any two writes. So a pinned device is only parked on a source of exactly the same rate, and otherwise it prevents the request.
-- **Who is named when no other device is at fault?** If no settings give the rate, it's the device that was asked about. If a multiplier fails to lock, it's that multiplier.
 - **Does it upset anybody to unlock an idle multiplier?** It's taken to. A spare isn't slowed for a stopped device if that would cost another multiplier its lock, since the relock could fail and spoil the request. The stopped device is then left where it is.
 
 ## Rules that must always hold
@@ -18,10 +15,13 @@ The spec is a short brief, so these were decided here.
 7. If a multiplier fails to lock, I can still start my stopped device, so long as it had a spare that upset nobody.
 
 ## Other rules
+- A neighbor's rate may change, within its limit, if nobody has pinned it.
+- A pin holds between any two writes. So a device that another driver has pinned is only parked on a source of exactly the same rate, and otherwise it prevents the request.
 - A driver's own pin gives way only when it retunes that same device, and then holds whatever rate the device ends up with. After a failed lock, that's the parked rate. Its pins on other devices hold against it too.
 - Before a multiplier loses its lock, each stopped device that depends on it, and could have been started, is parked on a working spare within its limit. That includes the device that asks. It's left where it is if it has no spare, or if parking it would change the rate of a running or pinned device. After a good lock it's brought back like any parked neighbor.
 - While a lock can still fail, a stopped device that doesn't depend on the multiplier is kept within its limit in the same way.
 - A stopped device that isn't pinned never prevents a request, and never changes which settings are picked or where a running device ends up. So a request may still leave it with no clock or one that's too fast, and `start` is refused until it's retuned.
+- If no settings give the rate, the device that was asked about is named. If a multiplier fails to lock, it's that multiplier.
 - A device is named for its own limit if every rate that's in reach and within the tolerance is above that.
 - Otherwise the one that's named is in the way of the settings that would have been picked. If several are, it's the first that would have to be stopped or unpinned. One that could be parked or slowed but for another device isn't named, if that other is in the way too.
 - A running device that asks for a relock needs a spare too. If it has none, it's named, and its driver can stop it first.
