@@ -2,8 +2,8 @@
 
 ## Open questions
 The spec and the tickets leave these open, so they were decided here.
-- **Which gives way, a quick refusal or a rate that's only possible by luck?** The quick refusal. A spare that's slowed or switched for a neighbor can happen to give a pinned rate, and a search never gives up on that. So where it can't rule that out in advance, a refusal can still take minutes, as README.md describes. The alternative is never to park a pinned device on such a spare, which would refuse a few requests that are met today.
-- **Does it upset anybody to unlock an idle multiplier?** It's taken to. A spare isn't slowed for a stopped device if that would cost another multiplier its lock, since the relock could fail and spoil the request. The stopped device is then left where it is.
+- **Is an unmet device put right by another driver's request for that same device?** No. The asker has to get the rate that it's told (rule 4), and an unmet device has no say in the settings. The next request that's granted for any other device puts it right, if its own parts can.
+- **Where does an unmet device end up if its own parts can't meet it?** If the request changes its rate, it ends as near to its target as they allow, like any kept neighbor. Otherwise it's left as it is.
 
 ## Rules that must always hold
 1. My running device is never clocked above its limit, even between two register writes.
@@ -13,25 +13,36 @@ The spec and the tickets leave these open, so they were decided here.
 5. If a device prevents my request, I'm told its name, and no register has been written.
 6. I'm never told that a rate is out of reach when some settings give it.
 7. If a multiplier fails to lock, I can still start my stopped device, so long as it had a spare that upset nobody.
+8. While my request stands, no call takes my device from met to unmet, unless a multiplier fails to lock in it.
+9. A kept device is listed as unmet exactly when it isn't getting what I asked for.
+10. Putting a kept device right never takes a running device above its limit or off a working source, and never changes a pinned rate.
 
 ## Other rules
-- A neighbor's rate may change, within its limit, if nobody has pinned it.
+- A neighbor's rate may change, within its limit, if nobody has pinned or kept it.
 - A pin holds between any two writes. So a device that another driver has pinned is only parked on a source of exactly the same rate, and otherwise it prevents the request.
 - A driver's own pin gives way only when it retunes that same device, and then holds whatever rate the device ends up with. After a failed lock, that's the parked rate. Its pins on other devices hold against it too.
 - Before a multiplier loses its lock, each stopped device that depends on it, and could have been started, is parked on a working spare within its limit. That includes the device that asks. It's left where it is if it has no spare, or if parking it would change the rate of a running or pinned device. After a good lock it's brought back like any parked neighbor.
 - While a lock can still fail, a stopped device that doesn't depend on the multiplier is kept within its limit in the same way.
-- A stopped device that isn't pinned never prevents a request, and never changes which settings are picked or where a running device ends up. So a request may still leave it with no clock or one that's too fast, and `start` is refused until it's retuned.
+- A spare isn't slowed for a stopped device if that would cost another multiplier its lock, even an idle one, since the relock could fail and spoil the request.
+- A stopped device that isn't pinned or kept never prevents a request, and never changes which settings are picked or where a running device ends up. So a request may still leave it with no clock or one that's too fast, and `start` is refused until it's retuned.
 - If no settings give the rate, the device that was asked about is named. If a multiplier fails to lock, it's that multiplier.
 - A device is named for its own limit if every rate that's in reach and within the tolerance is above that.
 - Otherwise the one that's named is in the way of the settings that would have been picked. If several are, it's the first that would have to be stopped or unpinned. One that could be parked or slowed but for another device isn't named, if that other is in the way too.
 - A running device that asks for a relock needs a spare too. If it has none, it's named, and its driver can stop it first.
 - So does a stopped device that its own driver has pinned. If it has none, it's named with `no_source`, ahead of any other device that's in the way, and its driver can unpin it first. The spare has to be within its limit, unless it was pinned above that.
 - No spare is prepared, other than by slowing it for a device's limit. So a processor whose only spare is a multiplier that's off, or is two switch moves away, prevents a relock.
-- A search never gives up on a rate that's possible.
-- Where a pinned device blocks a switch and no spare gives its exact rate, the refusal comes in under a second, but for the first open question above.
-- Nothing is written after a failed lock. A neighbor that was left parked isn't brought back to its earlier rate until its driver asks, since its spare is from then on just its source. It moves when a request moves its switch, and that may be a request for another device, such as one that shares the switch. The old rate that it's then brought back toward is the parked one.
+- A search never gives up on a rate that's possible, even if that's only by luck, as when a spare that's slowed or switched for a neighbor happens to give a pinned rate.
+- Where a pinned device blocks a switch and no spare gives its exact rate, the refusal comes in under a second, unless the search can't rule out such luck in advance. It can then take minutes.
+- Nothing is written after a failed lock. A neighbor that was left parked, and isn't kept, isn't brought back to its earlier rate until its driver asks, since its spare is from then on just its source. It moves when a request moves its switch, and that may be a request for another device, such as one that shares the switch. The old rate that it's then brought back toward is the parked one.
 - `no_lock` can name a multiplier off the device's route, which lost its lock along the way. The device may then have its new rate already, and `rate` tells.
 - A neighbor stays on its spare if going back isn't safe, and the spare may then stay slowed. It also stays if the spare gives exactly its old rate, unless that keeps one of the spare's own running devices from its old rate.
+- A device has one keeper. Another driver's keep is refused with `kept`, ahead of any other reason. The keeper's own request, once granted, replaces the standing one if it's a keep, and ends it if it's plain. No refusal changes a standing request.
+- Every other request, even for the same device, has to end with each kept device that was met still met, whether it's running or stopped. In between, it may be parked or slowed.
+- A request is granted if any settings that are safe let the kept devices be put right by their own parts, from the working sources that the request leaves. Those settings are ranked as usual.
+- A kept neighbor whose rate changes, even for a moment, ends as near to its target as its own parts and its limit allow. A met one that isn't disturbed is left as it is.
+- `kept` is only the reason if the request would be granted with nothing kept. The standing requests are counted in by the devices' order, and the first that makes it impossible is named.
+- An unmet device prevents no request, and has no say in the settings. Each request that's granted puts it right, if it isn't pinned and its own parts can meet it.
+- On the demo's chip, whatever is kept, each answer comes in under a second.
 - A multiplier that `attach` finds locked outside its band can be used as it is, until it has to be relocked.
 - `attach` refuses a chip on which a running device is already too fast, or has no working source.
 - Targets and limits are whole hertz, up to a terahertz. A tree refuses a part whose rate could need a numerator or a denominator over 2^62, and a name or a register that's used twice.
