@@ -6,6 +6,7 @@ pub module
 must terminate
 
 import ./blame
+import ./keep { Keep }
 import ./plan { Draft }
 import ./rate
 import ./refusal
@@ -47,7 +48,13 @@ pub port Chip {
 
 // The driver of one chip. It remembers what the registers hold, so nothing else may write them,
 // and it can't be copied.
-pub unique type Clocks { tree: Tree, state: State, pins: List<Pin> = [] }
+pub unique type Clocks {
+  tree: Tree,
+  state: State,
+  pins: List<Pin> = [],
+  // The standing requests, in the order of their devices.
+  keeps: List<Keep> = [],
+}
   // After every call, even one that fails, each running device has a working clock within its
   // limit.
   claim safety.is_safe(@tree, @state)
@@ -58,8 +65,8 @@ pub unique type Clocks { tree: Tree, state: State, pins: List<Pin> = [] }
   // The tree never changes, and only `pin` and `unpin` change who has pinned what.
   claim every method { identical(@tree, old @tree) }
   claim every method except [pin, unpin] { @pins == old @pins }
-  // Only `set_rate` changes a rate.
-  claim every pub method except [set_rate] {
+  // Only a request changes a rate.
+  claim every pub method except [set_rate, keep] {
     every other: Device { safety.keeps_rate(@tree, old @state, @state, other) }
   }
   // The record of each register is the last value that was written to it.
@@ -114,7 +121,8 @@ pub fn Clocks.is_running(self, device: Device) -> Bool { @state.is_running[devic
 
 // Retunes the chip so that a device gets a rate within `tolerance` of `target`, and returns that
 // rate. If the driver has pinned this device itself, its pin moves to the new rate, and the device
-// has to keep a working clock throughout, even if it's stopped.
+// has to keep a working clock throughout, even if it's stopped. If the driver was keeping this
+// device, a request that's granted ends that.
 //
 // A refusal leaves the chip untouched, unless its reason is :no_lock. Then the writes have stopped
 // at that multiplier, and the branches that were parked stay on their spare sources.
@@ -163,7 +171,7 @@ pub fn Clocks.set_rate(
   claim Clocks.carry_out.calls.size <= 1
 
   request = Request { device, target, tolerance, holds: @pins_against(driver, device) }
-  writes = @writes_for(request)
+  writes = @writes_with_keeps(request, @keeps.filter(other => not other.is_of(driver, device)))
   end = safety.rehearse(@tree, @state, writes, request.holds) else panic("a plan breaks a rule")
   exact = end.device_rate(@tree, device) else panic("a plan leaves its device on a working clock")
   achieved = exact.in_lowest_terms()
@@ -172,7 +180,41 @@ pub fn Clocks.set_rate(
 
   prove safety.holds_pins(@tree, @state, @state, request.holds)
   @carry_out(writes, request.holds)
+  @release(driver, device)
   achieved
+}
+
+// Makes a request as `set_rate` does. If it's granted, the target and the tolerance stand until
+// this driver releases the device, or is granted another request for it. A device has just one
+// keeper.
+pub fn Clocks.keep(edit self, driver: Str, device: Device, target: Hertz, tolerance: Ppm) -> Rate
+    fails Refusal uses Chip {
+  if @keeps.any(other => other.device == device and other.driver != driver) {
+    fail @refusal(device, :kept)
+  }
+
+  achieved = @set_rate(driver, device, target, tolerance)
+  position = @keeps.find_where(other => other.device > device) else @keeps.size
+  @keeps.insert(position, Keep { driver, device, target, tolerance })
+  achieved
+}
+
+// Ends this driver's standing request on a device, if it has one.
+pub fn Clocks.release(edit self, driver: Str, device: Device) {
+  @keeps.retain(standing => not standing.is_of(driver, device))
+}
+
+// The kept devices that have no clock, or a rate outside their tolerance or above their limit, in
+// the order that they were added to the tree.
+pub fn Clocks.unmet(self) -> List<Device> {
+  @keeps.filter(standing => not standing.is_met(@tree, @state)).map(standing => standing.device)
+}
+
+// The writes for a request, given the standing requests that count against it.
+fn Clocks.writes_with_keeps(self, request: Request, keeps: [Keep]) -> List<Write> fails Refusal {
+  writes = @writes_for(request)
+  if keeps.is_empty() { return writes }
+  plan.mended(@tree, @state, request, writes, keeps).writes
 }
 
 // The best settings are usually safe, and it's much quicker to plan for those alone than for each

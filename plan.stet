@@ -1,14 +1,16 @@
 // Orders the register writes that take the chip to a route's new settings. Nothing here touches the
 // chip: each write is tried on a draft of its state.
 
+import ./keep { Keep }
 import ./rate { Rate }
 import ./refusal { Reason }
 import ./request { Request }
 import ./safety
 import ./state { State, Write }
 import ./tree { Band, Device, Source, Tree }
+import ./tuning { Tuning }
 
-part shelter
+part shelter, mend
 
 // A device that a write would harm, whatever was done for it first.
 internal data Obstacle { device: Device, reason: Reason }

@@ -7,6 +7,7 @@ pub table Reason | explanation: Str {
   out_of_reach   | "has no settings that give a rate within the tolerance"
   no_lock        | "failed to lock"
   bad_setting    | "has a register that holds a value outside its range"
+  kept           | "has a kept rate"
 }
 
 // The name is that of the device that prevented the request, or else of the part that's at fault.

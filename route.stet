@@ -63,7 +63,7 @@ internal fn Gain.settings_for(self, kind: Kind, input: Rate, rate: Rate) -> (i12
   }
 }
 
-fn Gain.including(self, kind: Kind, stage: Stage) -> Gain {
+internal fn Gain.including(self, kind: Kind, stage: Stage) -> Gain {
   var gain = self
   if kind is :multiplier(_) {
     gain.min_factor *= stage.min_setting

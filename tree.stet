@@ -58,6 +58,11 @@ internal fn Part.input(self, setting: Int) -> Source? {
   }
 }
 
+// Whether this is a divider or a switch that can feed the device, and no other.
+internal fn Part.is_own(self, device: Device) -> Bool {
+  @kind is :divider | :switch and @devices.size == 1 and @devices[0] == device
+}
+
 // The least and the greatest factor at which a multiplier can lock on this input, if any can.
 internal fn Part.lockable_factors(self, band: Band, input: Rate) -> (Int, Int)? {
   least = max(Rate.whole(band.lowest).ratio_to(input, :ceiling), @min_setting)

@@ -31,6 +31,31 @@ pub fn Rig.set_rate(
   achieved
 }
 
+// The same for a request that's to stand.
+pub fn Rig.keep(
+  edit self,
+  name: Str,
+  target: Int,
+  tolerance: Int = 0,
+  driver: Str = "keeper",
+) -> Rate {
+  device = @device(name)
+  @board.writes.clear()
+  @board.retuning = if driver == "holder" { name } else { none }
+  achieved = with Chip = edit @board { @clocks.keep(driver, device, target, tolerance) }
+  expect achieved == @board.rate(name)
+  achieved
+}
+
+pub fn Rig.release(edit self, name: Str, driver: Str = "keeper") {
+  @clocks.release(driver, @device(name))
+}
+
+pub fn Rig.unmet(self) -> List<Text> {
+  names = @board.nodes.filter(node => node.kind is :device(_)).map(node => copy node.name)
+  @clocks.unmet().map(device => copy names[Int(device)])
+}
+
 pub fn Rig.start(edit self, name: Str) {
   device = @device(name)
   with Chip = edit @board { @clocks.start(device) }
@@ -68,7 +93,7 @@ pub fn Rig.check_request(edit self, ask: Ask, driver: Str = "asker") {
       :too_fast => is_running or refusal.name == ask.name
       :no_source => is_running or is_own_pin
       :no_lock => @board.jammed.has(refusal.name)
-      :bad_setting => false
+      :bad_setting | :kept => false
     }
 
     return

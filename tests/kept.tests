@@ -1,0 +1,159 @@
+// Standing requests on the demo's chip, with the simulated board watching every write.
+
+import clocktree { Rate, Refusal }
+import ./board { Board, mhz }
+import ./rig { Rig }
+
+// The Kestrel, as its boot loader leaves it.
+fn kestrel() -> Rig {
+  factors = (16, 1024)
+  band = (400 * mhz, 2400 * mhz)
+  var board = Board(24 * mhz)
+  board.multiplier("core pll", "crystal", factors, band, set_to: 50)
+  board.switch("cpu switch", ["crystal", "core pll"], set_to: 1)
+  board.divider("cpu divider", "cpu switch", (1, 8), set_to: 1)
+  board.divider("cache divider", "cpu switch", (1, 8), set_to: 2)
+  board.divider("media predivider", "crystal", (1, 64), set_to: 1)
+  board.multiplier("media pll", "media predivider", factors, band, set_to: 25)
+  board.divider("media", "media pll", (1, 8), set_to: 1)
+  board.switch("audio switch", ["crystal", "media"], set_to: 0)
+  board.divider("audio divider", "audio switch", (1, 256), set_to: 2)
+  board.switch("display switch", ["crystal", "media"], set_to: 1)
+  board.divider("display divider", "display switch", (1, 16), set_to: 8)
+  board.multiplier("system pll", "crystal", factors, band, set_to: 33)
+  board.switch("card switch", ["crystal", "system pll", "media"], set_to: 1)
+  board.divider("card divider", "card switch", (1, 64), set_to: 16)
+  board.switch("uart switch", ["crystal", "system pll", "media"], set_to: 0)
+  board.divider("uart divider", "uart switch", (1, 65_536), set_to: 1)
+  board.device("cpu", "cpu divider", 1800 * mhz)
+  board.device("cache", "cache divider", 600 * mhz)
+  board.device("memory", "system pll", 800 * mhz)
+  board.device("card", "card divider", 208 * mhz)
+  board.device("uart", "uart divider", 48 * mhz)
+  board.device("audio", "audio divider", 50 * mhz)
+  board.device("display", "display divider", 300 * mhz)
+  Rig(board)
+}
+
+// The cache is kept at 600 MHz, and has been left on the crystal by a lock that failed.
+fn with_unmet_cache() -> Rig {
+  var rig = kestrel()
+  _ = rig.keep("cache", 600 * mhz)
+  rig.board.jammed = ["core pll"]
+  expect rig.keep("cpu", 1800 * mhz, driver: "governor") fails Refusal {
+    name: "core pll",
+    reason: :no_lock,
+  }
+
+  expect rig.unmet() == ["cache"]
+  rig.board.jammed = []
+  rig
+}
+
+test "a keep is answered and written like a plain request" {
+  var plain = kestrel(), kept = kestrel()
+  expect kept.keep("display", 148_500_000, 5000) == plain.set_rate("display", 148_500_000, 5000)
+  expect kept.board.writes == plain.board.writes
+  expect kept.keep("card", 300 * mhz) fails Refusal { name: "card", reason: :too_fast }
+  expect kept.unmet() == []
+}
+
+test "another driver's keep is refused, whatever it asks for, until the keeper lets go" {
+  var rig = kestrel()
+  _ = rig.keep("card", 50 * mhz, 20_000)
+  rig.release("card", driver: "rival")
+  expect rig.keep("card", each(50 * mhz, 300 * mhz, 1), driver: "rival") fails Refusal {
+    name: "card",
+    reason: :kept,
+  }
+
+  expect rig.board.writes == []
+  if each(true, false) { rig.release("card") } else { _ = rig.set_rate("card", mhz, 0, "keeper") }
+  expect rig.keep("card", 25 * mhz, driver: "rival") == Rate(25 * mhz)
+}
+
+test "the keeper's next keep replaces its request, and a refusal leaves that as it was" {
+  var rig = with_unmet_cache()
+  expect rig.keep("cache", 720 * mhz) fails Refusal { reason: :too_fast, .. }
+  rig.board.jammed = ["core pll"]
+  expect rig.set_rate("cache", 480 * mhz, 0, "keeper") fails Refusal { reason: :no_lock, .. }
+  expect rig.unmet() == ["cache"]
+  expect rig.keep("cache", 8 * mhz) == Rate(8 * mhz)
+  expect rig.unmet() == []
+}
+
+test "unmet devices are listed in the order that they were added" {
+  var rig = kestrel()
+  _ = rig.keep("display", 75 * mhz)
+  _ = rig.keep("cache", 600 * mhz)
+  _ = rig.keep("audio", 40 * mhz)
+  rig.board.jammed = ["media pll", "core pll"]
+  expect rig.set_rate("card", 171_428_571, 1) fails Refusal { reason: :no_lock, .. }
+  expect rig.set_rate("cpu", 1800 * mhz) fails Refusal { reason: :no_lock, .. }
+  expect rig.unmet() == ["cache", "audio", "display"]
+  rig.release("audio")
+  expect rig.unmet() == ["cache", "display"]
+}
+
+test "a kept cache follows the cpu as near as its own divider allows" {
+  var rig = kestrel()
+  expect rig.keep("cache", 600 * mhz, 350_000) == Rate(600 * mhz)
+  expect rig.board.writes == []
+  expect rig.set_rate("cpu", 408 * mhz) == Rate(408 * mhz)
+  expect [408, 510, 544].any(cache => rig.board.rate("cache") == Rate(cache * mhz))
+  for (cpu, cache) in [(1200, 600), (1608, 536), (1800, 600)] {
+    expect rig.set_rate("cpu", cpu * mhz) == Rate(cpu * mhz)
+    expect rig.board.rate("cache") == Rate(cache * mhz)
+  }
+}
+
+test "an unmet device prevents nothing, and is put right once its own parts can meet it" {
+  var rig = with_unmet_cache()
+  expect rig.set_rate("uart", 1_843_200, 20_000) succeeds
+  expect rig.unmet() == ["cache"] and rig.board.rate("cache") == Rate(12 * mhz)
+
+  if each(true, false) {
+    expect rig.set_rate("cpu", 1200 * mhz) == Rate(1200 * mhz)
+    expect rig.unmet() == [] and rig.board.rate("cache") == Rate(600 * mhz)
+  } else {
+    expect rig.set_rate("cpu", 408 * mhz) == Rate(408 * mhz)
+    expect rig.unmet() == ["cache"] and rig.board.rate("cache") == Rate(408 * mhz)
+  }
+}
+
+// The card is kept on the media multiplier at a rate that the system one can give too, and has been
+// left on the crystal.
+fn with_unmet_card() -> Rig {
+  var rig = kestrel()
+  expect rig.keep("card", 200 * mhz, 20_000) == Rate(200 * mhz)
+  rig.board.jammed = ["media pll"]
+  expect rig.set_rate("display", 148_500_000) fails Refusal { reason: :no_lock, .. }
+  expect rig.unmet() == ["card"]
+  rig
+}
+
+test "even a request that has nothing to write puts an unmet device right, unless it's pinned" {
+  var rig = with_unmet_card()
+  rig.pin("card")
+  _ = rig.set_rate("cpu", 1200 * mhz)
+  expect rig.board.writes == [] and rig.unmet() == ["card"]
+  rig.unpin("card")
+  expect rig.set_rate("cpu", 1900 * mhz) fails Refusal { .. }
+  expect rig.board.writes == []
+  _ = rig.set_rate("cpu", 1200 * mhz)
+  expect rig.unmet() == [] and rig.board.rate("card") == Rate(198 * mhz)
+}
+
+test "another driver's request for an unmet device gets the rate that it asks for" {
+  var rig = with_unmet_card()
+  expect rig.set_rate("card", 12 * mhz) == Rate(12 * mhz)
+  expect rig.unmet() == ["card"]
+}
+
+test "a met device that isn't disturbed is left as it is, though it could be nearer" {
+  var rig = kestrel()
+  _ = rig.keep("card", 50 * mhz, 20_000)
+  _ = rig.set_rate("card", 49_500_000)
+  _ = rig.set_rate("cpu", 600 * mhz)
+  expect rig.board.writes == ["cpu divider=2"]
+}

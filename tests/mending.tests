@@ -1,0 +1,68 @@
+// Kept devices whose own parts are more than a switch and a divider.
+
+import clocktree { Rate }
+import ./board { Board, mhz }
+import ./rig { Rig }
+
+// A bus at 600 MHz, whose divider the dma's requests change.
+fn bus() -> Board {
+  var board = Board(1200 * mhz)
+  board.divider("bus", "crystal", (1, 64), set_to: 2)
+  board
+}
+
+fn with_dma(take board: Board) -> Rig {
+  board.device("dma", "bus", 1200 * mhz)
+  Rig(board)
+}
+
+test "an idle divider is set before the switch that would be too fast without it" {
+  var board = bus()
+  board.divider("spare", "crystal", (1, 16), set_to: 1)
+  board.switch("switch", ["bus", "spare"], set_to: 0)
+  board.device("card", "switch", 600 * mhz)
+  var rig = with_dma(board)
+  _ = rig.keep("card", 600 * mhz)
+  _ = rig.set_rate("dma", 400 * mhz)
+  expect rig.board.writes == ["bus=3", "spare=2", "switch=1"]
+}
+
+test "the later of two switches goes first, if the earlier one would make the device too fast" {
+  var board = bus()
+  board.switch("first", ["bus", "crystal"], set_to: 0)
+  board.divider("half", "first", (2, 2), set_to: 2)
+  board.switch("second", ["first", "half"], set_to: 0)
+  board.device("card", "second", 600 * mhz)
+  var rig = with_dma(board)
+  _ = rig.keep("card", 600 * mhz)
+  _ = rig.set_rate("dma", 400 * mhz)
+  expect rig.board.writes == ["bus=3", "second=1", "first=1"]
+}
+
+test "a device is parked while a divider that feeds its multiplier is retuned" {
+  var board = bus()
+  board.divider("slow", "crystal", (24, 24), set_to: 24)
+  board.divider("pre", "bus", (1, 16), set_to: 1)
+  board.multiplier("pll", "pre", (7, 7), (mhz, 10_000 * mhz), set_to: 7)
+  board.divider("post", "pll", (50, 50), set_to: 50)
+  board.switch("switch", ["slow", "pre", "post"], set_to: 2)
+  board.device("card", "switch", 100 * mhz)
+  var rig = with_dma(board)
+  expect rig.keep("card", 84 * mhz, 100_000) == Rate(84 * mhz)
+  _ = rig.set_rate("dma", 400 * mhz)
+  expect rig.board.writes.last_items(3) == ["switch=0", "pre=5", "switch=1"]
+  expect rig.board.rate("card") == Rate(80 * mhz)
+}
+
+test "two 16-bit dividers are brought to the nearest rate" {
+  var board = bus()
+  board.divider("first", "bus", (1, 65_536), set_to: 1)
+  board.divider("second", "first", (1, 65_536), set_to: 1)
+  board.device("timer", "second", 600 * mhz)
+  var rig = with_dma(board)
+  expect rig.keep("timer", 1, 1000) == Rate(1)
+  _ = rig.set_rate("dma", 109_090_909, 1)
+
+  // The ideal divisor is 109,090,909 1/11, but no two settings give the whole number nearest that.
+  expect rig.board.rate("timer") == Rate(1200 * mhz, 11 * 109_090_910)
+}
