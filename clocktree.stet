@@ -120,9 +120,9 @@ pub fn Clocks.rate(self, device: Device) -> Rate? {
 pub fn Clocks.is_running(self, device: Device) -> Bool { @state.is_running[device] }
 
 // Retunes the chip so that a device gets a rate within `tolerance` of `target`, and returns that
-// rate. If the driver has pinned this device itself, its pin moves to the new rate, and the device
-// has to keep a working clock throughout, even if it's stopped. If the driver was keeping this
-// device, a request that's granted ends that.
+// rate. Each kept device that's met is still met at the end. If the driver has pinned this device
+// itself, its pin moves to the new rate, and the device has to keep a working clock throughout,
+// even if it's stopped. If the driver was keeping this device, a request that's granted ends that.
 //
 // A refusal leaves the chip untouched, unless its reason is :no_lock. Then the writes have stopped
 // at that multiplier, and the branches that were parked stay on their spare sources.
@@ -171,7 +171,7 @@ pub fn Clocks.set_rate(
   claim Clocks.carry_out.calls.size <= 1
 
   request = Request { device, target, tolerance, holds: @pins_against(driver, device) }
-  writes = @writes_with_keeps(request, @keeps.filter(other => not other.is_of(driver, device)))
+  writes = @writes_for(request, @keeps.filter(other => not other.is_of(driver, device)))
   end = safety.rehearse(@tree, @state, writes, request.holds) else panic("a plan breaks a rule")
   exact = end.device_rate(@tree, device) else panic("a plan leaves its device on a working clock")
   achieved = exact.in_lowest_terms()
@@ -210,31 +210,42 @@ pub fn Clocks.unmet(self) -> List<Device> {
   @keeps.filter(standing => not standing.is_met(@tree, @state)).map(standing => standing.device)
 }
 
-// The writes for a request, given the standing requests that count against it.
-fn Clocks.writes_with_keeps(self, request: Request, keeps: [Keep]) -> List<Write> fails Refusal {
-  writes = @writes_for(request)
-  if keeps.is_empty() { return writes }
-  plan.mended(@tree, @state, request, writes, keeps).writes
+// Plans a request as if nothing were kept. Whenever that would leave a kept device unmet, it
+// searches again with the standing requests up to that one counted in. The plan before suited all
+// the earlier ones, so if the search finds nothing, this is the first that makes the request
+// impossible.
+fn Clocks.writes_for(self, request: Request, keeps: [Keep] = []) -> List<Write> fails Refusal {
+  var draft = @safe_draft(request)
+  for _ in 0..=keeps.size {
+    match draft.finish(@state, keeps) {
+      :planned(writes) => return writes
+      :loses(at) => {
+        draft = @best_draft(request, keeps[..at + 1]) else fail @refusal(keeps[at].device, :kept)
+      }
+    }
+  }
+
+  panic("each search counts in more standing requests than the last")
 }
 
 // The best settings are usually safe, and it's much quicker to plan for those alone than for each
 // candidate. If they aren't, and no others are either, the device in their way is the one to name.
-fn Clocks.writes_for(self, request: Request) -> List<Write> fails Refusal {
+fn Clocks.safe_draft(self, request: Request) -> Draft fails Refusal {
   favorite = @favorite(request)
   var draft = Draft(@tree, @state, request)
-  if draft.settle_route(favorite.settings) is not none {
-    fallback = search.best_choice(@tree, @state, request, :safe_settings) else {
-      culprit = blame.culprit(@tree, @state, request, favorite.settings)
-      fail @refusal(culprit.device, culprit.reason)
-    }
-
-    draft = Draft(@tree, @state, request)
-    if draft.settle_route(fallback.settings) is not none { panic("the search planned this once") }
+  if draft.settle_route(favorite.settings) is none { return draft }
+  @best_draft(request, []) else {
+    culprit = blame.culprit(@tree, @state, request, favorite.settings)
+    fail @refusal(culprit.device, culprit.reason)
   }
+}
 
-  route_size = draft.writes.size
-  draft.restore(@state)
-  plan.sheltered(@tree, @state, request, draft.writes, route_size)
+// Settles the best route that's safe, and that leaves room for these standing requests.
+fn Clocks.best_draft(self, request: Request, keeps: [Keep]) -> Draft? {
+  choice = try search.best_choice(@tree, @state, request, :safe_settings, keeps)
+  var draft = Draft(@tree, @state, request)
+  if draft.settle_route(choice.settings) is not none { panic("the search planned this once") }
+  draft
 }
 
 // The settings that would be picked if no device were in the way.

@@ -4,13 +4,7 @@
 part of plan
 
 // The plan, followed by the writes that its kept neighbors are owed.
-internal fn mended(
-  tree: Tree,
-  start: State,
-  request: Request,
-  plan: [Write],
-  keeps: [Keep],
-) -> Draft {
+fn mended(tree: Tree, start: State, request: Request, plan: [Write], keeps: [Keep]) -> Draft {
   // The asker has to get the rate that was picked for it, and a pin holds on a kept device too.
   neighbors =
     keeps.filter(keep => keep.device != request.device and request.holds[keep.device] == :nothing)
@@ -30,6 +24,10 @@ internal fn mended(
   }
 
   draft
+}
+
+fn Draft.first_lost(self, start: State, keeps: [Keep]) -> Int? {
+  keeps.find_where(keep => keep.is_met(@tree, start) and not keep.is_met(@tree, @state))
 }
 
 fn Draft.has_changed(self, start: State, device: Device) -> Bool {

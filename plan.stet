@@ -191,9 +191,23 @@ fn Draft.harm(self, write: Write, device: Device) -> Reason? {
   if next is none { :no_source } else { none }
 }
 
+// A whole plan, or the position of the first standing request that it would take from met to unmet.
+internal type Ending = planned(List<Write>) | loses(Int)
+
+// Completes a plan whose route is settled.
+internal fn Draft.finish(edit self, start: State, keeps: [Keep]) -> Ending {
+  route_size = @writes.size
+  @restore(start)
+  usual = sheltered(@tree, start, @request, @writes, route_size)
+  if keeps.is_empty() { return :planned(usual) }
+
+  whole = mended(@tree, start, @request, usual, keeps)
+  if whole.first_lost(start, keeps) is some(at) { :loses(at) } else { :planned(whole.writes) }
+}
+
 // Once the route is settled, brings the other parts back toward the rates that they had at the
 // start, as far as that's safe. That's what ends the parking of a neighbor.
-internal fn Draft.restore(edit self, start: State) {
+fn Draft.restore(edit self, start: State) {
   if @writes.is_empty() { return }
 
   // A divider that's lent as a spare may not be safe to lower until the parked devices have left.

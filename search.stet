@@ -3,6 +3,7 @@
 
 import ./cost { Cost }
 import ./demands { Demand, Way }
+import ./keep { Keep }
 import ./limits { Limits }
 import ./plan { Blocked, Draft }
 import ./rate { Hertz, Rate, Term, max_term }
@@ -15,16 +16,24 @@ import ./tree { Tree }
 internal data Choice { settings: List<Write>, rate: Rate, cost: Cost }
 
 // Which settings a search may choose: all that give the rate, those that are also within the
-// device's own limit, or only those that it can find a safe order of writes for.
+// device's own limit, or only those that it can find a safe order of writes for, which leaves each
+// of its standing requests met if it was.
 internal type Scope = any_settings | within_limit | safe_settings
 
 // Returns none if no settings in the scope give a rate within the tolerance.
-internal fn best_choice(tree: Tree, state: State, request: Request, scope: Scope) -> Choice? {
+internal fn best_choice(
+  tree: Tree,
+  state: State,
+  request: Request,
+  scope: Scope,
+  keeps: [Keep] = [],
+) -> Choice? {
   var search = Search {
     tree,
     state,
     request,
     scope,
+    keeps,
     limits: limits.unlimited(tree),
     aim: request.target,
   }
@@ -38,6 +47,7 @@ type Search {
   state: read State,
   request: read Request,
   scope: Scope,
+  keeps: [Keep],
   // What the other devices allow the present route.
   limits: Limits,
   demands: List<Demand> = [],
@@ -284,6 +294,7 @@ fn Search.consider(edit self, rate: Rate, cost: Cost) -> Blocked? {
   if @scope == :safe_settings {
     var draft = Draft(@tree, @state, @request)
     if draft.settle_route(@settings) is some(blocked) { return blocked }
+    if not @keeps.is_empty() and draft.finish(@state, @keeps) is :loses(_) { return none }
   }
 
   @best = Choice { settings: @settings, rate, cost }

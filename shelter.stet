@@ -16,7 +16,7 @@ type Shelter {
 
 // Returns the plan with its stopped devices parked and brought back. Its first `route_size` writes
 // are those that settle the route.
-internal fn sheltered(
+fn sheltered(
   tree: Tree,
   start: State,
   request: Request,

@@ -105,6 +105,9 @@ test "a kept cache follows the cpu as near as its own divider allows" {
     expect rig.set_rate("cpu", cpu * mhz) == Rate(cpu * mhz)
     expect rig.board.rate("cache") == Rate(cache * mhz)
   }
+
+  expect rig.keep("cache", 600 * mhz) == Rate(600 * mhz)
+  expect rig.set_rate("cpu", 408 * mhz) fails Refusal { name: "cache", reason: :kept }
 }
 
 test "an unmet device prevents nothing, and is put right once its own parts can meet it" {
@@ -156,4 +159,85 @@ test "a met device that isn't disturbed is left as it is, though it could be nea
   _ = rig.set_rate("card", 49_500_000)
   _ = rig.set_rate("cpu", 600 * mhz)
   expect rig.board.writes == ["cpu divider=2"]
+}
+
+fn with_kept_display() -> Rig {
+  var rig = kestrel()
+  expect rig.keep("display", 148_500_000, 5000) == Rate(148_500_000)
+  rig
+}
+
+test "audio gets a rate that suits the kept display too, whether that's running or stopped" {
+  var rig = with_kept_display()
+  if each(true, false) { rig.stop("display") }
+  expect "{rig.set_rate("audio", 12_288_000, 100)}" == "12,288,491 19/391 Hz"
+  expect rig.board.rate("display") == Rate(149_217_391 * 23 + 7, 23)
+  expect rig.unmet() == []
+}
+
+test "a rate that doesn't suit the kept display is refused, until its own driver releases it" {
+  var rig = with_kept_display()
+  if each(true, false) { rig.stop("display") }
+  if each(true, false) { rig.release("display", driver: "asker") }
+  expect rig.set_rate("audio", 12_288_000) fails Refusal { name: "display", reason: :kept }
+  expect rig.board.writes == []
+  rig.release("display")
+  expect rig.board.writes == []
+  expect rig.set_rate("audio", 12_288_000) == Rate(12_288_000)
+}
+
+test "a kept card moves to another multiplier, if its tolerance allows" {
+  var rig = kestrel()
+  expect rig.keep("card", 200 * mhz, 20_000) == Rate(200 * mhz)
+  expect rig.board.is_fed_by(rig.board.find("card"), rig.board.find("media pll"))
+  expect rig.set_rate("display", 10 * mhz) == Rate(10 * mhz)
+  expect rig.board.rate("card") == Rate(198 * mhz)
+  expect rig.board.is_fed_by(rig.board.find("card"), rig.board.find("system pll"))
+
+  rig = kestrel()
+  _ = rig.keep("card", 200 * mhz)
+  expect rig.set_rate("display", 10 * mhz) fails Refusal { name: "card", reason: :kept }
+}
+
+test "the first standing request that makes a request impossible is named" {
+  var rig = with_kept_display()
+  _ = rig.keep("audio", 12_288_000, 100, driver: "sound")
+  expect rig.set_rate("card", 200 * mhz) fails Refusal { name: "audio", reason: :kept }
+  expect rig.set_rate("card", 50 * mhz) fails Refusal { name: "display", reason: :kept }
+  expect rig.set_rate("card", 300 * mhz) fails Refusal { name: "card", reason: :too_fast }
+  expect rig.set_rate("card", 149 * mhz) == Rate(149 * mhz)
+  expect rig.board.rate("audio") == Rate(12_288_659 * 97 + 77, 97)
+  expect rig.board.rate("display") == Rate(149 * mhz)
+}
+
+test "another driver may only move a kept device within the keeper's tolerance" {
+  var rig = kestrel()
+  expect rig.keep("card", 50 * mhz, 20_000) == Rate(50 * mhz)
+  expect rig.keep("card", 50 * mhz, driver: "rival") fails Refusal { name: "card", reason: :kept }
+  expect rig.set_rate("card", 25 * mhz, 0, "rival") fails Refusal { name: "card", reason: :kept }
+  expect rig.set_rate("card", 49_500_000, 0, "rival") == Rate(49_500_000)
+  expect rig.set_rate("card", 400_000, 0, "keeper") == Rate(400_000)
+  expect rig.unmet() == []
+  expect rig.set_rate("card", 25 * mhz, 0, "rival") == Rate(25 * mhz)
+}
+
+test "a pin still holds on a kept device" {
+  var rig = with_kept_display()
+  rig.pin("display")
+  expect rig.set_rate("audio", 12_288_000, 100) fails Refusal { name: "display", reason: :pinned }
+}
+
+test "a driver's standing requests on other devices hold against it too" {
+  var rig = with_kept_display()
+  expect rig.keep("audio", 12_288_000) fails Refusal { name: "display", reason: :kept }
+}
+
+test "a stopped device that's kept needs no spare, but has to end up met" {
+  var rig = kestrel()
+  _ = rig.keep("memory", 792 * mhz, 50_000)
+  rig.stop("memory")
+  expect rig.set_rate("card", 192 * mhz) == Rate(192 * mhz)
+  expect rig.board.rate("memory") == Rate(768 * mhz)
+  rig.pin("display")
+  expect rig.set_rate("card", 204 * mhz) fails Refusal { name: "memory", reason: :kept }
 }
