@@ -34,11 +34,13 @@ fn is_better(ask: Ask, first: Rank, second: Rank) -> Bool {
 }
 
 // A random board has its parts before its devices, so a part's position is the same in the tree.
+fn Clocks.settings_of(self, candidate: Candidate) -> List<Write> {
+  candidate.values.map(((at, setting)) => Write { source: Source.at(@tree.parts, at), setting })
+}
+
 fn Clocks.can_plan(self, request: Request, candidate: Candidate) -> Bool {
-  settings =
-    candidate.values.map(((at, setting)) => Write { source: Source.at(@tree.parts, at), setting })
   var draft = Draft(@tree, @state, request)
-  draft.settle_route(settings) is none
+  draft.settle_route(@settings_of(candidate)) is none
 }
 
 test "the search finds a choice that no other beats, whenever there's one" (seed: u32) {
@@ -168,4 +170,92 @@ fn Clocks.request_for(self, ask: Ask) -> Request {
   device = @find_device(ask.name) else panic("the device is on the board")
   holds = @pins_against("asker", device)
   Request { device, target: ask.target, tolerance: ask.tolerance, holds }
+}
+
+test "a request gets the best settings that the kept devices allow, or the right refusal" (
+  seed: u32,
+) {
+  var rng = random.new(seed)
+  for _ in 0..20 {
+    var board = model.board_for_keeps(edit rng), clocks = board.attach(), kept = List<Ask>()
+    for node in board.nodes {
+      device = clocks.find_device(node.name) else continue
+      if rng.below(10) == 0 and clocks.rate(device) is not none { _ = clocks.pin("holder", device) }
+      if rng.below(3) == 0 { continue }
+      ask = model.random_keep(board, node.name, edit rng)
+      clocks.keeps.push(Keep {
+        driver: "keeper",
+        device,
+        target: ask.target,
+        tolerance: ask.tolerance,
+      })
+
+      if ask.is_met_on(board) { kept.push(ask) }
+    }
+
+    compare_with_keeps(clocks, board, kept, model.random_ask(board, edit rng))
+  }
+}
+
+// `kept` has the standing requests that are met, in the devices' order.
+fn compare_with_keeps(clocks: Clocks, board: Board, kept: [Ask], ask: Ask) {
+  request = clocks.request_for(ask)
+  _ = clocks.writes_for(request) catch usual {
+    _ = clocks.writes_for(request, clocks.keeps) catch refusal {
+      expect refusal == usual
+      return
+    }
+
+    panic("a standing request made a refusal go away")
+  }
+
+  limit = clocks.tree.devices[request.device].limit
+  safe = model.candidates(board, board.find(ask.name)).filter(candidate => {
+    ask.is_met_by(candidate.rate)
+      and not candidate.rate.is_above(limit)
+      and clocks.can_plan(request, candidate)
+  })
+
+  suited = safe.map(candidate => clocks.count_suited(board, request, candidate, kept, ask))
+  most = suited.max() else panic("it's granted with nothing kept")
+  writes = clocks.writes_for(request, clocks.keeps) catch refusal {
+    expect most < kept.size and refusal == Refusal { name: kept[most].name, reason: :kept }
+    return
+  }
+
+  end = replayed(board, writes)
+  expect kept.all(one => one.is_met_on(end))
+  chosen = safe.first_where(one => one.values.all(((at, value)) => end.values[at] == value))
+    else panic("the search chose settings that aren't safe")
+
+  ours = rank(board, [], ask, chosen)
+  for at, other in safe {
+    expect suited[at] < kept.size or not is_better(ask, rank(board, [], ask, other), ours)
+  }
+}
+
+// How many of the standing requests, from the first on, could be put right after these settings.
+fn Clocks.count_suited(
+  self,
+  board: Board,
+  request: Request,
+  candidate: Candidate,
+  kept: [Ask],
+  ask: Ask,
+) -> Int {
+  var draft = Draft(@tree, @state, request)
+  _ = draft.settle_route(@settings_of(candidate))
+  :planned(writes) = draft.finish(@state, []) else panic("nothing is kept")
+  end = replayed(board, writes)
+  kept.find_where(one => not can_be_put_right(end, one, ask)) else kept.size
+}
+
+fn can_be_put_right(board: Board, kept: Ask, ask: Ask) -> Bool {
+  if kept.name == ask.name { return kept.is_met_on(board) }
+  model.own_rates(board, kept.name).any(rate => kept.is_met_by(rate))
+}
+
+fn replayed(take board: Board, writes: [Write]) -> Board {
+  for write in writes { board.replay(Int(write.source), write.setting) }
+  board
 }

@@ -152,6 +152,12 @@ pub fn Board.store(edit self, at: Int, value: Int) -> Text? {
   none
 }
 
+// Makes a write that's known to be safe, and to lock if it's to a multiplier.
+pub fn Board.replay(edit self, at: Int, value: Int) {
+  if @store(at, value) is some(broken) { panic("{broken}") }
+  @is_locked[at] = @nodes[at].kind is :multiplier(_)
+}
+
 // Whether a multiplier has a working input, and an output that's inside its band.
 pub fn Board.can_lock(self, at: Int) -> Bool {
   :multiplier(band) = @nodes[at].kind else return false

@@ -196,3 +196,91 @@ pub fn candidates(board: Board, at: Int) -> List<Candidate> {
 fn is_running_on(board: Board, values: [(Int, Int)]) -> Bool {
   values.all(((at, value)) => board.values[at] == value and board.probe(at) is not none)
 }
+
+// Whether a device has a rate within the tolerance and its limit.
+pub fn Ask.is_met_on(self, board: Board) -> Bool {
+  at = board.find(@name)
+  board.probe(at) is some(rate) and @is_met_by(rate) and not rate.is_above(limit_of(board, at))
+}
+
+fn limit_of(board: Board, device: Int) -> Int {
+  :device(limit) = board.nodes[device].kind else panic("only devices have limits")
+  limit
+}
+
+// Every rate within its limit that a device's own parts can give it, with nothing to lock.
+pub fn own_rates(board: Board, name: Str) -> List<Fraction> {
+  device = board.find(name)
+  candidates(board, device).filter_map(candidate => {
+    var is_changed = false
+    for (at, value) in candidate.values {
+      if board.values[at] != value {
+        if not is_own(board, at, device) { return none }
+        is_changed = true
+      }
+
+      if board.nodes[at].kind is :multiplier(_) and (is_changed or not board.is_locked[at]) {
+        return none
+      }
+    }
+
+    if candidate.rate.is_above(limit_of(board, device)) { none } else { candidate.rate }
+  })
+}
+
+fn is_own(board: Board, part: Int, device: Int) -> Bool {
+  for at, node in board.nodes {
+    if node.kind is :device(_) and can_feed(board, part, at) != (at == device) { return false }
+  }
+
+  board.nodes[part].kind is :divider | :switch
+}
+
+fn can_feed(board: Board, part: Int, at: Int) -> Bool {
+  at == part or board.nodes[at].inputs.any(input => can_feed(board, part, input))
+}
+
+// A request to keep. Most are met by the rate that the device has.
+pub fn random_keep(board: Board, name: Str, edit rng: Rng) -> Ask {
+  present = board.rate(name) else return random_ask_for(board, name, edit rng)
+  if rng.below(4) == 0 { return random_ask_for(board, name, edit rng) }
+  tolerances = [0, 50_000, 125_000, 250_000, 500_000, 1_000_000]
+  Ask { name, target: present.ceil() + rng.below(3) / 2, tolerance: tolerances[rng.below(6)] }
+}
+
+// The same chip, with a switch or dividers of its own in front of some of its devices.
+pub fn with_own_parts(board: Board, edit rng: Rng) -> Board {
+  var larger = copy board
+  parts = board.nodes.count(node => node.kind is not :device(_))
+  larger.nodes.truncate(parts)
+  larger.values.truncate(parts)
+  larger.is_locked.truncate(parts)
+
+  var inputs = List<Text>()
+  for node in board.nodes[parts..] {
+    var from = copy board.nodes[node.inputs[0]].name
+    for n in 0..rng.below(4) {
+      name = "{node.name} part {n}"
+      if rng.below(2) == 0 {
+        larger.divider(name, from, (1, rng.between(2, 4)), rng.between(1, 2))
+      } else {
+        larger.switch(name, [from, board.nodes[rng.below(parts)].name], set_to: 0)
+      }
+
+      from = name
+    }
+
+    inputs.push(from)
+  }
+
+  for n, node in board.nodes[parts..] {
+    larger.device(node.name, inputs[n], limit_of(board, parts + n), board.values[parts + n] == 1)
+  }
+
+  larger
+}
+
+pub fn board_for_keeps(edit rng: Rng) -> Board {
+  board = if rng.below(4) == 0 { switched_board(edit rng) } else { random_board(edit rng) }
+  if rng.below(3) == 0 { board } else { with_own_parts(board, edit rng) }
+}

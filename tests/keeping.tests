@@ -1,0 +1,105 @@
+// Random keeps, requests, pins and failed locks on random chips, checked against a plain list of
+// the standing requests. The board itself panics at any write that's unsafe.
+
+import clocktree { Refusal }
+import random { Rng }
+import ./board { Board }
+import ./model { Ask }
+import ./rig { Rig }
+
+data Standing { driver: Text, ask: Ask }
+
+test "no run of calls lets a keeper down" (seed: u32) {
+  var rng = random.new(seed)
+  for _ in 0..10 {
+    var rig = Rig(model.board_for_keeps(edit rng)), standing = List<Standing>()
+    for _ in 0..16 {
+      take_random_step(edit rig, edit standing, edit rng)
+      unmet = rig.board.nodes.map(node => copy node.name).filter(name => {
+        standing.any(one => one.ask.name == name and not one.ask.is_met_on(rig.board))
+      })
+
+      expect rig.unmet() == unmet
+    }
+  }
+}
+
+fn take_random_step(edit rig: Rig, edit standing: List<Standing>, edit rng: Rng) {
+  name = model.random_device(rig.board, edit rng)
+  driver = ["holder", "keeper", "asker"][rng.below(3)]
+  match rng.below(16) {
+    0 => rig.start(name) catch Refusal(_) {}
+    1..=2 => rig.stop(name, driver) catch Refusal(_) {}
+    3 => if rig.board.rate(name) is not none { rig.pin(name) }
+    4 => rig.unpin(name)
+    5 => rig.board.jammed = rig.board.nodes.filter(_ => rng.below(2) == 0).map(node => node.name)
+    6 => {
+      rig.release(name, driver)
+      standing.retain(one => one.driver != driver or one.ask.name != name)
+    }
+    7..=10 => {
+      ask = model.random_keep(rig.board, name, edit rng)
+      check_request(edit rig, edit standing, Standing { driver, ask }, is_keep: true)
+    }
+    else => {
+      ask = model.random_ask_for(rig.board, name, edit rng)
+      check_request(edit rig, edit standing, Standing { driver, ask }, is_keep: false)
+    }
+  }
+}
+
+fn check_request(edit rig: Rig, edit standing: List<Standing>, request: Standing, is_keep: Bool) {
+  Standing { driver, ask } = request
+  before = copy rig.board
+  others = standing.filter(one => one.driver != driver or one.ask.name != ask.name)
+  is_second_keeper = is_keep and others.any(one => one.ask.name == ask.name)
+  _ = (if is_keep {
+    rig.keep(ask.name, ask.target, ask.tolerance, driver)
+  } else {
+    rig.set_rate(ask.name, ask.target, ask.tolerance, driver)
+  }) catch refusal {
+    expect rig.board.writes.is_empty() == (refusal.reason != :no_lock)
+    if is_second_keeper {
+      expect refusal == Refusal { name: ask.name, reason: :kept }
+    } else if refusal.reason == :kept {
+      expect others.any(one => one.ask.name == refusal.name and one.ask.is_met_on(before))
+    }
+
+    return
+  }
+
+  expect not is_second_keeper and ask.is_met_on(rig.board)
+  for other in others {
+    expect other.ask.is_met_on(rig.board) or not other.ask.is_met_on(before)
+    if other.ask.name != ask.name { check_neighbor(before, rig.board, other.ask) }
+  }
+
+  standing = others
+  if is_keep { standing.push(request) }
+}
+
+fn check_neighbor(before: Board, after: Board, kept: Ask) {
+  rates = model.own_rates(after, kept.name)
+  can_be_met = rates.any(rate => kept.is_met_by(rate))
+  if after.pinned.has(kept.name) { return }
+
+  // An unmet device that nothing else disturbs is only moved in order to meet it.
+  if not was_disturbed(before, after, kept.name) {
+    expect kept.is_met_on(before) or not can_be_met
+    return
+  }
+
+  if rates.is_empty() { return }
+  final = after.probe(after.find(kept.name)) else panic("it could have had a clock")
+  expect rates.any(rate => rate.equals(final)) and rates.all(rate => kept.compare(final, rate) <= 0)
+}
+
+// Whether any of the request's writes changed a device's rate.
+fn was_disturbed(before: Board, after: Board, name: Str) -> Bool {
+  var replay = Board { ..before, pinned: [] }
+  after.writes.any(write => {
+    (part, value) = write.cut('=')
+    replay.replay(replay.find(part), value?.to_int() else panic("a write has a value"))
+    replay.rate(name) != before.rate(name)
+  })
+}
