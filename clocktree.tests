@@ -245,8 +245,18 @@ fn Clocks.count_suited(
 ) -> Int {
   var draft = Draft(@tree, @state, request)
   _ = draft.settle_route(@settings_of(candidate))
-  :planned(writes) = draft.finish(@state, []) else panic("nothing is kept")
-  end = replayed(board, writes)
+
+  // The stopped devices are parked as usual, or else they give way.
+  var bare = copy draft
+  bare.restore(@state)
+  :planned(usual) = draft.finish(@state, []) else panic("nothing is kept")
+  max(
+    count_met(replayed(board, usual), kept, ask),
+    count_met(replayed(board, bare.writes), kept, ask),
+  )
+}
+
+fn count_met(end: Board, kept: [Ask], ask: Ask) -> Int {
   kept.find_where(one => not can_be_put_right(end, one, ask)) else kept.size
 }
 

@@ -202,12 +202,20 @@ internal fn Draft.finish(edit self, start: State, keeps: [Keep]) -> Ending {
   if keeps.is_empty() { return :planned(usual) }
 
   whole = mended(@tree, start, @request, usual, keeps)
-  if whole.first_lost(start, keeps) is some(at) { :loses(at) } else { :planned(whole.writes) }
+  lost = whole.first_lost(start, keeps) else return :planned(whole.writes)
+  if usual == @writes { return :loses(lost) }
+
+  // It may be a stopped device's parking that has cost a kept one its rate. Then that gives way.
+  bare = mended(@tree, start, @request, @writes, keeps)
+  if bare.first_lost(start, keeps) is some(at) { return :loses(max(lost, at)) }
+  owed = keeps.filter(keep => keep.is_met(@tree, start)).map(keep => keep.device)
+  plan = sheltered(@tree, start, @request, bare.writes, route_size, owed)
+  :planned(mended(@tree, start, @request, plan, keeps).writes)
 }
 
 // Once the route is settled, brings the other parts back toward the rates that they had at the
 // start, as far as that's safe. That's what ends the parking of a neighbor.
-fn Draft.restore(edit self, start: State) {
+internal fn Draft.restore(edit self, start: State) {
   if @writes.is_empty() { return }
 
   // A divider that's lent as a spare may not be safe to lower until the parked devices have left.

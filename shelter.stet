@@ -15,13 +15,14 @@ type Shelter {
 }
 
 // Returns the plan with its stopped devices parked and brought back. Its first `route_size` writes
-// are those that settle the route.
+// are those that settle the route. The devices that are `owed` end up where the plan has them.
 fn sheltered(
   tree: Tree,
   start: State,
   request: Request,
   plan: [Write],
   route_size: Int,
+  owed: [Device] = [],
 ) -> List<Write> {
   var is_user = copy start.is_running, state = copy start
   for device: Device, _ in tree.devices {
@@ -41,6 +42,11 @@ fn sheltered(
       shelter.is_user[request.device] = true
       shelter.catch_up(shelter.parts_in_use(shelter.planned))
     }
+  }
+
+  if not owed.is_empty() {
+    for device in owed { shelter.is_user[device] = true }
+    shelter.catch_up(shelter.parts_in_use(shelter.planned))
   }
 
   if shelter.draft.writes == plan { return plan }

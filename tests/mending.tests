@@ -1,6 +1,6 @@
 // Kept devices whose own parts are more than a switch and a divider.
 
-import clocktree { Rate }
+import clocktree { Rate, Refusal }
 import ./board { Board, mhz }
 import ./rig { Rig }
 
@@ -65,4 +65,27 @@ test "two 16-bit dividers are brought to the nearest rate" {
 
   // The ideal divisor is 109,090,909 1/11, but no two settings give the whole number nearest that.
   expect rig.board.rate("timer") == Rate(1200 * mhz, 11 * 109_090_910)
+}
+
+test "a kept device isn't left on a spare for the sake of a stopped one that shares its switch" {
+  var board = Board(24 * mhz)
+  board.multiplier("pll", "crystal", (10, 50), (400 * mhz, 1200 * mhz), set_to: 25)
+  board.switch("switch", ["crystal", "pll"], set_to: 1)
+  board.divider("divider", "switch", (1, 8), set_to: 2)
+  board.device("cpu", "pll", 1200 * mhz, is_running: false)
+  board.device("camera", "switch", 600 * mhz, is_running: false)
+  board.device("card", "divider", 300 * mhz, is_running: false)
+  var rig = Rig(board)
+  _ = rig.keep("card", 300 * mhz)
+
+  if each(true, false) {
+    expect rig.set_rate("cpu", 1200 * mhz) == Rate(1200 * mhz)
+    expect rig.unmet() == []
+  } else {
+    // Both are still parked for the lock.
+    rig.board.jammed = ["pll"]
+    expect rig.set_rate("cpu", 1200 * mhz) fails Refusal { reason: :no_lock, .. }
+    expect rig.start("camera") succeeds
+    expect rig.start("card") succeeds
+  }
 }

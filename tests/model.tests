@@ -211,21 +211,26 @@ fn limit_of(board: Board, device: Int) -> Int {
 // Every rate within its limit that a device's own parts can give it, with nothing to lock.
 pub fn own_rates(board: Board, name: Str) -> List<Fraction> {
   device = board.find(name)
-  candidates(board, device).filter_map(candidate => {
-    var is_changed = false
-    for (at, value) in candidate.values {
-      if board.values[at] != value {
-        if not is_own(board, at, device) { return none }
-        is_changed = true
-      }
+  rates_at(board, board.input(device), device)
+    .filter(rate => not rate.is_above(limit_of(board, device)))
+}
 
-      if board.nodes[at].kind is :multiplier(_) and (is_changed or not board.is_locked[at]) {
-        return none
-      }
+fn rates_at(board: Board, at: Int, device: Int) -> List<Fraction> {
+  if not is_own(board, at, device) { return [board.probe(at) else return []] }
+
+  node = board.nodes[at]
+  if node.kind is :switch {
+    return node.inputs.flat_map(input => rates_at(board, input, device))
+  }
+
+  var all = List<Fraction>()
+  for rate in rates_at(board, node.inputs[0], device) {
+    for value in node.lowest..=node.highest {
+      all.push(Fraction { ..rate, bottom: rate.bottom * value })
     }
+  }
 
-    if candidate.rate.is_above(limit_of(board, device)) { none } else { candidate.rate }
-  })
+  all
 }
 
 fn is_own(board: Board, part: Int, device: Int) -> Bool {

@@ -154,3 +154,36 @@ test "stopped devices change no answer, no lock and no rate that's in use" (seed
     expect ours.refusal is not none or ours.board.rate(ask.name) == theirs.board.rate(ask.name)
   }
 }
+
+// Whether a request is granted once each of some devices is kept at the rate that it has.
+fn is_granted_with_keeps(board: Board, ask: Ask, kept: [Ask]) -> Bool {
+  var rig = Rig(Board { ..board, jammed: [], pinned: [] })
+  for one in kept { _ = rig.keep(one.name, one.target, one.tolerance) }
+  _ = rig.set_rate(ask.name, ask.target, ask.tolerance) catch Refusal(_) { return false }
+  expect rig.unmet() == []
+  true
+}
+
+test "a stopped device that isn't kept never costs one that is its rate" (seed: u32) {
+  var rng = random.new(seed)
+  for _ in 0..200 {
+    before = idle_board(edit rng)
+    ask = model.random_ask(before, edit rng)
+    var without = copy before, kept = List<Ask>()
+    for device in devices(before) {
+      name = before.nodes[device].name
+      rate = before.rate(name) else continue
+      if name == ask.name or not can_start(before, device) { continue }
+      if rate.denominator == 1 and rng.below(2) == 0 {
+        kept.push(Ask { name, target: rate.numerator, tolerance: rng.below(3) * 250_000 })
+      } else if before.values[device] == 0 {
+        // With this limit it can't be started, so it isn't parked. Its parts are still shared.
+        without.nodes[device].kind = :device(1)
+      }
+    }
+
+    (ours, theirs) =
+      (is_granted_with_keeps(before, ask, kept), is_granted_with_keeps(without, ask, kept))
+    expect ours or not theirs
+  }
+}
