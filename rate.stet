@@ -73,13 +73,20 @@ internal fn Rate.ratio_to(self, other: Rate, rounding: Round) -> i128 {
   top.div_round(i128(other.numerator) * @denominator, rounding) else panic("no rate is zero")
 }
 
+// The greatest divisor that doesn't bring this rate below the aim, or `max_term` if that's less. An
+// aim is usually whole, which saves a slow division.
+internal fn Rate.divisor_for(self, aim: Rate) -> Int {
+  if aim.denominator == 1 { return @floor() / aim.numerator }
+  Int(min(@ratio_to(aim, :floor), max_term))
+}
+
 // Of all the rates `self * factor / divisor` whose factor and divisor are within the limits,
 // returns the nearest on each side of the aim. It's none if the aim is one of them, or is beyond
 // them all.
-internal fn Rate.bracket(self, aim: Hertz, max_factor: Term, max_divisor: Term) -> (Rate, Rate)? {
+internal fn Rate.bracket(self, aim: Rate, max_factor: Term, max_divisor: Term) -> (Rate, Rate)? {
   // Euclid's algorithm gives the continued fraction of `aim / self`. Its last two convergents lie
   // on either side of that, and any fraction between them has larger terms than both.
-  var top = i128(aim) * @denominator, bottom = i128(@numerator)
+  var top = i128(aim.numerator) * @denominator, bottom = i128(@numerator) * aim.denominator
   var earlier = (0, 1), latest = (1, 0)
   while bottom > 0 {
     quotient = top / bottom

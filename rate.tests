@@ -40,18 +40,19 @@ type Small = Int where 1 <= it <= 20
 
 test "a bracket has the aim inside it, and no other rate" (
   input: (Small, Small),
-  aim: Small,
+  wanted: (Small, Small),
   max_factor: Small,
   max_divisor: Small,
 ) {
   rate = Rate(input.0, input.1)
+  aim = Rate(wanted.0, wanted.1)
   var all = List<Rate>()
   for factor in 1..=max_factor {
     for divisor in 1..=max_divisor { all.push(rate.scaled(factor, divisor)) }
   }
 
-  below = all.filter(one => one.is_below(Rate(aim)))
-  above = all.filter(one => one.exceeds(aim))
+  below = all.filter(one => one.is_below(aim))
+  above = all.filter(one => aim.is_below(one))
   found = rate.bracket(aim, max_factor, max_divisor)
   expect (found is none)
     == (below.is_empty() or above.is_empty() or all.size > below.size + above.size)
@@ -63,7 +64,7 @@ test "a bracket has the aim inside it, and no other rate" (
 
 // 355/113 is the best that pi can do with small terms, and 333/106 is the nearest below it.
 test "a bracket finds the famous fractions for pi" {
-  expect Rate(1_000_000_000).bracket(3_141_592_654, 400, 400) is some((first, second))
+  expect Rate(1_000_000_000).bracket(Rate(3_141_592_654), 400, 400) is some((first, second))
     and first.equals(Rate(355_000_000_000, 113))
     and second.equals(Rate(333_000_000_000, 106))
 }

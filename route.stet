@@ -1,6 +1,6 @@
 // The routes by which the crystal can reach a device, laid out for the search.
 
-import ./rate { Hertz, Rate, Term, max_term }
+import ./rate { Rate, Term, max_term }
 import ./state { State, Write }
 import ./tree { Device, Kind, Source, Tree }
 
@@ -28,19 +28,19 @@ internal fn Gain.slowest(self, input: Rate) -> Rate { input.scaled(@min_factor, 
 internal fn Gain.fastest(self, input: Rate) -> Rate { input.scaled(@max_factor, @min_divisor) }
 
 // The rate nearest the aim that lies between the slowest and the fastest. No settings get nearer.
-internal fn Gain.nearest(self, input: Rate, aim: Hertz) -> Rate {
+internal fn Gain.nearest(self, input: Rate, aim: Rate) -> Rate {
   slowest = @slowest(input)
-  if slowest.exceeds(aim) { return slowest }
+  if aim.is_below(slowest) { return slowest }
   fastest = @fastest(input)
-  if fastest.exceeds(aim) { Rate.whole(aim) } else { fastest }
+  if aim.is_below(fastest) { aim } else { fastest }
 }
 
 // With no factor left to choose, the stages come down to one whole divisor. This returns the rates
 // of the two divisors on either side of the aim, which is a far closer bound than `nearest`.
-internal fn Gain.either_side(self, input: Rate, aim: Hertz) -> (Rate, Rate)? {
+internal fn Gain.either_side(self, input: Rate, aim: Rate) -> (Rate, Rate)? {
   if @min_factor != @max_factor { return none }
   undivided = input.scaled(@min_factor, 1)
-  divisor = undivided.floor() / aim
+  divisor = undivided.divisor_for(aim)
   faster = undivided.scaled(1, divisor.clamp(@min_divisor, @max_divisor))
   (faster, undivided.scaled(1, (divisor + 1).clamp(@min_divisor, @max_divisor)))
 }

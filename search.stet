@@ -6,7 +6,7 @@ import ./demands { Demand, Way }
 import ./keep { Keep }
 import ./limits { Limits }
 import ./plan { Blocked, Draft }
-import ./rate { Hertz, Rate, Term, max_term }
+import ./rate { Rate, Term, max_term }
 import ./request { Request }
 import ./route { Gain, Stage }
 import ./state { State, Write }
@@ -35,7 +35,7 @@ internal fn best_choice(
     scope,
     keeps,
     limits: limits.unlimited(tree),
-    aim: request.target,
+    aim: Rate.whole(request.target),
   }
 
   route.each_route(tree, state, request.device, stages => search.explore(stages))
@@ -53,7 +53,7 @@ type Search {
   demands: List<Demand> = [],
   // A rate that the present route can't exceed, and the nearest to the target that this leaves.
   cap: Term = max_term,
-  aim: Hertz,
+  aim: Rate,
   // The route that's being explored, and the settings that are being tried on it.
   stages: List<Stage> = [],
   settings: List<Write> = [],
@@ -223,8 +223,8 @@ fn Search.has_good_divisor(self, rest: Gain, output: Rate, cost: Cost) -> Bool {
 // next.
 fn Search.pivot(self, stage: Stage, input: Rate) -> i128 {
   match @tree.parts[stage.source].kind {
-    :multiplier(_) => Rate.whole(@aim).ratio_to(stage.rest.fastest(input), :floor)
-    :divider => stage.rest.slowest(input).floor() / @aim
+    :multiplier(_) => @aim.ratio_to(stage.rest.fastest(input), :floor)
+    :divider => stage.rest.slowest(input).divisor_for(@aim)
     :crystal(_) | :switch => 0
   }
 }
@@ -286,7 +286,7 @@ fn Search.go_past(edit self, position: Int, output: Rate, first_write: Int) -> B
 fn Search.set_limits(edit self, take next: Limits) {
   @limits = next
   @cap = @route_cap()
-  @aim = min(@request.target, @cap)
+  @aim = Rate.whole(min(@request.target, @cap))
 }
 
 fn Search.consider(edit self, rate: Rate, cost: Cost) -> Blocked? {

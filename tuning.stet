@@ -76,7 +76,7 @@ fn Tuner.descend(edit self, position: Int, input: Rate) {
   // Outside this range, the later dividers are at their highest or lowest and still miss the aim.
   stage = @stages[position]
   kind = @tree.parts[stage.source].kind
-  whole = input.floor() / @aim()
+  whole = input.divisor_for(@aim())
   least = (whole / stage.rest.max_divisor).clamp(stage.min_setting, stage.max_setting)
   greatest = (whole / stage.rest.min_divisor + 1).clamp(stage.min_setting, stage.max_setting)
   for setting in least..=greatest {
@@ -88,7 +88,7 @@ fn Tuner.descend(edit self, position: Int, input: Rate) {
   }
 }
 
-fn Tuner.aim(self) -> Hertz { min(@target, @limit) }
+fn Tuner.aim(self) -> Rate { Rate.whole(min(@target, @limit)) }
 
 fn Tuner.may_improve(self, dividers: Gain, input: Rate) -> Bool {
   (faster, slower) = dividers.either_side(input, @aim()) else panic("no own part has a factor")
