@@ -244,13 +244,7 @@ fn Move.highest_divisor(self, divider: Source) -> Term {
 
 // What lies between the output of the stage at `position` and the device.
 internal fn Way.gain_after(self, stages: [Stage], position: Int) -> Gain {
-  (all, beyond) = (stages[position].rest, stages[@position].rest)
-  Gain {
-    min_factor: all.min_factor / beyond.min_factor,
-    max_factor: all.max_factor / beyond.max_factor,
-    min_divisor: all.min_divisor / beyond.min_divisor * @path.min_divisor,
-    max_divisor: all.max_divisor / beyond.max_divisor * @path.max_divisor,
-  }
+  route.gain_along(stages, position, @position, @path)
 }
 
 // What the pinned rate is scaled by to give the asker's, if the way is open. It's none if that

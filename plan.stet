@@ -12,9 +12,10 @@ import ./tuning { Tuning }
 
 part shelter, mend
 
-// A device that a write would harm, whatever was done for it first.
+// A device that a write would harm, whatever was done for it first, or a kept one that it would
+// leave unmet.
 internal data Obstacle { device: Device, reason: Reason }
-  where reason is :too_fast | :pinned | :no_source
+  where reason is :too_fast | :pinned | :no_source | :kept
 
 // The obstacle to one part of a route. It's there whatever the later parts are set to.
 internal data Blocked { position: Int, obstacle: Obstacle }

@@ -132,6 +132,51 @@ internal fn top_of(target: Hertz, tolerance: Ppm) -> Int {
   (target * (million + tolerance)).ceil_div(million)
 }
 
+// A range of rates, including both ends. They're in millionths of a hertz, so that a tolerance is
+// exact.
+internal type Window { lowest: Int, highest: Term }
+
+// The rates that are within both a tolerance and a limit.
+internal fn Window.new(target: Hertz, tolerance: Ppm, limit: Hertz) -> Window {
+  Window {
+    lowest: target * (million - tolerance),
+    highest: min(target * (million + tolerance), limit * million),
+  }
+}
+
+internal fn Window.bottom(self) -> Rate {
+  if @lowest == 0 { return Rate { numerator: 1, denominator: max_term } }
+  Rate { numerator: @lowest, denominator: million }
+}
+
+internal fn Window.top(self) -> Rate { Rate { numerator: @highest, denominator: million } }
+
+internal fn Window.has(self, rate: Rate) -> Bool {
+  not rate.is_below(@bottom()) and not @top().is_below(rate)
+}
+
+// The rate in the window that's nearest to this one.
+internal fn Window.nearest(self, rate: Rate) -> Rate {
+  if rate.is_below(@bottom()) { @bottom() } else if @top().is_below(rate) { @top() } else { rate }
+}
+
+internal fn Window.overlap(self, other: Window) -> Window {
+  Window { lowest: max(@lowest, other.lowest), highest: min(@highest, other.highest) }
+}
+
+internal fn Window.span(self, other: Window) -> Window {
+  Window { lowest: min(@lowest, other.lowest), highest: max(@highest, other.highest) }
+}
+
+// Scales each end by a factor and a divisor, and rounds outward. An end stops at `max_term`, which
+// is above any device's limit.
+internal fn Window.scaled(self, low: (Term, Term), high: (Term, Term)) -> Window {
+  Window {
+    lowest: Int(min(i128(@lowest) * low.0 / low.1, max_term)),
+    highest: Int(min((i128(@highest) * high.0 + high.1 - 1) / high.1, max_term)),
+  }
+}
+
 // Whether this rate is strictly nearer to the target than the other one is.
 internal fn Rate.is_nearer(self, other: Rate, target: Hertz) -> Bool {
   claim never panics

@@ -1,6 +1,6 @@
 // The routes by which the crystal can reach a device, laid out for the search.
 
-import ./rate { Rate, Term, max_term }
+import ./rate { Rate, Term, Window, max_term }
 import ./state { State, Write }
 import ./tree { Device, Kind, Source, Tree }
 
@@ -53,6 +53,15 @@ internal fn Gain.can_give(self, input: Rate, rate: Rate) -> Bool {
     or undivided.ratio_to(rate, :floor) == undivided.ratio_to(rate, :ceiling)
 }
 
+// The same for a rate anywhere in a window.
+internal fn Gain.can_reach(self, input: Rate, window: Window) -> Bool {
+  if @either_side(input, window.top()) is some((faster, slower)) {
+    return window.has(slower) or window.has(faster)
+  }
+
+  not window.top().is_below(@slowest(input)) and not @fastest(input).is_below(window.bottom())
+}
+
 // The range of settings for a part ahead of these stages, outside which they can't give the rate.
 internal fn Gain.settings_for(self, kind: Kind, input: Rate, rate: Rate) -> (i128, i128) {
   (slowest, fastest) = (@slowest(input), @fastest(input))
@@ -74,6 +83,18 @@ internal fn Gain.including(self, kind: Kind, stage: Stage) -> Gain {
   }
 
   gain
+}
+
+// What lies between the output of the stage at `position` and the end of a path of dividers, which
+// leaves the route at the output of the stage at `branch`.
+internal fn gain_along(stages: [Stage], position: Int, branch: Int, path: Gain) -> Gain {
+  (all, beyond) = (stages[position].rest, stages[branch].rest)
+  Gain {
+    min_factor: all.min_factor / beyond.min_factor,
+    max_factor: all.max_factor / beyond.max_factor,
+    min_divisor: all.min_divisor / beyond.min_divisor * path.min_divisor,
+    max_divisor: all.max_divisor / beyond.max_divisor * path.max_divisor,
+  }
 }
 
 // Calls `visit` with the stages of each route, from the crystal down. The route that's in use comes

@@ -5,9 +5,10 @@ import ./cost { Cost }
 import ./demands { Demand, Way }
 import ./keep { Keep }
 import ./limits { Limits }
-import ./plan { Blocked, Draft }
+import ./plan { Blocked, Draft, Obstacle }
 import ./rate { Rate, Term, max_term }
 import ./request { Request }
+import ./room { Room }
 import ./route { Gain, Stage }
 import ./state { State, Write }
 import ./tree { Tree }
@@ -35,6 +36,7 @@ internal fn best_choice(
     scope,
     keeps,
     limits: limits.unlimited(tree),
+    room: room.unlimited(),
     aim: Rate.whole(request.target),
   }
 
@@ -51,7 +53,9 @@ type Search {
   // What the other devices allow the present route.
   limits: Limits,
   demands: List<Demand> = [],
-  // A rate that the present route can't exceed, and the nearest to the target that this leaves.
+  room: Room,
+  // A rate that the present route can't exceed, and the nearest to the target that this and the
+  // room leave.
   cap: Term = max_term,
   aim: Rate,
   // The route that's being explored, and the settings that are being tried on it.
@@ -63,6 +67,7 @@ type Search {
 }
 
 fn Search.explore(edit self, take stages: List<Stage>) {
+  @room = room.of_route(@tree, @state, stages, @keeps) else return
   @settings = stages.map(stage => Write { source: stage.source, setting: stage.min_setting })
   @costs = cost.by_first_write(@tree, @state, @request.device, stages)
   @stages = stages
@@ -133,7 +138,8 @@ fn Search.descend(edit self, position: Int, input: Rate, first_write: Int) -> Bl
   }
 
   first_if_written = min(first_write, position)
-  (least, greatest) = try @demanded_settings(position, input, try allowed, @costs[first_if_written])
+  roomy = try @room.next_settings(@tree, @stages, @settings[..position], try allowed)
+  (least, greatest) = try @demanded_settings(position, input, roomy, @costs[first_if_written])
   if not @has_good_fraction(stage, input, greatest, @costs[first_if_written]) { return none }
   pivot = Int(@pivot(stage, input).clamp(least - 1, greatest))
   for (first, step) in [(pivot + 1, 1), (pivot, -1)] {
@@ -154,8 +160,10 @@ fn Search.descend(edit self, position: Int, input: Rate, first_write: Int) -> Bl
 }
 
 // A relock is the same ordeal whatever the factor, and any new divisor changes a pinned rate. But a
-// device that's too fast, or whose only spare is, may be safe under a higher divisor.
+// device that's too fast, or whose only spare is, may be safe under a higher divisor. A kept device
+// may be met under any other setting.
 fn Search.stops_every_setting(self, stage: Stage, blocked: Blocked) -> Bool {
+  if blocked.obstacle.reason == :kept { return false }
   @tree.parts[stage.source].kind is :multiplier(_) or blocked.obstacle.reason == :pinned
 }
 
@@ -257,6 +265,7 @@ fn Search.attempt(
   }
 
   @settings[position].setting = setting
+  if not @room.admits(@tree, @stages, @settings[..position + 1]) { return :tried }
   blocked = @go_past(position, output, first_write) else return :tried
   if blocked.position <= position { :blocked(blocked) } else { :tried }
 }
@@ -287,6 +296,7 @@ fn Search.set_limits(edit self, take next: Limits) {
   @limits = next
   @cap = @route_cap()
   @aim = Rate.whole(min(@request.target, @cap))
+  if @room.window is some(window) { @aim = window.nearest(@aim) }
 }
 
 fn Search.consider(edit self, rate: Rate, cost: Cost) -> Blocked? {
@@ -294,17 +304,31 @@ fn Search.consider(edit self, rate: Rate, cost: Cost) -> Blocked? {
   if @scope == :safe_settings {
     var draft = Draft(@tree, @state, @request)
     if draft.settle_route(@settings) is some(blocked) { return blocked }
-    if not @keeps.is_empty() and draft.finish(@state, @keeps) is :loses(_) { return none }
+    if not @keeps.is_empty() and draft.finish(@state, @keeps) is :loses(at) {
+      return @blocked_by(@keeps[at])
+    }
   }
 
   @best = Choice { settings: @settings, rate, cost }
   none
 }
 
+// The asker's own dividers at the end of its route make no difference to a kept neighbor. The
+// device is always a neighbor, since the room's window is exact for a keep of the asker itself.
+fn Search.blocked_by(self, keep: Keep) -> Blocked {
+  last = @stages.find_last_where(stage => {
+    part = @tree.parts[stage.source]
+    part.kind is not :divider or not part.is_own(@request.device)
+  })
+
+  Blocked { position: last else -1, obstacle: Obstacle { device: keep.device, reason: :kept } }
+}
+
 // The ranking of choices. Any rate within the tolerance will do for the driver that asked, so
 // sparing the others comes before nearness.
 fn Search.would_improve(self, rate: Rate, cost: Cost) -> Bool {
   if rate.exceeds(@cap) or not rate.is_within(@request.target, @request.tolerance) { return false }
+  if @room.window is some(window) and not window.has(rate) { return false }
   best = @best else return true
   if cost.retries != best.cost.retries { return cost.retries < best.cost.retries }
   if cost.neighbors != best.cost.neighbors { return cost.neighbors < best.cost.neighbors }

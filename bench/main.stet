@@ -9,12 +9,24 @@ const band = Band { lowest: 400 * mhz, highest: 2400 * mhz }
 fn up_to(highest: Int) -> Ratios { Ratios { lowest: 1, highest } }
 
 data Load { device: Device, lowest: Hertz, highest: Hertz, tolerance: Ppm, requests: Int }
+data Kept { device: Device, target: Hertz, tolerance: Ppm }
 
 // Asks for random rates in a range, and prints the mean and the worst time.
-fn time(title: Str, take tree: Tree, take registers: Registers, load: Load, pin: Device? = none) {
+fn time(
+  title: Str,
+  take tree: Tree,
+  take registers: Registers,
+  load: Load,
+  pin: Device? = none,
+  keeps: [Kept] = [],
+) {
   with Chip = take registers {
     var clocks = Clocks.attach(tree), rng = random.new(1), met = 0, total = 0s, worst = 0s
     if pin is some(device) { _ = clocks.pin("holder", device) }
+    for kept in keeps {
+      _ = clocks.keep("keeper", kept.device, kept.target, kept.tolerance)
+    }
+
     for _ in 0..load.requests {
       target = rng.between(load.lowest, load.highest)
       start = Clock.monotonic()
@@ -54,6 +66,8 @@ fn time_kestrel() {
 
   time("audio", tree, boot, audio)
   time("audio, display pinned", tree, boot, audio, pin: devices.display)
+  display = Kept { device: devices.display, target: 148_500_000, tolerance: 5000 }
+  time("audio, display kept", tree, boot, audio, keeps: [display])
   uart = Load {
     device: devices.uart,
     lowest: 10_000,
@@ -136,7 +150,7 @@ fn time_fractional() {
 }
 
 // Every device has to be parked, and brought back.
-fn time_crowd(title: Str, is_running: Bool) {
+fn time_crowd(title: Str, is_running: Bool, is_kept: Bool = false) {
   var tree = Tree(24 * mhz), values: List<Int> = [25], devices = List<Device>()
   pll = tree.add_multiplier("pll", 0, tree.crystal(), up_to(100), band)
   for n in 0..300 {
@@ -154,7 +168,10 @@ fn time_crowd(title: Str, is_running: Bool) {
     requests: 50,
   }
 
-  time(title, tree, registers_of(values), load)
+  keeps = devices[1..]
+    .filter(_ => is_kept)
+    .map(device => Kept { device, target: 100 * mhz, tolerance: 200_000 })
+  time(title, tree, registers_of(values), load, keeps: keeps)
 }
 
 fn main() {
@@ -165,4 +182,5 @@ fn main() {
   time_fractional()
   time_crowd("300 devices on one pll", is_running: true)
   time_crowd("300 stopped devices", is_running: false)
+  time_crowd("300 kept devices", is_running: true, is_kept: true)
 }

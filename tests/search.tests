@@ -329,3 +329,42 @@ test "a multiplier that can't be relocked isn't tried a factor at a time" {
     reason: :too_fast,
   }
 }
+
+// As above, a search that planned for each setting would run into the test's time limit.
+test "millions of settings that a kept neighbor rules out are passed over" {
+  var rig = long_division()
+  if each(true, false) { rig.start("watchdog") }
+  expect rig.keep("watchdog", 24_000, 100) == Rate(24_000)
+  expect rig.set_rate("timer", 16_000, tolerance: 600_000).is_within(24_000, 100)
+  expect rig.set_rate("timer", 10_000, tolerance: 500_000) fails Refusal {
+    name: "watchdog",
+    reason: :kept,
+  }
+}
+
+test "another driver's request goes straight to the edge of the keeper's tolerance" {
+  var rig = long_division()
+  _ = rig.keep("timer", 1001, 500)
+  (target, edge) = each((600, 10_004_995), (3000, 10_015_005))
+  achieved = rig.set_rate("timer", target, tolerance: 900_000)
+  expect (achieved.numerator * 10_000 / achieved.denominator - edge).abs() <= 1
+  expect rig.unmet() == []
+}
+
+// The crystal would give the card its rate, but a shared switch isn't moved for a kept device. The
+// timer needs a relock, since its dividers alone can't make it slow enough.
+test "the asker's own dividers aren't tried one by one, once a plan has left a neighbor unmet" {
+  var board = Board(24 * mhz)
+  board.multiplier("pll", "crystal", (26, 50), (400 * mhz, 1200 * mhz), set_to: 50)
+  board.divider("bus", "pll", (25, 25), set_to: 25)
+  board.switch("switch", ["crystal", "bus"], set_to: 1)
+  board.divider("divider", "switch", (1, 2), set_to: 2)
+  board.divider("first", "pll", (1, 28_000), set_to: 1)
+  board.divider("second", "first", (1, 28_000), set_to: 1)
+  board.device("dma", "switch", 1200 * mhz)
+  board.device("card", "divider", 1200 * mhz)
+  board.device("timer", "second", 1200 * mhz, is_running: false)
+  var rig = Rig(board)
+  _ = rig.keep("card", 24 * mhz)
+  expect rig.set_rate("timer", 1, tolerance: 500_000) fails Refusal { name: "card", reason: :kept }
+}
