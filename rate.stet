@@ -74,10 +74,11 @@ internal fn Rate.ratio_to(self, other: Rate, rounding: Round) -> i128 {
 }
 
 // The greatest divisor that doesn't bring this rate below the aim, or `max_term` if that's less. An
-// aim is usually whole, which saves a slow division.
+// aim is usually whole, and then one short division does.
 internal fn Rate.divisor_for(self, aim: Rate) -> Int {
-  if aim.denominator == 1 { return @floor() / aim.numerator }
-  Int(min(@ratio_to(aim, :floor), max_term))
+  if aim.denominator > 1 { return Int(min(@ratio_to(aim, :floor), max_term)) }
+  step = i128(@denominator) * aim.numerator
+  if step > @numerator { 0 } else { @numerator / Int(step) }
 }
 
 // Of all the rates `self * factor / divisor` whose factor and divisor are within the limits,
@@ -137,12 +138,15 @@ internal fn top_of(target: Hertz, tolerance: Ppm) -> Int {
 internal type Window { lowest: Int, highest: Term }
 
 // The rates that are within both a tolerance and a limit.
-internal fn Window.new(target: Hertz, tolerance: Ppm, limit: Hertz) -> Window {
+internal fn Window.new(target: Hertz, tolerance: Ppm, limit: Term) -> Window {
   Window {
     lowest: target * (million - tolerance),
-    highest: min(target * (million + tolerance), limit * million),
+    highest: Int(min(i128(limit) * million, target * (million + tolerance))),
   }
 }
+
+// Every rate that a device could be asked to run at.
+internal fn Window.widest() -> Window { Window { lowest: 0, highest: max_term } }
 
 internal fn Window.bottom(self) -> Rate {
   if @lowest == 0 { return Rate { numerator: 1, denominator: max_term } }
@@ -152,7 +156,9 @@ internal fn Window.bottom(self) -> Rate {
 internal fn Window.top(self) -> Rate { Rate { numerator: @highest, denominator: million } }
 
 internal fn Window.has(self, rate: Rate) -> Bool {
-  not rate.is_below(@bottom()) and not @top().is_below(rate)
+  i128(@lowest) * rate.denominator
+    <= i128(rate.numerator) * million
+    <= i128(@highest) * rate.denominator
 }
 
 // The rate in the window that's nearest to this one.
@@ -185,6 +191,7 @@ internal fn Rate.is_nearer(self, other: Rate, target: Hertz) -> Bool {
   // Each excess is a distance above the target, times that rate's denominator.
   mine = i128(@numerator) - i128(target) * @denominator
   theirs = i128(other.numerator) - i128(target) * other.denominator
+  if mine == 0 or theirs == 0 { return theirs != 0 }
   if mine < 0 and theirs < 0 { return other.is_below(self) }
 
   // A rate far below the target can overflow its product. The other rate is then at or above the

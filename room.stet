@@ -10,7 +10,7 @@ import ./tree { Device, Source, Tree }
 internal type Room {
   needs: List<Need> = [],
   // The needs leave the asker no rate outside this.
-  internal readonly window: Window? = none,
+  internal readonly window: Window = Window.widest(),
 }
 
 // A device can only end up in its window by one of these branches.
@@ -33,8 +33,7 @@ internal fn of_route(tree: Tree, state: State, stages: [Stage], keeps: [Keep]) -
     var need = Need { window: Window(keep.target, keep.tolerance, info.limit), branches: [] }
     if survey.may_meet(keep.device, info.input, Gain {}, edit need) { continue }
 
-    window = try need.window_for_asker(stages)
-    room.window = window.overlap(room.window else window)
+    room.window = room.window.overlap(try need.window_for_asker(stages))
     room.needs.push(need)
   }
 

@@ -6,7 +6,7 @@ import ./demands { Demand, Way }
 import ./keep { Keep }
 import ./limits { Limits }
 import ./plan { Blocked, Draft, Obstacle }
-import ./rate { Rate, Term, max_term }
+import ./rate { Rate, Term, Window }
 import ./request { Request }
 import ./room { Room }
 import ./route { Gain, Stage }
@@ -54,9 +54,8 @@ type Search {
   limits: Limits,
   demands: List<Demand> = [],
   room: Room,
-  // A rate that the present route can't exceed, and the nearest to the target that this and the
-  // room leave.
-  cap: Term = max_term,
+  // The rates within the tolerance that the present route may give, and the nearest to the target.
+  window: Window = Window.widest(),
   aim: Rate,
   // The route that's being explored, and the settings that are being tried on it.
   stages: List<Stage> = [],
@@ -100,6 +99,7 @@ fn Search.may_improve(self, rest: Gain, output: Rate, cost: Cost) -> Bool {
   @would_improve(rest.nearest(output, @aim), cost) and @has_good_divisor(rest, output, cost)
 }
 
+// A rate that the present route can't exceed.
 fn Search.route_cap(self) -> Term {
   var cap = @tree.crystal_hertz()
   for stage in @stages {
@@ -294,9 +294,9 @@ fn Search.go_past(edit self, position: Int, output: Rate, first_write: Int) -> B
 
 fn Search.set_limits(edit self, take next: Limits) {
   @limits = next
-  @cap = @route_cap()
-  @aim = Rate.whole(min(@request.target, @cap))
-  if @room.window is some(window) { @aim = window.nearest(@aim) }
+  cap = @route_cap()
+  @window = Window(@request.target, @request.tolerance, cap).overlap(@room.window)
+  @aim = @window.nearest(Rate.whole(min(@request.target, cap)))
 }
 
 fn Search.consider(edit self, rate: Rate, cost: Cost) -> Blocked? {
@@ -327,8 +327,7 @@ fn Search.blocked_by(self, keep: Keep) -> Blocked {
 // The ranking of choices. Any rate within the tolerance will do for the driver that asked, so
 // sparing the others comes before nearness.
 fn Search.would_improve(self, rate: Rate, cost: Cost) -> Bool {
-  if rate.exceeds(@cap) or not rate.is_within(@request.target, @request.tolerance) { return false }
-  if @room.window is some(window) and not window.has(rate) { return false }
+  if not @window.has(rate) { return false }
   best = @best else return true
   if cost.retries != best.cost.retries { return cost.retries < best.cost.retries }
   if cost.neighbors != best.cost.neighbors { return cost.neighbors < best.cost.neighbors }
