@@ -69,6 +69,17 @@ pub unique type Clocks {
   claim every pub method except [set_rate, keep] {
     every other: Device { safety.keeps_rate(@tree, old @state, @state, other) }
   }
+  // A device has at most one keeper.
+  claim every standing in @keeps { Int(standing.device) < @tree.devices.size }
+  claim every later in 0..@keeps.size {
+    every earlier in 0..later { @keeps[earlier].device < @keeps[later].device }
+  }
+  claim every method except [set_rate, keep, release] { @keeps == old @keeps }
+  // While a request stands, no call takes its device from met to unmet, unless a lock fails in it.
+  claim every pub method {
+    Chip.wait_for_lock returned false
+      or every standing in @keeps { standing.survives(@tree, old @state, @state) }
+  }
   // The record of each register is the last value that was written to it.
   claim every method { follows(@tree, old @state, @state, Chip.write.calls) }
 
@@ -91,6 +102,7 @@ pub fn Clocks.attach(take tree: Tree) -> Clocks fails Refusal uses Chip {
   claim Chip.write never called
   claim if succeeds { was_read(result.tree, result.state) }
   claim if succeeds { identical(result.tree, old tree) and result.pins.is_empty() }
+  claim if succeeds { result.keeps.is_empty() }
 
   state = read_state(tree)
   if safety.first_endangered(tree, state) is some(problem) { fail problem }
@@ -135,6 +147,9 @@ pub fn Clocks.set_rate(
 ) -> Rate fails Refusal uses Chip {
   claim if succeeds { result.is_within(target, tolerance) }
   claim if succeeds { @rate(device) == result }
+  claim if succeeds {
+    Keep { driver, device, target, tolerance }.is_satisfied(@tree, @state)
+  }
 
   // A stopped device takes no harm from a rate above its limit, but could never be started on it.
   claim if succeeds { safety.can_run(@tree, @state, @tree.devices[device]) }
@@ -149,6 +164,10 @@ pub fn Clocks.set_rate(
   }
 
   claim (old self).keeps_pins_in(@state, driver, device)
+
+  // It ends the driver's own standing request on this device if it's granted, and no other.
+  claim if fails { @keeps == old @keeps }
+  claim if succeeds { is_released(old @keeps, @keeps, driver, device) }
 
   // No device is started or stopped.
   claim @state.is_running.items == (old @state).is_running.items
@@ -171,13 +190,16 @@ pub fn Clocks.set_rate(
   claim Clocks.carry_out.calls.size <= 1
 
   request = Request { device, target, tolerance, holds: @pins_against(driver, device) }
-  writes = @writes_for(request, @keeps.filter(other => not other.is_of(driver, device)))
+  others = @keeps.filter(other => not other.is_of(driver, device))
+  writes = @writes_for(request, others)
   end = safety.rehearse(@tree, @state, writes, request.holds) else panic("a plan breaks a rule")
   exact = end.device_rate(@tree, device) else panic("a plan leaves its device on a working clock")
   achieved = exact.in_lowest_terms()
   if not achieved.is_within(target, tolerance) { panic("a plan missed its tolerance") }
   if exact.exceeds(@tree.devices[device].limit) { panic("a plan is too fast for its own device") }
+  if not keep.stay_met(@tree, @state, end, others) { panic("a plan leaves a kept device unmet") }
 
+  proof rate.within_alike(achieved, exact, target, tolerance)
   prove safety.holds_pins(@tree, @state, @state, request.holds)
   @carry_out(writes, request.holds)
   @release(driver, device)
@@ -189,6 +211,31 @@ pub fn Clocks.set_rate(
 // keeper.
 pub fn Clocks.keep(edit self, driver: Str, device: Device, target: Hertz, tolerance: Ppm) -> Rate
     fails Refusal uses Chip {
+  spec standing = Keep { driver, device, target, tolerance }
+
+  // Another driver's keep is refused at once. Any other is one call of `set_rate`.
+  claim if any other in old @keeps { other.device == device and other.driver != driver } {
+    fails Refusal { reason: :kept, .. } and Clocks.set_rate never called
+  } else {
+    Clocks.set_rate.calls.size == 1
+  }
+
+  claim never uses Chip except [Clocks.set_rate]
+  claim before Clocks.set_rate(_, asker, asked, hertz, ppm) {
+    standing.is_of(asker, asked) and hertz == target and ppm == tolerance
+  }
+
+  claim if succeeds { @rate(device) == result }
+
+  // If it's granted, it stands and is met, in place of the driver's own earlier request.
+  claim if succeeds {
+    @keeps.has(standing) and standing.is_satisfied(@tree, @state)
+  }
+
+  claim every other in old @keeps { other.is_of(driver, device) or @keeps.has(other) }
+  claim every other in @keeps { other == standing or (old @keeps).has(other) }
+  claim if fails { @keeps == old @keeps }
+
   if @keeps.any(other => other.device == device and other.driver != driver) {
     fail @refusal(device, :kept)
   }
@@ -201,12 +248,31 @@ pub fn Clocks.keep(edit self, driver: Str, device: Device, target: Hertz, tolera
 
 // Ends this driver's standing request on a device, if it has one.
 pub fn Clocks.release(edit self, driver: Str, device: Device) {
+  claim never panics
+  claim is_released(old @keeps, @keeps, driver, device)
+  claim Chip.write never called and identical(@state, old @state)
+
   @keeps.retain(standing => not standing.is_of(driver, device))
+}
+
+spec fn is_released(before: [Keep], after: [Keep], driver: Str, device: Device) -> Bool {
+  (every standing in before { standing.is_of(driver, device) or after.has(standing) })
+    and every standing in after { before.has(standing) and not standing.is_of(driver, device) }
 }
 
 // The kept devices that have no clock, or a rate outside their tolerance or above their limit, in
 // the order that they were added to the tree.
 pub fn Clocks.unmet(self) -> List<Device> {
+  claim every device: Device {
+    result.has(device) == any standing in @keeps {
+      standing.device == device and not standing.is_satisfied(@tree, @state)
+    }
+  }
+
+  claim every later in 0..result.size {
+    every earlier in 0..later { result[earlier] < result[later] }
+  }
+
   @keeps.filter(standing => not standing.is_met(@tree, @state)).map(standing => standing.device)
 }
 

@@ -128,6 +128,15 @@ pub fn Rate.is_within(self, target: Hertz, tolerance: Ppm) -> Bool {
   lowest <= in_millionths <= highest
 }
 
+// Reducing a rate doesn't take it into a tolerance.
+internal proof fn within_alike(reduced: Rate, exact: Rate, target: Hertz, tolerance: Ppm) {
+  require reduced.numerator * exact.denominator == exact.numerator * reduced.denominator
+  require reduced.is_within(target, tolerance)
+  claim exact.is_within(target, tolerance)
+
+  prove exact.gap(target) * reduced.denominator == reduced.gap(target) * exact.denominator
+}
+
 // A whole number of hertz that no rate within the tolerance is above.
 internal fn top_of(target: Hertz, tolerance: Ppm) -> Int {
   (target * (million + tolerance)).ceil_div(million)
