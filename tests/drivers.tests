@@ -7,6 +7,7 @@ import ./rig { Rig }
 
 port Driver {
   claim_rate(device: Str, target: Int) -> Rate?
+  keep_rate(device: Str, target: Int) -> Rate?
   measure(device: Str) -> Rate?
   release(device: Str)
 }
@@ -25,8 +26,19 @@ SharedRig is Driver {
     achieved
   }
 
+  fn keep_rate(edit self, device: Str, target: Int) -> Rate? {
+    @rig.keep(device, target, driver: device) catch refusal {
+      expect refusal.reason == :kept and refusal.name != device
+      return none
+    }
+  }
+
   fn measure(self, device: Str) -> Rate? { @rig.board.rate(device) }
-  fn release(edit self, device: Str) { @rig.unpin(device) }
+
+  fn release(edit self, device: Str) {
+    @rig.unpin(device)
+    @rig.release(device, driver: device)
+  }
 }
 
 fn three_on_one_multiplier() -> SharedRig {
@@ -48,6 +60,21 @@ test "drivers that compete for a multiplier each get their rate, and keep it whi
       [("audio", 87 * mhz), ("video", 93 * mhz), ("card", 111 * mhz)],
       ((name, target)) => {
         while Driver.claim_rate(name, target) is none { _ = tasks.sleep(1ms) }
+        _ = tasks.sleep(5ms)
+        expect Driver.measure(name) == Rate(target)
+        Driver.release(name)
+      },
+    )
+  })
+}
+
+test "so do drivers that keep their rates" {
+  simulate(only: [], () => with Driver = three_on_one_multiplier() {
+    // One factor suits the first two of these.
+    _ = tasks.map(
+      [("audio", 87 * mhz), ("video", 116 * mhz), ("card", 111 * mhz)],
+      ((name, target)) => {
+        while Driver.keep_rate(name, target) is none { _ = tasks.sleep(1ms) }
         _ = tasks.sleep(5ms)
         expect Driver.measure(name) == Rate(target)
         Driver.release(name)

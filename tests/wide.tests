@@ -74,3 +74,21 @@ test "no request overflows, or misses a rate that's in reach" (seed: u32) {
     }
   }
 }
+
+test "nor does a request overflow while rates are kept" (seed: u32) {
+  var rng = random.new(seed)
+  for _ in 0..5 {
+    var rig = Rig(wide_board(edit rng))
+    for _ in 0..12 {
+      ask = model.random_ask(rig.board, edit rng)
+      (target, tolerance) = (min(ask.target, terahertz), ask.tolerance)
+      _ = (if rng.below(2) == 0 {
+        rig.keep(ask.name, target, tolerance)
+      } else {
+        rig.set_rate(ask.name, target, tolerance)
+      }) catch Refusal(_) {}
+
+      expect rig.unmet() == []
+    }
+  }
+}
