@@ -40,7 +40,9 @@ The spec and the tickets leave these open, so they were decided here.
 - Every other request, even for the same device, has to end with each kept device that was met still met, whether it's running or stopped. In between, it may be parked or slowed.
 - A request is granted if any settings that are safe let the kept devices be put right by their own parts, from the working sources that the request leaves. Those settings are ranked as usual.
 - A kept neighbor whose rate changes, even for a moment, ends as near to its target as its own parts and its limit allow. A met one that isn't disturbed is left as it is.
-- `kept` is only the reason if the request would be granted with nothing kept. The standing requests are counted in by the devices' order, and the first that makes it impossible is named.
+- Other than for a second keeper, `kept` is only the reason if the request would be granted with nothing kept. The standing requests are counted in by the devices' order, and the first that makes it impossible is named.
+- A stopped device that isn't kept is parked as usual, and the kept ones are put right from what that leaves. If that would cost one its rate, the stopped device is still parked for the lock, but then gives way, and may end up too fast to start.
+- Putting a device right never relocks a multiplier. An idle one that only that device can use may lose its lock, and stays unlocked until a request needs it.
 - An unmet device prevents no request, and has no say in the settings. Each request that's granted puts it right, if it isn't pinned and its own parts can meet it.
 - On the demo's chip, whatever is kept, each answer comes in under a second.
 - A multiplier that `attach` finds locked outside its band can be used as it is, until it has to be relocked.

@@ -47,6 +47,9 @@ fn main() {
 |-|-|
 | `Clocks.attach(tree)` | Reads the registers, and takes over the chip as it is. |
 | `set_rate(driver, device, target, tolerance)` | Retunes the chip, and returns the device's exact rate. |
+| `keep(driver, device, target, tolerance)` | The same, and if it's granted, the target and tolerance stand. |
+| `release(driver, device)` | Ends that driver's standing request, if it has one, and writes nothing. |
+| `unmet()` | Lists the kept devices that have no clock, or a rate outside their tolerance or above their limit, in the order that they were added. |
 | `pin(driver, device)`, `unpin(driver, device)` | Holds a device at its present rate, and lets it go. Only that driver's own request for it can change the rate, and even that has to keep it on a working clock. |
 | `start(device)`, `stop(driver, device)` | Opens or closes a device's gate. |
 | `rate(device)`, `is_running(device)`, `find_device(name)` | Answer without touching the chip. |
@@ -56,6 +59,7 @@ A call that's refused fails with a `Refusal`, which has a `name` and a `reason`.
 | Reason | Who is named |
 |-|-|
 | `pinned` | A device whose pinned rate would change, even for a moment |
+| `kept` | A kept device that would end up unmet, or that already has another keeper |
 | `too_fast` | A device that would go above its limit |
 | `no_source` | A running or pinned device that would have no working clock, usually for want of a spare, or a stopped one that has none to start or pin |
 | `out_of_reach` | The device that was asked about, since no settings give the rate |
@@ -66,6 +70,28 @@ demo/main.stet has several drivers share a larger invented chip, and prints each
 
     stet build demo/main.stet -o tmp/demo && tmp/demo
 
+## Keeping a rate
+A plain request is forgotten once it's granted, and a pin forbids even parking. A kept rate lies between the two. The device may be parked or slowed during another request, but has to end up *met*: within its tolerance and its limit, whether it's running or stopped. On the demo's chip:
+
+```stet
+_ = clocks.keep("video", display, 148_500_000, tolerance: 5000)  // 148,500,000 Hz
+
+// Audio gets 12,288,491 19/391 Hz, and the display ends at 149,217,391 7/23 Hz.
+_ = clocks.set_rate("sound", audio, 12_288_000, tolerance: 100)
+
+_ = clocks.set_rate("sound", audio, 12_288_000, tolerance: 0) catch refusal {
+  Console.print("{refusal}")  // display has a kept rate
+}
+
+clocks.release("video", display)
+```
+
+- **A device has one keeper.** Another driver's keep is refused, and its plain request has to stay within the keeper's tolerance. The keeper's own request, once granted, replaces the standing one if it's a keep, and ends it if it's plain. A refusal changes no standing request.
+- **Only its own parts are retuned for it.** Those are the dividers and switches that can feed it and no other device, and they have to draw on a source that's working when the request is done. No multiplier or shared part is retuned for its sake, and nor is a divider ahead of a multiplier that it stays on. So a request is refused if it could only be met that way.
+- **A kept neighbor whose rate changes,** even for a moment, ends as near to its target as its own parts and its limit allow. A met one that isn't disturbed is left as it is.
+- **`kept` is the last reason to be given.** Unless it's a second keeper's, a request that would be refused with nothing kept gets that refusal. Otherwise the standing requests are counted in by the devices' order, and the first that makes it impossible is named.
+- **A failed lock can leave it unmet,** so look at `unmet()` after a `no_lock`. It then prevents nothing. Each request that's granted for another device puts it right, if it isn't pinned and its own parts can meet it.
+
 ## What it expects of a chip
 - Each part has a register of its own, which holds the plain factor, divisor or input position. Each device has a gate that holds 0 or 1. Your `Chip` can map these to real bit fields.
 - Dividers and switches change without a glitch.
@@ -73,34 +99,37 @@ demo/main.stet has several drivers share a larger invented chip, and prints each
 - Nothing else writes these registers. Tasks that share a `Clocks` keep it in a shared type, as tests/drivers.tests does.
 
 ## Which settings it picks
-Of the settings within the tolerance and the device's limit, it prefers, in this order, those that avoid a multiplier whose last lock failed, retune parts that feed the fewest other running devices, come nearest to the target, and relock the fewest multipliers.
+Of the settings within the tolerance and the device's limit that leave room for the kept devices, it prefers, in this order, those that avoid a multiplier whose last lock failed, retune parts that feed the fewest other running devices, come nearest to the target, and relock the fewest multipliers.
 
-To make room, it raises dividers and moves switches to spare sources. That can slow a spare's own devices for a while. Afterward it brings each part back toward its old rate, one at a time, and doesn't search for the neighbors' best settings. **A rate that isn't pinned may change,** up to its device's limit.
+To make room, it raises dividers and moves switches to spare sources. That can slow a spare's own devices for a while. Afterward it brings each part back toward its old rate, one at a time, and doesn't search for the neighbors' best settings. **A rate that isn't pinned or kept may change,** up to its device's limit.
 
-A stopped device is parked too, so that it can still be started if the lock fails. But unless it's pinned, it never gets in a request's way: it's left where it is if it has no spare, or if parking it would change a running or pinned device's rate, or unlock another multiplier.
+A stopped device is parked too, so that it can still be started if the lock fails. But unless it's pinned or kept, it never gets in a request's way: it's left where it is if it has no spare, or if parking it would change a running or pinned device's rate, or unlock another multiplier.
 
 It doesn't prepare a spare, other than by slowing it down. So a request is refused if it could only be met by first locking another multiplier, tuning a spare to a pinned rate, or moving several switches to make one spare. Retune the device that's named yourself, and ask again.
 
 ## How sure it is
 The proofs are about the driver's record of the chip, and the calls that it makes to `Chip`. They take it that the chip behaves as described above, and that a multiplier which has locked stays locked until a write disturbs it.
 
-**Checked on every call.** Before its first write, `set_rate` rehearses its whole plan. After each write, every running device has to have a working source and be within its limit, every pinned device has to have a working source, and every pinned rate but the one that's being retuned has to be what it was at the start. Each setting has to be in its range, and the final rate within the tolerance and the device's limit. A plan that failed would panic with nothing written. It's proved that the rehearsal passes exactly the plans that keep those rules, and that no write skips it.
+**Checked on every call.** Before its first write, `set_rate` rehearses its whole plan. After each write, every running device has to have a working source and be within its limit, every pinned device has to have a working source, and every pinned rate but the one that's being retuned has to be what it was at the start. Each setting has to be in its range, and the final rate within the tolerance and the device's limit. At the end, each kept device that was met has to be met still, unless it's the asker's own request that this one replaces. The writes that put kept devices right are part of that plan, and `keep` makes its request through `set_rate`. A plan that failed would panic with nothing written. It's proved that the rehearsal passes exactly the plans that keep the rules for each write, and that no write skips it.
 
 **Proved,** with the help of that check.
 - After every call, even one that fails, each running device has a working source and is within its limit.
 - A pinned device has a working clock after each write of `set_rate`, and after every call, even if it's stopped.
 - A request that succeeds leaves its device with a working clock within its limit, even if it's stopped.
-- A pinned rate is the same after each write of `set_rate` as at its start, and at its end, however it fails. That goes for every pin, except the driver's own on the device that it's retuning. No other call changes any rate.
+- A pinned rate is the same after each write of `set_rate` as at its start, and at its end, however it fails. That goes for every pin, except the driver's own on the device that it's retuning. No call but `set_rate` and `keep` changes any rate.
+- While a request stands, no call takes its device from met to unmet, unless a multiplier fails to lock in that call.
+- `unmet` lists exactly the kept devices that aren't met, in the devices' order.
+- A device has at most one keeper, and another driver's `keep` is refused with `kept`. A `keep` that's granted stands, and is met. A standing request only ends by its own driver's `release`, or its granted request for that device, and no refusal changes any.
 - The record follows the chip. `attach` records what each register answered, and writes nothing. After any later call, each setting and gate is the last value that was written to its register, and no register is shared. A write unlocks exactly the multipliers that its part feeds, including itself.
 - Each write to a multiplier is followed by a wait for that multiplier. If it fails to lock, it's recorded as not working, nothing more is written, and the call fails with `no_lock`. Any other refusal has written nothing.
 - Every call comes to an end, as long as your `Chip`'s do. That doesn't say how soon.
-- Rehearsing a plan and writing it can't panic or overflow, as long as your `Chip` doesn't. Nor can `rate`, `start`, `stop`, `pin` or `unpin`, given a device of the same tree.
-- The rate that `rate`, `pin` or `set_rate` returns is exactly the one that the record gives.
+- Rehearsing a plan and writing it can't panic or overflow, as long as your `Chip` doesn't. Nor can `rate`, `start`, `stop`, `pin`, `unpin` or `release`, given a device of the same tree.
+- The rate that `rate`, `pin`, `keep` or `set_rate` returns is exactly the one that the record gives.
 - `start` succeeds exactly when the device's clock is working and within its limit, and `stop` exactly when no other driver has pinned it. Each then makes one write, to that device's gate.
 - `pin` adds just that driver's pin on that device, or none if it's refused, and `unpin` drops just that one. No other call adds or drops any.
 - Tolerances and nearness are compared exactly, without overflow.
 
-**Only tested.** That a `Tree` holds what you described, that plans pass the rehearsal and only lock a multiplier inside its band, that a request which can be planned is met, that the search finds the best settings, that `out_of_reach` is true, that the right device is named, that rates are in lowest terms, where the other devices end up, and that a stopped device is parked when it can be, at no cost to the others. Nor is it proved that building a tree, `attach`, the search and the planning never panic or overflow, which is tested with the largest numbers that a tree allows. They all come before a call's first write. Random requests, pins and failed locks run on random simulated chips that watch every write, and the pruned search is compared with one that lists every setting.
+**Only tested.** That a `Tree` holds what you described, that plans pass the rehearsal and only lock a multiplier inside its band, that a request which can be planned is met, that the search finds the best settings, that `out_of_reach` is true, that the right device is named, that rates are in lowest terms, where the other devices end up, and that a stopped device is parked when it can be, at no cost to the others. So is it that a request is granted whenever the kept devices can be put right, that they end as near as they can, and that an unmet one is put right. Nor is it proved that building a tree, `attach`, the search and the planning never panic or overflow, which is tested with the largest numbers that a tree allows. They all come before a call's first write. Random requests, keeps, pins and failed locks run on random simulated chips that watch every write, and the pruned search is compared with one that lists every setting.
 
 `stet add` proves that the package's calls end, which takes about half a minute. Its counts of guards and loops don't take the claims into account.
 
@@ -111,8 +140,10 @@ bench/main.stet times whole requests, on one core of a server, with registers th
 |-|-:|
 | The demo's processor: a multiplier and a divider | 6 µs |
 | The demo's audio or UART: up to 30 billion settings | 60 µs |
+| The demo's audio, with the display kept | 0.4 ms |
 | Two 16-bit dividers, and a neighbor in the way whose spare is unlocked | 1 ms |
 | 300 devices to park and bring back, running or stopped | 5 ms |
+| The same, running and all kept | 7 ms |
 | Two 16-bit dividers in a row | 13 ms |
 | Two multipliers in a row, with predividers | 190 ms |
 | A 16-bit predivider, and a 32-bit multiplier and divider | 450 ms |
@@ -122,3 +153,5 @@ Each further multiplier in a row multiplies the time by its number of settings, 
 Settings that a neighbor rules out are usually skipped all at once. In particular, if a pinned device blocks a switch on the route, the search only tries the settings that could give one of its spares the exact rate. If there are none, it refuses within milliseconds, and test/blocked.stet holds it to a second.
 
 The known exception is a pinned device that shares a switch or a spare with a neighbor, or has two switches in a row. Parking or slowing that neighbor, or moving both switches, can happen to give the exact rate, and the search can't always tell in advance that it won't. The settings ahead of the switch are then tried one at a time, and with a wide tolerance on wide dividers, that can take minutes. Of 8,000 refusals on random chips that were built to provoke this, 19 were slow.
+
+On the demo's chip, the slowest answer that a hunt among kept rates found took 0.2 seconds, and test/kept.stet holds 20,000 random calls to a second each. On other chips, the settings that a kept device rules out are usually skipped too. The known exception is a kept device whose own divider hangs behind wide dividers that it shares with the asker. With a multiplier and two 16-bit dividers shared like that, some answers took half a minute, and a wide tolerance can take far longer.

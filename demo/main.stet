@@ -10,11 +10,17 @@ fn ask(
   device: Device,
   target: Hertz,
   tolerance: Ppm,
+  is_kept: Bool = false,
 ) {
-  Console.print("{driver} asks for {target.with_commas()} Hz, within {tolerance} ppm")
+  verb = if is_kept { "asks to keep" } else { "asks for" }
+  Console.print("{driver} {verb} {target.with_commas()} Hz, within {tolerance} ppm")
   registers.writes.clear()
   answer = with Chip = edit registers {
-    "got {clocks.set_rate(driver, device, target, tolerance)}" catch refusal {
+    (if is_kept {
+      "got {clocks.keep(driver, device, target, tolerance)}"
+    } else {
+      "got {clocks.set_rate(driver, device, target, tolerance)}"
+    }) catch refusal {
       "refused: {refusal}"
     }
   }
@@ -46,4 +52,33 @@ fn main() {
   registers.jammed = kestrel.core_pll
   ask(edit clocks, edit registers, "governor", devices.cpu, 1608 * mhz, 0)
   Console.print("  the cpu is at {clocks.rate(devices.cpu) else panic("it's running")}")
+
+  keep_rates()
+}
+
+fn keep_rates() {
+  Console.print("the chip is reset")
+  (tree, devices) = kestrel.describe()
+  var registers = Registers.after_boot()
+  var clocks = with Chip = edit registers { Clocks.attach(tree) }
+
+  // Unlike a pinned rate, a kept one can be parked, and can move within its tolerance.
+  ask(edit clocks, edit registers, "video", devices.display, 148_500_000, 5000, is_kept: true)
+  ask(edit clocks, edit registers, "sound", devices.audio, 12_288_000, 0)
+  ask(edit clocks, edit registers, "sound", devices.audio, 12_288_000, 100)
+  Console.print("  the display is at {clocks.rate(devices.display) else panic("it's running")}")
+  Console.print("video releases the display")
+  clocks.release("video", devices.display)
+  ask(edit clocks, edit registers, "sound", devices.audio, 12_288_000, 0)
+
+  // A failed lock leaves the cache unmet, until a later request can put it right.
+  ask(edit clocks, edit registers, "cache", devices.cache, 600 * mhz, 0, is_kept: true)
+  Console.print("the core pll jams, just once")
+  for is_jammed in [true, false] {
+    registers.jammed = if is_jammed { kestrel.core_pll } else { none }
+    ask(edit clocks, edit registers, "governor", devices.cpu, 1800 * mhz, 0)
+    Console.print(
+      "  the cache is {if clocks.unmet().has(devices.cache) { "unmet" } else { "met" }}"
+    )
+  }
 }

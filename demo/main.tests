@@ -27,6 +27,31 @@ test "the demo tells its story" {
       wrote 0x14=0 0x10=67
       refused: core pll failed to lock
       the cpu is at 24,000,000 Hz
+    the chip is reset
+    video asks to keep 148,500,000 Hz, within 5000 ppm
+      wrote 0x34=0 0x24=99 0x34=1 0x38=16
+      got 148,500,000 Hz
+    sound asks for 12,288,000 Hz, within 0 ppm
+      refused: display has a kept rate
+    sound asks for 12,288,000 Hz, within 100 ppm
+      wrote 0x34=0 0x20=23 0x24=1001 0x30=21 0x2c=1 0x30=85 0x34=1 0x38=7
+      got 12,288,491 19/391 Hz
+      the display is at 149,217,391 7/23 Hz
+    video releases the display
+    sound asks for 12,288,000 Hz, within 0 ppm
+      wrote 0x2c=0 0x34=0 0x20=1 0x24=64 0x2c=1 0x30=125 0x34=1 0x38=10
+      got 12,288,000 Hz
+    cache asks to keep 600,000,000 Hz, within 0 ppm
+      got 600,000,000 Hz
+    the core pll jams, just once
+    governor asks for 1,800,000,000 Hz, within 0 ppm
+      wrote 0x14=0 0x10=75
+      refused: core pll failed to lock
+      the cache is unmet
+    governor asks for 1,800,000,000 Hz, within 0 ppm
+      wrote 0x10=75 0x1c=3 0x14=1 0x1c=8 0x1c=3
+      got 1,800,000,000 Hz
+      the cache is met
 
     """
 }
