@@ -4,6 +4,7 @@
 The spec and the tickets leave these open, so they were decided here.
 - **Is an unmet device put right by another driver's request for that same device?** No. The asker has to get the rate that it's told (rule 4), and an unmet device has no say in the settings. The next request that's granted for any other device puts it right, if its own parts can.
 - **Where does an unmet device end up if its own parts can't meet it?** If the request changes its rate, it ends as near to its target as they allow, like any kept neighbor. Otherwise it's left as it is.
+- **Does a shared part stay where it is, if that would suit a kept device?** No. It's brought back toward its old rate as always, and the kept device is put right from there. If it can't be, those settings aren't used.
 
 ## Rules that must always hold
 1. My running device is never clocked above its limit, even between two register writes.
