@@ -2,9 +2,9 @@
 
 ## Open questions
 The spec and the tickets leave these open, so they were decided here.
-- **Is an unmet device put right by another driver's request for that same device?** No. The asker has to get the rate that it's told (rule 4), and an unmet device has no say in the settings. The next request that's granted for any other device puts it right, if its own parts can.
-- **Where does an unmet device end up if its own parts can't meet it?** If the request changes its rate, it ends as near to its target as they allow, like any kept neighbor. Otherwise it's left as it is.
-- **Does a shared part stay where it is, if that would suit a kept device?** No. It's brought back toward its old rate as always, and the kept device is put right from there. If it can't be, those settings aren't used.
+- **May a running device's limit be set below the rate that it has?** No. The call writes no register, so the device would be running above its limit (rule 1). It's refused with `too_fast` and the device's name. A thermal driver has to slow or stop the device first, and if another driver's pin or keep prevents that, it can't lower the limit.
+- **May a stopped device's, if it's kept and met?** No. That would take it from met to unmet (rule 8), so it's refused with `kept` and the device's name, even if a slower rate would meet it. The call names no driver, so that goes for its keeper too, who can release it or keep a slower rate first.
+- **May a stopped device's, if it's pinned?** Yes. It keeps its clock and its rate (rule 2), but can't be started until it's retuned or its limit is raised.
 
 ## Rules that must always hold
 1. My running device is never clocked above its limit, even between two register writes.
@@ -17,6 +17,9 @@ The spec and the tickets leave these open, so they were decided here.
 8. While my request stands, no call takes my device from met to unmet, unless a multiplier fails to lock in it.
 9. A kept device is listed as unmet exactly when it isn't getting what I asked for.
 10. Putting a kept device right never takes a running device above its limit or off a working source, and never changes a pinned rate.
+11. Setting a limit changes no register, rate, pin or standing request, and no other device's limit.
+12. My device's limit is the last one that was granted, and is never above its rated one.
+13. Every other call is answered just as if the tree had been built with the limits that now stand.
 
 ## Other rules
 - A neighbor's rate may change, within its limit, if nobody has pinned or kept it.
@@ -30,7 +33,7 @@ The spec and the tickets leave these open, so they were decided here.
 - A device is named for its own limit if every rate that's in reach and within the tolerance is above that.
 - Otherwise the one that's named is in the way of the settings that would have been picked. If several are, it's the first that would have to be stopped or unpinned. One that could be parked or slowed but for another device isn't named, if that other is in the way too.
 - A running device that asks for a relock needs a spare too. If it has none, it's named, and its driver can stop it first.
-- So does a stopped device that its own driver has pinned. If it has none, it's named with `no_source`, ahead of any other device that's in the way, and its driver can unpin it first. The spare has to be within its limit, unless it was pinned above that.
+- So does a stopped device that its own driver has pinned. If it has none, it's named with `no_source`, ahead of any other device that's in the way, and its driver can unpin it first. The spare has to be within its limit, unless its rate is already above that.
 - No spare is prepared, other than by slowing it for a device's limit. So a processor whose only spare is a multiplier that's off, or is two switch moves away, prevents a relock.
 - A search never gives up on a rate that's possible, even if that's only by luck, as when a spare that's slowed or switched for a neighbor happens to give a pinned rate.
 - Where a pinned device blocks a switch and no spare gives its exact rate, the refusal comes in under a second, unless the search can't rule out such luck in advance. It can then take minutes.
@@ -44,8 +47,14 @@ The spec and the tickets leave these open, so they were decided here.
 - Other than for a second keeper, `kept` is only the reason if the request would be granted with nothing kept. The standing requests are counted in by the devices' order, and the first that makes it impossible is named.
 - A stopped device that isn't kept is parked as usual, and the kept ones are put right from what that leaves. If that would cost one its rate, the stopped device is still parked for the lock, but then gives way, and may end up too fast to start.
 - Putting a device right never relocks a multiplier. An idle one that only that device can use may lose its lock, and stays unlocked until a request needs it.
-- An unmet device prevents no request, and has no say in the settings. Each request that's granted puts it right, if it isn't pinned and its own parts can meet it.
-- On the demo's chip, whatever is kept, each answer comes in under a second.
+- An unmet device prevents no request, and has no say in the settings. Each request that's granted for another device puts it right, if it isn't pinned and its own parts can meet it.
+- Another driver's request for an unmet device gets the rate that it asked for (rule 4), and doesn't put the device right.
+- If an unmet device's own parts can't meet it, and a request changes its rate, it ends as near to its target as they allow. Otherwise it's left as it is.
+- A shared part is brought back toward its old rate even if staying would suit a kept device, which is put right from there. If it can't be, those settings aren't used.
+- Any driver may lower a device's limit, or raise it as far as the rated one, which the tree gave it. A higher one is refused with `too_fast` and the device's name, ahead of `kept`. Setting the limit that it already has is granted.
+- Raising a limit speeds nothing up, though it makes a stopped, kept device met if only the limit stood in the way.
+- An unmet device's limit may be set below all that its keeper would accept. The request still stands, and stays unmet at least until the limit is raised.
+- On the demo's chip, whatever is kept and whatever the limits, each answer comes in under a second.
 - A multiplier that `attach` finds locked outside its band can be used as it is, until it has to be relocked.
 - `attach` refuses a chip on which a running device is already too fast, or has no working source.
 - Targets and limits are whole hertz, up to a terahertz. A tree refuses a part whose rate could need a numerator or a denominator over 2^62, and a name or a register that's used twice.
