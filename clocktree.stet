@@ -49,7 +49,10 @@ pub port Chip {
 // The driver of one chip. It remembers what the registers hold, so nothing else may write them,
 // and it can't be copied.
 pub unique type Clocks {
+  // It has the limits that now stand.
   tree: Tree,
+  // The limits that the tree was built with.
+  rated: List<Hertz>,
   state: State,
   pins: List<Pin> = [],
   // The standing requests, in the order of their devices.
@@ -106,7 +109,8 @@ pub fn Clocks.attach(take tree: Tree) -> Clocks fails Refusal uses Chip {
 
   state = read_state(tree)
   if safety.first_endangered(tree, state) is some(problem) { fail problem }
-  Clocks { tree, state }
+  rated = tree.devices.map(info => info.limit)
+  Clocks { tree, rated, state }
 }
 
 pub fn Clocks.find_device(self, name: Str) -> Device? {
@@ -130,6 +134,25 @@ pub fn Clocks.rate(self, device: Device) -> Rate? {
 }
 
 pub fn Clocks.is_running(self, device: Device) -> Bool { @state.is_running[device] }
+
+// The limit that was last granted for a device, or else the rated one that the tree gave it.
+pub fn Clocks.limit(self, device: Device) -> Hertz { @tree.devices[device].limit }
+
+// Lowers a device's limit, or raises it again as far as its rated one. Nothing is retuned, so a
+// device that's running, or is kept and met, has to be within the new limit already.
+pub fn Clocks.set_limit(edit self, device: Device, limit: Hertz) fails Refusal {
+  require Int(device) < @tree.devices.size
+
+  if limit > @rated[Int(device)] { fail @refusal(device, :too_fast) }
+  if @state.device_rate(@tree, device) is some(present) and present.exceeds(limit) {
+    if @state.is_running[device] { fail @refusal(device, :too_fast) }
+    if @keeps.any(standing => standing.device == device and standing.is_met(@tree, @state)) {
+      fail @refusal(device, :kept)
+    }
+  }
+
+  @tree.set_limit(device, limit)
+}
 
 // Retunes the chip so that a device gets a rate within `tolerance` of `target`, and returns that
 // rate. Each kept device that's met is still met at the end. If the driver has pinned this device

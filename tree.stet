@@ -194,8 +194,8 @@ pub fn Tree.add_switch(edit self, name: Str, register: Register, inputs: [Source
   @add_part(name, :switch, register, inputs, 0, inputs.size - 1)
 }
 
-// Adds a device, which mustn't run above its limit. Its gate holds 1 while it runs, and
-// otherwise 0.
+// Adds a device, which mustn't run above its limit. This is its rated one, which a driver may lower
+// later. Its gate holds 1 while it runs, and otherwise 0.
 pub fn Tree.add_device(edit self, name: Str, gate: Register, input: Source, limit: Hertz) -> Device
     fails BadTree {
   require Int(input) < @parts.size
@@ -215,6 +215,11 @@ pub fn Tree.add_device(edit self, name: Str, gate: Register, input: Source, limi
   }
 
   device
+}
+
+// Makes this the tree that would have been built with another limit for one device.
+internal fn Tree.set_limit(edit self, device: Device, limit: Hertz) {
+  @devices[device].limit = limit
 }
 
 fn Tree.add_part(

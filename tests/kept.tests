@@ -5,7 +5,7 @@ import ./board { Board, mhz }
 import ./rig { Rig }
 
 // The Kestrel, as its boot loader leaves it.
-fn kestrel() -> Rig {
+pub fn kestrel() -> Rig {
   factors = (16, 1024)
   band = (400 * mhz, 2400 * mhz)
   var board = Board(24 * mhz)
@@ -36,7 +36,7 @@ fn kestrel() -> Rig {
 }
 
 // The cache is kept at 600 MHz, and has been left on the crystal by a lock that failed.
-fn with_unmet_cache() -> Rig {
+pub fn with_unmet_cache() -> Rig {
   var rig = kestrel()
   _ = rig.keep("cache", 600 * mhz)
   rig.board.jammed = ["core pll"]

@@ -56,6 +56,16 @@ pub fn Rig.unmet(self) -> List<Text> {
   @clocks.unmet().map(device => copy names[Int(device)])
 }
 
+pub fn Rig.limit(self, name: Str) -> Int { @clocks.limit(@device(name)) }
+
+// Sets a limit, and has the board watch it if it's granted. The driver is given no chip to write
+// to.
+pub fn Rig.set_limit(edit self, name: Str, limit: Int) {
+  @clocks.set_limit(@device(name), limit)
+  at = @board.find(name)
+  @board.nodes[at].kind = :device(limit)
+}
+
 pub fn Rig.start(edit self, name: Str) {
   device = @device(name)
   with Chip = edit @board { @clocks.start(device) }
