@@ -1,6 +1,6 @@
 // Several drivers that share one chip, each in a task of its own.
 
-import clocktree { Rate }
+import clocktree { Rate, Refusal }
 import tasks
 import ./board { Board, mhz }
 import ./rig { Rig }
@@ -10,6 +10,7 @@ port Driver {
   keep_rate(device: Str, target: Int) -> Rate?
   measure(device: Str) -> Rate?
   release(device: Str)
+  cap(device: Str, limit: Int) -> Bool
 }
 
 shared type SharedRig { rig: Rig }
@@ -38,6 +39,17 @@ SharedRig is Driver {
   fn release(edit self, device: Str) {
     @rig.unpin(device)
     @rig.release(device, driver: device)
+  }
+
+  // If the limit is refused, this tries to slow the device for the next attempt.
+  fn cap(edit self, device: Str, limit: Int) -> Bool {
+    @rig.set_limit(device, limit) catch refusal {
+      expect refusal == Refusal { name: device, reason: :too_fast }
+      _ = @rig.set_rate(device, limit / 2, 1_000_000, "thermal") catch _ { return false }
+      return false
+    }
+
+    true
   }
 }
 
@@ -80,5 +92,25 @@ test "so do drivers that keep their rates" {
         Driver.release(name)
       },
     )
+  })
+}
+
+test "a thermal driver's limit holds while the others compete" {
+  simulate(only: [], () => with Driver = three_on_one_multiplier() {
+    _ = tasks.map(
+      [("audio", 87 * mhz), ("video", 93 * mhz), ("card", 60 * mhz)],
+      ((name, hertz)) => {
+        if name == "card" {
+          while not Driver.cap(name, hertz) { _ = tasks.sleep(1ms) }
+        } else {
+          while Driver.claim_rate(name, hertz) is none { _ = tasks.sleep(1ms) }
+        }
+
+        _ = tasks.sleep(5ms)
+        Driver.release(name)
+      },
+    )
+
+    expect Driver.measure("card") is some(rate) and rate.ceil() <= 60 * mhz
   })
 }

@@ -1,5 +1,5 @@
-// Random keeps, requests, pins and failed locks on random chips, checked against a plain list of
-// the standing requests. The board itself panics at any write that's unsafe.
+// Random keeps, requests, pins, limits and failed locks on random chips, checked against a plain
+// list of the standing requests. The board itself panics at any write that's unsafe.
 
 import clocktree { Refusal }
 import random { Rng }
@@ -15,12 +15,95 @@ test "no run of calls lets a keeper down" (seed: u32) {
     var rig = Rig(model.board_for_keeps(edit rng)), standing = List<Standing>()
     for _ in 0..16 {
       take_random_step(edit rig, edit standing, edit rng)
-      unmet = rig.board.nodes.map(node => copy node.name).filter(name => {
-        standing.any(one => one.ask.name == name and not one.ask.is_met_on(rig.board))
-      })
-
-      expect rig.unmet() == unmet
+      check_unmet(rig, standing)
     }
+  }
+}
+
+test "nor does a run in which the limits change" (seed: u32) {
+  var rng = random.new(seed)
+  for _ in 0..10 {
+    built = model.board_for_keeps(edit rng)
+    var rig = Rig(built), standing = List<Standing>()
+    for _ in 0..16 {
+      take_random_step(edit rig, edit standing, edit rng)
+      check_unmet(rig, standing)
+      name = model.random_device(built, edit rng)
+      rated = model.limit_of(built, built.find(name))
+      limit = model.random_limit(rig.board, name, rated, edit rng)
+      check_limit(edit rig, standing, name, limit, rated)
+      check_unmet(rig, standing)
+    }
+  }
+}
+
+fn check_unmet(rig: Rig, standing: [Standing]) {
+  unmet = rig.board.nodes.map(node => copy node.name).filter(name => {
+    standing.any(one => one.ask.name == name and not one.ask.is_met_on(rig.board))
+  })
+
+  expect rig.unmet() == unmet
+}
+
+// A limit is granted unless it's above the rated one, or a chip that had it would break a rule.
+fn check_limit(edit rig: Rig, standing: [Standing], name: Str, limit: Int, rated: Int) {
+  at = rig.board.find(name)
+  var after = copy rig.board
+  after.nodes[at].kind = :device(limit)
+  is_overclocked = after.values[at] == 1 and after.probe(at) is some(rate) and rate.is_above(limit)
+  expected: Refusal? = if limit > rated or is_overclocked {
+    Refusal { name, reason: :too_fast }
+  } else if standing.any(one => one.ask.is_met_on(rig.board) and not one.ask.is_met_on(after)) {
+    Refusal { name, reason: :kept }
+  } else {
+    none
+  }
+
+  var refused: Refusal? = none
+  rig.set_limit(name, limit) catch refusal { refused = refusal }
+  expect refused == expected
+
+  for other, node in rig.board.nodes {
+    if node.kind is not :device(_) { continue }
+    expect rig.limit(node.name) == model.limit_of(rig.board, other)
+    expect rig.clocks.rate(rig.device(node.name)) == rig.board.rate(node.name)
+  }
+}
+
+test "a driver whose limits were set acts like one whose tree was built with them" (seed: u32) {
+  var rng = random.new(seed)
+  for _ in 0..5 {
+    built = model.board_for_keeps(edit rng)
+    var rig = Rig(built)
+    for _ in 0..8 {
+      ask = model.random_ask(rig.board, edit rng)
+      rig.check_request(ask)
+      rated = model.limit_of(built, built.find(ask.name))
+      check_limit(
+        edit rig,
+        [],
+        ask.name,
+        model.random_limit(rig.board, ask.name, rated, edit rng),
+        rated,
+      )
+    }
+
+    // The board has the limits that stand, so its new driver takes those for the rated ones.
+    var twin = Rig(rig.board), standing = List<Standing>(), twin_standing = List<Standing>()
+    for _ in 0..16 {
+      var twin_rng = copy rng
+      take_random_step(edit rig, edit standing, edit rng)
+      take_random_step(edit twin, edit twin_standing, edit twin_rng)
+      expect rig.board == twin.board and standing == twin_standing
+      ask = model.random_ask(built, edit rng)
+      expect answer(edit rig, ask) == answer(edit twin, ask)
+    }
+  }
+}
+
+fn answer(edit rig: Rig, ask: Ask) -> Text {
+  "{rig.set_rate(ask.name, ask.target, ask.tolerance, "stranger")} by {rig.board.writes}" catch refusal {
+    "{refusal}"
   }
 }
 

@@ -203,9 +203,16 @@ pub fn Ask.is_met_on(self, board: Board) -> Bool {
   board.probe(at) is some(rate) and @is_met_by(rate) and not rate.is_above(limit_of(board, at))
 }
 
-fn limit_of(board: Board, device: Int) -> Int {
+pub fn limit_of(board: Board, device: Int) -> Int {
   :device(limit) = board.nodes[device].kind else panic("only devices have limits")
   limit
+}
+
+// A limit to ask for. Most are at or next to the device's rate or its rated limit.
+pub fn random_limit(board: Board, name: Str, rated: Int, edit rng: Rng) -> Int {
+  present = board.rate(name)?.ceil() else rated
+  near = [present, present, rated, rng.between(1, rated)][rng.below(4)]
+  max(near + rng.between(-1, 1), 1)
 }
 
 // Every rate within its limit that a device's own parts can give it, with nothing to lock.

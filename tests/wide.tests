@@ -92,3 +92,25 @@ test "nor does a request overflow while rates are kept" (seed: u32) {
     }
   }
 }
+
+test "nor while limits change, from a hertz to a terahertz" (seed: u32) {
+  var rng = random.new(seed)
+  for _ in 0..5 {
+    var rig = Rig(wide_board(edit rng))
+    for _ in 0..12 {
+      ask = model.random_ask(rig.board, edit rng)
+      (target, tolerance) = (min(ask.target, terahertz), ask.tolerance)
+      {
+        match rng.below(6) {
+          0 => rig.stop(ask.name)
+          1 => rig.set_limit(ask.name, any_size(edit rng, terahertz))
+          2 => rig.set_limit(ask.name, target)
+          3 => _ = rig.keep(ask.name, target, tolerance)
+          else => _ = rig.set_rate(ask.name, target, tolerance)
+        }
+      } catch Refusal(_) {}
+
+      expect rig.unmet() == []
+    }
+  }
+}
