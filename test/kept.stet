@@ -1,4 +1,5 @@
-// Times requests on the demo's chip while rates are kept. Each has to be answered within a second.
+// Times requests on the demo's chip while rates are kept, and then while limits change too. Each
+// has to be answered within a second.
 
 import clocktree { Chip, Clocks, Device, Hertz, Ppm, Refusal }
 import random { Rng }
@@ -21,8 +22,15 @@ fn User.random_target(self, edit rng: Rng) -> Hertz {
   rng.between(max(top / 2, @lowest), top)
 }
 
+// Half of the limits are as low as the device's present rate allows.
+fn change_limit(edit clocks: Clocks, user: User, edit rng: Rng) {
+  present = clocks.rate(user.device) else return
+  limit = if rng.below(2) == 0 { present.ceil() } else { user.random_target(edit rng) }
+  clocks.set_limit(user.device, limit) catch Refusal(_) {}
+}
+
 // Returns the time of the slowest answer in a run of random calls, and prints that request.
-fn slowest_of_run(edit rng: Rng, so_far: Duration) -> Duration {
+fn slowest_of_run(edit rng: Rng, so_far: Duration, sets_limits: Bool) -> Duration {
   (tree, devices) = kestrel.describe()
   users = [
     User { name: "card", device: devices.card, lowest: mhz, highest: 208 * mhz },
@@ -41,6 +49,7 @@ fn slowest_of_run(edit rng: Rng, so_far: Duration) -> Duration {
       // The first four share the multiplier that has the most settings.
       user = users[rng.below(if rng.below(4) == 0 { 7 } else { 4 })]
       (target, tolerance) = (user.random_target(edit rng), tolerances[rng.below(tolerances.size)])
+      if sets_limits { change_limit(edit clocks, users[rng.below(7)], edit rng) }
       start = Clock.monotonic()
       {
         match rng.below(20) {
@@ -66,6 +75,9 @@ fn slowest_of_run(edit rng: Rng, so_far: Duration) -> Duration {
 
 fn main() -> u8 {
   var rng = random.new(1), worst = 0s
-  for _ in 0..500 { worst = slowest_of_run(edit rng, worst) }
+  for sets_limits in [false, true] {
+    for _ in 0..500 { worst = slowest_of_run(edit rng, worst, sets_limits) }
+  }
+
   if worst < 1s { 0 } else { 1 }
 }
