@@ -14,7 +14,7 @@ import ./request { Hold, Request }
 import ./safety
 import ./search { Choice }
 import ./state { Lock, State, Write }
-import ./tree { Part }
+import ./tree { DeviceInfo, Part }
 
 pub type Hertz = rate.Hertz
 pub type Ppm = rate.Ppm
@@ -52,7 +52,7 @@ pub unique type Clocks {
   // It has the limits that now stand.
   tree: Tree,
   // The limits that the tree was built with.
-  rated: List<Hertz>,
+  rated: SideTable<Device, Hertz>,
   state: State,
   pins: List<Pin> = [],
   // The standing requests, in the order of their devices.
@@ -65,8 +65,12 @@ pub unique type Clocks {
   claim every pin in @pins { Int(pin.device) < @tree.devices.size }
   // A pinned device always has a working clock, even if it's stopped.
   claim pins_have_clocks(@tree, @state, @pins)
-  // The tree never changes, and only `pin` and `unpin` change who has pinned what.
-  claim every method { identical(@tree, old @tree) }
+  // No limit is above its rated one, and those never change.
+  claim @rated.items.size == @tree.devices.size
+  claim every at, info in @tree.devices { info.limit <= @rated.items[at] }
+  claim every method { @rated.items == (old @rated).items }
+  // Only `set_limit` changes the tree, and only `pin` and `unpin` change who has pinned what.
+  claim every method except [set_limit] { identical(@tree, old @tree) }
   claim every method except [pin, unpin] { @pins == old @pins }
   // Only a request changes a rate.
   claim every pub method except [set_rate, keep] {
@@ -79,9 +83,11 @@ pub unique type Clocks {
   }
   claim every method except [set_rate, keep, release] { @keeps == old @keeps }
   // While a request stands, no call takes its device from met to unmet, unless a lock fails in it.
+  // Each end of the call is judged by the limits that stand then.
   claim every pub method {
-    Chip.wait_for_lock returned false
-      or every standing in @keeps { standing.survives(@tree, old @state, @state) }
+    Chip.wait_for_lock returned false or every standing in @keeps {
+      standing.is_satisfied(@tree, @state) or not standing.is_satisfied(old @tree, old @state)
+    }
   }
   // The record of each register is the last value that was written to it.
   claim every method { follows(@tree, old @state, @state, Chip.write.calls) }
@@ -106,10 +112,13 @@ pub fn Clocks.attach(take tree: Tree) -> Clocks fails Refusal uses Chip {
   claim if succeeds { was_read(result.tree, result.state) }
   claim if succeeds { identical(result.tree, old tree) and result.pins.is_empty() }
   claim if succeeds { result.keeps.is_empty() }
+  claim if succeeds {
+    every at, info in result.tree.devices { result.rated.items[at] == info.limit }
+  }
 
   state = read_state(tree)
   if safety.first_endangered(tree, state) is some(problem) { fail problem }
-  rated = tree.devices.map(info => info.limit)
+  rated = SideTable<Device, Hertz>.filled_by(tree.devices, info => info.limit)
   Clocks { tree, rated, state }
 }
 
@@ -136,22 +145,57 @@ pub fn Clocks.rate(self, device: Device) -> Rate? {
 pub fn Clocks.is_running(self, device: Device) -> Bool { @state.is_running[device] }
 
 // The limit that was last granted for a device, or else the rated one that the tree gave it.
-pub fn Clocks.limit(self, device: Device) -> Hertz { @tree.devices[device].limit }
+pub fn Clocks.limit(self, device: Device) -> Hertz {
+  require Int(device) < @tree.devices.size
+  claim never panics
+
+  @tree.devices[device].limit
+}
 
 // Lowers a device's limit, or raises it again as far as its rated one. Nothing is retuned, so a
 // device that's running, or is kept and met, has to be within the new limit already.
 pub fn Clocks.set_limit(edit self, device: Device, limit: Hertz) fails Refusal {
-  require Int(device) < @tree.devices.size
+  spec info = (old @tree).devices[device]
+  spec is_exceeded = (old @state).is_working(old @tree, info.input)
+    and not safety.can_run(old @tree, old @state, DeviceInfo { ..info, limit })
+  spec was_met = any standing in old @keeps {
+    standing.device == device and standing.is_satisfied(old @tree, old @state)
+  }
 
-  if limit > @rated[Int(device)] { fail @refusal(device, :too_fast) }
+  require Int(device) < @tree.devices.size
+  claim never panics
+
+  // It's refused in just these two cases.
+  claim if limit > @rated[device] or (is_exceeded and @state.is_running[device]) {
+    fails Refusal { reason: :too_fast, .. }
+  } else if is_exceeded and was_met {
+    fails Refusal { reason: :kept, .. }
+  } else {
+    succeeds
+  }
+
+  claim if fails problem { problem.name == info.name and identical(@tree, old @tree) }
+
+  // If it's granted, that one limit is all that changes.
+  claim if succeeds {
+    @limit(device) == limit and @tree.is_relimited(old @tree, device, limit)
+  }
+
+  claim Chip.write never called and identical(@state, old @state)
+  claim every source: Source { @state.has_same_clock(old @tree, @tree, source) }
+
+  if limit > @rated[device] { fail @refusal(device, :too_fast) }
   if @state.device_rate(@tree, device) is some(present) and present.exceeds(limit) {
     if @state.is_running[device] { fail @refusal(device, :too_fast) }
-    if @keeps.any(standing => standing.device == device and standing.is_met(@tree, @state)) {
+    if @keeps.any(
+      standing => standing.device == device and standing.accepts(present, @limit(device))
+    ) {
       fail @refusal(device, :kept)
     }
   }
 
   @tree.set_limit(device, limit)
+  proof state.limits_change_no_clock(old @tree, @tree, @state)
 }
 
 // Retunes the chip so that a device gets a rate within `tolerance` of `target`, and returns that

@@ -1,6 +1,6 @@
 // A request that stands after it has been granted.
 
-import ./rate { Hertz, Ppm }
+import ./rate { Hertz, Ppm, Rate }
 import ./safety
 import ./state { State }
 import ./tree { Device, Tree }
@@ -16,9 +16,11 @@ internal fn Keep.is_met(self, tree: Tree, state: State) -> Bool {
   claim result == @is_satisfied(tree, state)
 
   info = tree.devices[@device]
-  state.rate(tree, info.input) is some(rate)
-    and rate.is_within(@target, @tolerance)
-    and not rate.exceeds(info.limit)
+  state.rate(tree, info.input) is some(rate) and @accepts(rate, info.limit)
+}
+
+internal fn Keep.accepts(self, rate: Rate, limit: Hertz) -> Bool {
+  rate.is_within(@target, @tolerance) and not rate.exceeds(limit)
 }
 
 // Whether going from one state to the other leaves each of these met, if it was.

@@ -219,7 +219,20 @@ pub fn Tree.add_device(edit self, name: Str, gate: Register, input: Source, limi
 
 // Makes this the tree that would have been built with another limit for one device.
 internal fn Tree.set_limit(edit self, device: Device, limit: Hertz) {
+  claim @is_relimited(old self, device, limit)
+
   @devices[device].limit = limit
+}
+
+// Whether this is the other tree in all but one device's limit.
+internal spec fn Tree.is_relimited(self, other: Tree, device: Device, limit: Hertz) -> Bool {
+  identical(@parts, other.parts)
+    and identical(@names, other.names)
+    and identical(@owners, other.owners)
+    and @devices.size == other.devices.size
+    and every at, info in other.devices {
+      @devices[at] == if at == Int(device) { DeviceInfo { ..info, limit } } else { info }
+    }
 }
 
 fn Tree.add_part(
