@@ -195,7 +195,6 @@ pub fn Clocks.set_limit(edit self, device: Device, limit: Hertz) fails Refusal {
   }
 
   @tree.set_limit(device, limit)
-  proof state.limits_change_no_clock(old @tree, @tree, @state)
 }
 
 // Retunes the chip so that a device gets a rate within `tolerance` of `target`, and returns that

@@ -240,6 +240,12 @@ internal spec fn State.denominator(self, tree: Tree, source: Source) -> Int {
   @denominator(tree, input) * divisor
 }
 
+internal spec fn State.has_same_clock(self, before: Tree, after: Tree, source: Source) -> Bool {
+  @is_working(after, source) == @is_working(before, source)
+    and @numerator(after, source) == @numerator(before, source)
+    and @denominator(after, source) == @denominator(before, source)
+}
+
 spec fn feeder(tree: Tree, settings: [Int], at: Int) -> Source? {
   part = try tree.parts.get(at)
   if part.kind is :crystal(_) { return none }

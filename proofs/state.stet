@@ -31,27 +31,3 @@ internal spec fn carries_over(tree: Tree, before: State, after: State, source: S
     and after.numerator(tree, source) == before.numerator(tree, source)
     and after.denominator(tree, source) == before.denominator(tree, source)
 }
-
-// A clock depends on the tree's parts alone.
-internal proof fn limits_change_no_clock(before: Tree, after: Tree, state: State) {
-  require identical(before.parts, after.parts)
-  claim every source: Source { state.has_same_clock(before, after, source) } by {
-    clock_is_same(before, after, state, source)
-  }
-}
-
-proof fn clock_is_same(before: Tree, after: Tree, state: State, source: Source) {
-  require identical(before.parts, after.parts)
-  decreases Int(source)
-  claim state.has_same_clock(before, after, source)
-
-  if feeder(before, state.settings.items, Int(source)) is some(input) {
-    clock_is_same(before, after, state, input)
-  }
-}
-
-internal spec fn State.has_same_clock(self, before: Tree, after: Tree, source: Source) -> Bool {
-  @is_working(after, source) == @is_working(before, source)
-    and @numerator(after, source) == @numerator(before, source)
-    and @denominator(after, source) == @denominator(before, source)
-}
