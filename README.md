@@ -51,8 +51,9 @@ fn main() {
 | `release(driver, device)` | Ends that driver's standing request, if it has one, and writes nothing. |
 | `unmet()` | Lists the kept devices that have no clock, or a rate outside their tolerance or above their limit, in the order that they were added. |
 | `pin(driver, device)`, `unpin(driver, device)` | Holds a device at its present rate, and lets it go. Only that driver's own request for it can change the rate, and even that has to keep it on a working clock. |
+| `set_limit(device, limit)` | Lowers a device's limit, or raises it again as far as the rated one, and writes nothing. |
 | `start(device)`, `stop(driver, device)` | Opens or closes a device's gate. |
-| `rate(device)`, `is_running(device)`, `find_device(name)` | Answer without touching the chip. |
+| `rate(device)`, `limit(device)`, `is_running(device)`, `find_device(name)` | Answer without touching the chip. |
 
 A call that's refused fails with a `Refusal`, which has a `name` and a `reason`.
 
@@ -60,7 +61,7 @@ A call that's refused fails with a `Refusal`, which has a `name` and a `reason`.
 |-|-|
 | `pinned` | A device whose pinned rate would change, even for a moment |
 | `kept` | A kept device that would end up unmet, or that already has another keeper |
-| `too_fast` | A device that would go above its limit |
+| `too_fast` | A device that would go above its limit, or whose limit would go above its rated one |
 | `no_source` | A running or pinned device that would have no working clock, usually for want of a spare, or a stopped one that has none to start or pin |
 | `out_of_reach` | The device that was asked about, since no settings give the rate |
 | `no_lock` | A multiplier that failed to lock. The writes stopped there, and its branches stay parked |
@@ -92,6 +93,26 @@ clocks.release("video", display)
 - **`kept` is the last reason to be given.** Unless it's a second keeper's, a request that would be refused with nothing kept gets that refusal. Otherwise the standing requests are counted in by the devices' order, and the first that makes it impossible is named.
 - **A failed lock can leave it unmet,** so look at `unmet()` after a `no_lock`. It then prevents nothing. Each request that's granted for another device puts it right, if it isn't pinned and its own parts can meet it.
 
+## Changing a limit
+The limit that the tree gives a device is its *rated* one. Any driver may set a lower one, as for a hot chip, and the last that was granted stands. From then on it counts wherever the rated one did: in requests, parking, `start` and kept rates. On the demo's chip, whose cpu starts at 1200 MHz:
+
+```stet
+_ = clocks.set_rate("thermal", cpu, 600 * mhz, tolerance: 0)  // Slow it first.
+clocks.set_limit(cpu, 600 * mhz)
+Console.print("{clocks.limit(cpu)}")  // 600000000
+
+_ = clocks.set_rate("governor", cpu, 1800 * mhz, tolerance: 0) catch refusal {
+  Console.print("{refusal}")  // cpu would be clocked above its limit
+}
+
+clocks.set_limit(cpu, 1800 * mhz)  // It stays at 600 MHz until a request changes that.
+```
+
+`set_limit` retunes nothing, and a refusal names the device and changes nothing.
+- **A limit above the rated one** is refused with `too_fast`.
+- **So is one below a running device's rate.** Slow or stop the device first. If tasks share the `Clocks`, make both calls in one edit, so that no request gets between them.
+- **A stopped device may be left above its new limit,** even if it's pinned, and can't be started while it is. But if it's kept and met, that's refused with `kept`, until its keeper releases it or a request slows it.
+
 ## What it expects of a chip
 - Each part has a register of its own, which holds the plain factor, divisor or input position. Each device has a gate that holds 0 or 1. Your `Chip` can map these to real bit fields.
 - Dividers and switches change without a glitch.
@@ -118,18 +139,20 @@ The proofs are about the driver's record of the chip, and the calls that it make
 - A request that succeeds leaves its device with a working clock within its limit, even if it's stopped.
 - A pinned rate is the same after each write of `set_rate` as at its start, and at its end, however it fails. That goes for every pin, except the driver's own on the device that it's retuning. No call but `set_rate` and `keep` changes any rate.
 - While a request stands, no call takes its device from met to unmet, unless a multiplier fails to lock in that call.
+- No device's limit is above its rated one, and only `set_limit` changes any. If that's granted, `limit` reads the new one. It changes no other limit, nothing else in the tree, and no register, rate, pin or standing request.
+- `set_limit` is refused in exactly the cases under "Changing a limit", with those reasons and the device's name, and then changes nothing. The other rules here hold for the limits that stand at the time.
 - `unmet` lists exactly the kept devices that aren't met, in the devices' order.
 - A device has at most one keeper, and another driver's `keep` is refused with `kept`. A `keep` that's granted stands, and is met. A standing request only ends by its own driver's `release`, or its granted request for that device, and no refusal changes any.
 - The record follows the chip. `attach` records what each register answered, and writes nothing. After any later call, each setting and gate is the last value that was written to its register, and no register is shared. A write unlocks exactly the multipliers that its part feeds, including itself.
 - Each write to a multiplier is followed by a wait for that multiplier. If it fails to lock, it's recorded as not working, nothing more is written, and the call fails with `no_lock`. Any other refusal has written nothing.
 - Every call comes to an end, as long as your `Chip`'s do. That doesn't say how soon.
-- Rehearsing a plan and writing it can't panic or overflow, as long as your `Chip` doesn't. Nor can `rate`, `start`, `stop`, `pin`, `unpin` or `release`, given a device of the same tree.
+- Rehearsing a plan and writing it can't panic or overflow, as long as your `Chip` doesn't. Nor can `rate`, `start`, `stop`, `pin`, `unpin`, `release`, `limit` or `set_limit`, given a device of the same tree, and a limit from a hertz to a terahertz.
 - The rate that `rate`, `pin`, `keep` or `set_rate` returns is exactly the one that the record gives.
 - `start` succeeds exactly when the device's clock is working and within its limit, and `stop` exactly when no other driver has pinned it. Each then makes one write, to that device's gate.
 - `pin` adds just that driver's pin on that device, or none if it's refused, and `unpin` drops just that one. No other call adds or drops any.
 - Tolerances and nearness are compared exactly, without overflow.
 
-**Only tested.** That a `Tree` holds what you described, that plans pass the rehearsal and only lock a multiplier inside its band, that a request which can be planned is met, that the search finds the best settings, that `out_of_reach` is true, that the right device is named, that rates are in lowest terms, where the other devices end up, and that a stopped device is parked when it can be, at no cost to the others. So is it that a request is granted whenever the kept devices can be put right, that they end as near as they can, and that an unmet one is put right. Nor is it proved that building a tree, `attach`, the search and the planning never panic or overflow, which is tested with the largest numbers that a tree allows. They all come before a call's first write. Random requests, keeps, pins and failed locks run on random simulated chips that watch every write, and the pruned search is compared with one that lists every setting.
+**Only tested.** That a `Tree` holds what you described, that plans pass the rehearsal and only lock a multiplier inside its band, that a request which can be planned is met, that the search finds the best settings, that `out_of_reach` is true, that the right device is named, that rates are in lowest terms, where the other devices end up, and that a stopped device is parked when it can be, at no cost to the others. So is it that a request is granted whenever the kept devices can be put right, that they end as near as they can, that an unmet one is put right, and that a driver whose limits were set answers and writes just like one whose tree was built with them. Nor is it proved that building a tree, `attach`, the search and the planning never panic or overflow, which is tested with the largest numbers that a tree allows. They all come before a call's first write. Random requests, keeps, pins, limits and failed locks run on random simulated chips that watch every write, and the pruned search is compared with one that lists every setting.
 
 `stet add` proves that the package's calls end, which takes about half a minute. Its counts of guards and loops don't take the claims into account.
 
@@ -154,4 +177,4 @@ Settings that a neighbor rules out are usually skipped all at once. In particula
 
 The known exception is a pinned device that shares a switch or a spare with a neighbor, or has two switches in a row. Parking or slowing that neighbor, or moving both switches, can happen to give the exact rate, and the search can't always tell in advance that it won't. The settings ahead of the switch are then tried one at a time, and with a wide tolerance on wide dividers, that can take minutes. Of 8,000 refusals on random chips that were built to provoke this, 19 were slow.
 
-On the demo's chip, the slowest answer that a hunt among kept rates found took 0.2 seconds, and test/kept.stet holds 20,000 random calls to a second each. On other chips, the settings that a kept device rules out are usually skipped too. The known exception is a kept device whose own divider hangs behind wide dividers that it shares with the asker. With a multiplier and two 16-bit dividers shared like that, some answers took half a minute, and a wide tolerance can take far longer.
+On the demo's chip, the slowest answer that hunts among kept rates and lowered limits found took 0.2 seconds, and test/kept.stet holds 40,000 random calls to a second each. On other chips, the settings that a kept device rules out are usually skipped too. The known exception is a kept device whose own divider hangs behind wide dividers that it shares with the asker. With a multiplier and two 16-bit dividers shared like that, some answers took half a minute, and a wide tolerance can take far longer.

@@ -30,6 +30,13 @@ fn ask(
   Console.print("  {answer}")
 }
 
+fn set_limit(edit clocks: Clocks, name: Str, limit: Hertz) {
+  Console.print("thermal limits the {name} to {limit.with_commas()} Hz")
+  device = clocks.find_device(name) else panic("the Kestrel has no {name}")
+  clocks.set_limit(device, limit) catch refusal { Console.print("  refused: {refusal}") }
+  Console.print("  its limit is {clocks.limit(device).with_commas()} Hz")
+}
+
 fn main() {
   (tree, devices) = kestrel.describe()
   var registers = Registers.after_boot()
@@ -54,6 +61,7 @@ fn main() {
   Console.print("  the cpu is at {clocks.rate(devices.cpu) else panic("it's running")}")
 
   keep_rates()
+  lower_limits()
 }
 
 fn keep_rates() {
@@ -81,4 +89,21 @@ fn keep_rates() {
       "  the cache is {if clocks.unmet().has(devices.cache) { "unmet" } else { "met" }}"
     )
   }
+}
+
+fn lower_limits() {
+  Console.print("the chip is reset, and gets hot")
+  (tree, devices) = kestrel.describe()
+  var registers = Registers.after_boot()
+  var clocks = with Chip = edit registers { Clocks.attach(tree) }
+
+  // Setting a limit retunes nothing, so a device that's running above it has to be slowed first.
+  set_limit(edit clocks, "cpu", 600 * mhz)
+  ask(edit clocks, edit registers, "thermal", devices.cpu, 600 * mhz, 0)
+  set_limit(edit clocks, "cpu", 600 * mhz)
+  ask(edit clocks, edit registers, "governor", devices.cpu, 1800 * mhz, 0)
+
+  Console.print("the chip cools")
+  set_limit(edit clocks, "cpu", 1800 * mhz)
+  ask(edit clocks, edit registers, "governor", devices.cpu, 1800 * mhz, 0)
 }

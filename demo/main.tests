@@ -52,6 +52,23 @@ test "the demo tells its story" {
       wrote 0x10=75 0x1c=3 0x14=1 0x1c=8 0x1c=3
       got 1,800,000,000 Hz
       the cache is met
+    the chip is reset, and gets hot
+    thermal limits the cpu to 600,000,000 Hz
+      refused: cpu would be clocked above its limit
+      its limit is 1,800,000,000 Hz
+    thermal asks for 600,000,000 Hz, within 0 ppm
+      wrote 0x18=2
+      got 600,000,000 Hz
+    thermal limits the cpu to 600,000,000 Hz
+      its limit is 600,000,000 Hz
+    governor asks for 1,800,000,000 Hz, within 0 ppm
+      refused: cpu would be clocked above its limit
+    the chip cools
+    thermal limits the cpu to 1,800,000,000 Hz
+      its limit is 1,800,000,000 Hz
+    governor asks for 1,800,000,000 Hz, within 0 ppm
+      wrote 0x14=0 0x10=75 0x1c=3 0x14=1 0x18=1
+      got 1,800,000,000 Hz
 
     """
 }
