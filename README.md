@@ -131,28 +131,35 @@ It doesn't prepare a spare, other than by slowing it down. So a request is refus
 ## How sure it is
 The proofs are about the driver's record of the chip, and the calls that it makes to `Chip`. They take it that the chip behaves as described above, and that a multiplier which has locked stays locked until a write disturbs it.
 
-**Checked on every call.** Before its first write, `set_rate` rehearses its whole plan. After each write, every running device has to have a working source and be within its limit, every pinned device has to have a working source, and every pinned rate but the one that's being retuned has to be what it was at the start. Each setting has to be in its range, and the final rate within the tolerance and the device's limit. At the end, each kept device that was met has to be met still, unless it's the asker's own request that this one replaces. The writes that put kept devices right are part of that plan, and `keep` makes its request through `set_rate`. A plan that failed would panic with nothing written. It's proved that the rehearsal passes exactly the plans that keep the rules for each write, and that no write skips it.
+**Checked on every call.** Before its first write, a request (`set_rate` or `keep`) rehearses its whole plan on a copy of the record. If the plan would break a rule, the call panics with nothing written. It's proved that no plan skips this check, and that these rules follow from it.
+- After each write, every running device has a working source and is within its limit.
+- After each write, every pinned device has a working clock, even if it's stopped.
+- After each write, every pinned rate is what it was at the start. The one exception is the driver's own pin on the device that it's retuning.
+- A request that's granted leaves its device with a working clock, within the tolerance and its limit, even if it's stopped. Those comparisons are exact.
+- A kept device that was met is still met at the end, unless a multiplier fails to lock, or its keeper's own request replaces the standing one.
 
-**Proved,** with the help of that check.
-- After every call, even one that fails, each running device has a working source and is within its limit.
-- A pinned device has a working clock after each write of `set_rate`, and after every call, even if it's stopped.
-- A request that succeeds leaves its device with a working clock within its limit, even if it's stopped.
-- A pinned rate is the same after each write of `set_rate` as at its start, and at its end, however it fails. That goes for every pin, except the driver's own on the device that it's retuning. No call but `set_rate` and `keep` changes any rate.
-- While a request stands, no call takes its device from met to unmet, unless a multiplier fails to lock in that call.
-- No device's limit is above its rated one, and only `set_limit` changes any. If that's granted, `limit` reads the new one. It changes no other limit, nothing else in the tree, and no register, rate, pin or standing request.
-- `set_limit` is refused in exactly the cases under "Changing a limit", with those reasons and the device's name, and then changes nothing. The other rules here hold for the limits that stand at the time.
-- `unmet` lists exactly the kept devices that aren't met, in the devices' order.
-- A device has at most one keeper, and another driver's `keep` is refused with `kept`. A `keep` that's granted stands, and is met. A standing request only ends by its own driver's `release`, or its granted request for that device, and no refusal changes any.
-- The record follows the chip. `attach` records what each register answered, and writes nothing. After any later call, each setting and gate is the last value that was written to its register, and no register is shared. A write unlocks exactly the multipliers that its part feeds, including itself.
-- Each write to a multiplier is followed by a wait for that multiplier. If it fails to lock, it's recorded as not working, nothing more is written, and the call fails with `no_lock`. Any other refusal has written nothing.
-- Every call comes to an end, as long as your `Chip`'s do. That doesn't say how soon.
-- Rehearsing a plan and writing it can't panic or overflow, as long as your `Chip` doesn't. Nor can `rate`, `start`, `stop`, `pin`, `unpin`, `release`, `limit` or `set_limit`, given a device of the same tree, and a limit from a hertz to a terahertz.
+**Proved.**
+- No other call changes a rate, takes a running device above its limit, or takes a kept device from met to unmet.
 - The rate that `rate`, `pin`, `keep` or `set_rate` returns is exactly the one that the record gives.
+- The record follows the chip. `attach` records what each register answered, and writes nothing. After any later call, each setting and gate is the last value that was written to its register, and no register is shared. A write unlocks exactly the multipliers that its part feeds, including itself.
+- Each write to a multiplier is followed by a wait for it. If it fails to lock, it's recorded as not working, nothing more is written, and `set_rate` fails with `no_lock`. Any other refusal by `set_rate` has written nothing. `keep` makes its request through `set_rate`, but that it passes on the same refusal is only tested.
 - `start` succeeds exactly when the device's clock is working and within its limit, and `stop` exactly when no other driver has pinned it. Each then makes one write, to that device's gate.
 - `pin` adds just that driver's pin on that device, or none if it's refused, and `unpin` drops just that one. No other call adds or drops any.
-- Tolerances and nearness are compared exactly, without overflow.
+- A device has at most one keeper, and another driver's `keep` is refused with `kept`. A `keep` that's granted stands, and is met. A standing request only ends by its own driver's `release`, or its granted request for that device, and no refusal changes any.
+- `unmet` lists exactly the kept devices that aren't met, in the devices' order.
+- No device's limit is above its rated one, and only `set_limit` changes any. If that's granted, `limit` reads the new one, and nothing else changes. Every rule here goes by the limits that stand at the time.
+- `set_limit` is refused in exactly the cases under "Changing a limit", with those reasons and the device's name, and then changes nothing.
+- Rehearsing a plan and writing it can't panic or overflow, as long as your `Chip` doesn't. Nor can `rate`, `start`, `stop`, `pin`, `unpin`, `release`, `limit` or `set_limit`, given a device of the same tree, and a limit from a hertz to a terahertz.
+- Every call comes to an end, as long as your `Chip`'s do. That doesn't say how soon.
 
-**Only tested.** That a `Tree` holds what you described, that plans pass the rehearsal and only lock a multiplier inside its band, that a request which can be planned is met, that the search finds the best settings, that `out_of_reach` is true, that the right device is named, that rates are in lowest terms, where the other devices end up, and that a stopped device is parked when it can be, at no cost to the others. So is it that a request is granted whenever the kept devices can be put right, that they end as near as they can, that an unmet one is put right, and that a driver whose limits were set answers and writes just like one whose tree was built with them. Nor is it proved that building a tree, `attach`, the search and the planning never panic or overflow, which is tested with the largest numbers that a tree allows. They all come before a call's first write. Random requests, keeps, pins, limits and failed locks run on random simulated chips that watch every write, and the pruned search is compared with one that lists every setting.
+**Only tested.** The proofs would allow a driver that refused every request. These are left to the tests:
+- **The search:** that it finds a rate whenever one can be planned, even at the very edge of the tolerance, and picks the best settings. Also that `out_of_reach` is true, that the right device is named, and that rates are in lowest terms.
+- **The plan:** that it passes the rehearsal, and only locks a multiplier inside its band. Also where the other devices end up, and that a stopped device is parked when it can be, at no cost to the others.
+- **Kept rates:** that a request is granted whenever the kept devices can be put right, that they end as near as they can, and that an unmet one is put right.
+- **The tree:** that it holds what you described, and that a driver whose limits were set answers and writes just like one whose tree was built with them.
+- **Panics:** that building a tree, `attach`, the search and the planning never panic or overflow. They all come before a call's first write.
+
+The tests run random requests, keeps, pins, limits and failed locks on simulated chips that watch every write, including chips with the largest numbers that a tree allows. They compare the pruned search with one that lists every setting. REVIEWS.md has cases that they missed.
 
 `stet add` proves that the package's calls end, which takes about half a minute. Its counts of guards and loops don't take the claims into account.
 
