@@ -92,3 +92,75 @@ Each of these was tried, and all but the last are as README.md or NOTES.md descr
 - **Is it fine that the order of two dividers matters so much?** Behind a multiplier, a 32-bit divider and then a ÷1–8 take 6 s to find 7 Hz. The other way round, it's 0.02 ms.
 
 One try each at the two slow cases that README.md names was answered within 2 ms, so they weren't reproduced.
+
+## 2027-01-07, at 21f180b
+Three more bugs, numbered on from the review above, whose code this still is. None of them overclocks a running device, changes a pinned rate or leaves a running device without a source. Two break rule 7 in NOTES.md.
+
+**Tried,** through a built caller and a separate model in exact fractions. The last review looked at which settings are picked, so this one looked at the order of the writes, and at larger chips.
+- 51,000 refusals on small chips, against a search of up to 600 states for any safe order of writes. It found one for 119. Those that I read needed several switch moves or a tuned spare, as README.md allows.
+- 7.5 million requests on small chips with nested switches and multipliers in a row. After each failed lock, the model looked for a spare that a stopped device could have had. In 4.3 million, it also checked that kept devices were put right, as near as their own parts allow. Nothing panicked, and no multiplier was locked outside its band.
+- 6 million on chips like real ones, with up to 120 devices. With nothing kept, none took 4 s, with or without pins. With rates kept, 50 of 21,000 did.
+- README.md's first example, from a new project through `stet add`. It prints what it says.
+
+The crystal is 24 MHz, bands are 400–2400 MHz, and devices are running and are added in the order shown, unless it says otherwise.
+
+### Bug 5: a device is parked on the multiplier that's about to be relocked, though it has the crystal as a spare
+| Part | Input | Setting |
+|-|-|-|
+| pll | crystal | ×16–100 at 25 |
+| cpu switch | crystal, pll | on pll |
+| ref | cpu switch | ÷1–64 at 25 |
+| io pll | ref | ×16–100 at 20 |
+| bypass | crystal, io pll | on io pll |
+| card switch | bypass, pll | on bypass |
+| card divider | card switch | ÷1–64 at 10 |
+| cpu | cpu switch | limit 1200 MHz |
+| card | card divider | limit 100 MHz |
+
+The cpu asks for exactly 1200 MHz.
+- **Right answer:** 1200 MHz. One write, of the bypass to the crystal, parks the card, so this is none of README.md's cases of a spare that has to be prepared. It's granted that way if the card is added before the cpu, or if the card switch has no input from pll.
+- **What it did:** it refused with `no_source` and the card's name. So it did for 408 and 792 MHz.
+
+With the card stopped, the cpu asks the same, and pll fails to lock.
+- **Right answer:** `no_lock`, with the card at 2.4 MHz on the crystal and able to start (rule 7). That's what happens if the card switch has no input from pll.
+- **What it did:** it moved the card switch onto pll, parked the cpu, and wrote pll. The card had no clock, and `start` was refused with `no_source`. The order of the devices makes no difference to this.
+
+### Bug 6: a stopped device's spare is sped up again before the lock, so it can't be started if that fails
+| Part | Input | Setting |
+|-|-|-|
+| ref | crystal | ÷1–2 at 1 |
+| pre | ref | ÷1–2 at 2 |
+| pll | pre | ×16–50 at 50 |
+| cpu switch | crystal, pll | on pll |
+| far switch | crystal, pll | on pll |
+| adc divider | far switch | ÷1–64 at 60 |
+| near switch | adc divider, pre | on adc divider |
+| cpu | cpu switch | limit 1200 MHz |
+| adc | near switch | limit 12 MHz, stopped |
+
+The cpu asks for exactly 1200 MHz, and pll fails to lock.
+- **Right answer:** `no_lock`, with the adc at 400 kHz on the crystal and able to start (rule 7). The far switch feeds nobody else. That's where the adc ends if it's running, or if ref is fixed at 1.
+- **What it did:** it parked the cpu, moved the near switch onto pre, and wrote ref=2, pre=1, pre=2, ref=1, pre=1 and pll=50. The adc was left at 24 MHz, and `start` was refused with `too_fast`.
+
+### Bug 7: one kept device with two small dividers of its own makes a refusal take minutes on a large chip
+| Part | Input | Setting |
+|-|-|-|
+| pre | crystal | ÷1–64 at 1 |
+| pll | pre | ×16–1024 at 25 |
+| post | pll | ÷1–32 at 25 |
+| each device's switch | crystal, post | on post |
+| its first divider | its switch | ÷1–8 at 2 |
+| its second divider | its first | ÷1–64 at 6 |
+| each of 300 devices | its second divider | limit 200 MHz |
+
+The second device is kept at exactly 48,000 Hz, which is granted. Another driver then asks for the first at 100 MHz within 50%.
+- **Right answer:** `kept` and the second device's name, within seconds. If it's kept at 44,100 Hz instead, that same refusal takes 0.3 ms. README.md gives 7 ms for 300 kept devices, and its slow case needs wide shared dividers, where the widest here is ÷1–64.
+- **What it did:** it gave that refusal after 146 s, or after 49 s for a tolerance of 10%. With 100 devices and 50%, it took 50 s, and with two, 2.6 s.
+
+### For the owner to decide
+Each of these was tried, and README.md or NOTES.md allows it.
+- **Should the order in which devices are added decide a request?** Take a cpu on a switch between the crystal and a multiplier, and a card on a switch between the cpu's switch and that multiplier, both set to the multiplier. A relock for the cpu is granted if the cpu was added first. If the card was, it's refused with `no_source` as two switch moves away, though one of them is the cpu's own parking. If both are stopped and the lock fails, the card is left with no clock.
+- **Should a spare's own devices stay slowed for good?** A uart runs at 24 MHz on one ÷1–8 from the crystal, and a timer at 3 MHz on another. An adc with a limit of 3 MHz is on a switch between the two, set to the timer's. The timer asks for 6 MHz, and the uart drops to 3 MHz, though they share no part. It stays there when the timer goes back to 3 MHz.
+- **Should a debug output that's never used weaken a keep?** A divider stops being a device's own as soon as any switch could pass it to another device. Take the demo's cpu and cache alone, with a ×16–100, and keep the cache at 600 MHz within 35%. Add a stopped output whose switch is on the crystal, but could select the cache's divider. The cpu asks for 408, 1200, 1608, 1800, 816, 1008 and 1500 MHz, each within 1%. At 1200 MHz the cache gets 400 MHz and not 600, and the last request is refused with `kept`, where it's otherwise granted.
+- **Should `wait_for_lock` be able to sleep?** A `Chip` that polls in a busy loop works, but one that calls `tasks.sleep` between polls doesn't compile.
+- **Is 2^62 enough for a microcontroller's timer?** A ÷1–63, a multiplier, then ÷1–128, ÷1–512, ÷1–512, ÷1–16 and two 16-bit dividers is refused with `too_fine`.
