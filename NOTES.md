@@ -1,10 +1,7 @@
 # Notes
 
 ## Open questions
-The spec and the tickets leave these open, so they were decided here.
-- **May a running device's limit be set below the rate that it has?** No. The call writes no register, so the device would be running above its limit (rule 1). It's refused with `too_fast` and the device's name. A thermal driver has to slow or stop the device first, and if another driver's pin or keep prevents that, it can't lower the limit.
-- **May a stopped device's, if it's kept and met?** No. That would take it from met to unmet (rule 8), so it's refused with `kept` and the device's name, even if a slower rate would meet it. The call names no driver, so that goes for its keeper too, who can release it or keep a slower rate first.
-- **May a stopped device's, if it's pinned?** Yes. It keeps its clock and its rate (rule 2), but can't be started until it's retuned or its limit is raised.
+None.
 
 ## Rules that must always hold
 1. My running device is never clocked above its limit, even between two register writes.
@@ -29,12 +26,14 @@ The spec and the tickets leave these open, so they were decided here.
 - While a lock can still fail, a stopped device that doesn't depend on the multiplier is kept within its limit in the same way.
 - A spare isn't slowed for a stopped device if that would cost another multiplier its lock, even an idle one, since the relock could fail and spoil the request.
 - A stopped device that isn't pinned or kept never prevents a request, and never changes which settings are picked or where a running device ends up. So a request may still leave it with no clock or one that's too fast, and `start` is refused until it's retuned.
+- The one exception is that kept devices are put right from what a stopped device's parking leaves, even if that changes the settings or gets a request refused with `kept`.
 - If no settings give the rate, the device that was asked about is named. If a multiplier fails to lock, it's that multiplier.
 - A device is named for its own limit if every rate that's in reach and within the tolerance is above that.
 - Otherwise the one that's named is in the way of the settings that would have been picked. If several are, it's the first that would have to be stopped or unpinned. One that could be parked or slowed but for another device isn't named, if that other is in the way too.
 - A running device that asks for a relock needs a spare too. If it has none, it's named, and its driver can stop it first.
 - So does a stopped device that its own driver has pinned. If it has none, it's named with `no_source`, ahead of any other device that's in the way, and its driver can unpin it first. The spare has to be within its limit, unless its rate is already above that.
 - No spare is prepared, other than by slowing it for a device's limit. So a processor whose only spare is a multiplier that's off, or is two switch moves away, prevents a relock.
+- Devices are parked in the order that they were added, and that can decide a request. One whose spare only works once another has been parked is two switch moves away, unless that other is running and comes first.
 - A search never gives up on a rate that's possible, even if that's only by luck, as when a spare that's slowed or switched for a neighbor happens to give a pinned rate.
 - Where a pinned device blocks a switch and no spare gives its exact rate, the refusal comes in under a second, unless the search can't rule out such luck in advance. It can then take minutes.
 - Nothing is written after a failed lock. A neighbor that was left parked, and isn't kept, isn't brought back to its earlier rate until its driver asks, since its spare is from then on just its source. It moves when a request moves its switch, and that may be a request for another device, such as one that shares the switch. The old rate that it's then brought back toward is the parked one.
@@ -45,16 +44,21 @@ The spec and the tickets leave these open, so they were decided here.
 - A request is granted if any settings that are safe let the kept devices be put right by their own parts, from the working sources that the request leaves. Those settings are ranked as usual.
 - A kept neighbor whose rate changes, even for a moment, ends as near to its target as its own parts and its limit allow. A met one that isn't disturbed is left as it is.
 - Other than for a second keeper, `kept` is only the reason if the request would be granted with nothing kept. The standing requests are counted in by the devices' order, and the first that makes it impossible is named.
-- A stopped device that isn't kept is parked as usual, and the kept ones are put right from what that leaves. If that would cost one its rate, the stopped device is still parked for the lock, but then gives way, and may end up too fast to start.
+- If a stopped device's parking would cost a kept one its rate, it's still parked for the lock, but then gives way, and may end up too fast to start.
 - Putting a device right never relocks a multiplier. An idle one that only that device can use may lose its lock, and stays unlocked until a request needs it.
 - An unmet device prevents no request, and has no say in the settings. Each request that's granted for another device puts it right, if it isn't pinned and its own parts can meet it.
 - Another driver's request for an unmet device gets the rate that it asked for (rule 4), and doesn't put the device right.
 - If an unmet device's own parts can't meet it, and a request changes its rate, it ends as near to its target as they allow. Otherwise it's left as it is.
-- A shared part is brought back toward its old rate even if staying would suit a kept device, which is put right from there. If it can't be, those settings aren't used.
+- A shared part is brought back toward its old rate even if staying would suit a kept device, which is put right from there. If it can't be, those settings aren't used. A stopped device's limit doesn't hold a shared part back, so stopping a kept device can get a request refused.
 - Any driver may lower a device's limit, or raise it as far as the rated one, which the tree gave it. A higher one is refused with `too_fast` and the device's name, ahead of `kept`. Setting the limit that it already has is granted.
+- A running device's limit can't be set below the rate that it has. That's refused with `too_fast` and the device's name. So if another driver's pin or keep prevents slowing or stopping it, the limit can't be lowered.
+- Nor can a stopped device's, if it's kept and met. That's refused with `kept` and the device's name, whoever asks, and even if a slower rate would meet it.
+- A stopped device's limit may be set below its pinned rate. It keeps its clock and its rate, but can't be started until it's retuned or its limit is raised.
 - Raising a limit speeds nothing up, though it makes a stopped, kept device met if only the limit stood in the way.
 - An unmet device's limit may be set below all that its keeper would accept. The request still stands, and stays unmet at least until the limit is raised.
 - On the demo's chip, whatever is kept and whatever the limits, each answer comes in under a second.
 - A multiplier that `attach` finds locked outside its band can be used as it is, until it has to be relocked.
 - `attach` refuses a chip on which a running device is already too fast, or has no working source.
-- Targets and limits are whole hertz, up to a terahertz. A tree refuses a part whose rate could need a numerator or a denominator over 2^62, and a name or a register that's used twice.
+- Targets and limits are whole hertz, from 1 to a terahertz, and any other panics at the call. A tree refuses a part whose rate could need a numerator or a denominator over 2^62, and a name or a register that's used twice.
+- A `Device` from another tree is taken for the one in the same position.
+- A `Chip` can't sleep, so `wait_for_lock` has to poll in a busy loop.
