@@ -1,0 +1,40 @@
+// A multiplier that still reports a lock at the start, though the one that feeds it is off.
+
+import clocktree { Chip, Rate, Refusal }
+import ./board { Board, mhz }
+import ./rig { Rig }
+
+const band = (400 * mhz, 1200 * mhz)
+
+fn video_behind_ref(ref_holds: Int) -> Rig {
+  var board = Board(24 * mhz)
+  board.multiplier("ref", "crystal", (16, 200), band, set_to: ref_holds)
+  board.is_locked[board.find("ref")] = false
+  board.divider("mid", "ref", (1, 64), set_to: 25)
+  board.multiplier("video", "mid", (16, 100), band, set_to: 25)
+  board.divider("uart divider", "crystal", (1, 256), set_to: 1)
+  board.device("uart", "uart divider", 48 * mhz)
+  board.device("display", "video", 1200 * mhz, is_running: false)
+  board.device("adc", "crystal", 24 * mhz, is_running: false)
+  Rig(board)
+}
+
+test "a request that uses neither multiplier leaves both alone" {
+  var rig = video_behind_ref(ref_holds: each(0, 200, 25))
+  if each(true, false) { rig.board.jammed = ["ref"] }
+  uart = rig.device("uart")
+  with Chip = edit rig.board {
+    expect rig.clocks.set_rate("asker", uart, 12 * mhz, 0) == Rate(12 * mhz)
+    expect Chip.wait_for_lock never called
+  }
+
+  expect rig.board.writes == ["uart divider=2"]
+}
+
+test "a device behind them has no clock, until its own request locks both" {
+  var rig = video_behind_ref(ref_holds: each(0, 200, 25))
+  expect rig.set_rate("uart", 12 * mhz) == Rate(12 * mhz)
+  expect rig.start("display") fails Refusal { name: "display", reason: :no_source }
+  expect rig.set_rate("display", 600 * mhz) == Rate(600 * mhz)
+  expect rig.start("display") succeeds
+}
