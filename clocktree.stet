@@ -231,6 +231,11 @@ pub fn Clocks.set_rate(
 
   claim (old self).keeps_pins_in(@state, driver, device)
 
+  // No multiplier is locked outside its band.
+  claim before Clocks.write_part(clocks, write) {
+    safety.locks_in_band(old @tree, clocks.state, write)
+  }
+
   // It ends the driver's own standing request on this device if it's granted, and no other.
   claim if fails { @keeps == old @keeps }
   claim if succeeds { is_released(old @keeps, @keeps, driver, device) }

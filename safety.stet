@@ -130,6 +130,17 @@ internal spec fn can_run(tree: Tree, state: State, info: DeviceInfo) -> Bool {
     and state.numerator(tree, info.input) <= info.limit * state.denominator(tree, info.input)
 }
 
+// Whether a write, if it's to a multiplier, finds it a working input and locks it inside its band.
+internal spec fn locks_in_band(tree: Tree, state: State, write: Write) -> Bool {
+  :multiplier(band) = tree.parts.get(Int(write.source))?.kind else return true
+  locked = state.written(tree, write).waited(tree, write.source, true)
+  denominator = locked.denominator(tree, write.source)
+  locked.is_working(tree, write.source)
+    and band.lowest * denominator
+      <= locked.numerator(tree, write.source)
+      <= band.highest * denominator
+}
+
 internal spec fn is_safe(tree: Tree, state: State) -> Bool {
   every at, info in tree.devices {
     if state.is_running.items.get(at) == true { can_run(tree, state, info) }

@@ -103,6 +103,34 @@ pub fn switched_board(edit rng: Rng) -> Board {
   board
 }
 
+// Switches and multipliers in a row, so that parking one device often takes another's clock away.
+pub fn nested_board(edit rng: Rng) -> Board {
+  var board = Board(24), names: List<Text> = ["crystal"]
+  for n in 0..rng.between(4, 10) {
+    (name, from) = ("part {n}", copy names[late_position(edit rng, names.size)])
+    highest = rng.between(1, 4)
+    match if n == 0 { 0 } else { rng.below(6) } {
+      0 => board.multiplier(name, from, (1, highest), (1, 1000), rng.between(1, highest))
+      1..=2 => board.divider(name, from, (1, highest), rng.between(1, highest))
+      else => {
+        spare = names[rng.below(names.size) * min(rng.below(3), 1)]
+        first = rng.below(2)
+        board.switch(name, if first == 0 { [from, spare] } else { [spare, from] }, set_to: first)
+      }
+    }
+
+    names.push(name)
+  }
+
+  for n in 0..rng.between(2, 4) {
+    from = names[late_position(edit rng, names.size)]
+    present = board.rate(from) else panic("every multiplier is locked")
+    board.device("device {n}", from, present.ceil() + rng.below(2) * rng.below(200))
+  }
+
+  board
+}
+
 // Favors the latest parts, which makes the tree deep.
 pub fn late_position(edit rng: Rng, parts: Int) -> Int { max(rng.below(parts), rng.below(parts)) }
 

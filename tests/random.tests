@@ -21,6 +21,27 @@ test "no run of requests, pins and failed locks breaks a rule" (seed: u32) {
   }
 }
 
+// Any multiplier may be off and hold anything, whatever the ones behind it report.
+test "nor does any chip that's accepted, and no multiplier is locked outside its band" (seed: u32) {
+  var rng = random.new(seed)
+  for _ in 0..100 {
+    var board = model.nested_board(edit rng)
+    for at, node in copy board.nodes {
+      if node.kind is :multiplier(_) and rng.below(3) == 0 {
+        board.is_locked[at] = false
+        board.values[at] = [0, board.values[at], 0xffff_ffff][rng.below(3)]
+      }
+
+      if node.kind is :device(_) and (board.probe(at) is none or rng.below(2) == 0) {
+        board.values[at] = 0
+      }
+    }
+
+    var rig = Rig(board)
+    for _ in 0..4 { take_random_step(edit rig, edit rng) }
+  }
+}
+
 test "a stopped device never loses its clock to the driver that pinned it" (seed: u32) {
   var rng = random.new(seed)
   for _ in 0..100 {
