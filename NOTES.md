@@ -17,6 +17,7 @@ None.
 11. Setting a limit changes no register, rate, pin or standing request, and no other device's limit.
 12. My device's limit is the last one that was granted, and is never above its rated one.
 13. Every other call is answered just as if the tree had been built with the limits that now stand.
+14. On any chip that's accepted, no request panics, or locks a multiplier outside its band.
 
 ## Other rules
 - A neighbor's rate may change, within its limit, if nobody has pinned or kept it.
@@ -58,6 +59,7 @@ None.
 - An unmet device's limit may be set below all that its keeper would accept. The request still stands, and stays unmet at least until the limit is raised.
 - On the demo's chip, whatever is kept and whatever the limits, each answer comes in under a second.
 - A multiplier that `attach` finds locked outside its band can be used as it is, until it has to be relocked.
+- One that reports a lock while its input isn't working counts as off, and is left alone until a request needs it.
 - `attach` refuses a chip on which a running device is already too fast, or has no working source.
 - Targets and limits are whole hertz, from 1 to a terahertz, and any other panics at the call. A tree refuses a part whose rate could need a numerator or a denominator over 2^62, and a name or a register that's used twice.
 - A `Device` from another tree is taken for the one in the same position.

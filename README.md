@@ -135,13 +135,14 @@ The proofs are about the driver's record of the chip, and the calls that it make
 - After each write, every running device has a working source and is within its limit.
 - After each write, every pinned device has a working clock, even if it's stopped.
 - After each write, every pinned rate is what it was at the start. The one exception is the driver's own pin on the device that it's retuning.
+- A multiplier is only written when its input is working, and with a factor that puts it inside its band.
 - A request that's granted leaves its device with a working clock, within the tolerance and its limit, even if it's stopped. Those comparisons are exact.
 - A kept device that was met is still met at the end, unless a multiplier fails to lock, or its keeper's own request replaces the standing one.
 
 **Proved.**
 - No other call changes a rate, takes a running device above its limit, or takes a kept device from met to unmet.
 - The rate that `rate`, `pin`, `keep` or `set_rate` returns is exactly the one that the record gives.
-- The record follows the chip. `attach` records what each register answered, and writes nothing. After any later call, each setting and gate is the last value that was written to its register, and no register is shared. A write unlocks exactly the multipliers that its part feeds, including itself.
+- The record follows the chip. `attach` records what each register answered, except for a lock on a multiplier whose input isn't working, and writes nothing. After any later call, each setting and gate is the last value that was written to its register, and no register is shared. A write unlocks exactly the multipliers that its part feeds, including itself.
 - Each write to a multiplier is followed by a wait for it. If it fails to lock, it's recorded as not working, nothing more is written, and `set_rate` fails with `no_lock`. Any other refusal by `set_rate` has written nothing. `keep` makes its request through `set_rate`, but that it passes on the same refusal is only tested.
 - `start` succeeds exactly when the device's clock is working and within its limit, and `stop` exactly when no other driver has pinned it. Each then makes one write, to that device's gate.
 - `pin` adds just that driver's pin on that device, or none if it's refused, and `unpin` drops just that one. No other call adds or drops any.
@@ -154,7 +155,7 @@ The proofs are about the driver's record of the chip, and the calls that it make
 
 **Only tested.** The proofs would allow a driver that refused every request. These are left to the tests:
 - **The search:** that it finds a rate whenever one can be planned, even at the very edge of the tolerance, and picks the best settings. Also that `out_of_reach` is true, that the right device is named, and that rates are in lowest terms.
-- **The plan:** that it passes the rehearsal, and only locks a multiplier inside its band. Also where the other devices end up, and that a stopped device is parked when it can be, at no cost to the others.
+- **The plan:** that it passes the rehearsal. Also where the other devices end up, and that a stopped device is parked when it can be, at no cost to the others.
 - **Kept rates:** that a request is granted whenever the kept devices can be put right, that they end as near as they can, and that an unmet one is put right.
 - **The tree:** that it holds what you described, and that a driver whose limits were set answers and writes just like one whose tree was built with them.
 - **Panics:** that building a tree, `attach`, the search and the planning never panic or overflow. They all come before a call's first write.

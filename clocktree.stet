@@ -109,14 +109,20 @@ spec fn pins_have_clocks(tree: Tree, state: State, pins: [Pin]) -> Bool {
 // since no promise could be kept from there.
 pub fn Clocks.attach(take tree: Tree) -> Clocks fails Refusal uses Chip {
   claim Chip.write never called
-  claim if succeeds { was_read(result.tree, result.state) }
+  claim if succeeds {
+    any read_state(_) returned answered {
+      was_read(result.tree, answered) and result.state.is_cleared(result.tree, answered)
+    }
+  }
+
   claim if succeeds { identical(result.tree, old tree) and result.pins.is_empty() }
   claim if succeeds { result.keeps.is_empty() }
   claim if succeeds {
     every at, info in result.tree.devices { result.rated.items[at] == info.limit }
   }
 
-  state = read_state(tree)
+  var state = read_state(tree)
+  state.clear_stale_locks(tree)
   if safety.first_endangered(tree, state) is some(problem) { fail problem }
   rated = SideTable<Device, Hertz>.filled_by(tree.devices, info => info.limit)
   Clocks { tree, rated, state }
@@ -440,6 +446,7 @@ fn Clocks.carry_out(edit self, writes: [Write], _holds: SideTable<Device, Hold>)
 
   claim before Clocks.write_part(clocks, write) {
     safety.is_allowed(old @tree, old @state, clocks.state.written(old @tree, write), _holds)
+      and safety.locks_in_band(old @tree, clocks.state, write)
   }
 
   claim if succeeds {

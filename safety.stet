@@ -62,6 +62,17 @@ internal fn keeps_pins(
   true
 }
 
+// Whether a part, if it's a multiplier, gives a working clock that's inside its band.
+fn is_in_band(tree: Tree, state: State, source: Source) -> Bool {
+  proved require state.fits(tree), Int(source) < tree.parts.size
+  claim never panics
+  claim result == is_locked_in_band(tree, state, source)
+
+  :multiplier(band) = tree.parts[source].kind else return true
+  rate = state.rate(tree, source) else return false
+  not rate.is_below(Rate.whole(band.lowest)) and not rate.exceeds(band.highest)
+}
+
 // Tries a whole plan on a copy of the record, so that a mistake in it can't reach the chip. Returns
 // the state that it ends in, or none if any of its writes would break a rule.
 internal fn rehearse(
@@ -88,6 +99,7 @@ internal fn rehearse(
     if first_endangered(tree, state) is not none { return none }
     if not keeps_pins(tree, start, state, holds) { return none }
     state.assume_lock(tree, write.source)
+    if not is_in_band(tree, state, write.source) { return none }
   }
 
   state
@@ -114,6 +126,7 @@ spec fn is_safe_step(
   writes.get(at) is some(write)
     and write.is_in_range(tree)
     and is_allowed(tree, start, start.replayed(tree, writes[..at]).written(tree, write), holds)
+    and locks_in_band(tree, start.replayed(tree, writes[..at]), write)
 }
 
 internal spec fn is_allowed(
@@ -132,13 +145,14 @@ internal spec fn can_run(tree: Tree, state: State, info: DeviceInfo) -> Bool {
 
 // Whether a write, if it's to a multiplier, finds it a working input and locks it inside its band.
 internal spec fn locks_in_band(tree: Tree, state: State, write: Write) -> Bool {
-  :multiplier(band) = tree.parts.get(Int(write.source))?.kind else return true
-  locked = state.written(tree, write).waited(tree, write.source, true)
-  denominator = locked.denominator(tree, write.source)
-  locked.is_working(tree, write.source)
-    and band.lowest * denominator
-      <= locked.numerator(tree, write.source)
-      <= band.highest * denominator
+  is_locked_in_band(tree, state.written(tree, write).waited(tree, write.source, true), write.source)
+}
+
+spec fn is_locked_in_band(tree: Tree, state: State, source: Source) -> Bool {
+  :multiplier(band) = tree.parts.get(Int(source))?.kind else return true
+  denominator = state.denominator(tree, source)
+  state.is_working(tree, source)
+    and band.lowest * denominator <= state.numerator(tree, source) <= band.highest * denominator
 }
 
 internal spec fn is_safe(tree: Tree, state: State) -> Bool {

@@ -140,6 +140,30 @@ internal fn State.assume_lock(edit self, tree: Tree, source: Source) {
   if tree.parts[source].kind is :multiplier(_) { @locks[source] = :locked }
 }
 
+// A multiplier may go on reporting a lock after its input has stopped. It gives no clock, so it's
+// recorded like any other that's off.
+internal fn State.clear_stale_locks(edit self, tree: Tree) {
+  proved require @fits(tree)
+  claim @fits(tree) and @is_cleared(tree, old self)
+
+  reported = copy self
+  for source: Source, _ in tree.parts {
+    if reported.rate(tree, source) is none { @locks[source] = :unlocked }
+  }
+}
+
+// Whether this is the other state, less the locks of the parts that have no working clock.
+internal spec fn State.is_cleared(self, tree: Tree, other: State) -> Bool {
+  @settings.items == other.settings.items
+    and @is_running.items == other.is_running.items
+    and every source: Source {
+      if Int(source) < tree.parts.size {
+        @locks.get(source)
+          == if other.is_working(tree, source) { other.locks.get(source) } else { :unlocked }
+      }
+    }
+}
+
 // Whether there's an entry for each part and device, and each setting is in its range. A multiplier
 // that isn't locked may hold anything.
 internal spec fn State.fits(self, tree: Tree) -> Bool {

@@ -22,13 +22,10 @@ fn video_behind_ref(ref_holds: Int) -> Rig {
 test "a request that uses neither multiplier leaves both alone" {
   var rig = video_behind_ref(ref_holds: each(0, 200, 25))
   if each(true, false) { rig.board.jammed = ["ref"] }
-  uart = rig.device("uart")
-  with Chip = edit rig.board {
-    expect rig.clocks.set_rate("asker", uart, 12 * mhz, 0) == Rate(12 * mhz)
-    expect Chip.wait_for_lock never called
-  }
-
+  waits_at_attach = Chip.wait_for_lock.calls.size
+  expect rig.set_rate("uart", 12 * mhz) == Rate(12 * mhz)
   expect rig.board.writes == ["uart divider=2"]
+  expect Chip.wait_for_lock.calls.size == waits_at_attach
 }
 
 test "a device behind them has no clock, until its own request locks both" {
