@@ -360,7 +360,7 @@ pub fn Clocks.unmet(self) -> List<Device> {
 fn Clocks.writes_for(self, request: Request, keeps: [Keep] = []) -> List<Write> fails Refusal {
   var draft = @safe_draft(request)
   for _ in 0..=keeps.size {
-    match draft.finish(@state, keeps) {
+    match draft.finish(keeps) {
       :planned(writes) => return writes
       :loses(at) => {
         draft = @best_draft(request, keeps[..at + 1]) else fail @refusal(keeps[at].device, :kept)

@@ -248,8 +248,8 @@ fn Clocks.count_suited(
 
   // The stopped devices are parked as usual, or else they give way.
   var bare = copy draft
-  bare.restore(@state)
-  :planned(usual) = draft.finish(@state, []) else panic("nothing is kept")
+  bare.restore()
+  :planned(usual) = draft.finish([]) else panic("nothing is kept")
   max(
     count_met(replayed(board, usual), kept, ask),
     count_met(replayed(board, bare.writes), kept, ask),

@@ -13,7 +13,7 @@ fn mended(tree: Tree, start: State, request: Request, plan: [Write], keeps: [Kee
   for write in plan {
     draft.record(write)
     for at, keep in neighbors {
-      is_disturbed[at] = is_disturbed[at] or draft.has_changed(start, keep.device)
+      is_disturbed[at] = is_disturbed[at] or draft.has_changed(keep.device)
     }
   }
 
@@ -26,13 +26,13 @@ fn mended(tree: Tree, start: State, request: Request, plan: [Write], keeps: [Kee
   draft
 }
 
-fn Draft.first_lost(self, start: State, keeps: [Keep]) -> Int? {
-  keeps.find_where(keep => keep.is_met(@tree, start) and not keep.is_met(@tree, @state))
+fn Draft.first_lost(self, keeps: [Keep]) -> Int? {
+  keeps.find_where(keep => keep.is_met(@tree, @start) and not keep.is_met(@tree, @state))
 }
 
-fn Draft.has_changed(self, start: State, device: Device) -> Bool {
+fn Draft.has_changed(self, device: Device) -> Bool {
   input = @tree.devices[device].input
-  (before, now) = (start.rate(@tree, input), @state.rate(@tree, input))
+  (before, now) = (@start.rate(@tree, input), @state.rate(@tree, input))
   before != now and not safety.is_same(before, now)
 }
 

@@ -24,7 +24,8 @@ internal data Blocked { position: Int, obstacle: Obstacle }
 internal type Draft {
   internal readonly tree: read Tree,
   internal readonly request: read Request,
-  // The state that the writes so far lead to.
+  // The state before the first write, and the one that the writes so far lead to.
+  start: read State,
   internal readonly state: State,
   // The parts that have their final setting, which nothing may change again.
   is_settled: SideTable<Source, Bool>,
@@ -33,8 +34,8 @@ internal type Draft {
   internal readonly writes: List<Write> = [],
 }
 
-internal fn Draft.new(tree: Tree, state: State, request: Request) -> Draft {
-  Draft { tree, request, state, is_settled: SideTable.filled(tree.parts, false) }
+internal fn Draft.new(tree: Tree, start: State, request: Request) -> Draft {
+  Draft { tree, request, start, state: start, is_settled: SideTable.filled(tree.parts, false) }
 }
 
 // Gives each part of a route its setting, from the crystal down. If there's an obstacle, the draft
@@ -196,105 +197,98 @@ fn Draft.harm(self, write: Write, device: Device) -> Reason? {
 internal type Ending = planned(List<Write>) | loses(Int)
 
 // Completes a plan whose route is settled.
-internal fn Draft.finish(edit self, start: State, keeps: [Keep]) -> Ending {
+internal fn Draft.finish(edit self, keeps: [Keep]) -> Ending {
   route_size = @writes.size
-  @restore(start)
-  usual = sheltered(@tree, start, @request, @writes, route_size)
+  @restore()
+  usual = sheltered(@tree, @start, @request, @writes, route_size)
   if keeps.is_empty() { return :planned(usual) }
 
-  whole = mended(@tree, start, @request, usual, keeps)
-  lost = whole.first_lost(start, keeps) else return :planned(whole.writes)
+  whole = mended(@tree, @start, @request, usual, keeps)
+  lost = whole.first_lost(keeps) else return :planned(whole.writes)
   if usual == @writes { return :loses(lost) }
 
   // It may be a stopped device's parking that has cost a kept one its rate. Then that gives way.
-  bare = mended(@tree, start, @request, @writes, keeps)
-  if bare.first_lost(start, keeps) is some(at) { return :loses(max(lost, at)) }
-  owed = keeps.filter(keep => keep.is_met(@tree, start)).map(keep => keep.device)
-  plan = sheltered(@tree, start, @request, bare.writes, route_size, owed)
-  :planned(mended(@tree, start, @request, plan, keeps).writes)
+  bare = mended(@tree, @start, @request, @writes, keeps)
+  if bare.first_lost(keeps) is some(at) { return :loses(max(lost, at)) }
+  owed = keeps.filter(keep => keep.is_met(@tree, @start)).map(keep => keep.device)
+  plan = sheltered(@tree, @start, @request, bare.writes, route_size, owed)
+  :planned(mended(@tree, @start, @request, plan, keeps).writes)
 }
 
 // Once the route is settled, brings the other parts back toward the rates that they had at the
 // start, as far as that's safe. That's what ends the parking of a neighbor.
-internal fn Draft.restore(edit self, start: State) {
+internal fn Draft.restore(edit self) {
   if @writes.is_empty() { return }
 
   // A divider that's lent as a spare may not be safe to lower until the parked devices have left.
   // So it waits for a second pass, along with all that it feeds.
   var is_waiting = SideTable<Source, Bool>.filled(@tree.parts, false), needed = List<Source>()
   for source: Source, part in @tree.parts {
-    old_input = start.input(@tree, source) else continue
+    old_input = @start.input(@tree, source) else continue
     if @is_settled[source] { continue }
-    is_lent =
-      part.kind is :divider and @is_off_rate(start, source) and @users(start, source).has_parked
-    if is_lent and @users(start, source).has_own { needed.push(source) }
-    if is_lent or is_waiting[old_input] or @awaits_spare(start, source, is_waiting) {
+    is_lent = part.kind is :divider and @is_off_rate(source) and @users(source).has_parked
+    if is_lent and @users(source).has_own { needed.push(source) }
+    if is_lent or is_waiting[old_input] or @awaits_spare(source, is_waiting) {
       is_waiting[source] = true
       continue
     }
 
     // A branch leaves a spare that's needed by its own devices, even if that gives it its old rate.
     if part.kind is :switch and needed.any(spare => @state.feeds(@tree, spare, source)) {
-      @restore_switch(Write { source, setting: start.settings[source] })
+      @restore_switch(Write { source, setting: @start.settings[source] })
     } else {
-      @restore_part(start, source)
+      @restore_part(source)
     }
 
     is_waiting[source] = @state.input(@tree, source) is some(input) and is_waiting[input]
   }
 
   for source: Source, _ in @tree.parts {
-    if is_waiting[source] { @restore_part(start, source) }
+    if is_waiting[source] { @restore_part(source) }
   }
 }
 
 // Whether a switch is parked on a spare that will give it exactly its old rate, once that's
 // restored.
-fn Draft.awaits_spare(
-  self,
-  start: State,
-  source: Source,
-  is_waiting: SideTable<Source, Bool>,
-) -> Bool {
+fn Draft.awaits_spare(self, source: Source, is_waiting: SideTable<Source, Bool>) -> Bool {
   @state.input(@tree, source) is some(spare)
     and is_waiting[spare]
-    and safety.is_same(start.rate(@tree, spare), start.rate(@tree, source))
+    and safety.is_same(@start.rate(@tree, spare), @start.rate(@tree, source))
 }
 
-fn Draft.is_off_rate(self, start: State, source: Source) -> Bool {
-  not safety.is_same(start.rate(@tree, source), @state.rate(@tree, source))
+fn Draft.is_off_rate(self, source: Source) -> Bool {
+  not safety.is_same(@start.rate(@tree, source), @state.rate(@tree, source))
 }
 
 // The running devices that a part feeds. Its own were there at the start, and the rest are parked.
 data Users { has_own: Bool = false, has_parked: Bool = false, has_parked_at_old_rate: Bool = false }
 
-fn Draft.users(self, start: State, source: Source) -> Users {
+fn Draft.users(self, source: Source) -> Users {
   var users = Users {}
   for device in @tree.parts[source].devices {
     input = @tree.devices[device].input
     if not @state.is_running[device] or not @state.feeds(@tree, source, input) { continue }
-    if start.feeds(@tree, source, input) {
+    if @start.feeds(@tree, source, input) {
       users.has_own = true
     } else {
       users.has_parked = true
-      if not @is_off_rate(start, input) { users.has_parked_at_old_rate = true }
+      if not @is_off_rate(input) { users.has_parked_at_old_rate = true }
     }
   }
 
   users
 }
 
-fn Draft.restore_part(edit self, start: State, source: Source) {
-  wanted = start.rate(@tree, source) else return
-  if not @is_off_rate(start, source) { return }
+fn Draft.restore_part(edit self, source: Source) {
+  wanted = @start.rate(@tree, source) else return
+  if not @is_off_rate(source) { return }
   match @tree.parts[source].kind {
     :crystal(_) => panic("the crystal's rate never changes")
     :multiplier(band) => @restore_multiplier(source, band, wanted)
     // A change would only upset the devices that are parked on it.
-    :divider
-      if @users(start, source) is Users { has_own: false, has_parked_at_old_rate: true, .. } => {}
+    :divider if @users(source) is Users { has_own: false, has_parked_at_old_rate: true, .. } => {}
     :divider => @restore_divider(source, wanted)
-    :switch => @restore_switch(Write { source, setting: start.settings[source] })
+    :switch => @restore_switch(Write { source, setting: @start.settings[source] })
   }
 }
 

@@ -304,7 +304,7 @@ fn Search.consider(edit self, rate: Rate, cost: Cost) -> Blocked? {
   if @scope == :safe_settings {
     var draft = Draft(@tree, @state, @request)
     if draft.settle_route(@settings) is some(blocked) { return blocked }
-    if not @keeps.is_empty() and draft.finish(@state, @keeps) is :loses(at) {
+    if not @keeps.is_empty() and draft.finish(@keeps) is :loses(at) {
       return @blocked_by(@keeps[at])
     }
   }

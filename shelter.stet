@@ -36,7 +36,7 @@ fn sheltered(
   var shelter = Shelter { draft: Draft(tree, state, unheld), planned: start, is_user }
   last_lock = plan.find_last_where(write => tree.parts[write.source].kind is :multiplier(_)) else -1
   for position, write in plan {
-    if position == last_lock + 1 { shelter.keep_only_branches(start, plan) }
+    if position == last_lock + 1 { shelter.keep_only_branches(plan) }
     shelter.follow(write)
     if position + 1 == route_size {
       shelter.is_user[request.device] = true
@@ -50,17 +50,17 @@ fn sheltered(
   }
 
   if shelter.draft.writes == plan { return plan }
-  shelter.keep_only_branches(start, plan)
-  shelter.bring_back(start)
+  shelter.keep_only_branches(plan)
+  shelter.bring_back()
   shelter.draft.writes
 }
 
 // Once no lock is left to fail, only the devices whose multiplier loses its lock are looked after.
-fn Shelter.keep_only_branches(edit self, start: State, plan: [Write]) {
+fn Shelter.keep_only_branches(edit self, plan: [Write]) {
   tree = @draft.tree
-  var cut = copy start
+  var cut = copy @draft.start
   for write in plan {
-    cut.apply(tree, Write { ..write, setting: start.settings[write.source] })
+    cut.apply(tree, Write { ..write, setting: @draft.start.settings[write.source] })
   }
 
   for device: Device, info in tree.devices {
@@ -113,13 +113,13 @@ fn Shelter.catch_up(edit self, is_due: SideTable<Source, Bool>) {
   }
 }
 
-fn Shelter.bring_back(edit self, start: State) {
+fn Shelter.bring_back(edit self) {
   @draft.is_settled = @parts_in_use(@planned)
   for source: Source, part in @draft.tree.parts {
     if part.kind is :multiplier(_) { @draft.is_settled[source] = true }
   }
 
-  @draft.restore(start)
+  @draft.restore()
 }
 
 // Adds a write, and gives up on each device that it can't be made safe for.
