@@ -34,6 +34,8 @@ None.
 - A running device that asks for a relock needs a spare too. If it has none, it's named, and its driver can stop it first.
 - So does a stopped device that its own driver has pinned. If it has none, it's named with `no_source`, ahead of any other device that's in the way, and its driver can unpin it first. The spare has to be within its limit, unless its rate is already above that.
 - No spare is prepared, other than by slowing it for a device's limit. So a processor whose only spare is a multiplier that's off, or is two switch moves away, prevents a relock.
+- A device that's been parked keeps the spares that it had at the start. If a later write spoils the one that it's on, it's moved to another.
+- No divider is raised for a device if that would unlock a multiplier that's in use, even if that one's devices could be parked.
 - Devices are parked in the order that they were added, and that can decide a request. One whose spare only works once another has been parked is two switch moves away, unless that other is running and comes first.
 - A search never gives up on a rate that's possible, even if that's only by luck, as when a spare that's slowed or switched for a neighbor happens to give a pinned rate.
 - Where a pinned device blocks a switch and no spare gives its exact rate, the refusal comes in under a second, unless the search can't rule out such luck in advance. It can then take minutes.

@@ -81,6 +81,27 @@ test "it skips no settings that would let a pinned device past a switch" (seed: 
   }
 }
 
+test "nor any that would let one fall back on a spare that it had at the start" (seed: u32) {
+  var rng = random.new(seed)
+  for _ in 0..40 {
+    plain = if rng.below(2) == 0 {
+      model.switched_board(edit rng)
+    } else {
+      model.nested_board(edit rng)
+    }
+
+    var board = model.with_bypasses(plain, edit rng), clocks = board.attach()
+    names = board.nodes.filter(node => node.kind is :device(_)).map(node => node.name)
+    for name in names[1..] {
+      device = clocks.find_device(name) else panic("it's a device")
+      if rng.below(2) == 0 { _ = clocks.pin("holder", device) }
+    }
+
+    ask = model.random_ask_for(board, names[0], edit rng)
+    compare_searches(clocks, board, [], ask, :safe_settings)
+  }
+}
+
 fn compare_searches(clocks: Clocks, board: Board, failed: [Int], ask: Ask, scope: Scope) {
   request = clocks.request_for(ask)
   limit = clocks.tree.devices[request.device].limit

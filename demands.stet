@@ -25,7 +25,7 @@ internal fn of_route(draft: Draft, stages: [Stage], settled: Int) -> List<Demand
     move = Move(draft, stages[..position + 1], settled)
     stuck = move.stuck_device(draft, stages[position..])
     for device: Device, info in draft.tree.devices {
-      if not move.is_at_risk(device) { continue }
+      if not move.is_at_risk[device] { continue }
       is_held = draft.request.holds[device] == :rate
       rate = if is_held { draft.state.rate(draft.tree, info.input) } else { none }
       need = Need {
@@ -58,23 +58,37 @@ type Move {
   is_exposed: SideTable<Source, Bool>,
   // The same without the switch itself.
   is_exposed_earlier: SideTable<Source, Bool>,
+  // The devices that the planner may have to do something for.
+  is_at_risk: SideTable<Device, Bool>,
+  // The parts behind a switch that a device at risk isn't on, but may move as it falls back.
+  is_loose: SideTable<Source, Bool>,
 }
 
 fn Move.new(draft: Draft, stages: [Stage], settled: Int) -> Move {
+  sources = stages[settled..].map(stage => stage.source)
+  is_exposed = fed_by(draft.tree, draft.state, sources)
+  var is_at_risk = SideTable<Device, Bool>.filled(draft.tree.devices, false)
+  for device: Device, info in draft.tree.devices {
+    is_in_use = draft.state.is_running[device] or draft.request.holds[device] != :nothing
+    is_at_risk[device] = is_in_use and is_exposed[info.input]
+  }
+
   Move {
     tree: draft.tree,
     state: draft.state,
     request: draft.request,
     stages,
     settled,
-    is_exposed: fed_by(draft.tree, draft.state, stages[settled..]),
-    is_exposed_earlier: fed_by(draft.tree, draft.state, stages[settled..stages.size - 1]),
+    is_exposed_earlier: fed_by(draft.tree, draft.state, sources[..sources.size - 1]),
+    is_loose: fed_by(draft.tree, draft.state, draft.switches_left(is_at_risk)),
+    is_exposed,
+    is_at_risk,
   }
 }
 
-fn fed_by(tree: Tree, state: State, stages: [Stage]) -> SideTable<Source, Bool> {
+fn fed_by(tree: Tree, state: State, sources: [Source]) -> SideTable<Source, Bool> {
   var is_fed = SideTable<Source, Bool>.filled(tree.parts, false)
-  for stage in stages { is_fed[stage.source] = true }
+  for source in sources { is_fed[source] = true }
   for source: Source, _ in tree.parts {
     if state.input(tree, source) is some(input) and is_fed[input] { is_fed[source] = true }
   }
@@ -82,18 +96,12 @@ fn fed_by(tree: Tree, state: State, stages: [Stage]) -> SideTable<Source, Bool> 
   is_fed
 }
 
-// Whether the planner may have to do something for a device.
-fn Move.is_at_risk(self, device: Device) -> Bool {
-  @is_exposed[@tree.devices[device].input]
-    and (@state.is_running[device] or @request.holds[device] != :nothing)
-}
-
 // The paths only show which spares might do. For one device, the planner can often be asked now,
 // and this returns it if the answer is that it can't be parked.
 fn Move.stuck_device(self, draft: Draft, rest: [Stage]) -> Device? {
   device = try @first_harmed()
   writes = rest.map(stage => Write { source: stage.source, setting: stage.min_setting })
-  if draft.can_park(writes, device) { none } else { device }
+  if draft.may_park(writes, device) { none } else { device }
 }
 
 // The first device that the move will have to park, if nothing that the stages are set to can
@@ -106,7 +114,7 @@ fn Move.first_harmed(self) -> Device? {
   // From any faster rate, the later stages couldn't get down to the tolerance.
   fastest = i128(top_of(@request.target, @request.tolerance)) * switch.rest.max_divisor
   for device in @tree.parts[switch.source].devices {
-    if not @is_at_risk(device) { continue }
+    if not @is_at_risk[device] { continue }
     info = @tree.devices[device]
     if @request.holds[device] == :rate or @state.rate_after(@tree, stay, info.input) is none {
       return device
@@ -121,13 +129,13 @@ fn Move.first_harmed(self) -> Device? {
 // Whether the earlier stages reach the devices at risk only by way of the switch, once it's moved.
 fn Move.is_isolated(self) -> Bool {
   for device: Device, info in @tree.devices {
-    if @is_at_risk(device) and @is_exposed_earlier[info.input] { return false }
+    if @is_at_risk[device] and @is_exposed_earlier[info.input] { return false }
   }
 
   for source: Source, part in @tree.parts {
     if part.inputs.any(input => @is_exposed_earlier[input])
         and not @stages.any(stage => stage.source == source)
-        and part.devices.any(device => @is_at_risk(device)) {
+        and part.devices.any(device => @is_at_risk[device]) {
       return false
     }
   }
@@ -220,22 +228,27 @@ fn Move.may_keep(self, need: Need, source: Source, edit ways: List<Way>) -> Bool
   false
 }
 
-// A switch is only moved to park a device that's on it. This device may come to be on one that it
-// isn't on now, if it's parked for an earlier stage or along with a neighbor.
+// Unless it's loose, a switch is only moved to park a device that's on it. This device may come to
+// be on one that it isn't on now, if it's parked for an earlier stage or along with a neighbor.
 fn Move.may_move(self, switch: Source, device: Device) -> Bool {
+  if @is_loose[switch] { return true }
   input = @tree.devices[device].input
   @is_exposed[switch]
     and (@state.feeds(@tree, switch, input)
       or @is_exposed_earlier[input]
-      or @tree.parts[switch].devices.any(other => other != device and @is_at_risk(other)))
+      or @tree.parts[switch].devices.any(other => other != device and @is_at_risk[other]))
 }
 
 // A divider is never tuned to a pinned rate. But it may be raised as far as a neighbor's limit
 // calls for, and that can happen to give the rate.
 fn Move.highest_divisor(self, divider: Source) -> Term {
   part = @tree.parts[divider]
+  if @is_loose[divider] or part.devices.any(one => @is_loose[@tree.devices[one].input]) {
+    return part.max_setting
+  }
+
   setting = @state.settings[divider]
-  neighbors = part.devices.filter(one => @is_at_risk(one) and @request.holds[one] != :rate)
+  neighbors = part.devices.filter(one => @is_at_risk[one] and @request.holds[one] != :rate)
   limit = neighbors.map(one => @tree.devices[one].limit).min() else return setting
   if @is_exposed[divider] { return part.max_setting }
   present = @state.rate(@tree, divider) else return setting

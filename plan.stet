@@ -10,7 +10,7 @@ import ./state { State, Write }
 import ./tree { Band, Device, Source, Tree }
 import ./tuning { Tuning }
 
-part shelter, mend
+part fallback, shelter, mend
 
 // A device that a write would harm, whatever was done for it first, or a kept one that it would
 // leave unmet.
@@ -49,17 +49,19 @@ internal fn Draft.settle_first(edit self, settings: [Write], count: Int) -> Bloc
   for position, write in settings[..count] {
     @turn_to(settings[position..])
     if @state.has(@tree, write) { continue }
-    if @change(write) is some(obstacle) { return Blocked { position, obstacle } }
+    if @settle(write) is some(obstacle) { return Blocked { position, obstacle } }
   }
 
   none
 }
 
-// Whether a device could be parked for the first of the writes that a route has left.
-internal fn Draft.can_park(self, rest: [Write], device: Device) -> Bool {
+// Whether a device could be parked for the first of the writes that a route has left. It may, if
+// the part feeds one that could fall back first.
+internal fn Draft.may_park(self, rest: [Write], device: Device) -> Bool {
   var trial = copy self
   trial.turn_to(rest)
-  trial.park(rest[0], device)
+  trial.parked_devices().any(one => @state.feeds(@tree, rest[0].source, @tree.devices[one].input))
+    or trial.park(rest[0], device)
 }
 
 // Gets ready for the first of the writes that a route has left.

@@ -290,12 +290,8 @@ pub fn random_keep(board: Board, name: Str, edit rng: Rng) -> Ask {
 
 // The same chip, with a switch or dividers of its own in front of some of its devices.
 pub fn with_own_parts(board: Board, edit rng: Rng) -> Board {
-  var larger = copy board
-  parts = board.nodes.count(node => node.kind is not :device(_))
-  larger.nodes.truncate(parts)
-  larger.values.truncate(parts)
-  larger.is_locked.truncate(parts)
-
+  var larger = without_devices(board)
+  parts = larger.nodes.size
   var inputs = List<Text>()
   for node in board.nodes[parts..] {
     var from = copy board.nodes[node.inputs[0]].name
@@ -318,6 +314,32 @@ pub fn with_own_parts(board: Board, edit rng: Rng) -> Board {
   }
 
   larger
+}
+
+// Each device but the first gets a bypass to the crystal, and then a switch to any other part.
+pub fn with_bypasses(board: Board, edit rng: Rng) -> Board {
+  var larger = without_devices(board)
+  parts = larger.nodes.size
+  for node in board.nodes[parts + 1..] {
+    bypass = "{node.name} bypass"
+    larger.switch(bypass, ["crystal", board.nodes[node.inputs[0]].name], set_to: 1)
+    larger.switch("{node.name} switch", [bypass, board.nodes[rng.below(parts)].name], set_to: 0)
+  }
+
+  for n, node in board.nodes[parts..] {
+    from = if n == 0 { copy board.nodes[node.inputs[0]].name } else { "{node.name} switch" }
+    larger.device(node.name, from, max(limit_of(board, parts + n), 24))
+  }
+
+  larger
+}
+
+fn without_devices(take board: Board) -> Board {
+  parts = board.nodes.count(node => node.kind is not :device(_))
+  board.nodes.truncate(parts)
+  board.values.truncate(parts)
+  board.is_locked.truncate(parts)
+  board
 }
 
 pub fn board_for_keeps(edit rng: Rng) -> Board {
