@@ -1,6 +1,6 @@
 // Devices with two switches in a row, whose nearest spare doesn't last until the lock.
 
-import clocktree { Rate }
+import clocktree { Rate, Refusal }
 import ./board { Board, mhz }
 import ./rig { Rig }
 
@@ -27,4 +27,43 @@ test "a running device ends up parked on the spare that outlasts the relock" {
   target = each(1200, 408, 792) * mhz
   expect rig.set_rate("cpu", target) == Rate(target)
   expect rig.board.rate("card") == Rate(48 * mhz)
+}
+
+test "a stopped one can be started on that spare if the lock fails" {
+  var rig = card_behind_cpu(is_card_first: each(false, true))
+  rig.stop("card")
+  rig.board.jammed = ["pll"]
+  expect rig.set_rate("cpu", 1200 * mhz) fails Refusal { name: "pll", reason: :no_lock }
+  expect rig.board.rate("cpu") == Rate(24 * mhz) and rig.board.rate("card") == Rate(2_400_000)
+  expect rig.start("card") succeeds
+}
+
+// The adc's nearest spare is the multiplier's own input, which has to be too fast for it at the
+// lock.
+fn adc_beside_pll() -> Rig {
+  var board = Board(24 * mhz)
+  board.divider("ref", "crystal", (1, 2), set_to: 1)
+  board.divider("pre", "ref", (1, 2), set_to: 2)
+  board.multiplier("pll", "pre", (16, 50), band, set_to: 50)
+  board.switch("cpu switch", ["crystal", "pll"], set_to: 1)
+  board.switch("far switch", ["crystal", "pll"], set_to: 1)
+  board.divider("adc divider", "far switch", (1, 64), set_to: 60)
+  board.switch("near switch", ["adc divider", "pre"], set_to: 0)
+  board.device("cpu", "cpu switch", 1200 * mhz)
+  board.device("adc", "near switch", 12 * mhz, is_running: false)
+  Rig(board)
+}
+
+test "a stopped device isn't left on a spare that's sped up for the lock" {
+  var rig = adc_beside_pll()
+  rig.board.jammed = ["pll"]
+  expect rig.set_rate("cpu", 1200 * mhz) fails Refusal { name: "pll", reason: :no_lock }
+  expect rig.board.rate("cpu") == Rate(24 * mhz)
+  expect rig.start("adc") succeeds
+}
+
+test "and it can be started after a good lock too" {
+  var rig = adc_beside_pll()
+  expect rig.set_rate("cpu", 1200 * mhz) == Rate(1200 * mhz)
+  expect rig.start("adc") succeeds
 }
