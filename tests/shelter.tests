@@ -8,8 +8,9 @@ import ./model { Ask }
 import ./rig { Rig }
 
 // A random chip with more of its devices stopped, a few pinned, and some multipliers jammed.
-fn idle_board(edit rng: Rng) -> Board {
-  var board = model.random_board(edit rng)
+fn idle_board(edit rng: Rng) -> Board { made_idle(model.random_board(edit rng), edit rng) }
+
+fn made_idle(take board: Board, edit rng: Rng) -> Board {
   for at, node in copy board.nodes {
     if node.kind is :multiplier(_) and rng.below(2) == 0 { board.jammed.push(node.name) }
     if node.kind is not :device(_) { continue }
@@ -82,6 +83,52 @@ test "after a failed lock, a stopped device can start if a spare would have upse
       expect not would_be_parked_if_running(before, ask, failed, device)
     }
   }
+}
+
+test "so it can if it had that spare at the start, wherever it's been parked since" (seed: u32) {
+  var rng = random.new(seed)
+  for _ in 0..200 {
+    var board = model.nested_board(edit rng)
+    if rng.below(2) == 0 { board = model.with_bypasses(board, edit rng) }
+    before = made_idle(board, edit rng)
+    ask = model.random_ask(before, edit rng)
+    after = outcome(before, ask)
+    if after.refusal?.reason != :no_lock { continue }
+    for device in devices(before) {
+      if not can_start(before, device) or can_start(after.board, device) { continue }
+      var failed = copy after.board
+      if before.nodes[device].name != ask.name { failed.pinned.push(ask.name) }
+      expect not had_spare(before, failed, device)
+    }
+  }
+}
+
+// Whether the idle parts could give a device a clock within its limit, with at most one of its
+// switches moved from where it was at the start, and at no cost to another that can be started.
+fn had_spare(before: Board, after: Board, device: Int) -> Bool {
+  idle = positions(after).filter(at => at > 0 and not is_busy(after, at))
+  switches = idle.filter(at => after.nodes[at].kind is :switch)
+  var unmoved = copy after
+  for at in switches { unmoved.values[at] = before.values[at] }
+  var wirings: List<Board> = [unmoved]
+  for at in switches {
+    for setting in 0..=after.nodes[at].highest {
+      var moved = copy unmoved
+      moved.values[at] = setting
+      wirings.push(moved)
+    }
+  }
+
+  wirings.any(wiring => {
+    var trial = copy after
+    for at in idle {
+      if not wiring.is_fed_by(device, at) { continue }
+      if after.nodes[at].kind is :switch { trial.values[at] = wiring.values[at] }
+      if after.nodes[at].kind is :divider { trial.values[at] = after.nodes[at].highest }
+    }
+
+    devices(after).all(at => can_start(trial, at) or (at != device and not can_start(after, at)))
+  })
 }
 
 // Whether a part feeds a device that's in use, or a multiplier that is or was to be locked.
