@@ -25,6 +25,7 @@ None.
 - A driver's own pin gives way only when it retunes that same device, and then holds whatever rate the device ends up with. After a failed lock, that's the parked rate. Its pins on other devices hold against it too.
 - Before a multiplier loses its lock, each stopped device that depends on it, and could have been started, is parked on a working spare within its limit. That includes the device that asks. It's left where it is if it has no spare, or if parking it would change the rate of a running or pinned device. After a good lock it's brought back like any parked neighbor.
 - While a lock can still fail, a stopped device that doesn't depend on the multiplier is kept within its limit in the same way.
+- Each lock counts afresh. A stopped device that had no spare for an earlier one, or was parked on one that didn't last, is tried again on every spare that it had at the start.
 - A spare isn't slowed for a stopped device if that would cost another multiplier its lock, even an idle one, since the relock could fail and spoil the request.
 - A stopped device that isn't pinned or kept never prevents a request, and never changes which settings are picked or where a running device ends up. So a request may still leave it with no clock or one that's too fast, and `start` is refused until it's retuned.
 - The one exception is that kept devices are put right from what a stopped device's parking leaves, even if that changes the settings or gets a request refused with `kept`.

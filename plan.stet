@@ -72,6 +72,15 @@ fn Draft.turn_to(edit self, rest: [Write]) {
 
 // Adds a write, after whatever writes it takes to make that one safe.
 fn Draft.change(edit self, write: Write) -> Obstacle? {
+  decreases (room_below(write), 3)
+
+  if @make_way(write) is some(obstacle) { return obstacle }
+  @record(write)
+  none
+}
+
+// The same without the write itself.
+fn Draft.make_way(edit self, write: Write) -> Obstacle? {
   decreases (room_below(write), 2)
 
   for device in @tree.parts[write.source].devices {
@@ -82,9 +91,7 @@ fn Draft.change(edit self, write: Write) -> Obstacle? {
   }
 
   // Parking one device may have moved another back in harm's way.
-  if @obstacle(write) is some(obstacle) { return obstacle }
-  @record(write)
-  none
+  @obstacle(write)
 }
 
 // Parking comes to an end, since it only ever changes a switch that's further from the crystal.
@@ -128,14 +135,18 @@ fn Draft.parked_by(self, switch: Source, write: Write, device: Device) -> Draft?
   best
 }
 
-// If a write would make a device too fast, raises the dividers that it will then be behind, nearest
-// first. Returns the harm that the write would still do to it, and in that case adds nothing.
+// Slows a device that a write would make too fast. Returns the harm that the write would still do
+// to it, and in that case adds nothing.
 fn Draft.slow_down(edit self, write: Write, device: Device) -> Reason? {
   reason = try @harm(write, device)
-  if reason != :too_fast { return reason }
+  if reason == :too_fast and @raise_dividers(write, device) { none } else { reason }
+}
 
+// Raises the dividers that a device will be behind after a write, nearest first, until its clock
+// will be within its limit. If it can't be, this adds nothing and returns false.
+fn Draft.raise_dividers(edit self, write: Write, device: Device) -> Bool {
   info = @tree.devices[device]
-  var rate = @state.rate_after(@tree, write, info.input) else panic("it's too fast, so it works")
+  var rate = @state.rate_after(@tree, write, info.input) else return false
   var raises = List<Write>(), source = info.input
   while rate.exceeds(info.limit) {
     part = @tree.parts[source]
@@ -158,9 +169,9 @@ fn Draft.slow_down(edit self, write: Write, device: Device) -> Reason? {
     source = part.input(setting) else break
   }
 
-  if rate.exceeds(info.limit) { return :too_fast }
+  if rate.exceeds(info.limit) { return false }
   for raise in raises { @record(raise) }
-  none
+  true
 }
 
 fn Draft.record(edit self, write: Write) {

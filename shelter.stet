@@ -12,6 +12,8 @@ type Shelter {
   planned: State,
   // The devices that have to get just the clocks that the plan gives them.
   is_user: SideTable<Device, Bool>,
+  // The stopped devices that could have been started, including any that have been given up on.
+  wards: List<Device>,
 }
 
 // Returns the plan with its stopped devices parked and brought back. Its first `route_size` writes
@@ -24,16 +26,17 @@ fn sheltered(
   route_size: Int,
   owed: [Device] = [],
 ) -> List<Write> {
-  var is_user = copy start.is_running, state = copy start
+  var is_user = copy start.is_running, state = copy start, wards = List<Device>()
   for device: Device, _ in tree.devices {
     if request.holds[device] != :nothing { is_user[device] = true }
     state.is_running[device] = not is_user[device] and safety.can_start(tree, start, device)
+    if state.is_running[device] { wards.push(device) }
   }
 
-  if not state.is_running.items.has(true) { return plan }
+  if wards.is_empty() { return plan }
 
   unheld = Request { ..request, holds: SideTable.filled(tree.devices, :nothing) }
-  var shelter = Shelter { draft: Draft(tree, state, unheld), planned: start, is_user }
+  var shelter = Shelter { draft: Draft(tree, state, unheld), planned: start, is_user, wards }
   last_lock = plan.find_last_where(write => tree.parts[write.source].kind is :multiplier(_)) else -1
   for position, write in plan {
     if position == last_lock + 1 { shelter.keep_only_branches(plan) }
@@ -109,7 +112,25 @@ fn Shelter.catch_up(edit self, is_due: SideTable<Source, Bool>) {
     if not is_due[source] { continue }
     @draft.is_settled[source] = true
     write = Write { source, setting: @planned.settings[source] }
-    if not @draft.state.has(@draft.tree, write) { @draft.force(write) }
+    if @draft.state.has(@draft.tree, write) { continue }
+    @draft.force_way(write)
+    if @draft.tree.parts[source].kind is :multiplier(_) { @rescue(write) }
+    @draft.record(write)
+  }
+}
+
+// The next write may fail to lock, and be the last. So however they came to be given up on, the
+// wards that it would leave unable to start are tried on each spare that they had.
+fn Shelter.rescue(edit self, lock: Write) {
+  @draft.state.apply(@draft.tree, lock)
+  for ward in @wards {
+    @draft.state.is_running[ward] = safety.can_start(@draft.tree, @draft.state, ward)
+  }
+
+  for ward in @wards {
+    if @draft.state.is_running[ward] { continue }
+    is_saved = @draft.fall_back(ward, trial => trial.raise_dividers(lock, ward))
+    @draft.state.is_running[ward] = is_saved
   }
 }
 
@@ -122,10 +143,10 @@ fn Shelter.bring_back(edit self) {
   @draft.restore()
 }
 
-// Adds a write, and gives up on each device that it can't be made safe for.
-fn Draft.force(edit self, write: Write) {
+// Makes way for a write, and gives up on each device that it can't be made safe for.
+fn Draft.force_way(edit self, write: Write) {
   harmed = @tree.parts[write.source].devices.filter(device => @harm(write, device) is not none)
-  if harmed.is_empty() { return @record(write) }
+  if harmed.is_empty() { return }
 
   // Each is tried alone, so that one with no spare can't hold up others that share its switch.
   for device in harmed { @state.is_running[device] = false }
@@ -138,7 +159,7 @@ fn Draft.force(edit self, write: Write) {
   for device in movable { @state.is_running[device] = true }
   for _ in 0..=@tree.devices.size {
     var trial = copy self
-    obstacle = trial.change(write) else {
+    obstacle = trial.make_way(write) else {
       (@state, @writes) = (trial.state, trial.writes)
       return
     }

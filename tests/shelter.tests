@@ -96,16 +96,15 @@ test "so it can if it had that spare at the start, wherever it's been parked sin
     if after.refusal?.reason != :no_lock { continue }
     for device in devices(before) {
       if not can_start(before, device) or can_start(after.board, device) { continue }
-      var failed = copy after.board
-      if before.nodes[device].name != ask.name { failed.pinned.push(ask.name) }
-      expect not had_spare(before, failed, device)
+      expect not had_spare(before, after.board, device, asker: before.find(ask.name))
     }
   }
 }
 
 // Whether the idle parts could give a device a clock within its limit, with at most one of its
-// switches moved from where it was at the start, and at no cost to another that can be started.
-fn had_spare(before: Board, after: Board, device: Int) -> Bool {
+// switches moved from where it was at the start, and at no cost to another that can be started. The
+// asker's route may have been settled before the lock failed, so that has to stay as it is.
+fn had_spare(before: Board, after: Board, device: Int, asker: Int) -> Bool {
   idle = positions(after).filter(at => at > 0 and not is_busy(after, at))
   switches = idle.filter(at => after.nodes[at].kind is :switch)
   var unmoved = copy after
@@ -123,8 +122,13 @@ fn had_spare(before: Board, after: Board, device: Int) -> Bool {
     var trial = copy after
     for at in idle {
       if not wiring.is_fed_by(device, at) { continue }
-      if after.nodes[at].kind is :switch { trial.values[at] = wiring.values[at] }
-      if after.nodes[at].kind is :divider { trial.values[at] = after.nodes[at].highest }
+      if device != asker and after.is_fed_by(asker, at) {
+        if wiring.values[at] != after.values[at] { return false }
+      } else if after.nodes[at].kind is :switch {
+        trial.values[at] = wiring.values[at]
+      } else if after.nodes[at].kind is :divider {
+        trial.values[at] = after.nodes[at].highest
+      }
     }
 
     devices(after).all(at => can_start(trial, at) or (at != device and not can_start(after, at)))
