@@ -368,3 +368,24 @@ test "the asker's own dividers aren't tried one by one, once a plan has left a n
   _ = rig.keep("card", 24 * mhz)
   expect rig.set_rate("timer", 1, tolerance: 500_000) fails Refusal { name: "card", reason: :kept }
 }
+
+// The watchdog shares the timer's switch, whose other input can't go below 48 kHz.
+test "a route that can't get under a limit further down isn't tried a setting at a time" {
+  var board = Board(24 * mhz)
+  board.divider("pre", "crystal", (1, 64), set_to: 1)
+  board.multiplier("pll", "pre", (16, 1024), (400 * mhz, 2400 * mhz), set_to: 25)
+  board.divider("post", "pll", (1, 32), set_to: 1)
+  board.divider("bus", "post", (1, 256), set_to: 1)
+  board.divider("slow", "crystal", (750, 750), set_to: 750)
+  board.switch("switch", ["slow", "bus"], set_to: 0)
+  board.divider("timer divider", "switch", (1, 65_536), set_to: 1)
+  board.device("timer", "timer divider", 24 * mhz)
+  board.device("watchdog", "switch", 24 * mhz)
+  var rig = Rig(board)
+  rig.set_limit("watchdog", 32_768)
+  expect rig.set_rate("timer", 9600, 10_000) fails Refusal { name: "watchdog", reason: :too_fast }
+  expect rig.board.writes == []
+  rig.set_limit("watchdog", 57_600)
+  expect rig.set_rate("timer", 9600, 10_000) == Rate(9600)
+  expect rig.board.rate("watchdog") == Rate(57_600)
+}
