@@ -1,0 +1,121 @@
+// Times requests on random chips with wide dividers, where a neighbor leaves the asker few settings
+// or none. Each has to be answered within a second.
+
+import clocktree { Band, Chip, Clocks, Device, Hertz, Ppm, Ratios, Source, Tree }
+import random { Rng }
+import tasks
+import ../demo/kestrel { Registers, mhz }
+
+// A tree, and what its registers hold. Each part is named after its register.
+data Sketch { tree: Tree, registers: Registers }
+
+fn Sketch.new() -> Sketch {
+  Sketch { tree: Tree(24 * mhz), registers: Registers { values: Map() } }
+}
+
+fn Sketch.register(edit self, value: Int) -> u32 {
+  register = u32(@registers.values.size)
+  @registers.values[register] = u32(value)
+  register
+}
+
+fn Sketch.multiplier(edit self, input: Source, set_to: Int) -> Source {
+  at = @register(set_to)
+  band = Band { lowest: 400 * mhz, highest: 2400 * mhz }
+  @tree.add_multiplier("{at}", at, input, Ratios { lowest: 16, highest: 1024 }, band)
+}
+
+fn Sketch.divider(edit self, input: Source, divisors: (Int, Int), set_to: Int) -> Source {
+  at = @register(set_to)
+  @tree.add_divider("{at}", at, input, Ratios { lowest: divisors.0, highest: divisors.1 })
+}
+
+fn Sketch.switch(edit self, inputs: [Source], set_to: Int) -> Source {
+  at = @register(set_to)
+  @tree.add_switch("{at}", at, inputs)
+}
+
+fn Sketch.device(
+  edit self,
+  name: Str,
+  input: Source,
+  limit: Hertz,
+  is_running: Bool = true,
+) -> Device {
+  at = @register(Int(is_running))
+  @tree.add_device(name, at, input, limit)
+}
+
+// 600 MHz, by a predivider, a multiplier and a postdivider.
+fn Sketch.synthesizer(edit self, highest_post: Int) -> Source {
+  pre = @divider(@tree.crystal(), (1, 64), set_to: 1)
+  pll = @multiplier(pre, set_to: 25)
+  @divider(pll, (1, highest_post), set_to: 1)
+}
+
+data Ask { device: Device, target: Hertz, tolerance: Ppm }
+
+// Makes a request, and returns its answer. If it takes over a second, that's printed instead.
+fn quick_answer(sketch: Sketch, ask: Ask) -> Text? {
+  tasks.isolated(limits: tasks.Limits { cpu: :total(1s) }, () => {
+    with Chip = copy sketch.registers {
+      var clocks = Clocks.attach(copy sketch.tree)
+      "{clocks.set_rate("asker", ask.device, ask.target, ask.tolerance)}" catch refusal {
+        "{refusal}"
+      }
+    }
+  }) catch tasks.StopReport(_) {
+    Console.print("{ask.target} Hz within {ask.tolerance} ppm took over a second")
+    return none
+  }
+}
+
+fn pick(edit rng: Rng, choices: [Int]) -> Int { choices[rng.below(choices.size)] }
+
+// How the watchdog hangs from the timer's switch.
+type Hanging = directly | by_divider | with_fast_spare | with_spare_on_route
+
+data Watched { post: Int, bus: Int, slow: Int, hanging: Hanging, limit: Hertz }
+
+fn Watched.answer(self, target: Hertz, tolerance: Ppm) -> Text? {
+  var sketch = Sketch()
+  crystal = sketch.tree.crystal()
+  post = sketch.synthesizer(@post)
+  bus = sketch.divider(post, (1, @bus), set_to: 1)
+  slow = sketch.divider(crystal, (@slow, @slow), set_to: @slow)
+  source = sketch.switch([slow, bus], set_to: 0)
+  divider = sketch.divider(source, (1, 65_536), set_to: 1)
+  input = match @hanging {
+    :directly => source
+    :by_divider => sketch.divider(source, (1, 2), set_to: 1)
+    :with_fast_spare => sketch.switch([source, crystal], set_to: 0)
+    :with_spare_on_route => sketch.switch([source, bus], set_to: 0)
+  }
+
+  timer = sketch.device("timer", divider, 24 * mhz)
+  _ = sketch.device("watchdog", input, @limit)
+  quick_answer(sketch, Ask { device: timer, target, tolerance })
+}
+
+// The limit is near the least that the bus can give, on one side or the other.
+fn are_limits_quick(edit rng: Rng) -> Bool {
+  chip = Watched { post: 32, bus: 256, slow: 750, hanging: :directly, limit: 32_768 }
+  if chip.answer(9600, 10_000) != "watchdog would be clocked above its limit" { return false }
+  for _ in 0..1000 {
+    (post, bus) = (pick(edit rng, [8, 32, 128]), pick(edit rng, [64, 256, 512]))
+    limit = 400 * mhz / post / bus * rng.between(30, 250) / 100
+    hanging = Hanging.all[rng.below(Hanging.all.size)]
+    target = limit * 10 / rng.between(5, pick(edit rng, [30, 1000]))
+    tolerance = pick(edit rng, [0, 100, 10_000, 100_000, 300_000])
+    if Watched { post, bus, slow: 75_000, hanging, limit }.answer(target, tolerance) is none {
+      return false
+    }
+  }
+
+  true
+}
+
+fn main() -> u8 {
+  var rng = random.new(1)
+  if are_limits_quick(edit rng) { 0 } else { 1 }
+}
