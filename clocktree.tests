@@ -102,6 +102,21 @@ test "nor any that would let one fall back on a spare that it had at the start" 
   }
 }
 
+test "nor any that would get a neighbor under its limit" (seed: u32) {
+  var rng = random.new(seed)
+  for _ in 0..40 {
+    var board = if rng.below(2) == 0 {
+      model.switched_board(edit rng)
+    } else {
+      model.nested_board(edit rng)
+    }
+
+    if rng.below(2) == 0 { board = model.with_own_parts(board, edit rng) }
+    clocks = board.attach()
+    compare_searches(clocks, board, [], model.random_ask(board, edit rng), :safe_settings)
+  }
+}
+
 fn compare_searches(clocks: Clocks, board: Board, failed: [Int], ask: Ask, scope: Scope) {
   request = clocks.request_for(ask)
   limit = clocks.tree.devices[request.device].limit

@@ -115,6 +115,10 @@ pub fn Rate.is_below(self, other: Rate) -> Bool {
   i128(@numerator) * other.denominator < i128(other.numerator) * @denominator
 }
 
+internal fn Rate.clamp(self, slowest: Rate, fastest: Rate) -> Rate {
+  if @is_below(slowest) { slowest } else if fastest.is_below(self) { fastest } else { self }
+}
+
 internal fn Rate.exceeds(self, hertz: Term) -> Bool { Rate.whole(hertz).is_below(self) }
 
 // Whether the rate differs from the target by at most the tolerance.
@@ -140,6 +144,11 @@ internal proof fn within_alike(reduced: Rate, exact: Rate, target: Hertz, tolera
 // A whole number of hertz that no rate within the tolerance is above.
 internal fn top_of(target: Hertz, tolerance: Ppm) -> Int {
   (target * (million + tolerance)).ceil_div(million)
+}
+
+// The same for one that none is below.
+internal fn bottom_of(target: Hertz, tolerance: Ppm) -> Int {
+  target * (million - tolerance) / million
 }
 
 // A range of rates, including both ends. They're in millionths of a hertz, so that a tolerance is
@@ -171,9 +180,7 @@ internal fn Window.has(self, rate: Rate) -> Bool {
 }
 
 // The rate in the window that's nearest to this one.
-internal fn Window.nearest(self, rate: Rate) -> Rate {
-  if rate.is_below(@bottom()) { @bottom() } else if @top().is_below(rate) { @top() } else { rate }
-}
+internal fn Window.nearest(self, rate: Rate) -> Rate { rate.clamp(@bottom(), @top()) }
 
 internal fn Window.overlap(self, other: Window) -> Window {
   Window { lowest: max(@lowest, other.lowest), highest: min(@highest, other.highest) }

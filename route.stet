@@ -29,10 +29,7 @@ internal fn Gain.fastest(self, input: Rate) -> Rate { input.scaled(@max_factor, 
 
 // The rate nearest the aim that lies between the slowest and the fastest. No settings get nearer.
 internal fn Gain.nearest(self, input: Rate, aim: Rate) -> Rate {
-  slowest = @slowest(input)
-  if aim.is_below(slowest) { return slowest }
-  fastest = @fastest(input)
-  if aim.is_below(fastest) { aim } else { fastest }
+  aim.clamp(@slowest(input), @fastest(input))
 }
 
 // With no factor left to choose, the stages come down to one whole divisor. This returns the rates
@@ -43,6 +40,20 @@ internal fn Gain.either_side(self, input: Rate, aim: Rate) -> (Rate, Rate)? {
   divisor = undivided.divisor_for(aim)
   faster = undivided.scaled(1, divisor.clamp(@min_divisor, @max_divisor))
   (faster, undivided.scaled(1, (divisor + 1).clamp(@min_divisor, @max_divisor)))
+}
+
+// The same for stages with no factor at all, whose input may be anywhere in a range.
+internal fn Gain.either_side_from(self, slowest: Rate, fastest: Rate, aim: Rate) -> (Rate, Rate) {
+  divisor = fastest.divisor_for(aim)
+  (lower, higher) =
+    (divisor.clamp(@min_divisor, @max_divisor), (divisor + 1).clamp(@min_divisor, @max_divisor))
+  (aim.clamp(slowest.scaled(1, lower), fastest.scaled(1, lower)), fastest.scaled(1, higher))
+}
+
+// No settings give a rate between this and the ceiling, which mustn't be below the slowest.
+internal fn Gain.fastest_under(self, input: Rate, ceiling: Rate) -> Rate {
+  (faster, slower) = @either_side(input, ceiling) else return ceiling
+  if ceiling.is_below(faster) { slower } else { faster }
 }
 
 // Whether some settings may give exactly this rate. It's only sure when it says that none do.

@@ -226,6 +226,24 @@ fn Search.has_good_divisor(self, rest: Gain, output: Rate, cost: Cost) -> Bool {
   @would_improve(faster, cost) or @would_improve(slower, cost)
 }
 
+// A ceiling further down may leave a stage so few rates that the divisors after it step over the
+// good ones.
+fn Search.has_good_rate_under_ceilings(self, position: Int, output: Rate, cost: Cost) -> Bool {
+  for later in position + 1..@stages.size {
+    stage = @stages[later]
+    gain = route.gain_along(@stages, position, later, Gain {})
+    ceiling = Rate.whole(@limits[stage.source].ceiling)
+    if stage.rest.max_factor > 1 or not ceiling.is_below(gain.fastest(output)) { continue }
+    slowest = gain.slowest(output)
+    if ceiling.is_below(slowest) { return false }
+    (faster, slower) =
+      stage.rest.either_side_from(slowest, gain.fastest_under(output, ceiling), @aim)
+    if not @would_improve(faster, cost) and not @would_improve(slower, cost) { return false }
+  }
+
+  true
+}
+
 // Up to the pivot, a multiplier's settings are too slow to pass the aim, and a divider's too fast
 // to fall short of it. So the bound never improves on the way down from the pivot, or up from the
 // next.
@@ -256,6 +274,10 @@ fn Search.attempt(
   output = @tree.parts[stage.source].kind.output(input, setting)
   if not @would_improve(stage.rest.nearest(output, @aim), cost) { return :hopeless }
   if not @has_good_divisor(stage.rest, output, cost) { return :tried }
+  if @scope == :safe_settings and not @has_good_rate_under_ceilings(position, output, cost) {
+    return :tried
+  }
+
   for demand in @demands {
     ways = demand.ways.filter(way => @is_worth_taking(way, cost))
     if ways.is_empty() { return :hopeless }
