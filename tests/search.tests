@@ -389,3 +389,37 @@ test "a route that can't get under a limit further down isn't tried a setting at
   expect rig.set_rate("timer", 9600, 10_000) == Rate(9600)
   expect rig.board.rate("watchdog") == Rate(57_600)
 }
+
+// The card's spare is slowed to 198 MHz to park it, and would have to be at 99 MHz to meet it.
+fn card_on_timers_bus() -> Rig {
+  band = (400 * mhz, 2400 * mhz)
+  var board = Board(24 * mhz)
+  board.divider("pre", "crystal", (1, 64), set_to: 1)
+  board.multiplier("pll", "pre", (16, 1024), band, set_to: 25)
+  board.divider("post", "pll", (1, 128), set_to: 1)
+  board.multiplier("system", "crystal", (16, 1024), band, set_to: 33)
+  board.divider("system divider", "system", (1, 16), set_to: 2)
+  board.switch("bus switch", ["crystal", "post"], set_to: 1)
+  board.divider("bus", "bus switch", (1, 512), set_to: 6)
+  board.switch("card switch", ["bus", "system divider"], set_to: 0)
+  board.device("memory", "system divider", 400 * mhz)
+  board.device("timer", "bus", 200 * mhz)
+  board.device("card", "card switch", 200 * mhz)
+  var rig = Rig(board)
+  expect rig.keep("card", 100 * mhz, 10_000) == Rate(100 * mhz)
+  rig
+}
+
+test "a shared spare that would never be left at a kept rate isn't counted on" {
+  var rig = card_on_timers_bus()
+  expect rig.set_rate("timer", mhz, 300_000) fails Refusal { name: "card", reason: :kept }
+  expect rig.board.writes == []
+  rig.release("card")
+  expect rig.set_rate("timer", mhz, 300_000) == Rate(mhz)
+}
+
+test "a rate that suits the kept device is still found" {
+  var rig = card_on_timers_bus()
+  expect rig.set_rate("timer", 99 * mhz) == Rate(99 * mhz)
+  expect rig.board.rate("card") == Rate(99 * mhz) and rig.unmet() == []
+}
