@@ -56,10 +56,16 @@ fn Sketch.synthesizer(edit self, highest_post: Int) -> Source {
 data Ask { device: Device, target: Hertz, tolerance: Ppm }
 
 // Makes a request, and returns its answer. If it takes over a second, that's printed instead.
-fn quick_answer(sketch: Sketch, ask: Ask) -> Text? {
+fn quick_answer(sketch: Sketch, ask: Ask, kept: Ask? = none) -> Text? {
   tasks.isolated(limits: tasks.Limits { cpu: :total(1s) }, () => {
     with Chip = copy sketch.registers {
       var clocks = Clocks.attach(copy sketch.tree)
+      if kept is some(one) {
+        _ = clocks.keep("keeper", one.device, one.target, one.tolerance) catch _ {
+          panic("it has that rate")
+        }
+      }
+
       "{clocks.set_rate("asker", ask.device, ask.target, ask.tolerance)}" catch refusal {
         "{refusal}"
       }
@@ -115,7 +121,60 @@ fn are_limits_quick(edit rng: Rng) -> Bool {
   true
 }
 
+// A card that's kept at 100 MHz on the timer's bus. Its spare is a divider that the memory is on.
+data Shared {
+  factor: Int = 33,
+  divisor: Int = 2,
+  limit: Hertz = 200 * mhz,
+  tolerance: Ppm = 10_000,
+  is_memory_running: Bool = true,
+  is_card_running: Bool = true,
+  timer_divisors: Int = 1,
+}
+
+fn Shared.answer(self, target: Hertz, tolerance: Ppm) -> Text? {
+  var sketch = Sketch()
+  crystal = sketch.tree.crystal()
+  post = sketch.synthesizer(128)
+  system = sketch.multiplier(crystal, set_to: @factor)
+  spare = sketch.divider(system, (1, 16), set_to: @divisor)
+  source = sketch.switch([crystal, post], set_to: 1)
+  bus = sketch.divider(source, (1, 512), set_to: 6)
+  either = sketch.switch([bus, spare], set_to: 0)
+  last = if @timer_divisors == 1 {
+    bus
+  } else {
+    sketch.divider(bus, (1, @timer_divisors), set_to: 1)
+  }
+
+  _ = sketch.device("memory", spare, 2400 * mhz, @is_memory_running)
+  timer = sketch.device("timer", last, 200 * mhz)
+  card = sketch.device("card", either, @limit, @is_card_running)
+  kept = Ask { device: card, target: 100 * mhz, tolerance: @tolerance }
+  quick_answer(sketch, Ask { device: timer, target, tolerance }, kept)
+}
+
+fn are_keeps_quick(edit rng: Rng) -> Bool {
+  if Shared {}.answer(mhz, 300_000) != "card has a kept rate" { return false }
+  for _ in 0..1000 {
+    chip = Shared {
+      factor: pick(edit rng, [25, 33, 50, 57]),
+      divisor: rng.between(1, 4),
+      limit: pick(edit rng, [100, 101, 120, 200, 400]) * mhz,
+      tolerance: pick(edit rng, [0, 10_000, 50_000, 200_000]),
+      is_memory_running: rng.below(4) > 0,
+      is_card_running: rng.below(4) > 0,
+      timer_divisors: pick(edit rng, [1, 1, 4, 256]),
+    }
+
+    target = rng.between(100 * mhz, 200 * mhz) >> rng.below(10)
+    if chip.answer(target, pick(edit rng, [0, 10_000, 100_000, 300_000])) is none { return false }
+  }
+
+  true
+}
+
 fn main() -> u8 {
   var rng = random.new(1)
-  if are_limits_quick(edit rng) { 0 } else { 1 }
+  if are_limits_quick(edit rng) and are_keeps_quick(edit rng) { 0 } else { 1 }
 }
