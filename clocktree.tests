@@ -213,24 +213,37 @@ test "a request gets the best settings that the kept devices allow, or the right
 ) {
   var rng = random.new(seed)
   for _ in 0..20 {
-    var board = model.board_for_keeps(edit rng), clocks = board.attach(), kept = List<Ask>()
-    for node in board.nodes {
-      device = clocks.find_device(node.name) else continue
-      if rng.below(10) == 0 and clocks.rate(device) is not none { _ = clocks.pin("holder", device) }
-      if rng.below(3) == 0 { continue }
-      ask = model.random_keep(board, node.name, edit rng)
-      clocks.keeps.push(Keep {
-        driver: "keeper",
-        device,
-        target: ask.target,
-        tolerance: ask.tolerance,
-      })
-
-      if ask.is_met_on(board) { kept.push(ask) }
-    }
-
-    compare_with_keeps(clocks, board, kept, model.random_ask(board, edit rng))
+    board = model.board_for_keeps(edit rng)
+    compare_with_random_keeps(board, model.random_ask(board, edit rng), edit rng)
   }
+}
+
+test "so does one whose kept neighbors may be left on a spare that's been slowed" (seed: u32) {
+  var rng = random.new(seed)
+  for _ in 0..20 {
+    board = model.lending_board(edit rng)
+    compare_with_random_keeps(board, model.random_ask_for(board, "asker", edit rng), edit rng)
+  }
+}
+
+fn compare_with_random_keeps(take board: Board, asked: Ask, edit rng: random.Rng) {
+  var clocks = board.attach(), kept = List<Ask>()
+  for node in board.nodes {
+    device = clocks.find_device(node.name) else continue
+    if rng.below(10) == 0 and clocks.rate(device) is not none { _ = clocks.pin("holder", device) }
+    if rng.below(3) == 0 { continue }
+    ask = model.random_keep(board, node.name, edit rng)
+    clocks.keeps.push(Keep {
+      driver: "keeper",
+      device,
+      target: ask.target,
+      tolerance: ask.tolerance,
+    })
+
+    if ask.is_met_on(board) { kept.push(ask) }
+  }
+
+  compare_with_keeps(clocks, board, kept, asked)
 }
 
 // `kept` has the standing requests that are met, in the devices' order.

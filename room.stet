@@ -2,10 +2,13 @@
 // which no divisors at all could meet a device, so the search needn't plan for those.
 
 import ./keep { Keep }
-import ./rate { Rate, Window, max_term }
+import ./rate { Rate, Window, max_term, top_of }
+import ./request { Request }
 import ./route { Gain, Stage }
 import ./state { State, Write }
 import ./tree { Device, Source, Tree }
+
+part lending
 
 internal type Room {
   needs: List<Need> = [],
@@ -22,11 +25,17 @@ data Branch { position: Int, path: Gain }
 internal fn unlimited() -> Room { Room {} }
 
 // Returns none if a device that's met couldn't be, whatever the route is set to.
-internal fn of_route(tree: Tree, state: State, stages: [Stage], keeps: [Keep]) -> Room? {
+internal fn of_route(
+  tree: Tree,
+  state: State,
+  request: Request,
+  stages: [Stage],
+  keeps: [Keep],
+) -> Room? {
   var room = Room {}
   if keeps.is_empty() { return room }
 
-  survey = Survey { tree, state, stages, is_steady: steady_parts(tree, state, stages) }
+  survey = Survey(tree, state, request, stages)
   for keep in keeps {
     if not keep.is_met(tree, state) { continue }
     info = tree.devices[keep.device]
@@ -107,11 +116,43 @@ fn Need.window_for_asker(self, stages: [Stage]) -> Window? {
   all
 }
 
+// What the plans for one route can do to the other parts, with nothing kept.
 type Survey {
   tree: read Tree,
   state: read State,
+  request: read Request,
   stages: [Stage],
+  // The parts whose rates none of them would change.
   is_steady: SideTable<Source, Bool>,
+  // The least and the greatest setting that each divider may be left with.
+  divisors: SideTable<Source, (Int, Int)>,
+}
+
+fn Survey.new(tree: Tree, state: State, request: Request, stages: [Stage]) -> Survey {
+  var survey = Survey {
+    tree,
+    state,
+    request,
+    stages,
+    is_steady: SideTable.filled(tree.parts, true),
+    divisors: SideTable.filled_by(tree.parts, part => (part.min_setting, part.max_setting)),
+  }
+
+  for source: Source, part in tree.parts {
+    input = state.input(tree, source) else continue
+    is_steady = survey.is_steady[input]
+      and survey.position_of(source) is none
+      and (part.kind is not :divider or survey.highest_divisor(source) == state.settings[source])
+
+    survey.is_steady[source] = is_steady
+  }
+
+  survey.narrow_divisors()
+  survey
+}
+
+fn Survey.position_of(self, source: Source) -> Int? {
+  @stages.find_where(stage => stage.source == source)
 }
 
 // Whether a part, followed by `path`, may meet a need whatever the route is set to. If not, this
@@ -120,7 +161,7 @@ fn Survey.may_meet(self, device: Device, source: Source, path: Gain, edit need: 
   decreases Int(source)
   claim terminates
 
-  if @stages.find_where(stage => stage.source == source) is some(position) {
+  if @position_of(source) is some(position) {
     need.branches.push(Branch { position, path })
     return false
   }
@@ -135,8 +176,14 @@ fn Survey.may_meet(self, device: Device, source: Source, path: Gain, edit need: 
 
   var longer = path
   if part.kind is :divider {
-    longer.min_divisor *= part.min_setting
-    longer.max_divisor *= part.max_setting
+    (lowest, highest) = if part.is_own(device) {
+      (part.min_setting, part.max_setting)
+    } else {
+      @divisors[source]
+    }
+
+    longer.min_divisor *= lowest
+    longer.max_divisor *= highest
   }
 
   for input in part.inputs {
@@ -145,28 +192,4 @@ fn Survey.may_meet(self, device: Device, source: Source, path: Gain, edit need: 
   }
 
   false
-}
-
-// The parts whose rates no plan for this route would change, with nothing kept.
-fn steady_parts(tree: Tree, state: State, stages: [Stage]) -> SideTable<Source, Bool> {
-  var is_steady = SideTable<Source, Bool>.filled(tree.parts, true)
-  for stage in stages { is_steady[stage.source] = false }
-  for source: Source, _ in tree.parts {
-    input = state.input(tree, source) else continue
-    if not is_steady[input] or may_be_slowed(tree, state, source) { is_steady[source] = false }
-  }
-
-  is_steady
-}
-
-// A divider may be raised to make a spare, but only for a device that its last divider can't save.
-fn may_be_slowed(tree: Tree, state: State, source: Source) -> Bool {
-  part = tree.parts[source]
-  rate = state.rate(tree, source) else return false
-  part.kind is :divider and part.devices.any(device => {
-    info = tree.devices[device]
-    last = tree.parts[info.input]
-    is_adjustable = info.input != source and last.kind is :divider and last.is_own(device)
-    rate.scaled(1, if is_adjustable { last.max_setting } else { 1 }).exceeds(info.limit)
-  })
 }

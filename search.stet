@@ -66,7 +66,7 @@ type Search {
 }
 
 fn Search.explore(edit self, take stages: List<Stage>) {
-  @room = room.of_route(@tree, @state, stages, @keeps) else return
+  @room = room.of_route(@tree, @state, @request, stages, @keeps) else return
   @settings = stages.map(stage => Write { source: stage.source, setting: stage.min_setting })
   @costs = cost.by_first_write(@tree, @state, @request.device, stages)
   @stages = stages

@@ -167,6 +167,12 @@ fn are_keeps_quick(edit rng: Rng) -> Bool {
       timer_divisors: pick(edit rng, [1, 1, 4, 256]),
     }
 
+    // README.md gives this as slow: an idle spare may be slowed to exactly the card's rate, and
+    // stay so.
+    if not chip.is_memory_running and 24 * chip.factor % 100 == 0 and chip.limit < 120 * mhz {
+      continue
+    }
+
     target = rng.between(100 * mhz, 200 * mhz) >> rng.below(10)
     if chip.answer(target, pick(edit rng, [0, 10_000, 100_000, 300_000])) is none { return false }
   }

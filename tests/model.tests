@@ -131,6 +131,45 @@ pub fn nested_board(edit rng: Rng) -> Board {
   board
 }
 
+// Devices that are switched between a bus and spares that others share. The spares are often too
+// fast, so they're slowed, and may stay so.
+pub fn lending_board(edit rng: Rng) -> Board {
+  var board = Board(24), spares: List<Text> = ["spare"], ends: List<Text> = ["bus", "spare"]
+  board.multiplier("pll", "crystal", (1, 3), (1, 200), rng.between(1, 2))
+  board.switch("bus switch", ["crystal", "pll"], set_to: rng.below(2))
+  board.divider("bus", "bus switch", (1, 6), rng.between(1, 6))
+  board.divider("last", "bus", (1, rng.between(1, 3)), set_to: 1)
+  board.multiplier("spare pll", "crystal", (1, 3), (1, 200), rng.between(1, 3))
+  board.divider("spare", "spare pll", (1, 8), rng.between(1, 2))
+  for n in 0..rng.between(2, 5) {
+    name = "part {n}"
+    (end, spare) = (copy ends[rng.below(ends.size)], copy spares[rng.below(spares.size)])
+    match rng.below(8) {
+      0 => {
+        board.divider(name, spare, (1, 3), rng.between(1, 2))
+        spares.push(name)
+      }
+      1 => board.divider(name, end, (1, 2), rng.between(1, 2))
+      2 => board.switch(name, [end, spare], set_to: 0)
+      else => board.switch(name, [["bus", "bus", "pll"][rng.below(3)], spare], set_to: 0)
+    }
+
+    ends.push(name)
+  }
+
+  count = rng.between(3, 4)
+  asker = rng.below(count)
+  for n in 0..count {
+    from: Str = if n == asker { "last" } else { ends[rng.below(ends.size)] }
+    present = board.rate(from) else panic("every multiplier is locked")
+    name: Text = if n == asker { "asker" } else { "device {n}" }
+    limit = present.ceil() + if n == asker { 40 } else { rng.below(2) * rng.below(8) }
+    board.device(name, from, limit, is_running: rng.below(4) > 0)
+  }
+
+  board
+}
+
 // Favors the latest parts, which makes the tree deep.
 pub fn late_position(edit rng: Rng, parts: Int) -> Int { max(rng.below(parts), rng.below(parts)) }
 
