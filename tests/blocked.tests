@@ -200,3 +200,18 @@ test "or by settings that have a neighbor parked" {
   var rig = with_watchdog(board)
   expect rig.set_rate("timer", 1000, tolerance: 100_000) == Rate(1000)
 }
+
+test "or by a shared divisor that has a neighbor parked, though a higher one doesn't" {
+  var board = Board(24)
+  board.divider("bus", "crystal", (1, 6), set_to: 3)
+  board.divider("timer divider", "bus", (1, 2), set_to: 1)
+  board.divider("spare", "crystal", (1, 8), set_to: 2)
+  board.switch("beeper switch", ["bus", "spare"], set_to: 0)
+  board.device("timer", "timer divider", 48)
+  board.device("beeper", "beeper switch", 10)
+  board.switch("watchdog switch", ["bus", "spare"], set_to: 0)
+  board.device("watchdog", "watchdog switch", 8)
+  var rig = Rig(board)
+  rig.pin("watchdog")
+  expect rig.set_rate("timer", 6) == Rate(6)
+}
