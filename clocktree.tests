@@ -117,6 +117,25 @@ test "nor any that would get a neighbor under its limit" (seed: u32) {
   }
 }
 
+test "nor any that would have a shared spare slowed to a pinned rate" (seed: u32) {
+  var rng = random.new(seed)
+  for _ in 0..40 {
+    var board = model.lending_board(edit rng), clocks = board.attach()
+    for node in board.nodes {
+      device = clocks.find_device(node.name) else continue
+      if node.name != "asker" and rng.below(2) == 0 { _ = clocks.pin("holder", device) }
+    }
+
+    compare_searches(
+      clocks,
+      board,
+      [],
+      model.random_ask_for(board, "asker", edit rng),
+      :safe_settings,
+    )
+  }
+}
+
 fn compare_searches(clocks: Clocks, board: Board, failed: [Int], ask: Ask, scope: Scope) {
   request = clocks.request_for(ask)
   limit = clocks.tree.devices[request.device].limit

@@ -151,7 +151,7 @@ fn Search.descend(edit self, position: Int, input: Rate, first_write: Int) -> Bl
         :tried => {}
         :hopeless => break
         :blocked(blocked) if blocked.position < position => return blocked
-        :blocked(blocked) => if @stops_every_setting(stage, blocked) { return none }
+        :blocked(blocked) => if @stops_every_setting(blocked, least, greatest) { return none }
       }
     }
   }
@@ -159,12 +159,22 @@ fn Search.descend(edit self, position: Int, input: Rate, first_write: Int) -> Bl
   none
 }
 
-// A relock is the same ordeal whatever the factor, and any new divisor changes a pinned rate. But a
-// device that's too fast, or whose only spare is, may be safe under a higher divisor. A kept device
-// may be met under any other setting.
-fn Search.stops_every_setting(self, stage: Stage, blocked: Blocked) -> Bool {
+// A relock is the same ordeal whatever the factor. But a device that's too fast, or whose only
+// spare is, may be safe under a higher divisor. A kept device may be met under any other setting.
+fn Search.stops_every_setting(self, blocked: Blocked, least: Int, greatest: Int) -> Bool {
+  source = @stages[blocked.position].source
   if blocked.obstacle.reason == :kept { return false }
-  @tree.parts[stage.source].kind is :multiplier(_) or blocked.obstacle.reason == :pinned
+  if @tree.parts[source].kind is :multiplier(_) { return true }
+  if blocked.obstacle.reason != :pinned { return false }
+
+  // Any new divisor changes a pinned rate. But a low one may have a neighbor parked, and slowing a
+  // spare for that may make it exact or spoil it. So both ends of the range are tried.
+  present = @state.settings[source]
+  [least + Int(least == present), greatest - Int(greatest == present)].all(end => {
+    var settings = copy @settings, draft = Draft(@tree, @state, @request)
+    settings[blocked.position].setting = end
+    draft.settle_first(settings, blocked.position + 1)?.obstacle.reason == :pinned
+  })
 }
 
 // The least and the greatest setting that a stage can have on this input, if it can have any.

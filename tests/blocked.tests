@@ -215,3 +215,19 @@ test "or by a shared divisor that has a neighbor parked, though a higher one doe
   rig.pin("watchdog")
   expect rig.set_rate("timer", 6) == Rate(6)
 }
+
+test "or by a higher one, if parking the neighbor would spoil the spare" {
+  var board = Board(24)
+  board.divider("bus", "crystal", (1, 6), set_to: 4)
+  board.divider("timer divider", "bus", (1, 3), set_to: 1)
+  board.divider("fast", "crystal", (1, 8), set_to: 2)
+  board.divider("spare", "fast", (2, 2), set_to: 2)
+  board.switch("beeper switch", ["bus", "fast"], set_to: 0)
+  board.device("timer", "timer divider", 48)
+  board.device("beeper", "beeper switch", 6)
+  board.switch("watchdog switch", ["bus", "spare"], set_to: 0)
+  board.device("watchdog", "watchdog switch", 8)
+  var rig = Rig(board)
+  rig.pin("watchdog")
+  expect rig.set_rate("timer", 4) == Rate(4)
+}
