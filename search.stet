@@ -164,7 +164,7 @@ fn Search.descend(edit self, position: Int, input: Rate, first_write: Int) -> Bl
 fn Search.stops_every_setting(self, blocked: Blocked, least: Int, greatest: Int) -> Bool {
   source = @stages[blocked.position].source
   if blocked.obstacle.reason == :kept { return false }
-  if @tree.parts[source].kind is :multiplier(_) { return true }
+  if @tree.parts[source].kind is not :divider { return true }
   if blocked.obstacle.reason != :pinned { return false }
 
   // Any new divisor changes a pinned rate. But a low one may have a neighbor parked, and slowing a
@@ -284,10 +284,6 @@ fn Search.attempt(
   output = @tree.parts[stage.source].kind.output(input, setting)
   if not @would_improve(stage.rest.nearest(output, @aim), cost) { return :hopeless }
   if not @has_good_divisor(stage.rest, output, cost) { return :tried }
-  if @scope == :safe_settings and not @has_good_rate_under_ceilings(position, output, cost) {
-    return :tried
-  }
-
   for demand in @demands {
     ways = demand.ways.filter(way => @is_worth_taking(way, cost))
     if ways.is_empty() { return :hopeless }
@@ -298,6 +294,10 @@ fn Search.attempt(
 
   @settings[position].setting = setting
   if not @room.admits(@tree, @stages, @settings[..position + 1]) { return :tried }
+  if @scope == :safe_settings and not @has_good_rate_under_ceilings(position, output, cost) {
+    return :tried
+  }
+
   blocked = @go_past(position, output, first_write) else return :tried
   if blocked.position <= position { :blocked(blocked) } else { :tried }
 }
