@@ -1,7 +1,8 @@
 # Notes
 
 ## Open questions
-None.
+The spec and the tickets leave this open, so it was decided here.
+- **What if saving a stopped device for a lock costs a kept one the spare that another parking had left it on?** The stopped device is saved (rule 7), and the kept one is put right from what that leaves, so the request may be refused with `kept`. The last ticket also asks that a rate that was granted still is, and this is the one way found in which it isn't. It came up once on 7.5 million random chips.
 
 ## Rules that must always hold
 1. My running device is never clocked above its limit, even between two register writes.
@@ -27,8 +28,7 @@ None.
 - While a lock can still fail, a stopped device that doesn't depend on the multiplier is kept within its limit in the same way.
 - Each lock counts afresh. A stopped device that had no spare for an earlier one, or was parked on one that didn't last, is tried again on every spare that it had at the start.
 - A spare isn't slowed for a stopped device if that would cost another multiplier its lock, even an idle one, since the relock could fail and spoil the request.
-- A stopped device that isn't pinned or kept never prevents a request, and never changes which settings are picked or where a running device ends up. So a request may still leave it with no clock or one that's too fast, and `start` is refused until it's retuned.
-- The one exception is that kept devices are put right from what a stopped device's parking leaves, even if that changes the settings or gets a request refused with `kept`.
+- A stopped device that isn't pinned or kept never prevents a request, and never changes which settings are picked or where a running device ends up. So a request may still leave it with no clock or one that's too fast, and `start` is refused until it's retuned. The one exception is that kept devices are put right from what a stopped device's parking leaves, even if that changes the settings or gets a request refused with `kept`.
 - If no settings give the rate, the device that was asked about is named. If a multiplier fails to lock, it's that multiplier.
 - A device is named for its own limit if every rate that's in reach and within the tolerance is above that.
 - Otherwise the one that's named is in the way of the settings that would have been picked. If several are, it's the first that would have to be stopped or unpinned. One that could be parked or slowed but for another device isn't named, if that other is in the way too.
@@ -37,9 +37,10 @@ None.
 - No spare is prepared, other than by slowing it for a device's limit. So a processor whose only spare is a multiplier that's off, or is two switch moves away, prevents a relock.
 - A device that's been parked keeps the spares that it had at the start. If a later write spoils the one that it's on, it's moved to another.
 - No divider is raised for a device if that would unlock a multiplier that's in use, even if that one's devices could be parked.
-- Devices are parked in the order that they were added, and that can decide a request. One whose spare only works once another has been parked is two switch moves away, unless that other is running and comes first.
+- Running devices are parked in the order that they were added, and stopped ones after them, and that can decide a request. A spare that only works once another device has been parked is two switch moves away, unless that other is running and is parked first.
 - A search never gives up on a rate that's possible, even if that's only by luck, as when a spare that's slowed or switched for a neighbor happens to give a pinned rate.
 - Where a pinned device blocks a switch and no spare gives its exact rate, the refusal comes in under a second, unless the search can't rule out such luck in advance. It can then take minutes.
+- A refusal also comes in under a second where a route can't get under a neighbor's limit, or where a kept device's shared spare would never be left at its rate. README.md gives the refusals that can still take minutes.
 - Nothing is written after a failed lock. A neighbor that was left parked, and isn't kept, isn't brought back to its earlier rate until its driver asks, since its spare is from then on just its source. It moves when a request moves its switch, and that may be a request for another device, such as one that shares the switch. The old rate that it's then brought back toward is the parked one.
 - `no_lock` can name a multiplier off the device's route, which lost its lock along the way. The device may then have its new rate already, and `rate` tells.
 - A neighbor stays on its spare if going back isn't safe, and the spare may then stay slowed. It also stays if the spare gives exactly its old rate, unless that keeps one of the spare's own running devices from its old rate.

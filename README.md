@@ -122,9 +122,9 @@ clocks.set_limit(cpu, 1800 * mhz)  // It stays at 600 MHz until a request change
 ## Which settings it picks
 Of the settings within the tolerance and the device's limit that leave room for the kept devices, it prefers, in this order, those that avoid a multiplier whose last lock failed, retune parts that feed the fewest other running devices, come nearest to the target, and relock the fewest multipliers.
 
-To make room, it raises dividers and moves switches to spare sources. That can slow a spare's own devices for a while. Afterward it brings each part back toward its old rate, one at a time, and doesn't search for the neighbors' best settings. **A rate that isn't pinned or kept may change,** up to its device's limit.
+To make room, it raises dividers and moves switches to spare sources. If a later write would spoil the spare that a device is parked on, it's moved to another that it had at the start. Parking can slow a spare's own devices for a while. Afterward it brings each part back toward its old rate, one at a time, and doesn't search for the neighbors' best settings. **A rate that isn't pinned or kept may change,** up to its device's limit.
 
-A stopped device is parked too, so that it can still be started if the lock fails. But unless it's pinned or kept, it never gets in a request's way: it's left where it is if it has no spare, or if parking it would change a running or pinned device's rate, or unlock another multiplier.
+A stopped device is parked too, so that it can still be started if the lock fails, and that's looked at again before each lock. But unless it's pinned or kept, it never gets in a request's way, except that kept devices are put right from what its parking leaves. It's left where it is if it has no spare, or if parking it would change a running or pinned device's rate, or unlock another multiplier.
 
 It doesn't prepare a spare, other than by slowing it down. So a request is refused if it could only be met by first locking another multiplier, tuning a spare to a pinned rate, or moving several switches to make one spare. Retune the device that's named yourself, and ask again.
 
@@ -155,12 +155,12 @@ The proofs are about the driver's record of the chip, and the calls that it make
 
 **Only tested.** The proofs would allow a driver that refused every request. These are left to the tests:
 - **The search:** that it finds a rate whenever one can be planned, even at the very edge of the tolerance, and picks the best settings. Also that `out_of_reach` is true, that the right device is named, and that rates are in lowest terms.
-- **The plan:** that it passes the rehearsal. Also where the other devices end up, and that a stopped device is parked when it can be, at no cost to the others.
+- **The plan:** that it passes the rehearsal. Also where the other devices end up, that a running device's spare is found, and that a stopped device is parked when it can be, at no cost to the others.
 - **Kept rates:** that a request is granted whenever the kept devices can be put right, that they end as near as they can, and that an unmet one is put right.
 - **The tree:** that it holds what you described, and that a driver whose limits were set answers and writes just like one whose tree was built with them.
 - **Panics:** that building a tree, `attach`, the search and the planning never panic or overflow. They all come before a call's first write.
 
-The tests run random requests, keeps, pins, limits and failed locks on simulated chips that watch every write, including chips with the largest numbers that a tree allows. They compare the pruned search with one that lists every setting. REVIEWS.md has cases that they missed.
+The tests run random requests, keeps, pins, limits and failed locks on simulated chips that watch every write, including chips with the largest numbers that a tree allows, with switches in a row, and with multipliers that are off. They compare the pruned search with one that lists every setting. REVIEWS.md has cases that they missed.
 
 `stet add` proves that the package's calls end, which takes about half a minute. Its counts of guards and loops don't take the claims into account.
 
@@ -185,4 +185,9 @@ Settings that a neighbor rules out are usually skipped all at once. In particula
 
 The known exception is a pinned device that shares a switch or a spare with a neighbor, or has two switches in a row. Parking or slowing that neighbor, or moving both switches, can happen to give the exact rate, and the search can't always tell in advance that it won't. The settings ahead of the switch are then tried one at a time, and with a wide tolerance on wide dividers, that can take minutes. Of 8,000 refusals on random chips that were built to provoke this, 19 were slow.
 
-On the demo's chip, the slowest answer that hunts among kept rates and lowered limits found took 0.2 seconds, and test/kept.stet holds 40,000 random calls to a second each. On other chips, the settings that a kept device rules out are usually skipped too. The known exception is a kept device whose own divider hangs behind wide dividers that it shares with the asker. With a multiplier and two 16-bit dividers shared like that, some answers took half a minute, and a wide tolerance can take far longer.
+A neighbor's limit rules out the settings ahead of it in the same way, even behind a switch that has yet to move. So does a kept device whose shared spare would never be left at its rate. test/hemmed.stet holds about 2,000 such requests on random chips to a second each.
+
+On the demo's chip, the slowest answer that hunts among kept rates and lowered limits found took 0.2 seconds, and test/kept.stet holds 40,000 random calls to a second each. On other chips, the settings that a kept device rules out are usually skipped too, but about one request in a thousand took over a second, on random chips with wide shared dividers. These are the known slow cases:
+- **Its own dividers hang behind wide ones that it shares with the asker.** With a multiplier and two 16-bit dividers shared like that, some answers took half a minute, and a wide tolerance can take far longer.
+- **It has two dividers of its own behind a shared multiplier, and the chip is large.** Take devices that each have a switch, a ÷1–8 and a ÷1–64, with one kept at exactly 48,000 Hz. Refusing another 100 MHz within 50% took 2 seconds with two devices, 28 with 100 and 82 with 300.
+- **It could be met by luck on a shared spare.** If no running device is on that spare, and slowing it for the kept one's limit would give exactly its rate, the search can't tell in advance that this won't happen. One such refusal took 196 seconds.

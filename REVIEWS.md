@@ -1,4 +1,5 @@
 # Reviews
+Bugs 1, 2, 3, 5 and 6 have been fixed. Bug 4 and the questions for the owner are settled as built, and NOTES.md has them as rules. Bug 7 stands, and README.md gives it as a limit.
 
 ## 2027-01-07, at 5ab8403
 Four bugs. None of them overclocks a running device, changes a pinned rate or leaves a running device without a source.
