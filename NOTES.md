@@ -1,9 +1,5 @@
 # Notes
 
-## Open questions
-The spec and the tickets leave this open, so it was decided here.
-- **What if saving a stopped device for a lock costs a kept one the spare that another parking had left it on?** The stopped device is saved (rule 7), and the kept one is put right from what that leaves, so the request may be refused with `kept`. The last ticket also asks that a rate that was granted still is, and this is the one way found in which it isn't. It came up once on 7.5 million random chips.
-
 ## Rules that must always hold
 1. My running device is never clocked above its limit, even between two register writes.
 2. A device that I've pinned always has a working clock, and only my own request for it changes its rate.
@@ -28,7 +24,7 @@ The spec and the tickets leave this open, so it was decided here.
 - While a lock can still fail, a stopped device that doesn't depend on the multiplier is kept within its limit in the same way.
 - Each lock counts afresh. A stopped device that had no spare for an earlier one, or was parked on one that didn't last, is tried again on every spare that it had at the start.
 - A spare isn't slowed for a stopped device if that would cost another multiplier its lock, even an idle one, since the relock could fail and spoil the request.
-- A stopped device that isn't pinned or kept never prevents a request, and never changes which settings are picked or where a running device ends up. So a request may still leave it with no clock or one that's too fast, and `start` is refused until it's retuned. The one exception is that kept devices are put right from what a stopped device's parking leaves, even if that changes the settings or gets a request refused with `kept`.
+- A stopped device that isn't pinned or kept never prevents a request, and never changes which settings are picked or where a running device ends up. So a request may still leave it with no clock or one that's too fast, and `start` is refused until it's retuned. The one exception is that saving a stopped device for a lock comes first (rule 7). Kept devices are put right from what its parking leaves, even if that costs one its spare, changes the settings or gets a request refused with `kept`.
 - If no settings give the rate, the device that was asked about is named. If a multiplier fails to lock, it's that multiplier.
 - A device is named for its own limit if every rate that's in reach and within the tolerance is above that.
 - Otherwise the one that's named is in the way of the settings that would have been picked. If several are, it's the first that would have to be stopped or unpinned. One that could be parked or slowed but for another device isn't named, if that other is in the way too.
