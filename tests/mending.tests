@@ -89,3 +89,52 @@ test "a kept device isn't left on a spare for the sake of a stopped one that sha
     expect rig.start("card") succeeds
   }
 }
+
+test "a divider that a switch could pass to another device isn't retuned for a kept one" {
+  (debug_input, last_cache_rate) = each(("debug switch", 400 * mhz), ("crystal", 600 * mhz))
+  var board = Board(24 * mhz)
+  board.multiplier("pll", "crystal", (16, 100), (400 * mhz, 2400 * mhz), set_to: 50)
+  board.switch("switch", ["crystal", "pll"], set_to: 1)
+  board.divider("cpu divider", "switch", (1, 8), set_to: 1)
+  board.device("cpu", "cpu divider", 1800 * mhz)
+  board.divider("cache divider", "switch", (1, 8), set_to: 2)
+  board.device("cache", "cache divider", 600 * mhz)
+  if debug_input != "crystal" {
+    board.switch(debug_input, ["crystal", "cache divider"], set_to: 0)
+  }
+
+  board.device("debug", debug_input, 1800 * mhz, is_running: false)
+  var rig = Rig(board)
+  _ = rig.keep("cache", 600 * mhz, 350_000)
+  expect rig.set_rate("cpu", 408 * mhz) == Rate(408 * mhz)
+  expect rig.board.rate("cache") == Rate(408 * mhz)
+  expect rig.set_rate("cpu", 1200 * mhz) == Rate(1200 * mhz)
+  expect rig.board.rate("cache") == Rate(last_cache_rate)
+}
+
+// The card's spare is the idle device's switch, which only gives 48 MHz once that has been parked.
+fn kept_card_beside_idle_device() -> Rig {
+  var board = Board(48 * mhz)
+  board.multiplier("pll", "crystal", (1, 3), (1, 1000 * mhz), set_to: 1)
+  board.switch("idle switch", ["crystal", "pll"], set_to: 1)
+  board.switch("cpu switch", ["pll", "crystal"], set_to: 0)
+  board.switch("card switch", ["cpu switch", "idle switch"], set_to: 0)
+  board.device("card", "card switch", 248 * mhz, is_running: false)
+  board.device("idle", "idle switch", 48 * mhz, is_running: false)
+  board.device("cpu", "cpu switch", 248 * mhz)
+  var rig = Rig(board)
+  _ = rig.keep("card", 48 * mhz, 125_000)
+  rig
+}
+
+test "a kept device is put right from what a stopped one's parking leaves" {
+  var rig = kept_card_beside_idle_device()
+  expect rig.set_rate("cpu", 144 * mhz) == Rate(144 * mhz)
+  expect rig.board.rate("card") == Rate(48 * mhz)
+
+  // With this limit it couldn't be started, so it isn't parked.
+  rig = kept_card_beside_idle_device()
+  rig.set_limit("idle", 47 * mhz)
+  expect rig.set_rate("cpu", 144 * mhz) fails Refusal { name: "card", reason: :kept }
+  expect rig.board.writes == []
+}

@@ -130,3 +130,36 @@ test "a neighbor stays on a spare that gives its old rate once another has left 
   _ = rig.set_rate("cpu", 960 * mhz)
   expect rig.board.rate("gpu") == Rate(600 * mhz) and rig.board.rate("ethernet") == Rate(600 * mhz)
 }
+
+test "a spare stays slowed for as long as a neighbor stays parked on it" {
+  var board = Board(24 * mhz)
+  board.divider("uart divider", "crystal", (1, 8), set_to: 1)
+  board.device("uart", "uart divider", 24 * mhz)
+  board.divider("timer divider", "crystal", (1, 8), set_to: 8)
+  board.device("timer", "timer divider", 24 * mhz)
+  board.switch("adc switch", ["timer divider", "uart divider"], set_to: 0)
+  board.device("adc", "adc switch", 3 * mhz)
+  var rig = Rig(board)
+  expect rig.set_rate("timer", 6 * mhz) == Rate(6 * mhz)
+  expect rig.board.writes == ["uart divider=8", "adc switch=1", "timer divider=4"]
+  expect rig.set_rate("timer", 3 * mhz) == Rate(3 * mhz)
+  expect rig.board.writes == ["timer divider=8"]
+  expect rig.board.rate("uart") == Rate(3 * mhz) and rig.board.rate("adc") == Rate(3 * mhz)
+}
+
+test "the asker has its new rate already if it's a neighbor's multiplier that fails to lock" {
+  wide_band = (400 * mhz, 2400 * mhz)
+  var board = Board(24 * mhz)
+  board.multiplier("first pll", "crystal", (16, 100), wide_band, set_to: 25)
+  board.divider("link", "first pll", (1, 64), set_to: 25)
+  board.multiplier("second pll", "link", (16, 100), wide_band, set_to: 25)
+  board.switch("cpu switch", ["crystal", "first pll"], set_to: 1)
+  board.device("cpu", "cpu switch", 1200 * mhz)
+  board.switch("video switch", ["crystal", "second pll"], set_to: 1)
+  board.device("video", "video switch", 600 * mhz)
+  board.jammed = ["second pll"]
+  var rig = Rig(board)
+  expect rig.set_rate("cpu", 1200 * mhz) fails Refusal { name: "second pll", reason: :no_lock }
+  expect rig.clocks.rate(rig.device("cpu")) == Rate(1200 * mhz)
+  expect rig.clocks.rate(rig.device("video")) == Rate(24 * mhz)
+}

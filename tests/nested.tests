@@ -67,3 +67,23 @@ test "and it can be started after a good lock too" {
   expect rig.set_rate("cpu", 1200 * mhz) == Rate(1200 * mhz)
   expect rig.start("adc") succeeds
 }
+
+// The card's spare is the cpu's switch, which is only of use once the cpu has been parked.
+fn card_with_cpu_as_spare(names: [Str]) -> Rig {
+  var board = Board(24 * mhz)
+  board.multiplier("pll", "crystal", (16, 100), band, set_to: 25)
+  board.switch("cpu switch", ["crystal", "pll"], set_to: 1)
+  board.switch("card switch", ["cpu switch", "pll"], set_to: 1)
+  for name in names { board.device(name, "{name} switch", 1200 * mhz) }
+  Rig(board)
+}
+
+test "the order in which the devices were added can decide a request" {
+  var rig = card_with_cpu_as_spare(["cpu", "card"])
+  expect rig.set_rate("cpu", 1200 * mhz) == Rate(1200 * mhz)
+  expect rig.board.rate("card") == Rate(1200 * mhz)
+
+  rig = card_with_cpu_as_spare(["card", "cpu"])
+  expect rig.set_rate("cpu", 1200 * mhz) fails Refusal { name: "card", reason: :no_source }
+  expect rig.board.writes == []
+}

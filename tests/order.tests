@@ -53,3 +53,27 @@ test "a device is slowed before it's switched to a faster source" {
   _ = rig.set_rate("card", 10 * mhz)
   expect rig.board.writes == ["switch=0", "divider=1"]
 }
+
+// The adc's divider also feeds the video's multiplier, which may be off.
+fn adc_ahead_of_pll(is_pll_in_use: Bool) -> Rig {
+  factor = if is_pll_in_use { 50 } else { 0 }
+  var board = Board(24 * mhz)
+  board.divider("bus", "crystal", (1, 2), set_to: 2)
+  board.device("dma", "bus", 24 * mhz)
+  board.divider("adc divider", "bus", (1, 2), set_to: 1)
+  board.device("adc", "adc divider", 12 * mhz)
+  board.multiplier("pll", "adc divider", (16, 100), (400 * mhz, 2400 * mhz), set_to: factor)
+  board.switch("video switch", ["crystal", "pll"], set_to: Int(is_pll_in_use))
+  board.device("video", "video switch", 1200 * mhz)
+  Rig(board)
+}
+
+test "no divider is raised if that would unlock a multiplier that's in use" {
+  var rig = adc_ahead_of_pll(is_pll_in_use: true)
+  expect rig.set_rate("dma", 24 * mhz) fails Refusal { name: "adc", reason: :too_fast }
+  expect rig.board.writes == []
+
+  rig = adc_ahead_of_pll(is_pll_in_use: false)
+  expect rig.set_rate("dma", 24 * mhz) == Rate(24 * mhz)
+  expect rig.board.writes == ["adc divider=2", "bus=1"]
+}

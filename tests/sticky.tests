@@ -35,3 +35,14 @@ test "a device behind them has no clock, until its own request locks both" {
   expect rig.set_rate("display", 600 * mhz) == Rate(600 * mhz)
   expect rig.start("display") succeeds
 }
+
+test "a chip is refused if a running device is on a stale lock" {
+  wide_band = (400 * mhz, 2400 * mhz)
+  var board = Board(24 * mhz)
+  board.multiplier("ref", "crystal", (16, 100), wide_band, set_to: 0)
+  board.divider("mid", "ref", (1, 64), set_to: 25)
+  board.multiplier("video", "mid", (16, 100), wide_band, set_to: 25)
+  board.device("display", "video", 1200 * mhz)
+  expect board.attach() fails Refusal { name: "display", reason: :no_source }
+  expect board.writes == []
+}
