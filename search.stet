@@ -2,11 +2,12 @@
 // the crystal, and leaves a setting out if nothing below it could beat the best choice so far.
 
 import ./cost { Cost }
-import ./demands { Demand, Way }
+import ./demands { Branch, Demand }
 import ./keep { Keep }
 import ./limits { Limits }
+import ./moves
 import ./plan { Blocked, Draft, Obstacle }
-import ./rate { Rate, Term, Window }
+import ./rate { Rate, Term, Window, max_term }
 import ./request { Request }
 import ./room { Room }
 import ./route { Gain, Stage }
@@ -76,7 +77,7 @@ fn Search.explore(edit self, take stages: List<Stage>) {
   })
 
   if @scope == :safe_settings {
-    @demands = demands.of_route(Draft(@tree, @state, @request), @stages, 0)
+    @demands = moves.of_route(Draft(@tree, @state, @request), @stages, 0) + @room.demands
   }
 
   first_write = cost.first_sure_write(@tree, @state, @stages)
@@ -90,9 +91,11 @@ fn Search.is_held_out_of_reach(self, stage: Stage, cost: Cost) -> Bool {
   not @may_improve(stage.rest, held, cost)
 }
 
-// The same goes for the rate that keeps a pinned device by one way.
-fn Search.is_worth_taking(self, way: Way, cost: Cost) -> Bool {
-  @may_improve(way.gain_to_asker(@stages) else return true, way.rate, cost)
+// The same goes for a branch that has to give an exact rate. A kept device's window is allowed for
+// in the asker's.
+fn Search.is_worth_taking(self, branch: Branch, cost: Cost) -> Bool {
+  :exactly(rate) = branch.goal else return true
+  @may_improve(branch.gain_to_asker(@stages, rate) else return true, rate, cost)
 }
 
 fn Search.may_improve(self, rest: Gain, output: Rate, cost: Cost) -> Bool {
@@ -138,8 +141,7 @@ fn Search.descend(edit self, position: Int, input: Rate, first_write: Int) -> Bl
   }
 
   first_if_written = min(first_write, position)
-  roomy = try @room.next_settings(@tree, @stages, @settings[..position], try allowed)
-  (least, greatest) = try @demanded_settings(position, input, roomy, @costs[first_if_written])
+  (least, greatest) = try @demanded_settings(position, input, try allowed, @costs[first_if_written])
   if not @has_good_fraction(stage, input, greatest, @costs[first_if_written]) { return none }
   pivot = Int(@pivot(stage, input).clamp(least - 1, greatest))
   for (first, step) in [(pivot + 1, 1), (pivot, -1)] {
@@ -198,7 +200,7 @@ fn Search.allowed_settings(self, stage: Stage, input: Rate) -> (Int, Int)? {
   (least, greatest)
 }
 
-// Narrows a range of settings to those that could leave a way open for each demand.
+// Narrows a range of settings to those that could leave a branch open for each demand.
 fn Search.demanded_settings(
   self,
   position: Int,
@@ -209,12 +211,14 @@ fn Search.demanded_settings(
   kind = @tree.parts[@stages[position].source].kind
   var least: i128 = allowed.0, greatest: i128 = allowed.1
   for demand in @demands {
-    ranges = demand.ways
-      .filter(way => @is_worth_taking(way, cost))
-      .map(way => way.gain_after(@stages, position).settings_for(kind, input, way.rate))
+    var lowest: i128 = max_term, highest: i128 = 0
+    for branch in demand.branches {
+      if not @is_worth_taking(branch, cost) { continue }
+      range = branch.open_settings(@stages, position, kind, input)
+      (lowest, highest) = (min(lowest, range.0), max(highest, range.1))
+    }
 
-    least = max(least, try ranges.map(range => range.0).min())
-    greatest = min(greatest, try ranges.map(range => range.1).max())
+    (least, greatest) = (max(least, lowest), min(greatest, highest))
   }
 
   if least <= greatest { (Int(least), Int(greatest)) } else { none }
@@ -284,22 +288,24 @@ fn Search.attempt(
   output = @tree.parts[stage.source].kind.output(input, setting)
   if not @would_improve(stage.rest.nearest(output, @aim), cost) { return :hopeless }
   if not @has_good_divisor(stage.rest, output, cost) { return :tried }
-  for demand in @demands {
-    ways = demand.ways.filter(way => @is_worth_taking(way, cost))
-    if ways.is_empty() { return :hopeless }
-    if not ways.any(way => way.gain_after(@stages, position).can_give(output, way.rate)) {
-      return :tried
-    }
+  if @demands.first_where(demand => not @may_meet(demand, position, output, cost)) is some(unmet) {
+    has_hope = unmet.branches.any(branch => @is_worth_taking(branch, cost))
+    return if has_hope { :tried } else { :hopeless }
   }
 
   @settings[position].setting = setting
-  if not @room.admits(@tree, @stages, @settings[..position + 1]) { return :tried }
   if @scope == :safe_settings and not @has_good_rate_under_ceilings(position, output, cost) {
     return :tried
   }
 
   blocked = @go_past(position, output, first_write) else return :tried
   if blocked.position <= position { :blocked(blocked) } else { :tried }
+}
+
+fn Search.may_meet(self, demand: Demand, position: Int, output: Rate, cost: Cost) -> Bool {
+  demand.branches.any(branch => {
+    branch.is_open(@stages, position, output) and @is_worth_taking(branch, cost)
+  })
 }
 
 // Goes on from a stage that has its setting. That may have made a spare too fast or inexact, which
@@ -317,7 +323,14 @@ fn Search.go_past(edit self, position: Int, output: Rate, first_write: Int) -> B
 
   wider = copy @limits
   @set_limits(limits.narrowed(@tree, @state, @request, @stages, @settings[..next], wider))
-  earlier = replace(edit @demands, demands.of_route(draft, @stages, next))
+  var left = moves.of_route(draft, @stages, next)
+  for demand in @demands {
+    if demand.is_for_keep {
+      left.push(demand.past(@stages, position, output) else continue)
+    }
+  }
+
+  earlier = replace(edit @demands, left)
   outcome = @descend(next, output, first_write)
   @demands = earlier
   @set_limits(wider)
