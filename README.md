@@ -185,7 +185,7 @@ Settings that a neighbor rules out are usually skipped all at once. In particula
 
 The known exception is a pinned device that shares a switch or a spare with a neighbor, or has two switches in a row. Parking or slowing that neighbor, or moving both switches, can happen to give the exact rate, and the search can't always tell in advance that it won't. The settings ahead of the switch are then tried one at a time, and with a wide tolerance on wide dividers, that can take minutes. Of 8,000 refusals on random chips that were built to provoke this, 19 were slow.
 
-A neighbor's limit rules out the settings ahead of it in the same way, even behind a switch that has yet to move. So does a kept device whose shared spare would never be left at its rate. test/hemmed.stet holds about 2,000 such requests on random chips to a second each.
+A neighbor's limit rules out the settings ahead of it in the same way, even behind a switch that has yet to move. So does a kept device whose shared spare would never be left at its rate. test/hemmed.sh holds about 2,000 such requests on random chips to a second each.
 
 On the demo's chip, the slowest answer that hunts among kept rates and lowered limits found took 0.2 seconds, and test/kept.stet holds 40,000 random calls to a second each. On other chips, the settings that a kept device rules out are usually skipped too, but about one request in a thousand took over a second, on random chips with wide shared dividers. These are the known slow cases:
 - **Its own dividers hang behind wide ones that it shares with the asker.** With a multiplier and two 16-bit dividers shared like that, some answers took half a minute, and a wide tolerance can take far longer.
