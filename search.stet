@@ -4,7 +4,7 @@
 import ./cost { Cost }
 import ./demands { Branch, Demand }
 import ./keep { Keep }
-import ./limits { Limits }
+import ./leeway { Leeways, Outlook }
 import ./moves
 import ./plan { Blocked, Draft, Obstacle }
 import ./rate { Rate, Term, Window, max_term }
@@ -36,7 +36,7 @@ internal fn best_choice(
     request,
     scope,
     keeps,
-    limits: limits.unlimited(tree),
+    leeways: leeway.unlimited(tree),
     room: room.unlimited(),
     aim: Rate.whole(request.target),
   }
@@ -52,7 +52,7 @@ type Search {
   scope: Scope,
   keeps: [Keep],
   // What the other devices allow the present route.
-  limits: Limits,
+  leeways: Leeways,
   demands: List<Demand> = [],
   room: Room,
   // The rates within the tolerance that the present route may give, and the nearest to the target.
@@ -71,9 +71,9 @@ fn Search.explore(edit self, take stages: List<Stage>) {
   @settings = stages.map(stage => Write { source: stage.source, setting: stage.min_setting })
   @costs = cost.by_first_write(@tree, @state, @request.device, stages)
   @stages = stages
-  @set_limits(match @scope {
-    :safe_settings => limits.of_route(@tree, @state, @request, @stages)
-    :any_settings | :within_limit => limits.unlimited(@tree)
+  @set_leeways(match @scope {
+    :safe_settings => @outlook().first_leeways()
+    :any_settings | :within_limit => leeway.unlimited(@tree)
   })
 
   if @scope == :safe_settings {
@@ -87,7 +87,7 @@ fn Search.explore(edit self, take stages: List<Stage>) {
 
 // If a pin holds a stage at a rate that won't do, no settings ahead of it can help.
 fn Search.is_held_out_of_reach(self, stage: Stage, cost: Cost) -> Bool {
-  held = @limits[stage.source].held else return false
+  held = @leeways[stage.source].held else return false
   not @may_improve(stage.rest, held, cost)
 }
 
@@ -114,7 +114,7 @@ fn Search.route_cap(self) -> Term {
     }
 
     if kind is :divider { cap = cap.ceil_div(stage.min_setting) }
-    cap = min(cap, @limits[stage.source].ceiling)
+    cap = min(cap, @leeways[stage.source].ceiling)
   }
 
   if @scope == :any_settings { cap } else { min(cap, @tree.devices[@request.device].limit) }
@@ -182,21 +182,21 @@ fn Search.stops_every_setting(self, blocked: Blocked, least: Int, greatest: Int)
 // The least and the greatest setting that a stage can have on this input, if it can have any.
 fn Search.allowed_settings(self, stage: Stage, input: Rate) -> (Int, Int)? {
   part = @tree.parts[stage.source]
-  limit = @limits[stage.source]
+  leeway = @leeways[stage.source]
   var least = stage.min_setting, greatest = stage.max_setting
   if part.kind is :multiplier(band) { (least, greatest) = try part.lockable_factors(band, input) }
-  if limit.held is some(held) {
+  if leeway.held is some(held) {
     // A held switch may still move between equal rates. Any other write would interrupt the rate.
     setting = if part.kind is :switch { least } else { @state.settings[stage.source] }
     if not least <= setting <= greatest { return none }
     return if part.kind.output(input, setting).equals(held) { (setting, setting) } else { none }
   }
 
-  if part.kind is :divider and input.exceeds(limit.ceiling) {
-    least = max(least, input.ceil().ceil_div(limit.ceiling))
+  if part.kind is :divider and input.exceeds(leeway.ceiling) {
+    least = max(least, input.ceil().ceil_div(leeway.ceiling))
   }
 
-  if least > greatest or part.kind.output(input, least).exceeds(limit.ceiling) { return none }
+  if least > greatest or part.kind.output(input, least).exceeds(leeway.ceiling) { return none }
   (least, greatest)
 }
 
@@ -246,7 +246,7 @@ fn Search.has_good_rate_under_ceilings(self, position: Int, output: Rate, cost: 
   for later in position + 1..@stages.size {
     stage = @stages[later]
     gain = route.gain_along(@stages, position, later, Gain {})
-    ceiling = Rate.whole(@limits[stage.source].ceiling)
+    ceiling = Rate.whole(@leeways[stage.source].ceiling)
     if stage.rest.max_factor > 1 or not ceiling.is_below(gain.fastest(output)) { continue }
     slowest = gain.slowest(output)
     if ceiling.is_below(slowest) { return false }
@@ -317,12 +317,12 @@ fn Search.go_past(edit self, position: Int, output: Rate, first_write: Int) -> B
   next = position + 1
   if @scope != :safe_settings or next == @stages.size { return @descend(next, output, first_write) }
 
-  // The lower limits may leave nothing to plan for, so an obstacle this far has to be found now.
+  // The lower ceilings may leave nothing to plan for, so an obstacle this far has to be found now.
   var draft = Draft(@tree, @state, @request)
   if draft.settle_first(@settings, next) is some(blocked) { return blocked }
 
-  wider = copy @limits
-  @set_limits(limits.narrowed(@tree, @state, @request, @stages, @settings[..next], wider))
+  wider = copy @leeways
+  @set_leeways(@outlook().narrowed(@settings[..next], wider))
   var left = moves.of_route(draft, @stages, next)
   for demand in @demands {
     if demand.is_for_keep {
@@ -333,12 +333,16 @@ fn Search.go_past(edit self, position: Int, output: Rate, first_write: Int) -> B
   earlier = replace(edit @demands, left)
   outcome = @descend(next, output, first_write)
   @demands = earlier
-  @set_limits(wider)
+  @set_leeways(wider)
   outcome
 }
 
-fn Search.set_limits(edit self, take next: Limits) {
-  @limits = next
+fn Search.outlook(self) -> Outlook {
+  Outlook { tree: @tree, state: @state, request: @request, stages: @stages }
+}
+
+fn Search.set_leeways(edit self, take next: Leeways) {
+  @leeways = next
   cap = @route_cap()
   @window = Window(@request.target, @request.tolerance, cap).overlap(@room.window)
   @aim = @window.nearest(Rate.whole(min(@request.target, cap)))
