@@ -2,15 +2,12 @@
 // the crystal, and leaves a setting out if nothing below it could beat the best choice so far.
 
 import ./cost { Cost }
-import ./demands { Branch, Demand }
 import ./keep { Keep }
-import ./leeway { Leeways, Outlook }
-import ./moves
 import ./plan { Blocked, Draft, Obstacle }
 import ./rate { Rate, Term, Window, max_term }
 import ./request { Request }
-import ./room { Room }
 import ./route { Gain, Stage }
+import ./shortcuts { Branch, Demand, Outlook, Shortcuts }
 import ./state { State, Write }
 import ./tree { Tree }
 
@@ -36,8 +33,7 @@ internal fn best_choice(
     request,
     scope,
     keeps,
-    leeways: leeway.unlimited(tree),
-    room: room.unlimited(),
+    shortcuts: shortcuts.unrestricted(tree),
     aim: Rate.whole(request.target),
   }
 
@@ -52,9 +48,7 @@ type Search {
   scope: Scope,
   keeps: [Keep],
   // What the other devices allow the present route.
-  leeways: Leeways,
-  demands: List<Demand> = [],
-  room: Room,
+  shortcuts: Shortcuts,
   // The rates within the tolerance that the present route may give, and the nearest to the target.
   window: Window = Window.widest(),
   aim: Rate,
@@ -67,19 +61,11 @@ type Search {
 }
 
 fn Search.explore(edit self, take stages: List<Stage>) {
-  @room = room.of_route(@tree, @state, @request, stages, @keeps) else return
   @settings = stages.map(stage => Write { source: stage.source, setting: stage.min_setting })
   @costs = cost.by_first_write(@tree, @state, @request.device, stages)
   @stages = stages
-  @set_leeways(match @scope {
-    :safe_settings => @outlook().first_leeways()
-    :any_settings | :within_limit => leeway.unlimited(@tree)
-  })
-
-  if @scope == :safe_settings {
-    @demands = moves.of_route(Draft(@tree, @state, @request), @stages, 0) + @room.demands
-  }
-
+  if @scope == :safe_settings { @shortcuts = @outlook().first_shortcuts(@keeps) else return }
+  @take_aim()
   first_write = cost.first_sure_write(@tree, @state, @stages)
   if @stages.any(stage => @is_held_out_of_reach(stage, @costs[first_write])) { return }
   _ = @descend(0, Rate.whole(@tree.crystal_hertz()), first_write)
@@ -87,7 +73,7 @@ fn Search.explore(edit self, take stages: List<Stage>) {
 
 // If a pin holds a stage at a rate that won't do, no settings ahead of it can help.
 fn Search.is_held_out_of_reach(self, stage: Stage, cost: Cost) -> Bool {
-  held = @leeways[stage.source].held else return false
+  held = @shortcuts.leeways[stage.source].held else return false
   not @may_improve(stage.rest, held, cost)
 }
 
@@ -114,7 +100,7 @@ fn Search.route_cap(self) -> Term {
     }
 
     if kind is :divider { cap = cap.ceil_div(stage.min_setting) }
-    cap = min(cap, @leeways[stage.source].ceiling)
+    cap = min(cap, @shortcuts.leeways[stage.source].ceiling)
   }
 
   if @scope == :any_settings { cap } else { min(cap, @tree.devices[@request.device].limit) }
@@ -182,7 +168,7 @@ fn Search.stops_every_setting(self, blocked: Blocked, least: Int, greatest: Int)
 // The least and the greatest setting that a stage can have on this input, if it can have any.
 fn Search.allowed_settings(self, stage: Stage, input: Rate) -> (Int, Int)? {
   part = @tree.parts[stage.source]
-  leeway = @leeways[stage.source]
+  leeway = @shortcuts.leeways[stage.source]
   var least = stage.min_setting, greatest = stage.max_setting
   if part.kind is :multiplier(band) { (least, greatest) = try part.lockable_factors(band, input) }
   if leeway.held is some(held) {
@@ -210,7 +196,7 @@ fn Search.demanded_settings(
 ) -> (Int, Int)? {
   kind = @tree.parts[@stages[position].source].kind
   var least: i128 = allowed.0, greatest: i128 = allowed.1
-  for demand in @demands {
+  for demand in @shortcuts.demands {
     var lowest: i128 = max_term, highest: i128 = 0
     for branch in demand.branches {
       if not @is_worth_taking(branch, cost) { continue }
@@ -246,7 +232,7 @@ fn Search.has_good_rate_under_ceilings(self, position: Int, output: Rate, cost: 
   for later in position + 1..@stages.size {
     stage = @stages[later]
     gain = route.gain_along(@stages, position, later, Gain {})
-    ceiling = Rate.whole(@leeways[stage.source].ceiling)
+    ceiling = Rate.whole(@shortcuts.leeways[stage.source].ceiling)
     if stage.rest.max_factor > 1 or not ceiling.is_below(gain.fastest(output)) { continue }
     slowest = gain.slowest(output)
     if ceiling.is_below(slowest) { return false }
@@ -288,7 +274,8 @@ fn Search.attempt(
   output = @tree.parts[stage.source].kind.output(input, setting)
   if not @would_improve(stage.rest.nearest(output, @aim), cost) { return :hopeless }
   if not @has_good_divisor(stage.rest, output, cost) { return :tried }
-  if @demands.first_where(demand => not @may_meet(demand, position, output, cost)) is some(unmet) {
+  if @shortcuts.demands.first_where(demand => not @may_meet(demand, position, output, cost))
+      is some(unmet) {
     has_hope = unmet.branches.any(branch => @is_worth_taking(branch, cost))
     return if has_hope { :tried } else { :hopeless }
   }
@@ -321,19 +308,11 @@ fn Search.go_past(edit self, position: Int, output: Rate, first_write: Int) -> B
   var draft = Draft(@tree, @state, @request)
   if draft.settle_first(@settings, next) is some(blocked) { return blocked }
 
-  wider = copy @leeways
-  @set_leeways(@outlook().narrowed(@settings[..next], wider))
-  var left = moves.of_route(draft, @stages, next)
-  for demand in @demands {
-    if demand.is_for_keep {
-      left.push(demand.past(@stages, position, output) else continue)
-    }
-  }
-
-  earlier = replace(edit @demands, left)
+  narrower = @outlook().next_shortcuts(@shortcuts, draft, @settings[..next], output)
+  wider = (replace(edit @shortcuts, narrower), @window, @aim)
+  @take_aim()
   outcome = @descend(next, output, first_write)
-  @demands = earlier
-  @set_leeways(wider)
+  (@shortcuts, @window, @aim) = wider
   outcome
 }
 
@@ -341,10 +320,10 @@ fn Search.outlook(self) -> Outlook {
   Outlook { tree: @tree, state: @state, request: @request, stages: @stages }
 }
 
-fn Search.set_leeways(edit self, take next: Leeways) {
-  @leeways = next
+// Works out the window and the aim, for the present route and shortcuts.
+fn Search.take_aim(edit self) {
   cap = @route_cap()
-  @window = Window(@request.target, @request.tolerance, cap).overlap(@room.window)
+  @window = Window(@request.target, @request.tolerance, cap).overlap(@shortcuts.window)
   @aim = @window.nearest(Rate.whole(min(@request.target, cap)))
 }
 

@@ -1,9 +1,7 @@
 // What another device demands of the route that's being searched. Few settings meet a demand, so
 // the search can go straight to those.
 
-import ./rate { Rate, Window, max_term }
-import ./route { Gain, Stage }
-import ./tree { Kind }
+part of shortcuts
 
 // A demand is only met if one of its branches is open. With none, no settings will do.
 internal data Demand {
@@ -21,7 +19,7 @@ internal data Branch { position: Int, path: Gain, goal: Goal }
 internal type Goal = exactly(Rate) | within(Window)
 
 // What's left of a demand once the stage at `position` has its output, or none if that has met it.
-internal fn Demand.past(self, stages: [Stage], position: Int, output: Rate) -> Demand? {
+fn Demand.past(self, stages: [Stage], position: Int, output: Rate) -> Demand? {
   var later = List<Branch>()
   for branch in @branches {
     if branch.position > position {
@@ -76,7 +74,7 @@ internal fn Branch.gain_to_asker(self, stages: [Stage], rate: Rate) -> Gain? {
 }
 
 // The same for a rate anywhere in a window. This returns a window that has the asker's rate.
-internal fn Branch.window_for_asker(self, stages: [Stage], window: Window) -> Window {
+fn Branch.window_for_asker(self, stages: [Stage], window: Window) -> Window {
   rest = stages[@position].rest
   window
     .scaled((@path.min_divisor, rest.max_divisor), (@path.max_divisor, rest.min_divisor))

@@ -1,7 +1,7 @@
 // Where a shared divider that's off the route can end up. It's never tuned for a kept device. It's
 // only slowed to make a spare, and only stays slow for a device that stays parked on it.
 
-part of room
+part of shortcuts
 
 // Narrows the ranges of the dividers whose inputs end up as they were.
 fn Survey.narrow_divisors(edit self) {
@@ -9,15 +9,15 @@ fn Survey.narrow_divisors(edit self) {
   for source: Source, part in @tree.parts {
     if part.kind is not :divider or @position_of(source) is not none { continue }
     if not is_restored[part.inputs[0]] { continue }
-    (setting, highest) = (@state.settings[source], @highest_divisor(source))
+    (setting, highest) = (@state.settings[source], @highest_if_lent(source))
     is_restored[source] = highest == setting or @is_given_back(source, highest)
     @divisors[source] = (setting, if is_restored[source] { setting } else { highest })
   }
 }
 
-// A divider is only raised for a device that its last divider can't save, and only as far as that
-// one's limit calls for.
-fn Survey.highest_divisor(self, divider: Source) -> Int {
+// The highest setting that a divider may be raised to, to make a spare of it. That's only done for
+// a device that its last divider can't save, and only as far as that one's limit calls for.
+fn Survey.highest_if_lent(self, divider: Source) -> Int {
   part = @tree.parts[divider]
   setting = @state.settings[divider]
   rate = @state.rate(@tree, divider) else return setting

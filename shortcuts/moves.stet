@@ -2,17 +2,11 @@
 // moved, a pinned device has to be getting exactly its rate by some path, and a running one a
 // working clock.
 
-import ./demands { Branch, Demand }
-import ./plan { Draft }
-import ./rate { Rate, Term, top_of }
-import ./request { Request }
-import ./route { Gain, Stage }
-import ./state { State, Write }
-import ./tree { Device, Source, Tree }
+part of shortcuts
 
 // The demands on the stages from `settled` on, given a draft that has settled the earlier ones. A
 // device makes none if it may get what it needs whatever those stages are set to.
-internal fn of_route(draft: Draft, stages: [Stage], settled: Int) -> List<Demand> {
+fn demands_of_moves(draft: Draft, stages: [Stage], settled: Int) -> List<Demand> {
   var demands = List<Demand>()
   for position in settled..stages.size {
     if not has_to_move(draft.tree, draft.state, stages[position]) { continue }
@@ -217,7 +211,7 @@ fn Move.may_meet(self, need: Need, source: Source, edit branches: List<Branch>) 
   } else {
     setting = @state.settings[source]
     above.path.min_divisor *= setting
-    above.path.max_divisor *= if need.is_tied { setting } else { @highest_divisor(source) }
+    above.path.max_divisor *= if need.is_tied { setting } else { @highest_before_move(source) }
   }
 
   for input in part.inputs {
@@ -241,9 +235,10 @@ fn Move.may_move(self, switch: Source, device: Device) -> Bool {
       or @tree.parts[switch].devices.any(other => other != device and @is_at_risk[other]))
 }
 
-// A divider is never tuned to a pinned rate. But it may be raised as far as a neighbor's limit
-// calls for, and that can happen to give the rate.
-fn Move.highest_divisor(self, divider: Source) -> Term {
+// The highest setting that a divider may have by the time that the switch moves. It's never tuned
+// to a pinned rate. But it may be raised as far as a neighbor's limit calls for, and that can
+// happen to give the rate.
+fn Move.highest_before_move(self, divider: Source) -> Term {
   part = @tree.parts[divider]
   if @is_loose[divider] or part.devices.any(one => @is_loose[@tree.devices[one].input]) {
     return part.max_setting

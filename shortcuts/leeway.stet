@@ -1,11 +1,7 @@
 // How much leeway each part's rate has, given the devices that can't be switched away from it. No
 // order of writes gets around that, so the search needn't plan for settings that go beyond it.
 
-import ./rate { Rate, Term, max_term }
-import ./request { Request }
-import ./route { Stage }
-import ./state { State, Write }
-import ./tree { Device, Source, Tree }
+part of shortcuts
 
 internal data Leeway {
   // Any rate above this many hertz is too fast for some device, even with its dividers at their
@@ -17,10 +13,7 @@ internal data Leeway {
 
 internal type Leeways = SideTable<Source, Leeway>
 
-internal fn unlimited(tree: Tree) -> Leeways { SideTable.filled(tree.parts, Leeway {}) }
-
-// A request, and one route that's being tried for it.
-internal data Outlook { tree: read Tree, state: read State, request: read Request, stages: [Stage] }
+fn unlimited(tree: Tree) -> Leeways { SideTable.filled(tree.parts, Leeway {}) }
 
 // When a bound has to hold: for as long as the route is being given its settings, or only once it
 // has them all. By then the stages have to be fast enough for the asker, so fewer spares will do.
@@ -28,7 +21,7 @@ type Period = throughout | at_end
 
 // The leeways before any stage has its setting. They depend on the route, since a multiplier that
 // it locks can serve as a spare from then on.
-internal fn Outlook.first_leeways(self) -> Leeways {
+fn Outlook.first_leeways(self) -> Leeways {
   // The first pass finds the parts that pins hold, which can't be slowed to make a spare.
   first = @leeways(:throughout, [], unlimited(@tree))
   @narrowed([], @leeways(:throughout, [], first))
@@ -36,7 +29,7 @@ internal fn Outlook.first_leeways(self) -> Leeways {
 
 // The same leeways, with the ceilings that the stages have to end up under, once the first of them
 // have their settings.
-internal fn Outlook.narrowed(self, settled: [Write], take leeways: Leeways) -> Leeways {
+fn Outlook.narrowed(self, settled: [Write], take leeways: Leeways) -> Leeways {
   at_end = @leeways(:at_end, settled, leeways)
 
   // A ceiling holds back the stages ahead of it too, even if its device isn't on them yet.

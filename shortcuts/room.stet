@@ -1,46 +1,30 @@
-// What the kept devices need of a route. These tests are quick, and only rule out settings after
+// What the kept devices demand of a route. These tests are quick, and only rule out settings after
 // which no divisors at all could meet a device, so the search needn't plan for those.
 
-import ./demands { Branch, Demand }
-import ./keep { Keep }
-import ./rate { Window, top_of }
-import ./request { Request }
-import ./route { Gain, Stage }
-import ./state { State }
-import ./tree { Device, Source, Tree }
+part of shortcuts
 
-part lending
-
-internal data Room {
+data Room {
   demands: List<Demand> = [],
   // The demands leave the asker no rate outside this.
   window: Window = Window.widest(),
 }
 
-internal fn unlimited() -> Room { Room {} }
-
 // Returns none if a device that's met couldn't be, whatever the route is set to.
-internal fn of_route(
-  tree: Tree,
-  state: State,
-  request: Request,
-  stages: [Stage],
-  keeps: [Keep],
-) -> Room? {
+fn Outlook.room_for(self, keeps: [Keep]) -> Room? {
   var room = Room {}
   if keeps.is_empty() { return room }
 
-  survey = Survey(tree, state, request, stages)
+  survey = Survey(@tree, @state, @request, @stages)
   for keep in keeps {
-    if not keep.is_met(tree, state) { continue }
-    info = tree.devices[keep.device]
+    if not keep.is_met(@tree, @state) { continue }
+    info = @tree.devices[keep.device]
     window = Window(keep.target, keep.tolerance, info.limit)
     var branches = List<Branch>()
     if survey.may_meet(keep.device, window, info.input, Gain {}, edit branches) { continue }
 
     var for_asker: Window? = none
     for branch in branches {
-      by_branch = branch.window_for_asker(stages, window)
+      by_branch = branch.window_for_asker(@stages, window)
       for_asker = by_branch.span(for_asker else by_branch)
     }
 
@@ -77,7 +61,7 @@ fn Survey.new(tree: Tree, state: State, request: Request, stages: [Stage]) -> Su
     input = state.input(tree, source) else continue
     is_steady = survey.is_steady[input]
       and survey.position_of(source) is none
-      and (part.kind is not :divider or survey.highest_divisor(source) == state.settings[source])
+      and (part.kind is not :divider or survey.highest_if_lent(source) == state.settings[source])
 
     survey.is_steady[source] = is_steady
   }
