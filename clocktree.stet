@@ -385,7 +385,7 @@ fn Clocks.safe_draft(self, request: Request) -> Draft fails Refusal {
 
 // Settles the best route that's safe, and that leaves room for these standing requests.
 fn Clocks.best_draft(self, request: Request, keeps: [Keep]) -> Draft? {
-  choice = try search.best_choice(@tree, @state, request, :safe_settings, keeps)
+  choice = try search.best_safe_choice(@tree, @state, request, keeps)
   var draft = Draft(@tree, @state, request)
   if draft.settle_route(choice.settings) is not none { panic("the search planned this once") }
   draft
@@ -393,12 +393,12 @@ fn Clocks.best_draft(self, request: Request, keeps: [Keep]) -> Draft? {
 
 // The settings that would be picked if no device were in the way.
 fn Clocks.favorite(self, request: Request) -> Choice fails Refusal {
-  best = search.best_choice(@tree, @state, request, :any_settings)
+  best = search.best_choice(@tree, @state, request, rate.max_term)
     else fail @refusal(request.device, :out_of_reach)
 
-  if not best.rate.exceeds(@tree.devices[request.device].limit) { return best }
-  search.best_choice(@tree, @state, request, :within_limit)
-    else fail @refusal(request.device, :too_fast)
+  limit = @tree.devices[request.device].limit
+  if not best.rate.exceeds(limit) { return best }
+  search.best_choice(@tree, @state, request, limit) else fail @refusal(request.device, :too_fast)
 }
 
 // Every pin holds its rate against a request, except the driver's own on the device that it's

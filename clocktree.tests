@@ -1,7 +1,6 @@
 // Compares the search with a plain version, which ranks every setting of every route.
 
 import random
-import ./search { Scope }
 import ./tests/board { Board, Fraction }
 import ./tests/model { Ask, Candidate }
 
@@ -136,6 +135,10 @@ test "nor any that would have a shared spare slowed to a pinned rate" (seed: u32
   }
 }
 
+// Which settings a search may choose: all that give the rate, those that are also within the
+// device's limit, or only those that can be planned too.
+type Scope = any_settings | within_limit | safe_settings
+
 fn compare_searches(clocks: Clocks, board: Board, failed: [Int], ask: Ask, scope: Scope) {
   request = clocks.request_for(ask)
   limit = clocks.tree.devices[request.device].limit
@@ -147,7 +150,12 @@ fn compare_searches(clocks: Clocks, board: Board, failed: [Int], ask: Ask, scope
     }
   })
 
-  choice = search.best_choice(clocks.tree, clocks.state, request, scope)
+  choice = match scope {
+    :any_settings => search.best_choice(clocks.tree, clocks.state, request, rate.max_term)
+    :within_limit => search.best_choice(clocks.tree, clocks.state, request, limit)
+    :safe_settings => search.best_safe_choice(clocks.tree, clocks.state, request, [])
+  }
+
   expect (choice is none) == allowed.is_empty()
   values = (choice else return).settings.map(write => (Int(write.source), write.setting))
   chosen = allowed.first_where(candidate => candidate.values == values)

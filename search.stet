@@ -14,30 +14,24 @@ import ./tree { Tree }
 // A setting for each part on one route, from the crystal down, and the rate that they give.
 internal data Choice { settings: List<Write>, rate: Rate, cost: Cost }
 
-// Which settings a search may choose: all that give the rate, those that are also within the
-// device's own limit, or only those that it can find a safe order of writes for, which leaves each
-// of its standing requests met if it was.
-internal type Scope = any_settings | within_limit | safe_settings
-
-// Returns none if no settings in the scope give a rate within the tolerance.
-internal fn best_choice(
-  tree: Tree,
-  state: State,
-  request: Request,
-  scope: Scope,
-  keeps: [Keep] = [],
-) -> Choice? {
-  var search = Search {
-    tree,
-    state,
-    request,
-    scope,
-    keeps,
-    shortcuts: shortcuts.unrestricted(tree),
-    aim: Rate.whole(request.target),
-  }
-
+// The best settings that give a rate within the tolerance and at most `cap` hertz, whatever they
+// would do to the other devices.
+internal fn best_choice(tree: Tree, state: State, request: Request, cap: Term) -> Choice? {
+  var search = Search(tree, state, request, cap)
   route.each_route(tree, state, request.device, stages => search.explore(stages))
+  search.best
+}
+
+// The best settings within the tolerance and the device's limit that the planner finds a safe order
+// of writes for, and that leave each of these standing requests met if it was.
+internal fn best_safe_choice(tree: Tree, state: State, request: Request, keeps: [Keep]) -> Choice? {
+  limit = tree.devices[request.device].limit
+  var search = Search { ..Search(tree, state, request, limit), is_planning: true, keeps }
+  route.each_route(tree, state, request.device, stages => {
+    search.shortcuts = Outlook { tree, state, request, stages }.first_shortcuts(keeps) else return
+    search.explore(stages)
+  })
+
   search.best
 }
 
@@ -45,8 +39,11 @@ type Search {
   tree: read Tree,
   state: read State,
   request: read Request,
-  scope: Scope,
-  keeps: [Keep],
+  // The fastest that the asker may be, in hertz.
+  cap: Term,
+  // Whether the planner has to accept the settings, and the standing requests that it counts in.
+  is_planning: Bool = false,
+  keeps: [Keep] = [],
   // What the other devices allow the present route.
   shortcuts: Shortcuts,
   // The rates within the tolerance that the present route may give, and the nearest to the target.
@@ -60,11 +57,21 @@ type Search {
   best: Choice? = none,
 }
 
+fn Search.new(tree: Tree, state: State, request: Request, cap: Term) -> Search {
+  Search {
+    tree,
+    state,
+    request,
+    cap,
+    shortcuts: shortcuts.unrestricted(tree),
+    aim: Rate.whole(request.target),
+  }
+}
+
 fn Search.explore(edit self, take stages: List<Stage>) {
   @settings = stages.map(stage => Write { source: stage.source, setting: stage.min_setting })
   @costs = cost.by_first_write(@tree, @state, @request.device, stages)
   @stages = stages
-  if @scope == :safe_settings { @shortcuts = @outlook().first_shortcuts(@keeps) else return }
   @take_aim()
   first_write = cost.first_sure_write(@tree, @state, @stages)
   if @stages.any(stage => @is_held_out_of_reach(stage, @costs[first_write])) { return }
@@ -103,7 +110,7 @@ fn Search.route_cap(self) -> Term {
     cap = min(cap, @shortcuts.leeways[stage.source].ceiling)
   }
 
-  if @scope == :any_settings { cap } else { min(cap, @tree.devices[@request.device].limit) }
+  min(cap, @cap)
 }
 
 // Tries the settings of the stages from `position` on, given the rate that goes into that stage. It
@@ -281,10 +288,6 @@ fn Search.attempt(
   }
 
   @settings[position].setting = setting
-  if @scope == :safe_settings and not @has_good_rate_under_ceilings(position, output, cost) {
-    return :tried
-  }
-
   blocked = @go_past(position, output, first_write) else return :tried
   if blocked.position <= position { :blocked(blocked) } else { :tried }
 }
@@ -302,22 +305,20 @@ fn Search.go_past(edit self, position: Int, output: Rate, first_write: Int) -> B
   claim @stages.size == old @stages.size
 
   next = position + 1
-  if @scope != :safe_settings or next == @stages.size { return @descend(next, output, first_write) }
+  if not @is_planning or next == @stages.size { return @descend(next, output, first_write) }
+  if not @has_good_rate_under_ceilings(position, output, @costs[first_write]) { return none }
 
   // The lower ceilings may leave nothing to plan for, so an obstacle this far has to be found now.
   var draft = Draft(@tree, @state, @request)
   if draft.settle_first(@settings, next) is some(blocked) { return blocked }
 
-  narrower = @outlook().next_shortcuts(@shortcuts, draft, @settings[..next], output)
+  outlook = Outlook { tree: @tree, state: @state, request: @request, stages: @stages }
+  narrower = outlook.next_shortcuts(@shortcuts, draft, @settings[..next], output)
   wider = (replace(edit @shortcuts, narrower), @window, @aim)
   @take_aim()
   outcome = @descend(next, output, first_write)
   (@shortcuts, @window, @aim) = wider
   outcome
-}
-
-fn Search.outlook(self) -> Outlook {
-  Outlook { tree: @tree, state: @state, request: @request, stages: @stages }
 }
 
 // Works out the window and the aim, for the present route and shortcuts.
@@ -329,7 +330,7 @@ fn Search.take_aim(edit self) {
 
 fn Search.consider(edit self, rate: Rate, cost: Cost) -> Blocked? {
   if not @would_improve(rate, cost) { return none }
-  if @scope == :safe_settings {
+  if @is_planning {
     var draft = Draft(@tree, @state, @request)
     if draft.settle_route(@settings) is some(blocked) { return blocked }
     if not @keeps.is_empty() and draft.finish(@keeps) is :loses(at) {
