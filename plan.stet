@@ -10,7 +10,7 @@ import ./state { State, Write }
 import ./tree { Band, Device, Source, Tree }
 import ./tuning { Tuning }
 
-part fallback, plan/restore, plan/shelter, plan/mend
+part plan/parking, plan/restore, plan/shelter, plan/mend
 
 // A device that a write would harm, whatever was done for it first, or a kept one that it would
 // leave unmet.
@@ -49,19 +49,10 @@ internal fn Draft.settle_first(edit self, settings: [Write], count: Int) -> Bloc
   for position, write in settings[..count] {
     @turn_to(settings[position..])
     if @state.has(@tree, write) { continue }
-    if @settle(write) is some(obstacle) { return Blocked { position, obstacle } }
+    if @add_to_route(write) is some(obstacle) { return Blocked { position, obstacle } }
   }
 
   none
-}
-
-// Whether a device could be parked for the first of the writes that a route has left. It may, if
-// the part feeds one that could fall back first.
-internal fn Draft.may_park(self, rest: [Write], device: Device) -> Bool {
-  var trial = copy self
-  trial.turn_to(rest)
-  trial.parked_devices().any(one => @state.feeds(@tree, rest[0].source, @tree.devices[one].input))
-    or trial.park(rest[0], device)
 }
 
 // Gets ready for the first of the writes that a route has left.
@@ -70,115 +61,15 @@ fn Draft.turn_to(edit self, rest: [Write]) {
   @is_lock_ahead = rest.any(write => @tree.parts[write.source].kind is :multiplier(_))
 }
 
-// Adds a write, after whatever writes it takes to make that one safe.
-fn Draft.change(edit self, write: Write) -> Obstacle? {
-  decreases (room_below(write), 3)
-
-  if @make_way(write) is some(obstacle) { return obstacle }
-  @record(write)
-  none
-}
-
-// The same without the write itself.
-fn Draft.make_way(edit self, write: Write) -> Obstacle? {
-  decreases (room_below(write), 2)
-
-  for device in @tree.parts[write.source].devices {
-    reason = @slow_down(write, device) else continue
-
-    // allow(may-not-terminate): `stet prove` shows that it ends, which takes the tree's claims.
-    if not @park(write, device) { return Obstacle { device, reason } }
-  }
-
-  // Parking one device may have moved another back in harm's way.
-  @obstacle(write)
-}
-
-// Parking comes to an end, since it only ever changes a switch that's further from the crystal.
-spec fn room_below(write: Write) -> Int { (1 << 32) - Int(write.source) }
-
-// Moves a device out of a write's way by a switch between the two, and says whether it could. It
-// uses the switch that's nearest the device, so that as few others as possible are moved with it.
-fn Draft.park(edit self, write: Write, device: Device) -> Bool {
-  decreases (room_below(write), 1)
-
-  var source = @tree.devices[device].input
-  while source != write.source {
-    is_movable = @tree.parts[source].kind is :switch and not @is_settled[source]
-    if is_movable and @parked_by(source, write, device) is some(parked) {
-      (@state, @writes) = (parked.state, parked.writes)
-      return true
-    }
-
-    source = @state.input(@tree, source) else panic("a write only harms the devices that it feeds")
-  }
-
-  false
-}
-
-// The draft with a switch moved to a spare input, so that the write will be safe for the device. It
-// picks the spare that takes the fewest writes.
-fn Draft.parked_by(self, switch: Source, write: Write, device: Device) -> Draft? {
-  require switch > write.source
-  decreases (room_below(write), 0)
-
-  var best: Draft? = none
-  for setting in 0..@tree.parts[switch].inputs.size {
-    if setting == @state.settings[switch] { continue }
-    var trial = copy self
-    if trial.change(Write { source: switch, setting }) is not none { continue }
-    if trial.slow_down(write, device) is not none { continue }
-    if best is some(other) and other.writes.size <= trial.writes.size { continue }
-    best = trial
-  }
-
-  best
-}
-
-// Slows a device that a write would make too fast. Returns the harm that the write would still do
-// to it, and in that case adds nothing.
-fn Draft.slow_down(edit self, write: Write, device: Device) -> Reason? {
-  reason = try @harm(write, device)
-  if reason == :too_fast and @raise_dividers(write, device) { none } else { reason }
-}
-
-// Raises the dividers that a device will be behind after a write, nearest first, until its clock
-// will be within its limit. If it can't be, this adds nothing and returns false.
-fn Draft.raise_dividers(edit self, write: Write, device: Device) -> Bool {
-  info = @tree.devices[device]
-  var rate = @state.rate_after(@tree, write, info.input) else return false
-  var raises = List<Write>(), source = info.input
-  while rate.exceeds(info.limit) {
-    part = @tree.parts[source]
-
-    // Raising a divider above a multiplier would cost that its lock.
-    if part.kind is :multiplier(_) { break }
-    setting = if source == write.source { write.setting } else { @state.settings[source] }
-    if part.kind is :divider and source != write.source and not @is_settled[source] {
-      raise = Write {
-        source,
-        setting: rate.divisor_to_reach(info.limit, setting, part.max_setting),
-      }
-
-      if raise.setting > setting and @obstacle(raise) is none {
-        raises.push(raise)
-        rate = rate.redivided(setting, raise.setting)
-      }
-    }
-
-    source = part.input(setting) else break
-  }
-
-  if rate.exceeds(info.limit) { return false }
-  for raise in raises { @record(raise) }
-  true
-}
-
+// Adds a write as it is. The caller has to know that it's safe.
 fn Draft.record(edit self, write: Write) {
   @writes.push(write)
   @state.apply(@tree, write)
   @state.assume_lock(@tree, write.source)
 }
+
+// Takes over the writes that a copy of this draft has added.
+fn Draft.adopt(edit self, take trial: Draft) { (@state, @writes) = (trial.state, trial.writes) }
 
 // The first device that a write would harm if it came next.
 fn Draft.obstacle(self, write: Write) -> Obstacle? {

@@ -42,10 +42,7 @@ fn Draft.put_right(edit self, keep: Keep, is_disturbed: Bool) {
   for better in tuning.improvements(@tree, @state, keep) {
     var trial = copy self
     if not trial.retune(keep.device, better) { continue }
-    if is_disturbed or keep.is_met(@tree, trial.state) {
-      (@state, @writes) = (trial.state, trial.writes)
-    }
-
+    if is_disturbed or keep.is_met(@tree, trial.state) { @adopt(trial) }
     return
   }
 }

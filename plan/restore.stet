@@ -107,5 +107,5 @@ fn Draft.restore_divider(edit self, source: Source, wanted: Rate) {
 fn Draft.restore_switch(edit self, write: Write) {
   if @state.has(@tree, write) { return }
   var trial = copy self
-  if trial.change(write) is none { (@state, @writes) = (trial.state, trial.writes) }
+  if trial.add_safely(write) is none { @adopt(trial) }
 }

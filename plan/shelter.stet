@@ -113,7 +113,7 @@ fn Shelter.catch_up(edit self, is_due: SideTable<Source, Bool>) {
     @draft.is_settled[source] = true
     write = Write { source, setting: @planned.settings[source] }
     if @draft.state.has(@draft.tree, write) { continue }
-    @draft.force_way(write)
+    @draft.protect_or_give_up(write)
     if @draft.tree.parts[source].kind is :multiplier(_) { @rescue(write) }
     @draft.record(write)
   }
@@ -129,7 +129,7 @@ fn Shelter.rescue(edit self, lock: Write) {
 
   for ward in @wards {
     if @draft.state.is_running[ward] { continue }
-    is_saved = @draft.fall_back(ward, trial => trial.raise_dividers(lock, ward))
+    is_saved = @draft.park_on_old_spare(ward, trial => trial.raise_dividers(lock, ward))
     @draft.state.is_running[ward] = is_saved
   }
 }
@@ -143,8 +143,8 @@ fn Shelter.bring_back(edit self) {
   @draft.restore()
 }
 
-// Makes way for a write, and gives up on each device that it can't be made safe for.
-fn Draft.force_way(edit self, write: Write) {
+// Protects the devices from a write, and gives up on each one that it can't be made safe for.
+fn Draft.protect_or_give_up(edit self, write: Write) {
   harmed = @tree.parts[write.source].devices.filter(device => @harm(write, device) is not none)
   if harmed.is_empty() { return }
 
@@ -159,8 +159,8 @@ fn Draft.force_way(edit self, write: Write) {
   for device in movable { @state.is_running[device] = true }
   for _ in 0..=@tree.devices.size {
     var trial = copy self
-    obstacle = trial.make_way(write) else {
-      (@state, @writes) = (trial.state, trial.writes)
+    obstacle = trial.protect_from(write) else {
+      @adopt(trial)
       return
     }
 
