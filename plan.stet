@@ -27,15 +27,26 @@ internal type Draft {
   // The state before the first write, and the one that the writes so far lead to.
   start: read State,
   internal readonly state: State,
-  // The parts that have their final setting, which nothing may change again.
-  is_settled: SideTable<Source, Bool>,
+  // The devices that each write has to leave on a working clock within their limits. They're the
+  // running ones, except in a draft that shelters the stopped ones.
+  is_protected: SideTable<Device, Bool>,
+  // The parts that mustn't be written to park, slow or bring back a device. Each stage of a route
+  // is reserved as it's settled.
+  is_reserved: SideTable<Source, Bool>,
   // Whether the route has yet to lock a multiplier, so that the writes may stop short.
   is_lock_ahead: Bool = false,
   internal readonly writes: List<Write> = [],
 }
 
 internal fn Draft.new(tree: Tree, start: State, request: Request) -> Draft {
-  Draft { tree, request, start, state: start, is_settled: SideTable.filled(tree.parts, false) }
+  Draft {
+    tree,
+    request,
+    start,
+    state: start,
+    is_protected: start.is_running,
+    is_reserved: SideTable.filled(tree.parts, false),
+  }
 }
 
 // Gives each part of a route its setting, from the crystal down. If there's an obstacle, the draft
@@ -57,7 +68,7 @@ internal fn Draft.settle_first(edit self, settings: [Write], count: Int) -> Bloc
 
 // Gets ready for the first of the writes that a route has left.
 fn Draft.turn_to(edit self, rest: [Write]) {
-  @is_settled[rest[0].source] = true
+  @is_reserved[rest[0].source] = true
   @is_lock_ahead = rest.any(write => @tree.parts[write.source].kind is :multiplier(_))
 }
 
@@ -85,7 +96,7 @@ fn Draft.harm(self, write: Write, device: Device) -> Reason? {
   next = @state.rate_after(@tree, write, info.input)
   hold = @request.holds[device]
   if hold == :rate and not safety.is_same(@state.rate(@tree, info.input), next) { return :pinned }
-  if @state.is_running[device] { return safety.running_harm(next, info.limit) }
+  if @is_protected[device] { return safety.running_harm(next, info.limit) }
   if hold != :clock { return none }
 
   // A stopped device may be too fast for a moment, but not where a failed lock could leave it

@@ -61,7 +61,7 @@ fn Draft.retune(edit self, device: Device, wanted: Tuning) -> Bool {
 
   // The exception is a part that feeds the multiplier that the device is on, which calls for
   // parking.
-  for source: Source, part in @tree.parts { @is_settled[source] = not part.is_own(device) }
+  for source: Source, part in @tree.parts { @is_reserved[source] = not part.is_own(device) }
   @settle_route(wanted.settings) is none
     and safety.is_same(@state.rate(@tree, @tree.devices[device].input), wanted.rate)
 }

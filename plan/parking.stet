@@ -63,7 +63,7 @@ fn Draft.park(edit self, write: Write, device: Device) -> Bool {
 
   var source = @tree.devices[device].input
   while source != write.source {
-    is_movable = @tree.parts[source].kind is :switch and not @is_settled[source]
+    is_movable = @tree.parts[source].kind is :switch and not @is_reserved[source]
     if is_movable and @park_by(source, write, device) { return true }
     source = @state.input(@tree, source) else panic("a write only harms the devices that it feeds")
   }
@@ -129,7 +129,7 @@ fn Draft.raise_dividers(edit self, write: Write, device: Device) -> Bool {
     // Raising a divider above a multiplier would cost that its lock.
     if part.kind is :multiplier(_) { break }
     setting = if source == write.source { write.setting } else { @state.settings[source] }
-    if part.kind is :divider and source != write.source and not @is_settled[source] {
+    if part.kind is :divider and source != write.source and not @is_reserved[source] {
       raise = Write {
         source,
         setting: rate.divisor_to_reach(info.limit, setting, part.max_setting),
@@ -176,10 +176,10 @@ fn Draft.wirings_at_start(self, device: Device) -> List<Wiring> {
 }
 
 // The settings that the switches ahead of a part had at the start, from the crystal down. It goes
-// no further up than a settled part, or a multiplier, which a move would unlock.
+// no further up than a reserved part, or a multiplier, which a move would unlock.
 fn Draft.old_wiring_to(self, end: Source) -> Wiring {
   var wiring = List<Write>(), source = end
-  while not @is_settled[source] and @tree.parts[source].kind is :divider | :switch {
+  while not @is_reserved[source] and @tree.parts[source].kind is :divider | :switch {
     if @tree.parts[source].kind is :switch {
       wiring.insert(0, Write { source, setting: @start.settings[source] })
     }
@@ -191,12 +191,12 @@ fn Draft.old_wiring_to(self, end: Source) -> Wiring {
 }
 
 // The devices that have been parked so far: a switch that fed them at the start has been moved, and
-// isn't settled.
+// isn't reserved.
 fn Draft.parked_devices(self) -> List<Device> {
   var was_parked = SideTable<Source, Bool>.filled(@tree.parts, false)
   for write in @writes {
     was_parked[write.source] =
-      @tree.parts[write.source].kind is :switch and not @is_settled[write.source]
+      @tree.parts[write.source].kind is :switch and not @is_reserved[write.source]
   }
 
   for source: Source, _ in @tree.parts {

@@ -12,7 +12,7 @@ internal fn Draft.restore(edit self) {
   var is_waiting = SideTable<Source, Bool>.filled(@tree.parts, false), needed = List<Source>()
   for source: Source, part in @tree.parts {
     old_input = @start.input(@tree, source) else continue
-    if @is_settled[source] { continue }
+    if @is_reserved[source] { continue }
     is_lent = part.kind is :divider and @is_off_rate(source) and @users(source).has_parked
     if is_lent and @users(source).has_own { needed.push(source) }
     if is_lent or is_waiting[old_input] or @awaits_spare(source, is_waiting) {
@@ -47,14 +47,15 @@ fn Draft.is_off_rate(self, source: Source) -> Bool {
   not safety.is_same(@start.rate(@tree, source), @state.rate(@tree, source))
 }
 
-// The running devices that a part feeds. Its own were there at the start, and the rest are parked.
+// The protected devices that a part feeds. Its own were there at the start, and the rest are
+// parked.
 data Users { has_own: Bool = false, has_parked: Bool = false, has_parked_at_old_rate: Bool = false }
 
 fn Draft.users(self, source: Source) -> Users {
   var users = Users {}
   for device in @tree.parts[source].devices {
     input = @tree.devices[device].input
-    if not @state.is_running[device] or not @state.feeds(@tree, source, input) { continue }
+    if not @is_protected[device] or not @state.feeds(@tree, source, input) { continue }
     if @start.feeds(@tree, source, input) {
       users.has_own = true
     } else {

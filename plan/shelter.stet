@@ -5,8 +5,8 @@
 part of plan
 
 type Shelter {
-  // The plan with the extra writes. The devices that count as running in it are the stopped ones
-  // that are being looked after, and the parts that count as settled are those in use.
+  // The plan with the extra writes. It protects the wards that haven't been given up on, and
+  // reserves the parts that the plan is using.
   draft: Draft,
   // The state that the plan's own writes have led to so far.
   planned: State,
@@ -26,17 +26,21 @@ fn sheltered(
   route_size: Int,
   owed: [Device] = [],
 ) -> List<Write> {
-  var is_user = copy start.is_running, state = copy start, wards = List<Device>()
+  var is_user = copy start.is_running, wards = List<Device>()
   for device: Device, _ in tree.devices {
     if request.holds[device] != :nothing { is_user[device] = true }
-    state.is_running[device] = not is_user[device] and safety.can_start(tree, start, device)
-    if state.is_running[device] { wards.push(device) }
+    if not is_user[device] and safety.can_start(tree, start, device) { wards.push(device) }
   }
 
   if wards.is_empty() { return plan }
 
+  // The plan sees to the running and the pinned devices, and nothing is added on their parts.
   unheld = Request { ..request, holds: SideTable.filled(tree.devices, :nothing) }
-  var shelter = Shelter { draft: Draft(tree, state, unheld), planned: start, is_user, wards }
+  var draft = Draft(tree, start, unheld)
+  for edit is_protected in draft.is_protected.items { is_protected = false }
+  for ward in wards { draft.is_protected[ward] = true }
+
+  var shelter = Shelter { draft, planned: start, is_user, wards }
   last_lock = plan.find_last_where(write => tree.parts[write.source].kind is :multiplier(_)) else -1
   for position, write in plan {
     if position == last_lock + 1 { shelter.keep_only_branches(plan) }
@@ -67,7 +71,7 @@ fn Shelter.keep_only_branches(edit self, plan: [Write]) {
   }
 
   for device: Device, info in tree.devices {
-    if cut.rate(tree, info.input) is not none { @draft.state.is_running[device] = false }
+    if cut.rate(tree, info.input) is not none { @draft.is_protected[device] = false }
   }
 }
 
@@ -77,7 +81,7 @@ fn Shelter.follow(edit self, write: Write) {
   tree = @draft.tree
   before = copy @planned
   @planned.apply(tree, write)
-  @draft.is_settled = @parts_in_use(State { ..before, locks: @planned.locks })
+  @draft.is_reserved = @parts_in_use(State { ..before, locks: @planned.locks })
   @planned.assume_lock(tree, write.source)
 
   var is_due = @parts_in_use(@planned)
@@ -110,34 +114,37 @@ fn Shelter.parts_in_use(self, state: State) -> SideTable<Source, Bool> {
 fn Shelter.catch_up(edit self, is_due: SideTable<Source, Bool>) {
   for source: Source, _ in @draft.tree.parts {
     if not is_due[source] { continue }
-    @draft.is_settled[source] = true
+    @draft.is_reserved[source] = true
     write = Write { source, setting: @planned.settings[source] }
     if @draft.state.has(@draft.tree, write) { continue }
     @draft.protect_or_give_up(write)
-    if @draft.tree.parts[source].kind is :multiplier(_) { @rescue(write) }
+    if @draft.tree.parts[source].kind is :multiplier(_) { @prepare_for_failure(write) }
     @draft.record(write)
   }
 }
 
 // The next write may fail to lock, and be the last. So however they came to be given up on, the
 // wards that it would leave unable to start are tried on each spare that they had.
-fn Shelter.rescue(edit self, lock: Write) {
+fn Shelter.prepare_for_failure(edit self, lock: Write) {
+  // The wards and their spares have to be judged by what a failure would leave, which is the write
+  // made and the lock lost. It's only recorded once they've been moved, so that it comes after
+  // their writes. Making it a second time then changes nothing.
   @draft.state.apply(@draft.tree, lock)
   for ward in @wards {
-    @draft.state.is_running[ward] = safety.can_start(@draft.tree, @draft.state, ward)
+    @draft.is_protected[ward] = safety.can_start(@draft.tree, @draft.state, ward)
   }
 
   for ward in @wards {
-    if @draft.state.is_running[ward] { continue }
+    if @draft.is_protected[ward] { continue }
     is_saved = @draft.park_on_old_spare(ward, trial => trial.raise_dividers(lock, ward))
-    @draft.state.is_running[ward] = is_saved
+    @draft.is_protected[ward] = is_saved
   }
 }
 
 fn Shelter.bring_back(edit self) {
-  @draft.is_settled = @parts_in_use(@planned)
+  @draft.is_reserved = @parts_in_use(@planned)
   for source: Source, part in @draft.tree.parts {
-    if part.kind is :multiplier(_) { @draft.is_settled[source] = true }
+    if part.kind is :multiplier(_) { @draft.is_reserved[source] = true }
   }
 
   @draft.restore()
@@ -149,14 +156,14 @@ fn Draft.protect_or_give_up(edit self, write: Write) {
   if harmed.is_empty() { return }
 
   // Each is tried alone, so that one with no spare can't hold up others that share its switch.
-  for device in harmed { @state.is_running[device] = false }
+  for device in harmed { @is_protected[device] = false }
   movable = harmed.filter(device => {
     var trial = copy self
-    trial.state.is_running[device] = true
+    trial.is_protected[device] = true
     trial.slow_down(write, device) is none or trial.park(write, device)
   })
 
-  for device in movable { @state.is_running[device] = true }
+  for device in movable { @is_protected[device] = true }
   for _ in 0..=@tree.devices.size {
     var trial = copy self
     obstacle = trial.protect_from(write) else {
@@ -164,7 +171,7 @@ fn Draft.protect_or_give_up(edit self, write: Write) {
       return
     }
 
-    @state.is_running[obstacle.device] = false
+    @is_protected[obstacle.device] = false
   }
 
   panic("a write is safe once no device is left to harm")
