@@ -1,5 +1,13 @@
 // Orders the register writes that take the chip to a route's new settings. Nothing here touches the
-// chip: each write is tried on a draft of its state.
+// chip: each write is tried on a draft of its state. A plan is made in four steps.
+//
+// 1. The route is settled, from the crystal down. A running or pinned device that a write would
+//    harm is first slowed, or parked on a spare source (plan/parking.stet).
+// 2. The other parts are brought back toward their old rates (plan/restore.stet).
+// 3. Writes are woven in that keep stopped devices able to start (plan/shelter.stet).
+// 4. Kept devices are put right by their own parts (plan/mend.stet).
+//
+// `settle_route` is the first step, and `finish` is the other three (plan/finish.stet).
 
 import ./keep { Keep }
 import ./rate { Rate }
@@ -10,7 +18,7 @@ import ./state { State, Write }
 import ./tree { Band, Device, Source, Tree }
 import ./tuning { Tuning }
 
-part plan/parking, plan/restore, plan/shelter, plan/mend
+part plan/parking, plan/restore, plan/shelter, plan/mend, plan/finish
 
 // A device that a write would harm, whatever was done for it first, or a kept one that it would
 // leave unmet.
@@ -106,26 +114,4 @@ fn Draft.harm(self, write: Write, device: Device) -> Reason? {
   }
 
   if next is none { :no_source } else { none }
-}
-
-// A whole plan, or the position of the first standing request that it would take from met to unmet.
-internal type Ending = planned(List<Write>) | loses(Int)
-
-// Completes a plan whose route is settled.
-internal fn Draft.finish(edit self, keeps: [Keep]) -> Ending {
-  route_size = @writes.size
-  @restore()
-  usual = sheltered(@tree, @start, @request, @writes, route_size)
-  if keeps.is_empty() { return :planned(usual) }
-
-  whole = mended(@tree, @start, @request, usual, keeps)
-  lost = whole.first_lost(keeps) else return :planned(whole.writes)
-  if usual == @writes { return :loses(lost) }
-
-  // It may be a stopped device's parking that has cost a kept one its rate. Then that gives way.
-  bare = mended(@tree, @start, @request, @writes, keeps)
-  if bare.first_lost(keeps) is some(at) { return :loses(max(lost, at)) }
-  owed = keeps.filter(keep => keep.is_met(@tree, @start)).map(keep => keep.device)
-  plan = sheltered(@tree, @start, @request, bare.writes, route_size, owed)
-  :planned(mended(@tree, @start, @request, plan, keeps).writes)
 }

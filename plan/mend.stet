@@ -3,13 +3,14 @@
 
 part of plan
 
-// The plan, followed by the writes that its kept neighbors are owed.
-fn mended(tree: Tree, start: State, request: Request, plan: [Write], keeps: [Keep]) -> Draft {
+// A new draft of the same request, with a plan's writes and then those that put its kept neighbors
+// right.
+fn Draft.mended(self, plan: [Write], keeps: [Keep]) -> Draft {
   // The asker has to get the rate that was picked for it, and a pin holds on a kept device too.
   neighbors =
-    keeps.filter(keep => keep.device != request.device and request.holds[keep.device] == :nothing)
+    keeps.filter(keep => keep.device != @request.device and @request.holds[keep.device] == :nothing)
 
-  var draft = Draft(tree, start, request), is_disturbed = List.filled(neighbors.size, false)
+  var draft = Draft(@tree, @start, @request), is_disturbed = List.filled(neighbors.size, false)
   for write in plan {
     draft.record(write)
     for at, keep in neighbors {
@@ -18,16 +19,12 @@ fn mended(tree: Tree, start: State, request: Request, plan: [Write], keeps: [Kee
   }
 
   for at, keep in neighbors {
-    if is_disturbed[at] or not keep.is_met(tree, draft.state) {
+    if is_disturbed[at] or not keep.is_met(@tree, draft.state) {
       draft.put_right(keep, is_disturbed[at])
     }
   }
 
   draft
-}
-
-fn Draft.first_lost(self, keeps: [Keep]) -> Int? {
-  keeps.find_where(keep => keep.is_met(@tree, @start) and not keep.is_met(@tree, @state))
 }
 
 fn Draft.has_changed(self, device: Device) -> Bool {

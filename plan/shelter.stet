@@ -4,6 +4,10 @@
 
 part of plan
 
+// A stretch of a plan. From its end on, the devices that it serves have to get just the clocks that
+// the plan gives them.
+data Leg { writes: List<Write>, serves: List<Device> }
+
 type Shelter {
   // The plan with the extra writes. It protects the wards that haven't been given up on, and
   // reserves the parts that the plan is using.
@@ -14,25 +18,21 @@ type Shelter {
   is_user: SideTable<Device, Bool>,
   // The stopped devices that could have been started, including any that have been given up on.
   wards: List<Device>,
+  // The wards whose multiplier, if they have one, stays locked throughout the plan. They're only
+  // looked after while there's a lock left that could fail.
+  bystanders: List<Device>,
 }
 
-// Returns the plan with its stopped devices parked and brought back. Its first `route_size` writes
-// are those that settle the route. The devices that are `owed` end up where the plan has them.
-fn sheltered(
-  tree: Tree,
-  start: State,
-  request: Request,
-  plan: [Write],
-  route_size: Int,
-  owed: [Device] = [],
-) -> List<Write> {
+// Returns the writes of all the legs, with the stopped devices parked and brought back.
+fn sheltered(tree: Tree, start: State, request: Request, legs: [Leg]) -> List<Write> {
+  plan = legs.flat_map(leg => leg.writes)
   var is_user = copy start.is_running, wards = List<Device>()
   for device: Device, _ in tree.devices {
     if request.holds[device] != :nothing { is_user[device] = true }
     if not is_user[device] and safety.can_start(tree, start, device) { wards.push(device) }
   }
 
-  if wards.is_empty() { return plan }
+  if wards.is_empty() or plan.is_empty() { return plan }
 
   // The plan sees to the running and the pinned devices, and nothing is added on their parts.
   unheld = Request { ..request, holds: SideTable.filled(tree.devices, :nothing) }
@@ -40,39 +40,44 @@ fn sheltered(
   for edit is_protected in draft.is_protected.items { is_protected = false }
   for ward in wards { draft.is_protected[ward] = true }
 
-  var shelter = Shelter { draft, planned: start, is_user, wards }
-  last_lock = plan.find_last_where(write => tree.parts[write.source].kind is :multiplier(_)) else -1
-  for position, write in plan {
-    if position == last_lock + 1 { shelter.keep_only_branches(plan) }
-    shelter.follow(write)
-    if position + 1 == route_size {
-      shelter.is_user[request.device] = true
-      shelter.catch_up(shelter.parts_in_use(shelter.planned))
+  bystanders = uninterrupted(tree, start, plan, wards)
+  var shelter = Shelter { draft, planned: start, is_user, wards, bystanders }
+  var locks_left = plan.count(write => tree.parts[write.source].kind is :multiplier(_))
+  for leg in legs {
+    for write in leg.writes {
+      if locks_left == 0 { shelter.dismiss_bystanders() }
+      shelter.follow(write)
+      if tree.parts[write.source].kind is :multiplier(_) { locks_left -= 1 }
     }
-  }
 
-  if not owed.is_empty() {
-    for device in owed { shelter.is_user[device] = true }
-    shelter.catch_up(shelter.parts_in_use(shelter.planned))
+    shelter.hand_over(leg.serves)
   }
 
   if shelter.draft.writes == plan { return plan }
-  shelter.keep_only_branches(plan)
+  shelter.dismiss_bystanders()
   shelter.bring_back()
   shelter.draft.writes
 }
 
-// Once no lock is left to fail, only the devices whose multiplier loses its lock are looked after.
-fn Shelter.keep_only_branches(edit self, plan: [Write]) {
-  tree = @draft.tree
-  var cut = copy @draft.start
+// Those of the devices whose clock would outlast a plan if no multiplier were locked again.
+fn uninterrupted(tree: Tree, start: State, plan: [Write], devices: [Device]) -> List<Device> {
+  var cut = copy start
   for write in plan {
-    cut.apply(tree, Write { ..write, setting: @draft.start.settings[write.source] })
+    cut.apply(tree, Write { ..write, setting: start.settings[write.source] })
   }
 
-  for device: Device, info in tree.devices {
-    if cut.rate(tree, info.input) is not none { @draft.is_protected[device] = false }
-  }
+  devices.filter(device => cut.rate(tree, tree.devices[device].input) is not none)
+}
+
+fn Shelter.dismiss_bystanders(edit self) {
+  for device in @bystanders { @draft.is_protected[device] = false }
+}
+
+// Leaves these devices to the plan from now on, and makes the writes for them that have waited.
+fn Shelter.hand_over(edit self, devices: [Device]) {
+  if devices.is_empty() { return }
+  for device in devices { @is_user[device] = true }
+  @catch_up(@parts_in_use(@planned))
 }
 
 // Makes the plan's next write. One that nothing depends on yet can wait, if it doesn't suit the
