@@ -5,16 +5,16 @@ pub module
 
 must terminate
 
-import ./blame
+import ./decide
 import ./keep { Keep }
-import ./plan { Draft }
 import ./rate
 import ./refusal
 import ./request { Hold, Request }
 import ./safety
-import ./search { Choice }
 import ./state { Lock, State, Write }
 import ./tree { DeviceInfo, Part }
+
+part reading
 
 pub type Hertz = rate.Hertz
 pub type Ppm = rate.Ppm
@@ -190,13 +190,13 @@ pub fn Clocks.set_limit(edit self, device: Device, limit: Hertz) fails Refusal {
   claim Chip.write never called and identical(@state, old @state)
   claim every source: Source { @state.has_same_clock(old @tree, @tree, source) }
 
-  if limit > @rated[device] { fail @refusal(device, :too_fast) }
+  if limit > @rated[device] { fail refusal.about(@tree, device, :too_fast) }
   if @state.device_rate(@tree, device) is some(present) and present.exceeds(limit) {
-    if @state.is_running[device] { fail @refusal(device, :too_fast) }
+    if @state.is_running[device] { fail refusal.about(@tree, device, :too_fast) }
     if @keeps.any(
       standing => standing.device == device and standing.accepts(present, @limit(device))
     ) {
-      fail @refusal(device, :kept)
+      fail refusal.about(@tree, device, :kept)
     }
   }
 
@@ -268,7 +268,7 @@ pub fn Clocks.set_rate(
 
   request = Request { device, target, tolerance, holds: @pins_against(driver, device) }
   others = @keeps.filter(other => not other.is_of(driver, device))
-  writes = @writes_for(request, others)
+  writes = decide.writes_for(@tree, @state, request, others)
   end = safety.rehearse(@tree, @state, writes, request.holds) else panic("a plan breaks a rule")
   exact = end.device_rate(@tree, device) else panic("a plan leaves its device on a working clock")
   achieved = exact.in_lowest_terms()
@@ -314,7 +314,7 @@ pub fn Clocks.keep(edit self, driver: Str, device: Device, target: Hertz, tolera
   claim if fails { @keeps == old @keeps }
 
   if @keeps.any(other => other.device == device and other.driver != driver) {
-    fail @refusal(device, :kept)
+    fail refusal.about(@tree, device, :kept)
   }
 
   achieved = @set_rate(driver, device, target, tolerance)
@@ -351,54 +351,6 @@ pub fn Clocks.unmet(self) -> List<Device> {
   }
 
   @keeps.filter(standing => not standing.is_met(@tree, @state)).map(standing => standing.device)
-}
-
-// Plans a request as if nothing were kept. Whenever that would leave a kept device unmet, it
-// searches again with the standing requests up to that one counted in. The plan before suited all
-// the earlier ones, so if the search finds nothing, this is the first that makes the request
-// impossible.
-fn Clocks.writes_for(self, request: Request, keeps: [Keep] = []) -> List<Write> fails Refusal {
-  var draft = @safe_draft(request)
-  for _ in 0..=keeps.size {
-    match draft.finish(keeps) {
-      :planned(writes) => return writes
-      :loses(at) => {
-        draft = @best_draft(request, keeps[..at + 1]) else fail @refusal(keeps[at].device, :kept)
-      }
-    }
-  }
-
-  panic("each search counts in more standing requests than the last")
-}
-
-// The best settings are usually safe, and it's much quicker to plan for those alone than for each
-// candidate. If they aren't, and no others are either, the device in their way is the one to name.
-fn Clocks.safe_draft(self, request: Request) -> Draft fails Refusal {
-  favorite = @favorite(request)
-  var draft = Draft(@tree, @state, request)
-  if draft.settle_route(favorite.settings) is none { return draft }
-  @best_draft(request, []) else {
-    culprit = blame.culprit(@tree, @state, request, favorite.settings)
-    fail @refusal(culprit.device, culprit.reason)
-  }
-}
-
-// Settles the best route that's safe, and that leaves room for these standing requests.
-fn Clocks.best_draft(self, request: Request, keeps: [Keep]) -> Draft? {
-  choice = try search.best_safe_choice(@tree, @state, request, keeps)
-  var draft = Draft(@tree, @state, request)
-  if draft.settle_route(choice.settings) is not none { panic("the search planned this once") }
-  draft
-}
-
-// The settings that would be picked if no device were in the way.
-fn Clocks.favorite(self, request: Request) -> Choice fails Refusal {
-  best = search.best_choice(@tree, @state, request, rate.max_term)
-    else fail @refusal(request.device, :out_of_reach)
-
-  limit = @tree.devices[request.device].limit
-  if not best.rate.exceeds(limit) { return best }
-  search.best_choice(@tree, @state, request, limit) else fail @refusal(request.device, :too_fast)
 }
 
 // Every pin holds its rate against a request, except the driver's own on the device that it's
@@ -538,7 +490,7 @@ pub fn Clocks.start(edit self, device: Device) fails Refusal uses Chip {
 
   info = @tree.devices[device]
   if safety.running_harm(@state.device_rate(@tree, device), info.limit) is some(reason) {
-    fail @refusal(device, reason)
+    fail refusal.about(@tree, device, reason)
   }
 
   Chip.write(info.gate, 1)
@@ -566,7 +518,7 @@ pub fn Clocks.stop(edit self, driver: Str, device: Device) fails Refusal uses Ch
   }
 
   if @pins.any(pin => pin.device == device and pin.driver != driver) {
-    fail @refusal(device, :pinned)
+    fail refusal.about(@tree, device, :pinned)
   }
 
   Chip.write(@tree.devices[device].gate, 0)
@@ -589,7 +541,7 @@ pub fn Clocks.pin(edit self, driver: Str, device: Device) -> Rate fails Refusal 
   claim if succeeds { @rate(device) == result }
   claim identical(@state, old @state)
 
-  present = @rate(device) else fail @refusal(device, :no_source)
+  present = @rate(device) else fail refusal.about(@tree, device, :no_source)
   @pins.push_unique(Pin { driver, device })
   present
 }
@@ -602,10 +554,6 @@ pub fn Clocks.unpin(edit self, driver: Str, device: Device) {
   claim identical(@state, old @state)
 
   @pins.retain(pin => pin.driver != driver or pin.device != device)
-}
-
-fn Clocks.refusal(self, device: Device, reason: Reason) -> Refusal {
-  Refusal { name: @tree.devices[device].name, reason }
 }
 
 spec fn follows(tree: Tree, before: State, after: State, calls: [CallOf<Chip.write>]) -> Bool {
@@ -627,52 +575,4 @@ spec fn last_written(calls: [CallOf<Chip.write>], register: Register) -> u32? {
   call = try calls.last()
   if call.args.register == register { return call.args.value }
   last_written(calls[..calls.size - 1], register)
-}
-
-// Whether each setting, lock and gate is what the chip answered for that very register.
-spec fn was_read(tree: Tree, state: State) -> Bool {
-  (every at, part in tree.parts {
-    was_part_read(part, state.settings.items.get(at), state.locks.items.get(at))
-  })
-    and every at, info in tree.devices {
-      any Chip.read(register) returned value {
-        register == info.gate and state.is_running.items.get(at) == (value != 0)
-      }
-    }
-}
-
-spec fn was_part_read(part: Part, setting: Int?, lock: Lock?) -> Bool {
-  if part.register is some(own) {
-    (any Chip.read(register) returned value { register == own and setting == Int(value) })
-      and (part.kind is not :multiplier(_)
-        or any Chip.wait_for_lock(register) returned has_locked {
-          register == own and has_locked == (lock == :locked)
-        })
-  } else {
-    true
-  }
-}
-
-fn read_state(tree: Tree) -> State {
-  claim if succeeds { result.fits(tree) }
-  claim if succeeds { was_read(tree, result) }
-
-  var settings = SideTable<Source, Int>.filled(tree.parts, 0)
-  var locks = SideTable<Source, Lock>.filled(tree.parts, :unlocked)
-  for source: Source, part in tree.parts {
-    register = part.register else continue
-    settings[source] = Chip.read(register)
-    if part.kind is :multiplier(_) {
-      // One that's off may hold anything, since it's written before it's used.
-      if not Chip.wait_for_lock(register) { continue }
-      locks[source] = :locked
-    }
-
-    if not part.min_setting <= settings[source] <= part.max_setting {
-      fail Refusal { name: part.name, reason: :bad_setting }
-    }
-  }
-
-  is_running = SideTable<Device, Bool>.filled_by(tree.devices, info => Chip.read(info.gate) != 0)
-  State { settings, locks, is_running }
 }

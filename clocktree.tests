@@ -1,6 +1,8 @@
 // Compares the search with a plain version, which ranks every setting of every route.
 
 import random
+import ./plan { Draft }
+import ./search
 import ./tests/board { Board, Fraction }
 import ./tests/model { Ask, Candidate }
 
@@ -177,7 +179,7 @@ test "the device that's named is one whose giving way would make the difference"
 
     ask = model.random_ask(board, edit rng)
     (clocks, request) = attach_without(board, [], ask)
-    _ = clocks.writes_for(request) catch refusal {
+    _ = clocks.writes_for(request, []) catch refusal {
       if refusal.reason != :out_of_reach { check_name(board, ask, refusal) }
     }
   }
@@ -229,6 +231,10 @@ fn attach_without(board: Board, gone: [Text], ask: Ask) -> (Clocks, Request) {
   (clocks, request)
 }
 
+fn Clocks.writes_for(self, request: Request, keeps: [Keep]) -> List<Write> {
+  decide.writes_for(@tree, @state, request, keeps)
+}
+
 fn Clocks.request_for(self, ask: Ask) -> Request {
   device = @find_device(ask.name) else panic("the device is on the board")
   holds = @pins_against("asker", device)
@@ -276,7 +282,7 @@ fn compare_with_random_keeps(take board: Board, asked: Ask, edit rng: random.Rng
 // `kept` has the standing requests that are met, in the devices' order.
 fn compare_with_keeps(clocks: Clocks, board: Board, kept: [Ask], ask: Ask) {
   request = clocks.request_for(ask)
-  _ = clocks.writes_for(request) catch usual {
+  _ = clocks.writes_for(request, []) catch usual {
     _ = clocks.writes_for(request, clocks.keeps) catch refusal {
       expect refusal == usual
       return

@@ -1,5 +1,7 @@
 // Why a request wasn't met.
 
+import ./tree { Device, Tree }
+
 pub table Reason | explanation: Str {
   too_fast       | "would be clocked above its limit"
   pinned         | "has a pinned rate"
@@ -12,6 +14,10 @@ pub table Reason | explanation: Str {
 
 // The name is that of the device that prevented the request, or else of the part that's at fault.
 pub data Refusal { name: Text, reason: Reason }
+
+internal fn about(tree: Tree, device: Device, reason: Reason) -> Refusal {
+  Refusal { name: tree.devices[device].name, reason }
+}
 
 pub Refusal is Shown {
   fn text(self) -> Text { "{@name} {@reason.explanation}" }
