@@ -219,12 +219,12 @@ pub fn Clocks.set_rate(
 ) -> Rate fails Refusal uses Chip {
   claim if succeeds { result.is_within(target, tolerance) }
   claim if succeeds { @rate(device) == result }
+
+  // The device gets a working clock within the tolerance and its limit. A stopped device takes no
+  // harm from a rate above its limit, but could never be started on it.
   claim if succeeds {
     Keep { driver, device, target, tolerance }.is_satisfied(@tree, @state)
   }
-
-  // A stopped device takes no harm from a rate above its limit, but could never be started on it.
-  claim if succeeds { safety.can_run(@tree, @state, @tree.devices[device]) }
 
   // Every write is safe, leaves each pinned device a clock, and keeps the pinned rates as they were
   // at the start of the call. So does the whole call, however it ends.
@@ -379,7 +379,9 @@ spec fn Clocks.keeps_pins_in(self, other: State, driver: Str, device: Device) ->
   }
 }
 
-// Makes the writes of a plan that has been rehearsed, until a multiplier fails to lock.
+// Makes the writes of a plan that has been rehearsed, until a multiplier fails to lock. Only the
+// claims read `_holds`: it's what the plan was rehearsed against, so it lets them say that every
+// write leaves the pins what they hold.
 fn Clocks.carry_out(edit self, writes: [Write], _holds: SideTable<Device, Hold>) fails Refusal {
   proved require safety.is_safe_plan(@tree, @state, writes, _holds)
   proved require safety.holds_pins(@tree, @state, @state, _holds)
@@ -501,10 +503,6 @@ pub fn Clocks.start(edit self, device: Device) fails Refusal uses Chip {
 pub fn Clocks.stop(edit self, driver: Str, device: Device) fails Refusal uses Chip {
   require Int(device) < @tree.devices.size
   claim never panics
-  claim before Chip.write(_, _) {
-    every pin in old @pins { pin.device != device or pin.driver == driver }
-  }
-
   claim succeeds == every pin in old @pins { pin.device != device or pin.driver == driver }
   claim if fails { Chip.write never called and identical(@state, old @state) }
 
