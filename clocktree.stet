@@ -74,7 +74,7 @@ pub unique type Clocks {
   claim every method except [pin, unpin] { @pins == old @pins }
   // Only a request changes a rate.
   claim every pub method except [set_rate, keep] {
-    every other: Device { safety.keeps_rate(@tree, old @state, @state, other) }
+    every other: Device { safety.preserves_rate(@tree, old @state, @state, other) }
   }
   // A device has at most one keeper.
   claim every standing in @keeps { Int(standing.device) < @tree.devices.size }
@@ -106,7 +106,7 @@ spec fn pins_have_clocks(tree: Tree, state: State, pins: [Pin]) -> Bool {
 }
 
 // Takes over a chip as it is, without writing to it. It refuses a chip that already breaks a rule,
-// since no promise could be kept from there.
+// since no promise could hold from there.
 pub fn Clocks.attach(take tree: Tree) -> Clocks fails Refusal uses Chip {
   claim Chip.write never called
   claim if succeeds {
@@ -205,7 +205,7 @@ pub fn Clocks.set_limit(edit self, device: Device, limit: Hertz) fails Refusal {
 
 // Retunes the chip so that a device gets a rate within `tolerance` of `target`, and returns that
 // rate. Each kept device that's met is still met at the end. If the driver has pinned this device
-// itself, its pin moves to the new rate, and the device has to keep a working clock throughout,
+// itself, its pin moves to the new rate, and the device has to have a working clock throughout,
 // even if it's stopped. If the driver was keeping this device, a request that's granted ends that.
 //
 // A refusal leaves the chip untouched, unless its reason is :no_lock. Then the writes have stopped
@@ -226,16 +226,16 @@ pub fn Clocks.set_rate(
     Keep { driver, device, target, tolerance }.is_satisfied(@tree, @state)
   }
 
-  // Every write is safe, leaves each pinned device a clock, and keeps the pinned rates as they were
-  // at the start of the call. So does the whole call, however it ends.
+  // Every write is safe, leaves each pinned device a clock, and leaves the pinned rates as they
+  // were at the start of the call. So does the whole call, however it ends.
   claim never uses Chip except [Clocks.write_part]
   claim before Clocks.write_part(clocks, write) {
     safety.is_safe(old @tree, clocks.state.written(old @tree, write))
       and pins_have_clocks(old @tree, clocks.state.written(old @tree, write), old @pins)
-      and (old self).keeps_pins_in(clocks.state.written(old @tree, write), driver, device)
+      and (old self).honors_pins_in(clocks.state.written(old @tree, write), driver, device)
   }
 
-  claim (old self).keeps_pins_in(@state, driver, device)
+  claim (old self).honors_pins_in(@state, driver, device)
 
   // No multiplier is locked outside its band.
   claim before Clocks.write_part(clocks, write) {
@@ -373,9 +373,9 @@ fn Clocks.pins_against(self, driver: Str, device: Device) -> SideTable<Device, H
 }
 
 // Whether another state gives the same rate to each device whose pin holds against this request.
-spec fn Clocks.keeps_pins_in(self, other: State, driver: Str, device: Device) -> Bool {
+spec fn Clocks.honors_pins_in(self, other: State, driver: Str, device: Device) -> Bool {
   every pin in @pins {
-    if not pin.is_of(driver, device) { safety.keeps_rate(@tree, @state, other, pin.device) }
+    if not pin.is_of(driver, device) { safety.preserves_rate(@tree, @state, other, pin.device) }
   }
 }
 

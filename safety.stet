@@ -38,8 +38,8 @@ internal fn is_same(before: Rate?, after: Rate?) -> Bool {
   before is some(was) and after is some(now) and was.equals(now)
 }
 
-// Whether going from one state to the other keeps all that the pins hold.
-internal fn keeps_pins(
+// Whether going from one state to the other preserves all that the pins hold.
+internal fn honors_pins(
   tree: Tree,
   before: State,
   after: State,
@@ -50,13 +50,13 @@ internal fn keeps_pins(
   claim result == holds_pins(tree, before, after, holds)
 
   for device: Device, _ in tree.devices {
-    is_kept = match holds[device] {
+    is_honored = match holds[device] {
       :nothing => true
       :clock => after.device_rate(tree, device) is not none
       :rate => is_same(before.device_rate(tree, device), after.device_rate(tree, device))
     }
 
-    if not is_kept { return false }
+    if not is_honored { return false }
   }
 
   true
@@ -97,7 +97,7 @@ internal fn rehearse(
     if not write.is_in_range(tree) { return none }
     state.apply(tree, write)
     if first_endangered(tree, state) is not none { return none }
-    if not keeps_pins(tree, start, state, holds) { return none }
+    if not honors_pins(tree, start, state, holds) { return none }
     state.assume_lock(tree, write.source)
     if not is_in_band(tree, state, write.source) { return none }
   }
@@ -177,7 +177,7 @@ internal spec fn holds_pins(
 }
 
 // Whether a device that had a working clock still has one, at the same rate.
-internal spec fn keeps_rate(tree: Tree, before: State, after: State, device: Device) -> Bool {
+internal spec fn preserves_rate(tree: Tree, before: State, after: State, device: Device) -> Bool {
   info = tree.devices.get(Int(device)) else return true
   is_unchanged(tree, before, after, info.input) or not before.is_working(tree, info.input)
 }

@@ -4,14 +4,14 @@ part of state
 
 // Opening a gate, closing one or gaining a lock leaves every working clock as it was.
 internal proof fn clocks_carry_over(tree: Tree, before: State, after: State) {
-  require keeps_settings_and_locks(before, after)
+  require preserves_settings_and_locks(before, after)
   claim every source: Source { carries_over(tree, before, after, source) } by {
     clock_carries_over(tree, before, after, source)
   }
 }
 
 proof fn clock_carries_over(tree: Tree, before: State, after: State, source: Source) {
-  require keeps_settings_and_locks(before, after)
+  require preserves_settings_and_locks(before, after)
   decreases Int(source)
   claim carries_over(tree, before, after, source)
 
@@ -20,7 +20,7 @@ proof fn clock_carries_over(tree: Tree, before: State, after: State, source: Sou
   }
 }
 
-internal spec fn keeps_settings_and_locks(before: State, after: State) -> Bool {
+internal spec fn preserves_settings_and_locks(before: State, after: State) -> Bool {
   before.settings.items == after.settings.items and every at, lock in before.locks.items {
     if lock == :locked { after.locks.items.get(at) == :locked }
   }
