@@ -3,8 +3,13 @@
 import random
 import ./plan { Draft }
 import ./search
-import ./tests/board { Board, Fraction }
-import ./tests/model { Ask, Candidate }
+import ./tests/helpers/board { Board, Fraction }
+import ./tests/helpers/model { Ask, Candidate }
+import ./tests/helpers/random_asks { random_ask, random_ask_for, random_keep }
+import ./tests/helpers/random_chips {
+  board_for_keeps, lending_board, nested_board, random_board, switched_board, with_bypasses,
+  with_own_parts,
+}
 
 data Rank { retries: Int, neighbors: Int, rate: Fraction, relocks: Int }
 
@@ -47,7 +52,7 @@ fn Clocks.can_plan(self, request: Request, candidate: Candidate) -> Bool {
 test "the search finds a choice that no other beats, whenever there's one" (seed: u32) {
   var rng = random.new(seed)
   for _ in 0..80 {
-    var board = model.random_board(edit rng), clocks = board.attach(), failed = List<Int>()
+    var board = random_board(edit rng), clocks = board.attach(), failed = List<Int>()
     for at, node in board.nodes {
       if node.kind is :multiplier(_) and not board.is_locked[at] and rng.below(2) == 0 {
         failed.push(at)
@@ -59,7 +64,7 @@ test "the search finds a choice that no other beats, whenever there's one" (seed
       }
     }
 
-    ask = model.random_ask(board, edit rng)
+    ask = random_ask(board, edit rng)
     asked = clocks.request_for(ask).device
     if clocks.rate(asked) is not none and rng.below(3) == 0 { _ = clocks.pin("asker", asked) }
     for scope in Scope.all { compare_searches(clocks, board, failed, ask, scope) }
@@ -69,7 +74,7 @@ test "the search finds a choice that no other beats, whenever there's one" (seed
 test "it skips no settings that would let a pinned device past a switch" (seed: u32) {
   var rng = random.new(seed)
   for _ in 0..80 {
-    var board = model.switched_board(edit rng), clocks = board.attach()
+    var board = switched_board(edit rng), clocks = board.attach()
     for node in board.nodes {
       device = clocks.find_device(node.name) else continue
       if rng.below(2) == 0 {
@@ -77,7 +82,7 @@ test "it skips no settings that would let a pinned device past a switch" (seed: 
       }
     }
 
-    ask = model.random_ask_for(board, "asker", edit rng)
+    ask = random_ask_for(board, "asker", edit rng)
     compare_searches(clocks, board, [], ask, :safe_settings)
   }
 }
@@ -85,20 +90,16 @@ test "it skips no settings that would let a pinned device past a switch" (seed: 
 test "nor any that would let one fall back on a spare that it had at the start" (seed: u32) {
   var rng = random.new(seed)
   for _ in 0..40 {
-    plain = if rng.below(2) == 0 {
-      model.switched_board(edit rng)
-    } else {
-      model.nested_board(edit rng)
-    }
+    plain = if rng.below(2) == 0 { switched_board(edit rng) } else { nested_board(edit rng) }
 
-    var board = model.with_bypasses(plain, edit rng), clocks = board.attach()
+    var board = with_bypasses(plain, edit rng), clocks = board.attach()
     names = board.nodes.filter(node => node.kind is :device(_)).map(node => node.name)
     for name in names[1..] {
       device = clocks.find_device(name) else panic("it's a device")
       if rng.below(2) == 0 { _ = clocks.pin("holder", device) }
     }
 
-    ask = model.random_ask_for(board, names[0], edit rng)
+    ask = random_ask_for(board, names[0], edit rng)
     compare_searches(clocks, board, [], ask, :safe_settings)
   }
 }
@@ -106,34 +107,24 @@ test "nor any that would let one fall back on a spare that it had at the start" 
 test "nor any that would get a neighbor under its limit" (seed: u32) {
   var rng = random.new(seed)
   for _ in 0..40 {
-    var board = if rng.below(2) == 0 {
-      model.switched_board(edit rng)
-    } else {
-      model.nested_board(edit rng)
-    }
+    var board = if rng.below(2) == 0 { switched_board(edit rng) } else { nested_board(edit rng) }
 
-    if rng.below(2) == 0 { board = model.with_own_parts(board, edit rng) }
+    if rng.below(2) == 0 { board = with_own_parts(board, edit rng) }
     clocks = board.attach()
-    compare_searches(clocks, board, [], model.random_ask(board, edit rng), :safe_settings)
+    compare_searches(clocks, board, [], random_ask(board, edit rng), :safe_settings)
   }
 }
 
 test "nor any that would have a shared spare slowed to a pinned rate" (seed: u32) {
   var rng = random.new(seed)
   for _ in 0..40 {
-    var board = model.lending_board(edit rng), clocks = board.attach()
+    var board = lending_board(edit rng), clocks = board.attach()
     for node in board.nodes {
       device = clocks.find_device(node.name) else continue
       if node.name != "asker" and rng.below(2) == 0 { _ = clocks.pin("holder", device) }
     }
 
-    compare_searches(
-      clocks,
-      board,
-      [],
-      model.random_ask_for(board, "asker", edit rng),
-      :safe_settings,
-    )
+    compare_searches(clocks, board, [], random_ask_for(board, "asker", edit rng), :safe_settings)
   }
 }
 
@@ -170,14 +161,14 @@ fn compare_searches(clocks: Clocks, board: Board, failed: [Int], ask: Ask, scope
 test "the device that's named is one whose giving way would make the difference" (seed: u32) {
   var rng = random.new(seed)
   for _ in 0..20 {
-    var board = model.random_board(edit rng)
+    var board = random_board(edit rng)
     for at, node in board.nodes {
       if node.kind is :device(_) and board.probe(at) is not none and rng.below(4) == 0 {
         board.pinned.push(node.name)
       }
     }
 
-    ask = model.random_ask(board, edit rng)
+    ask = random_ask(board, edit rng)
     (clocks, request) = attach_without(board, [], ask)
     _ = clocks.writes_for(request, []) catch refusal {
       if refusal.reason != :out_of_reach { check_name(board, ask, refusal) }
@@ -246,16 +237,16 @@ test "a request gets the best settings that the kept devices allow, or the right
 ) {
   var rng = random.new(seed)
   for _ in 0..20 {
-    board = model.board_for_keeps(edit rng)
-    compare_with_random_keeps(board, model.random_ask(board, edit rng), edit rng)
+    board = board_for_keeps(edit rng)
+    compare_with_random_keeps(board, random_ask(board, edit rng), edit rng)
   }
 }
 
 test "so does one whose kept neighbors may be left on a spare that's been slowed" (seed: u32) {
   var rng = random.new(seed)
   for _ in 0..20 {
-    board = model.lending_board(edit rng)
-    compare_with_random_keeps(board, model.random_ask_for(board, "asker", edit rng), edit rng)
+    board = lending_board(edit rng)
+    compare_with_random_keeps(board, random_ask_for(board, "asker", edit rng), edit rng)
   }
 }
 
@@ -265,7 +256,7 @@ fn compare_with_random_keeps(take board: Board, asked: Ask, edit rng: random.Rng
     device = clocks.find_device(node.name) else continue
     if rng.below(10) == 0 and clocks.rate(device) is not none { _ = clocks.pin("holder", device) }
     if rng.below(3) == 0 { continue }
-    ask = model.random_keep(board, node.name, edit rng)
+    ask = random_keep(board, node.name, edit rng)
     clocks.keeps.push(Keep {
       driver: "keeper",
       device,

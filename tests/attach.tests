@@ -1,5 +1,5 @@
-import clocktree { Clocks, Rate, Refusal }
-import ./board { Board, mhz }
+import clocktree { Rate, Refusal }
+import ./helpers/board { Board, mhz }
 
 // 24 MHz * 25 / 7 feeds the UART, unless its switch is on the crystal.
 fn uart_board(factor: Int, divisor: Int, input: Int, is_running: Bool = true) -> Board {

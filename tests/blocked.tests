@@ -2,8 +2,8 @@
 // tried the settings ahead of that switch one at a time would run into the test's time limit.
 
 import clocktree { Rate, Refusal }
-import ./board { Board, mhz }
-import ./rig { Rig }
+import ./helpers/board { Board, mhz }
+import ./helpers/rig { Rig }
 
 // A timer on the crystal, whose other input has billions of settings.
 fn timer() -> Board {

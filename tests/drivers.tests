@@ -2,8 +2,8 @@
 
 import clocktree { Rate, Refusal }
 import tasks
-import ./board { Board, mhz }
-import ./rig { Rig }
+import ./helpers/board { Board, mhz }
+import ./helpers/rig { Rig }
 
 port Driver {
   claim_rate(device: Str, target: Int) -> Rate?

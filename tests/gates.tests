@@ -1,6 +1,6 @@
 import clocktree { Rate, Refusal }
-import ./board { Board, mhz }
-import ./rig { Rig }
+import ./helpers/board { Board, mhz }
+import ./helpers/rig { Rig }
 
 // Three stopped devices: one exactly at its limit, one just over it, and one with no clock.
 fn stopped_devices() -> Rig {

@@ -3,16 +3,20 @@
 
 import clocktree { Refusal }
 import random { Rng }
-import ./board { Board }
-import ./model { Ask }
-import ./rig { Rig }
+import ./helpers/board { Board }
+import ./helpers/model { Ask }
+import ./helpers/random_asks {
+  random_ask, random_ask_for, random_device, random_keep, random_limit,
+}
+import ./helpers/random_chips { board_for_keeps }
+import ./helpers/rig { Rig }
 
 data Standing { driver: Text, ask: Ask }
 
 test "no run of calls lets a keeper down" (seed: u32) {
   var rng = random.new(seed)
   for _ in 0..10 {
-    var rig = Rig(model.board_for_keeps(edit rng)), standing = List<Standing>()
+    var rig = Rig(board_for_keeps(edit rng)), standing = List<Standing>()
     for _ in 0..16 {
       take_random_step(edit rig, edit standing, edit rng)
       check_unmet(rig, standing)
@@ -23,14 +27,14 @@ test "no run of calls lets a keeper down" (seed: u32) {
 test "nor does a run in which the limits change" (seed: u32) {
   var rng = random.new(seed)
   for _ in 0..10 {
-    built = model.board_for_keeps(edit rng)
+    built = board_for_keeps(edit rng)
     var rig = Rig(built), standing = List<Standing>()
     for _ in 0..16 {
       take_random_step(edit rig, edit standing, edit rng)
       check_unmet(rig, standing)
-      name = model.random_device(built, edit rng)
+      name = random_device(built, edit rng)
       rated = model.limit_of(built, built.find(name))
-      limit = model.random_limit(rig.board, name, rated, edit rng)
+      limit = random_limit(rig.board, name, rated, edit rng)
       check_limit(edit rig, standing, name, limit, rated)
       check_unmet(rig, standing)
     }
@@ -73,19 +77,13 @@ fn check_limit(edit rig: Rig, standing: [Standing], name: Str, limit: Int, rated
 test "a driver whose limits were set acts like one whose tree was built with them" (seed: u32) {
   var rng = random.new(seed)
   for _ in 0..5 {
-    built = model.board_for_keeps(edit rng)
+    built = board_for_keeps(edit rng)
     var rig = Rig(built)
     for _ in 0..8 {
-      ask = model.random_ask(rig.board, edit rng)
+      ask = random_ask(rig.board, edit rng)
       rig.check_request(ask)
       rated = model.limit_of(built, built.find(ask.name))
-      check_limit(
-        edit rig,
-        [],
-        ask.name,
-        model.random_limit(rig.board, ask.name, rated, edit rng),
-        rated,
-      )
+      check_limit(edit rig, [], ask.name, random_limit(rig.board, ask.name, rated, edit rng), rated)
     }
 
     // The board has the limits that stand, so its new driver takes those for the rated ones.
@@ -95,7 +93,7 @@ test "a driver whose limits were set acts like one whose tree was built with the
       take_random_step(edit rig, edit standing, edit rng)
       take_random_step(edit twin, edit twin_standing, edit twin_rng)
       expect rig.board == twin.board and standing == twin_standing
-      ask = model.random_ask(built, edit rng)
+      ask = random_ask(built, edit rng)
       expect answer(edit rig, ask) == answer(edit twin, ask)
     }
   }
@@ -108,7 +106,7 @@ fn answer(edit rig: Rig, ask: Ask) -> Text {
 }
 
 fn take_random_step(edit rig: Rig, edit standing: List<Standing>, edit rng: Rng) {
-  name = model.random_device(rig.board, edit rng)
+  name = random_device(rig.board, edit rng)
   driver = ["holder", "keeper", "asker"][rng.below(3)]
   match rng.below(16) {
     0 => rig.start(name) catch Refusal(_) {}
@@ -121,11 +119,11 @@ fn take_random_step(edit rig: Rig, edit standing: List<Standing>, edit rng: Rng)
       standing.retain(one => one.driver != driver or one.ask.name != name)
     }
     7..=10 => {
-      ask = model.random_keep(rig.board, name, edit rng)
+      ask = random_keep(rig.board, name, edit rng)
       check_request(edit rig, edit standing, Standing { driver, ask }, is_keep: true)
     }
     else => {
-      ask = model.random_ask_for(rig.board, name, edit rng)
+      ask = random_ask_for(rig.board, name, edit rng)
       check_request(edit rig, edit standing, Standing { driver, ask }, is_keep: false)
     }
   }

@@ -1,54 +1,9 @@
 // Standing requests on the demo's chip, with the simulated board watching every write.
 
 import clocktree { Rate, Refusal }
-import ./board { Board, mhz }
-import ./rig { Rig }
-
-// The Kestrel, as its boot loader leaves it.
-pub fn kestrel() -> Rig {
-  factors = (16, 1024)
-  band = (400 * mhz, 2400 * mhz)
-  var board = Board(24 * mhz)
-  board.multiplier("core pll", "crystal", factors, band, set_to: 50)
-  board.switch("cpu switch", ["crystal", "core pll"], set_to: 1)
-  board.divider("cpu divider", "cpu switch", (1, 8), set_to: 1)
-  board.divider("cache divider", "cpu switch", (1, 8), set_to: 2)
-  board.divider("media predivider", "crystal", (1, 64), set_to: 1)
-  board.multiplier("media pll", "media predivider", factors, band, set_to: 25)
-  board.divider("media", "media pll", (1, 8), set_to: 1)
-  board.switch("audio switch", ["crystal", "media"], set_to: 0)
-  board.divider("audio divider", "audio switch", (1, 256), set_to: 2)
-  board.switch("display switch", ["crystal", "media"], set_to: 1)
-  board.divider("display divider", "display switch", (1, 16), set_to: 8)
-  board.multiplier("system pll", "crystal", factors, band, set_to: 33)
-  board.switch("card switch", ["crystal", "system pll", "media"], set_to: 1)
-  board.divider("card divider", "card switch", (1, 64), set_to: 16)
-  board.switch("uart switch", ["crystal", "system pll", "media"], set_to: 0)
-  board.divider("uart divider", "uart switch", (1, 65_536), set_to: 1)
-  board.device("cpu", "cpu divider", 1800 * mhz)
-  board.device("cache", "cache divider", 600 * mhz)
-  board.device("memory", "system pll", 800 * mhz)
-  board.device("card", "card divider", 208 * mhz)
-  board.device("uart", "uart divider", 48 * mhz)
-  board.device("audio", "audio divider", 50 * mhz)
-  board.device("display", "display divider", 300 * mhz)
-  Rig(board)
-}
-
-// The cache is kept at 600 MHz, and has been left on the crystal by a lock that failed.
-pub fn with_unmet_cache() -> Rig {
-  var rig = kestrel()
-  _ = rig.keep("cache", 600 * mhz)
-  rig.board.jammed = ["core pll"]
-  expect rig.keep("cpu", 1800 * mhz, driver: "governor") fails Refusal {
-    name: "core pll",
-    reason: :no_lock,
-  }
-
-  expect rig.unmet() == ["cache"]
-  rig.board.jammed = []
-  rig
-}
+import ./helpers/board { mhz }
+import ./helpers/chips { kestrel, with_unmet_cache }
+import ./helpers/rig { Rig }
 
 test "a keep is answered and written like a plain request" {
   var plain = kestrel(), kept = kestrel()

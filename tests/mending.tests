@@ -1,8 +1,8 @@
 // Kept devices whose own parts are more than a switch and a divider.
 
 import clocktree { Rate, Refusal }
-import ./board { Board, mhz }
-import ./rig { Rig }
+import ./helpers/board { Board, mhz }
+import ./helpers/rig { Rig }
 
 // A bus at 600 MHz, whose divider the dma's requests change.
 fn bus() -> Board {

@@ -1,8 +1,8 @@
 // Which device a refusal names.
 
 import clocktree { Rate, Refusal }
-import ./board { Board, mhz }
-import ./rig { Rig }
+import ./helpers/board { Board, mhz }
+import ./helpers/rig { Rig }
 
 test "a device isn't blamed for its own limit if a rate within that is only held up by a pin" {
   var board = Board(1200 * mhz)

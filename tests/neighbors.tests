@@ -1,8 +1,8 @@
 // Where the other devices end up, once a request is done.
 
 import clocktree { Rate, Refusal }
-import ./board { Board, mhz }
-import ./rig { Rig }
+import ./helpers/board { Board, mhz }
+import ./helpers/rig { Rig }
 
 const band = (400 * mhz, 1200 * mhz)
 

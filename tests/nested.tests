@@ -1,8 +1,8 @@
 // Devices with two switches in a row, whose nearest spare doesn't last until the lock.
 
 import clocktree { Rate, Refusal }
-import ./board { Board, mhz }
-import ./rig { Rig }
+import ./helpers/board { Board, mhz }
+import ./helpers/rig { Rig }
 
 const band = (400 * mhz, 2400 * mhz)
 

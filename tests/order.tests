@@ -1,8 +1,8 @@
 // The order of the writes, where no multiplier has to lock.
 
 import clocktree { Rate, Refusal }
-import ./board { Board, mhz }
-import ./rig { Rig }
+import ./helpers/board { Board, mhz }
+import ./helpers/rig { Rig }
 
 // A bus at 30 MHz, and a flash that's two dividers further down.
 fn flash_behind_dividers(flash_limit: Int) -> Board {

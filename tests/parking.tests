@@ -1,6 +1,6 @@
 import clocktree { Rate, Refusal }
-import ./board { Board, mhz }
-import ./rig { Rig }
+import ./helpers/board { Board, mhz }
+import ./helpers/rig { Rig }
 
 const band = (400 * mhz, 1200 * mhz)
 

@@ -3,14 +3,15 @@
 
 import clocktree { Refusal }
 import random { Rng }
-import ./board { Board }
-import ./model { Ask }
-import ./rig { Rig }
+import ./helpers/board { Board }
+import ./helpers/random_asks { random_ask, random_device }
+import ./helpers/random_chips { crowded_board, nested_board, random_board }
+import ./helpers/rig { Rig }
 
 test "no run of requests, pins and failed locks breaks a rule" (seed: u32) {
   var rng = random.new(seed)
   for _ in 0..20 {
-    var rig = Rig(model.random_board(edit rng))
+    var rig = Rig(random_board(edit rng))
     for _ in 0..12 {
       take_random_step(edit rig, edit rng)
       for node in rig.board.nodes {
@@ -25,7 +26,7 @@ test "no run of requests, pins and failed locks breaks a rule" (seed: u32) {
 test "nor does any chip that's accepted, and no multiplier is locked outside its band" (seed: u32) {
   var rng = random.new(seed)
   for _ in 0..100 {
-    var board = model.nested_board(edit rng)
+    var board = nested_board(edit rng)
     for at, node in copy board.nodes {
       if node.kind is :multiplier(_) and rng.below(3) == 0 {
         board.is_locked[at] = false
@@ -45,8 +46,8 @@ test "nor does any chip that's accepted, and no multiplier is locked outside its
 test "a stopped device never loses its clock to the driver that pinned it" (seed: u32) {
   var rng = random.new(seed)
   for _ in 0..100 {
-    var rig = Rig(model.random_board(edit rng))
-    ask = model.random_ask(rig.board, edit rng)
+    var rig = Rig(random_board(edit rng))
+    ask = random_ask(rig.board, edit rng)
     if rig.board.rate(ask.name) is none { continue }
     rig.stop(ask.name)
     rig.pin(ask.name)
@@ -56,7 +57,7 @@ test "a stopped device never loses its clock to the driver that pinned it" (seed
 }
 
 fn take_random_step(edit rig: Rig, edit rng: Rng) {
-  name = model.random_device(rig.board, edit rng)
+  name = random_device(rig.board, edit rng)
   is_pinned = rig.board.pinned.has(name)
   match rng.below(10) {
     0 => rig.start(name) catch refusal { expect refusal.name == name }
@@ -64,16 +65,16 @@ fn take_random_step(edit rig: Rig, edit rng: Rng) {
     2 => if rig.board.rate(name) is not none { rig.pin(name) }
     3 => rig.unpin(name)
     4 => rig.board.jammed = rig.board.nodes.filter(_ => rng.below(3) == 0).map(node => node.name)
-    5..=6 => rig.check_request(model.random_ask(rig.board, edit rng), driver: "holder")
-    else => rig.check_request(model.random_ask(rig.board, edit rng))
+    5..=6 => rig.check_request(random_ask(rig.board, edit rng), driver: "holder")
+    else => rig.check_request(random_ask(rig.board, edit rng))
   }
 }
 
 test "a device that asks for the rate that it has gets it, with nothing written" (seed: u32) {
   var rng = random.new(seed)
   for _ in 0..40 {
-    var rig = Rig(model.random_board(edit rng))
-    name = model.random_device(rig.board, edit rng)
+    var rig = Rig(random_board(edit rng))
+    name = random_device(rig.board, edit rng)
     present = rig.board.rate(name) else continue
     if present.denominator != 1 { continue }
     expect rig.set_rate(name, present.numerator, rng.below(2) * 500_000) == present
@@ -86,8 +87,8 @@ test "a device that shares no retuned part keeps its rate, unless it's needed as
 ) {
   var rng = random.new(seed)
   for _ in 0..100 {
-    before = model.crowded_board(edit rng)
-    ask = model.random_ask(before, edit rng)
+    before = crowded_board(edit rng)
+    ask = random_ask(before, edit rng)
     var rig = Rig(before)
     _ = rig.set_rate(ask.name, ask.target, ask.tolerance) catch Refusal(_) { continue }
 

@@ -1,8 +1,8 @@
 // Which settings are chosen, when several are within the tolerance.
 
 import clocktree { Rate, Refusal }
-import ./board { Board, mhz }
-import ./rig { Rig }
+import ./helpers/board { Board, mhz }
+import ./helpers/rig { Rig }
 
 // A card that can take either of two multipliers, both at 600 MHz. It's on the main one, which also
 // feeds a processor. The processor can be parked.

@@ -1,6 +1,6 @@
 import clocktree { Rate, Refusal }
-import ./board { Board, mhz }
-import ./rig { Rig }
+import ./helpers/board { Board, mhz }
+import ./helpers/rig { Rig }
 
 // A stopped codec that has a multiplier to itself, and can also take the crystal.
 fn lone_codec() -> Rig {

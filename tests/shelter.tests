@@ -3,12 +3,14 @@
 
 import clocktree { Refusal }
 import random { Rng }
-import ./board { Board }
-import ./model { Ask }
-import ./rig { Rig }
+import ./helpers/board { Board }
+import ./helpers/model { Ask }
+import ./helpers/random_asks { random_ask }
+import ./helpers/random_chips { nested_board, random_board, with_bypasses }
+import ./helpers/rig { Rig }
 
 // A random chip with more of its devices stopped, a few pinned, and some multipliers jammed.
-fn idle_board(edit rng: Rng) -> Board { made_idle(model.random_board(edit rng), edit rng) }
+fn idle_board(edit rng: Rng) -> Board { made_idle(random_board(edit rng), edit rng) }
 
 fn made_idle(take board: Board, edit rng: Rng) -> Board {
   for at, node in copy board.nodes {
@@ -70,7 +72,7 @@ test "after a failed lock, a stopped device can start if a spare would have upse
   var rng = random.new(seed)
   for _ in 0..200 {
     before = idle_board(edit rng)
-    ask = model.random_ask(before, edit rng)
+    ask = random_ask(before, edit rng)
     after = outcome(before, ask)
     if after.refusal?.reason != :no_lock { continue }
     for device in devices(before) {
@@ -88,10 +90,10 @@ test "after a failed lock, a stopped device can start if a spare would have upse
 test "so it can if it had that spare at the start, wherever it's been parked since" (seed: u32) {
   var rng = random.new(seed)
   for _ in 0..200 {
-    var board = model.nested_board(edit rng)
-    if rng.below(2) == 0 { board = model.with_bypasses(board, edit rng) }
+    var board = nested_board(edit rng)
+    if rng.below(2) == 0 { board = with_bypasses(board, edit rng) }
     before = made_idle(board, edit rng)
-    ask = model.random_ask(before, edit rng)
+    ask = random_ask(before, edit rng)
     after = outcome(before, ask)
     if after.refusal?.reason != :no_lock { continue }
     for device in devices(before) {
@@ -187,7 +189,7 @@ test "stopped devices change no answer, no lock and no rate that's in use" (seed
   var rng = random.new(seed)
   for _ in 0..200 {
     before = idle_board(edit rng)
-    ask = model.random_ask(before, edit rng)
+    ask = random_ask(before, edit rng)
 
     // The same chip, with the stopped bystanders out of the way on the crystal.
     var without = copy before
@@ -219,7 +221,7 @@ test "a stopped device that isn't kept never costs one that is its rate" (seed: 
   var rng = random.new(seed)
   for _ in 0..200 {
     before = idle_board(edit rng)
-    ask = model.random_ask(before, edit rng)
+    ask = random_ask(before, edit rng)
     var without = copy before, kept = List<Ask>()
     for device in devices(before) {
       name = before.nodes[device].name

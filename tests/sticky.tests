@@ -1,8 +1,8 @@
 // A multiplier that still reports a lock at the start, though the one that feeds it is off.
 
 import clocktree { Chip, Rate, Refusal }
-import ./board { Board, mhz }
-import ./rig { Rig }
+import ./helpers/board { Board, mhz }
+import ./helpers/rig { Rig }
 
 const band = (400 * mhz, 1200 * mhz)
 

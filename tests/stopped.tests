@@ -1,8 +1,8 @@
 // Devices that are stopped while their multiplier is relocked.
 
 import clocktree { Rate, Refusal }
-import ./board { Board, mhz }
-import ./rig { Rig }
+import ./helpers/board { Board, mhz }
+import ./helpers/rig { Rig }
 
 const band = (400 * mhz, 1200 * mhz)
 

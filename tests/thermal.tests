@@ -1,8 +1,8 @@
 // Limits that change on the demo's chip, with the simulated board watching every write.
 
 import clocktree { Rate, Refusal }
-import ./board { mhz }
-import ./kept { kestrel, with_unmet_cache }
+import ./helpers/board { mhz }
+import ./helpers/chips { kestrel, with_unmet_cache }
 
 test "a lowered limit holds the cpu back until it's raised again" {
   var rig = kestrel()

@@ -3,9 +3,10 @@
 
 import clocktree { BadTree, Refusal }
 import random { Rng }
-import ./board { Board, mhz }
-import ./model
-import ./rig { Rig }
+import ./helpers/board { Board, mhz }
+import ./helpers/random_asks { random_ask }
+import ./helpers/random_chips { late_position }
+import ./helpers/rig { Rig }
 
 const terahertz = 1_000_000 * mhz
 const widest = 0xffff_ffff
@@ -34,7 +35,7 @@ fn wide_board(edit rng: Rng) -> Board {
   }
 
   for n in 0..rng.between(1, 3) {
-    at = model.late_position(edit rng, parts)
+    at = late_position(edit rng, parts)
     present = board.probe(at).map(rate => rate.top.ceil_div(rate.bottom))
     limit = min(max(present else 1, any_size(edit rng, terahertz)), terahertz)
     is_running = present is some(hertz) and hertz <= limit and rng.below(4) > 0
@@ -46,7 +47,7 @@ fn wide_board(edit rng: Rng) -> Board {
 
 fn add_wide_part(edit board: Board, edit rng: Rng, name: Str) {
   names = board.nodes.map(node => copy node.name)
-  from = names[model.late_position(edit rng, names.size)]
+  from = names[late_position(edit rng, names.size)]
   highest = any_size(edit rng, widest)
   lowest = max(highest - rng.below(3), 1)
   value = rng.between(lowest, highest)
@@ -62,7 +63,7 @@ test "no request overflows, or misses a rate that's in reach" (seed: u32) {
   for _ in 0..5 {
     var rig = Rig(wide_board(edit rng))
     for _ in 0..8 {
-      var ask = model.random_ask(rig.board, edit rng)
+      var ask = random_ask(rig.board, edit rng)
       ask.target = if rng.below(4) == 0 {
         any_size(edit rng, terahertz)
       } else {
@@ -80,7 +81,7 @@ test "nor does a request overflow while rates are kept" (seed: u32) {
   for _ in 0..5 {
     var rig = Rig(wide_board(edit rng))
     for _ in 0..12 {
-      ask = model.random_ask(rig.board, edit rng)
+      ask = random_ask(rig.board, edit rng)
       (target, tolerance) = (min(ask.target, terahertz), ask.tolerance)
       _ = (if rng.below(2) == 0 {
         rig.keep(ask.name, target, tolerance)
@@ -98,7 +99,7 @@ test "nor while limits change, from a hertz to a terahertz" (seed: u32) {
   for _ in 0..5 {
     var rig = Rig(wide_board(edit rng))
     for _ in 0..12 {
-      ask = model.random_ask(rig.board, edit rng)
+      ask = random_ask(rig.board, edit rng)
       (target, tolerance) = (min(ask.target, terahertz), ask.tolerance)
       {
         match rng.below(6) {

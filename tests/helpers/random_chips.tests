@@ -1,7 +1,8 @@
-// Random chips, and a plain version of the search that lists every setting of every route.
+// Small random chips, in shapes that bring out different parts of the driver.
 
 import random { Rng }
-import ./board { Board, Fraction }
+import ./board { Board }
+import ./model
 
 // A small chip that breaks no rule. Its numbers are small too, so that rates often tie, or land
 // exactly on a limit.
@@ -199,134 +200,6 @@ fn add_random_part(edit board: Board, edit rng: Rng, name: Str) {
   }
 }
 
-pub data Ask { name: Text, target: Int, tolerance: Int }
-
-pub fn random_device(board: Board, edit rng: Rng) -> Text {
-  devices = board.nodes.filter(node => node.kind is :device(_))
-  devices[rng.below(devices.size)].name
-}
-
-// Most requests are near a rate that some settings give.
-pub fn random_ask(board: Board, edit rng: Rng) -> Ask {
-  random_ask_for(board, random_device(board, edit rng), edit rng)
-}
-
-pub fn random_ask_for(board: Board, name: Str, edit rng: Rng) -> Ask {
-  all = candidates(board, board.find(name))
-  near = rng.choice(all).map(one => one.rate.top.ceil_div(one.rate.bottom)) else 1
-  tolerances = [0, 0, 20_000, 125_000, 500_000, 1_000_000]
-  Ask { name, target: near + rng.below(2) * rng.below(4), tolerance: tolerances[rng.below(6)] }
-}
-
-pub fn Ask.is_met_by(self, rate: Fraction) -> Bool {
-  @error(rate) * 1_000_000 <= i128(@target) * @tolerance * rate.bottom
-}
-
-// Negative if the first rate is nearer to the target, and 0 for a tie.
-pub fn Ask.compare(self, first: Fraction, second: Fraction) -> Int {
-  Int((@error(first) * second.bottom - @error(second) * first.bottom).sign())
-}
-
-fn Ask.error(self, rate: Fraction) -> i128 { (rate.top - i128(@target) * rate.bottom).abs() }
-
-// A node and its value for each part on a route, from the crystal down, and the rate that they
-// give.
-pub data Candidate { values: List<(Int, Int)>, rate: Fraction }
-
-pub fn candidates(board: Board, at: Int) -> List<Candidate> {
-  node = board.nodes[at]
-  if node.kind is :crystal(hertz) {
-    return [Candidate { values: [], rate: Fraction { top: hertz, bottom: 1 } }]
-  }
-
-  if node.kind is :device(_) { return candidates(board, node.inputs[0]) }
-
-  var all = List<Candidate>()
-  for value in node.lowest..=node.highest {
-    for above in candidates(board, node.inputs[if node.kind is :switch { value } else { 0 }]) {
-      var rate = above.rate
-      if node.kind is :divider { rate.bottom *= value }
-      if node.kind is :multiplier(band) {
-        rate.top *= value
-        is_outside = rate.is_below(band.lowest) or rate.is_above(band.highest)
-        if is_outside and not is_running_on(board, above.values + [(at, value)]) { continue }
-      }
-
-      all.push(Candidate { values: above.values + [(at, value)], rate })
-    }
-  }
-
-  all
-}
-
-// Whether the board gives a working clock by these values as it is, with nothing to lock.
-fn is_running_on(board: Board, values: [(Int, Int)]) -> Bool {
-  values.all(((at, value)) => board.values[at] == value and board.probe(at) is not none)
-}
-
-// Whether a device has a rate within the tolerance and its limit.
-pub fn Ask.is_met_on(self, board: Board) -> Bool {
-  at = board.find(@name)
-  board.probe(at) is some(rate) and @is_met_by(rate) and not rate.is_above(limit_of(board, at))
-}
-
-pub fn limit_of(board: Board, device: Int) -> Int {
-  :device(limit) = board.nodes[device].kind else panic("only devices have limits")
-  limit
-}
-
-// A limit to ask for. Most are at or next to the device's rate or its rated limit.
-pub fn random_limit(board: Board, name: Str, rated: Int, edit rng: Rng) -> Int {
-  present = board.rate(name)?.ceil() else rated
-  near = [present, present, rated, rng.between(1, rated)][rng.below(4)]
-  max(near + rng.between(-1, 1), 1)
-}
-
-// Every rate within its limit that a device's own parts can give it, with nothing to lock.
-pub fn own_rates(board: Board, name: Str) -> List<Fraction> {
-  device = board.find(name)
-  rates_at(board, board.input(device), device)
-    .filter(rate => not rate.is_above(limit_of(board, device)))
-}
-
-fn rates_at(board: Board, at: Int, device: Int) -> List<Fraction> {
-  if not is_own(board, at, device) { return [board.probe(at) else return []] }
-
-  node = board.nodes[at]
-  if node.kind is :switch {
-    return node.inputs.flat_map(input => rates_at(board, input, device))
-  }
-
-  var all = List<Fraction>()
-  for rate in rates_at(board, node.inputs[0], device) {
-    for value in node.lowest..=node.highest {
-      all.push(Fraction { ..rate, bottom: rate.bottom * value })
-    }
-  }
-
-  all
-}
-
-fn is_own(board: Board, part: Int, device: Int) -> Bool {
-  for at, node in board.nodes {
-    if node.kind is :device(_) and can_feed(board, part, at) != (at == device) { return false }
-  }
-
-  board.nodes[part].kind is :divider | :switch
-}
-
-fn can_feed(board: Board, part: Int, at: Int) -> Bool {
-  at == part or board.nodes[at].inputs.any(input => can_feed(board, part, input))
-}
-
-// A request to keep. Most are met by the rate that the device has.
-pub fn random_keep(board: Board, name: Str, edit rng: Rng) -> Ask {
-  present = board.rate(name) else return random_ask_for(board, name, edit rng)
-  if rng.below(4) == 0 { return random_ask_for(board, name, edit rng) }
-  tolerances = [0, 50_000, 125_000, 250_000, 500_000, 1_000_000]
-  Ask { name, target: present.ceil() + rng.below(3) / 2, tolerance: tolerances[rng.below(6)] }
-}
-
 // The same chip, with a switch or dividers of its own in front of some of its devices.
 pub fn with_own_parts(board: Board, edit rng: Rng) -> Board {
   var larger = without_devices(board)
@@ -349,7 +222,12 @@ pub fn with_own_parts(board: Board, edit rng: Rng) -> Board {
   }
 
   for n, node in board.nodes[parts..] {
-    larger.device(node.name, inputs[n], limit_of(board, parts + n), board.values[parts + n] == 1)
+    larger.device(
+      node.name,
+      inputs[n],
+      model.limit_of(board, parts + n),
+      board.values[parts + n] == 1,
+    )
   }
 
   larger
@@ -367,7 +245,7 @@ pub fn with_bypasses(board: Board, edit rng: Rng) -> Board {
 
   for n, node in board.nodes[parts..] {
     from = if n == 0 { copy board.nodes[node.inputs[0]].name } else { "{node.name} switch" }
-    larger.device(node.name, from, max(limit_of(board, parts + n), 24))
+    larger.device(node.name, from, max(model.limit_of(board, parts + n), 24))
   }
 
   larger
