@@ -1,6 +1,6 @@
 // Compares the search with a plain version, which ranks every setting of every route.
 
-import random
+import random { Rng }
 import ./plan { Draft }
 import ./search
 import ./tests/helpers/board { Board, Fraction }
@@ -19,7 +19,7 @@ fn rank(board: Board, failed: [Int], ask: Ask, candidate: Candidate) -> Rank {
       or (board.nodes[at].kind is :multiplier(_) and not board.is_locked[at])
   })
 
-  disturbed = range_of(board).filter(at => written.any(write => board.is_fed_by(at, write.0)))
+  disturbed = board.positions().filter(at => written.any(write => board.is_fed_by(at, write.0)))
   Rank {
     retries: candidate.values.count(((at, _)) => failed.has(at)),
     neighbors: disturbed.count(at => {
@@ -31,8 +31,6 @@ fn rank(board: Board, failed: [Int], ask: Ask, candidate: Candidate) -> Rank {
     }),
   }
 }
-
-fn range_of(board: Board) -> List<Int> { List.filled_by(board.nodes.size, at => at) }
 
 fn is_better(ask: Ask, first: Rank, second: Rank) -> Bool {
   (first.retries, first.neighbors, ask.compare(first.rate, second.rate), first.relocks)
@@ -49,82 +47,104 @@ fn Clocks.can_plan(self, request: Request, candidate: Candidate) -> Bool {
   draft.settle_route(@settings_of(candidate)) is none
 }
 
+// A chip, its driver, and the request that the two searches are compared on.
+type Setup {
+  board: Board,
+  clocks: Clocks,
+  ask: Ask,
+  // The multipliers that the driver has seen fail to lock.
+  failed: List<Int> = [],
+}
+
+// The request is for the device that's named, or else for any.
+fn Setup.new(take board: Board, edit rng: Rng, asker: Str? = none) -> Setup {
+  ask = if asker is some(name) {
+    random_ask_for(board, name, edit rng)
+  } else {
+    random_ask(board, edit rng)
+  }
+
+  clocks = board.attach()
+  Setup { board, clocks, ask }
+}
+
+fn Setup.maybe_pin(edit self, driver: Str, name: Str, edit rng: Rng, one_in: Int) {
+  device = @clocks.find_device(name) else return
+  if @clocks.rate(device) is not none and rng.below(one_in) == 0 { _ = @clocks.pin(driver, device) }
+}
+
+fn Setup.pin_neighbors(edit self, edit rng: Rng, one_in: Int) {
+  for node in copy @board.nodes {
+    if node.name != @ask.name { @maybe_pin("holder", node.name, edit rng, one_in) }
+  }
+}
+
+fn Setup.fail_locks(edit self, edit rng: Rng) {
+  for at, node in @board.nodes {
+    if node.kind is :multiplier(_) and not @board.is_locked[at] and rng.below(2) == 0 {
+      @failed.push(at)
+      @clocks.state.locks[Source.at(@clocks.tree.parts, at)] = :failed
+    }
+  }
+}
+
+fn switched_or_nested_board(edit rng: Rng) -> Board {
+  if rng.below(2) == 0 { switched_board(edit rng) } else { nested_board(edit rng) }
+}
+
 test "the search finds a choice that no other beats, whenever there's one" (seed: u32) {
   var rng = random.new(seed)
   for _ in 0..80 {
-    var board = random_board(edit rng), clocks = board.attach(), failed = List<Int>()
-    for at, node in board.nodes {
-      if node.kind is :multiplier(_) and not board.is_locked[at] and rng.below(2) == 0 {
-        failed.push(at)
-        clocks.state.locks[Source.at(clocks.tree.parts, at)] = :failed
-      }
-
-      if clocks.find_device(node.name) is some(device) and rng.below(4) == 0 {
-        if clocks.rate(device) is not none { _ = clocks.pin("holder", device) }
-      }
-    }
-
-    ask = random_ask(board, edit rng)
-    asked = clocks.request_for(ask).device
-    if clocks.rate(asked) is not none and rng.below(3) == 0 { _ = clocks.pin("asker", asked) }
-    for scope in Scope.all { compare_searches(clocks, board, failed, ask, scope) }
+    var setup = Setup(random_board(edit rng), edit rng)
+    asker = copy setup.ask.name
+    setup.fail_locks(edit rng)
+    setup.pin_neighbors(edit rng, one_in: 4)
+    setup.maybe_pin("holder", asker, edit rng, one_in: 4)
+    setup.maybe_pin("asker", asker, edit rng, one_in: 3)
+    for scope in Scope.all { compare_searches(setup, scope) }
   }
 }
 
-test "it skips no settings that would let a pinned device past a switch" (seed: u32) {
+test "the search skips no settings that would let a pinned device past a switch" (seed: u32) {
   var rng = random.new(seed)
   for _ in 0..80 {
-    var board = switched_board(edit rng), clocks = board.attach()
-    for node in board.nodes {
-      device = clocks.find_device(node.name) else continue
-      if rng.below(2) == 0 {
-        _ = clocks.pin(if node.name == "asker" { "asker" } else { "holder" }, device)
-      }
-    }
-
-    ask = random_ask_for(board, "asker", edit rng)
-    compare_searches(clocks, board, [], ask, :safe_settings)
+    var setup = Setup(switched_board(edit rng), edit rng, "asker")
+    setup.pin_neighbors(edit rng, one_in: 2)
+    setup.maybe_pin("asker", "asker", edit rng, one_in: 2)
+    compare_searches(setup, :safe_settings)
   }
 }
 
-test "nor any that would let one fall back on a spare that it had at the start" (seed: u32) {
+test "the search skips no settings that would let a device fall back on a spare that it had" (
+  seed: u32,
+) {
   var rng = random.new(seed)
   for _ in 0..40 {
-    plain = if rng.below(2) == 0 { switched_board(edit rng) } else { nested_board(edit rng) }
-
-    var board = with_bypasses(plain, edit rng), clocks = board.attach()
-    names = board.nodes.filter(node => node.kind is :device(_)).map(node => node.name)
-    for name in names[1..] {
-      device = clocks.find_device(name) else panic("it's a device")
-      if rng.below(2) == 0 { _ = clocks.pin("holder", device) }
-    }
-
-    ask = random_ask_for(board, names[0], edit rng)
-    compare_searches(clocks, board, [], ask, :safe_settings)
+    board = with_bypasses(switched_or_nested_board(edit rng), edit rng)
+    first = board.nodes.first_where(node => node.kind is :device(_)) else panic("it has devices")
+    var setup = Setup(board, edit rng, first.name)
+    setup.pin_neighbors(edit rng, one_in: 2)
+    compare_searches(setup, :safe_settings)
   }
 }
 
-test "nor any that would get a neighbor under its limit" (seed: u32) {
+test "the search skips no settings that would get a neighbor under its limit" (seed: u32) {
   var rng = random.new(seed)
   for _ in 0..40 {
-    var board = if rng.below(2) == 0 { switched_board(edit rng) } else { nested_board(edit rng) }
-
+    var board = switched_or_nested_board(edit rng)
     if rng.below(2) == 0 { board = with_own_parts(board, edit rng) }
-    clocks = board.attach()
-    compare_searches(clocks, board, [], random_ask(board, edit rng), :safe_settings)
+    compare_searches(Setup(board, edit rng), :safe_settings)
   }
 }
 
-test "nor any that would have a shared spare slowed to a pinned rate" (seed: u32) {
+test "the search skips no settings that would have a shared spare slowed to a pinned rate" (
+  seed: u32,
+) {
   var rng = random.new(seed)
   for _ in 0..40 {
-    var board = lending_board(edit rng), clocks = board.attach()
-    for node in board.nodes {
-      device = clocks.find_device(node.name) else continue
-      if node.name != "asker" and rng.below(2) == 0 { _ = clocks.pin("holder", device) }
-    }
-
-    compare_searches(clocks, board, [], random_ask_for(board, "asker", edit rng), :safe_settings)
+    var setup = Setup(lending_board(edit rng), edit rng, "asker")
+    setup.pin_neighbors(edit rng, one_in: 2)
+    compare_searches(setup, :safe_settings)
   }
 }
 
@@ -132,7 +152,8 @@ test "nor any that would have a shared spare slowed to a pinned rate" (seed: u32
 // device's limit, or only those that can be planned too.
 type Scope = any_settings | within_limit | safe_settings
 
-fn compare_searches(clocks: Clocks, board: Board, failed: [Int], ask: Ask, scope: Scope) {
+fn compare_searches(setup: Setup, scope: Scope) {
+  Setup { board, clocks, ask, failed } = setup
   request = clocks.request_for(ask)
   limit = clocks.tree.devices[request.device].limit
   allowed = model.candidates(board, board.find(ask.name)).filter(candidate => {
@@ -250,7 +271,7 @@ test "so does one whose kept neighbors may be left on a spare that's been slowed
   }
 }
 
-fn compare_with_random_keeps(take board: Board, asked: Ask, edit rng: random.Rng) {
+fn compare_with_random_keeps(take board: Board, asked: Ask, edit rng: Rng) {
   var clocks = board.attach(), kept = List<Ask>()
   for node in board.nodes {
     device = clocks.find_device(node.name) else continue

@@ -134,11 +134,7 @@ fn check_request(edit rig: Rig, edit standing: List<Standing>, request: Standing
   before = copy rig.board
   others = standing.filter(one => one.driver != driver or one.ask.name != ask.name)
   is_second_keeper = is_keep and others.any(one => one.ask.name == ask.name)
-  _ = (if is_keep {
-    rig.keep(ask.name, ask.target, ask.tolerance, driver)
-  } else {
-    rig.set_rate(ask.name, ask.target, ask.tolerance, driver)
-  }) catch refusal {
+  _ = rig.request(ask, driver, is_keep) catch refusal {
     expect rig.board.writes.is_empty() == (refusal.reason != :no_lock)
     if is_second_keeper {
       expect refusal == Refusal { name: ask.name, reason: :kept }

@@ -108,8 +108,7 @@ test "a device that shares no retuned part keeps its rate, unless it's needed as
 // Whether a switch was moved onto a part that's been slowed for this device, and has to stay. It
 // also stays for a stopped device, if that spare gives it exactly its old rate.
 fn hosts_stranded_branch(before: Board, after: Board, device: Int) -> Bool {
-  changed =
-    List.filled_by(after.nodes.size, at => at).filter(at => after.values[at] != before.values[at])
+  changed = after.positions().filter(at => after.values[at] != before.values[at])
 
   changed.any(switch => {
     var undone = copy after

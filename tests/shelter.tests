@@ -36,10 +36,8 @@ fn outcome(board: Board, ask: Ask) -> Outcome {
   Outcome { board: rig.board, refusal: none }
 }
 
-fn positions(board: Board) -> List<Int> { List.filled_by(board.nodes.size, at => at) }
-
 fn devices(board: Board) -> List<Int> {
-  positions(board).filter(at => board.nodes[at].kind is :device(_))
+  board.positions().filter(at => board.nodes[at].kind is :device(_))
 }
 
 fn is_in_use(board: Board, device: Int) -> Bool {
@@ -107,7 +105,7 @@ test "so it can if it had that spare at the start, wherever it's been parked sin
 // switches moved from where it was at the start, and at no cost to another that can be started. The
 // asker's route may have been settled before the lock failed, so that has to stay as it is.
 fn had_spare(before: Board, after: Board, device: Int, asker: Int) -> Bool {
-  idle = positions(after).filter(at => at > 0 and not is_busy(after, at))
+  idle = after.positions().filter(at => at > 0 and not is_busy(after, at))
   switches = idle.filter(at => after.nodes[at].kind is :switch)
   var unmoved = copy after
   for at in switches { unmoved.values[at] = before.values[at] }
@@ -140,7 +138,7 @@ fn had_spare(before: Board, after: Board, device: Int, asker: Int) -> Bool {
 // Whether a part feeds a device that's in use, or a multiplier that is or was to be locked.
 fn is_busy(board: Board, part: Int) -> Bool {
   written = written_parts(board)
-  positions(board).any(at => {
+  board.positions().any(at => {
     board.is_fed_by(at, part) and match board.nodes[at].kind {
       :device(_) => is_in_use(board, at)
       :multiplier(_) => board.is_locked[at] or written.has(at)
@@ -161,7 +159,7 @@ fn has_idle_spare(board: Board, device: Int) -> Bool {
       }
 
       var trial = copy board
-      for at in reverse positions(board) {
+      for at in reverse board.positions() {
         if not trial.is_fed_by(device, at) or is_busy(board, at) { continue }
         if at == switch { trial.values[at] = setting }
         if board.nodes[at].kind is :divider { trial.values[at] = board.nodes[at].highest }
@@ -182,7 +180,7 @@ fn would_be_parked_if_running(before: Board, ask: Ask, after: Board, device: Int
   twin = outcome(started, ask).board
   locks_tried(twin) == locks_tried(after)
     and twin.is_locked == after.is_locked
-    and positions(after).all(at => twin.values[at] == after.values[at] or not is_busy(after, at))
+    and after.positions().all(at => twin.values[at] == after.values[at] or not is_busy(after, at))
 }
 
 test "stopped devices change no answer, no lock and no rate that's in use" (seed: u32) {

@@ -71,6 +71,8 @@ fn Board.add(edit self, name: Str, kind: Kind, from: [Str], range: (Int, Int), v
   @is_locked.push(kind is :multiplier(_) and value != 0)
 }
 
+pub fn Board.positions(self) -> List<Int> { List.filled_by(@nodes.size, at => at) }
+
 pub fn Board.find(self, name: Str) -> Int {
   @nodes.find_where(node => node.name == name) else panic("no node is named {name}")
 }

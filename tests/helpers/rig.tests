@@ -15,7 +15,6 @@ pub fn Rig.device(self, name: Str) -> Device {
   @clocks.find_device(name) else panic("no device is named {name}")
 }
 
-// Makes a request, and checks its answer against the board, whose `writes` are then this request's.
 pub fn Rig.set_rate(
   edit self,
   name: Str,
@@ -23,15 +22,9 @@ pub fn Rig.set_rate(
   tolerance: Int = 0,
   driver: Str = "asker",
 ) -> Rate {
-  device = @device(name)
-  @board.writes.clear()
-  @board.retuning = if driver == "holder" { name } else { none }
-  achieved = with Chip = edit @board { @clocks.set_rate(driver, device, target, tolerance) }
-  expect achieved == @board.rate(name)
-  achieved
+  @request(Ask { name, target, tolerance }, driver, is_keep: false)
 }
 
-// The same for a request that's to stand.
 pub fn Rig.keep(
   edit self,
   name: Str,
@@ -39,11 +32,23 @@ pub fn Rig.keep(
   tolerance: Int = 0,
   driver: Str = "keeper",
 ) -> Rate {
-  device = @device(name)
+  @request(Ask { name, target, tolerance }, driver, is_keep: true)
+}
+
+// Makes a request, and checks its answer against the board, whose `writes` are then this request's.
+pub fn Rig.request(edit self, ask: Ask, driver: Str, is_keep: Bool) -> Rate {
+  device = @device(ask.name)
   @board.writes.clear()
-  @board.retuning = if driver == "holder" { name } else { none }
-  achieved = with Chip = edit @board { @clocks.keep(driver, device, target, tolerance) }
-  expect achieved == @board.rate(name)
+  @board.retuning = if driver == "holder" { ask.name } else { none }
+  achieved = with Chip = edit @board {
+    if is_keep {
+      @clocks.keep(driver, device, ask.target, ask.tolerance)
+    } else {
+      @clocks.set_rate(driver, device, ask.target, ask.tolerance)
+    }
+  }
+
+  expect achieved == @board.rate(ask.name)
   achieved
 }
 
