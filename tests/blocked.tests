@@ -3,19 +3,8 @@
 
 import clocktree { Rate, Refusal }
 import ./helpers/board { Board, mhz }
+import ./helpers/chips { timer_on_crystal }
 import ./helpers/rig { Rig }
-
-// A timer on the crystal, whose other input has billions of settings.
-fn timer() -> Board {
-  var board = Board(24 * mhz)
-  board.divider("pre", "crystal", (1, 8), set_to: 1)
-  board.multiplier("pll", "pre", (16, 400), (400 * mhz, 1200 * mhz), set_to: 25)
-  board.divider("first", "pll", (1, 65_536), set_to: 1)
-  board.divider("second", "first", (1, 65_536), set_to: 1)
-  board.switch("switch", ["crystal", "second"], set_to: 0)
-  board.device("timer", "switch", 24 * mhz)
-  board
-}
 
 // Adds a pinned watchdog, which can leave the timer's switch for the part that's named "spare".
 fn with_watchdog(take board: Board, is_running: Bool = true) -> Rig {
@@ -38,14 +27,14 @@ fn expect_refusals(edit rig: Rig) {
 }
 
 test "a request is refused at once if the pinned device's spare is slow enough, but not exact" {
-  var board = timer()
+  var board = timer_on_crystal()
   board.divider("spare", "crystal", (750, 750), set_to: 750)
   var rig = with_watchdog(board)
   expect_refusals(edit rig)
 }
 
 test "it's met at once if the spare is exact" {
-  var board = timer()
+  var board = timer_on_crystal()
   board.divider("spare", "crystal", (1, 1), set_to: 1)
   var rig = with_watchdog(board)
   expect rig.set_rate("timer", 1000, tolerance: 100_000) == Rate(1000)
@@ -54,7 +43,7 @@ test "it's met at once if the spare is exact" {
 
 // Each is too slow, however fast the route runs.
 test "a spare that's never exact is passed over, wherever it comes from" {
-  var board = timer()
+  var board = timer_on_crystal()
   (from, divisor) = each(("pre", 2), ("pll", 51), ("first", 750), ("second", 750), ("switch", 2))
   board.divider("spare", from, (each(1, divisor), 65_536), set_to: divisor)
   var rig = with_watchdog(board, is_running: each(true, false))
@@ -65,7 +54,7 @@ test "a spare that's never exact is passed over, wherever it comes from" {
 type Flaw = unslowed | unswitched | unlocked | relocked | too_near
 
 test "so is one that would only be exact if it were prepared" {
-  var board = timer()
+  var board = timer_on_crystal()
   match each(Flaw.all) {
     :unslowed => {
       board.multiplier("spare pll", "crystal", (20, 20), (mhz, 1200 * mhz), set_to: 20)
@@ -86,7 +75,7 @@ test "so is one that would only be exact if it were prepared" {
 }
 
 test "so is a route whose switch feeds the pinned device through a multiplier" {
-  var board = timer()
+  var board = timer_on_crystal()
   board.multiplier("watchdog pll", "switch", (1, 1), (1, 1200 * mhz), set_to: 1)
   board.device("watchdog", "watchdog pll", 24 * mhz, is_running: each(true, false))
   var rig = Rig(board)
@@ -95,7 +84,7 @@ test "so is a route whose switch feeds the pinned device through a multiplier" {
 }
 
 test "if only a few settings make the spare exact, the search goes straight to them" {
-  var board = timer()
+  var board = timer_on_crystal()
   (from, divisor) = each(("pre", 1), ("pll", 25), ("pll", 49), ("first", 1), ("first", 7))
   board.divider("spare", from, (divisor, divisor), set_to: divisor)
   var rig = with_watchdog(board, is_running: each(true, false))
@@ -104,7 +93,7 @@ test "if only a few settings make the spare exact, the search goes straight to t
 }
 
 test "two pinned devices whose spares are never exact together are found out at once" {
-  var board = timer()
+  var board = timer_on_crystal()
   board.divider("spare", "first", (1, 1), set_to: 1)
   board.divider("other spare", "first", (2, 2), set_to: 2)
   board.switch("beeper switch", ["switch", "other spare"], set_to: 0)
@@ -116,7 +105,7 @@ test "two pinned devices whose spares are never exact together are found out at 
 
 // The watchdog shares its switch with a beeper, and their spare is at twice their rate.
 fn with_beeper(beeper_limit: Int, is_beeper_first: Bool) -> Rig {
-  var board = timer()
+  var board = timer_on_crystal()
   board.multiplier("spare pll", "crystal", (2, 2), (mhz, 1200 * mhz), set_to: 2)
   board.divider("spare", "spare pll", (1, 64), set_to: 1)
   board.switch("watchdog switch", ["switch", "spare"], set_to: 0)
@@ -141,7 +130,7 @@ test "and is passed over if it wouldn't be slowed in time, or far enough" {
 }
 
 test "a running device whose multiplier is behind the switch is found out at once too" {
-  var board = timer()
+  var board = timer_on_crystal()
   board.multiplier("video pll", "switch", (20, 20), (1, 1200 * mhz), set_to: 20)
   board.divider("slow", "video pll", (48, 48), set_to: 48)
 
@@ -156,7 +145,7 @@ test "a running device whose multiplier is behind the switch is found out at onc
 }
 
 test "a divider that a pinned device can't leave isn't counted on to make a spare exact" {
-  var board = timer()
+  var board = timer_on_crystal()
   board.multiplier("spare", "crystal", (2, 2), (mhz, 1200 * mhz), set_to: 2)
   board.switch("watchdog switch", ["switch", "spare"], set_to: 0)
   board.divider("divider", "watchdog switch", (1, 65_536), set_to: 24_000)
@@ -168,7 +157,7 @@ test "a divider that a pinned device can't leave isn't counted on to make a spar
 }
 
 test "nor is a spare that would only be exact once the switch had moved" {
-  var board = timer()
+  var board = timer_on_crystal()
   board.divider("bus", "switch", (24_000, 24_000), set_to: 24_000)
   board.divider("spare", "switch", (1, 65_536), set_to: 1)
   board.switch("watchdog switch", ["bus", "spare"], set_to: 0)
@@ -194,7 +183,7 @@ test "a spare counts if it's only made exact by settings that are too fast for a
 }
 
 test "or by settings that have a neighbor parked" {
-  var board = timer()
+  var board = timer_on_crystal()
   board.switch("spare", ["pll", "crystal"], set_to: 0)
   board.device("cpu", "spare", 1200 * mhz)
   var rig = with_watchdog(board)

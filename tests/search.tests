@@ -1,5 +1,8 @@
 import clocktree { Rate, Refusal }
 import ./helpers/board { Board, mhz }
+import ./helpers/chips {
+  add_16_bit_dividers, board_with_pll, dividers_behind_switch, timer_on_crystal,
+}
 import ./helpers/rig { Rig }
 
 // A stopped codec that has a multiplier to itself, and can also take the crystal.
@@ -81,12 +84,7 @@ test "a driver's own pin only gives way when it retunes that very device" {
 // A timer with billions of settings, and a stopped watchdog on the same clock. The watchdog's spare
 // is too fast to be of any use.
 fn long_division() -> Rig {
-  var board = Board(24 * mhz)
-  board.divider("pre", "crystal", (1, 8), set_to: 1)
-  board.multiplier("pll", "pre", (16, 400), (400 * mhz, 1200 * mhz), set_to: 25)
-  board.switch("switch", ["crystal", "pll"], set_to: 0)
-  board.divider("first", "switch", (1, 65_536), set_to: 1000)
-  board.divider("second", "first", (1, 65_536), set_to: 1)
+  var board = dividers_behind_switch(set_to: (1000, 1))
   board.device("timer", "second", mhz, is_running: false)
   board.switch("watchdog switch", ["second", "crystal"], set_to: 0)
   board.device("watchdog", "watchdog switch", 40_000, is_running: false)
@@ -114,12 +112,7 @@ type Flaw = unlocked | too_fast | pinned | switched_off | switched_to_fast
 // The same timer and watchdog, both running at 96 kHz. Under other settings, the watchdog's spare
 // would be slow enough for it.
 fn useless_spare(flaw: Flaw) -> Rig {
-  var board = Board(24 * mhz)
-  board.divider("pre", "crystal", (1, 8), set_to: 1)
-  board.multiplier("pll", "pre", (16, 400), (400 * mhz, 1200 * mhz), set_to: 25)
-  board.switch("switch", ["crystal", "pll"], set_to: 0)
-  board.divider("first", "switch", (1, 65_536), set_to: 250)
-  board.divider("second", "first", (1, 65_536), set_to: 1)
+  var board = dividers_behind_switch(set_to: (250, 1))
   board.device("timer", "second", 10 * mhz)
 
   board.divider("slow", "crystal", (1, 1000), set_to: 100)
@@ -189,13 +182,7 @@ test "the widest registers and the extreme targets overflow nothing" {
 
 // A timer and a watchdog that run on the crystal, while their multiplier and its dividers are idle.
 test "a route that's behind a shared switch isn't searched a setting at a time" {
-  var board = Board(24 * mhz)
-  board.divider("pre", "crystal", (1, 8), set_to: 1)
-  board.multiplier("pll", "pre", (16, 400), (400 * mhz, 1200 * mhz), set_to: 25)
-  board.divider("first", "pll", (1, 65_536), set_to: 1)
-  board.divider("second", "first", (1, 65_536), set_to: 1)
-  board.switch("switch", ["crystal", "second"], set_to: 0)
-  board.device("timer", "switch", 24 * mhz)
+  var board = timer_on_crystal()
   board.device("watchdog", "switch", 24 * mhz)
   var rig = Rig(board)
   expect rig.set_rate("timer", 10, tolerance: 500_000) == Rate(10)
@@ -240,11 +227,8 @@ test "a multiplier that was found locked outside its band can stay as it is" {
 
 // A timer at 1 kHz, behind two 16-bit dividers. Its switch has a spare that's slow enough.
 fn timer_with_spare() -> Board {
-  var board = Board(24 * mhz)
-  board.divider("pre", "crystal", (1, 8), set_to: 1)
-  board.multiplier("pll", "pre", (16, 400), (400 * mhz, 1200 * mhz), set_to: 25)
-  board.divider("first", "pll", (1, 65_536), set_to: 600)
-  board.divider("second", "first", (1, 65_536), set_to: 1000)
+  var board = board_with_pll()
+  add_16_bit_dividers(edit board, "pll", set_to: (600, 1000))
   board.divider("spare", "crystal", (1, 65_536), set_to: 24_000)
   board.switch("switch", ["second", "spare"], set_to: 0)
   board.device("timer", "switch", mhz)
@@ -262,12 +246,7 @@ test "a request for a device that another driver has pinned is refused at once" 
 
 // The watchdog's spare is a fixed share of the multiplier, and is slow enough up to 600 MHz.
 test "settings are passed over if it's the request's own multiplier that makes a spare too fast" {
-  var board = Board(24 * mhz)
-  board.divider("pre", "crystal", (1, 8), set_to: 1)
-  board.multiplier("pll", "pre", (16, 400), (400 * mhz, 1200 * mhz), set_to: 50)
-  board.switch("switch", ["crystal", "pll"], set_to: 0)
-  board.divider("first", "switch", (1, 65_536), set_to: 24_000)
-  board.divider("second", "first", (1, 65_536), set_to: 10)
+  var board = dividers_behind_switch(set_to: (24_000, 10), factor: 50)
   board.device("timer", "second", mhz)
   board.divider("spare", "pll", (6_000_000, 6_000_000), set_to: 6_000_000)
   board.switch("watchdog switch", ["second", "spare"], set_to: 0)
@@ -296,13 +275,10 @@ test "a pin rules out a route at once, whichever device has it and wherever its 
 test "a spare that's too fast is passed over, whichever part of the route it comes from" {
   // Each starts at 200 Hz, which is twice what the watchdog can take.
   (spare_input, divisor) = each(("pre", 120_000), ("pll", 6_000_000), ("bus", 6_000_000))
-  var board = Board(24 * mhz)
-  board.divider("pre", "crystal", (1, 8), set_to: 1)
-  board.multiplier("pll", "pre", (16, 400), (400 * mhz, 1200 * mhz), set_to: 50)
+  var board = board_with_pll(factor: 50)
   board.divider("bus", "pll", (1, 4), set_to: 1)
   board.switch("switch", ["crystal", "bus"], set_to: 0)
-  board.divider("first", "switch", (1, 65_536), set_to: 24_000)
-  board.divider("second", "first", (1, 65_536), set_to: 10)
+  add_16_bit_dividers(edit board, "switch", set_to: (24_000, 10))
   board.device("timer", "second", mhz)
   board.divider("spare", spare_input, (divisor, divisor), set_to: divisor)
   board.switch("watchdog switch", ["second", "spare"], set_to: 0)
@@ -318,8 +294,7 @@ test "a multiplier that can't be relocked isn't tried a factor at a time" {
   board.divider("pre", "crystal", (1, 64), set_to: 1)
   board.multiplier("pll", "pre", (16, 4000), (400 * mhz, 1200 * mhz), set_to: 24)
   board.device("memory", "pll", 1200 * mhz)
-  board.divider("first", "pll", (1, 65_536), set_to: 156)
-  board.divider("second", "first", (1, 65_536), set_to: 250)
+  add_16_bit_dividers(edit board, "pll", set_to: (156, 250))
   board.device("timer", "second", mhz)
   board.switch("watchdog switch", ["second", "first"], set_to: 0)
   board.device("watchdog", "watchdog switch", 20_000)

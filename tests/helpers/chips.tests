@@ -49,3 +49,36 @@ pub fn with_unmet_cache() -> Rig {
   rig.board.jammed = []
   rig
 }
+
+// A crystal, a predivider named "pre", and a multiplier named "pll" that's locked at this factor.
+pub fn board_with_pll(factor: Int = 25) -> Board {
+  var board = Board(24 * mhz)
+  board.divider("pre", "crystal", (1, 8), set_to: 1)
+  board.multiplier("pll", "pre", (16, 400), (400 * mhz, 1200 * mhz), set_to: factor)
+  board
+}
+
+// Two dividers in a row, named "first" and "second", which have four billion settings between them.
+pub fn add_16_bit_dividers(edit board: Board, from: Str, set_to: (Int, Int)) {
+  board.divider("first", from, (1, 65_536), set_to.0)
+  board.divider("second", "first", (1, 65_536), set_to.1)
+}
+
+// The two dividers are behind a switch between the crystal and the multiplier, which is set to the
+// crystal.
+pub fn dividers_behind_switch(set_to: (Int, Int), factor: Int = 25) -> Board {
+  var board = board_with_pll(factor)
+  board.switch("switch", ["crystal", "pll"], set_to: 0)
+  add_16_bit_dividers(edit board, "switch", set_to)
+  board
+}
+
+// A timer's switch is set to the crystal, while the multiplier and the two dividers on its other
+// input are idle.
+pub fn timer_on_crystal() -> Board {
+  var board = board_with_pll()
+  add_16_bit_dividers(edit board, "pll", set_to: (1, 1))
+  board.switch("switch", ["crystal", "second"], set_to: 0)
+  board.device("timer", "switch", 24 * mhz)
+  board
+}
