@@ -1,56 +1,17 @@
 // Times requests on random chips with wide dividers, where a neighbor leaves the asker few settings
 // or none. Each has to be answered within a second.
 
-import clocktree { Band, Chip, Clocks, Device, Hertz, Ppm, Ratios, Source, Tree }
+import clocktree { Chip, Clocks, Device, Hertz, Ppm, Source }
 import random { Rng }
 import tasks
-import ../demo/kestrel { Registers, mhz }
-
-// A tree, and what its registers hold. Each part is named after its register.
-data Sketch { tree: Tree, registers: Registers }
-
-fn Sketch.new() -> Sketch {
-  Sketch { tree: Tree(24 * mhz), registers: Registers { values: Map() } }
-}
-
-fn Sketch.register(edit self, value: Int) -> u32 {
-  register = u32(@registers.values.size)
-  @registers.values[register] = u32(value)
-  register
-}
-
-fn Sketch.multiplier(edit self, input: Source, set_to: Int) -> Source {
-  at = @register(set_to)
-  band = Band { lowest: 400 * mhz, highest: 2400 * mhz }
-  @tree.add_multiplier("{at}", at, input, Ratios { lowest: 16, highest: 1024 }, band)
-}
-
-fn Sketch.divider(edit self, input: Source, divisors: (Int, Int), set_to: Int) -> Source {
-  at = @register(set_to)
-  @tree.add_divider("{at}", at, input, Ratios { lowest: divisors.0, highest: divisors.1 })
-}
-
-fn Sketch.switch(edit self, inputs: [Source], set_to: Int) -> Source {
-  at = @register(set_to)
-  @tree.add_switch("{at}", at, inputs)
-}
-
-fn Sketch.device(
-  edit self,
-  name: Str,
-  input: Source,
-  limit: Hertz,
-  is_running: Bool = true,
-) -> Device {
-  at = @register(Int(is_running))
-  @tree.add_device(name, at, input, limit)
-}
+import ../demo/kestrel { mhz }
+import ./sketch { Sketch }
 
 // 600 MHz, by a predivider, a multiplier and a postdivider.
-fn Sketch.synthesizer(edit self, highest_post: Int) -> Source {
-  pre = @divider(@tree.crystal(), (1, 64), set_to: 1)
-  pll = @multiplier(pre, set_to: 25)
-  @divider(pll, (1, highest_post), set_to: 1)
+fn synthesizer(edit sketch: Sketch, highest_post: Int) -> Source {
+  pre = sketch.divider(sketch.crystal(), (1, 64), set_to: 1)
+  pll = sketch.multiplier(pre, (16, 1024), set_to: 25)
+  sketch.divider(pll, (1, highest_post), set_to: 1)
 }
 
 data Ask { device: Device, target: Hertz, tolerance: Ppm }
@@ -85,8 +46,8 @@ data Watched { post: Int, bus: Int, slow: Int, hanging: Hanging, limit: Hertz }
 
 fn Watched.answer(self, target: Hertz, tolerance: Ppm) -> Text? {
   var sketch = Sketch()
-  crystal = sketch.tree.crystal()
-  post = sketch.synthesizer(@post)
+  crystal = sketch.crystal()
+  post = synthesizer(edit sketch, @post)
   bus = sketch.divider(post, (1, @bus), set_to: 1)
   slow = sketch.divider(crystal, (@slow, @slow), set_to: @slow)
   source = sketch.switch([slow, bus], set_to: 0)
@@ -134,9 +95,9 @@ data Shared {
 
 fn Shared.answer(self, target: Hertz, tolerance: Ppm) -> Text? {
   var sketch = Sketch()
-  crystal = sketch.tree.crystal()
-  post = sketch.synthesizer(128)
-  system = sketch.multiplier(crystal, set_to: @factor)
+  crystal = sketch.crystal()
+  post = synthesizer(edit sketch, 128)
+  system = sketch.multiplier(crystal, (16, 1024), set_to: @factor)
   spare = sketch.divider(system, (1, 16), set_to: @divisor)
   source = sketch.switch([crystal, post], set_to: 1)
   bus = sketch.divider(source, (1, 512), set_to: 6)

@@ -1,27 +1,21 @@
 // Times requests on the demo's chip, and on trees that are hard for the search.
 
-import clocktree { Band, Chip, Clocks, Device, Hertz, Ppm, Ratios, Tree }
+import clocktree { Chip, Clocks, Device, Hertz, Ppm }
 import random
 import ../demo/kestrel { Registers, mhz }
-
-const band = Band { lowest: 400 * mhz, highest: 2400 * mhz }
-
-fn up_to(highest: Int) -> Ratios { Ratios { lowest: 1, highest } }
+import ./sketch { Sketch }
 
 data Load { device: Device, lowest: Hertz, highest: Hertz, tolerance: Ppm, requests: Int }
 data Kept { device: Device, target: Hertz, tolerance: Ppm }
 
 // Asks for random rates in a range, and prints the mean and the worst time.
-fn time(
-  title: Str,
-  take tree: Tree,
-  take registers: Registers,
-  load: Load,
-  pin: Device? = none,
-  keeps: [Kept] = [],
-) {
-  with Chip = take registers {
-    var clocks = Clocks.attach(tree), rng = random.new(1), met = 0, total = 0s, worst = 0s
+fn time(title: Str, sketch: Sketch, load: Load, pin: Device? = none, keeps: [Kept] = []) {
+  with Chip = copy sketch.registers {
+    var clocks = Clocks.attach(copy sketch.tree)
+    var rng = random.new(1)
+    var met = 0
+    var total = 0s
+    var worst = 0s
     if pin is some(device) { _ = clocks.pin("holder", device) }
     for kept in keeps {
       _ = clocks.keep("keeper", kept.device, kept.target, kept.tolerance)
@@ -46,7 +40,7 @@ fn time(
 
 fn time_kestrel() {
   (tree, devices) = kestrel.describe()
-  boot = Registers.after_boot()
+  booted = Sketch { tree, registers: Registers.after_boot() }
   cpu = Load {
     device: devices.cpu,
     lowest: 200 * mhz,
@@ -55,7 +49,7 @@ fn time_kestrel() {
     requests: 500,
   }
 
-  time("processor", tree, boot, cpu)
+  time("processor", booted, cpu)
   audio = Load {
     device: devices.audio,
     lowest: mhz,
@@ -64,10 +58,10 @@ fn time_kestrel() {
     requests: 500,
   }
 
-  time("audio", tree, boot, audio)
-  time("audio, display pinned", tree, boot, audio, pin: devices.display)
+  time("audio", booted, audio)
+  time("audio, display pinned", booted, audio, pin: devices.display)
   display = Kept { device: devices.display, target: 148_500_000, tolerance: 5000 }
-  time("audio, display kept", tree, boot, audio, keeps: [display])
+  time("audio, display kept", booted, audio, keeps: [display])
   uart = Load {
     device: devices.uart,
     lowest: 10_000,
@@ -76,29 +70,22 @@ fn time_kestrel() {
     requests: 500,
   }
 
-  time("uart", tree, boot, uart)
-}
-
-fn registers_of(values: [Int]) -> Registers {
-  var registers = Registers { values: Map() }
-  for at, value in values { registers.values[u32(at)] = u32(value) }
-  registers
+  time("uart", booted, uart)
 }
 
 // Two 16-bit dividers in a row, and a neighbor whose low limit rules out the nearest rates.
 fn time_long_division() {
-  var tree = Tree(24 * mhz)
-  pre = tree.add_divider("pre", 0, tree.crystal(), up_to(64))
-  pll = tree.add_multiplier("pll", 1, pre, up_to(1024), band)
-  source = tree.add_switch("switch", 2, [tree.crystal(), pll])
-  first = tree.add_divider("first", 3, source, up_to(65_536))
-  second = tree.add_divider("second", 4, first, up_to(65_536))
-  timer = tree.add_device("timer", 5, second, limit: mhz)
-  _ = tree.add_device("watchdog", 6, second, limit: 40_000)
-  registers = registers_of([1, 25, 0, 1000, 1, 1, 1])
+  var sketch = Sketch()
+  pre = sketch.divider(sketch.crystal(), (1, 64), set_to: 1)
+  pll = sketch.multiplier(pre, (1, 1024), set_to: 25)
+  source = sketch.switch([sketch.crystal(), pll], set_to: 0)
+  first = sketch.divider(source, (1, 65_536), set_to: 1000)
+  second = sketch.divider(first, (1, 65_536), set_to: 1)
+  timer = sketch.device("timer", second, mhz)
+  _ = sketch.device("watchdog", second, 40_000)
   load = Load { device: timer, lowest: 1000, highest: 40_000, tolerance: 1, requests: 50 }
-  time("two 16-bit dividers", tree, registers, load)
-  time("those, above a limit", tree, registers, Load {
+  time("two 16-bit dividers", sketch, load)
+  time("those, above a limit", sketch, Load {
     ..load,
     lowest: 41_000,
     highest: 70_000,
@@ -107,57 +94,55 @@ fn time_long_division() {
 }
 
 // The same neighbor has a spare now, but that's a multiplier which isn't locked, or is too fast.
-fn time_useless_spare() {
-  var tree = Tree(24 * mhz)
-  pre = tree.add_divider("pre", 0, tree.crystal(), up_to(8))
-  pll = tree.add_multiplier("pll", 1, pre, up_to(400), Band { ..band, highest: 1200 * mhz })
-  source = tree.add_switch("switch", 2, [tree.crystal(), pll])
-  first = tree.add_divider("first", 3, source, up_to(65_536))
-  second = tree.add_divider("second", 4, first, up_to(65_536))
-  spare_pre = tree.add_divider("spare pre", 5, tree.crystal(), up_to(1000))
-  spare = tree.add_multiplier("spare", 6, spare_pre, up_to(100), Band { ..band, lowest: 1 })
-  either = tree.add_switch("watchdog switch", 7, [second, spare])
-  timer = tree.add_device("timer", 8, second, limit: 10 * mhz)
-  _ = tree.add_device("watchdog", 9, either, limit: 100_000)
-  registers = registers_of([1, 25, 0, 250, 1, 1000, 50, 0, 1, 1])
+fn time_useless_spare(title: Str, is_locked: Bool) {
+  var sketch = Sketch()
+  pre = sketch.divider(sketch.crystal(), (1, 8), set_to: 1)
+  pll = sketch.multiplier(pre, (1, 400), set_to: 25, band: (400 * mhz, 1200 * mhz))
+  source = sketch.switch([sketch.crystal(), pll], set_to: 0)
+  first = sketch.divider(source, (1, 65_536), set_to: 250)
+  second = sketch.divider(first, (1, 65_536), set_to: 1)
+  spare_pre = sketch.divider(sketch.crystal(), (1, 1000), set_to: 1000)
+  spare = sketch.multiplier(spare_pre, (1, 100), set_to: 50, band: (1, 2400 * mhz))
+  if not is_locked { sketch.jam() }
+  either = sketch.switch([second, spare], set_to: 0)
+  timer = sketch.device("timer", second, 10 * mhz)
+  _ = sketch.device("watchdog", either, 100_000)
   load = Load { device: timer, lowest: 110_000, highest: 300_000, tolerance: 500_000, requests: 10 }
-  time("a spare that's unlocked", tree, Registers { ..registers, jammed: 6 }, load)
-  time("a spare that's too fast", tree, registers, load)
+  time(title, sketch, load)
 }
 
 fn time_cascade() {
-  var tree = Tree(24 * mhz), source = tree.crystal()
-  for n in 0..2 {
-    source = tree.add_divider("pre {n}", u32(2 * n), source, up_to(64))
-    source = tree.add_multiplier("pll {n}", u32(2 * n + 1), source, up_to(1024), band)
+  var sketch = Sketch(), source = sketch.crystal()
+  for divisor in [1, 25] {
+    source = sketch.divider(source, (1, 64), set_to: divisor)
+    source = sketch.multiplier(source, (1, 1024), set_to: 25)
   }
 
-  source = tree.add_divider("post", 4, source, up_to(256))
-  radio = tree.add_device("radio", 5, source, limit: 2400 * mhz)
+  source = sketch.divider(source, (1, 256), set_to: 1)
+  radio = sketch.device("radio", source, 2400 * mhz, is_running: false)
   load = Load { device: radio, lowest: 10 * mhz, highest: 900 * mhz, tolerance: 1, requests: 3 }
-  time("two multipliers in a row", tree, registers_of([1, 25, 25, 25, 1, 0]), load)
+  time("two multipliers in a row", sketch, load)
 }
 
 // A fractional multiplier, as a 16-bit predivider and the widest factor that a register holds.
 fn time_fractional() {
-  var tree = Tree(24 * mhz)
-  pre = tree.add_divider("pre", 0, tree.crystal(), up_to(65_536))
-  pll = tree.add_multiplier("pll", 1, pre, up_to(0xffff_ffff), band)
-  post = tree.add_divider("post", 2, pll, up_to(0xffff_ffff))
-  radio = tree.add_device("radio", 3, post, limit: 2400 * mhz)
+  var sketch = Sketch()
+  pre = sketch.divider(sketch.crystal(), (1, 65_536), set_to: 1)
+  pll = sketch.multiplier(pre, (1, 0xffff_ffff), set_to: 25)
+  post = sketch.divider(pll, (1, 0xffff_ffff), set_to: 1)
+  radio = sketch.device("radio", post, 2400 * mhz, is_running: false)
   load = Load { device: radio, lowest: 1, highest: 900 * mhz, tolerance: 1, requests: 20 }
-  time("32-bit registers", tree, registers_of([1, 25, 1, 0]), load)
+  time("32-bit registers", sketch, load)
 }
 
 // Every device has to be parked, and brought back.
 fn time_crowd(title: Str, is_running: Bool, is_kept: Bool = false) {
-  var tree = Tree(24 * mhz), values: List<Int> = [25], devices = List<Device>()
-  pll = tree.add_multiplier("pll", 0, tree.crystal(), up_to(100), band)
+  var sketch = Sketch(), devices = List<Device>()
+  pll = sketch.multiplier(sketch.crystal(), (1, 100), set_to: 25)
   for n in 0..300 {
-    source = tree.add_switch("switch {n}", u32(3 * n + 1), [tree.crystal(), pll])
-    divider = tree.add_divider("divider {n}", u32(3 * n + 2), source, up_to(64))
-    devices.push(tree.add_device("device {n}", u32(3 * n + 3), divider, limit: 200 * mhz))
-    values.extend([1, 6, Int(is_running)])
+    source = sketch.switch([sketch.crystal(), pll], set_to: 1)
+    divider = sketch.divider(source, (1, 64), set_to: 6)
+    devices.push(sketch.device("device {n}", divider, 200 * mhz, is_running))
   }
 
   load = Load {
@@ -171,13 +156,14 @@ fn time_crowd(title: Str, is_running: Bool, is_kept: Bool = false) {
   keeps = devices[1..]
     .filter(_ => is_kept)
     .map(device => Kept { device, target: 100 * mhz, tolerance: 200_000 })
-  time(title, tree, registers_of(values), load, keeps: keeps)
+  time(title, sketch, load, keeps: keeps)
 }
 
 fn main() {
   time_kestrel()
   time_long_division()
-  time_useless_spare()
+  time_useless_spare("a spare that's unlocked", is_locked: false)
+  time_useless_spare("a spare that's too fast", is_locked: true)
   time_cascade()
   time_fractional()
   time_crowd("300 devices on one pll", is_running: true)
