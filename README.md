@@ -117,7 +117,7 @@ clocks.set_limit(cpu, 1800 * mhz)  // It stays at 600 MHz until a request change
 - Each part has a register of its own, which holds the plain factor, divisor or input position. Each device has a gate that holds 0 or 1. Your `Chip` can map these to real bit fields.
 - Dividers and switches change without a glitch.
 - A multiplier loses its lock when its register is written, or that of any part that feeds it.
-- Nothing else writes these registers. Tasks that share a `Clocks` keep it in a shared type, as tests/drivers.tests does.
+- Nothing else writes these registers. Tasks that share a `Clocks` keep it in a shared type, as tests/concurrent_drivers.tests does.
 
 ## Which settings it picks
 Of the settings within the tolerance and the device's limit that leave room for the kept devices, it prefers, in this order, those that avoid a multiplier whose last lock failed, retune parts that feed the fewest other running devices, come nearest to the target, and relock the fewest multipliers.
@@ -181,13 +181,20 @@ bench/main.stet times whole requests, on one core of a server, with registers th
 
 Each further multiplier in a row multiplies the time by its number of settings, and each switch in a row by its number of inputs. Requests allocate memory.
 
-Settings that a neighbor rules out are usually skipped all at once. In particular, if a pinned device blocks a switch on the route, the search only tries the settings that could give one of its spares the exact rate. If there are none, it refuses within milliseconds, and test/blocked.stet holds it to a second.
+Settings that a neighbor rules out are usually skipped all at once. In particular, if a pinned device blocks a switch on the route, the search only tries the settings that could give one of its spares the exact rate. If there are none, it refuses within milliseconds, and test/time_pinned.stet holds it to a second.
 
 The known exception is a pinned device that shares a switch or a spare with a neighbor, or has two switches in a row. Parking or slowing that neighbor, or moving both switches, can happen to give the exact rate, and the search can't always tell in advance that it won't. The settings ahead of the switch are then tried one at a time, and with a wide tolerance on wide dividers, that can take minutes. Of 8,000 refusals on random chips that were built to provoke this, 19 were slow.
 
-A neighbor's limit rules out the settings ahead of it in the same way, even behind a switch that has yet to move. So does a kept device whose shared spare would never be left at its rate. test/hemmed.sh holds about 2,000 such requests on random chips to a second each.
+A neighbor's limit rules out the settings ahead of it in the same way, even behind a switch that has yet to move. So does a kept device whose shared spare would never be left at its rate. test/time_hemmed.sh holds about 2,000 such requests on random chips to a second each.
 
-On the demo's chip, the slowest answer that hunts among kept rates and lowered limits found took 0.2 seconds, and test/kept.stet holds 40,000 random calls to a second each. On other chips, the settings that a kept device rules out are usually skipped too, but about one request in a thousand took over a second, on random chips with wide shared dividers. These are the known slow cases:
+On the demo's chip, the slowest answer that hunts among kept rates and lowered limits found took 0.2 seconds, and test/time_kept.stet holds 40,000 random calls to a second each. On other chips, the settings that a kept device rules out are usually skipped too, but about one request in a thousand took over a second, on random chips with wide shared dividers. These are the known slow cases:
 - **Its own dividers hang behind wide ones that it shares with the asker.** With a multiplier and two 16-bit dividers shared like that, some answers took half a minute, and a wide tolerance can take far longer.
 - **It has two dividers of its own behind a shared multiplier, and the chip is large.** Take devices that each have a switch, a ÷1–8 and a ÷1–64, with one kept at exactly 48,000 Hz. Refusing another 100 MHz within 50% took 2 seconds with two devices, 28 with 100 and 82 with 300.
 - **It could be met by luck on a shared spare.** If no running device is on that spare, and slowing it for the kept one's limit would give exactly its rate, the search can't tell in advance that this won't happen. One such refusal took 196 seconds.
+
+## Where the tests are
+- tests/ has worked examples, with a file for each topic.
+- tests/random/ runs random calls on random chips, and tests/speed/ has requests that a plain search would take too long over.
+- tests/helpers/ has the simulated chip, the slow model and the chips that tests share.
+- clocktree.tests compares the search with the slow model. The other .tests files at the top test the module of their name.
+- test/ has the scripts that hold requests to a second.

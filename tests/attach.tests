@@ -1,3 +1,5 @@
+// Taking over a chip as it is.
+
 import clocktree { Rate, Refusal }
 import ./helpers/board { Board, mhz }
 

@@ -1,3 +1,5 @@
+// Running and pinned devices that are moved to a spare source, so that a write can't harm them.
+
 import clocktree { Rate, Refusal }
 import ./helpers/board { Board, mhz }
 import ./helpers/rig { Rig }
@@ -132,4 +134,18 @@ test "a multiplier's branches are parked when the one that feeds it relocks" {
   var rig = Rig(board)
   _ = rig.set_rate("cpu", 960 * mhz)
   expect rig.board.writes[..3] == ["cpu switch=0", "video switch=1", "pll=40"]
+}
+
+test "an unlocked multiplier is a spare for a route that locks it" {
+  var board = Board(120)
+  board.multiplier("pll", "crystal", (2, 2), (1, 1000), set_to: 0)
+  board.divider("slow", "pll", (24, 24), set_to: 24)
+  board.switch("switch", ["crystal", "pll"], set_to: 0)
+  board.divider("divider", "switch", (1, 12), set_to: 12)
+  board.device("timer", "divider", 1000)
+  board.switch("watchdog switch", ["divider", "slow"], set_to: 0)
+  board.device("watchdog", "watchdog switch", 10)
+  var rig = Rig(board)
+  expect rig.set_rate("timer", 60) == Rate(60)
+  expect rig.board.writes == ["pll=2", "watchdog switch=1", "switch=1", "divider=4"]
 }

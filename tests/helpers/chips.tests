@@ -82,3 +82,22 @@ pub fn timer_on_crystal() -> Board {
   board.device("timer", "switch", 24 * mhz)
   board
 }
+
+// A timer with billions of settings, and a stopped watchdog on the same clock. The watchdog's spare
+// is too fast to be of any use.
+pub fn long_division() -> Rig {
+  var board = dividers_behind_switch(set_to: (1000, 1))
+  board.device("timer", "second", mhz, is_running: false)
+  board.switch("watchdog switch", ["second", "crystal"], set_to: 0)
+  board.device("watchdog", "watchdog switch", 40_000, is_running: false)
+  Rig(board)
+}
+
+// Adds a pinned watchdog, which can leave the timer's switch for the part that's named "spare".
+pub fn with_watchdog(take board: Board, is_running: Bool = true) -> Rig {
+  board.switch("watchdog switch", ["switch", "spare"], set_to: 0)
+  board.device("watchdog", "watchdog switch", 24 * mhz, is_running)
+  var rig = Rig(board)
+  rig.pin("watchdog")
+  rig
+}

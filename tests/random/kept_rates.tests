@@ -3,13 +3,13 @@
 
 import clocktree { Refusal }
 import random { Rng }
-import ./helpers/board { Board }
-import ./helpers/model { Ask }
-import ./helpers/random_asks {
+import ../helpers/board { Board }
+import ../helpers/model { Ask }
+import ../helpers/random_asks {
   random_ask, random_ask_for, random_device, random_keep, random_limit,
 }
-import ./helpers/random_chips { board_for_keeps }
-import ./helpers/rig { Rig }
+import ../helpers/random_chips { board_for_keeps }
+import ../helpers/rig { Rig }
 
 data Standing { driver: Text, ask: Ask }
 

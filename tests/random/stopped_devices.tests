@@ -3,11 +3,11 @@
 
 import clocktree { Refusal }
 import random { Rng }
-import ./helpers/board { Board }
-import ./helpers/model { Ask }
-import ./helpers/random_asks { random_ask }
-import ./helpers/random_chips { nested_board, random_board, with_bypasses }
-import ./helpers/rig { Rig }
+import ../helpers/board { Board }
+import ../helpers/model { Ask }
+import ../helpers/random_asks { random_ask }
+import ../helpers/random_chips { nested_board, random_board, with_bypasses }
+import ../helpers/rig { Rig }
 
 // A random chip with more of its devices stopped, a few pinned, and some multipliers jammed.
 fn idle_board(edit rng: Rng) -> Board { made_idle(random_board(edit rng), edit rng) }

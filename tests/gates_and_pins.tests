@@ -1,3 +1,5 @@
+// Starting, stopping and pinning a device.
+
 import clocktree { Rate, Refusal }
 import ./helpers/board { Board, mhz }
 import ./helpers/rig { Rig }

@@ -2,9 +2,9 @@
 // has been parked on the way.
 
 import random
-import ./helpers/random_asks { random_ask_for }
-import ./helpers/random_chips { nested_board, with_bypasses }
-import ./helpers/rig { Rig }
+import ../helpers/random_asks { random_ask_for }
+import ../helpers/random_chips { nested_board, with_bypasses }
+import ../helpers/rig { Rig }
 
 test "a running device with a bypass of its own never gets a request refused" (seed: u32) {
   var rng = random.new(seed)

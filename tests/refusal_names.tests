@@ -45,3 +45,38 @@ test "of two devices that are each in the way, the first is named" {
   rig.pin("memory")
   expect rig.set_rate("cpu", 960 * mhz) fails Refusal { name: "memory", reason: :pinned }
 }
+
+// Two running devices that share a divider.
+fn shared_bus() -> Rig {
+  var board = Board(120 * mhz)
+  board.divider("bus", "crystal", (1, 8), set_to: 4)
+  board.device("dma", "bus", 120 * mhz)
+  board.device("flash", "bus", 40 * mhz)
+  Rig(board)
+}
+
+test "the device that would be too fast is named" {
+  var rig = shared_bus()
+  expect rig.set_rate("dma", 60 * mhz) fails Refusal { name: "flash", reason: :too_fast }
+  expect rig.board.writes == []
+  rig.stop("flash")
+  expect rig.set_rate("dma", 60 * mhz) == Rate(60 * mhz)
+}
+
+test "the device that's pinned is named, even if it's stopped" {
+  var rig = shared_bus()
+  rig.stop("flash")
+  rig.pin("flash")
+  expect rig.set_rate("dma", 20 * mhz) fails Refusal { name: "flash", reason: :pinned }
+  expect rig.set_rate("dma", 30 * mhz) == Rate(30 * mhz)
+  rig.unpin("flash")
+  expect rig.set_rate("dma", 20 * mhz) == Rate(20 * mhz)
+}
+
+test "a driver's own pin only gives way when it retunes that very device" {
+  var rig = shared_bus()
+  _ = rig.clocks.pin("disk", rig.device("flash"))
+  expect rig.set_rate("dma", 20 * mhz, driver: "disk") fails Refusal { reason: :pinned, .. }
+  expect rig.set_rate("flash", 20 * mhz, driver: "disk") == Rate(20 * mhz)
+  expect rig.set_rate("flash", 30 * mhz) fails Refusal { name: "flash", reason: :pinned }
+}

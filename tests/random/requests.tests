@@ -3,10 +3,10 @@
 
 import clocktree { Refusal }
 import random { Rng }
-import ./helpers/board { Board }
-import ./helpers/random_asks { random_ask, random_device }
-import ./helpers/random_chips { crowded_board, nested_board, random_board }
-import ./helpers/rig { Rig }
+import ../helpers/board { Board }
+import ../helpers/random_asks { random_ask, random_device }
+import ../helpers/random_chips { crowded_board, nested_board, random_board }
+import ../helpers/rig { Rig }
 
 test "no run of requests, pins and failed locks breaks a rule" (seed: u32) {
   var rng = random.new(seed)

@@ -2,18 +2,9 @@
 // tried the settings ahead of that switch one at a time would run into the test's time limit.
 
 import clocktree { Rate, Refusal }
-import ./helpers/board { Board, mhz }
-import ./helpers/chips { timer_on_crystal }
-import ./helpers/rig { Rig }
-
-// Adds a pinned watchdog, which can leave the timer's switch for the part that's named "spare".
-fn with_watchdog(take board: Board, is_running: Bool = true) -> Rig {
-  board.switch("watchdog switch", ["switch", "spare"], set_to: 0)
-  board.device("watchdog", "watchdog switch", 24 * mhz, is_running)
-  var rig = Rig(board)
-  rig.pin("watchdog")
-  rig
-}
+import ../helpers/board { Board, mhz }
+import ../helpers/chips { add_16_bit_dividers, board_with_pll, timer_on_crystal, with_watchdog }
+import ../helpers/rig { Rig }
 
 fn expect_refusals(edit rig: Rig) {
   for (target, tolerance) in [(32_768, 10_000), (1000, 100_000), (10, 500_000)] {
@@ -168,55 +159,38 @@ test "nor is a spare that would only be exact once the switch had moved" {
   expect_refusals(edit rig)
 }
 
-test "a spare counts if it's only made exact by settings that are too fast for a neighbor" {
-  var board = Board(120)
-  board.divider("slow", "crystal", (12, 12), set_to: 12)
-  board.divider("divider", "crystal", (1, 24), set_to: 1)
-  board.switch("switch", ["slow", "divider"], set_to: 0)
-  board.device("timer", "switch", 120)
-  board.divider("fast", "crystal", (1, 12), set_to: 1)
-  board.switch("beeper switch", ["switch", "fast"], set_to: 0)
-  board.device("beeper", "beeper switch", 20)
-  board.divider("spare", "fast", (2, 2), set_to: 2)
-  var rig = with_watchdog(board)
-  expect rig.set_rate("timer", 20, tolerance: 250_000) == Rate(24)
+// A timer at 1 kHz, behind two 16-bit dividers. Its switch has a spare that's slow enough.
+fn timer_with_spare() -> Board {
+  var board = board_with_pll()
+  add_16_bit_dividers(edit board, "pll", set_to: (600, 1000))
+  board.divider("spare", "crystal", (1, 65_536), set_to: 24_000)
+  board.switch("switch", ["second", "spare"], set_to: 0)
+  board.device("timer", "switch", mhz)
+  board
 }
 
-test "or by settings that have a neighbor parked" {
-  var board = timer_on_crystal()
-  board.switch("spare", ["pll", "crystal"], set_to: 0)
-  board.device("cpu", "spare", 1200 * mhz)
-  var rig = with_watchdog(board)
-  expect rig.set_rate("timer", 1000, tolerance: 100_000) == Rate(1000)
+test "a request for a device that another driver has pinned is refused at once" {
+  var rig = Rig(timer_with_spare())
+  rig.pin("timer")
+  expect rig.set_rate("timer", 100, tolerance: 100_000) fails Refusal {
+    name: "timer",
+    reason: :pinned,
+  }
 }
 
-test "or by a shared divisor that has a neighbor parked, though a higher one doesn't" {
-  var board = Board(24)
-  board.divider("bus", "crystal", (1, 6), set_to: 3)
-  board.divider("timer divider", "bus", (1, 2), set_to: 1)
-  board.divider("spare", "crystal", (1, 8), set_to: 2)
-  board.switch("beeper switch", ["bus", "spare"], set_to: 0)
-  board.device("timer", "timer divider", 48)
-  board.device("beeper", "beeper switch", 10)
-  board.switch("watchdog switch", ["bus", "spare"], set_to: 0)
-  board.device("watchdog", "watchdog switch", 8)
+test "a pin rules out a route at once, whichever device has it and wherever its spare comes from" {
+  var board = timer_with_spare()
+  spare_input = each("crystal", "pre", "pll", "first")
+  board.divider("other spare", spare_input, (1, 65_536), set_to: 65_536)
+  board.switch("lower switch", ["switch", "other spare"], set_to: each(0, 1))
+  board.device("counter", "lower switch", mhz)
+  board.divider("last", "lower switch", (1, 4), set_to: 1)
+  board.device("beeper", "last", mhz)
   var rig = Rig(board)
-  rig.pin("watchdog")
-  expect rig.set_rate("timer", 6) == Rate(6)
-}
-
-test "or by a higher one, if parking the neighbor would spoil the spare" {
-  var board = Board(24)
-  board.divider("bus", "crystal", (1, 6), set_to: 4)
-  board.divider("timer divider", "bus", (1, 3), set_to: 1)
-  board.divider("fast", "crystal", (1, 8), set_to: 2)
-  board.divider("spare", "fast", (2, 2), set_to: 2)
-  board.switch("beeper switch", ["bus", "fast"], set_to: 0)
-  board.device("timer", "timer divider", 48)
-  board.device("beeper", "beeper switch", 6)
-  board.switch("watchdog switch", ["bus", "spare"], set_to: 0)
-  board.device("watchdog", "watchdog switch", 8)
-  var rig = Rig(board)
-  rig.pin("watchdog")
-  expect rig.set_rate("timer", 4) == Rate(4)
+  pinned = each("counter", "beeper")
+  rig.pin(pinned)
+  expect rig.set_rate("beeper", 20_000, tolerance: 100_000) fails Refusal {
+    name: pinned,
+    reason: :pinned,
+  }
 }

@@ -3,10 +3,10 @@
 
 import clocktree { BadTree, Refusal }
 import random { Rng }
-import ./helpers/board { Board, mhz }
-import ./helpers/random_asks { random_ask }
-import ./helpers/random_chips { late_position }
-import ./helpers/rig { Rig }
+import ../helpers/board { Board, mhz }
+import ../helpers/random_asks { random_ask }
+import ../helpers/random_chips { late_position }
+import ../helpers/rig { Rig }
 
 const terahertz = 1_000_000 * mhz
 const widest = 0xffff_ffff
