@@ -263,7 +263,9 @@ test "a request gets the best settings that the kept devices allow, or the right
   }
 }
 
-test "so does one whose kept neighbors may be left on a spare that's been slowed" (seed: u32) {
+test "a request gets the best settings when a kept neighbor may be left on a slowed spare" (
+  seed: u32,
+) {
   var rng = random.new(seed)
   for _ in 0..20 {
     board = lending_board(edit rng)

@@ -41,25 +41,25 @@ test "a plan is refused if it's too fast between two writes" {
   expect rehearsed([("switch", 0), ("pll", 45), ("switch", 1), ("post", 3)]) is none
 }
 
-test "or if a running device is on a multiplier that has lost its lock" {
+test "a plan is refused if a running device is on a multiplier that has lost its lock" {
   expect rehearsed([("pll", 20)]) is none
   expect rehearsed([("pre", 2)]) is none
   expect rehearsed([("switch", 0), ("pre", 2), ("switch", 1)]) is none
   expect rehearsed([("switch", 0), ("pre", 2), ("pll", 20), ("switch", 1)]) == 50
 }
 
-test "or if a pinned rate changes, even for a moment" {
+test "a plan is refused if a pinned rate changes, even for a moment" {
   expect rehearsed([("post", 4), ("post", 2)]) == 100
   expect rehearsed([("post", 4), ("post", 2)], hold: :rate) is none
   expect rehearsed([("post", 2)], hold: :rate) == 100
 }
 
-test "or if a stopped device loses its clock while the driver that pinned it retunes it" {
+test "a plan is refused if a stopped device loses its clock while its pin's holder retunes it" {
   expect rehearsed([("pll", 10)], is_running: false) == 50
   expect rehearsed([("pll", 10)], hold: :clock, is_running: false) is none
   expect rehearsed([("post", 4)], hold: :clock, is_running: false) == 50
 }
 
-test "or if a register can't hold its setting" {
+test "a plan is refused if a register can't hold its setting" {
   expect rehearsed([each(("post", 0), ("post", 51), ("switch", 2), ("crystal", 0))]) is none
 }

@@ -26,7 +26,7 @@ test "a switch needs an input" {
   expect tree.add_switch("idle", 1, []) fails BadTree { mistake: :no_inputs, .. }
 }
 
-test "a divider is refused if its rate couldn't be kept exactly, by any input of a switch" {
+test "a divider is refused if its rate couldn't be held exactly, by any input of a switch" {
   var tree = Tree(24_000_000)
   first = tree.add_divider("first", 1, tree.crystal(), widest)
   either = tree.add_switch("either", 2, [tree.crystal(), first])
@@ -34,7 +34,7 @@ test "a divider is refused if its rate couldn't be kept exactly, by any input of
   expect tree.add_divider("second", 3, either, Ratios { lowest: 1, highest: 1 << 30 }) succeeds
 }
 
-test "so is a multiplier" {
+test "a multiplier is refused if its rate couldn't be held exactly" {
   var tree = Tree(2_000_000_000)
   band = Band { lowest: 1, highest: 4_000_000_000 }
   expect tree.add_multiplier("pll", 1, tree.crystal(), widest, band) fails BadTree {

@@ -36,7 +36,7 @@ test "a chip that already breaks a rule is refused" {
   expect uart_rate(uart_board(0, 7, 1)) fails Refusal { name: "uart", reason: :no_source }
 }
 
-test "so is a register that's out of range" {
+test "a chip is refused if a register is out of range" {
   expect uart_rate(uart_board(51, 16, 1)) fails Refusal { name: "pll", reason: :bad_setting }
   expect uart_rate(uart_board(25, 0, 1)) fails Refusal { name: "divider", reason: :bad_setting }
   expect uart_rate(uart_board(25, 7, 2)) fails Refusal { name: "switch", reason: :bad_setting }

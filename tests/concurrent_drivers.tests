@@ -65,7 +65,7 @@ fn three_on_one_multiplier() -> SharedRig {
   SharedRig { rig: Rig(board) catch _ { panic("the board breaks no rule") } }
 }
 
-test "drivers that compete for a multiplier each get their rate, and keep it while it's pinned" {
+test "drivers that compete for a multiplier each get their rate, and have it while it's pinned" {
   simulate(only: [], () => with Driver = three_on_one_multiplier() {
     // No one factor suits any two of these.
     _ = tasks.map(
@@ -80,7 +80,7 @@ test "drivers that compete for a multiplier each get their rate, and keep it whi
   })
 }
 
-test "so do drivers that keep their rates" {
+test "drivers that compete for a multiplier each get their rate, and have it while it's kept" {
   simulate(only: [], () => with Driver = three_on_one_multiplier() {
     // One factor suits the first two of these.
     _ = tasks.map(
@@ -95,7 +95,7 @@ test "so do drivers that keep their rates" {
   })
 }
 
-test "a thermal driver's limit holds while the others compete" {
+test "a thermal driver's limit holds while other drivers compete for a multiplier" {
   simulate(only: [], () => with Driver = three_on_one_multiplier() {
     _ = tasks.map(
       [("audio", 87 * mhz), ("video", 93 * mhz), ("card", 60 * mhz)],

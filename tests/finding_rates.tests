@@ -30,7 +30,7 @@ test "the nearest rate is returned as an exact fraction" {
   expect rig.set_rate("uart", 29 * mhz, tolerance: 500_000) == Rate(25 * mhz)
 }
 
-test "a multiplier is kept inside its band" {
+test "a multiplier is only set inside its band" {
   var rig = lone_codec()
   expect rig.set_rate("codec", 792 * mhz) == Rate(792 * mhz)
   expect rig.set_rate("codec", 816 * mhz) fails Refusal { name: "codec", reason: :out_of_reach }

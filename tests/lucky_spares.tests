@@ -20,7 +20,7 @@ test "a spare counts if it's only made exact by settings that are too fast for a
   expect rig.set_rate("timer", 20, tolerance: 250_000) == Rate(24)
 }
 
-test "or by settings that have a neighbor parked" {
+test "a spare counts if it's only made exact by settings that have a neighbor parked" {
   var board = timer_on_crystal()
   board.switch("spare", ["pll", "crystal"], set_to: 0)
   board.device("cpu", "spare", 1200 * mhz)
@@ -28,7 +28,7 @@ test "or by settings that have a neighbor parked" {
   expect rig.set_rate("timer", 1000, tolerance: 100_000) == Rate(1000)
 }
 
-test "or by a shared divisor that has a neighbor parked, though a higher one doesn't" {
+test "a spare counts if it's exact under a lower shared divisor, which has a neighbor parked" {
   var board = Board(24)
   board.divider("bus", "crystal", (1, 6), set_to: 3)
   board.divider("timer divider", "bus", (1, 2), set_to: 1)
@@ -43,7 +43,7 @@ test "or by a shared divisor that has a neighbor parked, though a higher one doe
   expect rig.set_rate("timer", 6) == Rate(6)
 }
 
-test "or by a higher one, if parking the neighbor would spoil the spare" {
+test "a higher shared divisor is tried if parking a neighbor would spoil a pinned device's spare" {
   var board = Board(24)
   board.divider("bus", "crystal", (1, 6), set_to: 4)
   board.divider("timer divider", "bus", (1, 3), set_to: 1)

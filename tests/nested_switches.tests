@@ -29,7 +29,7 @@ test "a running device ends up parked on the spare that outlasts the relock" {
   expect rig.board.rate("card") == Rate(48 * mhz)
 }
 
-test "a stopped one can be started on that spare if the lock fails" {
+test "a stopped device can be started on the spare that outlasts a failed lock" {
   var rig = card_behind_cpu(is_card_first: each(false, true))
   rig.stop("card")
   rig.board.jammed = ["pll"]
@@ -62,7 +62,7 @@ test "a stopped device isn't left on a spare that's sped up for the lock" {
   expect rig.start("adc") succeeds
 }
 
-test "and it can be started after a good lock too" {
+test "a stopped device whose spare is sped up for the lock can be started after a good lock" {
   var rig = adc_beside_pll()
   expect rig.set_rate("cpu", 1200 * mhz) == Rate(1200 * mhz)
   expect rig.start("adc") succeeds

@@ -21,7 +21,7 @@ test "a branch is parked while its multiplier locks" {
   expect rig.board.writes == ["cpu switch=0", "pll=40", "cpu switch=1"]
 }
 
-test "if it fails to lock, the branch stays parked, and a later request can try again" {
+test "if a multiplier fails to lock, its branch stays parked, and a later request can try again" {
   var rig = Rig(processor())
   rig.board.jammed = ["pll"]
   expect rig.set_rate("cpu", 960 * mhz) fails Refusal { name: "pll", reason: :no_lock }
@@ -95,7 +95,7 @@ test "a pinned device is parked on a spare of exactly its rate" {
   expect rig.board.rate("uart") == Rate(24 * mhz)
 }
 
-test "and never on one that's only close" {
+test "a pinned device is never parked on a spare that's only close to its rate" {
   var rig = Rig(with_uart(processor(), 49, 50))
   rig.pin("uart")
   expect rig.set_rate("cpu", 960 * mhz) fails Refusal { name: "uart", reason: :pinned }

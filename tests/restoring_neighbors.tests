@@ -29,14 +29,14 @@ test "a parked neighbor comes back at its old rate, if its divider can give that
   expect rig.board.rate("bus") == Rate(100 * mhz)
 }
 
-test "otherwise it comes back near that rate, and within its limit" {
+test "a parked neighbor that can't have its old rate comes back near it, and within its limit" {
   (limit, divisor) = each((200 * mhz, 7), (100 * mhz, 8))
   var rig = Rig(processor_and_bus(limit))
   _ = rig.set_rate("cpu", 720 * mhz)
   expect rig.board.rate("bus") == Rate(720 * mhz, divisor)
 }
 
-test "it stays parked if its old source has become too fast for it" {
+test "a neighbor stays parked if its old source has become too fast for it" {
   var board = processor_and_bus(100 * mhz)
   board.switch("cache switch", ["crystal", "pll"], set_to: 1)
   board.device("cache", "cache switch", 600 * mhz)
@@ -56,7 +56,7 @@ test "a neighbor that a failed lock left on a switch of its own isn't brought ba
   expect rig.board.writes == ["bus switch=1"]
 }
 
-test "a stopped device's divider follows too" {
+test "a stopped neighbor's divider is retuned toward its old rate" {
   var rig = Rig(processor_and_bus(100 * mhz))
   rig.stop("bus")
   _ = rig.set_rate("cpu", 1200 * mhz)
@@ -78,7 +78,7 @@ test "a multiplier that lost its lock along the way is locked again" {
   expect rig.board.rate("video") == Rate(480 * mhz)
 }
 
-test "if that fails, its branch stays parked, and the caller is told" {
+test "a neighbor's multiplier that fails to relock is named, and its branch stays parked" {
   var rig = Rig(with_video(processor_and_bus(100 * mhz)))
   rig.board.jammed = ["video pll"]
   expect rig.set_rate("cpu", 1200 * mhz) fails Refusal { name: "video pll", reason: :no_lock }

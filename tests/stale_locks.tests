@@ -19,7 +19,7 @@ fn video_behind_ref(ref_holds: Int) -> Rig {
   Rig(board)
 }
 
-test "a request that uses neither multiplier leaves both alone" {
+test "a request that doesn't use a multiplier with a stale lock leaves it and its input alone" {
   var rig = video_behind_ref(ref_holds: each(0, 200, 25))
   if each(true, false) { rig.board.jammed = ["ref"] }
   waits_at_attach = Chip.wait_for_lock.calls.size
@@ -28,7 +28,7 @@ test "a request that uses neither multiplier leaves both alone" {
   expect Chip.wait_for_lock.calls.size == waits_at_attach
 }
 
-test "a device behind them has no clock, until its own request locks both" {
+test "a device behind a stale lock has no clock, until its own request locks both multipliers" {
   var rig = video_behind_ref(ref_holds: each(0, 200, 25))
   expect rig.set_rate("uart", 12 * mhz) == Rate(12 * mhz)
   expect rig.start("display") fails Refusal { name: "display", reason: :no_source }

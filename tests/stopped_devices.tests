@@ -35,7 +35,7 @@ test "a stopped device that its driver has pinned needs a spare for its own requ
   expect rig.set_rate("camera", 64 * mhz, driver: "holder") == Rate(64 * mhz)
 }
 
-test "if it's parked and the lock fails, its pin holds the parked rate" {
+test "if a stopped, pinned asker is parked and the lock fails, its pin holds the parked rate" {
   var rig = Rig(card_and_camera())
   rig.pin("card")
   rig.board.jammed = ["pll"]
@@ -50,7 +50,7 @@ test "if it's parked and the lock fails, its pin holds the parked rate" {
   expect rig.board.rate("card") == Rate(2 * mhz)
 }
 
-test "it's the one that's named, even if another device is in the way too" {
+test "a stopped, pinned asker with no spare is named, even if another device is in the way too" {
   var rig = Rig(card_and_camera())
   rig.pin("cpu")
   rig.pin("camera")
@@ -60,7 +60,7 @@ test "it's the one that's named, even if another device is in the way too" {
   }
 }
 
-test "a spare that's above its limit is of no use to it" {
+test "a spare that's above its limit is of no use to a stopped, pinned asker" {
   var board = card_and_camera()
   board.divider("sensor divider", "pll", (60, 60), set_to: 60)
   board.switch("sensor switch", ["sensor divider", "crystal"], set_to: 0)
@@ -73,7 +73,7 @@ test "a spare that's above its limit is of no use to it" {
   }
 }
 
-test "one that was pinned above its limit can still be retuned" {
+test "a stopped device that was pinned above its limit can still be retuned" {
   var board = card_and_camera()
   board.values[board.find("card divider")] = 1
   var rig = Rig(board)
@@ -82,7 +82,7 @@ test "one that was pinned above its limit can still be retuned" {
   expect rig.set_rate("card", target, driver: "holder") == Rate(target)
 }
 
-test "it may be too fast for a moment, where no lock can fail" {
+test "a stopped, pinned asker may be too fast for a moment, where no lock can fail" {
   var board = Board(120 * mhz)
   board.divider("bus", "crystal", (1, 4), set_to: 4)
   board.divider("divider", "bus", (1, 8), set_to: 1)
@@ -104,14 +104,14 @@ test "a failed lock leaves a stopped device on its spare, if it has one" {
   expect rig.start("camera") fails Refusal { name: "camera", reason: :no_source }
 }
 
-test "a good lock brings it back" {
+test "a good lock brings a stopped device back from its spare" {
   var rig = Rig(card_and_camera())
   expect rig.set_rate("cpu", 1200 * mhz) == Rate(1200 * mhz)
   expect rig.board.rate("card") == Rate(50 * mhz) and rig.board.rate("camera") == Rate(75 * mhz)
   expect rig.board.is_fed_by(rig.board.find("card"), rig.board.find("pll"))
 }
 
-test "it's parked for its own request too" {
+test "a stopped device is parked for its own request" {
   var rig = Rig(card_and_camera())
   rig.board.jammed = ["pll"]
   expect rig.set_rate("card", 49 * mhz) fails Refusal { name: "pll", reason: :no_lock }
@@ -131,7 +131,7 @@ fn with_port_and_sensor(take board: Board, is_port_running: Bool) -> Board {
   board
 }
 
-test "it isn't parked if that would slow a device that's running or pinned" {
+test "a stopped device isn't parked if that would slow one that's running or pinned" {
   is_running = each(true, false)
   var rig = Rig(with_port_and_sensor(card_and_camera(), is_running))
 
@@ -144,7 +144,7 @@ test "it isn't parked if that would slow a device that's running or pinned" {
   expect rig.start("card") succeeds
 }
 
-test "a spare that nobody is using is slowed for it, and sped up again after a good lock" {
+test "an idle spare is slowed for a stopped device, and sped up again after a good lock" {
   board = with_port_and_sensor(card_and_camera(), is_port_running: false)
   var rig = Rig(board)
   _ = rig.set_rate("cpu", 480 * mhz)
@@ -157,7 +157,7 @@ test "a spare that nobody is using is slowed for it, and sped up again after a g
   expect rig.start("sensor") succeeds
 }
 
-test "but not if that would cost another multiplier its lock" {
+test "a spare isn't slowed for a stopped device if that would cost another multiplier its lock" {
   var board = with_port_and_sensor(card_and_camera(), is_port_running: false)
   board.multiplier("idle pll", "port divider", (16, 50), band, set_to: 20)
   board.jammed = ["idle pll"]
@@ -166,7 +166,7 @@ test "but not if that would cost another multiplier its lock" {
   expect rig.board.rate("idle pll") == Rate(480 * mhz)
 }
 
-test "it comes back within its limit, or else stays parked" {
+test "a stopped device comes back within its limit, or else stays parked" {
   var board = card_and_camera()
   board.switch("cache switch", ["crystal", "pll"], set_to: 1)
   board.device("cache", "cache switch", 600 * mhz, is_running: false)
@@ -175,7 +175,7 @@ test "it comes back within its limit, or else stays parked" {
   expect rig.board.rate("card") == Rate(48 * mhz) and rig.board.rate("cache") == Rate(24 * mhz)
 }
 
-test "it doesn't keep a running device from going back through its switch" {
+test "a stopped device doesn't stop a running one from going back through its switch" {
   var board = card_and_camera()
   board.switch("bus switch", ["crystal", "pll"], set_to: 1)
   board.device("cache", "bus switch", 600 * mhz, is_running: false)
@@ -186,7 +186,7 @@ test "it doesn't keep a running device from going back through its switch" {
   expect rig.board.writes.has("bus switch=0") and rig.board.rate("gpu") == Rate(720 * mhz)
 }
 
-test "one that can't use a spare doesn't hold up another on the same switch" {
+test "a stopped device that can't use a spare doesn't hold up another on the same switch" {
   var board = card_and_camera()
   board.divider("slow", "pll", (60, 60), set_to: 60)
   board.switch("sensor switch", ["slow", "crystal"], set_to: 0)
@@ -199,7 +199,7 @@ test "one that can't use a spare doesn't hold up another on the same switch" {
   expect rig.board.rate("modem") == Rate(8 * mhz)
 }
 
-test "one that couldn't have been started is left where it is" {
+test "a stopped device that couldn't have been started is left where it is" {
   var board = card_and_camera()
   board.values[board.find("card divider")] = 11
   board.jammed = ["pll"]
@@ -208,7 +208,7 @@ test "one that couldn't have been started is left where it is" {
   expect rig.board.writes == ["cpu switch=0", "pll=30"]
 }
 
-test "one that's ahead of the multiplier isn't left too fast by a failed lock" {
+test "a stopped device that's ahead of the multiplier isn't left too fast by a failed lock" {
   var board = Board(24 * mhz)
   board.divider("pre", "crystal", (1, 2), set_to: 2)
   board.multiplier("pll", "pre", (16, 50), band, set_to: 50)

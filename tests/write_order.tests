@@ -21,13 +21,13 @@ test "a neighbor's divider is raised before the clock that it shares" {
   expect rig.board.writes == ["serial=3", "bus=1", "bridge=2"]
 }
 
-test "if its own divider isn't enough, the next one up is raised too" {
+test "if a neighbor's own divider can't slow it enough, the next one up is raised too" {
   var rig = Rig(flash_behind_dividers(20 * mhz))
   _ = rig.set_rate("dma", 120 * mhz)
   expect rig.board.writes == ["serial=3", "bridge=2", "bus=1"]
 }
 
-test "if they aren't enough together, nothing is written" {
+test "if a neighbor's dividers can't slow it enough together, nothing is written" {
   var rig = Rig(flash_behind_dividers(20 * mhz - 1))
   expect rig.set_rate("dma", 120 * mhz) fails Refusal { name: "flash", reason: :too_fast }
   expect rig.board.writes == []

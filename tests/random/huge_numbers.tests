@@ -76,7 +76,7 @@ test "no request overflows, or misses a rate that's in reach" (seed: u32) {
   }
 }
 
-test "nor does a request overflow while rates are kept" (seed: u32) {
+test "no request overflows while rates are kept" (seed: u32) {
   var rng = random.new(seed)
   for _ in 0..5 {
     var rig = Rig(wide_board(edit rng))
@@ -94,7 +94,7 @@ test "nor does a request overflow while rates are kept" (seed: u32) {
   }
 }
 
-test "nor while limits change, from a hertz to a terahertz" (seed: u32) {
+test "no request overflows while limits change, from a hertz to a terahertz" (seed: u32) {
   var rng = random.new(seed)
   for _ in 0..5 {
     var rig = Rig(wide_board(edit rng))

@@ -24,7 +24,7 @@ test "no run of calls lets a keeper down" (seed: u32) {
   }
 }
 
-test "nor does a run in which the limits change" (seed: u32) {
+test "no run of calls lets a keeper down while the limits change" (seed: u32) {
   var rng = random.new(seed)
   for _ in 0..10 {
     built = board_for_keeps(edit rng)

@@ -23,7 +23,9 @@ test "no run of requests, pins and failed locks breaks a rule" (seed: u32) {
 }
 
 // Any multiplier may be off and hold anything, whatever the ones behind it report.
-test "nor does any chip that's accepted, and no multiplier is locked outside its band" (seed: u32) {
+test "no request on a chip that's accepted breaks a rule, or locks a multiplier outside its band" (
+  seed: u32,
+) {
   var rng = random.new(seed)
   for _ in 0..100 {
     var board = nested_board(edit rng)

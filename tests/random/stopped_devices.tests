@@ -85,7 +85,9 @@ test "after a failed lock, a stopped device can start if a spare would have upse
   }
 }
 
-test "so it can if it had that spare at the start, wherever it's been parked since" (seed: u32) {
+test "after a failed lock, a stopped device can start if it had a harmless spare at the start" (
+  seed: u32,
+) {
   var rng = random.new(seed)
   for _ in 0..200 {
     var board = nested_board(edit rng)
@@ -215,7 +217,7 @@ fn is_granted_with_keeps(board: Board, ask: Ask, kept: [Ask]) -> Bool {
   true
 }
 
-test "a stopped device that isn't kept never costs one that is its rate" (seed: u32) {
+test "a stopped device that isn't kept never costs a kept one its rate" (seed: u32) {
   var rng = random.new(seed)
   for _ in 0..200 {
     before = idle_board(edit rng)

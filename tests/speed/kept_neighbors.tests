@@ -72,7 +72,7 @@ test "a shared spare that would never be left at a kept rate isn't counted on" {
   expect rig.set_rate("timer", mhz, 300_000) == Rate(mhz)
 }
 
-test "a rate that suits the kept device is still found" {
+test "a rate that suits a kept device with a shared spare is found" {
   var rig = card_on_timers_bus()
   expect rig.set_rate("timer", 99 * mhz) == Rate(99 * mhz)
   expect rig.board.rate("card") == Rate(99 * mhz) and rig.unmet() == []

@@ -48,7 +48,7 @@ fn useless_spare(flaw: Flaw) -> Rig {
   rig
 }
 
-test "they're passed over too if the neighbor has a spare that it can't use" {
+test "settings that a neighbor rules out are passed over if it has a spare that it can't use" {
   var rig = useless_spare(each(Flaw.all))
   expect rig.set_rate("timer", 150_000, tolerance: 500_000) == Rate(96_000)
   expect rig.set_rate("timer", 196_000, tolerance: 500_000) == Rate(100_000)

@@ -24,7 +24,7 @@ test "a request is refused at once if the pinned device's spare is slow enough, 
   expect_refusals(edit rig)
 }
 
-test "it's met at once if the spare is exact" {
+test "a request is met at once if the pinned device's spare is exact" {
   var board = timer_on_crystal()
   board.divider("spare", "crystal", (1, 1), set_to: 1)
   var rig = with_watchdog(board)
@@ -44,7 +44,7 @@ test "a spare that's never exact is passed over, wherever it comes from" {
 // What keeps a spare from giving the watchdog its rate.
 type Flaw = unslowed | unswitched | unlocked | relocked | too_near
 
-test "so is one that would only be exact if it were prepared" {
+test "a spare that would only be exact if it were prepared is passed over" {
   var board = timer_on_crystal()
   match each(Flaw.all) {
     :unslowed => {
@@ -65,7 +65,7 @@ test "so is one that would only be exact if it were prepared" {
   expect_refusals(edit rig)
 }
 
-test "so is a route whose switch feeds the pinned device through a multiplier" {
+test "a route whose switch feeds a pinned device through a multiplier is passed over" {
   var board = timer_on_crystal()
   board.multiplier("watchdog pll", "switch", (1, 1), (1, 1200 * mhz), set_to: 1)
   board.device("watchdog", "watchdog pll", 24 * mhz, is_running: each(true, false))
@@ -74,7 +74,7 @@ test "so is a route whose switch feeds the pinned device through a multiplier" {
   expect_refusals(edit rig)
 }
 
-test "if only a few settings make the spare exact, the search goes straight to them" {
+test "if only a few settings make a pinned device's spare exact, the search goes straight to them" {
   var board = timer_on_crystal()
   (from, divisor) = each(("pre", 1), ("pll", 25), ("pll", 49), ("first", 1), ("first", 7))
   board.divider("spare", from, (divisor, divisor), set_to: divisor)
@@ -114,13 +114,13 @@ test "a spare that's slowed for a neighbor is still used if that makes it exact"
   expect rig.set_rate("timer", 1000, tolerance: 100_000) == Rate(1000)
 }
 
-test "and is passed over if it wouldn't be slowed in time, or far enough" {
+test "a spare is passed over if it wouldn't be slowed to a pinned rate in time, or far enough" {
   (limit, is_first) = each((24 * mhz, false), (48 * mhz, true))
   var rig = with_beeper(limit, is_first)
   expect_refusals(edit rig)
 }
 
-test "a running device whose multiplier is behind the switch is found out at once too" {
+test "a running device whose multiplier is behind the route's switch is found out at once" {
   var board = timer_on_crystal()
   board.multiplier("video pll", "switch", (20, 20), (1, 1200 * mhz), set_to: 20)
   board.divider("slow", "video pll", (48, 48), set_to: 48)
@@ -147,7 +147,7 @@ test "a divider that a pinned device can't leave isn't counted on to make a spar
   expect_refusals(edit rig)
 }
 
-test "nor is a spare that would only be exact once the switch had moved" {
+test "a spare that would only be exact once the route's switch had moved isn't counted on" {
   var board = timer_on_crystal()
   board.divider("bus", "switch", (24_000, 24_000), set_to: 24_000)
   board.divider("spare", "switch", (1, 65_536), set_to: 1)
